@@ -1,0 +1,51 @@
+# Notes
+
+## Open questions
+The brief is silent on these. Each says what the app does until the owner decides otherwise.
+
+1. **May a lead overrule a clash?** Today nobody can. A clash ends only when someone changes a workaround, or takes a quirk off the model. Until then the model's sheet gives that setting no value.
+2. **What if a dropped model is supported again, after its workarounds were retired?** They come back into use with it. The lead is shown which, and has to agree.
+3. **Who may join?** Only people who are invited, since a team's list of device faults is often confidential.
+
+## Rules that always hold
+
+### Who may do what
+| | Visitor | Engineer | Lead | Admin |
+|-|-|-|-|-|
+| Read the whole book, and try out dropping models | | yes | yes | yes |
+| Add and edit models and quirks, whoever wrote them | | yes | yes | yes |
+| Attach a quirk to a model, or take it off | | yes | yes | yes |
+| Bring a retired workaround back | | yes | yes | yes |
+| Drop a model, or support it again | | | yes | yes |
+| Retire a workaround | | | yes | yes |
+| Delete a dropped model or a retired quirk | | | yes | yes |
+| See email addresses, and invite or disable engineers | | | yes | yes |
+| Give out roles | | | | yes |
+
+### Sheets and clashes
+- A model's sheet has every setting that its quirks ask for, apart from retired ones, and nothing else.
+- When two of a model's quirks want different values for a setting, that's a clash, and it's shown with every quirk that asks for the setting.
+- A clash is never settled by what was saved last, or by a majority. The setting has no value, on the screen or in the download.
+- A clash can't hide behind spelling: the book has one spelling for each setting.
+- A workaround has at least one setting, and names none twice.
+
+### Retiring
+- No supported model is ever attached to a retired workaround.
+- So a workaround can be retired only when no supported model needs it. That's decided when the lead presses the button, and counts a model that a colleague attached a moment before.
+- So a retired workaround can't be attached to anything until it's brought back.
+- Deleting is no way round this. Only a dropped model or a retired quirk can be deleted.
+- Trying out which models to drop changes nothing.
+
+### Working together
+- Nobody's edit silently overwrites someone else's.
+- Nobody drops, retires or deletes something that has changed since they saw it.
+- Every change to the book is in its history, under the name of whoever made it, and the history is never rewritten.
+
+## Other rules
+- A new model is supported until a lead drops it.
+- No two models have the same maker and name, whatever their capitals.
+- A quirk's number, such as Q-7, is never given to another quirk.
+- Setting names that differ only in capitals, `_` or `-` are the same setting, so the second spelling is refused.
+- Values are compared as they're written, apart from spaces at either end. So `30` and `30.0` clash.
+- A quirk that's attached to no model is ready to retire, since no supported model needs it.
+- A retired quirk can't be edited, and keeps its dropped models as a record of what it was for.
