@@ -1,11 +1,13 @@
-// What the server saves, and the rules that it follows. Rows are held in memory, and each change is
-// synced to a log on disk before the reply is sent.
+// What the server saves. rules.stet says what has to be true of it. Rows are held in memory, and
+// each change is synced to a log on disk before the reply is sent.
 import unicode
 import server/members
 import server/saved_state
 import server/store
 import ../share/model { ModelDetails, ModelId }
+import ../share/quirk { QuirkDetails, QuirkId, spelling_key }
 import ./roles { Role }
+import ./rules
 
 pub type UserName = Text
   where not it.is_blank() and it.char_count() <= 100, "Enter a name of up to 100 characters."
@@ -21,12 +23,35 @@ pub ModelIndexes is store.Indexes<ModelId, Model> {
 
 pub fn name_key(details: ModelDetails) -> Text { unicode.name_key(details.full_name()) }
 
+pub data Quirk { id: QuirkId, details: QuirkDetails, is_retired: Bool = false, revision: Int = 1 }
+
+pub data QuirkIndexes { setting: store.Index<Text> }
+
+pub QuirkIndexes is store.Indexes<QuirkId, Quirk> {
+  fn add_keys(edit self, _id: QuirkId, quirk: Quirk) {
+    for setting in quirk.details.settings { @setting.add(spelling_key(setting.name)) }
+  }
+}
+
+// Says that a model has a quirk. Its key has the ids of both.
+pub data Attachment { user_id: Text, at: Moment }
+
+pub data AttachmentIndexes { model: store.Index<ModelId> }
+
+pub AttachmentIndexes is store.Indexes<(QuirkId, ModelId), Attachment> {
+  fn add_keys(edit self, key: (QuirkId, ModelId), _attachment: Attachment) { @model.add(key.1) }
+}
+
 // The whole team may read all of these rows.
 pub type State {
   // By user id. Show these to others, and not email addresses.
   pub names: store.Table<Text, UserName> = store.Table(),
   pub models: store.Table<ModelId, Model, store.InMemory, ModelIndexes> = store.Table(),
+  pub quirks: store.Table<QuirkId, Quirk, store.InMemory, QuirkIndexes> = store.Table(),
+  pub attachments: store.Table<(QuirkId, ModelId), Attachment, store.InMemory, AttachmentIndexes> =
+    store.Table(),
   pub last_model_id: Int = 0,
+  pub last_quirk_id: Int = 0,
 }
 
 pub State is store.Tables
@@ -47,21 +72,35 @@ pub State is saved_state.Stored {
   keeps_jobs = true
   staff_role = Role.lead.rank()  // The lowest rank for an export that takes `Staff`.
 
-  // This runs after every change, whichever mutation made it. If a rule is broken, nothing is
-  // saved.
   fn rules(before: State, after: State, edit tx: saved_state.Tx) {
-    State { names, models, last_model_id: _ } = after
-    is_lead = tx.role >= Role.lead.rank()
-
-    only_own_name = names.all_changes(before.names, (member_id, _, _) => member_id == tx.user_id)
-    tx.guard_rule("only a lead can set someone else's name", only_own_name or is_lead)
-
-    same_support = models.all_changes(before.models, (_, old_model, new_model) => {
-      new_model?.is_supported == (old_model?.is_supported else true)
-    })
-
-    kept_support =
-      tx.keeps_rule("only a lead says which models are supported", same_support or is_lead)
-    proved require kept_support
+    rules.check_change(before, after, edit tx)
   }
+
+  fn invariants(before: State, after: State, edit checks: saved_state.Checks) {
+    rules.check_rows(before, after, edit checks)
+  }
+}
+
+pub fn State.is_supported(self, id: ModelId) -> Bool { @models.get(id)?.is_supported == true }
+pub fn State.is_retired(self, id: QuirkId) -> Bool { @quirks.get(id)?.is_retired == true }
+
+pub fn State.model_ids_of(self, id: QuirkId) -> List<ModelId> {
+  @attachments.all().under(id).keys().map(key => key.1)
+}
+
+pub fn State.quirk_ids_of(self, id: ModelId) -> List<QuirkId> {
+  @attachments.all_with_key(it => it.model, id).keys().map(key => key.0)
+}
+
+// How a quirk other than `except` spells this setting, if any spells it differently.
+pub fn State.other_spelling(self, name: Str, except: QuirkId) -> Text? {
+  key = spelling_key(name)
+  for quirk in @quirks.all_with_key(it => it.setting, key).values() {
+    if quirk.id == except { continue }
+    for setting in quirk.details.settings {
+      if setting.name != name and spelling_key(setting.name) == key { return setting.name }
+    }
+  }
+
+  none
 }
