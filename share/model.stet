@@ -27,3 +27,11 @@ pub data ModelDetails {
 }
 
 pub fn ModelDetails.full_name(self) -> Text { "{@maker} {@name}" }
+
+// As in "Television · Tizen 4.0 · 2018".
+pub fn ModelDetails.summary(self) -> Text {
+  var text = Text(@kind.label)
+  if not @platform.is_empty() { text.add(" · {@platform}") }
+  if @year is some(year) { text.add(" · {year}") }
+  text
+}

@@ -1,7 +1,9 @@
 // Who may see and do what. The whole team shares one book, so reading a row only takes a `User`,
 // which the server gives to nobody but a signed-in member.
+import calls
 import extra/text_order
 import server/backend { User }
+import ../share/model { ModelId }
 import ./state { Model, State }
 
 // Every model, in the order of their names.
@@ -9,4 +11,9 @@ pub fn models(db: State, _user: User) -> List<Model> {
   var all = db.models.all().values()
   text_order.sort_by(edit all, model => model.details.full_name())
   all
+}
+
+pub fn model(db: State, _user: User, id: ModelId) -> Model {
+  db.models.get(id)
+    else fail calls.not_found("That model isn't in the book. It may have been deleted.")
 }

@@ -1,15 +1,60 @@
-// Listing device models.
+// Adding, editing and listing device models.
+import calls { Edit }
+import unicode
 import server/backend { User }
-import ../share/model { ModelDetails, ModelId }
+import ../share/model { Maker, ModelDetails, ModelId, ModelName }
 import ./access
-import ./state { State }
+import ./state { Model, State }
 
-pub data ListedModel { key id: ModelId, details: ModelDetails, is_supported: Bool }
+pub data ShownModel { key id: ModelId, details: ModelDetails, is_supported: Bool }
 
-export query list(user: User, db: State) -> List<ListedModel> {
-  access.models(db, user).map(model => ListedModel {
-    id: model.id,
-    details: model.details,
-    is_supported: model.is_supported,
-  })
+fn shown(model: Model) -> ShownModel {
+  ShownModel { id: model.id, details: model.details, is_supported: model.is_supported }
+}
+
+export query list(user: User, db: State) -> List<ShownModel> { access.models(db, user).map(shown) }
+
+export query one(user: User, db: State, id: ModelId) -> ShownModel {
+  shown(access.model(db, user, id))
+}
+
+export mutation add(_: User, edit db: State, details: ModelDetails) -> ModelId {
+  db.last_model_id += 1
+  id = ModelId(db.last_model_id)
+  db.models.insert(id, Model { id, details: accepted(db, id, details) })
+  id
+}
+
+export mutation update(
+  user: User,
+  edit db: State,
+  id: ModelId,
+  change: Edit<ModelDetails>,
+) -> ModelDetails {
+  saved = access.model(db, user, id)
+  details = accepted(db, id, change.over(saved.details))
+  if details != saved.details {
+    db.models.put(id, Model { ..saved, details, revision: saved.revision + 1 })
+  }
+
+  details
+}
+
+// Returns what was typed without stray spaces, and refuses it if another model has its name.
+fn accepted(db: State, id: ModelId, typed: ModelDetails) -> ModelDetails {
+  details = ModelDetails {
+    ..typed,
+    maker: Maker.of(Text(unicode.trim(typed.maker)))
+      else fail calls.invalid("Enter a maker.", field: "maker"),
+    name: ModelName.of(Text(unicode.trim(typed.name)))
+      else fail calls.invalid("Enter a name.", field: "name"),
+    platform: unicode.trim(typed.platform),
+  }
+
+  if db.models.find(it => it.name, state.name_key(details)) is some((other_id, other))
+      and other_id != id {
+    fail calls.invalid("{other.details.full_name()} is already in the book.", field: "name")
+  }
+
+  details
 }

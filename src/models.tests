@@ -1,12 +1,67 @@
-import server/scenarios { anonymous }
+import test_tabs { css }
+import server/scenarios { TestClient, anonymous }
 import ./account { joined }
 import ./main { play }
 
 with scenarios
 
+pub fn add_model(member: TestClient, name: Str) -> ModelId {
+  member.send(Server.models.add(ModelDetails { maker: "Acme", name }))
+}
+
 test "a new book has no models, and a visitor can't even learn that" {
   play(() => {
     expect joined("ann").send(Server.models.list()).is_empty()
     expect anonymous().send(Server.models.list()) fails e and e.kind is :signed_out
+  })
+}
+
+test "two models can't have the same name, whatever its capitals and spaces" {
+  play(() => {
+    ann = joined("ann")
+    (_, box) = (add_model(ann, "TV"), add_model(ann, "Box"))
+    expect add_model(ann, " tv ") fails e and e.message == "Acme TV is already in the book."
+    was = ann.send(Server.models.one(box)).details
+    renaming = Server.models.update(box, Edit.of(was, ModelDetails { ..was, name: "tv" }))
+    expect ann.send(renaming) fails e and e.message == "Acme TV is already in the book."
+  })
+}
+
+test "an edit to a model doesn't overwrite a colleague's" {
+  play(() => {
+    (ann, bo) = (joined("ann"), joined("bo"))
+    tv = add_model(ann, "TV")
+    was = ann.send(Server.models.one(tv)).details
+    _ = bo.send(Server.models.update(tv, Edit.of(was, ModelDetails { ..was, year: 2019 })))
+    expect ann.send(Server.models.update(tv, Edit.of(was, ModelDetails {
+      ..was,
+      name: "Set",
+    }))) fails _
+
+    expect ann.send(Server.models.one(tv)).details.year == 2019
+  })
+}
+
+test "an engineer adds a model, corrects it, and finds it in the table" with test_tabs {
+  play(() => {
+    tab = joined("ann").open_tab("/models")
+    expect tab.is_visible("Add the first television or player that you look after.")
+    tab.click("New model")
+    tab.type("Maker", "Roku")
+    tab.type("Name", "Express")
+    tab.type("Year", "19")
+    tab.click("Add to the book")
+    expect tab.is_visible("Enter a year such as 2019.")
+    tab.type("Year", "2019")
+    tab.click("Add to the book")
+    expect tab.is_visible("Roku Express") and tab.is_visible("Television · 2019")
+
+    tab.click("Edit")
+    tab.type("Kind", "player")
+    tab.type("Platform", "Roku OS 9")
+    tab.click("Save")
+    tab.click("Models")
+    expect tab.texts(css("tbody td"))
+      == ["Roku Express", "Streaming player", "Roku OS 9", "2019", "Supported"]
   })
 }

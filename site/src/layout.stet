@@ -1,4 +1,10 @@
 // What the screens share.
+import avatar { Avatar }
+import icons { Icon }
+import router
+import widgets/dialog
+import widgets/toasts
+import ../../src/account
 import ./sign_in { SignInAgain }
 
 // Goes around every screen.
@@ -6,13 +12,57 @@ pub view Layout(children: view()) {
   <title>"The Device Quirk Book"</title>
   if Server.session_ended { <SignInAgain/> }
 
-  // Put any header in here too. An invisible screen keeps its typing and its scroll position.
-  <div class.signed-out={Server.session_ended}>
-    <main class="flow narrow">children()</main>
-  </div>
+  // An invisible screen keeps its typing and its scroll position.
+  <div class.signed-out={Server.session_ended}>children()</div>
+  <dialog.ConfirmDialog/>
+  <toasts.ToastList/>
 
   // The last title wins, and the screen's may be private.
   if Server.session_ended { <title>"Sign in again"</title> }
+}
+
+// Goes around the screens that need an account.
+pub view Shell(children: view()) in Layout {
+  live name = await Server.account.my_name()
+  live is_lead = await Server.account.is_lead()
+
+  // Shows what colleagues do meanwhile.
+  task live { await Server.follow_changes() }
+
+  <div class="shell side">
+    <header>
+      <a class="brand" href="/"><span class="color-bars"></span>"Quirk Book"</a>
+      <nav aria-label="Sections">
+        <a href="/models" aria-current={current("models")}><Icon name={icons.tv}/>"Models"</a>
+        if @is_lead {
+          <a href="/people" class="wide-only" aria-current={current("people")}>
+            <Icon name={icons.users}/>"People"
+          </a>
+        }
+      </nav>
+      <div class="row me">
+        <a href="/account" aria-label="Your account">
+          <Avatar name={@name}/><span class="wide-only">{@name}</span>
+        </a>
+        <button class="ghost icon" aria-label="Sign out" on.click={Server.sign_out("/")}>
+          <Icon name={icons.log_out}/>
+        </button>
+      </div>
+    </header>
+    children()
+  </div>
+}
+
+fn current(section: Str) -> Str? {
+  if (router.segments().first() else "") == section { "page" } else { none }
+}
+
+// Goes around what a visitor can see.
+pub view Doorway(children: view()) in Layout {
+  <main class="flow doorway">
+    <a class="brand" href="/"><span class="color-bars"></span>"The Device Quirk Book"</a>
+    children()
+  </main>
 }
 
 // An input and its label. If what's typed is refused, Stet puts the reason after the label, inside

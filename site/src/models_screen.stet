@@ -1,14 +1,63 @@
-// The list of device models.
-import ../../src/models
-import ./layout { Layout }
+// The table of device models.
+import fields
+import icons { Icon }
+import extra/data_table { DataTable, column }
+import ../../share/model { ModelId }
+import ../../src/models { ShownModel }
+import ./layout { Shell }
+import ./model_form { NewModelDialog }
+import ./parts { SupportStatus, model_path }
 
-view ModelsScreen() at "/" in Layout {
+data Row { id: Int, name: Text, kind: Text, platform: Text, year: Int?, support: Text }
+
+Row is fields.Fields
+
+fn row_for(model: ShownModel) -> Row {
+  Row {
+    id: Int(model.id),
+    name: model.details.full_name(),
+    kind: model.details.kind.label,
+    platform: model.details.platform,
+    year: model.details.year,
+    support: if model.is_supported { "Supported" } else { "Dropped" },
+  }
+}
+
+view ModelsScreen() at "/models" in Shell {
   live all = await Server.models.list()
+  live columns = [
+    column("name", "Model"),
+    column("kind", "Kind", filter: true),
+    column("platform", "Platform"),
+    column("year", "Year"),
+    column("support", "Support", filter: true),
+  ]
+  live table =
+    data_table.table(@all.map(row_for), row => "{row.id}", @columns, default_sort: "name")
+  var is_adding = false
 
-  <h1>"Models"</h1>
-  <button on.click={Server.sign_out("/")}>"Sign out"</button>
-  if @all.is_empty() { <p class="empty">"There are no models yet."</p> }
-  <ul class="list">
-    for model in @all { <li>{model.details.full_name()}</li> }
-  </ul>
+  <title>"Models"</title>
+  <main class="flow">
+    <header>
+      <hgroup><h1>"Models"</h1><p>"Open a model for its settings sheet."</p></hgroup>
+      <button class="primary" on.click={@is_adding = true}>
+        <Icon name={icons.plus}/>"New model"
+      </button>
+    </header>
+    <DataTable
+      table={@table}
+      label="Models"
+      empty="Add the first television or player that you look after."
+    >
+      view cell(row, field) {
+        match field {
+          "name" => <a class="row-link" href={model_path(ModelId(row.id))}>{row.name}</a>
+          "year" => if row.year is some(year) { "{year}" }
+          "support" => <SupportStatus is_supported={row.support == "Supported"}/>
+          else => "{@table.cell_text(row, field)}"
+        }
+      }
+    </DataTable>
+    if @is_adding { <NewModelDialog on.close={@is_adding = false}/> }
+  </main>
 }
