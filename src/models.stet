@@ -21,6 +21,7 @@ export query one(user: User, db: State, id: ModelId) -> ShownModel {
 export mutation add(_: User, edit db: State, details: ModelDetails) -> ModelId {
   db.last_model_id += 1
   id = ModelId(db.last_model_id)
+  if not db.quirk_ids_of(id).is_empty() { panic("a model's id is never used twice") }
   db.models.insert(id, Model { id, details: accepted(db, id, details) })
   id
 }

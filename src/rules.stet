@@ -1,78 +1,81 @@
 // The rules about saved data. The server tests them after every change, whichever mutation made
 // it, and saves nothing if one is broken. Those with a `proved require` are also proved of every
 // mutation, including any that's added later.
-import server/saved_state { Checks, Tx }
-import ../share/model { ModelId }
-import ../share/quirk { QuirkId, max_settings, spelling_key }
-import ./roles { Role }
-import ./state { Quirk, State }
+part of state
 
-// Who may make which changes.
-pub fn check_change(before: State, after: State, edit tx: Tx) {
-  // A new table won't compile until it's listed here.
-  State { names, models, quirks, attachments: _, last_model_id: _, last_quirk_id: _ } = after
-  is_lead = tx.role >= Role.lead.rank()
+pub State is saved_state.Stored {
+  keeps_members = true
+  keeps_jobs = true
+  staff_role = Role.lead.rank()  // The lowest rank for an export that takes `Staff`.
 
-  only_own_name = names.all_changes(before.names, (member_id, _, _) => member_id == tx.user_id)
-  tx.guard_rule("only a lead can set someone else's name", only_own_name or is_lead)
+  // Who may make which changes.
+  fn rules(before: State, after: State, edit tx: saved_state.Tx) {
+    // A new table won't compile until it's listed here.
+    State { names, models, quirks, attachments: _, last_model_id: _, last_quirk_id: _ } = after
+    is_lead = tx.role >= Role.lead.rank()
 
-  same_support = models.all_changes(before.models, (_, old_model, new_model) => {
-    new_model?.is_supported == (old_model?.is_supported else true)
-  })
+    only_own_name = names.all_changes(before.names, (member_id, _, _) => member_id == tx.user_id)
+    tx.guard_rule("only a lead can set someone else's name", only_own_name or is_lead)
 
-  kept_support =
-    tx.keeps_rule("only a lead says which models are supported", same_support or is_lead)
-  proved require kept_support
-
-  none_retired = quirks.all_changes(before.quirks, (_, _, quirk) => quirk?.is_retired == false)
-  kept_retiring = tx.keeps_rule("only a lead retires or deletes a quirk", none_retired or is_lead)
-  proved require kept_retiring
-
-  none_in_use_deleted = models.all_changes(before.models, (_, old_model, new_model) => {
-    new_model is not none or old_model?.is_supported != true
-  })
-    and quirks.all_changes(before.quirks, (_, old_quirk, new_quirk) => {
-      new_quirk is not none or old_quirk?.is_retired != false
+    same_support = models.all_changes(before.models, (_, old_model, new_model) => {
+      new_model?.is_supported == (old_model?.is_supported else true)
     })
 
-  kept_in_use = tx.keeps_rule("nothing that's in use is deleted", none_in_use_deleted)
-  proved require kept_in_use
-}
+    kept_support =
+      tx.keeps_rule("only a lead says which models are supported", same_support or is_lead)
+    proved require kept_support
 
-// What's true of all the rows. A new release also tests this on the rows that it starts with.
-pub fn check_rows(before: State, after: State, edit checks: Checks) {
-  // A retired workaround and a supported model can meet in three ways, so that takes three rules.
-  attached_soundly = after.attachments.all_changes(before.attachments, (key, _, attachment) => {
-    attachment is none or is_sound(after, key.0, key.1)
-  })
+    none_retired = quirks.all_changes(before.quirks, (_, _, quirk) => quirk?.is_retired == false)
+    kept_retiring = tx.keeps_rule("only a lead retires or deletes a quirk", none_retired or is_lead)
+    proved require kept_retiring
 
-  kept_attaching = checks.keeps_rule("a retired workaround isn't attached", attached_soundly)
-  proved require kept_attaching
+    none_in_use_deleted = models.all_changes(before.models, (_, old_model, new_model) => {
+      new_model is not none or old_model?.is_supported != true
+    })
+      and quirks.all_changes(before.quirks, (_, old_quirk, new_quirk) => {
+        new_quirk is not none or old_quirk?.is_retired != false
+      })
 
-  retired_soundly = after.quirks.all_changes(before.quirks, (id, _, quirk) => {
-    quirk?.is_retired != true or after.model_ids_of(id).all(model => not after.is_supported(model))
-  })
+    kept_in_use = tx.keeps_rule("nothing that's in use is deleted", none_in_use_deleted)
+    proved require kept_in_use
+  }
 
-  kept_retiring = checks.keeps_rule("a workaround that's needed isn't retired", retired_soundly)
-  proved require kept_retiring
+  // What's true of all the rows. A new release also tests this on the rows that it starts with.
+  fn invariants(before: State, after: State, edit checks: saved_state.Checks) {
+    // A retired workaround and a supported model can meet in three ways, so that takes three rules.
+    attached_soundly = after.attachments.all_changes(before.attachments, (key, _, attachment) => {
+      attachment is none or is_sound(after, key.0, key.1)
+    })
 
-  supported_soundly = after.models.all_changes(before.models, (id, old_model, model) => {
-    model?.is_supported != true
-      or old_model?.is_supported == true
-      or after.quirk_ids_of(id).all(quirk => not after.is_retired(quirk))
-  })
+    kept_attaching = checks.keeps_rule("a retired workaround isn't attached", attached_soundly)
+    proved require kept_attaching
 
-  kept_supporting =
-    checks.keeps_rule("a model isn't supported without its workarounds", supported_soundly)
-  proved require kept_supporting
+    retired_soundly = after.quirks.all_changes(before.quirks, (id, _, quirk) => {
+      quirk?.is_retired != true
+        or after.model_ids_of(id).all(model => not after.is_supported(model))
+    })
 
-  checks.guard_rule("an attachment has a quirk and a model", has_no_loose_ends(before, after))
+    kept_retiring = checks.keeps_rule("a workaround that's needed isn't retired", retired_soundly)
+    proved require kept_retiring
 
-  are_well_named = after.quirks.all_changes(before.quirks, (_, _, changed) => {
-    has_good_settings(after, changed else return true)
-  })
+    supported_soundly = after.models.all_changes(before.models, (id, old_model, model) => {
+      model?.is_supported != true
+        or old_model?.is_supported == true
+        or after.quirk_ids_of(id).all(quirk => not after.is_retired(quirk))
+    })
 
-  checks.guard_rule("a workaround has settings, each named once and one way", are_well_named)
+    kept_supporting =
+      checks.keeps_rule("a model isn't supported without its workarounds", supported_soundly)
+    proved require kept_supporting
+
+    checks.guard_rule("an attachment has a quirk and a model", has_no_loose_ends(before, after))
+
+    are_well_named = after.quirks.all_changes(before.quirks, (_, _, changed) => {
+      has_good_settings(after, changed else return true)
+    })
+
+    checks.guard_rule("a workaround has settings, each named once and one way", are_well_named)
+  }
 }
 
 fn is_sound(db: State, quirk_id: QuirkId, model_id: ModelId) -> Bool {

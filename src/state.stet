@@ -1,13 +1,14 @@
 // What the server saves. rules.stet says what has to be true of it. Rows are held in memory, and
 // each change is synced to a log on disk before the reply is sent.
+part rules
+
 import unicode
 import server/members
 import server/saved_state
 import server/store
 import ../share/model { ModelDetails, ModelId }
-import ../share/quirk { QuirkDetails, QuirkId, spelling_key }
+import ../share/quirk { QuirkDetails, QuirkId, max_settings, spelling_key }
 import ./roles { Role }
-import ./rules
 
 pub type UserName = Text
   where not it.is_blank() and it.char_count() <= 100, "Enter a name of up to 100 characters."
@@ -65,20 +66,6 @@ pub const store_options: saved_state.Options = saved_state.Options {
     names: :confirmed_emails,
     top_role: Role.admin.rank(),  // So that an admin who leaves can be removed by another.
   },
-}
-
-pub State is saved_state.Stored {
-  keeps_members = true
-  keeps_jobs = true
-  staff_role = Role.lead.rank()  // The lowest rank for an export that takes `Staff`.
-
-  fn rules(before: State, after: State, edit tx: saved_state.Tx) {
-    rules.check_change(before, after, edit tx)
-  }
-
-  fn invariants(before: State, after: State, edit checks: saved_state.Checks) {
-    rules.check_rows(before, after, edit checks)
-  }
 }
 
 pub fn State.is_supported(self, id: ModelId) -> Bool { @models.get(id)?.is_supported == true }

@@ -1,9 +1,6 @@
 // These tests break each rule on purpose. The mutations never do, so nothing else would notice if a
 // rule were weakened or removed.
-import server/saved_state
-import ../share/model { ModelDetails }
-import ../share/quirk { QuirkDetails, Setting }
-import ./state { Attachment, Model }
+import ../share/quirk { Setting }
 
 const tv = ModelId(1)
 const old_box = ModelId(2)
