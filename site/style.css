@@ -27,6 +27,18 @@
 /* Parts of several screens */
 .facts { display: flex; flex-wrap: wrap; align-items: center; gap: 0.25rem 0.875rem }
 .field-pair { display: grid; grid-template-columns: repeat(auto-fit, minmax(11rem, 1fr)); gap: 1rem }
+.prose { max-width: 70ch; white-space: pre-wrap; overflow-wrap: anywhere }
+h1 { overflow-wrap: anywhere }
+.quirk-number { color: var(--muted-foreground); font-variant-numeric: tabular-nums; white-space: nowrap }
+
+/* Settings */
+code { padding: 0; background: none; overflow-wrap: anywhere }
+code.value { padding: 0.125rem 0.375rem; border-radius: 4px; background: var(--selected); color: var(--primary-text); font-weight: 600; white-space: pre-wrap }
+.workaround { display: grid; gap: 0.5rem; margin: 0; padding: 0.875rem 1rem; border: 1px solid var(--border); border-radius: var(--radius); background: var(--muted); list-style: none }
+.setting-names { display: block; color: var(--muted-foreground) }
+.setting-row { display: grid; grid-template-columns: 3fr auto 2fr auto; align-items: baseline; gap: 0.5rem }
+.setting-row input { width: 100%; min-width: 0; font-family: var(--font-mono, monospace) }
+.setting-row button { align-self: start }
 
 /* Signing in */
 .doorway { max-width: 28rem; padding-block-start: 12vh }

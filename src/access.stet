@@ -4,7 +4,8 @@ import calls
 import extra/text_order
 import server/backend { User }
 import ../share/model { ModelId }
-import ./state { Model, State }
+import ../share/quirk { QuirkId, quirk_number }
+import ./state { Model, Quirk, State }
 
 // Every model, in the order of their names.
 pub fn models(db: State, _user: User) -> List<Model> {
@@ -16,4 +17,24 @@ pub fn models(db: State, _user: User) -> List<Model> {
 pub fn model(db: State, _user: User, id: ModelId) -> Model {
   db.models.get(id)
     else fail calls.not_found("That model isn't in the book. It may have been deleted.")
+}
+
+// Every quirk, oldest first.
+pub fn quirks(db: State, _user: User) -> List<Quirk> { db.quirks.all().values() }
+
+pub fn quirk(db: State, _user: User, id: QuirkId) -> Quirk {
+  db.quirks.get(id)
+    else fail calls.not_found("{quirk_number(id)} isn't in the book. It may have been deleted.")
+}
+
+// A quirk that may be edited or attached.
+pub fn quirk_in_use(db: State, user: User, id: QuirkId) -> Quirk {
+  saved = quirk(db, user, id)
+  if saved.is_retired {
+    fail calls.invalid(
+      "{quirk_number(id)} has been retired. If it's still needed, bring it back first."
+    )
+  }
+
+  saved
 }

@@ -8,6 +8,9 @@ import ./model_screen
 import ./models_screen
 import ./overview_screen
 import ./people_screen
+import ./quirk_editor
+import ./quirk_screen
+import ./quirks_screen
 import ./reset_screens
 import ./sign_in { SignInForm }
 

@@ -1,5 +1,6 @@
 // What the screens share.
 import avatar { Avatar }
+import drafts
 import icons { Icon }
 import router
 import widgets/dialog
@@ -14,6 +15,7 @@ pub view Layout(children: view()) {
 
   // An invisible screen keeps its typing and its scroll position.
   <div class.signed-out={Server.session_ended}>children()</div>
+  <drafts.UnsavedDrafts/>
   <dialog.ConfirmDialog/>
   <toasts.ToastList/>
 
@@ -34,6 +36,7 @@ pub view Shell(children: view()) in Layout {
       <a class="brand" href="/"><span class="color-bars"></span>"Quirk Book"</a>
       <nav aria-label="Sections">
         <a href="/models" aria-current={current("models")}><Icon name={icons.tv}/>"Models"</a>
+        <a href="/quirks" aria-current={current("quirks")}><Icon name={icons.bug}/>"Quirks"</a>
         if @is_lead {
           <a href="/people" class="wide-only" aria-current={current("people")}>
             <Icon name={icons.users}/>"People"

@@ -1,0 +1,158 @@
+// The screens that describe a new quirk, and edit one.
+import drafts
+import editing { Draft }
+import icons { Icon }
+import router
+import ../../share/quirk { Area, QuirkDetails, QuirkId, Setting, max_settings, quirk_number }
+import ../../src/quirks
+import ./layout { Field, Shell }
+import ./parts { quirk_path }
+
+view NewQuirkScreen() at "/quirks/new" in Shell {
+  var draft = Draft<QuirkDetails>.blank().preset((edit new) => new.settings.add().row.set(0))
+
+  <title>"New quirk"</title>
+  <main class="flow narrow">
+    <h1>"New quirk"</h1>
+    <form
+      edits={edit @draft}
+      key={0}
+      on.submit={
+        id = await Server.quirks.add(form)
+        router.push(quirk_path(id))
+      }
+    >
+      <QuirkFields quirk={edit @draft}/>
+      <drafts.Autosave name="new quirk"/>
+      <footer>
+        <button
+          type="button"
+          on.click={
+            form.reset()
+            router.push("/quirks")
+          }
+        >
+          "Cancel"
+        </button>
+        <button class="primary">"Add to the book"</button>
+      </footer>
+    </form>
+  </main>
+}
+
+view EditQuirkScreen(id: Int) at "/quirks/{id}/edit" in Shell {
+  live quirk = await Server.quirks.one(QuirkId(id))
+  var draft = Draft.of(@quirk.details)
+
+  <title>"Edit {quirk_number(@quirk.id)}"</title>
+  <main class="flow narrow">
+    <h1>"Edit {quirk_number(@quirk.id)}"</h1>
+    <form
+      edits={edit @draft}
+      key={id}
+      on.submit={
+        await Server.quirks.update(@quirk.id, form)
+        router.push(quirk_path(@quirk.id))
+      }
+    >
+      <QuirkFields quirk={edit @draft}/>
+      <drafts.Autosave name="quirk"/>
+      <footer>
+        <button
+          type="button"
+          on.click={
+            form.reset()
+            router.push(quirk_path(@quirk.id))
+          }
+        >
+          "Cancel"
+        </button>
+        <button class="primary">"Save"</button>
+      </footer>
+    </form>
+  </main>
+}
+
+view QuirkFields(edit quirk: Draft<QuirkDetails>) {
+  <Field
+    label="Title"
+    value={edit @quirk.title}
+    placeholder="Picture freezes after an ad break"
+    required
+    autofocus
+  />
+  <div class="field-pair">
+    <label>
+      "Area"
+      <select value={edit @quirk.area}>
+        for area in Area.all { <option value={area.name}>{area.label}</option> }
+      </select>
+    </label>
+    <Field label="Ticket" value={edit @quirk.ticket} placeholder="PLAY-1234"/>
+  </div>
+  <div>
+    <label>
+      "What happens"
+      <textarea
+        value={edit @quirk.description}
+        placeholder="What viewers see, how to reproduce it, and why the workaround helps"
+      ></textarea>
+    </label>
+  </div>
+  <fieldset>
+    <legend>"Workaround"</legend>
+    for i, setting in @quirk.settings {
+      <SettingFields
+        setting={edit @quirk.settings[i]}
+        number={i + 1}
+        may_remove={@quirk.settings.size > 1}
+        on.remove={_ = @quirk.settings.remove(i)}
+      />
+    }
+    <div>
+      <button
+        type="button"
+        class="small"
+        disabled={@quirk.settings.size >= max_settings}
+        on.click={@quirk.settings.add().row.set(Random.below(1 << 50))}
+      >
+        <Icon name={icons.plus}/>"Add a setting"
+      </button>
+    </div>
+  </fieldset>
+}
+
+view SettingFields(edit setting: Draft<Setting>, number: Int, may_remove: Bool, on.remove) {
+  <div class="setting-row">
+    <div>
+      <input
+        aria-label="Setting {number}"
+        value={edit @setting.name}
+        placeholder="Setting"
+        autocapitalize="off"
+        spellcheck="false"
+        required
+      />
+    </div>
+    <span class="muted">"="</span>
+    <div>
+      <input
+        aria-label="Value {number}"
+        value={edit @setting.value}
+        placeholder="Value"
+        autocapitalize="off"
+        spellcheck="false"
+        required
+      />
+    </div>
+    <button
+      type="button"
+      class="ghost icon"
+      aria-label="Remove setting {number}"
+      disabled={not may_remove}
+      on.click={on.remove()}
+    >
+      <Icon name={icons.x}/>
+    </button>
+  </div>
+}

@@ -1,0 +1,56 @@
+// The table of quirks.
+import fields
+import icons { Icon }
+import extra/data_table { DataTable, column }
+import ../../share/quirk { Area, QuirkId, quirk_number }
+import ../../src/quirks { ShownQuirk }
+import ./layout { Shell }
+import ./parts { AreaBadge, quirk_path }
+
+// The search also reads `number` and `text`, which have no column.
+data Row { id: Int, number: Text, title: Text, area: Area, settings: Text, text: Text }
+
+Row is fields.Fields
+
+fn row_for(quirk: ShownQuirk) -> Row {
+  Row {
+    id: Int(quirk.id),
+    number: quirk_number(quirk.id),
+    title: quirk.details.title,
+    area: quirk.details.area,
+    settings: quirk.details.settings.map(setting => setting.name).join(", "),
+    text: "{quirk.details.ticket} {quirk.details.description}",
+  }
+}
+
+view QuirksScreen() at "/quirks" in Shell {
+  live all = await Server.quirks.list()
+  live areas = Area.all.map(area => data_table.FilterOption { value: area.name, label: area.label })
+  live columns = [
+    column("id", "No.", also_shows: ["number"]),
+    column("title", "Quirk", cell_class: "wrap", also_shows: ["settings", "text"]),
+    column("area", "Area", options: @areas),
+  ]
+  live table = data_table.table(@all.map(row_for), row => row.number, @columns, default_sort: "-id")
+
+  <title>"Quirks"</title>
+  <main class="flow">
+    <header>
+      <hgroup><h1>"Quirks"</h1><p>"Search by symptom, setting or ticket."</p></hgroup>
+      <a class="button primary" href="/quirks/new"><Icon name={icons.plus}/>"New quirk"</a>
+    </header>
+    <DataTable table={@table} label="Quirks" empty="Nobody has described a quirk yet.">
+      view cell(row, field) {
+        match field {
+          "id" => <span class="quirk-number">{row.number}</span>
+          "title" => {
+            <a class="row-link" href={quirk_path(QuirkId(row.id))}>{row.title}</a>
+            <small class="setting-names"><code>{row.settings}</code></small>
+          }
+          "area" => <AreaBadge area={row.area}/>
+          else => "{@table.cell_text(row, field)}"
+        }
+      }
+    </DataTable>
+  </main>
+}

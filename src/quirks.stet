@@ -1,0 +1,87 @@
+// Describing quirks and their workarounds.
+import calls { Edit }
+import unicode
+import server/backend { User }
+import ../share/quirk {
+  QuirkDetails, QuirkId, Setting, SettingValue, Title, max_settings, spelling_key,
+}
+import ./access
+import ./state { Quirk, State }
+
+pub data ShownQuirk { key id: QuirkId, details: QuirkDetails, is_retired: Bool }
+
+fn shown(quirk: Quirk) -> ShownQuirk {
+  ShownQuirk { id: quirk.id, details: quirk.details, is_retired: quirk.is_retired }
+}
+
+export query list(user: User, db: State) -> List<ShownQuirk> { access.quirks(db, user).map(shown) }
+
+export query one(user: User, db: State, id: QuirkId) -> ShownQuirk {
+  shown(access.quirk(db, user, id))
+}
+
+export mutation add(_: User, edit db: State, details: QuirkDetails) -> QuirkId {
+  db.last_quirk_id += 1
+  id = QuirkId(db.last_quirk_id)
+  db.quirks.insert(id, Quirk { id, details: accepted(db, id, details) })
+  id
+}
+
+export mutation update(
+  user: User,
+  edit db: State,
+  id: QuirkId,
+  change: Edit<QuirkDetails>,
+) -> QuirkDetails {
+  saved = access.quirk_in_use(db, user, id)
+  details = accepted(db, id, change.over(saved.details))
+  if details != saved.details {
+    db.quirks.put(id, Quirk { ..saved, details, revision: saved.revision + 1 })
+  }
+
+  details
+}
+
+// Returns what was typed without stray spaces, or refuses it.
+fn accepted(db: State, id: QuirkId, typed: QuirkDetails) -> QuirkDetails {
+  check_settings(db, id, typed.settings)
+  QuirkDetails {
+    ..typed,
+    title: Title.of(Text(unicode.trim(typed.title)))
+      else fail calls.invalid("Enter a title.", field: "title"),
+    ticket: unicode.trim(typed.ticket),
+    settings: typed.settings.map(trimmed),
+  }
+}
+
+// A space after a value mustn't make a clash that nobody can see.
+fn trimmed(setting: Setting) -> Setting {
+  value = SettingValue.of(Text(unicode.trim(setting.value)))
+    else fail calls.invalid("Give {setting.name} a value.")
+  Setting { ..setting, value }
+}
+
+fn check_settings(db: State, id: QuirkId, settings: [Setting]) {
+  if not (1 <= settings.size <= max_settings) {
+    fail calls.invalid("Give the workaround from 1 to {max_settings} settings.")
+  }
+
+  var keys = Set<Text>(), rows = Set<Int>()
+  for i, setting in settings {
+    field = "settings[{i}].name"
+    if not rows.add(setting.row) {
+      fail calls.invalid("Two rows have got mixed up. Reload the page.")
+    }
+
+    if not keys.add(spelling_key(setting.name)) {
+      fail calls.invalid("This workaround already has that setting.", field: field)
+    }
+
+    if db.other_spelling(setting.name, id) is some(spelling) {
+      fail calls.invalid(
+        "The book spells this {spelling}. Use that, so that clashes are found.",
+        field: field,
+      )
+    }
+  }
+}

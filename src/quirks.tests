@@ -1,0 +1,133 @@
+import test_tabs { css }
+import server/scenarios { TestClient, kill, start, wait }
+import ./account { joined }
+import ./main { play }
+
+with scenarios
+
+// Reads settings such as "buffer=20 hdr=off".
+pub fn settings_from(text: Str) -> List<Setting> {
+  var settings = List<Setting>()
+  for word in text.words() {
+    (name, value) = word.cut('=')
+    settings.push(Setting { row: settings.size, name, value: value else panic("no value") })
+  }
+
+  settings
+}
+
+pub fn add_quirk(member: TestClient, title: Str, settings: Str) -> QuirkId {
+  member.send(Server.quirks.add(QuirkDetails { title, settings: settings_from(settings) }))
+}
+
+pub fn set_workaround(member: TestClient, id: QuirkId, settings: Str) {
+  was = member.send(Server.quirks.one(id)).details
+  now = QuirkDetails { ..was, settings: settings_from(settings) }
+  _ = member.send(Server.quirks.update(id, Edit.of(was, now)))
+}
+
+test "a workaround needs a setting, and can't have one twice or too many" {
+  play(() => {
+    ann = joined("ann")
+    too_many = List.filled_by(31, i => "s{i}=1").join(" ")
+    expect add_quirk(ann, "Stall", each("", too_many)) fails e
+      and e.message == "Give the workaround from 1 to 30 settings."
+    expect add_quirk(ann, "Stall", "maxBuffer=1 max_buffer=2") fails e
+      and e.message == "This workaround already has that setting."
+    stall = add_quirk(ann, "Stall", "buffer=1")
+    expect set_workaround(ann, stall, "") fails e and e.kind is :invalid
+  })
+}
+
+test "a setting has one spelling, which its only quirk may change" {
+  play(() => {
+    ann = joined("ann")
+    stall = add_quirk(ann, "Stall", "maxBuffer=1")
+    expect add_quirk(ann, "Crash", "max_buffer=2") fails e
+      and e.message.starts_with("The book spells this maxBuffer.")
+    set_workaround(ann, stall, "max_buffer=1")
+    _ = add_quirk(ann, "Crash", "max_buffer=2")
+    expect set_workaround(ann, stall, "maxBuffer=1") fails e and e.kind is :invalid
+  })
+}
+
+test "a quirk is added once, even if it's sent again after the server is killed" {
+  play(() => {
+    ann = joined("ann")
+    same_call = ann.with_header("idempotency-key", "k1")
+    _ = add_quirk(same_call, "Stall", "buffer=1")
+    kill()
+    start([])
+    expect add_quirk(same_call, "Stall", "buffer=1") == QuirkId(1)
+    expect add_quirk(ann, "Crash", "buffer=1") == QuirkId(2)
+  })
+}
+
+// ## Through the page
+
+test "an engineer describes a quirk, and is shown their mistakes" with test_tabs {
+  play(() => {
+    ann = joined("ann")
+    _ = add_quirk(ann, "Crash", "maxHeight=720")
+    tab = ann.open_tab("/quirks")
+    tab.click("New quirk")
+    tab.type("Title", "Stall")
+    tab.type("Setting 1", "buffer goal")
+    tab.type("Value 1", " 20 ")
+    tab.click("Add a setting")
+    tab.type("Setting 2", "max_height")
+    tab.type("Value 2", "1080")
+    tab.click("Add to the book")
+    expect tab.is_visible("Begin with a letter, and use up to 80 letters, digits, dots, _ or -.")
+    tab.type("Setting 1", "bufferGoal")
+    tab.click("Add to the book")
+    expect tab.has_text(css(".setting-row .field-error"), "The book spells this maxHeight.")
+    tab.type("Setting 2", "maxHeight")
+    tab.set_network(each(:ok, :lost_reply(1)))
+    tab.click("Add to the book")
+    wait(20s)
+    expect tab.address() == "/quirks/2"
+    expect tab.texts(css(".workaround li")) == ["bufferGoal = 20", "maxHeight = 1080"]
+    expect ann.send(Server.quirks.list()).map(it => it.details.settings[0].value) == ["720", "20"]
+  })
+}
+
+test "Cancel leaves the editor, and forgets what was typed" with test_tabs {
+  play(() => {
+    ann = joined("ann")
+    _ = add_quirk(ann, "Stall", "buffer=20")
+    tab = ann.open_tab("/quirks/1/edit")
+    tab.type("Value 1", "5")
+    tab.click("Cancel")
+    expect tab.texts(css(".workaround li")) == ["buffer = 20"]
+    tab.click("Edit")
+    expect tab.value("Value 1") == "20"
+  })
+}
+
+test "of two engineers who change the same value, the second is asked which to keep"
+    with test_tabs {
+  play(() => {
+    ann = joined("ann")
+    stall = add_quirk(ann, "Stall", "buffer=20")
+    (anns, bos) = (ann.open_tab("/quirks/1/edit"), joined("bo").open_tab("/quirks/1/edit"))
+    anns.type("Value 1", "30")
+    bos.type("Value 1", "40")
+    anns.click("Save")
+    bos.click("Save")
+    expect bos.has_text(css("form"), "This changed to “30” while you were editing")
+    expect ann.send(Server.quirks.one(stall)).details.settings[0].value == "30"
+  })
+}
+
+test "the table finds a quirk by its number or its setting" with test_tabs {
+  play(() => {
+    ann = joined("ann")
+    _ = (add_quirk(ann, "Stall", "buffer=20"), add_quirk(ann, "Flicker", "hdr=off"))
+    tab = ann.open_tab("/quirks")
+    expect tab.texts(css("tbody a")) == ["Flicker", "Stall"]
+    tab.type("Search", each("hdr", "Q-2"))
+    wait(1s)
+    expect tab.texts(css("tbody a")) == ["Flicker"]
+  })
+}
