@@ -35,3 +35,6 @@ pub fn ModelDetails.summary(self) -> Text {
   if @year is some(year) { text.add(" · {year}") }
   text
 }
+
+// Enough of a model to name it and link to it.
+pub data ModelRef { key id: ModelId, name: Text, is_supported: Bool }

@@ -51,6 +51,11 @@ pub data QuirkDetails {
   settings: List<Setting>,
 }
 
+// Enough of a quirk to name it and link to it.
+pub data QuirkRef { key id: QuirkId, title: Text, is_retired: Bool }
+
+pub fn QuirkRef.label(self) -> Text { "{quirk_number(@id)} {@title}" }
+
 test "a setting's name is a letter and then plain ASCII" {
   expect is_setting_name(each("a", "abr.max-height_2", "x".repeat(80)))
   expect not is_setting_name(each("", "2x", ".a", "a b", "a ", "bufférGoal", "x".repeat(81)))

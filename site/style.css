@@ -30,6 +30,11 @@
 .prose { max-width: 70ch; white-space: pre-wrap; overflow-wrap: anywhere }
 h1 { overflow-wrap: anywhere }
 .quirk-number { color: var(--muted-foreground); font-variant-numeric: tabular-nums; white-space: nowrap }
+.reference { color: var(--foreground); font-weight: 500; text-decoration: none; overflow-wrap: anywhere }
+.reference:hover { color: var(--primary-text); text-decoration: underline }
+.reference.past { color: var(--muted-foreground); font-weight: 400 }
+.attach { display: grid; grid-template-columns: minmax(0, 1fr) auto; align-items: start; gap: 0.5rem }
+.attached > li { flex-wrap: nowrap }
 
 /* Settings */
 code { padding: 0; background: none; overflow-wrap: anywhere }

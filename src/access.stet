@@ -7,11 +7,15 @@ import ../share/model { ModelId }
 import ../share/quirk { QuirkId, quirk_number }
 import ./state { Model, Quirk, State }
 
-// Every model, in the order of their names.
-pub fn models(db: State, _user: User) -> List<Model> {
-  var all = db.models.all().values()
-  text_order.sort_by(edit all, model => model.details.full_name())
-  all
+pub fn models(db: State, _user: User) -> List<Model> { by_name(db.models.all().values()) }
+
+pub fn models_with(db: State, _user: User, id: QuirkId) -> List<Model> {
+  by_name(db.model_ids_of(id).filter_map(model_id => db.models.get(model_id)))
+}
+
+fn by_name(take models: List<Model>) -> List<Model> {
+  text_order.sort_by(edit models, model => model.details.full_name())
+  models
 }
 
 pub fn model(db: State, _user: User, id: ModelId) -> Model {
@@ -21,6 +25,10 @@ pub fn model(db: State, _user: User, id: ModelId) -> Model {
 
 // Every quirk, oldest first.
 pub fn quirks(db: State, _user: User) -> List<Quirk> { db.quirks.all().values() }
+
+pub fn quirks_on(db: State, _user: User, id: ModelId) -> List<Quirk> {
+  db.quirk_ids_of(id).filter_map(quirk_id => db.quirks.get(quirk_id))
+}
 
 pub fn quirk(db: State, _user: User, id: QuirkId) -> Quirk {
   db.quirks.get(id)

@@ -2,7 +2,7 @@
 import calls { Edit }
 import unicode
 import server/backend { User }
-import ../share/model { Maker, ModelDetails, ModelId, ModelName }
+import ../share/model { Maker, ModelDetails, ModelId, ModelName, ModelRef }
 import ./access
 import ./state { Model, State }
 
@@ -13,6 +13,10 @@ fn shown(model: Model) -> ShownModel {
 }
 
 export query list(user: User, db: State) -> List<ShownModel> { access.models(db, user).map(shown) }
+
+export query choices(user: User, db: State) -> List<ModelRef> {
+  access.models(db, user).map(model => model.reference())
+}
 
 export query one(user: User, db: State, id: ModelId) -> ShownModel {
   shown(access.model(db, user, id))

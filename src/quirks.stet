@@ -1,11 +1,13 @@
 // Describing quirks and their workarounds.
 import calls { Edit }
 import unicode
-import server/backend { User }
+import server/backend { Tx, User }
+import ../share/model { ModelId }
 import ../share/quirk {
-  QuirkDetails, QuirkId, Setting, SettingValue, Title, max_settings, spelling_key,
+  QuirkDetails, QuirkId, QuirkRef, Setting, SettingValue, Title, max_settings, spelling_key,
 }
 import ./access
+import ./attachments
 import ./state { Quirk, State }
 
 pub data ShownQuirk { key id: QuirkId, details: QuirkDetails, is_retired: Bool }
@@ -16,14 +18,26 @@ fn shown(quirk: Quirk) -> ShownQuirk {
 
 export query list(user: User, db: State) -> List<ShownQuirk> { access.quirks(db, user).map(shown) }
 
+// The quirks that can be attached.
+export query choices(user: User, db: State) -> List<QuirkRef> {
+  access.quirks(db, user).filter(quirk => not quirk.is_retired).map(quirk => quirk.reference())
+}
+
 export query one(user: User, db: State, id: QuirkId) -> ShownQuirk {
   shown(access.quirk(db, user, id))
 }
 
-export mutation add(_: User, edit db: State, details: QuirkDetails) -> QuirkId {
+export mutation add(
+  user: User,
+  edit db: State,
+  edit tx: Tx,
+  model_ids: List<ModelId>,
+  details: QuirkDetails,
+) -> QuirkId {
   db.last_quirk_id += 1
   id = QuirkId(db.last_quirk_id)
   db.quirks.insert(id, Quirk { id, details: accepted(db, id, details) })
+  attachments.attach(user, edit db, tx, id, model_ids)
   id
 }
 

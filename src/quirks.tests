@@ -16,8 +16,8 @@ pub fn settings_from(text: Str) -> List<Setting> {
   settings
 }
 
-pub fn add_quirk(member: TestClient, title: Str, settings: Str) -> QuirkId {
-  member.send(Server.quirks.add(QuirkDetails { title, settings: settings_from(settings) }))
+pub fn add_quirk(member: TestClient, title: Str, settings: Str, on: List<ModelId> = []) -> QuirkId {
+  member.send(Server.quirks.add(on, QuirkDetails { title, settings: settings_from(settings) }))
 }
 
 pub fn set_workaround(member: TestClient, id: QuirkId, settings: Str) {

@@ -6,8 +6,8 @@ import unicode
 import server/members
 import server/saved_state
 import server/store
-import ../share/model { ModelDetails, ModelId }
-import ../share/quirk { QuirkDetails, QuirkId, max_settings, spelling_key }
+import ../share/model { ModelDetails, ModelId, ModelRef }
+import ../share/quirk { QuirkDetails, QuirkId, QuirkRef, max_settings, spelling_key }
 import ./roles { Role }
 
 pub type UserName = Text
@@ -15,6 +15,10 @@ pub type UserName = Text
 
 // `revision` goes up with each change, so that a decision from an old screen can be refused.
 pub data Model { id: ModelId, details: ModelDetails, is_supported: Bool = true, revision: Int = 1 }
+
+pub fn Model.reference(self) -> ModelRef {
+  ModelRef { id: @id, name: @details.full_name(), is_supported: @is_supported }
+}
 
 pub data ModelIndexes { name: store.Index<Text> }
 
@@ -25,6 +29,10 @@ pub ModelIndexes is store.Indexes<ModelId, Model> {
 pub fn name_key(details: ModelDetails) -> Text { unicode.name_key(details.full_name()) }
 
 pub data Quirk { id: QuirkId, details: QuirkDetails, is_retired: Bool = false, revision: Int = 1 }
+
+pub fn Quirk.reference(self) -> QuirkRef {
+  QuirkRef { id: @id, title: @details.title, is_retired: @is_retired }
+}
 
 pub data QuirkIndexes { setting: store.Index<Text> }
 

@@ -1,13 +1,18 @@
 // One device model.
 import icons { Icon }
 import ../../share/model { ModelId }
+import ../../share/quirk { QuirkId }
+import ../../src/attachments { ShownAttachment }
 import ../../src/models
+import ../../src/quirks
+import ./attaching { AttachForm, AttachmentRow, quirk_option }
 import ./layout { Shell }
 import ./model_form { EditModelDialog }
-import ./parts { SupportStatus }
+import ./parts { QuirkLink, SupportStatus }
 
 view ModelScreen(id: Int) at "/models/{id}" in Shell {
   live model = await Server.models.one(ModelId(id))
+  live attached = await Server.attachments.of_model(ModelId(id))
   var is_editing = false
 
   <title>{@model.details.full_name()}</title>
@@ -21,8 +26,32 @@ view ModelScreen(id: Int) at "/models/{id}" in Shell {
       </hgroup>
       <button on.click={@is_editing = true}><Icon name={icons.pencil}/>"Edit"</button>
     </header>
+    <ModelQuirks id={@model.id} attached={@attached}/>
     if @is_editing {
       <EditModelDialog model={@model} on.close={@is_editing = false}/>
     }
   </main>
+}
+
+view ModelQuirks(id: ModelId, attached: [ShownAttachment]) {
+  live all = Server.quirks.choices()
+  live others = (@all else []).filter(quirk => not attached.any(it => it.quirk.id == quirk.id))
+
+  <section>
+    <header>
+      <h2>"Quirks"</h2>
+      <a href="/quirks/new?model={Int(id)}">"Describe a new one"</a>
+    </header>
+    <AttachForm
+      label="Find quirks"
+      options={@others.map(quirk_option)}
+      on.attach={await Server.attachments.add(value.map(it => QuirkId(it)), [id])}
+    />
+    if attached.is_empty() { <p class="muted">"It has no known quirks."</p> }
+    <ul class="list attached" tabindex="-1">
+      for attachment in attached key attachment.quirk.id {
+        <AttachmentRow attachment={attachment}><QuirkLink quirk={attachment.quirk}/></AttachmentRow>
+      }
+    </ul>
+  </section>
 }

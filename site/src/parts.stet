@@ -1,9 +1,23 @@
 // Small pieces that several screens draw.
-import ../../share/model { ModelId }
-import ../../share/quirk { Area, QuirkId, Setting }
+import ../../share/model { ModelId, ModelRef }
+import ../../share/quirk { Area, QuirkId, QuirkRef, Setting, quirk_number }
 
 pub fn quirk_path(id: QuirkId) -> Href { "/quirks/{Int(id)}" }
 pub fn model_path(id: ModelId) -> Href { "/models/{Int(id)}" }
+
+pub view ModelLink(model: ModelRef) {
+  <a class="reference" class.past={not model.is_supported} href={model_path(model.id)}>
+    {model.name}
+    if not model.is_supported { <span class="muted">" (dropped)"</span> }
+  </a>
+}
+
+pub view QuirkLink(quirk: QuirkRef) {
+  <a class="reference" class.past={quirk.is_retired} href={quirk_path(quirk.id)}>
+    <span class="quirk-number">{quirk_number(quirk.id)}</span>" {quirk.title}"
+    if quirk.is_retired { <span class="muted">" (retired)"</span> }
+  </a>
+}
 
 pub view SupportStatus(is_supported: Bool) {
   <span class="status" class.success={is_supported}>

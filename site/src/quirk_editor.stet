@@ -3,12 +3,20 @@ import drafts
 import editing { Draft }
 import icons { Icon }
 import router
+import widgets/combobox { Option }
+import ../../share/model { ModelId }
 import ../../share/quirk { Area, QuirkDetails, QuirkId, Setting, max_settings, quirk_number }
+import ../../src/models
 import ../../src/quirks
+import ./attaching { Picker, ids_in, model_option }
 import ./layout { Field, Shell }
 import ./parts { quirk_path }
 
-view NewQuirkScreen() at "/quirks/new" in Shell {
+// A model's screen passes its id as `model`, so that the quirk starts out attached to it.
+view NewQuirkScreen(model: Int? = none) at "/quirks/new" in Shell {
+  live all = await Server.models.choices()
+  var chosen: List<Option> = @all.filter(it => model == Int(it.id)).map(model_option)
+  live model_ids = ids_in(@chosen).map(id => ModelId(id))
   var draft = Draft<QuirkDetails>.blank().preset((edit new) => new.settings.add().row.set(0))
 
   <title>"New quirk"</title>
@@ -18,11 +26,15 @@ view NewQuirkScreen() at "/quirks/new" in Shell {
       edits={edit @draft}
       key={0}
       on.submit={
-        id = await Server.quirks.add(form)
+        id = await Server.quirks.add(@model_ids, form)
         router.push(quirk_path(id))
       }
     >
       <QuirkFields quirk={edit @draft}/>
+      <fieldset>
+        <legend>"Models that have it"</legend>
+        <Picker label="Find models" options={@all.map(model_option)} chosen={edit @chosen}/>
+      </fieldset>
       <drafts.Autosave name="new quirk"/>
       <footer>
         <button

@@ -1,12 +1,17 @@
 // One quirk, with its workaround.
 import icons { Icon }
+import ../../share/model { ModelId }
 import ../../share/quirk { QuirkId, quirk_number }
-import ../../src/quirks
+import ../../src/attachments { ShownAttachment }
+import ../../src/models
+import ../../src/quirks { ShownQuirk }
+import ./attaching { AttachForm, AttachmentRow, model_option }
 import ./layout { Shell }
-import ./parts { AreaBadge, Workaround }
+import ./parts { AreaBadge, ModelLink, Workaround }
 
 view QuirkScreen(id: Int) at "/quirks/{id}" in Shell {
   live quirk = await Server.quirks.one(QuirkId(id))
+  live attached = await Server.attachments.of_quirk(QuirkId(id))
   live details = @quirk.details
 
   <title>"{quirk_number(@quirk.id)} {@details.title}"</title>
@@ -24,10 +29,38 @@ view QuirkScreen(id: Int) at "/quirks/{id}" in Shell {
         <a class="button" href="/quirks/{id}/edit"><Icon name={icons.pencil}/>"Edit"</a>
       }
     </header>
-    if not @details.description.is_blank() { <p class="prose">{@details.description}</p> }
-    <section>
-      <h2>"Workaround"</h2>
-      <Workaround settings={@details.settings}/>
-    </section>
+    <div class="columns">
+      <section class="wide">
+        if not @details.description.is_blank() {
+          <h2>"What happens"</h2>
+          <p class="prose">{@details.description}</p>
+        }
+        <h2>"Workaround"</h2>
+        <Workaround settings={@details.settings}/>
+      </section>
+      <AffectedModels quirk={@quirk} attached={@attached}/>
+    </div>
   </main>
+}
+
+view AffectedModels(quirk: ShownQuirk, attached: [ShownAttachment]) {
+  live all = Server.models.choices()
+  live others = (@all else []).filter(model => not attached.any(it => it.model.id == model.id))
+
+  <section>
+    <h2>"Models"</h2>
+    if not quirk.is_retired {
+      <AttachForm
+        label="Find models"
+        options={@others.map(model_option)}
+        on.attach={await Server.attachments.add([quirk.id], value.map(id => ModelId(id)))}
+      />
+    }
+    if attached.is_empty() { <p class="muted">"It isn't attached to any model."</p> }
+    <ul class="list attached" tabindex="-1">
+      for attachment in attached key attachment.model.id {
+        <AttachmentRow attachment={attachment}><ModelLink model={attachment.model}/></AttachmentRow>
+      }
+    </ul>
+  </section>
 }

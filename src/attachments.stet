@@ -1,0 +1,64 @@
+// Which models have which quirks.
+import calls { Seen }
+import server/backend { Tx, User }
+import ../share/model { ModelId, ModelRef }
+import ../share/quirk { QuirkId, QuirkRef }
+import ./access
+import ./account
+import ./state { Attachment, Model, Quirk, State }
+
+// `at` tells an attachment from a later one of the same quirk to the same model.
+pub data Link { quirk_id: QuirkId, model_id: ModelId, at: Moment }
+
+pub data ShownAttachment { link: Link, quirk: QuirkRef, model: ModelRef, attached_by: Text }
+
+export query of_quirk(user: User, db: State, id: QuirkId) -> List<ShownAttachment> {
+  quirk = access.quirk(db, user, id)
+  access.models_with(db, user, id).map(model => shown(db, quirk, model))
+}
+
+export query of_model(user: User, db: State, id: ModelId) -> List<ShownAttachment> {
+  model = access.model(db, user, id)
+  access.quirks_on(db, user, id).map(quirk => shown(db, quirk, model))
+}
+
+fn shown(db: State, quirk: Quirk, model: Model) -> ShownAttachment {
+  saved = db.attachments.get((quirk.id, model.id)) else panic("they were found by their attachment")
+  ShownAttachment {
+    link: Link { quirk_id: quirk.id, model_id: model.id, at: saved.at },
+    quirk: quirk.reference(),
+    model: model.reference(),
+    attached_by: account.name_of(db, saved.user_id),
+  }
+}
+
+// Attaches each of the quirks to each of the models.
+export mutation add(
+  user: User,
+  edit db: State,
+  edit tx: Tx,
+  quirk_ids: List<QuirkId>,
+  model_ids: List<ModelId>,
+) {
+  for quirk_id in quirk_ids { attach(user, edit db, tx, quirk_id, model_ids) }
+}
+
+// If a colleague has just attached the quirk to one of these models, theirs stays.
+pub fn attach(user: User, edit db: State, tx: Tx, quirk_id: QuirkId, model_ids: [ModelId]) {
+  _ = access.quirk_in_use(db, user, quirk_id)
+  for model_id in model_ids {
+    _ = access.model(db, user, model_id)
+    if db.attachments.has((quirk_id, model_id)) { continue }
+    db.attachments.insert((quirk_id, model_id), Attachment { user_id: tx.user_id, at: tx.now })
+  }
+}
+
+export mutation remove(_: User, edit db: State, seen: Seen<Link>) {
+  Link { quirk_id, model_id, .. } = seen.value
+  saved = db.attachments.get((quirk_id, model_id)) else return
+  seen.check_unchanged(
+    Link { quirk_id, model_id, at: saved.at },
+    message: "Someone has attached that again since you saw it.",
+  )
+  db.attachments.remove((quirk_id, model_id))
+}

@@ -1,0 +1,81 @@
+import test_tabs { BrowserTab, css, role }
+import server/scenarios { TestClient, becomes_true, wait }
+import ./account { joined }
+import ./main { play }
+import ./models { add_model }
+import ./quirks { add_quirk }
+
+with scenarios
+
+pub fn link_between(member: TestClient, quirk_id: QuirkId, model_id: ModelId) -> Link {
+  attached = member.send(Server.attachments.of_quirk(quirk_id))
+  attached.first_where(it => it.model.id == model_id)?.link else panic("it isn't attached")
+}
+
+pub fn pick(tab: BrowserTab, field: Str, option: Str) {
+  tab.type(field, option)
+  tab.click(role(:option, name: option))
+}
+
+test "attaching twice keeps the first, and a model that isn't there attaches nothing" {
+  play(() => {
+    (ann, bo) = (joined("ann"), joined("bo"))
+    (tv, box) = (add_model(ann, "TV"), add_model(ann, "Box"))
+    stall = add_quirk(ann, "Stall", "buffer=20", on: [tv])
+    bo.send(Server.attachments.add([stall, stall], [tv]))
+    expect bo.send(Server.attachments.add([stall], [box, ModelId(9)])) fails e
+      and e.kind is :not_found
+    expect bo.send(Server.attachments.add([QuirkId(9)], [box])) fails e and e.kind is :not_found
+    expect bo.send(Server.attachments.of_quirk(stall)).map(it => it.attached_by) == ["ann"]
+  })
+}
+
+test "a late request doesn't take off a quirk that has been attached again" {
+  play(() => {
+    (ann, bo) = (joined("ann"), joined("bo"))
+    tv = add_model(ann, "TV")
+    stall = add_quirk(ann, "Stall", "buffer=20", on: [tv])
+    taking_off = Server.attachments.remove(Seen.of(link_between(ann, stall, tv)))
+    bo.send(taking_off)
+    bo.send(taking_off)
+    wait(1m)
+    bo.send(Server.attachments.add([stall], [tv]))
+    expect ann.send(taking_off) fails e and e.message.contains("attached that again")
+    expect ann.send(Server.attachments.of_model(tv)).size == 1
+  })
+}
+
+test "an engineer attaches a quirk from either end, and a colleague sees it" with test_tabs {
+  play(() => {
+    ann = joined("ann")
+    _ = (add_model(ann, "TV"), add_model(ann, "Box"), add_model(ann, "Stick"))
+    _ = (add_quirk(ann, "Flicker", "hdr=off"), add_quirk(ann, "Stall", "buffer=20"))
+    (tab, colleague) = (ann.open_tab("/quirks/2"), joined("bo").open_tab("/models/1"))
+    pick(tab, "Find models", "Acme TV")
+    pick(tab, "Find models", "Acme Stick")
+    tab.click("Attach")
+    expect tab.texts(css(".attached a")) == ["Acme Stick", "Acme TV"]
+    expect becomes_true(15s, () => colleague.texts(css(".attached a")) == ["Q-2 Stall"])
+
+    pick(colleague, "Find quirks", "Q-1 Flicker")
+    colleague.click("Attach")
+    colleague.click("Take Q-2 off Acme TV")
+    colleague.click("Take it off")
+    expect colleague.texts(css(".attached a")) == ["Q-1 Flicker"]
+    expect colleague.has_text(css(".attached"), "Attached by bo")
+  })
+}
+
+test "a quirk that's described from a model's screen starts out attached to it" with test_tabs {
+  play(() => {
+    ann = joined("ann")
+    _ = (add_model(ann, "TV"), add_model(ann, "Box"))
+    tab = ann.open_tab("/models/2")
+    tab.click("Describe a new one")
+    tab.type("Title", "Stall")
+    tab.type("Setting 1", "buffer")
+    tab.type("Value 1", "20")
+    tab.click("Add to the book")
+    expect tab.texts(css(".attached a")) == ["Acme Box"]
+  })
+}
