@@ -45,6 +45,15 @@ code.value { padding: 0.125rem 0.375rem; border-radius: 4px; background: var(--s
 .setting-row input { width: 100%; min-width: 0; font-family: var(--font-mono, monospace) }
 .setting-row button { align-self: start }
 
+/* Sheets and clashes */
+.demands { display: grid; gap: 0.5rem; margin: 0; padding: 0; list-style: none }
+.demands > li { display: grid; grid-template-columns: 6.5rem minmax(0, 1fr); align-items: baseline; gap: 0.75rem }
+.demands > li > div { display: grid; gap: 0.25rem; justify-items: start }
+.demands .reference { font-weight: 400 }
+.demands.clashing code.value { background: var(--destructive-fill); color: var(--destructive-foreground) }
+.sheet td { padding-block: 0.625rem; vertical-align: baseline }
+.sheet tr:has(.is-clash) { --row-background: var(--destructive-soft) }
+
 /* Signing in */
 .doorway { max-width: 28rem; padding-block-start: 12vh }
 .doorway .brand { display: flex; align-items: center; gap: 0.75rem; font-size: 1.25rem; font-weight: 650; color: inherit; text-decoration: none }

@@ -8,6 +8,7 @@ import server/saved_state
 import server/store
 import ../share/model { ModelDetails, ModelId, ModelRef }
 import ../share/quirk { QuirkDetails, QuirkId, QuirkRef, max_settings, spelling_key }
+import ../share/sheet { Workaround }
 import ./roles { Role }
 
 pub type UserName = Text
@@ -32,6 +33,10 @@ pub data Quirk { id: QuirkId, details: QuirkDetails, is_retired: Bool = false, r
 
 pub fn Quirk.reference(self) -> QuirkRef {
   QuirkRef { id: @id, title: @details.title, is_retired: @is_retired }
+}
+
+pub fn Quirk.workaround(self) -> Workaround {
+  Workaround { quirk: @reference(), settings: @details.settings }
 }
 
 pub data QuirkIndexes { setting: store.Index<Text> }

@@ -5,14 +5,17 @@ import ../../share/quirk { QuirkId }
 import ../../src/attachments { ShownAttachment }
 import ../../src/models
 import ../../src/quirks
+import ../../src/sheets
 import ./attaching { AttachForm, AttachmentRow, quirk_option }
 import ./layout { Shell }
 import ./model_form { EditModelDialog }
 import ./parts { QuirkLink, SupportStatus }
+import ./sheet_view { Sheet }
 
 view ModelScreen(id: Int) at "/models/{id}" in Shell {
   live model = await Server.models.one(ModelId(id))
   live attached = await Server.attachments.of_model(ModelId(id))
+  live lines = await Server.sheets.of_model(ModelId(id))
   var is_editing = false
 
   <title>{@model.details.full_name()}</title>
@@ -26,7 +29,10 @@ view ModelScreen(id: Int) at "/models/{id}" in Shell {
       </hgroup>
       <button on.click={@is_editing = true}><Icon name={icons.pencil}/>"Edit"</button>
     </header>
-    <ModelQuirks id={@model.id} attached={@attached}/>
+    <div class="columns">
+      <Sheet model_name={@model.details.full_name()} lines={@lines}/>
+      <ModelQuirks id={@model.id} attached={@attached}/>
+    </div>
     if @is_editing {
       <EditModelDialog model={@model} on.close={@is_editing = false}/>
     }

@@ -1,0 +1,62 @@
+// A settings sheet as a JSON file, for a player to load.
+import json
+import ./quirk { quirk_number }
+import ./sheet { Demand, Line }
+
+// A setting that clashes is left out of "settings", so that no player acts on one side of it.
+pub fn to_json(model_name: Str, lines: [Line]) -> Text {
+  var settings = List<Text>(), clashes = List<Text>()
+  for line in lines {
+    match line.value {
+      some(value) => settings.push(member(line.setting, typed(value)))
+      none => clashes.push(member(line.setting, "[{line.demands.map(side).join(",")}]"))
+    }
+  }
+
+  json.pretty(object([
+    member("model", json.quote(model_name)),
+    member("settings", object(settings)),
+    member("clashes", object(clashes)),
+  ]))
+}
+
+fn side(demand: Demand) -> Text {
+  object([
+    member("quirk", json.quote(quirk_number(demand.quirk.id))),
+    member("title", json.quote(demand.quirk.title)),
+    member("value", typed(demand.value)),
+  ])
+}
+
+fn member(name: Str, written: Str) -> Text { "{json.quote(name)}:{written}" }
+fn object(members: [Text]) -> Text { "\{{members.join(",")}}" }
+
+// A player would take the string "false" for true, so Booleans and numbers go without quotes.
+fn typed(value: Str) -> Text {
+  if value is "true" | "false" or is_plain_number(value) { Text(value) } else { json.quote(value) }
+}
+
+// Whether a reader of JSON would keep every digit. It wouldn't for the version 1.10, or for 007.
+fn is_plain_number(value: Str) -> Bool {
+  (whole, fraction) = (value.strip_prefix("-") else value).cut('.')
+  value.size <= 15
+    and is_digits(whole)
+    and (whole == "0" or not whole.starts_with("0"))
+    and (fraction.map(digits => is_digits(digits) and not digits.ends_with("0")) else true)
+}
+
+fn is_digits(text: Str) -> Bool {
+  not text.is_empty() and text.bytes.all(byte => byte.is_digit())
+}
+
+test "only Booleans and plain numbers lose their quotes" {
+  for bare in ["true", "false", "0", "20", "-3", "0.25"] { expect typed(bare) == bare }
+  for text in ["True", "1.10", "007", "1.", ".5", "-", "+1", "1e3", "1.2.3", "9007199254740993"] {
+    expect typed(text) == "\"{text}\""
+  }
+}
+
+test "the file is JSON, whatever was typed" (name: Text, value: Text) {
+  file = json.parse(to_json(name, [Line { setting: "a", value, demands: [] }]))
+  expect file.at("model").text() == name
+}

@@ -1,0 +1,103 @@
+// A model's settings sheet, as a table or as the file that a player would load.
+import fields
+import icons { Icon }
+import extra/code_view
+import extra/data_table { column }
+import widgets/tabs
+import ../../share/sheet { Demand, Line }
+import ../../share/sheet_file
+import ./parts { QuirkLink }
+
+table Format | label: Str {
+  rows       | "Table"
+  file       | "JSON"
+}
+
+pub view Sheet(model_name: Str, lines: [Line]) {
+  var format = Format.rows
+  live clash_count = lines.count(line => line.is_clash())
+  live file = sheet_file.to_json(model_name, lines)
+
+  <section class="wide">
+    <header>
+      <h2>"Settings sheet"</h2>
+      <button
+        class="small"
+        on.click={Files.download(Files.from_bytes("{model_name}.json", "application/json", @file))}
+      >
+        <Icon name={icons.download}/>"Download"
+      </button>
+    </header>
+    if @clash_count > 0 {
+      <p class="alert danger">
+        "This sheet has {@clash_count.with_noun("clash", "clashes")}. A setting gets no value until its quirks agree, so change a workaround or take a quirk off this model."
+      </p>
+    }
+    <tabs.Tabs
+      id="format"
+      aria-label="Format"
+      items={Format.all}
+      selected={@format}
+      on.select={@format = value}
+    >
+      view label(choice) { {choice.label} }
+    </tabs.Tabs>
+    <tabs.Panel id="format">
+      match @format {
+        :rows => <SheetTable lines={lines}/>
+        :file => <code_view.Code text={@file} language="json" line_numbers={false} wrap={true}/>
+      }
+    </tabs.Panel>
+  </section>
+}
+
+data Row { setting: Text, position: Int }
+
+Row is fields.Fields
+
+// The clashes come first, and there are no pages or filters that could hide one.
+view SheetTable(lines: [Line]) {
+  live ordered = lines.sorted_by(line => not line.is_clash())
+  live rows = List.filled_by(@ordered.size, i => Row { setting: @ordered[i].setting, position: i })
+  live columns = [
+    column("setting", "Setting", sortable: false, cell_class: "wrap"),
+    column("demands", "Value, and who asks for it", cell_class: "wrap", has_data: false),
+  ]
+  live one_page = data_table.Query { page_size: max(1, lines.size) }
+  live table = data_table.table(@rows, row => row.setting, @columns, @one_page)
+
+  <data_table.Table
+    table={@table}
+    label="Settings sheet"
+    class="sheet"
+    empty="This model needs no special settings."
+  >
+    view cell(row, field) {
+      line = @ordered.get(row.position) else return
+      if field == "setting" {
+        <code>{line.setting}</code>
+        if line.is_clash() { " " <span class="badge danger is-clash">"Clash"</span> }
+      } else {
+        <Demands demands={line.demands}/>
+      }
+    }
+  </data_table.Table>
+}
+
+// Each value that's asked for, beside the quirks that ask for it.
+pub view Demands(demands: [Demand]) {
+  live values = Set.of(demands.map(demand => demand.value)).into_list()
+
+  <ul class="demands" class.clashing={@values.size > 1}>
+    for wanted in @values {
+      <li>
+        <span><code class="value">{wanted}</code></span>
+        <div>
+          for demand in demands if demand.value == wanted key demand.quirk.id {
+            <QuirkLink quirk={demand.quirk}/>
+          }
+        </div>
+      </li>
+    }
+  </ul>
+}

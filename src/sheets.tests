@@ -1,0 +1,69 @@
+import json
+import test_tabs { css }
+import server/scenarios { TestClient, becomes_true }
+import ./account { joined }
+import ./main { play }
+import ./models { add_model }
+import ./quirks { add_quirk, set_workaround }
+
+with scenarios
+
+// A model's sheet, as in "buffer=? hdr=off", where ? is a clash.
+pub fn sheet_text(member: TestClient, id: ModelId) -> Text {
+  lines = member.send(Server.sheets.of_model(id))
+  lines.map(line => "{line.setting}={line.value else "?"}").join(" ")
+}
+
+test "saving either quirk again doesn't settle a clash, but agreeing does" {
+  play(() => {
+    ann = joined("ann")
+    (tv, box) = (add_model(ann, "TV"), add_model(ann, "Box"))
+    stall = add_quirk(ann, "Stall", "buffer=45", on: [tv, box])
+    crash = add_quirk(ann, "Crash", "buffer=10 hdr=off", on: [tv])
+    expect sheet_text(ann, tv) == "buffer=? hdr=off" and sheet_text(ann, box) == "buffer=45"
+    set_workaround(ann, stall, "buffer=40")
+    expect sheet_text(ann, tv) == "buffer=? hdr=off"
+    set_workaround(ann, crash, "buffer=15 hdr=off")
+    expect sheet_text(ann, tv) == "buffer=? hdr=off"
+    set_workaround(ann, crash, "buffer=40 hdr=off")
+    expect sheet_text(ann, tv) == "buffer=40 hdr=off"
+  })
+}
+
+test "a sheet shows a clash first, with every quirk, and so does its download" with test_tabs {
+  play(() => {
+    ann = joined("ann")
+    tv = add_model(ann, "TV")
+    tab = ann.open_tab("/models/1")
+    expect tab.is_visible("This model needs no special settings.")
+    _ = add_quirk(ann, "Stall", "buffer=45 abr=false", on: [tv])
+    _ = add_quirk(ann, "Crash", "buffer=10", on: [tv])
+    _ = add_quirk(ann, "Stutter", "buffer=45", on: [tv])
+    _ = add_quirk(ann, "Elsewhere", "abr=true")
+    expect becomes_true(15s, () => tab.count(css(".sheet a")) == 4)
+    expect tab.texts(css(".sheet tbody td"))
+      == ["buffer Clash", "45 Q-1 Stall Q-3 Stutter 10 Q-2 Crash", "abr", "false Q-1 Stall"]
+    expect tab.has_text(css(".alert"), "This sheet has 1 clash.")
+
+    tab.click("Download")
+    file = json.parse(tab.downloads()[0].text())
+    expect tab.downloads()[0].name == "Acme TV.json"
+    expect json.pretty(file.at("settings").json()) == json.pretty(`{"abr":false}`)
+    expect file.at("clashes").at("buffer").item(0).at("value").int() == 45
+    expect file.at("clashes").at("buffer").item(1).at("quirk").text() == "Q-2"
+    tab.click("JSON")
+    expect tab.has_text(css("[role=tabpanel]"), `"abr": false`)
+  })
+}
+
+test "a long sheet shows every line" with test_tabs {
+  play(() => {
+    ann = joined("ann")
+    tv = add_model(ann, "TV")
+    for name in ["a", "b", "c", "d"] {
+      _ = add_quirk(ann, name, List.filled_by(30, i => "{name}{i}=1").join(" "), on: [tv])
+    }
+
+    expect ann.open_tab("/models/1").count(css(".sheet .demands")) == 120
+  })
+}
