@@ -23,6 +23,7 @@
 .me { flex-wrap: nowrap; justify-content: space-between }
 .me a { display: flex; align-items: center; gap: 0.5rem; min-width: 0; color: inherit; text-decoration: none }
 .me a .wide-only { overflow: hidden; text-overflow: ellipsis; white-space: nowrap }
+.shell nav .badge { margin-inline-start: auto }
 
 /* Parts of several screens */
 .facts { display: flex; flex-wrap: wrap; align-items: center; gap: 0.25rem 0.875rem }
@@ -53,6 +54,11 @@ code.value { padding: 0.125rem 0.375rem; border-radius: 4px; background: var(--s
 .demands.clashing code.value { background: var(--destructive-fill); color: var(--destructive-foreground) }
 .sheet td { padding-block: 0.625rem; vertical-align: baseline }
 .sheet tr:has(.is-clash) { --row-background: var(--destructive-soft) }
+.clashes { display: grid; grid-template-columns: repeat(auto-fill, minmax(min(100%, 25rem), 1fr)); gap: 1rem }
+.clash { display: flex; flex-direction: column; gap: 0.75rem; padding: 1rem; border: 1px solid var(--border); border-radius: var(--radius); background: var(--card) }
+.clash h3 { display: flex; align-items: center; gap: 0.5rem; margin: 0; font-size: 1rem }
+.clash h3 svg { flex: none; color: var(--destructive) }
+.clash footer { display: block; margin-block-start: auto; padding-block-start: 0.625rem; border-block-start: 1px solid var(--border); color: var(--muted-foreground); font-size: 0.8125rem }
 
 /* Signing in */
 .doorway { max-width: 28rem; padding-block-start: 12vh }

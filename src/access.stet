@@ -5,6 +5,7 @@ import extra/text_order
 import server/backend { User }
 import ../share/model { ModelId }
 import ../share/quirk { QuirkId, quirk_number }
+import ../share/sheet { Workaround }
 import ./state { Model, Quirk, State }
 
 pub fn models(db: State, _user: User) -> List<Model> { by_name(db.models.all().values()) }
@@ -28,6 +29,10 @@ pub fn quirks(db: State, _user: User) -> List<Quirk> { db.quirks.all().values() 
 
 pub fn quirks_on(db: State, _user: User, id: ModelId) -> List<Quirk> {
   db.quirk_ids_of(id).filter_map(quirk_id => db.quirks.get(quirk_id))
+}
+
+pub fn workarounds_on(db: State, user: User, id: ModelId) -> List<Workaround> {
+  quirks_on(db, user, id).map(quirk => quirk.workaround())
 }
 
 pub fn quirk(db: State, _user: User, id: QuirkId) -> Quirk {

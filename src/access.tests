@@ -16,6 +16,7 @@ test "each route keeps users apart" with scenarios {
     :shared("/_calls/models/*"),
     :shared("/_calls/attachments/*"),
     :shared("/_calls/quirks/*"),
+    :shared("/_calls/clashes/*"),
     :shared("/_calls/sheets/*"),
   ])
 }

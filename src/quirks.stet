@@ -69,7 +69,7 @@ fn accepted(db: State, id: QuirkId, typed: QuirkDetails) -> QuirkDetails {
 }
 
 // A space after a value mustn't make a clash that nobody can see.
-fn trimmed(setting: Setting) -> Setting {
+pub fn trimmed(setting: Setting) -> Setting {
   value = SettingValue.of(Text(unicode.trim(setting.value)))
     else fail calls.invalid("Give {setting.name} a value.")
   Setting { ..setting, value }

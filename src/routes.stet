@@ -4,6 +4,7 @@ import server/http
 import ./account
 import ./account_mail
 import ./attachments
+import ./clashes
 import ./models
 import ./people
 import ./quirks
@@ -22,6 +23,7 @@ pub fn config() -> http.Config {
 pub fn add(edit router: backend.Router) {
   account.add_routes(edit router)
   attachments.add_routes(edit router)
+  clashes.add_routes(edit router)
   models.add_routes(edit router)
   people.add_routes(edit router)
   quirks.add_routes(edit router)

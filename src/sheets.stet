@@ -7,5 +7,5 @@ import ./state { State }
 
 export query of_model(user: User, db: State, id: ModelId) -> List<Line> {
   _ = access.model(db, user, id)
-  sheet.assemble(access.quirks_on(db, user, id).map(quirk => quirk.workaround()))
+  sheet.assemble(access.workarounds_on(db, user, id))
 }

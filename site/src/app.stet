@@ -4,6 +4,7 @@ import calls { CallError }
 import site
 import ./layout { Doorway }
 import ./account_screen
+import ./clashes_screen
 import ./model_screen
 import ./models_screen
 import ./overview_screen

@@ -6,6 +6,7 @@ import router
 import widgets/dialog
 import widgets/toasts
 import ../../src/account
+import ../../src/clashes
 import ./sign_in { SignInAgain }
 
 // Goes around every screen.
@@ -27,6 +28,7 @@ pub view Layout(children: view()) {
 pub view Shell(children: view()) in Layout {
   live name = await Server.account.my_name()
   live is_lead = await Server.account.is_lead()
+  live clash_count = Server.clashes.count_on_supported()
 
   // Shows what colleagues do meanwhile.
   task live { await Server.follow_changes() }
@@ -37,6 +39,12 @@ pub view Shell(children: view()) in Layout {
       <nav aria-label="Sections">
         <a href="/models" aria-current={current("models")}><Icon name={icons.tv}/>"Models"</a>
         <a href="/quirks" aria-current={current("quirks")}><Icon name={icons.bug}/>"Quirks"</a>
+        <a href="/clashes" aria-current={current("clashes")}>
+          <Icon name={icons.zap}/>"Clashes"
+          if @clash_count is some(count) and count > 0 {
+            " " <span class="badge danger">"{count}"</span>
+          }
+        </a>
         if @is_lead {
           <a href="/people" class="wide-only" aria-current={current("people")}>
             <Icon name={icons.users}/>"People"

@@ -12,6 +12,13 @@ pub view ModelLink(model: ModelRef) {
   </a>
 }
 
+pub view ModelLinks(models: [ModelRef]) {
+  for i, model in models {
+    if i > 0 { ", " }
+    <ModelLink model={model}/>
+  }
+}
+
 pub view QuirkLink(quirk: QuirkRef) {
   <a class="reference" class.past={quirk.is_retired} href={quirk_path(quirk.id)}>
     <span class="quirk-number">{quirk_number(quirk.id)}</span>" {quirk.title}"

@@ -1,4 +1,5 @@
 // The screens that describe a new quirk, and edit one.
+import calls
 import drafts
 import editing { Draft }
 import icons { Icon }
@@ -6,11 +7,17 @@ import router
 import widgets/combobox { Option }
 import ../../share/model { ModelId }
 import ../../share/quirk { Area, QuirkDetails, QuirkId, Setting, max_settings, quirk_number }
+import ../../src/attachments
+import ../../src/clashes
 import ../../src/models
 import ../../src/quirks
 import ./attaching { Picker, ids_in, model_option }
+import ./clash_cards { ClashCards }
 import ./layout { Field, Shell }
 import ./parts { quirk_path }
+
+// Quirks are numbered from 1, so this stands for the one that's being described.
+const unsaved_id = QuirkId(0)
 
 // A model's screen passes its id as `model`, so that the quirk starts out attached to it.
 view NewQuirkScreen(model: Int? = none) at "/quirks/new" in Shell {
@@ -35,6 +42,7 @@ view NewQuirkScreen(model: Int? = none) at "/quirks/new" in Shell {
         <legend>"Models that have it"</legend>
         <Picker label="Find models" options={@all.map(model_option)} chosen={edit @chosen}/>
       </fieldset>
+      <ClashWarning id={unsaved_id} quirk={@draft} model_ids={@model_ids}/>
       <drafts.Autosave name="new quirk"/>
       <footer>
         <button
@@ -54,6 +62,7 @@ view NewQuirkScreen(model: Int? = none) at "/quirks/new" in Shell {
 
 view EditQuirkScreen(id: Int) at "/quirks/{id}/edit" in Shell {
   live quirk = await Server.quirks.one(QuirkId(id))
+  live attached = await Server.attachments.of_quirk(QuirkId(id))
   var draft = Draft.of(@quirk.details)
 
   <title>"Edit {quirk_number(@quirk.id)}"</title>
@@ -68,6 +77,7 @@ view EditQuirkScreen(id: Int) at "/quirks/{id}/edit" in Shell {
       }
     >
       <QuirkFields quirk={edit @draft}/>
+      <ClashWarning id={@quirk.id} quirk={@draft} model_ids={@attached.map(it => it.model.id)}/>
       <drafts.Autosave name="quirk"/>
       <footer>
         <button
@@ -83,6 +93,20 @@ view EditQuirkScreen(id: Int) at "/quirks/{id}/edit" in Shell {
       </footer>
     </form>
   </main>
+}
+
+// A clash doesn't stop the save, since both quirks may be real.
+view ClashWarning(id: QuirkId, quirk: Draft<QuirkDetails>, model_ids: List<ModelId>) {
+  live settings = quirk.settings.filter_map(setting => setting.value())
+  live latest = Server.clashes.if_saved(id, @settings, model_ids)
+  live found = calls.keep_previous(@latest)
+
+  if @found.value is some(expected) and not expected.is_empty() {
+    <p class="alert warning" role="status">
+      "This workaround would be in {expected.size.with_noun("clash", "clashes")}. You can still save it, and the sheets will show both sides."
+    </p>
+    <ClashCards found={expected} this_quirk={id}/>
+  }
 }
 
 view QuirkFields(edit quirk: Draft<QuirkDetails>) {

@@ -3,15 +3,18 @@ import icons { Icon }
 import ../../share/model { ModelId }
 import ../../share/quirk { QuirkId, quirk_number }
 import ../../src/attachments { ShownAttachment }
+import ../../src/clashes
 import ../../src/models
 import ../../src/quirks { ShownQuirk }
 import ./attaching { AttachForm, AttachmentRow, model_option }
+import ./clash_cards { ClashCards }
 import ./layout { Shell }
 import ./parts { AreaBadge, ModelLink, Workaround }
 
 view QuirkScreen(id: Int) at "/quirks/{id}" in Shell {
   live quirk = await Server.quirks.one(QuirkId(id))
   live attached = await Server.attachments.of_quirk(QuirkId(id))
+  live found = await Server.clashes.of_quirk(QuirkId(id))
   live details = @quirk.details
 
   <title>"{quirk_number(@quirk.id)} {@details.title}"</title>
@@ -37,6 +40,10 @@ view QuirkScreen(id: Int) at "/quirks/{id}" in Shell {
         }
         <h2>"Workaround"</h2>
         <Workaround settings={@details.settings}/>
+        if not @found.is_empty() {
+          <h2>"Clashes"</h2>
+          <ClashCards found={@found} this_quirk={@quirk.id}/>
+        }
       </section>
       <AffectedModels quirk={@quirk} attached={@attached}/>
     </div>

@@ -4,6 +4,7 @@ import icons { Icon }
 import extra/code_view
 import extra/data_table { column }
 import widgets/tabs
+import ../../share/quirk { QuirkId }
 import ../../share/sheet { Demand, Line }
 import ../../share/sheet_file
 import ./parts { QuirkLink }
@@ -85,7 +86,7 @@ view SheetTable(lines: [Line]) {
 }
 
 // Each value that's asked for, beside the quirks that ask for it.
-pub view Demands(demands: [Demand]) {
+pub view Demands(demands: [Demand], this_quirk: QuirkId? = none) {
   live values = Set.of(demands.map(demand => demand.value)).into_list()
 
   <ul class="demands" class.clashing={@values.size > 1}>
@@ -94,7 +95,11 @@ pub view Demands(demands: [Demand]) {
         <span><code class="value">{wanted}</code></span>
         <div>
           for demand in demands if demand.value == wanted key demand.quirk.id {
-            <QuirkLink quirk={demand.quirk}/>
+            if this_quirk == demand.quirk.id {
+              <strong>"This quirk"</strong>
+            } else {
+              <QuirkLink quirk={demand.quirk}/>
+            }
           }
         </div>
       </li>
