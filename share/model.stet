@@ -36,5 +36,5 @@ pub fn ModelDetails.summary(self) -> Text {
   text
 }
 
-// Enough of a model to name it and link to it.
-pub data ModelRef { key id: ModelId, name: Text, is_supported: Bool }
+// Enough of a model to name it, link to it, and tell whether it has changed.
+pub data ModelRef { key id: ModelId, name: Text, is_supported: Bool, revision: Int = 1 }

@@ -51,8 +51,8 @@ pub data QuirkDetails {
   settings: List<Setting>,
 }
 
-// Enough of a quirk to name it and link to it.
-pub data QuirkRef { key id: QuirkId, title: Text, is_retired: Bool }
+// Enough of a quirk to name it, link to it, and tell whether it has changed.
+pub data QuirkRef { key id: QuirkId, title: Text, is_retired: Bool, revision: Int = 1 }
 
 pub fn QuirkRef.label(self) -> Text { "{quirk_number(@id)} {@title}" }
 

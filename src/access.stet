@@ -2,11 +2,17 @@
 // which the server gives to nobody but a signed-in member.
 import calls
 import extra/text_order
-import server/backend { User }
+import server/backend { Tx, User }
 import ../share/model { ModelId }
 import ../share/quirk { QuirkId, quirk_number }
 import ../share/sheet { Workaround }
+import ./roles { Role }
 import ./state { Model, Quirk, State }
+
+// `deed` finishes the sentence "Only a lead can …".
+pub fn check_lead(tx: Tx, deed: Str) {
+  if tx.role < Role.lead.rank() { fail calls.forbidden("Only a lead can {deed}.") }
+}
 
 pub fn models(db: State, _user: User) -> List<Model> { by_name(db.models.all().values()) }
 

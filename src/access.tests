@@ -3,7 +3,9 @@ import server/scenarios { anonymous }
 import server/two_worlds
 import ./account { joined, signed_in }
 import ./main { play }
+import ./models { add_model }
 import ./people { invited }
+import ./support { comeback_now }
 
 // This fails if a user can see or change what's another's, or use what's only for staff. It finds
 // each export by itself, so keep it when you replace the example. If the app is meant to share
@@ -13,11 +15,13 @@ test "each route keeps users apart" with scenarios {
   access_test.run(play, set_up_users, [
     :shared("/_calls/account/join"),
     :shared("/_calls/reset/*"),
-    :shared("/_calls/models/*"),
     :shared("/_calls/attachments/*"),
-    :shared("/_calls/quirks/*"),
     :shared("/_calls/clashes/*"),
+    :shared("/_calls/models/*"),
+    :shared("/_calls/quirks/*"),
+    :shared("/_calls/retiring/*"),
     :shared("/_calls/sheets/*"),
+    :shared("/_calls/support/*"),
   ])
 }
 
@@ -34,6 +38,10 @@ test "only leads can tell what a member's email address is" with scenarios {
       () => admin.post_call(Server.people.invite("Ann", "ann@example.com", :engineer)),
       () => admin.post_call(Server.people.invite("Ann", "amy@example.com", :engineer)),
     )
+
+    // The test can't make up this call's arguments by itself.
+    restoring = Server.support.restore(comeback_now(bo, add_model(bo, "TV")))
+    for outsider in [copy bo, anonymous()] { _ = outsider.post_call(restoring) }
   })
 }
 

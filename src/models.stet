@@ -6,10 +6,10 @@ import ../share/model { Maker, ModelDetails, ModelId, ModelName, ModelRef }
 import ./access
 import ./state { Model, State }
 
-pub data ShownModel { key id: ModelId, details: ModelDetails, is_supported: Bool }
+pub data ShownModel { reference: ModelRef, details: ModelDetails }
 
 fn shown(model: Model) -> ShownModel {
-  ShownModel { id: model.id, details: model.details, is_supported: model.is_supported }
+  ShownModel { reference: model.reference(), details: model.details }
 }
 
 export query list(user: User, db: State) -> List<ShownModel> { access.models(db, user).map(shown) }

@@ -10,10 +10,10 @@ import ./access
 import ./attachments
 import ./state { Quirk, State }
 
-pub data ShownQuirk { key id: QuirkId, details: QuirkDetails, is_retired: Bool }
+pub data ShownQuirk { reference: QuirkRef, details: QuirkDetails }
 
 fn shown(quirk: Quirk) -> ShownQuirk {
-  ShownQuirk { id: quirk.id, details: quirk.details, is_retired: quirk.is_retired }
+  ShownQuirk { reference: quirk.reference(), details: quirk.details }
 }
 
 export query list(user: User, db: State) -> List<ShownQuirk> { access.quirks(db, user).map(shown) }

@@ -9,8 +9,10 @@ import ./models
 import ./people
 import ./quirks
 import ./reset
+import ./retiring
 import ./sheets
 import ./state { database }
+import ./support
 
 // To keep one user from filling the server, add `calls_per_tenant` (`stet doc OVERLOAD`).
 pub fn config() -> http.Config {
@@ -28,7 +30,9 @@ pub fn add(edit router: backend.Router) {
   people.add_routes(edit router)
   quirks.add_routes(edit router)
   reset.add_routes(edit router)
+  retiring.add_routes(edit router)
   sheets.add_routes(edit router)
+  support.add_routes(edit router)
   backend.add_sign_out(edit router, database)
   router.background(() => account_mail.send_codes(database))
   router.background(() => account_mail.send_links(database))

@@ -68,6 +68,9 @@ pub State is saved_state.Stored {
       checks.keeps_rule("a model isn't supported without its workarounds", supported_soundly)
     proved require kept_supporting
 
+    // Those three add up to the whole rule.
+    proved require if before.is_valid() and checks.have_passed() { after.is_valid() }
+
     checks.guard_rule("an attachment has a quirk and a model", has_no_loose_ends(before, after))
 
     are_well_named = after.quirks.all_changes(before.quirks, (_, _, changed) => {
@@ -77,6 +80,20 @@ pub State is saved_state.Stored {
     checks.guard_rule("a workaround has settings, each named once and one way", are_well_named)
   }
 }
+
+// No supported model is attached to a retired workaround. This reads the rows itself, so that it
+// can't share a mistake with the helpers that the mutations use.
+spec fn State.is_valid(self) -> Bool {
+  every quirk_id: QuirkId {
+    every model_id: ModelId {
+      @attachments.row((quirk_id, model_id)) is none
+        or @quirks.row(quirk_id)?.is_retired != true
+        or @models.row(model_id)?.is_supported != true
+    }
+  }
+}
+
+pub proof fn new_state_is_valid() { claim State {}.is_valid() }
 
 fn is_sound(db: State, quirk_id: QuirkId, model_id: ModelId) -> Bool {
   not (db.is_retired(quirk_id) and db.is_supported(model_id))

@@ -18,7 +18,7 @@ pub type UserName = Text
 pub data Model { id: ModelId, details: ModelDetails, is_supported: Bool = true, revision: Int = 1 }
 
 pub fn Model.reference(self) -> ModelRef {
-  ModelRef { id: @id, name: @details.full_name(), is_supported: @is_supported }
+  ModelRef { id: @id, name: @details.full_name(), is_supported: @is_supported, revision: @revision }
 }
 
 pub data ModelIndexes { name: store.Index<Text> }
@@ -32,7 +32,7 @@ pub fn name_key(details: ModelDetails) -> Text { unicode.name_key(details.full_n
 pub data Quirk { id: QuirkId, details: QuirkDetails, is_retired: Bool = false, revision: Int = 1 }
 
 pub fn Quirk.reference(self) -> QuirkRef {
-  QuirkRef { id: @id, title: @details.title, is_retired: @is_retired }
+  QuirkRef { id: @id, title: @details.title, is_retired: @is_retired, revision: @revision }
 }
 
 pub fn Quirk.workaround(self) -> Workaround {
@@ -85,6 +85,10 @@ pub fn State.is_supported(self, id: ModelId) -> Bool { @models.get(id)?.is_suppo
 pub fn State.is_retired(self, id: QuirkId) -> Bool { @quirks.get(id)?.is_retired == true }
 
 pub fn State.model_ids_of(self, id: QuirkId) -> List<ModelId> {
+  claim every model_id: ModelId {
+    result.has(model_id) == (@attachments.row((id, model_id)) is not none)
+  }
+
   @attachments.all().under(id).keys().map(key => key.1)
 }
 

@@ -36,9 +36,9 @@ pub view EditModelDialog(model: ShownModel, on.close) {
     <h2>"Edit model"</h2>
     <form
       edits={edit @draft}
-      key={Int(model.id)}
+      key={Int(model.reference.id)}
       on.submit={
-        await Server.models.update(model.id, form)
+        await Server.models.update(model.reference.id, form)
         on.close()
       }
     >

@@ -24,14 +24,15 @@ view ModelScreen(id: Int) at "/models/{id}" in Shell {
       <hgroup>
         <h1>{@model.details.full_name()}</h1>
         <p class="facts">
-          <SupportStatus is_supported={@model.is_supported}/><span>{@model.details.summary()}</span>
+          <SupportStatus is_supported={@model.reference.is_supported}/>
+          <span>{@model.details.summary()}</span>
         </p>
       </hgroup>
       <button on.click={@is_editing = true}><Icon name={icons.pencil}/>"Edit"</button>
     </header>
     <div class="columns">
       <Sheet model_name={@model.details.full_name()} lines={@lines}/>
-      <ModelQuirks id={@model.id} attached={@attached}/>
+      <ModelQuirks id={@model.reference.id} attached={@attached}/>
     </div>
     if @is_editing {
       <EditModelDialog model={@model} on.close={@is_editing = false}/>

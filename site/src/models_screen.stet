@@ -14,12 +14,12 @@ Row is fields.Fields
 
 fn row_for(model: ShownModel) -> Row {
   Row {
-    id: Int(model.id),
+    id: Int(model.reference.id),
     name: model.details.full_name(),
     kind: model.details.kind.label,
     platform: model.details.platform,
     year: model.details.year,
-    support: if model.is_supported { "Supported" } else { "Dropped" },
+    support: if model.reference.is_supported { "Supported" } else { "Dropped" },
   }
 }
 

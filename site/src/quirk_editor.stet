@@ -63,28 +63,29 @@ view NewQuirkScreen(model: Int? = none) at "/quirks/new" in Shell {
 view EditQuirkScreen(id: Int) at "/quirks/{id}/edit" in Shell {
   live quirk = await Server.quirks.one(QuirkId(id))
   live attached = await Server.attachments.of_quirk(QuirkId(id))
+  live quirk_id = QuirkId(id)
   var draft = Draft.of(@quirk.details)
 
-  <title>"Edit {quirk_number(@quirk.id)}"</title>
+  <title>"Edit {quirk_number(@quirk_id)}"</title>
   <main class="flow narrow">
-    <h1>"Edit {quirk_number(@quirk.id)}"</h1>
+    <h1>"Edit {quirk_number(@quirk_id)}"</h1>
     <form
       edits={edit @draft}
       key={id}
       on.submit={
-        await Server.quirks.update(@quirk.id, form)
-        router.push(quirk_path(@quirk.id))
+        await Server.quirks.update(@quirk_id, form)
+        router.push(quirk_path(@quirk_id))
       }
     >
       <QuirkFields quirk={edit @draft}/>
-      <ClashWarning id={@quirk.id} quirk={@draft} model_ids={@attached.map(it => it.model.id)}/>
+      <ClashWarning id={@quirk_id} quirk={@draft} model_ids={@attached.map(it => it.model.id)}/>
       <drafts.Autosave name="quirk"/>
       <footer>
         <button
           type="button"
           on.click={
             form.reset()
-            router.push(quirk_path(@quirk.id))
+            router.push(quirk_path(@quirk_id))
           }
         >
           "Cancel"

@@ -17,18 +17,18 @@ view QuirkScreen(id: Int) at "/quirks/{id}" in Shell {
   live found = await Server.clashes.of_quirk(QuirkId(id))
   live details = @quirk.details
 
-  <title>"{quirk_number(@quirk.id)} {@details.title}"</title>
+  <title>"{quirk_number(@quirk.reference.id)} {@details.title}"</title>
   <main class="flow">
     <header>
       <hgroup>
         <h1>{@details.title}</h1>
         <p class="facts">
-          <span class="quirk-number">{quirk_number(@quirk.id)}</span>
+          <span class="quirk-number">{quirk_number(@quirk.reference.id)}</span>
           <AreaBadge area={@details.area}/>
           if not @details.ticket.is_empty() { <span>{@details.ticket}</span> }
         </p>
       </hgroup>
-      if not @quirk.is_retired {
+      if not @quirk.reference.is_retired {
         <a class="button" href="/quirks/{id}/edit"><Icon name={icons.pencil}/>"Edit"</a>
       }
     </header>
@@ -42,7 +42,7 @@ view QuirkScreen(id: Int) at "/quirks/{id}" in Shell {
         <Workaround settings={@details.settings}/>
         if not @found.is_empty() {
           <h2>"Clashes"</h2>
-          <ClashCards found={@found} this_quirk={@quirk.id}/>
+          <ClashCards found={@found} this_quirk={@quirk.reference.id}/>
         }
       </section>
       <AffectedModels quirk={@quirk} attached={@attached}/>
@@ -56,11 +56,11 @@ view AffectedModels(quirk: ShownQuirk, attached: [ShownAttachment]) {
 
   <section>
     <h2>"Models"</h2>
-    if not quirk.is_retired {
+    if not quirk.reference.is_retired {
       <AttachForm
         label="Find models"
         options={@others.map(model_option)}
-        on.attach={await Server.attachments.add([quirk.id], value.map(id => ModelId(id)))}
+        on.attach={await Server.attachments.add([quirk.reference.id], value.map(id => ModelId(id)))}
       />
     }
     if attached.is_empty() { <p class="muted">"It isn't attached to any model."</p> }

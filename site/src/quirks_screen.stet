@@ -14,8 +14,8 @@ Row is fields.Fields
 
 fn row_for(quirk: ShownQuirk) -> Row {
   Row {
-    id: Int(quirk.id),
-    number: quirk_number(quirk.id),
+    id: Int(quirk.reference.id),
+    number: quirk_number(quirk.reference.id),
     title: quirk.details.title,
     area: quirk.details.area,
     settings: quirk.details.settings.map(setting => setting.name).join(", "),

@@ -1,0 +1,59 @@
+// Retiring workarounds, and bringing them back.
+import calls { Seen }
+import server/backend { Tx, User }
+import ../share/model { ModelId }
+import ../share/quirk { QuirkId, QuirkRef, quirk_number }
+import ./access
+import ./account
+import ./state { Quirk, State }
+
+// Retires all of the quirks or none. Whether one is needed is decided here, from the attachments as
+// they are now, and not from anything that the lead's screen showed.
+export mutation retire(user: User, edit db: State, edit tx: Tx, seen: Seen<List<QuirkRef>>) {
+  access.check_lead(tx, "retire a workaround")
+  current = seen.value.map(shown => access.quirk(db, user, shown.id).reference())
+  spec quirks_before = db.quirks
+  for shown in seen.value {
+    invariant every id: QuirkId {
+      db.quirks.row(id) == quirks_before.row(id) or not is_needed(db, id)
+    }
+
+    check_unneeded(db, shown.id)
+    set_retired(edit db, shown.id, true)
+  }
+
+  // This comes last, since a model that needs a quirk is the more useful refusal.
+  seen.check_unchanged(
+    current,
+    message: "Someone has changed a quirk since you saw it, so nothing was retired. Look again.",
+  )
+}
+
+// The rules would all hold if every retirement were refused, so this says exactly when one is.
+fn check_unneeded(db: State, id: QuirkId) {
+  claim fails == is_needed(db, id)
+
+  needing = db.model_ids_of(id).first_where(model_id => db.is_supported(model_id)) else return
+  name = db.models.get(needing)?.details.full_name() else panic("it's supported")
+  attachment = db.attachments.get((id, needing)) else panic("it's attached")
+  fail calls.invalid(
+    "{quirk_number(id)} can't be retired: {account.name_of(db, attachment.user_id)} attached it to {name}, which is still supported."
+  )
+}
+
+spec fn is_needed(db: State, id: QuirkId) -> Bool {
+  any model_id: ModelId {
+    db.attachments.row((id, model_id)) is not none and db.models.row(model_id)?.is_supported == true
+  }
+}
+
+export mutation bring_back(user: User, edit db: State, seen: Seen<QuirkRef>) {
+  seen.check_unchanged(access.quirk(db, user, seen.value.id).reference())
+  set_retired(edit db, seen.value.id, false)
+}
+
+pub fn set_retired(edit db: State, id: QuirkId, is_retired: Bool) {
+  saved = db.quirks.get(id) else return
+  if saved.is_retired == is_retired { return }
+  db.quirks.put(id, Quirk { ..saved, is_retired, revision: saved.revision + 1 })
+}

@@ -1,0 +1,48 @@
+// Dropping models, and supporting them again.
+import calls { Seen }
+import server/backend { Tx, User }
+import ../share/model { ModelId, ModelRef }
+import ../share/quirk { QuirkRef }
+import ./access
+import ./retiring
+import ./state { Model, State }
+
+// Drops all of the models or none. Their workarounds stay in use until a lead retires them.
+export mutation drop(user: User, edit db: State, edit tx: Tx, seen: Seen<List<ModelRef>>) {
+  access.check_lead(tx, "drop a model")
+  current = seen.value.map(shown => access.model(db, user, shown.id).reference())
+  seen.check_unchanged(
+    current,
+    message: "Someone has changed a model since you saw it, so nothing was dropped. Look again.",
+  )
+  for shown in seen.value { set_supported(edit db, shown.id, false) }
+}
+
+// A dropped model, and the retired workarounds that would come back with it.
+pub data Comeback { model: ModelRef, retired: List<QuirkRef> }
+
+export mutation restore(user: User, edit db: State, edit tx: Tx, seen: Seen<Comeback>) {
+  access.check_lead(tx, "support a model again")
+  id = seen.value.model.id
+  model = access.model(db, user, id).reference()
+  retired = access.quirks_on(db, user, id).filter(quirk => quirk.is_retired)
+  seen.check_unchanged(
+    Comeback { model, retired: retired.map(quirk => quirk.reference()) },
+    message: "This model or its retired workarounds have changed since you saw them. Look again.",
+  )
+
+  quirk_ids = db.quirk_ids_of(id)
+  for done, quirk_id in quirk_ids {
+    invariant every i in 0..done { db.quirks.row(quirk_ids[i])?.is_retired != true }
+
+    retiring.set_retired(edit db, quirk_id, false)
+  }
+
+  set_supported(edit db, id, true)
+}
+
+fn set_supported(edit db: State, id: ModelId, is_supported: Bool) {
+  saved = db.models.get(id) else return
+  if saved.is_supported == is_supported { return }
+  db.models.put(id, Model { ..saved, is_supported, revision: saved.revision + 1 })
+}
