@@ -4,6 +4,7 @@ import unicode
 import server/backend { User }
 import ../share/model { Maker, ModelDetails, ModelId, ModelName, ModelRef }
 import ./access
+import ./clashes
 import ./state { Model, State }
 
 pub data ShownModel { reference: ModelRef, details: ModelDetails }
@@ -12,7 +13,16 @@ fn shown(model: Model) -> ShownModel {
   ShownModel { reference: model.reference(), details: model.details }
 }
 
-export query list(user: User, db: State) -> List<ShownModel> { access.models(db, user).map(shown) }
+// `quirk_count` leaves out those that are retired.
+pub data ListedModel { model: ShownModel, quirk_count: Int, clash_count: Int }
+
+export query list(user: User, db: State) -> List<ListedModel> {
+  access.models(db, user).map(model => ListedModel {
+    model: shown(model),
+    quirk_count: db.quirk_ids_of(model.id).count(id => not db.is_retired(id)),
+    clash_count: clashes.on_model(db, user, model.id).size,
+  })
+}
 
 export query choices(user: User, db: State) -> List<ModelRef> {
   access.models(db, user).map(model => model.reference())

@@ -62,6 +62,6 @@ test "an engineer adds a model, corrects it, and finds it in the table" with tes
     tab.click("Save")
     tab.click("Models")
     expect tab.texts(css("tbody td"))
-      == ["Roku Express", "Streaming player", "Roku OS 9", "2019", "Supported"]
+      == ["Roku Express", "Streaming player", "Roku OS 9", "2019", "0", "0", "Supported"]
   })
 }

@@ -16,7 +16,14 @@ fn shown(quirk: Quirk) -> ShownQuirk {
   ShownQuirk { reference: quirk.reference(), details: quirk.details }
 }
 
-export query list(user: User, db: State) -> List<ShownQuirk> { access.quirks(db, user).map(shown) }
+pub data ListedQuirk { quirk: ShownQuirk, supported_count: Int }
+
+export query list(user: User, db: State) -> List<ListedQuirk> {
+  access.quirks(db, user).map(quirk => ListedQuirk {
+    quirk: shown(quirk),
+    supported_count: db.model_ids_of(quirk.id).count(id => db.is_supported(id)),
+  })
+}
 
 // The quirks that can be attached.
 export query choices(user: User, db: State) -> List<QuirkRef> {

@@ -88,7 +88,8 @@ test "an engineer describes a quirk, and is shown their mistakes" with test_tabs
     wait(20s)
     expect tab.address() == "/quirks/2"
     expect tab.texts(css(".workaround li")) == ["bufferGoal = 20", "maxHeight = 1080"]
-    expect ann.send(Server.quirks.list()).map(it => it.details.settings[0].value) == ["720", "20"]
+    expect ann.send(Server.quirks.list()).map(it => it.quirk.details.settings[0].value)
+      == ["720", "20"]
   })
 }
 

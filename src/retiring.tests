@@ -1,5 +1,6 @@
 import tasks
-import server/scenarios { TestClient, kill, start }
+import test_tabs { css }
+import server/scenarios { TestClient, becomes_true, kill, start, wait }
 import ./account { joined }
 import ./main { play }
 import ./models { add_model }
@@ -110,5 +111,96 @@ test "of a retirement and a model's comeback that race, exactly one is saved" {
       expect replies.count(reply => reply.status() == 200) == 1
       expect is_retired(lee, stall) != model_now(lee, tv).is_supported
     })
+  })
+}
+
+// ## Through the page
+
+test "a lead drops a model, retires its workaround, and brings both back" with test_tabs {
+  play(() => {
+    (lee, _) = invited("lee", :lead)
+    _ = add_quirk(lee, "Stall", "buffer=20", on: [add_model(lee, "TV")])
+    tab = lee.open_tab("/quirks/1")
+    expect tab.is_visible("Needed") and not tab.is_visible("Retire this workaround")
+    tab.click("Acme TV")
+    tab.click("Drop this model")
+    tab.click("Drop")
+    tab.visit("/quirks/1")
+    tab.click("Retire this workaround")
+    tab.click("Retire")
+    expect tab.is_visible("Retired") and not tab.is_visible("Edit")
+
+    tab.click("Acme TV (dropped)")
+    expect tab.texts(css(".attached a")) == ["Q-1 Stall (retired)"]
+    tab.click("Support again")
+    expect tab.has_text(css("dialog"), "still has them: Q-1 Stall.")
+    tab.click("Support it")
+    expect tab.is_visible("Supported") and tab.texts(css(".sheet td")) == ["buffer", "20 Q-1 Stall"]
+  })
+}
+
+test "an engineer isn't offered a lead's buttons, but can bring a workaround back" with test_tabs {
+  play(() => {
+    (ann, (lee, _)) = (joined("ann"), invited("lee", :lead))
+    (_, stall) = (add_model(ann, "TV"), add_quirk(ann, "Stall", "buffer=20"))
+    expect not ann.open_tab("/models/1").is_visible("Drop this model")
+    retire_now(lee, stall)
+    tab = ann.open_tab("/quirks/1")
+    tab.click("Bring it back")
+    expect tab.is_visible("Ready to retire") and not tab.is_visible("Retire this workaround")
+  })
+}
+
+test "a lead is told when a colleague's attachment overtakes their retirement" with test_tabs {
+  play(() => {
+    (ann, (lee, _)) = (joined("ann"), invited("lee", :lead))
+    (tv, stall) = (add_model(ann, "TV"), add_quirk(ann, "Stall", "buffer=20"))
+    tab = lee.open_tab("/quirks/1")
+    tab.click("Retire this workaround")
+    tab.set_network(:late_request(2s))
+    tab.click("Retire")
+    ann.send(Server.attachments.add([stall], [tv]))
+    wait(3s)
+    expect tab.has_text(css("body"), "Q-1 can't be retired: ann attached it to Acme TV")
+    expect not is_retired(lee, stall)
+    expect becomes_true(15s, () => tab.is_visible("Needed"))
+  })
+}
+
+test "a lead's question is withdrawn if a colleague attaches a model meanwhile" with test_tabs {
+  play(() => {
+    (ann, (lee, _)) = (joined("ann"), invited("lee", :lead))
+    (tv, stall) = (add_model(ann, "TV"), add_quirk(ann, "Stall", "buffer=20"))
+    tab = lee.open_tab("/quirks/1")
+    tab.click("Retire this workaround")
+    ann.send(Server.attachments.add([stall], [tv]))
+    wait(3s)
+    expect tab.has_text(css("body"), "This page changed before you could answer")
+    expect tab.is_visible("Needed") and tab.count(css("dialog")) == 0
+  })
+}
+
+test "the tables and the clashes count only what's supported and in use" with test_tabs {
+  play(() => {
+    (lee, _) = invited("lee", :lead)
+    (tv, box) = (add_model(lee, "TV"), add_model(lee, "Box"))
+    _ = add_quirk(lee, "Stall", "buffer=45", on: [tv, box])
+    _ = add_quirk(lee, "Crash", "buffer=10", on: [box])
+    flicker = add_quirk(lee, "Flicker", "hdr=off", on: [box])
+    drop_now(lee, box)
+    retire_now(lee, flicker)
+    tab = lee.open_tab("/models")
+    expect tab.texts(css("tbody tr"))
+      == ["Acme Box Television 2 1 Dropped", "Acme TV Television 1 0 Supported"]
+    tab.visit("/quirks")
+    expect tab.texts(css("tbody tr")) == [
+      "Q-3 Flicker hdr Buffering 0 Retired",
+      "Q-2 Crash buffer Buffering 0 Ready to retire",
+      "Q-1 Stall buffer Buffering 1 Needed",
+    ]
+    tab.visit("/clashes")
+    expect tab.is_visible("No supported model has a clash.")
+    expect tab.texts(css("section .clash"))
+      == ["buffer 45 Q-1 Stall 10 Q-2 Crash On Acme Box (dropped)"]
   })
 }

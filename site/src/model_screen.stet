@@ -1,12 +1,15 @@
 // One device model.
 import icons { Icon }
-import ../../share/model { ModelId }
-import ../../share/quirk { QuirkId }
+import ../../share/model { ModelId, ModelRef }
+import ../../share/quirk { QuirkId, QuirkRef }
+import ../../src/account
 import ../../src/attachments { ShownAttachment }
 import ../../src/models
 import ../../src/quirks
 import ../../src/sheets
+import ../../src/support { Comeback }
 import ./attaching { AttachForm, AttachmentRow, quirk_option }
+import ./decisions { DropButton, RestoreButton }
 import ./layout { Shell }
 import ./model_form { EditModelDialog }
 import ./parts { QuirkLink, SupportStatus }
@@ -16,6 +19,7 @@ view ModelScreen(id: Int) at "/models/{id}" in Shell {
   live model = await Server.models.one(ModelId(id))
   live attached = await Server.attachments.of_model(ModelId(id))
   live lines = await Server.sheets.of_model(ModelId(id))
+  live is_lead = await Server.account.is_lead()
   var is_editing = false
 
   <title>{@model.details.full_name()}</title>
@@ -28,7 +32,12 @@ view ModelScreen(id: Int) at "/models/{id}" in Shell {
           <span>{@model.details.summary()}</span>
         </p>
       </hgroup>
-      <button on.click={@is_editing = true}><Icon name={icons.pencil}/>"Edit"</button>
+      <div class="row">
+        <button on.click={@is_editing = true}><Icon name={icons.pencil}/>"Edit"</button>
+        if @is_lead {
+          <LeadButtons model={@model.reference} quirks={@attached.map(it => it.quirk)}/>
+        }
+      </div>
     </header>
     <div class="columns">
       <Sheet model_name={@model.details.full_name()} lines={@lines}/>
@@ -38,6 +47,16 @@ view ModelScreen(id: Int) at "/models/{id}" in Shell {
       <EditModelDialog model={@model} on.close={@is_editing = false}/>
     }
   </main>
+}
+
+view LeadButtons(model: ModelRef, quirks: List<QuirkRef>) {
+  if model.is_supported {
+    <DropButton models={[model]}>"Drop this model"</DropButton>
+  } else {
+    <RestoreButton
+      comeback={Comeback { model, retired: quirks.filter(quirk => quirk.is_retired) }}
+    />
+  }
 }
 
 view ModelQuirks(id: ModelId, attached: [ShownAttachment]) {

@@ -3,22 +3,34 @@ import fields
 import icons { Icon }
 import extra/data_table { DataTable, column }
 import ../../share/model { ModelId }
-import ../../src/models { ShownModel }
+import ../../src/models { ListedModel }
 import ./layout { Shell }
 import ./model_form { NewModelDialog }
 import ./parts { SupportStatus, model_path }
 
-data Row { id: Int, name: Text, kind: Text, platform: Text, year: Int?, support: Text }
+data Row {
+  id: Int,
+  name: Text,
+  kind: Text,
+  platform: Text,
+  year: Int?,
+  quirks: Int,
+  clashes: Int,
+  support: Text,
+}
 
 Row is fields.Fields
 
-fn row_for(model: ShownModel) -> Row {
+fn row_for(listed: ListedModel) -> Row {
+  model = listed.model
   Row {
     id: Int(model.reference.id),
     name: model.details.full_name(),
     kind: model.details.kind.label,
     platform: model.details.platform,
     year: model.details.year,
+    quirks: listed.quirk_count,
+    clashes: listed.clash_count,
     support: if model.reference.is_supported { "Supported" } else { "Dropped" },
   }
 }
@@ -30,6 +42,8 @@ view ModelsScreen() at "/models" in Shell {
     column("kind", "Kind", filter: true),
     column("platform", "Platform"),
     column("year", "Year"),
+    column("quirks", "Quirks"),
+    column("clashes", "Clashes"),
     column("support", "Support", filter: true),
   ]
   live table =
@@ -53,6 +67,9 @@ view ModelsScreen() at "/models" in Shell {
         match field {
           "name" => <a class="row-link" href={model_path(ModelId(row.id))}>{row.name}</a>
           "year" => if row.year is some(year) { "{year}" }
+          "clashes" => <span class={if row.clashes > 0 { "badge danger" } else { "muted" }}>
+            "{row.clashes}"
+          </span>
           "support" => <SupportStatus is_supported={row.support == "Supported"}/>
           else => "{@table.cell_text(row, field)}"
         }

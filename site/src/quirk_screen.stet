@@ -2,19 +2,25 @@
 import icons { Icon }
 import ../../share/model { ModelId }
 import ../../share/quirk { QuirkId, quirk_number }
+import ../../src/account
 import ../../src/attachments { ShownAttachment }
 import ../../src/clashes
 import ../../src/models
 import ../../src/quirks { ShownQuirk }
 import ./attaching { AttachForm, AttachmentRow, model_option }
 import ./clash_cards { ClashCards }
+import ./decisions { BringBackButton, RetireButton }
 import ./layout { Shell }
 import ./parts { AreaBadge, ModelLink, Workaround }
+import ./standing { StandingStatus, standing_of }
 
 view QuirkScreen(id: Int) at "/quirks/{id}" in Shell {
   live quirk = await Server.quirks.one(QuirkId(id))
   live attached = await Server.attachments.of_quirk(QuirkId(id))
   live found = await Server.clashes.of_quirk(QuirkId(id))
+  live is_lead = await Server.account.is_lead()
+  live supported_count = @attached.count(it => it.model.is_supported)
+  live quirk_standing = standing_of(@quirk.reference.is_retired, @supported_count)
   live details = @quirk.details
 
   <title>"{quirk_number(@quirk.reference.id)} {@details.title}"</title>
@@ -24,14 +30,33 @@ view QuirkScreen(id: Int) at "/quirks/{id}" in Shell {
         <h1>{@details.title}</h1>
         <p class="facts">
           <span class="quirk-number">{quirk_number(@quirk.reference.id)}</span>
+          <StandingStatus standing={@quirk_standing}/>
           <AreaBadge area={@details.area}/>
           if not @details.ticket.is_empty() { <span>{@details.ticket}</span> }
         </p>
       </hgroup>
-      if not @quirk.reference.is_retired {
-        <a class="button" href="/quirks/{id}/edit"><Icon name={icons.pencil}/>"Edit"</a>
-      }
+      <div class="row">
+        if @quirk.reference.is_retired {
+          <BringBackButton quirk={@quirk.reference}/>
+        } else {
+          <a class="button" href="/quirks/{id}/edit"><Icon name={icons.pencil}/>"Edit"</a>
+        }
+        if @is_lead and @quirk_standing is :unneeded {
+          <RetireButton quirks={[@quirk.reference]} class="primary">
+            "Retire this workaround"
+          </RetireButton>
+        }
+      </div>
     </header>
+    match @quirk_standing {
+      :needed => {}
+      :unneeded => <p class="alert warning">
+        "No supported model needs this workaround, so a lead can retire it."
+      </p>
+      :retired => <p class="alert">
+        "This workaround has been retired, and is on no sheet. Bring it back to edit or attach it."
+      </p>
+    }
     <div class="columns">
       <section class="wide">
         if not @details.description.is_blank() {

@@ -1,23 +1,36 @@
 // The table of quirks.
 import fields
 import icons { Icon }
-import extra/data_table { DataTable, column }
+import extra/data_table { DataTable, FilterOption, column }
 import ../../share/quirk { Area, QuirkId, quirk_number }
-import ../../src/quirks { ShownQuirk }
+import ../../src/quirks { ListedQuirk }
 import ./layout { Shell }
 import ./parts { AreaBadge, quirk_path }
+import ./standing { Standing, StandingStatus, standing_of }
 
 // The search also reads `number` and `text`, which have no column.
-data Row { id: Int, number: Text, title: Text, area: Area, settings: Text, text: Text }
+data Row {
+  id: Int,
+  number: Text,
+  title: Text,
+  area: Area,
+  models: Int,
+  status: Standing,
+  settings: Text,
+  text: Text,
+}
 
 Row is fields.Fields
 
-fn row_for(quirk: ShownQuirk) -> Row {
+fn row_for(listed: ListedQuirk) -> Row {
+  quirk = listed.quirk
   Row {
     id: Int(quirk.reference.id),
     number: quirk_number(quirk.reference.id),
     title: quirk.details.title,
     area: quirk.details.area,
+    models: listed.supported_count,
+    status: standing_of(quirk.reference.is_retired, listed.supported_count),
     settings: quirk.details.settings.map(setting => setting.name).join(", "),
     text: "{quirk.details.ticket} {quirk.details.description}",
   }
@@ -25,11 +38,15 @@ fn row_for(quirk: ShownQuirk) -> Row {
 
 view QuirksScreen() at "/quirks" in Shell {
   live all = await Server.quirks.list()
-  live areas = Area.all.map(area => data_table.FilterOption { value: area.name, label: area.label })
+  live areas = Area.all.map(area => FilterOption { value: area.name, label: area.label })
+  live statuses =
+    Standing.all.map(status => FilterOption { value: status.name, label: status.label })
   live columns = [
     column("id", "No.", also_shows: ["number"]),
     column("title", "Quirk", cell_class: "wrap", also_shows: ["settings", "text"]),
     column("area", "Area", options: @areas),
+    column("models", "Supported models"),
+    column("status", "Status", options: @statuses),
   ]
   live table = data_table.table(@all.map(row_for), row => row.number, @columns, default_sort: "-id")
 
@@ -48,6 +65,7 @@ view QuirksScreen() at "/quirks" in Shell {
             <small class="setting-names"><code>{row.settings}</code></small>
           }
           "area" => <AreaBadge area={row.area}/>
+          "status" => <StandingStatus standing={row.status}/>
           else => "{@table.cell_text(row, field)}"
         }
       }

@@ -1,0 +1,82 @@
+// The buttons that drop and retire things. Each asks first, and sends what the person was shown, so
+// that the server can refuse if that has changed.
+import calls
+import widgets/dialog
+import widgets/toasts
+import ../../share/model { ModelRef }
+import ../../share/quirk { QuirkRef, quirk_number }
+import ../../src/retiring
+import ../../src/support { Comeback }
+
+pub view RetireButton(quirks: List<QuirkRef>, children: view(), ...button) {
+  live decision = calls.deciding_on(quirks)
+
+  <button
+    on.click={
+      (seen, numbers) =
+        (copy @decision.seen, quirks.map(quirk => quirk_number(quirk.id)).join(", "))
+      detail = "A retired workaround leaves every sheet. Anyone can bring it back."
+      if not await dialog.confirm("Retire {numbers}?", detail: detail, accept: "Retire") { return }
+      await Server.retiring.retire(seen)
+      toasts.show("Retired {numbers}.", kind: :success)
+    }
+    ...
+  >
+    children()
+  </button>
+}
+
+pub view BringBackButton(quirk: QuirkRef) {
+  live decision = calls.deciding_on(quirk)
+
+  <button on.click={await Server.retiring.bring_back(@decision.seen)}>"Bring it back"</button>
+}
+
+pub view DropButton(models: List<ModelRef>, on.dropped, children: view(), ...button) {
+  live decision = calls.deciding_on(models)
+
+  <button
+    on.click={
+      (seen, names) = (copy @decision.seen, models.map(model => model.name).join(", "))
+      detail = "Nothing is retired yet, and you can support a model again later."
+      if not await dialog.confirm(
+        "Drop {names}?",
+        detail: detail,
+        accept: "Drop",
+        is_destructive: true,
+      ) {
+        return
+      }
+      await Server.support.drop(seen)
+      await on.dropped()
+    }
+    ...
+  >
+    children()
+  </button>
+}
+
+pub view RestoreButton(comeback: Comeback) {
+  live decision = calls.deciding_on(comeback)
+
+  <button
+    on.click={
+      seen = copy @decision.seen
+      if await dialog.confirm(
+        "Support {comeback.model.name} again?",
+        detail: consequences(comeback),
+        accept: "Support it",
+      ) {
+        await Server.support.restore(seen)
+      }
+    }
+  >
+    "Support again"
+  </button>
+}
+
+fn consequences(comeback: Comeback) -> Text {
+  if comeback.retired.is_empty() { return "None of its workarounds has been retired." }
+  labels = comeback.retired.map(quirk => quirk.label()).join("; ")
+  "These retired workarounds will come back into use, so check that the player still has them: {labels}."
+}
