@@ -60,6 +60,24 @@ code.value { padding: 0.125rem 0.375rem; border-radius: 4px; background: var(--s
 .clash h3 svg { flex: none; color: var(--destructive) }
 .clash footer { display: block; margin-block-start: auto; padding-block-start: 0.625rem; border-block-start: 1px solid var(--border); color: var(--muted-foreground); font-size: 0.8125rem }
 
+/* Planning what to retire */
+.planner { display: grid; grid-template-columns: 20rem minmax(0, 1fr); align-items: start; gap: 2rem }
+.chooser { position: sticky; top: 1rem; display: flex; flex-direction: column; gap: 0.75rem; max-height: calc(100dvh - 9rem) }
+.chooser ul { margin: 0 -0.5rem; padding: 0; overflow-y: auto; list-style: none }
+.chooser li { display: flex; align-items: center; gap: 0.5rem; padding-inline: 0.5rem; border-radius: 6px }
+.chooser li:has(:checked) { background: var(--selected) }
+.chooser label { flex: 1; padding-block: 0.5rem }
+.outcome { --gap: 1.5rem }
+.outcome li { flex-wrap: nowrap }
+.outcome small .reference { font-weight: 400 }
+.freed { padding: 1rem; border-radius: var(--radius); background: var(--success-soft) }
+.planner header { display: flex; align-items: center; justify-content: space-between; gap: 1rem }
+
+@media (width < 64rem) {
+  .planner { grid-template-columns: minmax(0, 1fr) }
+  .chooser { position: static; max-height: 22rem }
+}
+
 /* Signing in */
 .doorway { max-width: 28rem; padding-block-start: 12vh }
 .doorway .brand { display: flex; align-items: center; gap: 0.75rem; font-size: 1.25rem; font-weight: 650; color: inherit; text-decoration: none }

@@ -1,11 +1,27 @@
 // Retiring workarounds, and bringing them back.
 import calls { Seen }
 import server/backend { Tx, User }
-import ../share/model { ModelId }
+import ../share/model { ModelId, ModelRef }
+import ../share/plan { Need }
 import ../share/quirk { QuirkId, QuirkRef, quirk_number }
 import ./access
 import ./account
 import ./state { Quirk, State }
+
+// All that the page needs to work out what dropping any of the supported models would free.
+pub data Outlook { supported: List<ModelRef>, needs: List<Need> }
+
+export query outlook(user: User, db: State) -> Outlook {
+  supported = access.models(db, user).filter(model => model.is_supported)
+  in_use = access.quirks(db, user).filter(quirk => not quirk.is_retired)
+  Outlook {
+    supported: supported.map(model => model.reference()),
+    needs: in_use.map(quirk => Need {
+      quirk: quirk.reference(),
+      model_ids: db.model_ids_of(quirk.id).filter(id => db.is_supported(id)),
+    }),
+  }
+}
 
 // Retires all of the quirks or none. Whether one is needed is decided here, from the attachments as
 // they are now, and not from anything that the lead's screen showed.

@@ -9,6 +9,7 @@ import ./model_screen
 import ./models_screen
 import ./overview_screen
 import ./people_screen
+import ./planner_screen
 import ./quirk_editor
 import ./quirk_screen
 import ./quirks_screen

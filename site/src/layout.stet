@@ -45,6 +45,7 @@ pub view Shell(children: view()) in Layout {
             " " <span class="badge danger">"{count}"</span>
           }
         </a>
+        <a href="/retire" aria-current={current("retire")}><Icon name={icons.archive}/>"Retire"</a>
         if @is_lead {
           <a href="/people" class="wide-only" aria-current={current("people")}>
             <Icon name={icons.users}/>"People"

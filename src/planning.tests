@@ -1,0 +1,89 @@
+// Scenes of the screen where a lead tries out dropping models.
+import test_tabs { BrowserTab, css, role }
+import server/scenarios { TestClient, becomes_true }
+import ../share/model { ModelId }
+import ../share/quirk { QuirkId }
+import ./account { joined }
+import ./attachments
+import ./main { play }
+import ./models { add_model }
+import ./people { invited }
+import ./quirks { add_quirk }
+import ./retiring { is_retired, retire_now }
+import ./support { drop_now, model_now }
+
+with scenarios
+
+// Returns a lead. The TV, the box and the stick are supported, and the relic has been dropped.
+fn with_book() -> TestClient {
+  (lee, _) = invited("lee", :lead)
+  (tv, box, stick) = (add_model(lee, "TV"), add_model(lee, "Box"), add_model(lee, "Stick"))
+  relic = add_model(lee, "Relic")
+  _ = add_quirk(lee, "Stall", "a=1", on: [tv, box, stick])
+  _ = add_quirk(lee, "Crash", "b=1", on: [tv, box])
+  _ = add_quirk(lee, "Flicker", "c=1", on: [tv, relic])
+  _ = add_quirk(lee, "Hiss", "d=1", on: [relic])
+  drop_now(lee, relic)
+  retire_now(lee, add_quirk(lee, "Gone", "e=1"))
+  lee
+}
+
+fn figures(tab: BrowserTab) -> List<Text> { tab.texts(css(".stats dd")) }
+fn rows(tab: BrowserTab, list: Str) -> List<Text> { tab.texts(css("{list} li > div")) }
+
+test "ticking models shows what they'd free, and changes nothing" with test_tabs {
+  play(() => {
+    lee = with_book()
+    tab = lee.open_tab("/retire")
+    expect figures(tab) == ["1", "0", "3"] and rows(tab, ".ready") == ["Q-4 Hiss"]
+    expect tab.texts(css(".chooser li")) == ["Acme Box", "Acme Stick", "Acme TV frees 1"]
+    expect rows(tab, ".held")[0] == "Q-3 Flicker Needed by Acme TV"
+
+    tab.click(role(:checkbox, "Acme TV"))
+    expect figures(tab) == ["1", "1", "2"]
+    expect rows(tab, ".freed") == ["Q-3 Flicker Needed only by Acme TV"]
+    expect rows(tab, ".held")
+      == ["Q-2 Crash Needed by Acme Box", "Q-1 Stall Needed by Acme Box, Acme Stick"]
+    expect tab.texts(css(".chooser li")) == ["Acme Box frees 1", "Acme Stick", "Acme TV"]
+
+    tab.click("Tick the models that need Q-2")
+    expect figures(tab) == ["1", "2", "1"]
+    tab.click(role(:checkbox, "Acme TV"))
+    expect tab.is_visible("Dropping these alone would free nothing.")
+    expect rows(tab, ".held").size == 2
+    expect model_now(lee, ModelId(1)).is_supported and model_now(lee, ModelId(2)).is_supported
+  })
+}
+
+test "a lead drops the chosen models, and then retires just what they freed" with test_tabs {
+  play(() => {
+    lee = with_book()
+    tab = lee.open_tab("/retire?drop=1-2")
+    tab.click("Drop 2 models")
+    tab.click("Drop")
+    expect figures(tab) == ["3", "0", "1"] and tab.address() == "/retire"
+    tab.click("Retire all 3")
+    tab.click(css("dialog button", text: "Retire"))
+    expect figures(tab) == ["0", "0", "1"]
+    expect [1, 2, 3, 4].map(id => is_retired(lee, QuirkId(id))) == [false, true, true, true]
+  })
+}
+
+test "an engineer can read a shared plan, which follows the book, but can't act on it"
+    with test_tabs {
+  play(() => {
+    lee = with_book()
+    tab = joined("ann").open_tab("/retire?drop=1-4-99-x")
+    expect figures(tab) == ["1", "1", "2"] and tab.is_visible("Clear 1")
+    expect not tab.is_visible("Drop 1 model") and tab.count(css(".ready button")) == 0
+    lee.send(Server.attachments.add([QuirkId(3), QuirkId(4)], [ModelId(3)]))
+    expect becomes_true(15s, () => figures(tab) == ["0", "0", "4"])
+  })
+}
+
+test "an empty book has nothing to plan" with test_tabs {
+  play(() => {
+    tab = joined("ann").open_tab("/retire")
+    expect figures(tab) == ["0", "0", "0"] and tab.is_visible("No supported model was found.")
+  })
+}
