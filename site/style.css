@@ -78,6 +78,15 @@ code.value { padding: 0.125rem 0.375rem; border-radius: 4px; background: var(--s
   .chooser { position: static; max-height: 22rem }
 }
 
+/* The history */
+.history { margin: 0; padding: 0; list-style: none; color: var(--muted-foreground) }
+.history li { position: relative; display: grid; gap: 0.125rem; margin: 0; padding: 0 0 0.875rem 1.25rem; overflow-wrap: anywhere }
+.history li::before { content: ""; position: absolute; inset: 0.7rem auto -0.7rem 3px; border-inline-start: 1px solid var(--border) }
+.history li:last-child::before { content: none }
+.history li::after { content: ""; position: absolute; inset: 0.45rem auto auto 0; width: 7px; height: 7px; border-radius: 50%; background: var(--input) }
+.history small { color: var(--foreground); font-family: var(--font-mono, monospace) }
+.history time { font-size: 0.75rem }
+
 /* Signing in */
 .doorway { max-width: 28rem; padding-block-start: 12vh }
 .doorway .brand { display: flex; align-items: center; gap: 0.75rem; font-size: 1.25rem; font-weight: 650; color: inherit; text-decoration: none }

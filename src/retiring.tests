@@ -122,7 +122,7 @@ test "a lead drops a model, retires its workaround, and brings both back" with t
     _ = add_quirk(lee, "Stall", "buffer=20", on: [add_model(lee, "TV")])
     tab = lee.open_tab("/quirks/1")
     expect tab.is_visible("Needed") and not tab.is_visible("Retire this workaround")
-    tab.click("Acme TV")
+    tab.click(css(".attached a", text: "Acme TV"))
     tab.click("Drop this model")
     tab.click("Drop")
     tab.visit("/quirks/1")

@@ -5,6 +5,7 @@ import ./account
 import ./account_mail
 import ./attachments
 import ./clashes
+import ./history
 import ./models
 import ./people
 import ./quirks
@@ -26,6 +27,7 @@ pub fn add(edit router: backend.Router) {
   account.add_routes(edit router)
   attachments.add_routes(edit router)
   clashes.add_routes(edit router)
+  history.add_routes(edit router)
   models.add_routes(edit router)
   people.add_routes(edit router)
   quirks.add_routes(edit router)

@@ -8,10 +8,15 @@ pub State is saved_state.Stored {
   keeps_jobs = true
   staff_role = Role.lead.rank()  // The lowest rank for an export that takes `Staff`.
 
+  fn add_to_change(before: State, edit after: State, edit tx: saved_state.Tx) {
+    recording.record(before, edit after, tx)
+  }
+
   // Who may make which changes.
   fn rules(before: State, after: State, edit tx: saved_state.Tx) {
     // A new table won't compile until it's listed here.
-    State { names, models, quirks, attachments: _, last_model_id: _, last_quirk_id: _ } = after
+    State { names, models, quirks, attachments: _, history, last_model_id: _, last_quirk_id: _ } =
+      after
     is_lead = tx.role >= Role.lead.rank()
 
     only_own_name = names.all_changes(before.names, (member_id, _, _) => member_id == tx.user_id)
@@ -38,6 +43,12 @@ pub State is saved_state.Stored {
 
     kept_in_use = tx.keeps_rule("nothing that's in use is deleted", none_in_use_deleted)
     proved require kept_in_use
+
+    is_only_added_to = history.all_changes(before.history, (_, old_entry, entry) => {
+      old_entry is none and entry?.user_id == tx.user_id
+    })
+
+    tx.guard_rule("the history is only added to, in the caller's name", is_only_added_to)
   }
 
   // What's true of all the rows. A new release also tests this on the rows that it starts with.

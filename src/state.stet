@@ -6,9 +6,11 @@ import unicode
 import server/members
 import server/saved_state
 import server/store
+import ../share/event { Event }
 import ../share/model { ModelDetails, ModelId, ModelRef }
 import ../share/quirk { QuirkDetails, QuirkId, QuirkRef, max_settings, spelling_key }
 import ../share/sheet { Workaround }
+import ./recording
 import ./roles { Role }
 
 pub type UserName = Text
@@ -56,6 +58,18 @@ pub AttachmentIndexes is store.Indexes<(QuirkId, ModelId), Attachment> {
   fn add_keys(edit self, key: (QuirkId, ModelId), _attachment: Attachment) { @model.add(key.1) }
 }
 
+// One line of the history.
+pub data Entry { event: Event, user_id: Text, at: Moment }
+
+pub data EntryIndexes { quirk: store.Index<Int>, model: store.Index<Int> }
+
+pub EntryIndexes is store.Indexes<Int, Entry> {
+  fn add_keys(edit self, _number: Int, entry: Entry) {
+    if entry.event.quirk is some(quirk) { @quirk.add(quirk.id) }
+    if entry.event.model is some(model) { @model.add(model.id) }
+  }
+}
+
 // The whole team may read all of these rows.
 pub type State {
   // By user id. Show these to others, and not email addresses.
@@ -64,6 +78,8 @@ pub type State {
   pub quirks: store.Table<QuirkId, Quirk, store.InMemory, QuirkIndexes> = store.Table(),
   pub attachments: store.Table<(QuirkId, ModelId), Attachment, store.InMemory, AttachmentIndexes> =
     store.Table(),
+  // numbered from 1
+  pub history: store.Table<Int, Entry, store.InMemory, EntryIndexes> = store.Table(),
   pub last_model_id: Int = 0,
   pub last_quirk_id: Int = 0,
 }

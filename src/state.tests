@@ -16,12 +16,17 @@ fn sample_state() -> State {
   put_quirk(edit sample, flicker, ["hdr"], is_retired: true)
   attach(edit sample, stall, tv)
   attach(edit sample, flicker, old_box)
+  sample.history.put(1, entry_by("bo"))
   sample
 }
 
 fn put_quirk(edit db: State, id: QuirkId, names: [Str], is_retired: Bool = false) {
   settings = names.map(name => Setting { row: 1, name, value: "1" })
   db.quirks.put(id, Quirk { id, details: QuirkDetails { title: "Odd", settings }, is_retired })
+}
+
+fn entry_by(user_id: Str) -> Entry {
+  Entry { event: Event { deed: :added }, user_id, at: Moment.epoch() }
 }
 
 fn attach(edit db: State, quirk_id: QuirkId, model_id: ModelId) {
@@ -103,4 +108,12 @@ test "a workaround has settings, each named once and one way" {
   expect broken_rule(:lead, db => put_quirk(edit db, spare, [])) == rule
   expect broken_rule(:lead, db => put_quirk(edit db, spare, ["a", "a"])) == rule
   expect broken_rule(:lead, db => put_quirk(edit db, spare, [each("max_buffer", "HDR")])) == rule
+}
+
+test "the history is only added to, in the caller's name" {
+  rule = "the history is only added to, in the caller's name"
+  expect broken_rule(:engineer, db => db.history.put(2, entry_by("ann"))) is none
+  expect broken_rule(:admin, db => db.history.put(2, entry_by("bo"))) == rule
+  expect broken_rule(:admin, db => db.history.put(1, entry_by("ann"))) == rule
+  expect broken_rule(:admin, db => db.history.remove(1)) == rule
 }

@@ -10,6 +10,7 @@ import ../../src/sheets
 import ../../src/support { Comeback }
 import ./attaching { AttachForm, AttachmentRow, quirk_option }
 import ./decisions { DropButton, RestoreButton }
+import ./history_list { History }
 import ./layout { Shell }
 import ./model_form { EditModelDialog }
 import ./parts { QuirkLink, SupportStatus }
@@ -43,6 +44,7 @@ view ModelScreen(id: Int) at "/models/{id}" in Shell {
       <Sheet model_name={@model.details.full_name()} lines={@lines}/>
       <ModelQuirks id={@model.reference.id} attached={@attached}/>
     </div>
+    <History heading="History" topic={:model(ModelId(id))}/>
     if @is_editing {
       <EditModelDialog model={@model} on.close={@is_editing = false}/>
     }

@@ -10,6 +10,7 @@ import ../../src/quirks { ShownQuirk }
 import ./attaching { AttachForm, AttachmentRow, model_option }
 import ./clash_cards { ClashCards }
 import ./decisions { BringBackButton, RetireButton }
+import ./history_list { History }
 import ./layout { Shell }
 import ./parts { AreaBadge, ModelLink, Workaround }
 import ./standing { StandingStatus, standing_of }
@@ -72,6 +73,7 @@ view QuirkScreen(id: Int) at "/quirks/{id}" in Shell {
       </section>
       <AffectedModels quirk={@quirk} attached={@attached}/>
     </div>
+    <History heading="History" topic={:quirk(QuirkId(id))}/>
   </main>
 }
 

@@ -1,0 +1,99 @@
+// Writes the history. It's worked out by comparing the book before and after each change, so no
+// mutation can forget it.
+import server/saved_state { Tx }
+import ../share/event { Deed, Event, Mention }
+import ../share/model { ModelDetails, ModelId }
+import ../share/quirk { QuirkDetails, QuirkId }
+import ./state { Entry, Model, Quirk, State }
+
+pub fn record(before: State, edit after: State, tx: Tx) {
+  for event in events_between(before, after) {
+    after.history.insert(after.history.size() + 1, Entry { event, user_id: tx.user_id, at: tx.now })
+  }
+}
+
+// `all_changes` is how a table lists its changed rows, and true has it go on to the next.
+fn events_between(before: State, after: State) -> List<Event> {
+  var events = List<Event>()
+  _ = after.models.all_changes(before.models, (_, was, now) => {
+    if model_event(was, now) is some(event) { events.push(event) }
+    true
+  })
+
+  _ = after.quirks.all_changes(before.quirks, (_, was, now) => {
+    if quirk_event(was, now) is some(event) { events.push(event) }
+    true
+  })
+
+  _ = after.attachments.all_changes(before.attachments, (key, _, now) => {
+    deed = if now is none { Deed.detached } else { Deed.attached }
+    if attachment_event(after, deed, key.0, key.1) is some(event) { events.push(event) }
+    true
+  })
+
+  events
+}
+
+fn model_event(was: Model?, now: Model?) -> Event? {
+  model = model_mention(try (now else was))
+  old_model = was else return Event { deed: :added, model }
+  new_model = now else return Event { deed: :deleted, model }
+  if old_model.is_supported != new_model.is_supported {
+    return Event { deed: if new_model.is_supported { :restored } else { :dropped }, model }
+  }
+
+  Event { deed: :edited, model, details: model_edits(old_model.details, new_model.details) }
+}
+
+fn quirk_event(was: Quirk?, now: Quirk?) -> Event? {
+  quirk = quirk_mention(try (now else was))
+  old_quirk = was else return Event { deed: :added, quirk }
+  new_quirk = now else return Event { deed: :deleted, quirk }
+  if old_quirk.is_retired != new_quirk.is_retired {
+    return Event { deed: if new_quirk.is_retired { :retired } else { :brought_back }, quirk }
+  }
+
+  Event { deed: :edited, quirk, details: quirk_edits(old_quirk.details, new_quirk.details) }
+}
+
+// This is none if the attachment went because its quirk or its model was deleted.
+fn attachment_event(db: State, deed: Deed, quirk_id: QuirkId, model_id: ModelId) -> Event? {
+  (quirk, model) = (try db.quirks.get(quirk_id), try db.models.get(model_id))
+  Event { deed, quirk: quirk_mention(quirk), model: model_mention(model) }
+}
+
+fn model_mention(model: Model) -> Mention {
+  Mention { id: Int(model.id), name: model.details.full_name() }
+}
+
+fn quirk_mention(quirk: Quirk) -> Mention {
+  Mention { id: Int(quirk.id), name: quirk.reference().label() }
+}
+
+fn model_edits(was: ModelDetails, now: ModelDetails) -> List<Text> {
+  difference("Name", was.full_name(), now.full_name())
+    + difference("Details", was.summary(), now.summary())
+}
+
+fn quirk_edits(was: QuirkDetails, now: QuirkDetails) -> List<Text> {
+  var edits = difference("Title", was.title, now.title)
+    + difference("Area", was.area.label, now.area.label)
+    + difference("Ticket", was.ticket, now.ticket)
+  if was.description != now.description { edits.push("Changed the description") }
+  for name in Set.of((was.settings + now.settings).map(setting => setting.name)) {
+    edits.append(difference(name, value_in(was, name), value_in(now, name)))
+  }
+
+  edits
+}
+
+fn value_in(details: QuirkDetails, name: Str) -> Text {
+  details.settings.first_where(setting => setting.name == name)?.value else ""
+}
+
+fn difference(label: Str, was: Str, now: Str) -> List<Text> {
+  if was == now { return [] }
+  if was.is_empty() { return ["{label}: added as {now}"] }
+  if now.is_empty() { return ["{label}: removed, was {was}"] }
+  ["{label}: {was} → {now}"]
+}
