@@ -17,6 +17,7 @@ test "each route keeps users apart" with scenarios {
     :shared("/_calls/reset/*"),
     :shared("/_calls/attachments/*"),
     :shared("/_calls/clashes/*"),
+    :shared("/_calls/deleting/*"),
     :shared("/_calls/history/*"),
     :shared("/_calls/models/*"),
     :shared("/_calls/quirks/*"),

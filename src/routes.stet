@@ -5,6 +5,7 @@ import ./account
 import ./account_mail
 import ./attachments
 import ./clashes
+import ./deleting
 import ./history
 import ./models
 import ./people
@@ -27,6 +28,7 @@ pub fn add(edit router: backend.Router) {
   account.add_routes(edit router)
   attachments.add_routes(edit router)
   clashes.add_routes(edit router)
+  deleting.add_routes(edit router)
   history.add_routes(edit router)
   models.add_routes(edit router)
   people.add_routes(edit router)

@@ -1,10 +1,12 @@
-// The buttons that drop and retire things. Each asks first, and sends what the person was shown, so
-// that the server can refuse if that has changed.
+// The buttons that drop, retire and delete things. Each asks first, and sends what the person was
+// shown, so that the server can refuse if that has changed.
 import calls
+import router
 import widgets/dialog
 import widgets/toasts
 import ../../share/model { ModelRef }
 import ../../share/quirk { QuirkRef, quirk_number }
+import ../../src/deleting { ModelDeletion }
 import ../../src/retiring
 import ../../src/support { Comeback }
 
@@ -79,4 +81,46 @@ fn consequences(comeback: Comeback) -> Text {
   if comeback.retired.is_empty() { return "None of its workarounds has been retired." }
   labels = comeback.retired.map(quirk => quirk.label()).join("; ")
   "These retired workarounds will come back into use, so check that the player still has them: {labels}."
+}
+
+pub view DeleteModelButton(deletion: ModelDeletion) {
+  live decision = calls.deciding_on(deletion)
+
+  <button
+    class="ghost danger"
+    on.click={
+      seen = copy @decision.seen
+      if not await confirm_deleting(deletion.model.name) { return }
+      await Server.deleting.delete_model(seen)
+      router.replace("/models")
+    }
+  >
+    "Delete…"
+  </button>
+}
+
+pub view DeleteQuirkButton(quirk: QuirkRef) {
+  live decision = calls.deciding_on(quirk)
+
+  <button
+    class="ghost danger"
+    on.click={
+      seen = copy @decision.seen
+      if not await confirm_deleting(quirk_number(quirk.id)) { return }
+      await Server.deleting.delete_quirk(seen)
+      router.replace("/quirks")
+    }
+  >
+    "Delete…"
+  </button>
+}
+
+fn confirm_deleting(name: Str) -> Bool {
+  detail = "This can't be undone. Its attachments go too, and only the history will mention it."
+  await dialog.confirm(
+    "Delete {name}?",
+    detail: detail,
+    accept: "Delete for good",
+    is_destructive: true,
+  )
 }

@@ -4,12 +4,13 @@ import ../../share/model { ModelId, ModelRef }
 import ../../share/quirk { QuirkId, QuirkRef }
 import ../../src/account
 import ../../src/attachments { ShownAttachment }
+import ../../src/deleting { ModelDeletion }
 import ../../src/models
 import ../../src/quirks
 import ../../src/sheets
 import ../../src/support { Comeback }
 import ./attaching { AttachForm, AttachmentRow, quirk_option }
-import ./decisions { DropButton, RestoreButton }
+import ./decisions { DeleteModelButton, DropButton, RestoreButton }
 import ./history_list { History }
 import ./layout { Shell }
 import ./model_form { EditModelDialog }
@@ -57,6 +58,9 @@ view LeadButtons(model: ModelRef, quirks: List<QuirkRef>) {
   } else {
     <RestoreButton
       comeback={Comeback { model, retired: quirks.filter(quirk => quirk.is_retired) }}
+    />
+    <DeleteModelButton
+      deletion={ModelDeletion { model, quirk_ids: quirks.map(quirk => quirk.id) }}
     />
   }
 }

@@ -9,7 +9,7 @@ import ../../src/models
 import ../../src/quirks { ShownQuirk }
 import ./attaching { AttachForm, AttachmentRow, model_option }
 import ./clash_cards { ClashCards }
-import ./decisions { BringBackButton, RetireButton }
+import ./decisions { BringBackButton, DeleteQuirkButton, RetireButton }
 import ./history_list { History }
 import ./layout { Shell }
 import ./parts { AreaBadge, ModelLink, Workaround }
@@ -39,6 +39,7 @@ view QuirkScreen(id: Int) at "/quirks/{id}" in Shell {
       <div class="row">
         if @quirk.reference.is_retired {
           <BringBackButton quirk={@quirk.reference}/>
+          if @is_lead { <DeleteQuirkButton quirk={@quirk.reference}/> }
         } else {
           <a class="button" href="/quirks/{id}/edit"><Icon name={icons.pencil}/>"Edit"</a>
         }

@@ -1,0 +1,38 @@
+// Removing mistakes and leftovers for good. Only what's out of use can go, so that deleting is no
+// way round the rule for retiring.
+import calls { Seen }
+import server/backend { Tx, User }
+import ../share/model { ModelRef }
+import ../share/quirk { QuirkId, QuirkRef }
+import ./access
+import ./state { State }
+
+// A model, and the quirks whose attachments would go with it.
+pub data ModelDeletion { model: ModelRef, quirk_ids: List<QuirkId> }
+
+export mutation delete_model(user: User, edit db: State, edit tx: Tx, seen: Seen<ModelDeletion>) {
+  access.check_lead(tx, "delete a model")
+  id = seen.value.model.id
+  saved = access.model(db, user, id)
+  if saved.is_supported {
+    fail calls.invalid("That model is supported. Drop it before you delete it.")
+  }
+
+  quirk_ids = db.quirk_ids_of(id)
+  seen.check_unchanged(ModelDeletion { model: saved.reference(), quirk_ids })
+  for quirk_id in quirk_ids { db.attachments.remove((quirk_id, id)) }
+  db.models.remove(id)
+}
+
+export mutation delete_quirk(user: User, edit db: State, edit tx: Tx, seen: Seen<QuirkRef>) {
+  access.check_lead(tx, "delete a quirk")
+  id = seen.value.id
+  saved = access.quirk(db, user, id)
+  if not saved.is_retired {
+    fail calls.invalid("That workaround is in use. Retire it before you delete it.")
+  }
+
+  seen.check_unchanged(saved.reference())
+  for model_id in db.model_ids_of(id) { db.attachments.remove((id, model_id)) }
+  db.quirks.remove(id)
+}

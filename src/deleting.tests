@@ -1,0 +1,61 @@
+import test_tabs { css }
+import server/scenarios
+import ./account { joined }
+import ./attachments
+import ./main { play }
+import ./models { add_model }
+import ./people { invited }
+import ./quirks { add_quirk }
+import ./retiring { quirk_now, retire_now }
+import ./support { drop_now, model_now }
+
+with scenarios
+
+test "only a lead deletes, and only what's out of use and as they saw it" {
+  play(() => {
+    (ann, (lee, _)) = (joined("ann"), invited("lee", :lead))
+    (tv, stall) = (add_model(ann, "TV"), add_quirk(ann, "Stall", "buffer=20"))
+    expect lee.send(Server.deleting.delete_quirk(Seen.of(quirk_now(lee, stall)))) fails e
+      and e.message.contains("Retire it before")
+    expect lee.send(Server.deleting.delete_model(Seen.of(ModelDeletion {
+      model: model_now(lee, tv),
+      quirk_ids: [],
+    }))) fails e and e.message.contains("Drop it before")
+
+    drop_now(lee, tv)
+    deleting = Server.deleting.delete_model(Seen.of(ModelDeletion {
+      model: model_now(lee, tv),
+      quirk_ids: [],
+    }))
+
+    expect ann.send(deleting) fails e and e.message == "Only a lead can delete a model."
+    ann.send(Server.attachments.add([stall], [tv]))
+    expect lee.send(deleting) fails e and e.code == "changed_elsewhere"
+
+    retire_now(lee, stall)
+    expect ann.send(Server.deleting.delete_quirk(Seen.of(quirk_now(ann, stall)))) fails e
+      and e.message == "Only a lead can delete a quirk."
+  })
+}
+
+test "a lead deletes a model and a quirk, whose numbers aren't used again" with test_tabs {
+  play(() => {
+    (lee, _) = invited("lee", :lead)
+    (tv, box) = (add_model(lee, "TV"), add_model(lee, "Box"))
+    stall = add_quirk(lee, "Stall", "buffer=20", on: [tv, box])
+    for id in [tv, box] { drop_now(lee, id) }
+    retire_now(lee, stall)
+    tab = lee.open_tab("/models/2")
+    tab.click("Delete…")
+    tab.click("Delete for good")
+    expect tab.texts(css("tbody a")) == ["Acme TV"]
+    tab.visit("/quirks/1")
+    expect tab.texts(css(".attached a")) == ["Acme TV (dropped)"]
+    tab.click("Delete…")
+    tab.click("Delete for good")
+    expect tab.is_visible("Nobody has described a quirk yet.")
+    tab.visit("/quirks/1")
+    expect tab.is_visible("Q-1 isn't in the book. It may have been deleted.")
+    expect Int(add_quirk(lee, "Next", "a=1")) == 2 and Int(add_model(lee, "Box")) == 3
+  })
+}
