@@ -78,6 +78,15 @@ code.value { padding: 0.125rem 0.375rem; border-radius: 4px; background: var(--s
   .chooser { position: static; max-height: 22rem }
 }
 
+/* The overview */
+.stats dt a { color: inherit; text-decoration: none }
+.stats dt a:hover { text-decoration: underline }
+.first-steps { display: grid; grid-template-columns: repeat(auto-fit, minmax(14rem, 1fr)); gap: 1rem; padding: 0; list-style: none }
+.first-steps li { display: grid; align-content: start; gap: 0.5rem; margin: 0 }
+.first-steps svg { width: 1.5rem; height: 1.5rem; color: var(--primary-text) }
+.first-steps a { font-weight: 600 }
+.first-steps p { color: var(--muted-foreground) }
+
 /* The history */
 .history { margin: 0; padding: 0; list-style: none; color: var(--muted-foreground) }
 .history li { position: relative; display: grid; gap: 0.125rem; margin: 0; padding: 0 0 0.875rem 1.25rem; overflow-wrap: anywhere }

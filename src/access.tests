@@ -5,6 +5,7 @@ import ./account { joined, signed_in }
 import ./main { play }
 import ./models { add_model }
 import ./people { invited }
+import ./sample
 import ./support { comeback_now }
 
 // This fails if a user can see or change what's another's, or use what's only for staff. It finds
@@ -22,6 +23,7 @@ test "each route keeps users apart" with scenarios {
     :shared("/_calls/models/*"),
     :shared("/_calls/quirks/*"),
     :shared("/_calls/retiring/*"),
+    :shared("/_calls/sample/*"),
     :shared("/_calls/sheets/*"),
     :shared("/_calls/support/*"),
   ])
@@ -41,9 +43,12 @@ test "only leads can tell what a member's email address is" with scenarios {
       () => admin.post_call(Server.people.invite("Ann", "amy@example.com", :engineer)),
     )
 
-    // The test can't make up this call's arguments by itself.
+    // The test can't get these calls to work by itself.
     restoring = Server.support.restore(comeback_now(bo, add_model(bo, "TV")))
-    for outsider in [copy bo, anonymous()] { _ = outsider.post_call(restoring) }
+    for outsider in [copy bo, anonymous()] {
+      _ = outsider.post_call(restoring)
+      _ = outsider.post_call(Server.sample.load())
+    }
   })
 }
 

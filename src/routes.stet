@@ -12,6 +12,7 @@ import ./people
 import ./quirks
 import ./reset
 import ./retiring
+import ./sample
 import ./sheets
 import ./state { database }
 import ./support
@@ -35,6 +36,7 @@ pub fn add(edit router: backend.Router) {
   quirks.add_routes(edit router)
   reset.add_routes(edit router)
   retiring.add_routes(edit router)
+  sample.add_routes(edit router)
   sheets.add_routes(edit router)
   support.add_routes(edit router)
   backend.add_sign_out(edit router, database)

@@ -41,7 +41,7 @@ export mutation restore(user: User, edit db: State, edit tx: Tx, seen: Seen<Come
   set_supported(edit db, id, true)
 }
 
-fn set_supported(edit db: State, id: ModelId, is_supported: Bool) {
+pub fn set_supported(edit db: State, id: ModelId, is_supported: Bool) {
   saved = db.models.get(id) else return
   if saved.is_supported == is_supported { return }
   db.models.put(id, Model { ..saved, is_supported, revision: saved.revision + 1 })

@@ -37,6 +37,7 @@ pub view Shell(children: view()) in Layout {
     <header>
       <a class="brand" href="/"><span class="color-bars"></span>"Quirk Book"</a>
       <nav aria-label="Sections">
+        <a href="/" aria-current={current("")}><Icon name={icons.layout_dashboard}/>"Overview"</a>
         <a href="/models" aria-current={current("models")}><Icon name={icons.tv}/>"Models"</a>
         <a href="/quirks" aria-current={current("quirks")}><Icon name={icons.bug}/>"Quirks"</a>
         <a href="/clashes" aria-current={current("clashes")}>

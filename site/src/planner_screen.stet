@@ -128,7 +128,7 @@ view Freed(needs: [Need], models: [ModelRef]) {
   </section>
 }
 
-view Ready(quirks: List<QuirkRef>, is_lead: Bool) {
+pub view Ready(quirks: List<QuirkRef>, is_lead: Bool) {
   <section class="ready">
     <header>
       <h2>"Ready to retire now"</h2>

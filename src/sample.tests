@@ -1,0 +1,32 @@
+import test_tabs { css }
+import server/scenarios
+import ./account { joined }
+import ./main { play }
+import ./people { invited }
+
+with scenarios
+
+test "only a lead loads the sample, and only into an empty book" with test_tabs {
+  play(() => {
+    (ann, (lee, _)) = (joined("ann"), invited("lee", :lead))
+    expect not ann.open_tab("/").is_visible("Load a sample book")
+    expect ann.send(Server.sample.load()) fails e and e.kind is :forbidden
+    lee.send(Server.sample.load())
+    expect lee.send(Server.sample.load()) fails e and e.message.contains("empty book")
+  })
+}
+
+test "the overview counts the sample's models, workarounds and clashes" with test_tabs {
+  play(() => {
+    tab = invited("lee", :lead).0.open_tab("/")
+    tab.click("Load a sample book")
+    expect tab.texts(css(".stats dd")) == ["8", "11", "2", "1"]
+    expect tab.texts(css(".clash h3")) == ["mediaSource.codecSwitching", "streaming.bufferingGoal"]
+    expect tab.texts(css(".clash footer")) == ["On Arcadia One S", "On Kestrel 43K100"]
+
+    tab.click("Retire Q-11")
+    tab.click("Retire")
+    expect tab.texts(css(".stats dd")) == ["8", "10", "2", "0"]
+    expect tab.texts(css(".history p"))[0].starts_with("lee retired Q-11")
+  })
+}
