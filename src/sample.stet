@@ -2,7 +2,7 @@
 import calls
 import server/backend { Tx, User }
 import ../share/model { Kind, Maker, ModelDetails, ModelId, ModelName, Platform, Year }
-import ../share/quirk { Area, QuirkDetails, Setting }
+import ../share/quirk { Area, QuirkDetails, QuirkId, Setting }
 import ./access
 import ./models
 import ./quirks
@@ -22,6 +22,8 @@ export mutation load(user: User, edit db: State, edit tx: Tx) {
   var ids = List<ModelId>()
   for device in Device.all { ids.push(models.add(user, edit db, device.details())) }
   for fault in faults() {
+    invariant every id: QuirkId { db.quirks.row(id)?.is_retired != true }
+
     _ = quirks.add(
       user,
       edit db,
