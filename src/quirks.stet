@@ -30,6 +30,11 @@ export query choices(user: User, db: State) -> List<QuirkRef> {
   access.quirks(db, user).filter(quirk => not quirk.is_retired).map(quirk => quirk.reference())
 }
 
+export query setting_names(user: User, db: State) -> List<Text> {
+  settings = access.quirks(db, user).flat_map(quirk => copy quirk.details.settings)
+  Set.of(settings.map(setting => Text(setting.name))).into_list().sorted()
+}
+
 export query one(user: User, db: State, id: QuirkId) -> ShownQuirk {
   shown(access.quirk(db, user, id))
 }

@@ -1,4 +1,4 @@
-import test_tabs { css }
+import test_tabs { css, role }
 import server/scenarios { TestClient, kill, start, wait }
 import ./account { joined }
 import ./main { play }
@@ -90,6 +90,18 @@ test "an engineer describes a quirk, and is shown their mistakes" with test_tabs
     expect tab.texts(css(".workaround li")) == ["bufferGoal = 20", "maxHeight = 1080"]
     expect ann.send(Server.quirks.list()).map(it => it.quirk.details.settings[0].value)
       == ["720", "20"]
+  })
+}
+
+test "the book's settings are suggested, however they're typed" with test_tabs {
+  play(() => {
+    ann = joined("ann")
+    _ = (add_quirk(ann, "Crash", "maxHeight=720 hdr=off"), add_quirk(ann, "Blur", "maxHeight=1080"))
+    tab = ann.open_tab("/quirks/new")
+    tab.type("Setting 1", "max_h")
+    expect tab.texts(css("[role=option]")) == ["maxHeight"]
+    tab.click(role(:option, "maxHeight"))
+    expect tab.value("Setting 1") == "maxHeight"
   })
 }
 

@@ -10,7 +10,7 @@ import ./models_screen
 import ./overview_screen
 import ./people_screen
 import ./planner_screen
-import ./quirk_editor
+import ./quirk_form_screens
 import ./quirk_screen
 import ./quirks_screen
 import ./reset_screens

@@ -1,0 +1,94 @@
+// The screens that describe a new quirk, and edit one.
+import drafts
+import editing { Draft }
+import router
+import widgets/combobox { Option }
+import ../../share/model { ModelId }
+import ../../share/quirk { QuirkDetails, QuirkId, quirk_number }
+import ../../src/attachments
+import ../../src/models
+import ../../src/quirks
+import ./attaching { Picker, ids_in, model_option }
+import ./layout { Shell }
+import ./parts { quirk_path }
+import ./quirk_fields { ClashWarning, QuirkFields }
+
+// Quirks are numbered from 1, so this stands for the one that's being described.
+const unsaved_id = QuirkId(0)
+
+// A model's screen passes its id as `model`, so that the quirk starts out attached to it.
+view NewQuirkScreen(model: Int? = none) at "/quirks/new" in Shell {
+  live all = await Server.models.choices()
+  var chosen: List<Option> = @all.filter(it => model == Int(it.id)).map(model_option)
+  live model_ids = ids_in(@chosen).map(id => ModelId(id))
+  var draft = Draft<QuirkDetails>.blank().preset((edit new) => new.settings.add().row.set(0))
+
+  <title>"New quirk"</title>
+  <main class="flow narrow">
+    <h1>"New quirk"</h1>
+    <form
+      edits={edit @draft}
+      key={0}
+      on.submit={
+        id = await Server.quirks.add(@model_ids, form)
+        router.push(quirk_path(id))
+      }
+    >
+      <QuirkFields quirk={edit @draft}/>
+      <fieldset>
+        <legend>"Models that have it"</legend>
+        <Picker label="Find models" options={@all.map(model_option)} chosen={edit @chosen}/>
+      </fieldset>
+      <ClashWarning id={unsaved_id} quirk={@draft} model_ids={@model_ids}/>
+      <drafts.Autosave name="new quirk"/>
+      <footer>
+        <button
+          type="button"
+          on.click={
+            form.reset()
+            router.push("/quirks")
+          }
+        >
+          "Cancel"
+        </button>
+        <button class="primary">"Add to the book"</button>
+      </footer>
+    </form>
+  </main>
+}
+
+view EditQuirkScreen(id: Int) at "/quirks/{id}/edit" in Shell {
+  live quirk = await Server.quirks.one(QuirkId(id))
+  live attached = await Server.attachments.of_quirk(QuirkId(id))
+  live quirk_id = QuirkId(id)
+  var draft = Draft.of(@quirk.details)
+
+  <title>"Edit {quirk_number(@quirk_id)}"</title>
+  <main class="flow narrow">
+    <h1>"Edit {quirk_number(@quirk_id)}"</h1>
+    <form
+      edits={edit @draft}
+      key={id}
+      on.submit={
+        await Server.quirks.update(@quirk_id, form)
+        router.push(quirk_path(@quirk_id))
+      }
+    >
+      <QuirkFields quirk={edit @draft}/>
+      <ClashWarning id={@quirk_id} quirk={@draft} model_ids={@attached.map(it => it.model.id)}/>
+      <drafts.Autosave name="quirk"/>
+      <footer>
+        <button
+          type="button"
+          on.click={
+            form.reset()
+            router.push(quirk_path(@quirk_id))
+          }
+        >
+          "Cancel"
+        </button>
+        <button class="primary">"Save"</button>
+      </footer>
+    </form>
+  </main>
+}
