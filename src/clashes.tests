@@ -76,3 +76,18 @@ test "a new quirk is warned of a clash, and can still be saved" with test_tabs {
     expect cards(tab) == ["hdr on Q-3 Flicker off This quirk On Acme Stick"]
   })
 }
+
+test "a long list of models is folded, and opens in full" with test_tabs {
+  play(() => {
+    ann = joined("ann")
+    ids = List.filled_by(8, i => add_model(ann, "{i + 1}"))
+    _ = (
+      add_quirk(ann, "Stall", "buffer=45", on: ids),
+      add_quirk(ann, "Crash", "buffer=10", on: ids),
+    )
+    tab = ann.open_tab("/clashes")
+    expect tab.count(css(".clash footer a")) == 6
+    tab.click("2 more")
+    expect tab.count(css(".clash footer a")) == 8
+  })
+}

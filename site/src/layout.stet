@@ -34,7 +34,7 @@ pub view Shell(children: view()) in Layout {
   task live { await Server.follow_changes() }
 
   <div class="shell side">
-    <header>
+    <header class="dark">
       <a class="brand" href="/"><span class="color-bars"></span>"Quirk Book"</a>
       <nav aria-label="Sections">
         <a href="/" aria-current={current("")}><Icon name={icons.layout_dashboard}/>"Overview"</a>
@@ -70,8 +70,8 @@ fn current(section: Str) -> Str? {
   if (router.segments().first() else "") == section { "page" } else { none }
 }
 
-// Goes around what a visitor can see.
-pub view Doorway(children: view()) in Layout {
+// The frame for signing in, and for whatever else is shown outside the shell.
+pub view Doorway(children: view()) {
   <main class="flow doorway">
     <a class="brand" href="/"><span class="color-bars"></span>"The Device Quirk Book"</a>
     children()

@@ -10,6 +10,8 @@ import ./history_list { History }
 import ./layout { Shell }
 import ./planner_screen { Ready }
 
+const clashes_shown = 4
+
 view OverviewScreen() at "/" in Shell {
   live is_empty = await Server.sample.is_book_empty()
   live is_lead = await Server.account.is_lead()
@@ -43,12 +45,15 @@ view OverviewScreen() at "/" in Shell {
         <div><dt><a href="/retire">"Ready to retire"</a></dt><dd>"{@ready.size}"</dd></div>
       </dl>
       <div class="columns">
-        <div class="wide stack outcome">
+        <div class="wide stack">
           if not @ready.is_empty() { <Ready quirks={@ready} is_lead={@is_lead}/> }
-          <section class="stack">
+          <section class="stack to-sort-out">
             <h2>"Clashes to sort out"</h2>
             if @pressing.is_empty() { <p class="muted">"No supported model has a clash."</p> }
-            <ClashCards found={@pressing}/>
+            <ClashCards found={@pressing[..min(clashes_shown, @pressing.size)]}/>
+            if @pressing.size > clashes_shown {
+              <a href="/clashes">"See all {@pressing.size} clashes"</a>
+            }
           </section>
         </div>
         <History heading="Latest changes" topic={:everything}/>

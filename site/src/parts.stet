@@ -12,10 +12,20 @@ pub view ModelLink(model: ModelRef) {
   </a>
 }
 
+const models_at_first = 6
+
 pub view ModelLinks(models: [ModelRef]) {
-  for i, model in models {
+  var shows_all = false
+
+  for i, model in models if @shows_all or i < models_at_first {
     if i > 0 { ", " }
     <ModelLink model={model}/>
+  }
+  if not @shows_all and models.size > models_at_first {
+    " and "
+    <button type="button" class="link" on.click={@shows_all = true}>
+      "{models.size - models_at_first} more"
+    </button>
   }
 }
 

@@ -29,9 +29,18 @@ view PlannerScreen(edit drop: Text = "") at "/retire" in Shell {
           "Tick models to see which workarounds they alone need. Nothing changes until a lead drops them."
         </p>
       </hgroup>
-      if @is_lead and not @chosen.is_empty() {
-        <DropButton models={@chosen} class="primary" on.dropped={@drop = ""}>
-          "Drop {@chosen.size.with_noun("model", "models")}"
+      if @is_lead {
+        <DropButton
+          models={@chosen}
+          class="primary"
+          disabled={@chosen.is_empty()}
+          on.dropped={@drop = ""}
+        >
+          if @chosen.is_empty() {
+            "Drop models"
+          } else {
+            "Drop {@chosen.size.with_noun("model", "models")}"
+          }
         </DropButton>
       }
     </header>
@@ -42,7 +51,7 @@ view PlannerScreen(edit drop: Text = "") at "/retire" in Shell {
         gains={@planned.gains(@dropping)}
         on.choose={choose(value)}
       />
-      <div class="stack outcome">
+      <div class="stack">
         <dl class="stats" aria-live="polite">
           <div><dt>"Ready now"</dt><dd>"{@planned.ready.size}"</dd></div>
           <div><dt>"Would be freed"</dt><dd>"{@planned.freed.size}"</dd></div>
@@ -182,11 +191,11 @@ view Held(needs: [Need], models: [ModelRef], dropping: List<ModelId>, on.choose:
               </small>
             </div>
             <button
-              class="small ghost"
+              class="small"
               aria-label="Tick the models that need {quirk_number(need.quirk.id)}"
               on.click={on.choose(dropping + left)}
             >
-              if left.size == 1 { "Tick it" } else { "Tick all {left.size}" }
+              "Tick {left.size.with_noun("model", "models")}"
             </button>
           </li>
         }
