@@ -23,6 +23,8 @@
 }
 
 .shell nav .badge { margin-inline-start: auto; background: var(--destructive-fill); color: var(--destructive-foreground) }
+.jump { margin-block-start: 0.75rem; justify-content: start; border: 1px solid var(--border); color: var(--muted-foreground) }
+.jump .shortcut { margin-inline-start: auto }
 .me { flex-wrap: nowrap; justify-content: space-between }
 .me a { display: flex; align-items: center; gap: 0.5rem; min-width: 0; margin-inline-end: auto; color: inherit; text-decoration: none }
 .me a .wide-only { overflow: hidden; text-overflow: ellipsis; white-space: nowrap }

@@ -142,5 +142,8 @@ test "the table finds a quirk by its number or its setting" with test_tabs {
     tab.type("Search", each("hdr", "Q-2"))
     wait(1s)
     expect tab.texts(css("tbody a")) == ["Flicker"]
+    tab.click("Flicker")
+    tab.back()
+    expect tab.texts(css("tbody a")) == ["Flicker"]
   })
 }

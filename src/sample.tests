@@ -28,5 +28,21 @@ test "the overview counts the sample's models, workarounds and clashes" with tes
     tab.click("Retire")
     expect tab.texts(css(".stats dd")) == ["8", "10", "2", "0"]
     expect tab.texts(css(".history p"))[0].starts_with("lee retired Q-11")
+
+    tab.click(each("Supported models", "Workarounds in use"))
+    expect tab.count(css("tbody tr")) == if tab.title() == "Models" { 8 } else { 10 }
+  })
+}
+
+test "a key opens the palette, which goes to a model or a quirk" with test_tabs {
+  play(() => {
+    tab = invited("lee", :lead).0.open_tab("/")
+    tab.click("Load a sample book")
+    tab.reload()
+    (words, path) = each(("kestrel", "/models/6"), ("wi-fi", "/quirks/2"))
+    tab.press("control+k")
+    tab.type(css("dialog input"), words)
+    tab.press("enter")
+    expect tab.address() == path and tab.count(css("dialog")) == 0
   })
 }

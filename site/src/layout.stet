@@ -4,9 +4,11 @@ import drafts
 import icons { Icon }
 import router
 import widgets/dialog
+import widgets/shortcuts
 import widgets/toasts
 import ../../src/account
 import ../../src/clashes
+import ./jump { JumpPalette }
 import ./sign_in { SignInAgain }
 
 // Goes around every screen.
@@ -24,16 +26,23 @@ pub view Layout(children: view()) {
   if Server.session_ended { <title>"Sign in again"</title> }
 }
 
+const jump_command = shortcuts.Command { id: 0, label: "Jump to a model or quirk", keys: "mod+k" }
+
 // Goes around the screens that need an account.
 pub view Shell(children: view()) in Layout {
   live name = await Server.account.my_name()
   live is_lead = await Server.account.is_lead()
   live clash_count = Server.clashes.count_on_supported()
+  var is_jumping = false
+  var listener = shortcuts.Listener()
 
   // Shows what colleagues do meanwhile.
   task live { await Server.follow_changes() }
 
-  <div class="shell side">
+  <div
+    class="shell side"
+    on.keydown={if @listener.press(event, [jump_command]) is not none { @is_jumping = true }}
+  >
     <header class="dark">
       <a class="brand" href="/"><span class="color-bars"></span>"Quirk Book"</a>
       <nav aria-label="Sections">
@@ -52,6 +61,13 @@ pub view Shell(children: view()) in Layout {
             <Icon name={icons.users}/>"People"
           </a>
         }
+        <button
+          class="ghost wide-only jump"
+          aria-label="Jump to a model or quirk"
+          on.click={@is_jumping = true}
+        >
+          <Icon name={icons.search}/>"Jump to…"<shortcuts.KeyCaps keys={jump_command.keys}/>
+        </button>
       </nav>
       <div class="row me">
         <a href="/account" aria-label="Your account">
@@ -63,6 +79,7 @@ pub view Shell(children: view()) in Layout {
       </div>
     </header>
     children()
+    if @is_jumping { <JumpPalette on.close={@is_jumping = false}/> }
   </div>
 }
 

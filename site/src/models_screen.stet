@@ -1,7 +1,7 @@
 // The table of device models.
 import fields
 import icons { Icon }
-import extra/data_table { DataTable, column }
+import extra/data_table { DataTable, Query, column }
 import ../../share/model { ModelId }
 import ../../src/models { ListedModel }
 import ./layout { Shell }
@@ -35,7 +35,14 @@ fn row_for(listed: ListedModel) -> Row {
   }
 }
 
-view ModelsScreen() at "/models" in Shell {
+// The search, the filters and the order are in the address, so Back shows the same rows.
+view ModelsScreen(
+  edit search: Text = "",
+  edit filter: Text = "",
+  edit sort: Text = "",
+  edit page: Int = 1,
+  edit page_size: Int = 25,
+) at "/models" in Shell {
   live all = await Server.models.list()
   live columns = [
     column("name", "Model"),
@@ -46,8 +53,22 @@ view ModelsScreen() at "/models" in Shell {
     column("clashes", "Clashes"),
     column("support", "Support", filter: true),
   ]
-  live table =
-    data_table.table(@all.map(row_for), row => "{row.id}", @columns, default_sort: "name")
+  live query = Query {
+    search: @search,
+    filter: @filter,
+    sort: @sort,
+    page: @page,
+    page_size: @page_size,
+  }
+
+  live table = data_table.table(
+    @all.map(row_for),
+    row => "{row.id}",
+    @columns,
+    @query,
+    default_sort: "name",
+    on.query: (@search, @filter, @sort, @page, @page_size) = value.parts(),
+  )
   var is_adding = false
 
   <title>"Models"</title>

@@ -33,10 +33,12 @@ view OverviewScreen() at "/" in Shell {
     } else {
       <dl class="stats">
         <div>
-          <dt><a href="/models">"Supported models"</a></dt><dd>"{@outlook.supported.size}"</dd>
+          <dt><a href="/models?filter=support:Supported">"Supported models"</a></dt>
+          <dd>"{@outlook.supported.size}"</dd>
         </div>
         <div>
-          <dt><a href="/quirks">"Workarounds in use"</a></dt><dd>"{@outlook.needs.size}"</dd>
+          <dt><a href="/quirks?filter=status:needed,status:unneeded">"Workarounds in use"</a></dt>
+          <dd>"{@outlook.needs.size}"</dd>
         </div>
         <div>
           <dt><a href="/clashes">"Clashes"</a></dt>

@@ -1,7 +1,7 @@
 // The table of quirks.
 import fields
 import icons { Icon }
-import extra/data_table { DataTable, FilterOption, column }
+import extra/data_table { DataTable, FilterOption, Query, column }
 import ../../share/quirk { Area, QuirkId, quirk_number }
 import ../../src/quirks { ListedQuirk }
 import ./layout { Shell }
@@ -36,7 +36,14 @@ fn row_for(listed: ListedQuirk) -> Row {
   }
 }
 
-view QuirksScreen() at "/quirks" in Shell {
+// The search, the filters and the order are in the address, so Back shows the same rows.
+view QuirksScreen(
+  edit search: Text = "",
+  edit filter: Text = "",
+  edit sort: Text = "",
+  edit page: Int = 1,
+  edit page_size: Int = 25,
+) at "/quirks" in Shell {
   live all = await Server.quirks.list()
   live areas = Area.all.map(area => FilterOption { value: area.name, label: area.label })
   live statuses =
@@ -48,7 +55,22 @@ view QuirksScreen() at "/quirks" in Shell {
     column("models", "Supported models"),
     column("status", "Status", options: @statuses),
   ]
-  live table = data_table.table(@all.map(row_for), row => row.number, @columns, default_sort: "-id")
+  live query = Query {
+    search: @search,
+    filter: @filter,
+    sort: @sort,
+    page: @page,
+    page_size: @page_size,
+  }
+
+  live table = data_table.table(
+    @all.map(row_for),
+    row => row.number,
+    @columns,
+    @query,
+    default_sort: "-id",
+    on.query: (@search, @filter, @sort, @page, @page_size) = value.parts(),
+  )
 
   <title>"Quirks"</title>
   <main class="flow">
