@@ -1,16 +1,20 @@
+import calls { Edit, Seen }
 import server/access_test { Customer }
 import server/scenarios { anonymous }
 import server/two_worlds
+import ../share/model { ModelDetails }
+import ../share/quirk { QuirkDetails }
 import ./account { joined, signed_in }
+import ./deleting { ModelDeletion }
 import ./main { play }
 import ./models { add_model }
 import ./people { invited }
+import ./quirks { add_quirk, settings_from }
 import ./sample
-import ./support { comeback_now }
+import ./support { Comeback, comeback_now, model_now }
 
-// This fails if a user can see or change what's another's, or use what's only for staff. It finds
-// each export by itself, so keep it when you replace the example. If the app is meant to share
-// something, list that here.
+// The team shares the book, so this mainly checks that each role is kept to its own routes, and
+// that someone who has left is shut out. It finds each export by itself.
 test "each route keeps users apart" with scenarios {
   set_time_limit(5m)
   access_test.run(play, set_up_users, [
@@ -30,8 +34,7 @@ test "each route keeps users apart" with scenarios {
 }
 
 // The test above lets a `:shared` route send anything. This one plays a scene twice, changing only
-// a secret, and fails if any route then sends an outsider something different. Copy it for each
-// thing that your app hides, such as a private title or a bid.
+// a secret, and fails if any route then sends an outsider something different.
 test "only leads can tell what a member's email address is" with scenarios {
   set_time_limit(5m)
   two_worlds.run(play, worlds => {
@@ -52,6 +55,41 @@ test "only leads can tell what a member's email address is" with scenarios {
   })
 }
 
+test "neither a visitor nor someone who has left can tell what's in the book" with scenarios {
+  set_time_limit(5m)
+  two_worlds.run(play, worlds => {
+    (admin, (leaver, leaver_id)) = (signed_in("admin"), invited("bo"))
+    admin.send(Server.people.set_disabled(leaver_id, true))
+    tv = add_model(admin, "TV")
+    stall = QuirkDetails { title: "Stall", settings: settings_from("buffer=20") }
+    _ = worlds.secretly(
+      owner: admin,
+      outsiders: [leaver, anonymous()],
+      () => admin.post_call(Server.quirks.add([tv], stall)),
+    )
+
+    // The test can't get these calls to work by itself.
+    model = model_now(admin, tv)
+    for outsider in [copy leaver, anonymous()] {
+      _ = outsider.post_call(Server.deleting.delete_model(Seen.of(ModelDeletion {
+        model,
+        quirk_ids: [],
+      })))
+
+      _ = outsider.post_call(Server.support.restore(Seen.of(Comeback { model, retired: [] })))
+      _ = outsider.post_call(Server.sample.load())
+    }
+  })
+}
+
+const only_for_the_team = """
+  /_calls/* except /_calls/account/join /_calls/account/sign_in /_calls/reset/* /_calls/sign_out
+  """
+
+const only_for_leads = """
+  /_calls/deleting/* /_calls/support/* /_calls/retiring/retire /_calls/sample/load
+  """
+
 // List what a lower role may use after `except`, so that a route that's added later is refused too.
 const only_for_admins = """
   /_calls/people/* except /_calls/people/list /_calls/people/invite /_calls/people/withdraw
@@ -65,11 +103,20 @@ fn set_up_users(name: Str) -> Customer {
   expect signed_out.post("/_calls/sign_out", "").status() == 204
   ((clerk, _), (leaver, leaver_id)) =
     (invited("clerk-{name}", :lead), invited("left-{name}", :lead))
+  was = ModelDetails { maker: "Acme", name: "TV of {name}", year: 2019 }
+  tv = user.send(Server.models.add(was))
+  _ = user.send(Server.models.update(tv, Edit.of(was, ModelDetails { ..was, year: 2020 })))
+  _ = add_quirk(user, "Stall", "buffer=20", on: [tv])
+  admin.send(Server.people.set_disabled(leaver_id, true))
   Customer {
-    people: [user],
+    people: [copy user],
     staff: [copy admin, copy clerk],  // They may see every user's data.
     staff_only: ["/_calls/people/*"],
-    refused: [(signed_out, "/_calls/account/my_name"), (clerk, only_for_admins)],
-    leavers: [(leaver, admin.new_call(Server.people.set_disabled(leaver_id, true)))],
+    refused: [
+      (signed_out, "/_calls/account/my_name"),
+      (leaver, only_for_the_team),
+      (clerk, only_for_admins),
+      (copy user, only_for_leads),
+    ],
   }
 }
