@@ -1,0 +1,76 @@
+#!/usr/bin/env python3
+"""Fills the built server with a large book, and checks its answers and prints their times."""
+import http.cookiejar
+import json
+import os
+import random
+import subprocess
+import tempfile
+import time
+import urllib.request
+
+MODELS, QUIRKS, MODELS_PER_QUIRK, SETTINGS = 500, 1000, 20, 600
+EMAIL, PASSWORD = "admin@example.com", "a-password"
+URL = f"http://127.0.0.1:{os.environ['PORT']}"
+browser = urllib.request.build_opener(
+    urllib.request.ProxyHandler({}), urllib.request.HTTPCookieProcessor(http.cookiejar.CookieJar())
+)
+
+
+def call(name, **arguments):
+    body, headers = json.dumps(arguments).encode(), {"content-type": "application/json"}
+    with browser.open(urllib.request.Request(f"{URL}/_calls/{name}", body, headers), timeout=30) as reply:
+        return json.load(reply)
+
+
+def timed(name, **arguments):
+    start = time.monotonic()
+    answer = call(name, **arguments)
+    print(f"{name}: {(time.monotonic() - start) * 1000:.0f} ms")
+    return answer
+
+
+def wait_until_ready():
+    for _ in range(300):
+        try:
+            return browser.open(f"{URL}/healthz").close()
+        except OSError:
+            time.sleep(0.1)
+    raise SystemExit("the server didn't start")
+
+
+def fill():
+    """Returns the values that are asked of each model's settings."""
+    draw, wanted = random.Random(1), {}
+    ids = [call("models/add", details={"maker": "Acme", "name": f"TV {n}"}) for n in range(MODELS)]
+    for n in range(QUIRKS):
+        values = {f"player.s{k}": "off" if draw.random() < 0.02 else "on" for k in draw.sample(range(SETTINGS), 3)}
+        settings = [{"row": row, "name": name, "value": value} for row, (name, value) in enumerate(values.items())]
+        model_ids = draw.sample(ids, MODELS_PER_QUIRK)
+        call("quirks/add", model_ids=model_ids, details={"title": f"Quirk {n}", "settings": settings})
+        for model_id in model_ids:
+            for name, value in values.items():
+                wanted.setdefault((model_id, name), set()).add(value)
+    return wanted
+
+
+def check(wanted):
+    clashing = {place for place, values in wanted.items() if len(values) > 1}
+    clashes = timed("clashes/list")
+    assert clashing == {(model["id"], clash["line"]["setting"]) for clash in clashes for model in clash["models"]}
+    assert timed("clashes/count_on_supported") == len(clashes) > 0
+    assert sum(listed["clash_count"] for listed in timed("models/list")) == len(clashing)
+    assert len(timed("sheets/of_model", id=1)) == sum(model_id == 1 for model_id, _ in wanted)
+    assert len(timed("quirks/list")) == len(timed("retiring/outlook")["needs"]) == QUIRKS
+
+
+with tempfile.TemporaryDirectory() as data:
+    settings = {"DATA": data, "ADMIN_EMAIL": EMAIL, "ADMIN_PASSWORD": PASSWORD}
+    server = subprocess.Popen([os.environ["PROGRAM"]], env=os.environ | settings, stderr=subprocess.DEVNULL)
+    try:
+        wait_until_ready()
+        call("account/sign_in", email=EMAIL, password=PASSWORD)
+        check(fill())
+    finally:
+        server.terminate()
+        server.wait()
