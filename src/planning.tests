@@ -58,11 +58,14 @@ test "ticking models shows what they'd free, and changes nothing" with test_tabs
 test "a lead drops the chosen models, and then retires just what they freed" with test_tabs {
   play(() => {
     lee = with_book()
-    tab = lee.open_tab("/retire?drop=1-2")
+    tab = lee.open_tab("/retire?drop=1")
+    tab.click(role(:checkbox, "Acme Box"))
     tab.click("Drop 2 models")
     tab.click("Drop")
     expect figures(tab) == ["3", "0", "1"] and tab.address() == "/retire"
-    tab.click("Retire all 3")
+    tab.click("Retire Q-4")
+    tab.click(css("dialog button", text: "Retire"))
+    tab.click("Retire all 2")
     tab.click(css("dialog button", text: "Retire"))
     expect figures(tab) == ["0", "0", "1"]
     expect [1, 2, 3, 4].map(id => is_retired(lee, QuirkId(id))) == [false, true, true, true]
