@@ -78,6 +78,10 @@ code.value {
 .sheet td { padding-block: 0.625rem; vertical-align: baseline }
 .sheet tr:has(.is-clash) { --row-background: var(--destructive-soft) }
 
+@media (width >= 40rem) {
+  .sheet td:first-child { min-width: 16.5rem }
+}
+
 @media (width < 40rem) {
   .setting-row { grid-template-columns: auto 1fr auto; margin-block-end: 0.5rem }
   .setting-row > :first-child { grid-column: 1 / -1 }
@@ -93,6 +97,7 @@ code.value {
 .doorway { max-width: 28rem; padding-block-start: 12vh }
 .doorway .brand { display: flex; align-items: center; gap: 0.75rem; font-size: 1.25rem; font-weight: 650; color: inherit; text-decoration: none }
 .doorway .color-bars { width: 3rem; height: 2.125rem; border-block-end-width: 7px }
+.shell .doorway .brand { display: none }
 .refusal { font-size: 1.25rem }
 .sign-in { width: 100%; margin-inline: auto }
 .signed-out { visibility: hidden }
