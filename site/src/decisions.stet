@@ -10,13 +10,13 @@ import ../../src/deleting { ModelDeletion }
 import ../../src/retiring
 import ../../src/support { Comeback }
 
-// The question names each quirk, so this needs no `deciding_on`. That would stop "Retire all" just
-// because the lead had retired one of the list by itself.
 pub view RetireButton(quirks: List<QuirkRef>, children: view(), ...button) {
+  live decision = calls.deciding_on(quirks)
+
   <button
     on.click={
       (seen, numbers) =
-        (calls.Seen.of(quirks), quirks.map(quirk => quirk_number(quirk.id)).join(", "))
+        (copy @decision.seen, quirks.map(quirk => quirk_number(quirk.id)).join(", "))
       titles = quirks.map(quirk => "“{quirk.title}”").join(", ")
       detail = "{titles} will leave every sheet. Anyone can bring a workaround back."
       if not await dialog.confirm("Retire {numbers}?", detail: detail, accept: "Retire") { return }

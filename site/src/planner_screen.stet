@@ -142,7 +142,11 @@ pub view Ready(quirks: List<QuirkRef>, is_lead: Bool) {
     <header>
       <h2>"Ready to retire now"</h2>
       if is_lead and quirks.size > 1 {
-        <RetireButton quirks={quirks} class="small">"Retire all {quirks.size}"</RetireButton>
+        // The key starts the decision afresh when the list shrinks, as it does when the lead
+        // retires one quirk by itself. The question still names each that's left.
+        <RetireButton key={quirks.size} quirks={quirks} class="small">
+          "Retire all {quirks.size}"
+        </RetireButton>
       }
     </header>
     <ul class="list" tabindex="-1">

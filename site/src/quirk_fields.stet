@@ -55,12 +55,13 @@ pub view QuirkFields(edit quirk: Draft<QuirkDetails>) {
   <fieldset>
     <legend>"Workaround"</legend>
     for i, setting in @quirk.settings {
+      // allow(old-index): nothing in a row waits, so each edit lands before the row can move.
       <SettingFields
         setting={edit @quirk.settings[i]}
         known={@known else []}
         number={i + 1}
         may_remove={@quirk.settings.size > 1}
-        on.remove={_ = @quirk.settings.remove(i)}
+        on.remove={@quirk.settings.retain(other => other.row.value() != setting.row.value())}
       />
     }
     <div>
