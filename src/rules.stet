@@ -79,7 +79,23 @@ pub State is saved_state.Stored {
       checks.keeps_rule("a model isn't supported without its workarounds", supported_soundly)
     proved require kept_supporting
 
-    // Those three add up to the whole rule.
+    // Those three add up to the whole rule. The steps say what the last two mean for each pair.
+    prove every quirk_id: QuirkId {
+      every model_id: ModelId {
+        if checks.have_passed() and before.quirks.row(quirk_id)?.is_retired != true {
+          after.is_valid_at(quirk_id, model_id)
+        }
+      }
+    }
+
+    prove every quirk_id: QuirkId {
+      every model_id: ModelId {
+        if checks.have_passed() and before.models.row(model_id)?.is_supported != true {
+          after.is_valid_at(quirk_id, model_id)
+        }
+      }
+    }
+
     proved require if before.is_valid() and checks.have_passed() { after.is_valid() }
 
     checks.guard_rule("an attachment has a quirk and a model", has_no_loose_ends(before, after))
@@ -96,12 +112,14 @@ pub State is saved_state.Stored {
 // can't share a mistake with the helpers that the mutations use.
 spec fn State.is_valid(self) -> Bool {
   every quirk_id: QuirkId {
-    every model_id: ModelId {
-      @attachments.row((quirk_id, model_id)) is none
-        or @quirks.row(quirk_id)?.is_retired != true
-        or @models.row(model_id)?.is_supported != true
-    }
+    every model_id: ModelId { @is_valid_at(quirk_id, model_id) }
   }
+}
+
+spec fn State.is_valid_at(self, quirk_id: QuirkId, model_id: ModelId) -> Bool {
+  @attachments.row((quirk_id, model_id)) is none
+    or @quirks.row(quirk_id)?.is_retired != true
+    or @models.row(model_id)?.is_supported != true
 }
 
 pub proof fn new_state_is_valid() { claim State {}.is_valid() }

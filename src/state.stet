@@ -97,8 +97,17 @@ pub const store_options: saved_state.Options = saved_state.Options {
   },
 }
 
-pub fn State.is_supported(self, id: ModelId) -> Bool { @models.get(id)?.is_supported == true }
-pub fn State.is_retired(self, id: QuirkId) -> Bool { @quirks.get(id)?.is_retired == true }
+pub fn State.is_supported(self, id: ModelId) -> Bool {
+  claim result == (@models.row(id)?.is_supported == true)
+
+  @models.get(id)?.is_supported == true
+}
+
+pub fn State.is_retired(self, id: QuirkId) -> Bool {
+  claim result == (@quirks.row(id)?.is_retired == true)
+
+  @quirks.get(id)?.is_retired == true
+}
 
 pub fn State.model_ids_of(self, id: QuirkId) -> List<ModelId> {
   claim every model_id: ModelId {
@@ -109,6 +118,10 @@ pub fn State.model_ids_of(self, id: QuirkId) -> List<ModelId> {
 }
 
 pub fn State.quirk_ids_of(self, id: ModelId) -> List<QuirkId> {
+  claim every quirk_id: QuirkId {
+    result.has(quirk_id) == (@attachments.row((quirk_id, id)) is not none)
+  }
+
   @attachments.all_with_key(it => it.model, id).keys().map(key => key.0)
 }
 
