@@ -1,10 +1,11 @@
 import test_tabs { BrowserTab, css }
 import server/scenarios { TestClient, becomes_true, wait }
-import ./account { joined }
+import ./account { joined, signed_in }
 import ./attachments { pick }
 import ./main { play }
 import ./models { add_model }
 import ./quirks { add_quirk }
+import ./support { drop_now }
 
 with scenarios
 
@@ -89,5 +90,32 @@ test "a long list of models is folded, and opens in full" with test_tabs {
     expect tab.count(css(".clash footer a")) == 6
     tab.click("2 more")
     expect tab.count(css(".clash footer a")) == 8
+  })
+}
+
+test "a clash is counted until the last of its models is dropped" with test_tabs {
+  play(() => {
+    (tab, lead) = (with_one_clash().open_tab("/"), signed_in("admin"))
+    drop_now(lead, ModelId(1))
+    tab.reload()
+    expect cards(tab) == ["buffer 45 Q-1 Stall 10 Q-2 Crash On Acme Box, Acme TV (dropped)"]
+    expect tab.texts(css(".stats dd"))[2] == "1" and tab.texts(css("nav .badge")) == ["1"]
+    drop_now(lead, ModelId(2))
+    tab.reload()
+    expect cards(tab).is_empty()
+    expect tab.texts(css(".stats dd"))[2] == "0" and tab.count(css("nav .badge")) == 0
+  })
+}
+
+test "the overview shows the first few clashes, and links to them all" with test_tabs {
+  play(() => {
+    ann = joined("ann")
+    tv = add_model(ann, "TV")
+    _ = add_quirk(ann, "Stall", "a=1 b=1 c=1 d=1 e=1", on: [tv])
+    _ = add_quirk(ann, "Crash", "a=2 b=2 c=2 d=2 e=2", on: [tv])
+    tab = ann.open_tab("/")
+    expect cards(tab).size == 4
+    tab.click("See all 5 clashes")
+    expect cards(tab).size == 5
   })
 }

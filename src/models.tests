@@ -60,6 +60,8 @@ test "an engineer adds a model, corrects it, and finds it in the table" with tes
     tab.type("Kind", "player")
     tab.type("Platform", "Roku OS 9")
     tab.click("Save")
+    expect tab.texts(css(".history small"))
+      == ["Details: Television · 2019 → Streaming player · Roku OS 9 · 2019"]
     tab.click("Models")
     expect tab.texts(css("tbody td"))
       == ["Roku Express", "Streaming player", "Roku OS 9", "2019", "0", "0", "Supported"]

@@ -73,6 +73,18 @@ test "a retired workaround can't be attached or edited until someone brings it b
   })
 }
 
+test "a late request to bring a workaround back doesn't undo a newer retirement" {
+  play(() => {
+    (lee, _) = invited("lee", :lead)
+    stall = add_quirk(lee, "Stall", "buffer=20")
+    retire_now(lee, stall)
+    bringing_back = Server.retiring.bring_back(Seen.of(quirk_now(lee, stall)))
+    lee.send(bringing_back)
+    retire_now(lee, stall)
+    expect lee.send(bringing_back) fails e and e.code == "changed_elsewhere"
+  })
+}
+
 test "of a retirement and an attachment that race, exactly one is saved" {
   play(() => {
     (ann, (lee, _)) = (joined("ann"), invited("lee", :lead))
