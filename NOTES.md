@@ -50,3 +50,4 @@ The brief is silent on these. Each says what the app does until the owner decide
 - A quirk that's attached to no model is ready to retire, since no supported model needs it.
 - A retired quirk can't be edited, and keeps its dropped models as a record of what it was for.
 - In a downloaded sheet, `true`, `false` and plain numbers have no quotes. Any other value is a string, including `1.10` and `007`.
+- A lead can load a made-up sample, but only into a book with no models and no quirks.

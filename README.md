@@ -24,7 +24,7 @@ Open http://127.0.0.1:8081 and sign in with those. The overview offers a sample 
 | Rule | Proved | Only tested |
 |-|-|-|
 | No supported model is ever attached to a retired workaround | For every mutation, in any order, so a colleague's late attachment counts. The check before retiring refuses exactly when a supported model is attached | That an allowed retirement is then saved, and what the lead is told |
-| Only a lead drops a model, supports one again, retires a workaround or deletes anything | For every mutation | That each account has the right role |
+| Only a lead drops a model, supports one again, retires a workaround or deletes a model or a quirk | For every mutation | That each account has the right role |
 | A supported model or a workaround that's in use is never deleted | For every mutation | |
 | A sheet shows every setting that its quirks ask for, with every quirk that asks, and nothing from a retired one | For `sheet.assemble`, on any list of quirks | Finding a model's quirks, and drawing the sheet |
 | A setting has a value only if all of its quirks agree on it, and is a clash otherwise, whatever their order | For `sheet.assemble` | The list of all clashes, the editor's warning, and the JSON file |
@@ -43,7 +43,7 @@ The page uses Stet's data table, code view, dialogs, tabs, toasts, comboboxes an
 - extra/sortable, since putting quirks in order would suggest that one of them wins a clash.
 - extra/diff_view, since an edit is a few values, which read better as "20 → 30".
 - extra/panes and tree_view, since nothing is nested or needs resizing.
-- Menus and tooltips, since no screen has more than three buttons in a row.
+- Menus and tooltips, since the few buttons on each screen all fit in view.
 - MultiSelect on the Retire screen, where a list of boxes can show what each model would free.
 
 ## Putting it online
