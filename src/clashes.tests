@@ -39,6 +39,23 @@ test "a clash is listed once with both quirks and all of its models" with test_t
   })
 }
 
+test "two pairs of quirks that clash over one setting are both listed" with test_tabs {
+  play(() => {
+    ann = joined("ann")
+    (tv, box) = (add_model(ann, "TV"), add_model(ann, "Box"))
+    _ = add_quirk(ann, "Stall", "buffer=45", on: [tv])
+    _ = add_quirk(ann, "Crash", "buffer=10", on: [tv])
+    _ = add_quirk(ann, "Hiss", "buffer=45", on: [box])
+    _ = add_quirk(ann, "Blur", "buffer=10", on: [box])
+    tab = ann.open_tab("/clashes")
+    expect cards(tab) == [
+      "buffer 45 Q-3 Hiss 10 Q-4 Blur On Acme Box",
+      "buffer 45 Q-1 Stall 10 Q-2 Crash On Acme TV",
+    ]
+    expect tab.texts(css("nav .badge")) == ["2"]
+  })
+}
+
 test "a quirk's screen shows only the clashes that it's in" with test_tabs {
   play(() => {
     ann = with_one_clash()
@@ -75,6 +92,22 @@ test "a new quirk is warned of a clash, and can still be saved" with test_tabs {
     expect cards(tab) == ["hdr off This quirk on Q-3 Flicker On Acme Stick"]
     tab.click("Add to the book")
     expect cards(tab) == ["hdr on Q-3 Flicker off This quirk On Acme Stick"]
+  })
+}
+
+test "the editor warns of a clash in any of a workaround's settings" with test_tabs {
+  play(() => {
+    ann = with_one_clash()
+    _ = add_quirk(ann, "Dim", "captions=on buffer=5 hdr=on", on: [ModelId(3)])
+    tab = ann.open_tab("/quirks/4/edit")
+    expect cards(tab).is_empty()
+    tab.type("Value 2", "6")
+    tab.type("Value 3", "On")
+    wait(1s)
+    expect cards(tab) == [
+      "buffer 6 This quirk 5 Q-3 Flicker On Acme Stick",
+      "hdr On This quirk on Q-3 Flicker On Acme Stick",
+    ]
   })
 }
 

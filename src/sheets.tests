@@ -1,6 +1,7 @@
 import json
 import test_tabs { css }
 import server/scenarios { TestClient, becomes_true }
+import ../share/quirk { QuirkDetails, Setting }
 import ./account { joined }
 import ./main { play }
 import ./models { add_model }
@@ -27,6 +28,26 @@ test "saving either quirk again doesn't settle a clash, but agreeing does" {
     expect sheet_text(ann, tv) == "buffer=? hdr=off"
     set_workaround(ann, crash, "buffer=40 hdr=off")
     expect sheet_text(ann, tv) == "buffer=40 hdr=off"
+  })
+}
+
+fn asking_for(value: Str) -> QuirkDetails {
+  QuirkDetails { title: "Odd", settings: [Setting { row: 0, name: "hdr", value }] }
+}
+
+test "a value is kept and compared as it was typed, apart from spaces at its ends" {
+  play(() => {
+    ann = joined("ann")
+    (tv, box) = (add_model(ann, "TV"), add_model(ann, "Box"))
+    (typed, saved, other) = each(
+      ("On", "On", "on"),
+      ("30.0", "30.0", "30"),
+      (" Dolby  Vision\u{a0}", "Dolby  Vision", "Dolby Vision"),
+    )
+
+    _ = ann.send(Server.quirks.add([tv, box], asking_for(typed)))
+    _ = ann.send(Server.quirks.add([box], asking_for(other)))
+    expect sheet_text(ann, tv) == "hdr={saved}" and sheet_text(ann, box) == "hdr=?"
   })
 }
 
