@@ -3,10 +3,10 @@ import server/scenarios
 import ./account { joined }
 import ./attachments
 import ./main { play }
-import ./models { add_model }
+import ./models { add_model, set_year }
 import ./people { invited }
-import ./quirks { add_quirk }
-import ./retiring { quirk_now, retire_now }
+import ./quirks { add_quirk, set_workaround }
+import ./retiring { is_retired, quirk_now, retire_now }
 import ./support { drop_now, model_now }
 
 with scenarios
@@ -35,6 +35,32 @@ test "only a lead deletes, and only what's out of use and as they saw it" {
     retire_now(lee, stall)
     expect ann.send(Server.deleting.delete_quirk(Seen.of(quirk_now(ann, stall)))) fails e
       and e.message == "Only a lead can delete a quirk."
+  })
+}
+
+test "a quirk that was brought back and retired again isn't deleted from an old screen" {
+  play(() => {
+    (ann, (lee, _)) = (joined("ann"), invited("lee", :lead))
+    stall = add_quirk(ann, "Stall", "buffer=20")
+    retire_now(lee, stall)
+    deleting = Server.deleting.delete_quirk(Seen.of(quirk_now(lee, stall)))
+    ann.send(Server.retiring.bring_back(Seen.of(quirk_now(ann, stall))))
+    set_workaround(ann, stall, each("buffer=20", "buffer=30"))
+    retire_now(lee, stall)
+    expect lee.send(deleting) fails e and e.code == "changed_elsewhere"
+    expect is_retired(ann, stall)
+  })
+}
+
+test "a model that was edited isn't deleted from an old screen" {
+  play(() => {
+    (ann, (lee, _)) = (joined("ann"), invited("lee", :lead))
+    tv = add_model(ann, "TV")
+    drop_now(lee, tv)
+    seen = Seen.of(ModelDeletion { model: model_now(lee, tv), quirk_ids: [] })
+    set_year(ann, tv, 2024)
+    expect lee.send(Server.deleting.delete_model(seen)) fails e and e.code == "changed_elsewhere"
+    expect ann.send(Server.models.one(tv)).details.year == 2024
   })
 }
 

@@ -1,7 +1,7 @@
 import server/scenarios { TestClient }
 import ./account { joined }
 import ./main { play }
-import ./models { add_model }
+import ./models { add_model, set_year }
 import ./people { invited }
 import ./quirks { add_quirk }
 import ./retiring { retire_now, is_retired }
@@ -46,6 +46,23 @@ test "a late drop doesn't undo a newer decision, and then drops none of its mode
     lee.send(Server.support.restore(comeback_now(lee, tv)))
     expect lee.send(late) fails e and e.message.contains("nothing was dropped")
     expect model_now(lee, tv).is_supported and model_now(lee, box).is_supported
+  })
+}
+
+test "a model that was edited after the lead looked isn't dropped, or supported again" {
+  play(() => {
+    (ann, (lee, _)) = (joined("ann"), invited("lee", :lead))
+    tv = add_model(ann, "TV")
+    dropping = Server.support.drop(Seen.of([model_now(lee, tv)]))
+    set_year(ann, tv, 2024)
+    expect lee.send(dropping) fails e and e.message.contains("nothing was dropped")
+    expect model_now(lee, tv).is_supported
+
+    drop_now(lee, tv)
+    restoring = Server.support.restore(comeback_now(lee, tv))
+    set_year(ann, tv, 2014)
+    expect lee.send(restoring) fails e and e.code == "changed_elsewhere"
+    expect not model_now(lee, tv).is_supported
   })
 }
 
