@@ -16,12 +16,12 @@ pub fn record(before: State, edit after: State, tx: Tx) {
 fn events_between(before: State, after: State) -> List<Event> {
   var events = List<Event>()
   _ = after.models.all_changes(before.models, (_, was, now) => {
-    if model_event(was, now) is some(event) { events.push(event) }
+    events.append(model_events(was, now))
     true
   })
 
   _ = after.quirks.all_changes(before.quirks, (_, was, now) => {
-    if quirk_event(was, now) is some(event) { events.push(event) }
+    events.append(quirk_events(was, now))
     true
   })
 
@@ -34,26 +34,43 @@ fn events_between(before: State, after: State) -> List<Event> {
   events
 }
 
-fn model_event(was: Model?, now: Model?) -> Event? {
-  model = model_mention(try (now else was))
-  old_model = was else return Event { deed: :added, model }
-  new_model = now else return Event { deed: :deleted, model }
-  if old_model.is_supported != new_model.is_supported {
-    return Event { deed: if new_model.is_supported { :restored } else { :dropped }, model }
+// One change can do two things to a row, as when the sample adds a model and drops it.
+fn model_events(was: Model?, now: Model?) -> List<Event> {
+  model = model_mention((now else was) else return [])
+  new_model = now else return [Event { deed: :deleted, model }]
+  var events = List<Event>()
+  match was {
+    none => events.push(Event { deed: :added, model })
+    some(old_model) => if old_model.details != new_model.details {
+      details = model_edits(old_model.details, new_model.details)
+      events.push(Event { deed: :edited, model, details })
+    }
   }
 
-  Event { deed: :edited, model, details: model_edits(old_model.details, new_model.details) }
+  if new_model.is_supported != (was?.is_supported else true) {
+    events.push(Event { deed: if new_model.is_supported { :restored } else { :dropped }, model })
+  }
+
+  events
 }
 
-fn quirk_event(was: Quirk?, now: Quirk?) -> Event? {
-  quirk = quirk_mention(try (now else was))
-  old_quirk = was else return Event { deed: :added, quirk }
-  new_quirk = now else return Event { deed: :deleted, quirk }
-  if old_quirk.is_retired != new_quirk.is_retired {
-    return Event { deed: if new_quirk.is_retired { :retired } else { :brought_back }, quirk }
+fn quirk_events(was: Quirk?, now: Quirk?) -> List<Event> {
+  quirk = quirk_mention((now else was) else return [])
+  new_quirk = now else return [Event { deed: :deleted, quirk }]
+  var events = List<Event>()
+  match was {
+    none => events.push(Event { deed: :added, quirk })
+    some(old_quirk) => if old_quirk.details != new_quirk.details {
+      details = quirk_edits(old_quirk.details, new_quirk.details)
+      events.push(Event { deed: :edited, quirk, details })
+    }
   }
 
-  Event { deed: :edited, quirk, details: quirk_edits(old_quirk.details, new_quirk.details) }
+  if new_quirk.is_retired != (was?.is_retired else false) {
+    events.push(Event { deed: if new_quirk.is_retired { :retired } else { :brought_back }, quirk })
+  }
+
+  events
 }
 
 // This is none if the attachment went because its quirk or its model was deleted.
@@ -71,8 +88,12 @@ fn quirk_mention(quirk: Quirk) -> Mention {
 }
 
 fn model_edits(was: ModelDetails, now: ModelDetails) -> List<Text> {
-  difference("Name", was.full_name(), now.full_name())
-    + difference("Details", was.summary(), now.summary())
+  names = difference("Name", was.full_name(), now.full_name())
+  facts = difference("Details", was.summary(), now.summary())
+
+  // Those read the same if words only moved to the next field, as from the maker to the name.
+  (if names.is_empty() { difference("Maker", was.maker, now.maker) } else { names })
+    + (if facts.is_empty() { difference("Platform", was.platform, now.platform) } else { facts })
 }
 
 fn quirk_edits(was: QuirkDetails, now: QuirkDetails) -> List<Text> {

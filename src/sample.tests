@@ -16,6 +16,15 @@ test "only a lead loads the sample, and only into an empty book" with test_tabs 
   })
 }
 
+test "the history says who dropped the sample's dropped models" with test_tabs {
+  play(() => {
+    (lee, _) = invited("lee", :lead)
+    lee.send(Server.sample.load())
+    expect lee.open_tab("/models/7").texts(css(".history p"))[2..]
+      == ["lee dropped Pico Dongle", "lee added Pico Dongle"]
+  })
+}
+
 test "the overview counts the sample's models, workarounds and clashes" with test_tabs {
   play(() => {
     tab = invited("lee", :lead).0.open_tab("/")
