@@ -15,7 +15,7 @@ pub State is saved_state.Stored {
   // Who may make which changes.
   fn rules(before: State, after: State, edit tx: saved_state.Tx) {
     // A new table won't compile until it's listed here.
-    State { names, models, quirks, attachments: _, history, last_model_id: _, last_quirk_id: _ } =
+    State { names, models, quirks, attachments, history, last_model_id: _, last_quirk_id: _ } =
       after
     is_lead = tx.role >= Role.lead.rank()
 
@@ -44,15 +44,58 @@ pub State is saved_state.Stored {
     kept_in_use = tx.keeps_rule("nothing that's in use is deleted", none_in_use_deleted)
     proved require kept_in_use
 
+    retired_left_alone = quirks.all_changes(before.quirks, (_, old_quirk, new_quirk) => {
+      (was, now) = (old_quirk else return true, new_quirk else return true)
+      not (was.is_retired and now.is_retired) or was.details == now.details
+    })
+      and attachments.all_changes(before.attachments, (key, _, attachment) => {
+        attachment is none or not (before.is_retired(key.0) and after.is_retired(key.0))
+      })
+
+    kept_left_alone =
+      tx.keeps_rule("a retired quirk isn't edited, or attached to anything", retired_left_alone)
+    proved require kept_left_alone
+
+    // A decision sends the revision that was on the screen, so this is what shows that it's old.
+    are_revised = models.all_changes(before.models, (_, old_model, new_model) => {
+      (was, now) = (old_model else return true, new_model else return true)
+      now.revision > was.revision
+    })
+      and quirks.all_changes(before.quirks, (_, old_quirk, new_quirk) => {
+        (was, now) = (old_quirk else return true, new_quirk else return true)
+        now.revision > was.revision
+      })
+
+    kept_revising = tx.keeps_rule("each change raises a revision", are_revised)
+    proved require kept_revising
+
     is_only_added_to = history.all_changes(before.history, (_, old_entry, entry) => {
       old_entry is none and entry?.user_id == tx.user_id
     })
 
     tx.guard_rule("the history is only added to, in the caller's name", is_only_added_to)
+    tx.guard_rule("every change is in the history", is_all_recorded(before, after))
   }
 
   // What's true of all the rows. A new release also tests this on the rows that it starts with.
   fn invariants(before: State, after: State, edit checks: saved_state.Checks) {
+    // A new row's number is above all that were ever given out, so none is given out again.
+    are_numbered = after.last_model_id >= before.last_model_id
+      and after.last_quirk_id >= before.last_quirk_id
+      and after.models.all_changes(before.models, (id, old_model, new_model) => {
+        now = new_model else return true
+        if old_model is some(was) { return now.id == was.id }
+        now.id == id and before.last_model_id < Int(id) <= after.last_model_id
+      })
+      and after.quirks.all_changes(before.quirks, (id, old_quirk, new_quirk) => {
+        now = new_quirk else return true
+        if old_quirk is some(was) { return now.id == was.id }
+        now.id == id and before.last_quirk_id < Int(id) <= after.last_quirk_id
+      })
+
+    kept_numbers = checks.keeps_rule("a number is given out once, and kept", are_numbered)
+    proved require kept_numbers
+
     // A retired workaround and a supported model can meet in three ways, so that takes three rules.
     attached_soundly = after.attachments.all_changes(before.attachments, (key, _, attachment) => {
       attachment is none or is_sound(after, key.0, key.1)
@@ -126,6 +169,25 @@ pub proof fn new_state_is_valid() { claim State {}.is_valid() }
 
 fn is_sound(db: State, quirk_id: QuirkId, model_id: ModelId) -> Bool {
   not (db.is_retired(quirk_id) and db.is_supported(model_id))
+}
+
+// Whether the history has a new entry about each model and quirk that changed. An attachment that
+// went with its deleted quirk or model is covered by that one's entry.
+fn is_all_recorded(before: State, after: State) -> Bool {
+  after.models.all_changes(before.models, (id, _, _) => is_model_recorded(before, after, id))
+    and after.quirks.all_changes(before.quirks, (id, _, _) => is_quirk_recorded(before, after, id))
+    and after.attachments.all_changes(before.attachments, (key, _, _) => {
+      not (after.quirks.has(key.0) and after.models.has(key.1))
+        or (is_quirk_recorded(before, after, key.0) and is_model_recorded(before, after, key.1))
+    })
+}
+
+fn is_model_recorded(before: State, after: State, id: ModelId) -> Bool {
+  after.history.count_by(it => it.model, Int(id)) > before.history.count_by(it => it.model, Int(id))
+}
+
+fn is_quirk_recorded(before: State, after: State, id: QuirkId) -> Bool {
+  after.history.count_by(it => it.quirk, Int(id)) > before.history.count_by(it => it.quirk, Int(id))
 }
 
 fn has_no_loose_ends(before: State, after: State) -> Bool {

@@ -1,5 +1,6 @@
 // These tests break each rule on purpose. The mutations never do, so nothing else would notice if a
 // rule were weakened or removed.
+import ../share/event { Mention }
 import ../share/quirk { Setting }
 
 const tv = ModelId(1)
@@ -20,9 +21,13 @@ fn sample_state() -> State {
   sample
 }
 
+// This and put_model keep the numbers and the revisions right, as a mutation would.
 fn put_quirk(edit db: State, id: QuirkId, names: [Str], is_retired: Bool = false) {
   settings = names.map(name => Setting { row: 1, name, value: "1" })
-  db.quirks.put(id, Quirk { id, details: QuirkDetails { title: "Odd", settings }, is_retired })
+  revision = (db.quirks.get(id)?.revision else 0) + 1
+  details = QuirkDetails { title: "Odd", settings }
+  db.quirks.put(id, Quirk { id, details, is_retired, revision })
+  db.last_quirk_id = max(db.last_quirk_id, Int(id))
 }
 
 fn entry_by(user_id: Str) -> Entry {
@@ -35,7 +40,17 @@ fn attach(edit db: State, quirk_id: QuirkId, model_id: ModelId) {
 
 fn put_model(edit db: State, id: ModelId, is_supported: Bool = true) {
   details = ModelDetails { maker: "Acme", name: "Model {Int(id)}" }
-  db.models.put(id, Model { id, details, is_supported })
+  revision = (db.models.get(id)?.revision else 0) + 1
+  db.models.put(id, Model { id, details, is_supported, revision })
+  db.last_model_id = max(db.last_model_id, Int(id))
+}
+
+fn edit_model(edit db: State, id: ModelId, change: fn(edit Model)) {
+  expect db.models.update(id, change)
+}
+
+fn edit_quirk(edit db: State, id: QuirkId, change: fn(edit Quirk)) {
+  expect db.quirks.update(id, change)
 }
 
 // Returns the name of the rule that stops Ann from making this edit, if any does.
@@ -80,7 +95,12 @@ test "nothing that's in use is deleted" {
 
 test "no supported model is ever attached to a retired workaround" {
   expect broken_rule(:lead, db => attach(edit db, flicker, tv))
-    == "a retired workaround isn't attached"
+    == "a retired quirk isn't edited, or attached to anything"
+  expect broken_rule(:lead, db => {
+    put_quirk(edit db, QuirkId(3), ["a"], is_retired: true)
+    attach(edit db, QuirkId(3), tv)
+  }) == "a retired workaround isn't attached"
+
   expect broken_rule(:lead, db => put_quirk(edit db, stall, ["maxBuffer"], is_retired: true))
     == "a workaround that's needed isn't retired"
   expect broken_rule(:lead, db => put_model(edit db, old_box))
@@ -90,6 +110,85 @@ test "no supported model is ever attached to a retired workaround" {
     put_model(edit db, old_box)
     put_quirk(edit db, flicker, ["hdr"])
   }) is none
+}
+
+test "a retired quirk isn't edited, or attached to anything" {
+  rule = "a retired quirk isn't edited, or attached to anything"
+  expect broken_rule(:lead, db => put_quirk(edit db, flicker, ["a"], is_retired: true)) == rule
+  expect broken_rule(:lead, db => {
+    put_model(edit db, ModelId(3), is_supported: false)
+    attach(edit db, flicker, ModelId(3))
+  }) == rule
+
+  expect broken_rule(:lead, db => put_quirk(edit db, flicker, ["a"])) is none
+  expect broken_rule(:lead, db => db.attachments.remove((flicker, old_box))) is none
+}
+
+test "each change raises a revision" {
+  rule = "each change raises a revision"
+  raise = each(-1, 0, 1)
+  expected = if raise > 0 { none } else { some(rule) }
+  expect broken_rule(:lead, db => edit_model(edit db, tv, model => {
+    model.details.year = 2019
+    model.revision += raise
+  })) == expected
+
+  expect broken_rule(:lead, db => edit_quirk(edit db, stall, quirk => {
+    quirk.details.ticket = "PLAY-1"
+    quirk.revision += raise
+  })) == expected
+}
+
+test "a number is given out once, and kept" {
+  rule = "a number is given out once, and kept"
+  expect broken_rule(:lead, db => { db.last_model_id -= 1 }) == rule
+  expect broken_rule(:lead, db => { db.last_quirk_id -= 1 }) == rule
+
+  // No row has the number 0, as none has a deleted row's.
+  expect broken_rule(:lead, db => put_model(edit db, ModelId(0))) == rule
+  expect broken_rule(:lead, db => put_quirk(edit db, QuirkId(0), ["a"])) == rule
+
+  (model_id, quirk_id) = (ModelId(3), QuirkId(3))
+  expect broken_rule(:lead, db => {
+    put_model(edit db, model_id)
+    db.last_model_id = 2
+  }) == rule
+
+  expect broken_rule(:lead, db => {
+    put_quirk(edit db, quirk_id, ["a"])
+    db.last_quirk_id = 2
+  }) == rule
+}
+
+test "a row has the number that it's saved under" {
+  // The history would file these under the wrong number, so its own rule is met by hand.
+  number = each(1, 3)
+  mention = Mention { id: number, name: "Odd" }
+  entry = Entry {
+    ..entry_by("ann"),
+    event: Event { deed: :edited, quirk: mention, model: mention },
+  }
+
+  rule = "a number is given out once, and kept"
+  expect broken_rule(:lead, db => {
+    put_model(edit db, ModelId(number))
+    edit_model(edit db, ModelId(number), model => { model.id = ModelId(9) })
+    db.history.put(2, entry)
+  }) == rule
+
+  expect broken_rule(:lead, db => {
+    put_quirk(edit db, QuirkId(number), ["a"])
+    edit_quirk(edit db, QuirkId(number), quirk => { quirk.id = QuirkId(9) })
+    db.history.put(2, entry)
+  }) == rule
+}
+
+test "every change is in the history" {
+  // These stand for a change to a field that recording.stet hasn't been taught about.
+  rule = "every change is in the history"
+  expect broken_rule(:lead, db => edit_model(edit db, tv, model => { model.revision += 1 })) == rule
+  expect broken_rule(:lead, db => edit_quirk(edit db, stall, quirk => { quirk.revision += 1 }))
+    == rule
 }
 
 test "an attachment has a quirk and a model" {
