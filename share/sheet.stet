@@ -39,11 +39,7 @@ pub fn assemble(workarounds: [Workaround]) -> List<Line> {
   }
 
   // A line is a clash exactly when two of its demands differ.
-  claim every line in result {
-    line.is_clash() == any one in line.demands {
-      any other in line.demands { one.value != other.value }
-    }
-  }
+  claim every line in result { line.is_clash() == disagree(line.demands) }
 
   // The harm to rule out is a sheet whose value goes against one of the model's quirks.
   claim every line in result {
@@ -62,7 +58,13 @@ pub fn assemble(workarounds: [Workaround]) -> List<Line> {
   settings_in(demands).map(setting => line_for(setting, demands))
 }
 
-spec fn is_asked(demand: Demand, workarounds: [Workaround]) -> Bool {
+pub spec fn disagree(demands: [Demand]) -> Bool {
+  any one in demands {
+    any other in demands { one.value != other.value }
+  }
+}
+
+pub spec fn is_asked(demand: Demand, workarounds: [Workaround]) -> Bool {
   any asker in workarounds {
     asker.quirk == demand.quirk and not asker.quirk.is_retired and any setting in asker.settings {
       setting.name == demand.setting and setting.value == demand.value

@@ -5,7 +5,8 @@ import extra/text_order
 import server/backend { Tx, User }
 import ../share/model { ModelId }
 import ../share/quirk { QuirkId, quirk_number }
-import ../share/sheet { Workaround }
+import ../share/sheet { Demand, Workaround }
+import ./meaning
 import ./roles { Role }
 import ./state { Model, Quirk, State }
 
@@ -14,13 +15,25 @@ pub fn check_lead(tx: Tx, deed: Str) {
   if tx.role < Role.lead.rank() { fail calls.forbidden("Only a lead can {deed}.") }
 }
 
-pub fn models(db: State, _user: User) -> List<Model> { by_name(db.models.all().values()) }
+pub fn models(db: State, _user: User) -> List<Model> {
+  claim every id: ModelId {
+    if db.models.row(id) is some(saved) { result.has(saved) }
+  }
+
+  claim every listed in result {
+    any id: ModelId { db.models.row(id) == listed }
+  }
+
+  by_name(db.models.all().values())
+}
 
 pub fn models_with(db: State, _user: User, id: QuirkId) -> List<Model> {
   by_name(db.model_ids_of(id).filter_map(model_id => db.models.get(model_id)))
 }
 
 fn by_name(take models: List<Model>) -> List<Model> {
+  claim is_permutation(result, old models)
+
   text_order.sort_by(edit models, model => model.details.full_name())
   models
 }
@@ -31,13 +44,39 @@ pub fn model(db: State, _user: User, id: ModelId) -> Model {
 }
 
 // Every quirk, oldest first.
-pub fn quirks(db: State, _user: User) -> List<Quirk> { db.quirks.all().values() }
+pub fn quirks(db: State, _user: User) -> List<Quirk> {
+  claim every id: QuirkId {
+    if db.quirks.row(id) is some(saved) { result.has(saved) }
+  }
+
+  claim every listed in result {
+    any id: QuirkId { db.quirks.row(id) == listed }
+  }
+
+  db.quirks.all().values()
+}
 
 pub fn quirks_on(db: State, _user: User, id: ModelId) -> List<Quirk> {
+  claim every quirk_id: QuirkId {
+    if db.attachments.row((quirk_id, id)) is not none and db.quirks.row(quirk_id) is some(saved) {
+      result.has(saved)
+    }
+  }
+
+  claim every listed in result {
+    any quirk_id: QuirkId {
+      db.attachments.row((quirk_id, id)) is not none and db.quirks.row(quirk_id) == listed
+    }
+  }
+
   db.quirk_ids_of(id).filter_map(quirk_id => db.quirks.get(quirk_id))
 }
 
 pub fn workarounds_on(db: State, user: User, id: ModelId) -> List<Workaround> {
+  claim every demand: Demand {
+    sheet.is_asked(demand, result) == meaning.asks(db, id, demand)
+  }
+
   quirks_on(db, user, id).map(quirk => quirk.workaround())
 }
 

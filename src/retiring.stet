@@ -6,12 +6,40 @@ import ../share/plan { Need }
 import ../share/quirk { QuirkId, QuirkRef, quirk_number }
 import ./access
 import ./account
+import ./meaning
 import ./state { Quirk, State }
 
 // All that the page needs to work out what dropping any of the supported models would free.
 pub data Outlook { supported: List<ModelRef>, needs: List<Need> }
 
 export query outlook(user: User, db: State) -> Outlook {
+  // It has every supported model, and no other.
+  claim succeeds and every shown: ModelRef {
+    result.supported.has(shown) == any id: ModelId {
+      db.models.row(id) is some(model) and model.is_supported and model.reference() == shown
+    }
+  }
+
+  // It has every workaround that's in use, and no other.
+  claim succeeds and every id: QuirkId {
+    if db.quirks.row(id) is some(quirk) and not quirk.is_retired {
+      any need in result.needs { need.quirk == quirk.reference() }
+    }
+  }
+
+  claim succeeds and every need in result.needs {
+    any id: QuirkId {
+      db.quirks.row(id) is some(quirk) and not quirk.is_retired and need.quirk == quirk.reference()
+    }
+  }
+
+  // Each of those has every supported model that's attached to it, and no other.
+  claim succeeds and every need in result.needs {
+    every id: ModelId {
+      need.model_ids.has(id) == meaning.needs(db, id, need.quirk.id)
+    }
+  }
+
   supported = access.models(db, user).filter(model => model.is_supported)
   in_use = access.quirks(db, user).filter(quirk => not quirk.is_retired)
   Outlook {
@@ -58,9 +86,7 @@ fn check_unneeded(db: State, id: QuirkId) {
 }
 
 spec fn is_needed(db: State, id: QuirkId) -> Bool {
-  any model_id: ModelId {
-    db.attachments.row((id, model_id)) is not none and db.models.row(model_id)?.is_supported == true
-  }
+  any model_id: ModelId { meaning.needs(db, model_id, id) }
 }
 
 export mutation bring_back(user: User, edit db: State, seen: Seen<QuirkRef>) {

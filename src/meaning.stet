@@ -1,0 +1,32 @@
+// What the saved rows mean, for the claims about what the queries answer. These read the rows
+// themselves, so that they can't share a mistake with the code that they check.
+import ../share/model { ModelId }
+import ../share/quirk { QuirkId, QuirkRef }
+import ../share/sheet { Demand, Line }
+import ./state { State }
+
+// Whether a quirk that's in use, and attached to the model, makes this demand.
+pub spec fn asks(db: State, model_id: ModelId, demand: Demand) -> Bool {
+  any quirk_id: QuirkId {
+    db.attachments.row((quirk_id, model_id)) is not none
+      and db.quirks.row(quirk_id) is some(quirk)
+      and not quirk.is_retired
+      and demand.quirk == quirk.reference()
+      and any setting in quirk.details.settings {
+        setting.name == demand.setting and setting.value == demand.value
+      }
+  }
+}
+
+// Whether the line has just the demands that the model's quirks make of its setting.
+pub spec fn is_whole(db: State, model_id: ModelId, line: Line) -> Bool {
+  every demand: Demand {
+    line.demands.has(demand) == (demand.setting == line.setting and asks(db, model_id, demand))
+  }
+}
+
+// Whether a supported model is attached to the quirk.
+pub spec fn needs(db: State, model_id: ModelId, quirk_id: QuirkId) -> Bool {
+  db.attachments.row((quirk_id, model_id)) is not none
+    and db.models.row(model_id)?.is_supported == true
+}
