@@ -28,6 +28,12 @@ pub fn models(db: State, _user: User) -> List<Model> {
 }
 
 pub fn models_with(db: State, _user: User, id: QuirkId) -> List<Model> {
+  claim every model_id: ModelId {
+    if db.attachments.row((id, model_id)) is not none and db.models.row(model_id) is some(saved) {
+      result.has(saved)
+    }
+  }
+
   by_name(db.model_ids_of(id).filter_map(model_id => db.models.get(model_id)))
 }
 

@@ -2,8 +2,9 @@
 import server/backend { User }
 import ../share/model { ModelId, ModelRef }
 import ../share/quirk { QuirkId, QuirkRef, Setting }
-import ../share/sheet { Line, Workaround }
+import ../share/sheet { Demand, Line, Workaround }
 import ./access
+import ./meaning
 import ./quirks
 import ./state { Model, State }
 
@@ -12,17 +13,49 @@ pub data Clash { line: Line, models: List<ModelRef> }
 
 // This includes the clashes on dropped models.
 export query list(user: User, db: State) -> List<Clash> {
-  gather(access.models(db, user), model => on_model(db, user, model.id))
+  claim succeeds and every id: ModelId {
+    if db.models.row(id) is some(model) { has_all_on(db, model.reference(), result) }
+  }
+
+  claim succeeds and are_real(db, result)
+
+  on_models(db, user, access.models(db, user))
 }
 
 export query count_on_supported(user: User, db: State) -> Int {
-  supported = access.models(db, user).filter(model => model.is_supported)
-  gather(supported, model => on_model(db, user, model.id)).size
+  // The count is only tested, apart from this: it isn't 0 while a supported model has a clash.
+  claim succeeds and every id: ModelId {
+    every setting: Text {
+      if db.models.row(id) is some(model)
+          and model.is_supported
+          and meaning.has_clash(db, model.id, setting) {
+        result > 0
+      }
+    }
+  }
+
+  on_models(db, user, access.models(db, user).filter(model => model.is_supported)).size
 }
 
 export query of_quirk(user: User, db: State, id: QuirkId) -> List<Clash> {
-  gather(access.models_with(db, user, id), model => on_model(db, user, model.id))
-    .filter(clash => involves(clash, id))
+  claim succeeds and are_real(db, result) and every clash in result { involves(clash, id) }
+
+  // It has each clash that this quirk is in, on each model that it's attached to.
+  claim succeeds and every model_id: ModelId {
+    every demand: Demand {
+      if db.attachments.row((id, model_id)) is not none
+          and db.models.row(model_id) is some(model)
+          and demand.quirk.id == id
+          and meaning.asks(db, model.id, demand)
+          and meaning.has_clash(db, model.id, demand.setting) {
+        any clash in result {
+          clash.line.demands.has(demand) and clash.models.has(model.reference())
+        }
+      }
+    }
+  }
+
+  on_models(db, user, access.models_with(db, user, id)).filter(clash => involves(clash, id))
 }
 
 // The clashes that a quirk would be in, if it had these settings on these models. `id` needn't be
@@ -39,14 +72,68 @@ export query if_saved(
     settings: settings.map(quirks.trimmed),
   }
 
-  models = access.models(db, user).filter(model => model_ids.has(model.id))
-  gather(models, model => {
+  var found = Gathered {}
+  for model in access.models(db, user).filter(model => model_ids.has(model.id)) {
     others = access.workarounds_on(db, user, model.id).filter(other => other.quirk.id != id)
-    clashes_among([copy proposed] + others)
-  }).filter(clash => involves(clash, id))
+    found.add(model.reference(), clashes_among([copy proposed] + others))
+  }
+
+  found.clashes().filter(clash => involves(clash, id))
+}
+
+// Whether each of the model's clashes is listed under that model.
+spec fn has_all_on(db: State, model: ModelRef, clashes: [Clash]) -> Bool {
+  every setting: Text {
+    if meaning.has_clash(db, model.id, setting) {
+      any clash in clashes { clash.line.setting == setting and clash.models.has(model) }
+    }
+  }
+}
+
+// Whether each is a clash on all of its models, with every quirk that asks for its setting there.
+spec fn are_real(db: State, clashes: [Clash]) -> Bool {
+  every clash in clashes {
+    not clash.models.is_empty()
+      and every model in clash.models { meaning.is_clash_on(db, model.id, clash.line) }
+  }
+}
+
+fn on_models(db: State, user: User, models: [Model]) -> List<Clash> {
+  claim every model in models { has_all_on(db, model.reference(), result) }
+  claim are_real(db, result)
+
+  var found = Gathered {}
+  for done, model in models {
+    invariant every i in 0..done {
+      every setting: Text {
+        if meaning.has_clash(db, models[i].id, setting) {
+          any line: Line {
+            line.setting == setting and found.has(line, models[i].reference())
+          }
+        }
+      }
+    }
+
+    invariant every line: Line {
+      every seen: ModelRef {
+        if found.has(line, seen) { meaning.is_clash_on(db, seen.id, line) }
+      }
+    }
+
+    found.add(model.reference(), on_model(db, user, model.id))
+  }
+
+  found.clashes()
 }
 
 pub fn on_model(db: State, user: User, id: ModelId) -> List<Line> {
+  claim every line in result { meaning.is_clash_on(db, id, line) }
+  claim every setting: Text {
+    if meaning.has_clash(db, id, setting) {
+      any line in result { line.setting == setting }
+    }
+  }
+
   clashes_among(access.workarounds_on(db, user, id))
 }
 
@@ -58,15 +145,36 @@ fn involves(clash: Clash, id: QuirkId) -> Bool {
   clash.line.demands.any(demand => demand.quirk.id == id)
 }
 
-// Models share a Clash if the same quirks disagree about the same setting on them.
-fn gather(models: [Model], clashes_on: fn(Model) -> List<Line>) -> List<Clash> {
-  var found = Map<(Text, List<QuirkId>), Clash>()
-  for model in models {
-    for line in clashes_on(model) {
-      key = (copy line.setting, line.demands.map(demand => demand.quirk.id))
-      found.get_or_insert(key, Clash { line, models: [] }).models.push(model.reference())
+// Models share a Clash only if their sheets have the very same line.
+type Gathered { models: Map<Line, List<ModelRef>> = Map() }
+  claim every _, listed in @models { not listed.is_empty() }
+
+spec fn Gathered.has(self, line: Line, model: ModelRef) -> Bool {
+  @models.get(line) is some(listed) and listed.has(model)
+}
+
+fn Gathered.add(edit self, model: ModelRef, lines: [Line]) {
+  claim every line: Line {
+    every other: ModelRef {
+      @has(line, other) == ((old self).has(line, other) or (other == model and lines.has(line)))
     }
   }
 
-  found.values().sorted_by(clash => clash.line.setting[..])
+  for line in lines { @models.get_or_insert(line, []).push(model) }
+}
+
+fn Gathered.clashes(self) -> List<Clash> {
+  claim every clash in result {
+    not clash.models.is_empty() and every model in clash.models { @has(clash.line, model) }
+  }
+
+  claim every line: Line {
+    every model: ModelRef {
+      if @has(line, model) {
+        any clash in result { clash.line == line and clash.models.has(model) }
+      }
+    }
+  }
+
+  @models.map((line, models) => Clash { line, models }).sorted_by(clash => clash.line.setting[..])
 }

@@ -30,3 +30,21 @@ pub spec fn needs(db: State, model_id: ModelId, quirk_id: QuirkId) -> Bool {
   db.attachments.row((quirk_id, model_id)) is not none
     and db.models.row(model_id)?.is_supported == true
 }
+
+// Whether the model's quirks disagree about the line's setting, and the line has all their demands.
+pub spec fn is_clash_on(db: State, model_id: ModelId, line: Line) -> Bool {
+  line.is_clash() and sheet.disagree(line.demands) and is_whole(db, model_id, line)
+}
+
+// Whether two of the model's quirks want different values for the setting.
+pub spec fn has_clash(db: State, model_id: ModelId, setting: Text) -> Bool {
+  any one: Demand {
+    any other: Demand {
+      asks(db, model_id, one)
+        and asks(db, model_id, other)
+        and one.setting == setting
+        and other.setting == setting
+        and one.value != other.value
+    }
+  }
+}
