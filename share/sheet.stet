@@ -1,6 +1,6 @@
 // Assembles a settings sheet from some quirks' workarounds. Nothing here knows when a quirk was
 // saved, and the claims hold for any order, so no value can win by coming last.
-import ./quirk { QuirkRef, Setting }
+import ./quirk { QuirkId, QuirkRef, Setting }
 
 pub data Workaround { quirk: QuirkRef, settings: List<Setting> }
 
@@ -11,6 +11,8 @@ pub data Demand { quirk: QuirkRef, setting: Text, value: Text }
 pub data Line { key setting: Text, value: Text?, demands: List<Demand> }
 
 pub fn Line.is_clash(self) -> Bool { @value is none }
+
+pub fn Line.involves(self, id: QuirkId) -> Bool { @demands.any(demand => demand.quirk.id == id) }
 
 // The sheet has one line for each setting, in the order of their names.
 pub fn assemble(workarounds: [Workaround]) -> List<Line> {

@@ -1,5 +1,3 @@
-import ./quirk { QuirkId }
-
 fn asking(id: Int, name: Str, value: Str, is_retired: Bool = false) -> Workaround {
   quirk = QuirkRef { id: QuirkId(id), title: "Odd", is_retired }
   Workaround { quirk, settings: [Setting { row: 0, name, value }] }

@@ -1,4 +1,5 @@
 // The clashes on all of the models' sheets.
+import unicode
 import server/backend { User }
 import ../share/model { ModelId, ModelRef }
 import ../share/quirk { QuirkId, QuirkRef, Setting }
@@ -38,7 +39,7 @@ export query count_on_supported(user: User, db: State) -> Int {
 }
 
 export query of_quirk(user: User, db: State, id: QuirkId) -> List<Clash> {
-  claim succeeds and are_real(db, result) and every clash in result { involves(clash, id) }
+  claim succeeds and are_real(db, result) and every clash in result { clash.line.involves(id) }
 
   // It has each clash that this quirk is in, on each model that it's attached to.
   claim succeeds and every model_id: ModelId {
@@ -55,7 +56,7 @@ export query of_quirk(user: User, db: State, id: QuirkId) -> List<Clash> {
     }
   }
 
-  on_models(db, user, access.models_with(db, user, id)).filter(clash => involves(clash, id))
+  on_models(db, user, access.models_with(db, user, id)).filter(clash => clash.line.involves(id))
 }
 
 // The clashes that a quirk would be in, if it had these settings on these models. `id` needn't be
@@ -67,18 +68,94 @@ export query if_saved(
   settings: List<Setting>,
   model_ids: List<ModelId>,
 ) -> List<Clash> {
+  // Any setting that goes against another quirk on any of the models is warned of, with that quirk.
+  claim if succeeds {
+    every model_id: ModelId {
+      every demand: Demand {
+        if db.models.row(model_id) is some(model)
+            and model_ids.has(model.id)
+            and meaning.asks(db, model.id, demand)
+            and demand.quirk.id != id
+            and any setting in settings {
+              setting.name == demand.setting and unicode.trim(setting.value) != demand.value
+            } {
+          any clash in result {
+            clash.line.demands.has(demand) and clash.models.has(model.reference())
+          }
+        }
+      }
+    }
+  }
+
   proposed = Workaround {
     quirk: QuirkRef { id, title: "", is_retired: false },
     settings: settings.map(quirks.trimmed),
   }
 
-  var found = Gathered {}
-  for model in access.models(db, user).filter(model => model_ids.has(model.id)) {
-    others = access.workarounds_on(db, user, model.id).filter(other => other.quirk.id != id)
-    found.add(model.reference(), clashes_among([copy proposed] + others))
+  models = access.models(db, user).filter(model => model_ids.has(model.id))
+  with_proposal(db, user, models, proposed)
+}
+
+fn with_proposal(db: State, user: User, models: [Model], proposed: Workaround) -> List<Clash> {
+  claim every model in models {
+    every demand: Demand {
+      if is_opposed(db, model.id, demand, proposed) {
+        any clash in result {
+          clash.line.demands.has(demand) and clash.models.has(model.reference())
+        }
+      }
+    }
   }
 
-  found.clashes().filter(clash => involves(clash, id))
+  var found = Gathered {}
+  for done, model in models {
+    invariant every i in 0..done {
+      every demand: Demand {
+        if is_opposed(db, models[i].id, demand, proposed) {
+          any line: Line {
+            line.demands.has(demand) and found.has(line, models[i].reference())
+          }
+        }
+      }
+    }
+
+    found.add(model.reference(), proposed_on(db, user, model.id, proposed))
+  }
+
+  found.clashes()
+}
+
+// The clashes that the workaround would be in on this model, in place of its quirk's saved one.
+fn proposed_on(db: State, user: User, id: ModelId, proposed: Workaround) -> List<Line> {
+  claim every demand: Demand {
+    if is_opposed(db, id, demand, proposed) {
+      any line in result { line.demands.has(demand) }
+    }
+  }
+
+  others = access.workarounds_on(db, user, id).filter(other => other.quirk.id != proposed.quirk.id)
+  all = [copy proposed] + others
+
+  // The proposal is one side of each such clash.
+  prove every setting in proposed.settings {
+    proposed.quirk.is_retired
+      or sheet.is_asked(
+        Demand { quirk: proposed.quirk, setting: setting.name, value: setting.value },
+        all,
+      )
+  }
+
+  clashes_among(all).filter(line => line.involves(proposed.quirk.id))
+}
+
+// Whether another of the model's quirks makes this demand, and the workaround goes against it.
+spec fn is_opposed(db: State, id: ModelId, demand: Demand, proposed: Workaround) -> Bool {
+  meaning.asks(db, id, demand)
+    and demand.quirk.id != proposed.quirk.id
+    and not proposed.quirk.is_retired
+    and any setting in proposed.settings {
+      setting.name == demand.setting and setting.value != demand.value
+    }
 }
 
 // Whether each of the model's clashes is listed under that model.
@@ -138,11 +215,25 @@ pub fn on_model(db: State, user: User, id: ModelId) -> List<Line> {
 }
 
 fn clashes_among(workarounds: [Workaround]) -> List<Line> {
-  sheet.assemble(workarounds).filter(line => line.is_clash())
-}
+  claim every line in result {
+    line.is_clash() and sheet.disagree(line.demands) and every demand: Demand {
+      line.demands.has(demand)
+        == (demand.setting == line.setting and sheet.is_asked(demand, workarounds))
+    }
+  }
 
-fn involves(clash: Clash, id: QuirkId) -> Bool {
-  clash.line.demands.any(demand => demand.quirk.id == id)
+  claim every one: Demand {
+    every other: Demand {
+      if sheet.is_asked(one, workarounds)
+          and sheet.is_asked(other, workarounds)
+          and one.setting == other.setting
+          and one.value != other.value {
+        any line in result { line.demands.has(one) and line.demands.has(other) }
+      }
+    }
+  }
+
+  sheet.assemble(workarounds).filter(line => line.is_clash())
 }
 
 // Models share a Clash only if their sheets have the very same line.

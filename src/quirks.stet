@@ -82,6 +82,10 @@ fn accepted(db: State, id: QuirkId, typed: QuirkDetails) -> QuirkDetails {
 
 // A space after a value mustn't make a clash that nobody can see.
 pub fn trimmed(setting: Setting) -> Setting {
+  claim if succeeds {
+    result.name == setting.name and result.value == unicode.trim(setting.value)
+  }
+
   value = SettingValue.of(Text(unicode.trim(setting.value)))
     else fail calls.invalid("Give {setting.name} a value.")
   Setting { ..setting, value }
