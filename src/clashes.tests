@@ -111,6 +111,17 @@ test "the editor warns of a clash in any of a workaround's settings" with test_t
   })
 }
 
+test "a setting that's typed twice isn't shown as a clash that can be saved" with test_tabs {
+  play(() => {
+    tab = with_one_clash().open_tab("/quirks/3/edit")
+    tab.type("Setting 2", "buffer")
+    wait(1s)
+    expect cards(tab).is_empty()
+    tab.click("Save")
+    expect tab.is_visible("This workaround already has that setting.")
+  })
+}
+
 test "a long list of models is folded, and opens in full" with test_tabs {
   play(() => {
     ann = joined("ann")

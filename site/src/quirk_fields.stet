@@ -12,7 +12,10 @@ import ./layout { Field }
 
 // A clash doesn't stop the save, since both quirks may be real.
 pub view ClashWarning(id: QuirkId, quirk: Draft<QuirkDetails>, model_ids: List<ModelId>) {
-  live settings = quirk.settings.filter_map(setting => setting.value())
+  live typed = quirk.settings.filter_map(setting => setting.value())
+
+  // A setting that's named twice can't be saved, and would seem to clash with itself.
+  live settings = @typed.filter(setting => @typed.count(other => other.name == setting.name) == 1)
   live latest = Server.clashes.if_saved(id, @settings, model_ids)
   live found = calls.keep_previous(@latest)
 
