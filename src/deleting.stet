@@ -5,12 +5,25 @@ import server/backend { Tx, User }
 import ../share/model { ModelRef }
 import ../share/quirk { QuirkId, QuirkRef }
 import ./access
+import ./meaning
 import ./state { State }
 
 // A model, and the quirks whose attachments would go with it.
 pub data ModelDeletion { model: ModelRef, quirk_ids: List<QuirkId> }
 
 export mutation delete_model(user: User, edit db: State, edit tx: Tx, seen: Seen<ModelDeletion>) {
+  claim if succeeds {
+    meaning.is_model_as_seen(old db, seen.value.model)
+      and db.models.row(seen.value.model.id) is none
+  }
+
+  // No attachment goes that the lead wasn't shown.
+  claim if succeeds {
+    every id: QuirkId {
+      (old db).attachments.row((id, seen.value.model.id)) is none or seen.value.quirk_ids.has(id)
+    }
+  }
+
   access.check_lead(tx, "delete a model")
   id = seen.value.model.id
   saved = access.model(db, user, id)
@@ -25,6 +38,12 @@ export mutation delete_model(user: User, edit db: State, edit tx: Tx, seen: Seen
 }
 
 export mutation delete_quirk(user: User, edit db: State, edit tx: Tx, seen: Seen<QuirkRef>) {
+  claim succeeds
+    == (meaning.is_lead(old tx)
+      and seen.value.is_retired
+      and meaning.is_quirk_as_seen(old db, seen.value))
+  claim if succeeds { db.quirks.row(seen.value.id) is none }
+
   access.check_lead(tx, "delete a quirk")
   id = seen.value.id
   saved = access.quirk(db, user, id)

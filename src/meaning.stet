@@ -1,8 +1,10 @@
-// What the saved rows mean, for the claims about what the queries answer. These read the rows
+// What the saved rows mean, for the claims about queries and mutations. These read the rows
 // themselves, so that they can't share a mistake with the code that they check.
-import ../share/model { ModelId }
+import server/backend { Tx }
+import ../share/model { ModelId, ModelRef }
 import ../share/quirk { QuirkId, QuirkRef }
 import ../share/sheet { Demand, Line }
+import ./roles { Role }
 import ./state { State }
 
 // Whether a quirk that's in use, and attached to the model, makes this demand.
@@ -48,3 +50,22 @@ pub spec fn has_clash(db: State, model_id: ModelId, setting: Text) -> Bool {
     }
   }
 }
+
+// Whether the model is saved just as a screen showed it. A change raises its revision (rules.stet).
+pub spec fn is_model_as_seen(db: State, seen: ModelRef) -> Bool {
+  db.models.row(seen.id) is some(model)
+    and model.id == seen.id
+    and model.revision == seen.revision
+    and model.is_supported == seen.is_supported
+    and model.details.full_name() == seen.name
+}
+
+pub spec fn is_quirk_as_seen(db: State, seen: QuirkRef) -> Bool {
+  db.quirks.row(seen.id) is some(quirk)
+    and quirk.id == seen.id
+    and quirk.revision == seen.revision
+    and quirk.is_retired == seen.is_retired
+    and quirk.details.title == seen.title
+}
+
+pub spec fn is_lead(tx: Tx) -> Bool { tx.role >= Role.lead.rank() }

@@ -54,6 +54,21 @@ export query outlook(user: User, db: State) -> Outlook {
 // Retires all of the quirks or none. Whether one is needed is decided here, from the attachments as
 // they are now, and not from anything that the lead's screen showed.
 export mutation retire(user: User, edit db: State, edit tx: Tx, seen: Seen<List<QuirkRef>>) {
+  claim succeeds
+    == (meaning.is_lead(old tx) and every shown in seen.value {
+      meaning.is_quirk_as_seen(old db, shown) and not is_needed(old db, shown.id)
+    })
+
+  claim if succeeds {
+    every id: QuirkId {
+      if any shown in seen.value { shown.id == id } {
+        db.quirks.row(id)?.is_retired == true
+      } else {
+        db.quirks.row(id) == (old db).quirks.row(id)
+      }
+    }
+  }
+
   access.check_lead(tx, "retire a workaround")
   current = seen.value.map(shown => access.quirk(db, user, shown.id).reference())
   spec quirks_before = db.quirks
@@ -90,6 +105,9 @@ spec fn is_needed(db: State, id: QuirkId) -> Bool {
 }
 
 export mutation bring_back(user: User, edit db: State, seen: Seen<QuirkRef>) {
+  claim succeeds == meaning.is_quirk_as_seen(old db, seen.value)
+  claim if succeeds { db.quirks.row(seen.value.id)?.is_retired == false }
+
   seen.check_unchanged(access.quirk(db, user, seen.value.id).reference())
   set_retired(edit db, seen.value.id, false)
 }

@@ -2,13 +2,27 @@
 import calls { Seen }
 import server/backend { Tx, User }
 import ../share/model { ModelId, ModelRef }
-import ../share/quirk { QuirkRef }
+import ../share/quirk { QuirkId, QuirkRef }
 import ./access
+import ./meaning
 import ./retiring
 import ./state { Model, State }
 
 // Drops all of the models or none. Their workarounds stay in use until a lead retires them.
 export mutation drop(user: User, edit db: State, edit tx: Tx, seen: Seen<List<ModelRef>>) {
+  claim succeeds
+    == (meaning.is_lead(old tx)
+      and every shown in seen.value { meaning.is_model_as_seen(old db, shown) })
+  claim if succeeds {
+    every id: ModelId {
+      if any shown in seen.value { shown.id == id } {
+        db.models.row(id)?.is_supported == false
+      } else {
+        db.models.row(id) == (old db).models.row(id)
+      }
+    }
+  }
+
   access.check_lead(tx, "drop a model")
   current = seen.value.map(shown => access.model(db, user, shown.id).reference())
   seen.check_unchanged(
@@ -22,6 +36,19 @@ export mutation drop(user: User, edit db: State, edit tx: Tx, seen: Seen<List<Mo
 pub data Comeback { model: ModelRef, retired: List<QuirkRef> }
 
 export mutation restore(user: User, edit db: State, edit tx: Tx, seen: Seen<Comeback>) {
+  claim if succeeds {
+    meaning.is_model_as_seen(old db, seen.value.model)
+      and db.models.row(seen.value.model.id)?.is_supported == true
+  }
+
+  // No workaround comes back that the lead wasn't shown.
+  claim if succeeds {
+    every id: QuirkId {
+      db.quirks.row(id) == (old db).quirks.row(id)
+        or ((old db).quirks.row(id) is some(was) and seen.value.retired.has(was.reference()))
+    }
+  }
+
   access.check_lead(tx, "support a model again")
   id = seen.value.model.id
   model = access.model(db, user, id).reference()
