@@ -40,13 +40,34 @@ export mutation add(
   quirk_ids: List<QuirkId>,
   model_ids: List<ModelId>,
 ) {
-  for quirk_id in quirk_ids { attach(user, edit db, tx, quirk_id, model_ids) }
+  // Retiring goes by the attachments, so one that was accepted mustn't be missing.
+  claim if succeeds { has_gained(old db, db, quirk_ids, model_ids) }
+
+  for done, quirk_id in quirk_ids {
+    invariant has_gained(old db, db, quirk_ids[..done], model_ids)
+
+    attach(user, edit db, tx, quirk_id, model_ids)
+  }
+}
+
+// Whether the attachments are those that there were, and each of these quirks on each of the
+// models.
+spec fn has_gained(was: State, now: State, quirk_ids: [QuirkId], model_ids: [ModelId]) -> Bool {
+  every quirk_id: QuirkId {
+    every model_id: ModelId {
+      (now.attachments.row((quirk_id, model_id)) is not none)
+        == (was.attachments.row((quirk_id, model_id)) is not none
+          or (quirk_ids.has(quirk_id) and model_ids.has(model_id)))
+    }
+  }
 }
 
 // If a colleague has just attached the quirk to one of these models, theirs stays.
 pub fn attach(user: User, edit db: State, tx: Tx, quirk_id: QuirkId, model_ids: [ModelId]) {
   _ = access.quirk_in_use(db, user, quirk_id)
-  for model_id in model_ids {
+  for done, model_id in model_ids {
+    invariant has_gained(old db, db, [quirk_id], model_ids[..done])
+
     _ = access.model(db, user, model_id)
     if db.attachments.has((quirk_id, model_id)) { continue }
     db.attachments.insert((quirk_id, model_id), Attachment { user_id: tx.user_id, at: tx.now })

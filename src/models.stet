@@ -46,6 +46,13 @@ export mutation update(
   id: ModelId,
   change: Edit<ModelDetails>,
 ) -> ModelDetails {
+  // `over` fails unless the form began from what's saved, so nobody else's edit is overwritten.
+  claim if succeeds {
+    (old db).models.row(id) is some(was)
+      and change.over(was.details) returns _
+      and db.models.row(id)?.details == result
+  }
+
   saved = access.model(db, user, id)
   details = accepted(db, id, change.over(saved.details))
   if details != saved.details {

@@ -46,6 +46,12 @@ export mutation add(
   model_ids: List<ModelId>,
   details: QuirkDetails,
 ) -> QuirkId {
+  claim if succeeds {
+    db.quirks.row(result) is some(saved)
+      and are_as_typed(saved.details.settings, details.settings)
+      and every model_id in model_ids { db.attachments.row((result, model_id)) is not none }
+  }
+
   db.last_quirk_id += 1
   id = QuirkId(db.last_quirk_id)
   db.quirks.insert(id, Quirk { id, details: accepted(db, id, details) })
@@ -59,6 +65,14 @@ export mutation update(
   id: QuirkId,
   change: Edit<QuirkDetails>,
 ) -> QuirkDetails {
+  // `over` fails unless the form began from what's saved, so nobody else's edit is overwritten.
+  claim if succeeds {
+    (old db).quirks.row(id) is some(was)
+      and change.over(was.details) returns typed
+      and are_as_typed(result.settings, typed.settings)
+      and db.quirks.row(id)?.details == result
+  }
+
   saved = access.quirk_in_use(db, user, id)
   details = accepted(db, id, change.over(saved.details))
   if details != saved.details {
@@ -66,6 +80,13 @@ export mutation update(
   }
 
   details
+}
+
+// Whether the names and the values are the same, apart from spaces at either end of a value.
+spec fn are_as_typed(saved: [Setting], typed: [Setting]) -> Bool {
+  saved.size == typed.size and every i in 0..typed.size {
+    saved[i].name == typed[i].name and saved[i].value == unicode.trim(typed[i].value)
+  }
 }
 
 // Returns what was typed without stray spaces, or refuses it.
