@@ -7,8 +7,19 @@ import ../share/quirk { QuirkDetails, QuirkId }
 import ./state { Entry, Model, Quirk, State }
 
 pub fn record(before: State, edit after: State, tx: Tx) {
+  claim only_adds(old after, after, tx.user_id)
+
   for event in events_between(before, after) {
+    invariant only_adds(old after, after, tx.user_id)
+
     after.history.insert(after.history.size() + 1, Entry { event, user_id: tx.user_id, at: tx.now })
+  }
+}
+
+spec fn only_adds(was: State, now: State, user_id: Text) -> Bool {
+  now.history.has_same_origin(was.history) and every number: Int {
+    identical(now.history.row(number), was.history.row(number))
+      or (was.history.row(number) is none and now.history.row(number)?.user_id == user_id)
   }
 }
 

@@ -73,7 +73,10 @@ pub State is saved_state.Stored {
       old_entry is none and entry?.user_id == tx.user_id
     })
 
-    tx.guard_rule("the history is only added to, in the caller's name", is_only_added_to)
+    kept_history =
+      tx.keeps_rule("the history is only added to, in the caller's name", is_only_added_to)
+    proved require kept_history
+
     tx.guard_rule("every change is in the history", is_all_recorded(before, after))
   }
 

@@ -45,6 +45,8 @@ pub data QuirkIndexes { setting: store.Index<Text> }
 
 pub QuirkIndexes is store.Indexes<QuirkId, Quirk> {
   fn add_keys(edit self, _id: QuirkId, quirk: Quirk) {
+    claim every setting in quirk.details.settings { @setting.has(spelling_key(setting.name)) }
+
     for setting in quirk.details.settings { @setting.add(spelling_key(setting.name)) }
   }
 }
@@ -127,8 +129,20 @@ pub fn State.quirk_ids_of(self, id: ModelId) -> List<QuirkId> {
 
 // How a quirk other than `except` spells this setting, if any spells it differently.
 pub fn State.other_spelling(self, name: Str, except: QuirkId) -> Text? {
+  // The mutations and the rule both call this, so only this claim would notice a mistake in it.
+  claim (result is none) == every id: QuirkId {
+    if @quirks.row(id) is some(quirk) { quirk.id == except or quirk.agrees_with_spelling(name) }
+  }
+
   key = spelling_key(name)
-  for quirk in @quirks.all_with_key(it => it.setting, key).values() {
+  users = @quirks.all_with_key(it => it.setting, key).values()
+  prove every id: QuirkId {
+    if @quirks.row(id) is some(quirk) { quirk.agrees_with_spelling(name) or users.has(quirk) }
+  }
+
+  for done, quirk in users {
+    invariant every i in 0..done { users[i].id == except or users[i].agrees_with_spelling(name) }
+
     if quirk.id == except { continue }
     for setting in quirk.details.settings {
       if setting.name != name and spelling_key(setting.name) == key { return setting.name }
@@ -136,4 +150,10 @@ pub fn State.other_spelling(self, name: Str, except: QuirkId) -> Text? {
   }
 
   none
+}
+
+spec fn Quirk.agrees_with_spelling(self, name: Str) -> Bool {
+  every setting in @details.settings {
+    setting.name == name or spelling_key(setting.name) != spelling_key(name)
+  }
 }
