@@ -1,136 +1,345 @@
-// Runs a team through made-up steps, and compares the server with a plain model of the book after
-// each. The model shares no code with the server.
-import calls { Seen }
-import server/scenarios { TestClient, kill, start }
-import ../share/model { ModelId }
-import ../share/quirk { QuirkId }
-import ./attachments { link_between }
-import ./clashes
+// Runs a team through made-up steps, and compares the server with plain_book.tests after each. Each
+// person acts on what their screen last showed, which the others may have changed since.
+import calls { CallError, Edit, Seen }
+import random { Rng }
+import server/scenarios { TestClient, kill, start, wait }
+import ../share/model { ModelDetails, ModelId, Year }
+import ../share/quirk { QuirkDetails, QuirkId, QuirkRef }
+import ../share/sheet { Line }
+import ./attachments { ShownAttachment }
+import ./clashes { Clash }
+import ./deleting { ModelDeletion }
+import ./history { ShownEntry }
 import ./main { play }
-import ./models { add_model }
+import ./models { ShownModel, add_model }
 import ./people { invited }
-import ./quirks { add_quirk, set_workaround }
-import ./retiring { is_retired, quirk_now, retire_now }
-import ./sheets { sheet_text }
-import ./support { comeback_now, drop_now }
+import ./plain_book { Action, Person, PlainBook, PlainLine, Refusal }
+import ./quirks { ShownQuirk, add_quirk, settings_from }
+import ./retiring { is_retired, retire_now }
+import ./sheets
+import ./support { Comeback, comeback_now, drop_now }
 
 with scenarios
 
-// There are three quirks and two models, and every workaround is a value for "buffer".
-type QuirkNumber = Int where 1 <= it <= 3
-type ModelNumber = Int where 1 <= it <= 2
-type Value = Int where 1 <= it <= 2
+// ## Making up steps
 
-type Step =
-  | attach(QuirkNumber, ModelNumber)
-  | detach(QuirkNumber, ModelNumber)
-  | set(QuirkNumber, Value)
-  | retire(QuirkNumber)
-  | bring_back(QuirkNumber)
-  | drop(ModelNumber)
-  | restore(ModelNumber)
-  | restart
+// These are few and alike, so that they often agree, clash, or differ only in their capitals.
+const model_names: List<Text> = ["TV", "Box", "Stick", "tv"]
 
-type Steps = List<Step> where it.size <= 20
+const workarounds: List<Text> = [
+  "buffer=1",
+  "buffer=2",
+  "hdr=on",
+  "hdr=On buffer=1",
+  "buffer=2 hdr=on",
+  "abr=off hdr=on buffer=3",
+  "HDR=on",
+  "abr=off abr=off",
+]
 
-type PlainBook {
-  values: [Int; 4] = [0, 1, 2, 1],
-  pairs: Set<(Int, Int)> = Set.of([(1, 1), (2, 1), (2, 2)]),
-  retired: Set<Int> = Set(),
-  dropped: Set<Int> = Set(),
-}
+const most_quirks = 6
 
-fn PlainBook.allows(self, step: Step) -> Bool {
-  match step {
-    :attach(quirk, _) | :set(quirk, _) => not @retired.has(quirk)
-    :retire(quirk) => @pairs.all(pair => pair.0 != quirk or @dropped.has(pair.1))
-    else => true
-  }
-}
+type Kind =
+  | add_model
+  | edit_model
+  | add_quirk
+  | edit_quirk
+  | attach
+  | detach
+  | drop
+  | restore
+  | retire
+  | bring_back
+  | delete_model
+  | delete_quirk
 
-fn PlainBook.apply(edit self, step: Step) {
-  match step {
-    :attach(quirk, model) => @pairs.add((quirk, model))
-    :detach(quirk, model) => @pairs.swap_remove((quirk, model))
-    :set(quirk, value) => @values[quirk] = value
-    :retire(quirk) => @retired.add(quirk)
-    :bring_back(quirk) => @retired.swap_remove(quirk)
-    :drop(model) => @dropped.add(model)
-    :restore(model) => {
-      @dropped.swap_remove(model)
-      for quirk in 1..=3 {
-        if @pairs.has((quirk, model)) { @retired.swap_remove(quirk) }
-      }
+// Returns none if the screen has nothing to do that to.
+fn made_up(edit rng: Rng, kind: Kind, seen: PlainBook) -> Action? {
+  (name, workaround) = (try rng.choice(model_names), try rng.choice(workarounds))
+  (quirks, models) =
+    (one_or_two(edit rng, seen.quirks.keys()), one_or_two(edit rng, seen.models.keys()))
+
+  // These are mostly ones that the page would have a button for.
+  retired = rng.choice(seen.quirks.keys().filter(id => seen.is_retired(id))) else quirks.first()
+  dropped =
+    rng.choice(seen.models.keys().filter(id => not seen.is_supported(id))) else models.first()
+  match kind {
+    :add_model => :add_model(name)
+    :edit_model => {
+      id = try models.first()
+      :edit_model(id, if rng.chance(0.5) { name } else { seen.model(id).name }, 2018 + rng.below(2))
     }
-    :restart => {}
-  }
-}
-
-fn PlainBook.sheet(self, model: Int) -> Text {
-  askers = [1, 2, 3].filter(quirk => @pairs.has((quirk, model)) and not @retired.has(quirk))
-  match Set.of(askers.map(quirk => @values[quirk])).into_list() {
-    [] => ""
-    [value] => "buffer={value}"
-    else => "buffer=?"
-  }
-}
-
-fn take_step(lead: TestClient, plain: PlainBook, step: Step) {
-  match step {
-    :attach(quirk, model) => lead.send(Server.attachments.add([QuirkId(quirk)], [ModelId(model)]))
-    :detach(quirk, model) => if plain.pairs.has((quirk, model)) {
-      lead.send(
-        Server.attachments.remove(Seen.of(link_between(lead, QuirkId(quirk), ModelId(model))))
-      )
+    :add_quirk => if seen.quirks.size < most_quirks { :add_quirk(workaround, models) } else { none }
+    :edit_quirk => :edit_quirk(try quirks.first(), workaround)
+    :attach => if quirks.is_empty() { none } else { :attach(quirks, models) }
+    :detach => {
+      (quirk, model) = try pick(edit rng, seen.pairs.keys().sorted())
+      :detach(quirk, model)
     }
-    :set(quirk, value) => set_workaround(lead, QuirkId(quirk), "buffer={value}")
-    :retire(quirk) => retire_now(lead, QuirkId(quirk))
-    :bring_back(quirk) =>
-      lead.send(Server.retiring.bring_back(Seen.of(quirk_now(lead, QuirkId(quirk)))))
-    :drop(model) => drop_now(lead, ModelId(model))
-    :restore(model) => lead.send(Server.support.restore(comeback_now(lead, ModelId(model))))
-    :restart => {
+    :drop => :drop(models)
+    :restore => :restore(try dropped)
+    :retire => :retire(quirks)
+    :bring_back => :bring_back(try retired)
+    :delete_model => :delete_model(try dropped)
+    :delete_quirk => :delete_quirk(try retired)
+  }
+}
+
+// This favors the first, so that people often work on the same thing.
+fn pick<T: Copy>(edit rng: Rng, choices: [T]) -> T? {
+  if rng.chance(0.4) { choices.first() } else { rng.choice(choices) }
+}
+
+// The two may be the same, and there are none if `ids` is empty.
+fn one_or_two(edit rng: Rng, ids: [Int]) -> List<Int> {
+  List.filled_by(1 + rng.below(2), _ => pick(edit rng, ids)).filter_map(id => id)
+}
+
+// ## Taking a step on the server
+
+// What the server last showed someone, and the plain book as it was then.
+data Screen {
+  plain: PlainBook = PlainBook {},
+  models: List<ShownModel> = [],
+  quirks: List<ShownQuirk> = [],
+  attached: List<ShownAttachment> = [],
+}
+
+fn Screen.model(self, id: Int) -> ShownModel {
+  @models.first_where(it => Int(it.reference.id) == id) else panic("it isn't shown")
+}
+
+fn Screen.quirk(self, id: Int) -> ShownQuirk {
+  @quirks.first_where(it => Int(it.reference.id) == id) else panic("it isn't shown")
+}
+
+fn Screen.quirks_on(self, id: Int) -> List<QuirkRef> {
+  @attached.filter(it => Int(it.model.id) == id).map(it => it.quirk)
+}
+
+fn send(member: TestClient, screen: Screen, action: Action) {
+  match action {
+    :add_model(name) => _ = add_model(member, name)
+    :edit_model(id, name, year) => {
+      was = screen.model(id).details
+      now = ModelDetails { ..was, name, year: year.map(it => Year(it)) }
+      _ = member.send(Server.models.update(ModelId(id), Edit.of(was, now)))
+    }
+    :add_quirk(workaround, models) =>
+      _ = add_quirk(member, "Odd", workaround, on: models.map(id => ModelId(id)))
+    :edit_quirk(id, workaround) => {
+      was = screen.quirk(id).details
+      now = QuirkDetails { ..was, settings: settings_from(workaround) }
+      _ = member.send(Server.quirks.update(QuirkId(id), Edit.of(was, now)))
+    }
+    :attach(quirks, models) => member.send(
+      Server.attachments.add(quirks.map(id => QuirkId(id)), models.map(id => ModelId(id)))
+    )
+    :detach(quirk, model) => {
+      shown =
+        screen.attached.first_where(it => pair_of(it) == (quirk, model)) else panic("not shown")
+      member.send(Server.attachments.remove(Seen.of(shown.link)))
+    }
+    :drop(models) =>
+      member.send(Server.support.drop(Seen.of(models.map(id => screen.model(id).reference))))
+    :restore(id) => member.send(Server.support.restore(Seen.of(Comeback {
+      model: screen.model(id).reference,
+      retired: screen.quirks_on(id).filter(quirk => quirk.is_retired),
+    })))
+    :retire(quirks) =>
+      member.send(Server.retiring.retire(Seen.of(quirks.map(id => screen.quirk(id).reference))))
+    :bring_back(id) => member.send(Server.retiring.bring_back(Seen.of(screen.quirk(id).reference)))
+    :delete_model(id) => member.send(Server.deleting.delete_model(Seen.of(ModelDeletion {
+      model: screen.model(id).reference,
+      quirk_ids: screen.quirks_on(id).map(quirk => quirk.id),
+    })))
+    :delete_quirk(id) =>
+      member.send(Server.deleting.delete_quirk(Seen.of(screen.quirk(id).reference)))
+  }
+}
+
+fn refusal_in(error: CallError) -> Refusal {
+  if error.code == "changed_elsewhere" { return :changed }
+  match error.kind {
+    :forbidden => :not_a_lead
+    :not_found => :gone
+    :invalid => :not_allowed
+    else => panic("the server failed: {error.message}")
+  }
+}
+
+// ## Comparing
+
+fn pair_of(shown: ShownAttachment) -> (Int, Int) { (Int(shown.quirk.id), Int(shown.model.id)) }
+
+fn plain_line(line: Line) -> PlainLine {
+  demands = line.demands.map(demand => (Int(demand.quirk.id), copy demand.value))
+  PlainLine { setting: line.setting, value: line.value, demands }
+}
+
+fn plain_clashes(listed: [Clash]) -> Map<PlainLine, Set<Int>> {
+  found =
+    Map.of(listed, clash => (plain_line(clash.line), Set.of(clash.models.map(it => Int(it.id)))))
+  expect found.size == listed.size
+  found
+}
+
+fn plain_entry(entry: ShownEntry) -> Text {
+  var text: Text = "{entry.author} {entry.event.deed.name}"
+  if entry.event.quirk is some(quirk) { text.add(" Q-{quirk.id}") }
+  if entry.event.model is some(model) { text.add(" M-{model.id}") }
+  text
+}
+
+// Reads the whole book, and expects it to be the plain one.
+fn look(member: TestClient, plain: PlainBook) -> Screen {
+  (models, quirks) = (member.send(Server.models.list()), member.send(Server.quirks.list()))
+  expect models.map(it => Int(it.model.reference.id)).sorted() == plain.models.keys()
+  expect quirks.map(it => Int(it.quirk.reference.id)) == plain.quirks.keys()
+
+  var attached = List<ShownAttachment>()
+  for listed in models {
+    ShownModel { reference, details } = listed.model
+    id = Int(reference.id)
+    expect details.name == plain.model(id).name
+      and details.year.map(it => Int(it)) == plain.model(id).year
+    expect reference.is_supported == plain.is_supported(id)
+    expect listed.quirk_count == plain.quirks_on(id).count(quirk => not plain.is_retired(quirk))
+    expect listed.clash_count == plain.sheet(id).count(line => line.value is none)
+    expect member.send(Server.sheets.of_model(reference.id)).map(plain_line) == plain.sheet(id)
+    attached.append(member.send(Server.attachments.of_model(reference.id)))
+  }
+
+  expect attached.map(pair_of).sorted() == plain.pairs.keys().sorted()
+  for listed in quirks {
+    ShownQuirk { reference, details } = listed.quirk
+    id = Int(reference.id)
+    expect details.settings == settings_from(plain.quirk(id).workaround)
+    expect reference.is_retired == plain.is_retired(id)
+    expect listed.supported_count == plain.needing(id).size
+  }
+
+  expect_same_advice(member, plain)
+  Screen { plain, models: models.map(it => it.model), quirks: quirks.map(it => it.quirk), attached }
+}
+
+fn expect_same_advice(member: TestClient, plain: PlainBook) {
+  clashes = plain.clashes()
+  expect plain_clashes(member.send(Server.clashes.list())) == clashes
+  expect member.send(Server.clashes.count_on_supported())
+    == clashes.count((_, models) => models.any(id => plain.is_supported(id)))
+
+  outlook = member.send(Server.retiring.outlook())
+  expect outlook.supported.map(it => Int(it.id)).sorted()
+    == plain.models.keys().filter(id => plain.is_supported(id))
+  expect outlook.needs.map(need => (Int(need.quirk.id), need.model_ids.map(id => Int(id))))
+    == plain.quirks.keys().filter(id => not plain.is_retired(id)).map(id => (id, plain.needing(id)))
+}
+
+// The entries of one change may come in any order.
+fn expect_same_history(member: TestClient, plain: PlainBook, since: Int) {
+  newest = member.send(Server.history.page(:everything, "")).entries
+  expect newest.filter(entry => entry.number > since).map(plain_entry).sorted()
+    == plain.history[since..].sorted()
+}
+
+// A quirk's screen has just its own clashes, and its editor would have warned of the same ones.
+fn expect_same_clashes_of(member: TestClient, plain: PlainBook, id: Int, warned: [Clash]) {
+  var own = plain.clashes()
+  own.retain((line, _) => line.demands.any(demand => demand.0 == id))
+  expect plain_clashes(member.send(Server.clashes.of_quirk(QuirkId(id)))) == own
+
+  // The warning lists this quirk first.
+  in_order = warned.map(clash => Clash {
+    ..clash,
+    line: Line { ..clash.line, demands: clash.line.demands.sorted_by(it => Int(it.quirk.id)) },
+  })
+
+  expect plain_clashes(in_order) == own
+}
+
+// What the editor shows while this is being typed, with the number that the quirk will have.
+fn warning_for(member: TestClient, plain: PlainBook, action: Action) -> (Int, List<Clash>)? {
+  (id, workaround, models) = match action {
+    :add_quirk(workaround, models) => (plain.quirks_added + 1, workaround, copy models)
+    :edit_quirk(id, workaround) =>
+      (id, workaround, plain.models.keys().filter(model => plain.pairs.has((id, model))))
+    else => return none
+  }
+
+  model_ids = models.map(model => ModelId(model))
+  (id, member.send(Server.clashes.if_saved(QuirkId(id), settings_from(workaround), model_ids)))
+}
+
+// ## The walk
+
+type Team { members: List<TestClient>, screens: List<Screen>, latest: Screen = Screen {} }
+
+fn Team.new() -> Team {
+  members = Person.all.map(who => invited(who.name, if who is :ann { :engineer } else { :lead }).0)
+  Team { members, screens: members.map(_ => Screen {}) }
+}
+
+// Returns why the server refused the action, if it did.
+fn Team.take_step(edit self, who: Person, action: Action) -> Refusal? {
+  (member, screen) = (copy @members[Int(who)], copy @screens[Int(who)])
+  var plain = copy @latest.plain
+  (reasons, since) = (plain.refusals(who, screen.plain, action), plain.history.size)
+  warning = warning_for(member, plain, action)
+  var refused: Refusal? = none
+  _ = send(member, screen, action) catch error { refused = refusal_in(error) }
+  if refused is some(reason) {
+    expect reasons.has(reason)
+  } else {
+    expect reasons == []
+    plain.apply(who, action)
+    if warning is some((id, warned)) { expect_same_clashes_of(member, plain, id, warned) }
+  }
+
+  expect_same_history(member, plain, since)
+  @latest = look(member, plain)
+  refused
+}
+
+// How often each person looks at the book again before they act.
+table chance_of_looking(who: Person) -> F64 {
+  :ann => 0.5
+  :lee => 0.8
+  :max => 0.15
+}
+
+// Returns each kind of step that was taken, with each way that it ended.
+fn walk(seed: Int, length: Int) -> Set<(Kind, Refusal?)> {
+  var rng = random.new(seed), team = Team(), outcomes = Set<(Kind, Refusal?)>()
+  for _ in 0..length {
+    who = rng.choice(Person.all) else panic("there are three")
+    if rng.chance(chance_of_looking(who)) { team.screens[Int(who)] = team.latest }
+    kind = rng.choice(Kind.all) else panic("there are twelve")
+    action = made_up(edit rng, kind, team.screens[Int(who)].plain) else continue
+    outcomes.add((kind, team.take_step(who, action)))
+    wait(1s)
+    if rng.chance(0.02) {
       kill()
       start([])
     }
   }
+
+  outcomes
 }
 
-fn expect_same(lead: TestClient, plain: PlainBook) {
-  clashing = lead.send(Server.clashes.list()).flat_map(clash => clash.models.map(it => Int(it.id)))
-  for model in 1..=2 {
-    expect sheet_text(lead, ModelId(model)) == plain.sheet(model)
-    expect clashing.has(model) == (plain.sheet(model) == "buffer=?")
-  }
-
-  needs = lead.send(Server.retiring.outlook()).needs
-  for quirk in 1..=3 {
-    is_needed =
-      needs.first_where(need => Int(need.quirk.id) == quirk).map(need => need.model_ids.size > 0)
-    expect is_needed
-      == if plain.retired.has(quirk) { none } else { some(not plain.allows(:retire(quirk))) }
-  }
+test "the server does what the plain model does" (seed: Int) {
+  set_time_limit(5m)
+  play(() => { _ = walk(seed, 100) })
 }
 
-test "the server does what the plain model does" (steps: Steps) {
+// A walk in which everything was refused, or no screen was ever out of date, would show little.
+test "a long walk has every kind of step accepted, and every decision refused as out of date" {
   set_time_limit(5m)
   play(() => {
-    (lee, _) = invited("lee", :lead)
-    (tv, box) = (add_model(lee, "TV"), add_model(lee, "Box"))
-    _ = add_quirk(lee, "One", "buffer=1", on: [tv])
-    _ = add_quirk(lee, "Two", "buffer=2", on: [tv, box])
-    _ = add_quirk(lee, "Three", "buffer=1")
-    var plain = PlainBook {}
-    for step in steps {
-      if plain.allows(step) {
-        take_step(lee, plain, step)
-        plain.apply(step)
-      } else {
-        expect take_step(lee, plain, step) fails e and e.kind is :invalid
-      }
-
-      expect_same(lee, plain)
-    }
+    outcomes = walk(1, 1_000)
+    expect Kind.all.filter(kind => not outcomes.has((kind, none))) == []
+    expect Kind.all.filter(kind => not outcomes.has((kind, some(:changed))))
+      == [:add_model, :add_quirk, :attach]
   })
 }
 

@@ -1,0 +1,239 @@
+// A slow, plain model of the book, for book.tests. It's written from NOTES.md, and shares no code
+// with the server.
+
+pub type Person = ann | lee | max  // Ann is an engineer, and the others are leads.
+
+// `changes` counts what has happened to it, so an old screen's copy never equals a newer one.
+pub data PlainModel { name: Text, year: Int? = none, is_supported: Bool = true, changes: Int = 0 }
+
+// `workaround` is written as in "buffer=20 hdr=off".
+pub data PlainQuirk { workaround: Text, is_retired: Bool = false, changes: Int = 0 }
+
+// Each Int is the number of a quirk or a model, and the quirks come first.
+pub type Action =
+  | add_model(Text)
+  | edit_model(Int, name: Text, year: Int?)
+  | add_quirk(Text, List<Int>)
+  | edit_quirk(Int, Text)
+  | attach(List<Int>, List<Int>)
+  | detach(Int, Int)
+  | drop(List<Int>)
+  | restore(Int)
+  | retire(List<Int>)
+  | bring_back(Int)
+  | delete_model(Int)
+  | delete_quirk(Int)
+
+pub type Refusal = not_a_lead | gone | changed | not_allowed
+
+pub data PlainBook {
+  models: Map<Int, PlainModel> = Map(),
+  quirks: Map<Int, PlainQuirk> = Map(),
+  pairs: Map<(Int, Int), Int> = Map(),  // Each has its place in the history, to tell it from a later.
+  models_added: Int = 0,
+  quirks_added: Int = 0,
+  history: List<Text> = [],
+}
+
+// ## What's refused
+
+// Every reason to refuse the action, of someone whose screen shows `seen`.
+pub fn PlainBook.refusals(self, who: Person, seen: PlainBook, action: Action) -> List<Refusal> {
+  (quirks, models) = named_by(action)
+  var reasons = List<Refusal>()
+  if who is :ann
+      and action is :drop(_) | :restore(_) | :retire(_) | :delete_model(_) | :delete_quirk(_) {
+    reasons.push(:not_a_lead)
+  }
+
+  if not (quirks.all(id => @quirks.has(id)) and models.all(id => @models.has(id))) {
+    reasons.push(:gone)
+  }
+
+  if @has_changed(seen, action) { reasons.push(:changed) }
+  if not @allows(action) { reasons.push(:not_allowed) }
+  reasons
+}
+
+// The quirks and the models that have to be in the book.
+fn named_by(action: Action) -> (List<Int>, List<Int>) {
+  match action {
+    :add_model(_) | :detach(_, _) => ([], [])
+    :edit_model(id, _, _) | :restore(id) | :delete_model(id) => ([], [id])
+    :edit_quirk(id, _) | :bring_back(id) | :delete_quirk(id) => ([id], [])
+    :add_quirk(_, models) | :drop(models) => ([], models)
+    :attach(quirks, models) => (quirks, models)
+    :retire(quirks) => (quirks, [])
+  }
+}
+
+fn PlainBook.has_changed(self, seen: PlainBook, action: Action) -> Bool {
+  (quirks, models) = named_by(action)
+  differs = quirks.any(id => @quirks.get(id) != seen.quirks.get(id))
+    or models.any(id => @models.get(id) != seen.models.get(id))
+  match action {
+    :add_model(_) | :add_quirk(_, _) | :attach(_, _) => false
+    :edit_model(id, _, _) => @models.get(id).map(described) != seen.models.get(id).map(described)
+    :edit_quirk(id, _) => @quirks.get(id)?.workaround != seen.quirks.get(id)?.workaround
+    :detach(quirk, model) =>
+      @pairs.has((quirk, model)) and @pairs.get((quirk, model)) != seen.pairs.get((quirk, model))
+    :restore(id) => differs or @retired_on(id) != seen.retired_on(id)
+    :delete_model(id) => differs or @quirks_on(id) != seen.quirks_on(id)
+    :drop(_) | :retire(_) | :bring_back(_) | :delete_quirk(_) => differs
+  }
+}
+
+fn PlainBook.allows(self, action: Action) -> Bool {
+  match action {
+    :add_model(name) => @is_free(name, except: 0)
+    :edit_model(id, name, _) => @is_free(name, except: id)
+    :add_quirk(workaround, _) => @is_well_named(workaround, except: 0)
+    :edit_quirk(id, workaround) => not @is_retired(id) and @is_well_named(workaround, except: id)
+    :attach(quirks, _) => not quirks.any(id => @is_retired(id))
+    :retire(quirks) => quirks.all(id => @needing(id).is_empty())
+    :delete_model(id) => not @is_supported(id)
+    :delete_quirk(id) => @is_retired(id)
+    :detach(_, _) | :drop(_) | :restore(_) | :bring_back(_) => true
+  }
+}
+
+fn PlainBook.is_free(self, name: Str, except: Int) -> Bool {
+  @models.all((id, model) => id == except or model.name.lower_ascii() != name.lower_ascii())
+}
+
+fn PlainBook.is_well_named(self, workaround: Str, except: Int) -> Bool {
+  names = wishes_in(workaround).keys()
+  var in_book = List<Text>()
+  for id, quirk in @quirks {
+    if id != except { in_book.append(wishes_in(quirk.workaround).keys()) }
+  }
+
+  names.size == workaround.words().list().size and names.all(name => {
+    (in_book + names).all(other => other == name or other.lower_ascii() != name.lower_ascii())
+  })
+}
+
+// ## What's saved
+
+pub fn PlainBook.apply(edit self, who: Person, action: Action) {
+  match action {
+    :add_model(name) => {
+      @models_added += 1
+      @models[@models_added] = PlainModel { name }
+      @note(who, "added M-{@models_added}")
+    }
+    :edit_model(id, name, year) =>
+      @put_model(who, "edited", id, PlainModel { ..@model(id), name, year })
+    :add_quirk(workaround, models) => {
+      @quirks_added += 1
+      @quirks[@quirks_added] = PlainQuirk { workaround }
+      @note(who, "added Q-{@quirks_added}")
+      @apply(who, :attach([@quirks_added], models))
+    }
+    :edit_quirk(id, workaround) =>
+      @put_quirk(who, "edited", id, PlainQuirk { ..@quirk(id), workaround })
+    :attach(quirks, models) => for quirk in quirks {
+      for model in models {
+        if @pairs.has((quirk, model)) { continue }
+        @pairs[(quirk, model)] = @history.size
+        @note(who, "attached Q-{quirk} M-{model}")
+      }
+    }
+    :detach(quirk, model) => if @pairs.swap_remove((quirk, model)) is not none {
+      @note(who, "detached Q-{quirk} M-{model}")
+    }
+    :drop(models) => for id in models {
+      @put_model(who, "dropped", id, PlainModel { ..@model(id), is_supported: false })
+    }
+    :restore(id) => {
+      @put_model(who, "restored", id, PlainModel { ..@model(id), is_supported: true })
+      for quirk in @quirks_on(id) { @apply(who, :bring_back(quirk)) }
+    }
+    :retire(quirks) => for id in quirks {
+      @put_quirk(who, "retired", id, PlainQuirk { ..@quirk(id), is_retired: true })
+    }
+    :bring_back(id) =>
+      @put_quirk(who, "brought_back", id, PlainQuirk { ..@quirk(id), is_retired: false })
+    :delete_model(id) => {
+      @models.retain((other, _) => other != id)
+      @pairs.retain((pair, _) => pair.1 != id)
+      @note(who, "deleted M-{id}")
+    }
+    :delete_quirk(id) => {
+      @quirks.retain((other, _) => other != id)
+      @pairs.retain((pair, _) => pair.0 != id)
+      @note(who, "deleted Q-{id}")
+    }
+  }
+}
+
+fn PlainBook.put_model(edit self, who: Person, deed: Str, id: Int, take model: PlainModel) {
+  if model == @model(id) { return }
+  @models[id] = PlainModel { ..model, changes: model.changes + 1 }
+  @note(who, "{deed} M-{id}")
+}
+
+fn PlainBook.put_quirk(edit self, who: Person, deed: Str, id: Int, take quirk: PlainQuirk) {
+  if quirk == @quirk(id) { return }
+  @quirks[id] = PlainQuirk { ..quirk, changes: quirk.changes + 1 }
+  @note(who, "{deed} Q-{id}")
+}
+
+fn PlainBook.note(edit self, who: Person, deed: Str) { @history.push("{who.name} {deed}") }
+
+// ## What's shown
+
+pub fn PlainBook.model(self, id: Int) -> PlainModel { @models.get(id) else panic("no such model") }
+pub fn PlainBook.quirk(self, id: Int) -> PlainQuirk { @quirks.get(id) else panic("no such quirk") }
+pub fn PlainBook.is_supported(self, id: Int) -> Bool { @models.get(id)?.is_supported == true }
+pub fn PlainBook.is_retired(self, id: Int) -> Bool { @quirks.get(id)?.is_retired == true }
+fn described(model: PlainModel) -> (Text, Int?) { (model.name, model.year) }
+
+pub fn PlainBook.quirks_on(self, model: Int) -> List<Int> {
+  @quirks.keys().filter(quirk => @pairs.has((quirk, model)))
+}
+
+fn PlainBook.retired_on(self, model: Int) -> List<(Int, PlainQuirk)> {
+  @quirks_on(model).filter(id => @is_retired(id)).map(id => (id, @quirk(id)))
+}
+
+// The supported models that have the quirk.
+pub fn PlainBook.needing(self, quirk: Int) -> List<Int> {
+  @models.keys().filter(model => @is_supported(model) and @pairs.has((quirk, model)))
+}
+
+fn wishes_in(workaround: Str) -> Map<Text, Text> {
+  Map.of(workaround.words().list(), word => (Text(word.cut('=').0), Text(word.cut('=').1 else "")))
+}
+
+// `value` is none for a clash, and `demands` has each quirk that asks, with its value.
+pub data PlainLine { setting: Text, value: Text?, demands: List<(Int, Text)> }
+
+pub fn PlainBook.sheet(self, model: Int) -> List<PlainLine> {
+  var wanted = Map<Text, List<(Int, Text)>>()
+  for id in @quirks_on(model) {
+    if @is_retired(id) { continue }
+    for name, value in wishes_in(@quirk(id).workaround) {
+      wanted.get_or_insert(name, []).push((id, value))
+    }
+  }
+
+  lines = wanted.map((setting, demands) => {
+    values = Set.of(demands.map(demand => demand.1)).into_list()
+    PlainLine { setting, value: if values is [only] { some(only) } else { none }, demands }
+  })
+
+  lines.sorted_by(line => line.setting[..])
+}
+
+// Each clash, and the models that have it.
+pub fn PlainBook.clashes(self) -> Map<PlainLine, Set<Int>> {
+  var found = Map<PlainLine, Set<Int>>()
+  for model in @models.keys() {
+    for line in @sheet(model) {
+      if line.value is none { found.get_or_insert(line, Set()).add(model) }
+    }
+  }
+
+  found
+}
