@@ -49,5 +49,5 @@ The brief is silent on these. Each says what the app does until the owner decide
 - Values are compared as they're written, apart from spaces at either end. So `30` and `30.0` clash.
 - A quirk that's attached to no model is ready to retire, since no supported model needs it.
 - A retired quirk can't be edited, and keeps its dropped models as a record of what it was for.
-- In a downloaded sheet, `true`, `false` and plain numbers have no quotes. Any other value is a string, including `1.10` and `007`.
+- In a downloaded sheet, `true`, `false` and plain numbers have no quotes. Any other value is a string, including `1.10`, `007` and a number of over 15 characters, since a reader of JSON could lose some of their digits.
 - A lead can load a made-up sample, but only into a book with no models and no quirks.

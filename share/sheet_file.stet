@@ -56,6 +56,11 @@ test "only Booleans and plain numbers lose their quotes" {
   }
 }
 
+test "a number of over 15 characters is a string" {
+  expect typed("999999999999999") == "999999999999999"
+  expect typed("1000000000000000") == `"1000000000000000"`
+}
+
 test "the file is JSON, whatever was typed" (name: Text, value: Text) {
   file = json.parse(to_json(name, [Line { setting: "a", value, demands: [] }]))
   expect file.at("model").text() == name

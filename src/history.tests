@@ -1,6 +1,7 @@
 import calls { Seen }
 import test_tabs { css }
-import server/scenarios
+import server/scenarios { wait }
+import ./history
 import ./account { joined }
 import ./attachments { link_between }
 import ./main { play }
@@ -43,6 +44,17 @@ test "a quirk's and a model's histories say who did what, newest first" with tes
       "ann attached Q-1 Stall to Acme TV",
       "ann added Acme TV",
     ]
+  })
+}
+
+test "an entry says when the change was made" {
+  play(() => {
+    ann = joined("ann")
+    _ = add_model(ann, "TV")
+    wait(5m)
+    _ = add_model(ann, "Box")
+    [later, earlier] = ann.send(Server.history.page(:everything, "")).entries else panic("not two")
+    expect 5m <= later.at - earlier.at < 5m + 1s
   })
 }
 

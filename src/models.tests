@@ -34,6 +34,16 @@ test "two models can't have the same name, whatever its capitals and spaces" {
   })
 }
 
+test "a name is only taken for its own maker, and capitals count for nothing in any alphabet" {
+  play(() => {
+    ann = joined("ann")
+    _ = add_model(ann, "Écran")
+    expect add_model(ann, "écran") fails e and e.message == "Acme Écran is already in the book."
+    _ = ann.send(Server.models.add(ModelDetails { maker: "Norvik", name: "Écran" }))
+    expect ann.send(Server.models.choices()).map(it => it.name) == ["Acme Écran", "Norvik Écran"]
+  })
+}
+
 test "an edit to a model doesn't overwrite a colleague's" {
   play(() => {
     (ann, bo) = (joined("ann"), joined("bo"))

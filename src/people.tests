@@ -50,6 +50,19 @@ test "a lead can't give a role, or change their equals or an admin" with scenari
   })
 }
 
+test "a lead can disable an engineer, but can't give them any role" with scenarios {
+  play(() => {
+    ((lee, _), (bo, bo_id)) = (invited("lee", :lead), invited("bo"))
+    for role in Role.all {
+      expect lee.send(Server.people.set_role(bo_id, role)) fails e and e.kind is :forbidden
+    }
+
+    expect not bo.send(Server.account.is_lead())
+    lee.send(Server.people.set_disabled(bo_id, true))
+    expect bo.send(Server.account.is_lead()) fails e and e.kind is :signed_out
+  })
+}
+
 test "an admin can disable another, even the first, but not themselves" with scenarios {
   play(() => {
     ((ann, ann_id), first) = (invited("ann", :admin), signed_in("admin"))

@@ -29,7 +29,8 @@ pub type Refusal = not_a_lead | gone | changed | not_allowed
 pub data PlainBook {
   models: Map<Int, PlainModel> = Map(),
   quirks: Map<Int, PlainQuirk> = Map(),
-  pairs: Map<(Int, Int), Int> = Map(),  // Each has its place in the history, to tell it from a later.
+  // Each has its place in the history, to tell it from a later.
+  pairs: Map<(Int, Int), Int> = Map(),
   models_added: Int = 0,
   quirks_added: Int = 0,
   history: List<Text> = [],

@@ -39,6 +39,41 @@ test "a workaround needs a setting, and can't have one twice or too many" {
   })
 }
 
+test "every part of a quirk is saved, when it's added and when it's edited" {
+  play(() => {
+    ann = joined("ann")
+    was = QuirkDetails {
+      title: "Stall",
+      area: :drm,
+      description: "It freezes.\nThen it goes Black.",
+      ticket: "PLAY-1",
+      settings: settings_from("hdr=On buffer=20"),
+    }
+
+    stall =
+      ann.send(Server.quirks.add([], QuirkDetails { ..was, title: " Stall ", ticket: " PLAY-1 " }))
+    expect ann.send(Server.quirks.one(stall)).details == was
+    now = QuirkDetails {
+      ..was,
+      title: "Hang",
+      area: :ads,
+      description: "It hangs.",
+      ticket: "PLAY-2",
+    }
+
+    expect ann.send(Server.quirks.update(stall, Edit.of(was, now))) == now
+    expect ann.send(Server.quirks.one(stall)).details == now
+  })
+}
+
+test "two settings can't share a row, by which two people's edits are matched up" {
+  play(() => {
+    settings = settings_from("hdr=on buffer=20").map(setting => Setting { ..setting, row: 7 })
+    adding = Server.quirks.add([], QuirkDetails { title: "Stall", settings })
+    expect joined("ann").send(adding) fails e and e.message.contains("mixed up")
+  })
+}
+
 test "a setting has one spelling, which its only quirk may change" {
   play(() => {
     ann = joined("ann")

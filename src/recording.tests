@@ -34,6 +34,7 @@ test "an edit to a quirk names each part that changed, and no other" {
   was = stall.details
   (now, line) = each(
     (QuirkDetails { ..was, title: "Freeze" }, "Title: Stall → Freeze"),
+    (QuirkDetails { ..was, title: "STALL" }, "Title: Stall → STALL"),
     (QuirkDetails { ..was, area: :audio }, "Area: Buffering → Audio"),
     (QuirkDetails { ..was, description: "It hangs." }, "Changed the description"),
     (QuirkDetails { ..was, description: "" }, "Changed the description"),

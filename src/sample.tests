@@ -2,7 +2,9 @@ import test_tabs { css }
 import server/scenarios
 import ./account { joined }
 import ./main { play }
+import ./models { add_model }
 import ./people { invited }
+import ./quirks { add_quirk }
 
 with scenarios
 
@@ -12,6 +14,15 @@ test "only a lead loads the sample, and only into an empty book" with test_tabs 
     expect not ann.open_tab("/").is_visible("Load a sample book")
     expect ann.send(Server.sample.load()) fails e and e.kind is :forbidden
     lee.send(Server.sample.load())
+    expect lee.send(Server.sample.load()) fails e and e.message.contains("empty book")
+  })
+}
+
+test "one model or one quirk is enough to keep the sample out" {
+  play(() => {
+    (lee, _) = invited("lee", :lead)
+    if each(true, false) { _ = add_model(lee, "TV") } else { _ = add_quirk(lee, "Stall", "a=1") }
+    expect not lee.send(Server.sample.is_book_empty())
     expect lee.send(Server.sample.load()) fails e and e.message.contains("empty book")
   })
 }
