@@ -122,6 +122,27 @@ test "a setting that's typed twice isn't shown as a clash that can be saved" wit
   })
 }
 
+test "the editor warns of a clash on a dropped model too" with test_tabs {
+  play(() => {
+    ann = with_one_clash()
+    drop_now(signed_in("admin"), ModelId(1))
+    expect cards(ann.open_tab("/quirks/2/edit"))
+      == ["buffer 10 This quirk 45 Q-1 Stall On Acme Box, Acme TV (dropped)"]
+  })
+}
+
+test "a clash shows its one odd quirk, however many agree against it" with test_tabs {
+  play(() => {
+    ann = joined("ann")
+    tv = add_model(ann, "TV")
+    for _ in 1..=11 { _ = add_quirk(ann, "Stall", "buffer=45", on: [tv]) }
+    _ = add_quirk(ann, "Crash", "buffer=10", on: [tv])
+    tab = ann.open_tab(each("/", "/clashes", "/models/1", "/quirks/1"))
+    expect tab.texts(css(".demands li")).last() == "10 Q-12 Crash"
+    expect tab.count(css(".demands a, .demands strong")) == 12
+  })
+}
+
 test "a long list of models is folded, and opens in full" with test_tabs {
   play(() => {
     ann = joined("ann")

@@ -55,6 +55,15 @@ test "ticking models shows what they'd free, and changes nothing" with test_tabs
   })
 }
 
+test "a model stays chosen while a search hides it" with test_tabs {
+  play(() => {
+    tab = with_book().open_tab("/retire?drop=1")
+    tab.type("Search models", "box")
+    tab.click(role(:checkbox, "Acme Box"))
+    expect figures(tab) == ["1", "2", "1"] and tab.is_visible("Drop 2 models")
+  })
+}
+
 test "a lead drops the chosen models, and then retires just what they freed" with test_tabs {
   play(() => {
     lee = with_book()
