@@ -21,21 +21,46 @@ Open http://127.0.0.1:8081 and sign in with those. The overview offers a sample 
     stet accept            # records the stored types, after they change
 
 ## What's proved, and what's only tested
-| Rule | Proved | Only tested |
+The proofs take Stet's store and libraries at their word. They stop at what the server answers, and at the plan that share/plan.stet makes of it. The rest of the page, and the JSON file, are only tested.
+
+**Proved for every mutation,** including any that's added later, and in any order:
+- No supported model is ever attached to a retired workaround, so a colleague's late attachment counts.
+- While a quirk is retired, it isn't edited or attached to anything.
+- Only a lead drops a model, supports one again, retires a workaround, or deletes a model or a quirk. That each account has the right role is only tested.
+- A supported model or a workaround that's in use is never deleted.
+- Each change to a model or a quirk raises its revision, which is how an old screen is recognized.
+- A model or a quirk keeps its number, and no number is given out twice.
+- The history is only added to, and in the caller's name.
+
+**Proved of today's queries and mutations,** for any saved rows. A new one needs claims of its own.
+
+| What | Proved | Only tested |
 |-|-|-|
-| No supported model is ever attached to a retired workaround | For every mutation, in any order, so a colleague's late attachment counts. The check before retiring refuses exactly when a supported model is attached | That an allowed retirement is then saved, and what the lead is told |
-| Only a lead drops a model, supports one again, retires a workaround or deletes a model or a quirk | For every mutation | That each account has the right role |
-| A supported model or a workaround that's in use is never deleted | For every mutation | |
-| A sheet shows every setting that its quirks ask for, with every quirk that asks, and nothing from a retired one | For `sheet.assemble`, on any list of quirks | Finding a model's quirks, and drawing the sheet |
-| A setting has a value only if all of its quirks agree on it, and is a clash otherwise, whatever their order | For `sheet.assemble` | The list of all clashes, the editor's warning, and the JSON file |
-| A plan frees a workaround exactly when some model needs it and all such models are chosen | For `Plan.new` | Finding the supported models that need each workaround, and the "frees 2" hints |
+| A model's sheet | It has one line for each setting that the model's quirks ask for, with every quirk that asks, and nothing from a retired or unattached one. A line has a value only if they all agree on it, and is a clash only if they don't | The order of the lines |
+| The list of clashes, and a quirk's own | Each clash on each model is listed under that model, with every quirk that asks for the setting. Nothing that's listed is false | That a clash is listed just once, and the counts in the tables |
+| The count of clashes | It isn't 0 while a supported model has a clash | The exact number |
+| The editor's warning | If the server answers, it names each other quirk that any of the settings goes against, on each of the models | That it does answer, and warns of nothing else |
+| The planner | It gets every workaround that's in use, each with exactly the supported models that are attached to it. A plan frees one exactly when some model needs it and all such models are chosen | That the page passes on the right models, and the "frees 2" hints |
+| Retiring | It's accepted exactly when a lead asks, no supported model needs any of the quirks, and each is as they saw it. Just those are then retired | What the lead is told |
+| Dropping | It's accepted exactly when a lead asks and each model is as they saw it. Just those are then dropped | What the lead is told |
+| Bringing a quirk back, or deleting one | It's accepted exactly when the quirk is as it was seen, and for deleting, when it's retired and a lead asks. It's then back, or gone | That no other quirk is touched |
+| Supporting a model again, or deleting one | It's only accepted if the model is as the lead saw it. They were shown each workaround that comes back, or each quirk that the model loses | That a fair request is accepted |
+| Editing a model or a quirk | It's only accepted if the form began from what's saved | That a fair edit is accepted, and that the fields other than settings are saved as typed |
+| Saving a workaround | Its names and values are saved as they were typed, apart from spaces at either end of a value | That a fair one is accepted |
+| Attaching | If it's accepted, each of the quirks is then on each of the models, and no other attachment comes or goes | That a fair request is accepted, and taking a quirk off |
 
-These are checked on every change, and tested, but not proved: a setting has one spelling, an attachment has its quirk and its model, and the history is only added to. The rest is only tested: what the history says, that stale edits and decisions are refused, that visitors and people who have left see nothing, and the whole page.
+**Checked on every change, and tested, but not proved:**
+- A setting has one spelling, and a workaround has 1 to 30 settings and names none twice. The search for another spelling is proved to miss none, but which names count as alike is only tested.
+- An attachment has its quirk and its model.
+- The history has a new entry about each model and quirk that changed. What the entry says is only tested.
+- No two models have the same name, and only a lead sets someone else's name.
 
-The tests include races between two people, lost replies, crashes, and a comparison with a plain model of the book. test/large_book.py runs the built server on 500 models, 1,000 quirks and 20,000 attachments, where the slowest query took about 60 ms. The page hasn't been timed at that size.
+**Only tested:** accounts, that visitors and people who have left see nothing, and that engineers can't tell anyone's email address.
+
+The tests include races between two people, lost replies and crashes. src/book.tests has three people take made-up steps from screens that go out of date, and compares the server with a plain model of the book after each. test/large_book.py runs the built server on 500 models, 1,000 quirks and 20,000 attachments, where the slowest query took about a tenth of a second. The page hasn't been timed at that size.
 
 ## Finding your way
-- src/ is the server. Start with state.stet, rules.stet and access.stet. No table is `Private`, since everyone who is signed in may read the whole book.
+- src/ is the server. Start with state.stet, rules.stet and access.stet. meaning.stet defines the words that the claims use. No table is `Private`, since everyone who is signed in may read the whole book.
 - share/ is what the page uses too, including sheet.stet and plan.stet.
 - site/src/ is the page, which starts in app.stet.
 
