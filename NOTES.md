@@ -47,6 +47,7 @@ The brief is silent on these. Each says what the app does until the owner decide
 - A quirk's number, such as Q-7, is never given to another quirk.
 - Setting names that differ only in capitals, `_` or `-` are the same setting, so the second spelling is refused.
 - Values are compared as they're written, apart from spaces at either end. So `30` and `30.0` clash.
+- While a setting is typed twice, the editor warns of no clash over it, since the workaround can't be saved like that.
 - A quirk that's attached to no model is ready to retire, since no supported model needs it.
 - A retired quirk can't be edited, and keeps its dropped models as a record of what it was for.
 - In a downloaded sheet, `true`, `false` and plain numbers have no quotes. Any other value is a string, including `1.10`, `007` and a number of over 15 characters, since a reader of JSON could lose some of their digits.

@@ -1,5 +1,5 @@
 // What the saved rows mean, for the claims about queries and mutations. These read the rows
-// themselves, so that they can't share a mistake with the code that they check.
+// themselves, so that a mistake in how the code finds its rows can't be in the claims too.
 import server/backend { Tx }
 import ../share/model { ModelId, ModelRef }
 import ../share/quirk { QuirkId, QuirkRef }
