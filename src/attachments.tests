@@ -79,3 +79,19 @@ test "a quirk that's described from a model's screen starts out attached to it" 
     expect tab.texts(css(".attached a")) == ["Acme Box"]
   })
 }
+
+test "a new quirk that comes back after a reload still has its models" with test_tabs {
+  play(() => {
+    ann = joined("ann")
+    _ = add_model(ann, "TV")
+    tab = ann.open_tab("/quirks/new")
+    tab.type("Title", "Stall")
+    tab.type("Setting 1", "buffer")
+    tab.type("Value 1", "20")
+    pick(tab, "Find models", "Acme TV")
+    wait(2s)
+    tab.reload()
+    tab.click("Add to the book")
+    expect tab.texts(css(".attached a")) == ["Acme TV"] and tab.is_visible("Needed")
+  })
+}
