@@ -1,7 +1,9 @@
-import test_tabs { css, role }
+import test_tabs { BrowserTab, css, role }
 import server/scenarios { TestClient, kill, start, wait }
 import ./account { joined }
+import ./attachments { pick }
 import ./main { play }
+import ./models { add_model }
 
 with scenarios
 
@@ -181,4 +183,57 @@ test "the table finds a quirk by its number or its setting" with test_tabs {
     tab.back()
     expect tab.texts(css("tbody a")) == ["Flicker"]
   })
+}
+
+type Absence = reload | back | closed_tab | link_from_another_model
+
+// This reads the whole form, so it also notices a new field that starts afresh.
+test "an unsaved quirk comes back whole, wherever it was begun and however it was left"
+    with test_tabs {
+  set_time_limit(2m)
+  play(() => {
+    ann = joined("ann")
+    _ = (add_model(ann, "TV"), add_model(ann, "Box"), add_model(ann, "Stick"))
+    address = each("/quirks/new", "/quirks/new?model=2")
+    var tab = ann.open_tab(address)
+    for (field, text) in [
+      ("Title", "Stall"),
+      ("Area", "drm"),
+      ("Ticket", "PLAY-1"),
+      ("What happens", "It freezes."),
+      ("Setting 1", "buffer"),
+      ("Value 1", "20"),
+    ] {
+      tab.type(field, text)
+    }
+
+    pick(tab, "Find models", "Acme TV")
+    wait(10s)
+    left = form_on(tab)
+    match each(Absence.all) {
+      :reload => tab.reload()
+      :back => {
+        tab.click("Models")
+        tab.back()
+      }
+      :closed_tab => {
+        tab.close()
+        tab = ann.open_tab(address)
+      }
+      :link_from_another_model => {
+        tab.visit("/models/3")
+        tab.click("Describe a new one")
+      }
+    }
+
+    if tab.is_visible("Continue here") { tab.click("Continue here") }
+    expect form_on(tab) == left
+  })
+}
+
+// What's in each field, down to the last. The messages come after that.
+fn form_on(tab: BrowserTab) -> Text {
+  screen = tab.screen()
+  from_title = screen.cut_text("<Title: ").1 else panic("there's no form")
+  Text(from_title.cut_text("<Find models").0)
 }
