@@ -9,7 +9,7 @@ import ./deleting { ModelDeletion }
 import ./main { play }
 import ./models { add_model }
 import ./people { invited }
-import ./quirks { add_quirk, settings_from }
+import ./quirks { NewQuirk, add_quirk, settings_from }
 import ./sample
 import ./support { Comeback, comeback_now, model_now }
 
@@ -65,7 +65,7 @@ test "neither a visitor nor someone who has left can tell what's in the book" wi
     _ = worlds.secretly(
       owner: admin,
       outsiders: [leaver, anonymous()],
-      () => admin.post_call(Server.quirks.add([tv], stall)),
+      () => admin.post_call(Server.quirks.add(NewQuirk { details: stall, model_ids: [tv] })),
     )
 
     // The test can't get these calls to work by itself.

@@ -1,7 +1,7 @@
 import test_tabs { css }
-import server/scenarios
+import server/scenarios { wait }
 import ./account { joined }
-import ./attachments
+import ./attachments { pick }
 import ./main { play }
 import ./models { add_model, set_year }
 import ./people { invited }
@@ -83,5 +83,27 @@ test "a lead deletes a model and a quirk, whose numbers aren't used again" with 
     tab.visit("/quirks/1")
     expect tab.is_visible("Q-1 isn't in the book. It may have been deleted.")
     expect Int(add_quirk(lee, "Next", "a=1")) == 2 and Int(add_model(lee, "Box")) == 3
+  })
+}
+
+test "a model that's deleted while a quirk is being described can be taken out of the form"
+    with test_tabs {
+  play(() => {
+    (lee, _) = invited("lee", :lead)
+    (tv, _) = (add_model(lee, "TV"), add_model(lee, "Box"))
+    tab = lee.open_tab("/quirks/new")
+    tab.type("Title", "Stall")
+    tab.type("Setting 1", "buffer")
+    tab.type("Value 1", "20")
+    for name in ["Acme TV", "Acme Box"] { pick(tab, "Find models", name) }
+    drop_now(lee, tv)
+    seen = Seen.of(ModelDeletion { model: model_now(lee, tv), quirk_ids: [] })
+    lee.send(Server.deleting.delete_model(seen))
+    wait(15s)
+    tab.click("Add to the book")
+    expect tab.is_visible("That model isn't in the book. It may have been deleted.")
+    tab.click("Remove: A deleted model")
+    tab.click("Add to the book")
+    expect tab.texts(css(".attached a")) == ["Acme Box"]
   })
 }

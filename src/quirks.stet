@@ -39,23 +39,20 @@ export query one(user: User, db: State, id: QuirkId) -> ShownQuirk {
   shown(access.quirk(db, user, id))
 }
 
-export mutation add(
-  user: User,
-  edit db: State,
-  edit tx: Tx,
-  model_ids: List<ModelId>,
-  details: QuirkDetails,
-) -> QuirkId {
+// All that the form for a new quirk holds, since the page keeps only that as its draft.
+pub data NewQuirk { details: QuirkDetails, model_ids: List<ModelId> = [] }
+
+export mutation add(user: User, edit db: State, edit tx: Tx, new: NewQuirk) -> QuirkId {
   claim if succeeds {
     db.quirks.row(result) is some(saved)
-      and are_as_typed(saved.details.settings, details.settings)
-      and every model_id in model_ids { db.attachments.row((result, model_id)) is not none }
+      and are_as_typed(saved.details.settings, new.details.settings)
+      and every model_id in new.model_ids { db.attachments.row((result, model_id)) is not none }
   }
 
   db.last_quirk_id += 1
   id = QuirkId(db.last_quirk_id)
-  db.quirks.insert(id, Quirk { id, details: accepted(db, id, details) })
-  attachments.attach(user, edit db, tx, id, model_ids)
+  db.quirks.insert(id, Quirk { id, details: accepted(db, id, new.details, within: "details.") })
+  attachments.attach(user, edit db, tx, id, new.model_ids)
   id
 }
 
@@ -89,13 +86,14 @@ spec fn are_as_typed(saved: [Setting], typed: [Setting]) -> Bool {
   }
 }
 
-// Returns what was typed without stray spaces, or refuses it.
-fn accepted(db: State, id: QuirkId, typed: QuirkDetails) -> QuirkDetails {
-  check_settings(db, id, typed.settings)
+// Returns what was typed without stray spaces, or refuses it. `within` says where the details are
+// in the form's draft, so that a refusal is shown at its field.
+fn accepted(db: State, id: QuirkId, typed: QuirkDetails, within: Str = "") -> QuirkDetails {
+  check_settings(db, id, typed.settings, within)
   QuirkDetails {
     ..typed,
     title: Title.of(Text(unicode.trim(typed.title)))
-      else fail calls.invalid("Enter a title.", field: "title"),
+      else fail calls.invalid("Enter a title.", field: "{within}title"),
     ticket: unicode.trim(typed.ticket),
     settings: typed.settings.map(trimmed),
   }
@@ -112,14 +110,14 @@ pub fn trimmed(setting: Setting) -> Setting {
   Setting { ..setting, value }
 }
 
-fn check_settings(db: State, id: QuirkId, settings: [Setting]) {
+fn check_settings(db: State, id: QuirkId, settings: [Setting], within: Str) {
   if not (1 <= settings.size <= max_settings) {
     fail calls.invalid("Give the workaround from 1 to {max_settings} settings.")
   }
 
   var keys = Set<Text>(), rows = Set<Int>()
   for i, setting in settings {
-    field = "settings[{i}].name"
+    field = "{within}settings[{i}].name"
     if not rows.add(setting.row) {
       fail calls.invalid("Two rows have got mixed up. Reload the page.")
     }

@@ -19,7 +19,11 @@ pub fn settings_from(text: Str) -> List<Setting> {
 }
 
 pub fn add_quirk(member: TestClient, title: Str, settings: Str, on: List<ModelId> = []) -> QuirkId {
-  member.send(Server.quirks.add(on, QuirkDetails { title, settings: settings_from(settings) }))
+  add_described(member, QuirkDetails { title, settings: settings_from(settings) }, on: on)
+}
+
+pub fn add_described(member: TestClient, details: QuirkDetails, on: List<ModelId> = []) -> QuirkId {
+  member.send(Server.quirks.add(NewQuirk { details, model_ids: on }))
 }
 
 pub fn set_workaround(member: TestClient, id: QuirkId, settings: Str) {
@@ -52,8 +56,7 @@ test "every part of a quirk is saved, when it's added and when it's edited" {
       settings: settings_from("hdr=On buffer=20"),
     }
 
-    stall =
-      ann.send(Server.quirks.add([], QuirkDetails { ..was, title: " Stall ", ticket: " PLAY-1 " }))
+    stall = add_described(ann, QuirkDetails { ..was, title: " Stall ", ticket: " PLAY-1 " })
     expect ann.send(Server.quirks.one(stall)).details == was
     now = QuirkDetails {
       ..was,
@@ -71,8 +74,8 @@ test "every part of a quirk is saved, when it's added and when it's edited" {
 test "two settings can't share a row, by which two people's edits are matched up" {
   play(() => {
     settings = settings_from("hdr=on buffer=20").map(setting => Setting { ..setting, row: 7 })
-    adding = Server.quirks.add([], QuirkDetails { title: "Stall", settings })
-    expect joined("ann").send(adding) fails e and e.message.contains("mixed up")
+    expect add_described(joined("ann"), QuirkDetails { title: "Stall", settings }) fails e
+      and e.message.contains("mixed up")
   })
 }
 

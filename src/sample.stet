@@ -5,7 +5,7 @@ import ../share/model { Kind, Maker, ModelDetails, ModelId, ModelName, Platform,
 import ../share/quirk { Area, QuirkDetails, QuirkId, Setting }
 import ./access
 import ./models
-import ./quirks
+import ./quirks { NewQuirk }
 import ./state { State }
 import ./support
 
@@ -24,13 +24,8 @@ export mutation load(user: User, edit db: State, edit tx: Tx) {
   for fault in faults() {
     invariant every id: QuirkId { db.quirks.row(id)?.is_retired != true }
 
-    _ = quirks.add(
-      user,
-      edit db,
-      edit tx,
-      fault.devices.map(device => ids[Int(device)]),
-      fault.details,
-    )
+    model_ids = fault.devices.map(device => ids[Int(device)])
+    _ = quirks.add(user, edit db, edit tx, NewQuirk { details: fault.details, model_ids })
   }
 
   for device in [Device.vista_2015, Device.dongle] {

@@ -5,7 +5,7 @@ import ../share/quirk { QuirkDetails, Setting }
 import ./account { joined }
 import ./main { play }
 import ./models { add_model }
-import ./quirks { add_quirk, set_workaround }
+import ./quirks { add_described, add_quirk, set_workaround }
 
 with scenarios
 
@@ -45,8 +45,8 @@ test "a value is kept and compared as it was typed, apart from spaces at its end
       (" Dolby  Vision\u{a0}", "Dolby  Vision", "Dolby Vision"),
     )
 
-    _ = ann.send(Server.quirks.add([tv, box], asking_for(typed)))
-    _ = ann.send(Server.quirks.add([box], asking_for(other)))
+    _ = add_described(ann, asking_for(typed), on: [tv, box])
+    _ = add_described(ann, asking_for(other), on: [box])
     expect sheet_text(ann, tv) == "hdr={saved}" and sheet_text(ann, box) == "hdr=?"
   })
 }

@@ -47,7 +47,7 @@ def fill():
         values = {f"player.s{k}": "off" if draw.random() < 0.02 else "on" for k in draw.sample(range(SETTINGS), 3)}
         settings = [{"row": row, "name": name, "value": value} for row, (name, value) in enumerate(values.items())]
         model_ids = draw.sample(ids, MODELS_PER_QUIRK)
-        call("quirks/add", model_ids=model_ids, details={"title": f"Quirk {n}", "settings": settings})
+        call("quirks/add", new={"details": {"title": f"Quirk {n}", "settings": settings}, "model_ids": model_ids})
         for model_id in model_ids:
             for name, value in values.items():
                 wanted.setdefault((model_id, name), set()).add(value)

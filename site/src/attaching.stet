@@ -21,7 +21,7 @@ pub fn quirk_option(quirk: QuirkRef) -> Option {
 pub fn ids_in(chosen: [Option]) -> List<Int> { chosen.filter_map(option => option.value.to_int()) }
 
 // Picks several of `options` by typing any of their words.
-pub view Picker(label: Str, options: [Option], edit chosen: List<Option>) {
+pub view Picker(label: Str, options: [Option], chosen: [Option], on.change: List<Option>) {
   var typed = ""
   live matches =
     options.filter(option => @typed.words().all(word => text_search.contains(option.label, word)))
@@ -29,11 +29,11 @@ pub view Picker(label: Str, options: [Option], edit chosen: List<Option>) {
   <MultiSelect
     aria-label={label}
     placeholder="{label}…"
-    chosen={@chosen}
+    chosen={chosen}
     options={@matches}
     no_options="Nothing else matches."
     on.search={@typed = value}
-    on.change={@chosen = value}
+    on.change={on.change(value)}
   />
 }
 
@@ -47,7 +47,7 @@ pub view AttachForm(label: Str, options: [Option], on.attach: List<Int>) {
       @chosen = []
     }
   >
-    <Picker label={label} options={options} chosen={edit @chosen}/>
+    <Picker label={label} options={options} chosen={@chosen} on.change={@chosen = value}/>
     <button disabled={@chosen.is_empty()}>"Attach"</button>
   </form>
 }

@@ -3,11 +3,11 @@ import drafts
 import editing { Draft }
 import router
 import widgets/combobox { Option }
-import ../../share/model { ModelId }
-import ../../share/quirk { QuirkDetails, QuirkId, quirk_number }
+import ../../share/model { ModelId, ModelRef }
+import ../../share/quirk { QuirkId, quirk_number }
 import ../../src/attachments
 import ../../src/models
-import ../../src/quirks
+import ../../src/quirks { NewQuirk }
 import ./attaching { Picker, ids_in, model_option }
 import ./layout { Shell }
 import ./parts { quirk_path }
@@ -19,9 +19,12 @@ const unsaved_id = QuirkId(0)
 // A model's screen passes its id as `model`, so that the quirk starts out attached to it.
 view NewQuirkScreen(model: Int? = none) at "/quirks/new" in Shell {
   live all = await Server.models.choices()
-  var chosen: List<Option> = @all.filter(it => model == Int(it.id)).map(model_option)
-  live model_ids = ids_in(@chosen).map(id => ModelId(id))
-  var draft = Draft<QuirkDetails>.blank().preset((edit new) => new.settings.add().row.set(0))
+  var draft = Draft<NewQuirk>.blank().preset((edit new) => {
+    new.details.settings.add().row.set(0)
+    new.model_ids.set(@all.map(it => it.id).filter(id => model == Int(id)))
+  })
+
+  live model_ids = @draft.model_ids.value() else []
 
   <title>"New quirk"</title>
   <main class="flow narrow">
@@ -30,16 +33,21 @@ view NewQuirkScreen(model: Int? = none) at "/quirks/new" in Shell {
       edits={edit @draft}
       key={0}
       on.submit={
-        id = await Server.quirks.add(@model_ids, form)
+        id = await Server.quirks.add(form)
         router.push(quirk_path(id))
       }
     >
-      <QuirkFields quirk={edit @draft}/>
+      <QuirkFields quirk={edit @draft.details}/>
       <fieldset>
         <legend>"Models that have it"</legend>
-        <Picker label="Find models" options={@all.map(model_option)} chosen={edit @chosen}/>
+        <Picker
+          label="Find models"
+          options={@all.map(model_option)}
+          chosen={@model_ids.map(id => chosen_option(@all, id))}
+          on.change={@draft.model_ids.set(ids_in(value).map(id => ModelId(id)))}
+        />
       </fieldset>
-      <ClashWarning id={unsaved_id} quirk={@draft} model_ids={@model_ids}/>
+      <ClashWarning id={unsaved_id} quirk={@draft.details} model_ids={@model_ids}/>
       <drafts.Autosave name="new quirk"/>
       <footer>
         <button
@@ -55,6 +63,12 @@ view NewQuirkScreen(model: Int? = none) at "/quirks/new" in Shell {
       </footer>
     </form>
   </main>
+}
+
+// A draft can outlast one of its models, which then has to be shown so that it can be removed.
+fn chosen_option(all: [ModelRef], id: ModelId) -> Option {
+  all.first_where(model => model.id == id).map(model_option)
+    else Option { value: "{Int(id)}", label: "A deleted model" }
 }
 
 view EditQuirkScreen(id: Int) at "/quirks/{id}/edit" in Shell {
