@@ -44,6 +44,14 @@ test "a name is only taken for its own maker, and capitals count for nothing in 
   })
 }
 
+test "a second space doesn't make a second model" {
+  play(() => {
+    ann = joined("ann")
+    _ = add_model(ann, "Big TV")
+    expect add_model(ann, "Big  TV") fails e and e.message == "Acme Big TV is already in the book."
+  })
+}
+
 test "an edit to a model doesn't overwrite a colleague's" {
   play(() => {
     (ann, bo) = (joined("ann"), joined("bo"))
