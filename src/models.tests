@@ -1,3 +1,4 @@
+import random { Rng }
 import test_tabs { css }
 import server/scenarios { TestClient, anonymous }
 import ../share/model { Year }
@@ -49,6 +50,37 @@ test "a second space doesn't make a second model" {
     ann = joined("ann")
     _ = add_model(ann, "Big TV")
     expect add_model(ann, "Big  TV") fails e and e.message == "Acme Big TV is already in the book."
+  })
+}
+
+// What can come along when a name is pasted from a web page or a spreadsheet.
+const spaces: List<Text> = [" ", "  ", "\t", "\u{a0}", " \u{2009}", "\u{3000}"]
+const unseen: List<Text> = ["", "", "\u{200b}", "\u{200e}", "\u{ad}", "\u{feff}", "\u{7f}"]
+
+// Text that reads as `plain` does.
+fn disguised(edit rng: Rng, plain: Str) -> Text {
+  var text = ""
+  for letter in plain.chars {
+    if letter == ' ' { text.add(spaces[rng.below(spaces.size)]) } else { text.push_char(letter) }
+    text.add(unseen[rng.below(unseen.size)])
+  }
+
+  text
+}
+
+test "two models can be in the book exactly when their names read differently" (seed: Int) {
+  play(() => {
+    (ann, names) = (joined("ann"), ["Big TV", "BigTV", "Big TV 2", "Big-TV"])
+    var rng = random.new(seed)
+    ids = names.map(name => add_model(ann, disguised(edit rng, name)))
+    was = ann.send(Server.models.one(ids[0])).details
+    for i, name in names {
+      twin = ModelDetails { maker: disguised(edit rng, "ACME"), name: disguised(edit rng, name) }
+      expect ann.send(Server.models.add(twin)) fails e and e.message.contains("already in the book")
+      if i == 0 { continue }
+      expect ann.send(Server.models.update(ids[0], Edit.of(was, twin))) fails e
+        and e.message.contains("already in the book")
+    }
   })
 }
 
