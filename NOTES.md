@@ -43,7 +43,7 @@ The brief is silent on these. Each says what the app does until the owner decide
 
 ## Other rules
 - A new model is supported until a lead drops it.
-- No two models have the same maker and name, whatever their capitals.
+- A model can't be given another's maker and name, whatever their capitals, their spacing or any invisible characters. Letters of different alphabets that look alike still make different names.
 - A quirk's number, such as Q-7, is never given to another quirk.
 - Setting names that differ only in capitals, `_` or `-` are the same setting, so the second spelling is refused.
 - Values are compared as they're written, apart from spaces at either end. So `30` and `30.0` clash.

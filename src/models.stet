@@ -73,8 +73,8 @@ fn accepted(db: State, id: ModelId, typed: ModelDetails) -> ModelDetails {
     platform: unicode.trim(typed.platform),
   }
 
-  if db.models.find(it => it.name, state.name_key(details)) is some((other_id, other))
-      and other_id != id {
+  is_new_name = db.models.get(id)?.details.full_name() != details.full_name()
+  if is_new_name and db.namesake(details, id) is some(other) {
     fail calls.invalid("{other.details.full_name()} is already in the book.", field: "name")
   }
 

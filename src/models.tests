@@ -84,6 +84,17 @@ test "two models can be in the book exactly when their names read differently" (
   })
 }
 
+test "of namesakes that are already in a book, one can be edited but not renamed to the other" {
+  var db = State {}
+  (tv, twin) = (
+    ModelDetails { maker: "Acme", name: "Big TV" },
+    ModelDetails { maker: "Acme", name: "Big  TV" },
+  )
+  for i, details in [tv, copy twin] { db.models.put(ModelId(i), Model { id: ModelId(i), details }) }
+  expect accepted(db, ModelId(1), ModelDetails { ..twin, year: 2019 }).year == 2019
+  expect accepted(db, ModelId(1), ModelDetails { ..twin, name: "Big TV" }) fails _
+}
+
 test "an edit to a model doesn't overwrite a colleague's" {
   play(() => {
     (ann, bo) = (joined("ann"), joined("bo"))

@@ -30,6 +30,14 @@ pub State is saved_state.Stored {
       tx.keeps_rule("only a lead says which models are supported", same_support or is_lead)
     proved require kept_support
 
+    are_distinct = models.all_changes(before.models, (id, old_model, new_model) => {
+      now = new_model else return true
+      old_model?.details.full_name() == now.details.full_name()
+        or after.namesake(now.details, id) is none
+    })
+
+    tx.guard_rule("a model isn't given another's name", are_distinct)
+
     none_retired = quirks.all_changes(before.quirks, (_, _, quirk) => quirk?.is_retired == false)
     kept_retiring = tx.keeps_rule("only a lead retires or deletes a quirk", none_retired or is_lead)
     proved require kept_retiring

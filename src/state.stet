@@ -25,11 +25,23 @@ pub fn Model.reference(self) -> ModelRef {
 
 pub data ModelIndexes { name: store.Index<Text> }
 
+// This isn't a unique index, since a book that already has namesakes then wouldn't start. A rule
+// stops new ones.
 pub ModelIndexes is store.Indexes<ModelId, Model> {
-  fn add_keys(edit self, _id: ModelId, model: Model) { @name.add_unique(name_key(model.details)) }
+  fn add_keys(edit self, _id: ModelId, model: Model) { @name.add(name_key(model.details)) }
 }
 
-pub fn name_key(details: ModelDetails) -> Text { unicode.name_key(details.full_name()) }
+// Names have the same key if they differ only in capitals, spacing or what can't be seen.
+fn name_key(details: ModelDetails) -> Text {
+  var shown = ""
+  for letter in details.full_name().chars {
+    is_unseen = unicode.is_default_ignorable(letter)
+      or not (letter.is_space() or unicode.is_printable(letter))
+    if not is_unseen { shown.push_char(letter) }
+  }
+
+  unicode.name_key(unicode.words(shown).join(" "))
+}
 
 pub data Quirk { id: QuirkId, details: QuirkDetails, is_retired: Bool = false, revision: Int = 1 }
 
@@ -125,6 +137,12 @@ pub fn State.quirk_ids_of(self, id: ModelId) -> List<QuirkId> {
   }
 
   @attachments.all_with_key(it => it.model, id).keys().map(key => key.0)
+}
+
+// A model other than `except` whose name reads the same as this one's.
+pub fn State.namesake(self, details: ModelDetails, except: ModelId) -> Model? {
+  ids = @models.all_with_key(it => it.name, name_key(details)).keys()
+  @models.get(try ids.first_where(id => id != except))
 }
 
 // How a quirk other than `except` spells this setting, if any spells it differently.

@@ -49,6 +49,13 @@ fn edit_model(edit db: State, id: ModelId, change: fn(edit Model)) {
   expect db.models.update(id, change)
 }
 
+fn rename(edit db: State, id: ModelId, name: Str) {
+  edit_model(edit db, id, model => {
+    model.details.name = name
+    model.revision += 1
+  })
+}
+
 fn edit_quirk(edit db: State, id: QuirkId, change: fn(edit Quirk)) {
   expect db.quirks.update(id, change)
 }
@@ -76,6 +83,26 @@ test "only a lead says which models are supported" {
   expect broken_rule(:engineer, db => put_model(edit db, tv, is_supported: false)) == rule
   expect broken_rule(:engineer, db => put_model(edit db, ModelId(3), is_supported: false)) == rule
   expect broken_rule(:lead, db => put_model(edit db, tv, is_supported: false)) is none
+}
+
+test "a model isn't given another's name" {
+  rule = "a model isn't given another's name"
+  expect broken_rule(:lead, db => rename(edit db, tv, each("Model 2", "MODEL  2"))) == rule
+  expect broken_rule(:lead, db => rename(edit db, tv, each("Model 3", "MODEL  1"))) is none
+  expect broken_rule(:lead, db => {
+    put_model(edit db, ModelId(3))
+    rename(edit db, ModelId(3), "Model 2")
+  }) == rule
+}
+
+test "namesakes that are already in a book can still be dropped, or renamed" {
+  var before = sample_state()
+  rename(edit before, tv, "Model  2")
+  var after = copy before, tx = saved_state.fake_tx("ann", Moment.epoch(), Role.lead.rank())
+  rename(edit after, tv, each("Model  2", "Model 3"))
+  edit_model(edit after, tv, model => { model.is_supported = false })
+  saved_state.run_rules(before, after, edit tx)
+  expect tx.broken_rule is none
 }
 
 test "only a lead retires or deletes a quirk" {
