@@ -51,6 +51,15 @@ test "a value is kept and compared as it was typed, apart from spaces at its end
   })
 }
 
+test "a value that reads as false, and isn't, doesn't get onto a sheet" {
+  play(() => {
+    ann = joined("ann")
+    tv = add_model(ann, "TV")
+    expect add_described(ann, asking_for("false\u{200b}"), on: [tv]) fails e and e.kind is :invalid
+    expect sheet_text(ann, tv) == ""
+  })
+}
+
 test "a sheet shows a clash first, with every quirk, and so does its download" with test_tabs {
   play(() => {
     ann = joined("ann")
