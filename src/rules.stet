@@ -64,6 +64,15 @@ pub State is saved_state.Stored {
       tx.keeps_rule("a retired quirk isn't edited, or attached to anything", retired_left_alone)
     proved require kept_left_alone
 
+    // This isn't an invariant, so that a quirk that was saved before it can still be retired.
+    are_legible = quirks.all_changes(before.quirks, (_, old_quirk, new_quirk) => {
+      now = new_quirk else return true
+      old_quirk?.details == now.details
+        or now.details.settings.all(setting => is_visible_name(setting.value))
+    })
+
+    tx.guard_rule("all of a value can be seen", are_legible)
+
     // A decision sends the revision that was on the screen, so this is what shows that it's old.
     are_revised = models.all_changes(before.models, (_, old_model, new_model) => {
       (was, now) = (old_model else return true, new_model else return true)

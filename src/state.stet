@@ -3,6 +3,7 @@
 part rules
 
 import unicode
+import server/account { is_visible_name }
 import server/members
 import server/saved_state
 import server/store

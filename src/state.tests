@@ -151,6 +151,38 @@ test "a retired quirk isn't edited, or attached to anything" {
   expect broken_rule(:lead, db => db.attachments.remove((flicker, old_box))) is none
 }
 
+fn set_value(edit db: State, id: QuirkId, value: Str) {
+  edit_quirk(edit db, id, quirk => {
+    quirk.details.settings[0].value = value
+    quirk.revision += 1
+  })
+}
+
+test "all of a value can be seen" {
+  hidden = each("\u{200b}", "\u{200d}", "\u{200e}", "\u{ad}", "\u{fe0f}", "\u{a0}", "\t", "\u{7f}")
+  for value in ["{hidden}20", "2{hidden}0", "20{hidden}"] {
+    expect broken_rule(:lead, db => set_value(edit db, stall, value))
+      == "all of a value can be seen"
+  }
+
+  for value in ["Dolby  Vision", "日本語", "Écran", `{"a": [1]}`] {
+    expect broken_rule(:lead, db => set_value(edit db, stall, value)) is none
+  }
+}
+
+test "a quirk that already has an invisible character can still be brought back" {
+  var before = sample_state()
+  set_value(edit before, flicker, "false\u{200b}")
+  var after = copy before, tx = saved_state.fake_tx("ann", Moment.epoch(), Role.lead.rank())
+  edit_quirk(edit after, flicker, quirk => {
+    quirk.is_retired = false
+    quirk.revision += 1
+  })
+
+  saved_state.run_rules(before, after, edit tx)
+  expect tx.broken_rule is none
+}
+
 test "each change raises a revision" {
   rule = "each change raises a revision"
   raise = each(-1, 0, 1)
