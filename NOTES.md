@@ -47,6 +47,7 @@ The brief is silent on these. Each says what the app does until the owner decide
 - A quirk's number, such as Q-7, is never given to another quirk.
 - Setting names that differ only in capitals, `_` or `-` are the same setting, so the second spelling is refused.
 - Values are compared as they're written, apart from spaces at either end. So `30` and `30.0` clash.
+- A value is refused if it has a character that can't be seen, such as a zero-width space, or a tab or a no-break space inside it. One that's already in the book stays until its quirk is edited.
 - While a setting is typed twice, the editor warns of no clash over it, since the workaround can't be saved like that.
 - A quirk that's attached to no model is ready to retire, since no supported model needs it.
 - A retired quirk can't be edited, and keeps its dropped models as a record of what it was for.

@@ -8,7 +8,7 @@ import ../share/quirk {
 }
 import ./access
 import ./attachments
-import ./state { Quirk, State }
+import ./state { Quirk, State, is_legible }
 
 pub data ShownQuirk { reference: QuirkRef, details: QuirkDetails }
 
@@ -130,6 +130,13 @@ fn check_settings(db: State, id: QuirkId, settings: [Setting], within: Str) {
       fail calls.invalid(
         "The book spells this {spelling}. Use that, so that clashes are found.",
         field: field,
+      )
+    }
+
+    if not is_legible(unicode.trim(setting.value)) {
+      fail calls.invalid(
+        "This has a character that can't be seen, perhaps from pasting. Clear it and type it again.",
+        field: "{within}settings[{i}].value",
       )
     }
   }

@@ -133,6 +133,22 @@ test "an engineer describes a quirk, and is shown their mistakes" with test_tabs
   })
 }
 
+test "either editor points out a value that has something invisible in it" with test_tabs {
+  play(() => {
+    ann = joined("ann")
+    _ = add_quirk(ann, "Stall", "hdr=true")
+    tab = ann.open_tab(each("/quirks/new", "/quirks/1/edit"))
+    tab.type("Title", "Flicker")
+    tab.type("Setting 1", "hdr")
+    tab.type("Value 1", "false\u{200b}")
+    tab.click(css("form .primary"))
+    expect tab.has_text(css(".setting-row .field-error"), "a character that can't be seen")
+    tab.type("Value 1", "false")
+    tab.click(css("form .primary"))
+    expect tab.texts(css(".workaround li")) == ["hdr = false"]
+  })
+}
+
 test "the book's settings are suggested, however they're typed" with test_tabs {
   play(() => {
     ann = joined("ann")

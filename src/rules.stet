@@ -68,7 +68,7 @@ pub State is saved_state.Stored {
     are_legible = quirks.all_changes(before.quirks, (_, old_quirk, new_quirk) => {
       now = new_quirk else return true
       old_quirk?.details == now.details
-        or now.details.settings.all(setting => is_visible_name(setting.value))
+        or now.details.settings.all(setting => is_legible(setting.value))
     })
 
     tx.guard_rule("all of a value can be seen", are_legible)

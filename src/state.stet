@@ -3,7 +3,7 @@
 part rules
 
 import unicode
-import server/account { is_visible_name }
+import server/account
 import server/members
 import server/saved_state
 import server/store
@@ -53,6 +53,10 @@ pub fn Quirk.reference(self) -> QuirkRef {
 pub fn Quirk.workaround(self) -> Workaround {
   Workaround { quirk: @reference(), settings: @details.settings }
 }
+
+// Whether all of a value can be seen. If not, a player would get something that the sheet doesn't
+// show.
+pub fn is_legible(value: Str) -> Bool { account.is_visible_name(value) }
 
 pub data QuirkIndexes { setting: store.Index<Text> }
 
