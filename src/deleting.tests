@@ -107,3 +107,19 @@ test "a model that's deleted while a quirk is being described can be taken out o
     expect tab.texts(css(".attached a")) == ["Acme Box"]
   })
 }
+
+test "a lead who supports a model again can tell that its workaround was deleted" with test_tabs {
+  play(() => {
+    (lee, _) = invited("lee", :lead)
+    tv = add_model(lee, "TV")
+    stall = add_quirk(lee, "Stall", "buffer=20", on: [tv])
+    drop_now(lee, tv)
+    retire_now(lee, stall)
+    lee.send(Server.deleting.delete_quirk(Seen.of(quirk_now(lee, stall))))
+    tab = lee.open_tab("/models/1")
+    expect tab.texts(css(".history p"))[0] == "lee took Q-1 Stall off Acme TV"
+    expect tab.texts(css(".history small")) == ["The quirk was deleted"]
+    tab.click("Support again")
+    expect tab.has_text(css("dialog"), "Any that was deleted won't come back")
+  })
+}
