@@ -156,13 +156,13 @@ pub fn PlainBook.apply(edit self, who: Person, action: Action) {
     :bring_back(id) =>
       @put_quirk(who, "brought_back", id, PlainQuirk { ..@quirk(id), is_retired: false })
     :delete_model(id) => {
+      for quirk in @quirks.keys() { @apply(who, :detach(quirk, id)) }
       @models.retain((other, _) => other != id)
-      @pairs.retain((pair, _) => pair.1 != id)
       @note(who, "deleted M-{id}")
     }
     :delete_quirk(id) => {
+      for model in @models.keys() { @apply(who, :detach(id, model)) }
       @quirks.retain((other, _) => other != id)
-      @pairs.retain((pair, _) => pair.0 != id)
       @note(who, "deleted Q-{id}")
     }
   }

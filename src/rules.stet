@@ -191,14 +191,14 @@ fn is_sound(db: State, quirk_id: QuirkId, model_id: ModelId) -> Bool {
   not (db.is_retired(quirk_id) and db.is_supported(model_id))
 }
 
-// Whether the history has a new entry about each model and quirk that changed. An attachment that
-// went with its deleted quirk or model is covered by that one's entry.
+// Whether the history has a new entry about each model and quirk that changed, or that gained or
+// lost an attachment.
 fn is_all_recorded(before: State, after: State) -> Bool {
   after.models.all_changes(before.models, (id, _, _) => is_model_recorded(before, after, id))
     and after.quirks.all_changes(before.quirks, (id, _, _) => is_quirk_recorded(before, after, id))
     and after.attachments.all_changes(before.attachments, (key, _, _) => {
-      not (after.quirks.has(key.0) and after.models.has(key.1))
-        or (is_quirk_recorded(before, after, key.0) and is_model_recorded(before, after, key.1))
+      (not after.quirks.has(key.0) or is_quirk_recorded(before, after, key.0))
+        and (not after.models.has(key.1) or is_model_recorded(before, after, key.1))
     })
 }
 
