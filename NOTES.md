@@ -4,7 +4,7 @@
 The brief is silent on these. Each says what the app does until the owner decides otherwise.
 
 1. **May a lead overrule a clash?** Today nobody can. A clash ends only when someone changes a workaround, or takes a quirk off the model. Until then the model's sheet gives that setting no value.
-2. **What if a dropped model is supported again, after its workarounds were retired?** They come back into use with it. The lead is shown which, and has to agree.
+2. **What if a dropped model is supported again, after its workarounds were retired?** They come back into use with it. The lead is shown which, and has to agree. One that has been deleted can't come back, and only the model's history names it. Instead, deleting a quirk could be refused until its dropped models have been deleted too.
 3. **Who may join?** Only people who are invited, since a team's list of device faults is often confidential.
 
 ## Rules that always hold

@@ -53,7 +53,7 @@ The proofs take Stet's store and libraries at their word. They stop at what the 
 - A setting has one spelling, and a workaround has 1 to 30 settings and names none twice. The search for another spelling is proved to miss none, but which names count as alike is only tested.
 - A value has no character that can't be seen.
 - An attachment has its quirk and its model.
-- The history has a new entry about each model and quirk that changed. What the entry says is only tested.
+- The history has a new entry about each model and quirk that changed, or that gained or lost an attachment. What the entry says is only tested.
 - A model isn't given another's name, and only a lead sets someone else's name.
 
 **Only tested:** accounts, that visitors and people who have left see nothing, and that engineers can't tell anyone's email address.

@@ -77,6 +77,8 @@ test "a lead deletes a model and a quirk, whose numbers aren't used again" with 
     expect tab.texts(css("tbody a")) == ["Acme TV"]
     tab.visit("/quirks/1")
     expect tab.texts(css(".attached a")) == ["Acme TV (dropped)"]
+    expect tab.texts(css(".history p"))[0] == "lee took Q-1 Stall off Acme Box"
+    expect tab.texts(css(".history small")) == ["The model was deleted"]
     tab.click("Delete…")
     tab.click("Delete for good")
     expect tab.is_visible("Nobody has described a quirk yet.")

@@ -38,7 +38,7 @@ fn events_between(before: State, after: State) -> List<Event> {
 
   _ = after.attachments.all_changes(before.attachments, (key, _, now) => {
     deed = if now is none { Deed.detached } else { Deed.attached }
-    if attachment_event(after, deed, key.0, key.1) is some(event) { events.push(event) }
+    events.push(attachment_event(before, after, deed, key))
     true
   })
 
@@ -84,10 +84,19 @@ fn quirk_events(was: Quirk?, now: Quirk?) -> List<Event> {
   events
 }
 
-// This is none if the attachment went because its quirk or its model was deleted.
-fn attachment_event(db: State, deed: Deed, quirk_id: QuirkId, model_id: ModelId) -> Event? {
-  (quirk, model) = (try db.quirks.get(quirk_id), try db.models.get(model_id))
-  Event { deed, quirk: quirk_mention(quirk), model: model_mention(model) }
+// An attachment that went with its quirk is still news in its model's history, and the other way
+// round.
+fn attachment_event(before: State, after: State, deed: Deed, key: (QuirkId, ModelId)) -> Event {
+  (quirk, model) = (after.quirks.get(key.0), after.models.get(key.1))
+  var details = List<Text>()
+  if quirk is none { details.push("The quirk was deleted") }
+  if model is none { details.push("The model was deleted") }
+  Event {
+    deed,
+    quirk: (quirk else before.quirks.get(key.0)).map(quirk_mention),
+    model: (model else before.models.get(key.1)).map(model_mention),
+    details,
+  }
 }
 
 fn model_mention(model: Model) -> Mention {
