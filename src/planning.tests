@@ -93,6 +93,17 @@ test "an engineer can read a shared plan, which follows the book, but can't act 
   })
 }
 
+test "the models that still need a workaround can all be read" with test_tabs {
+  play(() => {
+    ann = joined("ann")
+    _ = add_quirk(ann, "Stall", "a=1", on: List.filled_by(8, i => add_model(ann, "KD-55XF900{i}")))
+    tab = ann.open_tab("/retire")
+    expect not tab.overflows_horizontally(css(".held small"))
+    tab.click("2 more")
+    expect tab.count(css(".held small a")) == 8
+  })
+}
+
 test "an empty book has nothing to plan" with test_tabs {
   play(() => {
     tab = joined("ann").open_tab("/retire")
