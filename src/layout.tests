@@ -1,0 +1,61 @@
+// Checks in a real browser that each screen has room for the longest text that the book allows.
+import test_tabs { css }
+import server/scenarios
+import ../share/model { ModelDetails }
+import ../share/quirk { QuirkDetails, Setting }
+import ./account { signed_in }
+import ./main { play }
+import ./models
+import ./people
+import ./quirks { add_described }
+
+with scenarios
+
+fn longest_quirk(value: Str) -> QuirkDetails {
+  QuirkDetails {
+    title: "t".repeat(120),
+    description: "d".repeat(4_000),
+    ticket: "k".repeat(100),
+    settings: [Setting { row: 0, name: "s".repeat(80), value: value.repeat(200) }],
+  }
+}
+
+const screens: List<Text> = [
+  "/",
+  "/clashes",
+  "/models/1",
+  "/quirks/1",
+  "/quirks/1/edit",
+  "/retire",
+  "/retire?drop=1-2-3-4-5-6-7-8",
+  "/people",
+]
+
+test "no screen cuts off what it says, on a laptop or on a phone" with test_tabs {
+  set_time_limit(2m)
+  play(() => {
+    admin = signed_in("admin")
+    admin.send(Server.people.invite("n".repeat(100), "{"e".repeat(60)}@example.com", :engineer))
+    ids = List.filled_by(8, i => admin.send(Server.models.add(ModelDetails {
+      maker: "m".repeat(40),
+      name: "{i}".repeat(60),
+      platform: "p".repeat(40),
+    })))
+
+    for value in ["1", "2"] { _ = add_described(admin, longest_quirk(value), on: ids) }
+    _ = add_described(admin, longest_quirk("3"))
+    tab = admin.open_tab("/")
+    var cut_off = List<Text>()
+    for width in [1280, 390] {
+      tab.resize(width, 800)
+      for address in screens {
+        tab.visit(address)
+        if tab.overflows_horizontally(css("html, main :is(h1, h3, p, li, small, footer)")) {
+          cut_off.push("{address} at {width}")
+        }
+      }
+    }
+
+    expect cut_off == []
+  })
+}
