@@ -34,7 +34,8 @@
 h1 { overflow-wrap: anywhere }
 main section { border-block-start: 1px solid var(--border) }
 .alert { max-width: none }
-.facts { display: flex; flex-wrap: wrap; align-items: center; gap: 0.25rem 0.875rem }
+.facts { display: flex; flex-wrap: wrap; align-items: center; gap: 0.25rem 0.875rem; overflow-wrap: anywhere }
+.list small { white-space: normal; overflow-wrap: anywhere }
 .field-pair { display: grid; grid-template-columns: repeat(auto-fit, minmax(11rem, 1fr)); gap: 1rem }
 .prose { max-width: 70ch; white-space: pre-wrap; overflow-wrap: anywhere }
 .quirk-number { color: var(--muted-foreground); font-variant-numeric: tabular-nums; white-space: nowrap }

@@ -19,7 +19,7 @@ section { padding-block-start: 0.75rem }
 .chooser ul { margin-inline: -0.5rem; padding: 0; overflow-y: auto; list-style: none }
 .chooser li { display: flex; align-items: center; gap: 0.5rem; margin-block: 2px; padding-inline: 0.5rem; border-radius: 6px }
 .chooser li:has(:checked) { background: var(--selected) }
-.chooser label { flex: 1; padding-block: 0.5rem }
+.chooser label { flex: 1; padding-block: 0.5rem; overflow-wrap: anywhere }
 .freed { padding: 1rem; border: 0; border-radius: var(--radius); background: var(--success-soft) }
 
 @media (width < 64rem) {
