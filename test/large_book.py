@@ -64,6 +64,11 @@ def check(wanted):
     assert len(timed("quirks/list")) == len(timed("retiring/outlook")["needs"]) == QUIRKS
 
 
+def check_long_lists():
+    """Work that grew faster than a request would hit the server's limit, and hold up everyone's saves until then."""
+    timed("attachments/add", quirk_ids=[1] * 50_000, model_ids=[1] * 50_000)
+
+
 with tempfile.TemporaryDirectory() as data:
     settings = {"DATA": data, "ADMIN_EMAIL": EMAIL, "ADMIN_PASSWORD": PASSWORD}
     server = subprocess.Popen([os.environ["PROGRAM"]], env=os.environ | settings, stderr=subprocess.DEVNULL)
@@ -71,6 +76,7 @@ with tempfile.TemporaryDirectory() as data:
         wait_until_ready()
         call("account/sign_in", email=EMAIL, password=PASSWORD)
         check(fill())
+        check_long_lists()
     finally:
         server.terminate()
         server.wait()
