@@ -7,6 +7,7 @@ import random
 import subprocess
 import tempfile
 import time
+import urllib.error
 import urllib.request
 
 MODELS, QUIRKS, MODELS_PER_QUIRK, SETTINGS = 500, 1000, 20, 600
@@ -28,6 +29,13 @@ def timed(name, **arguments):
     answer = call(name, **arguments)
     print(f"{name}: {(time.monotonic() - start) * 1000:.0f} ms")
     return answer
+
+
+def refusal(name, **arguments):
+    try:
+        call(name, **arguments)
+    except urllib.error.HTTPError as error:
+        return json.load(error).get("message")
 
 
 def wait_until_ready():
@@ -65,8 +73,20 @@ def check(wanted):
 
 
 def check_long_lists():
-    """Work that grew faster than a request would hit the server's limit, and hold up everyone's saves until then."""
-    timed("attachments/add", quirk_ids=[1] * 50_000, model_ids=[1] * 50_000)
+    """Fills each list that a call takes. Work that outgrew its request would hit the server's time limit."""
+    models = call("models/choices")
+    model_ids = [model["id"] for model in models] * 50
+    settings = [{"row": row, "name": f"s{row}", "value": "1"} for row in range(15_000)]
+    too_many = "Give the workaround from 1 to 30 settings."
+    assert refusal("clashes/if_saved", id=0, settings=settings, model_ids=model_ids) == too_many
+    assert refusal("quirks/add", new={"details": {"title": "Long", "settings": settings}}) == too_many
+    assert timed("clashes/if_saved", id=0, settings=settings[:30], model_ids=model_ids) == []
+    new = {"details": {"title": "Long", "settings": settings[:30]}, "model_ids": model_ids}
+    quirk_id = timed("quirks/add", new=new)
+    timed("attachments/add", quirk_ids=[1] * 50_000, model_ids=model_ids)
+    assert len(call("attachments/of_quirk", id=1)) == MODELS
+    timed("support/drop", seen=models * 20)
+    timed("retiring/retire", seen=[call("quirks/one", id=quirk_id)["reference"]] * 10_000)
 
 
 with tempfile.TemporaryDirectory() as data:
