@@ -43,10 +43,12 @@ export mutation add(
   // Retiring goes by the attachments, so one that was accepted mustn't be missing.
   claim if succeeds { has_gained(old db, db, quirk_ids, model_ids) }
 
-  for done, quirk_id in quirk_ids {
-    invariant has_gained(old db, db, quirk_ids[..done], model_ids)
+  // Every other save waits for this one, so repeats mustn't multiply its work.
+  (quirks, models) = (Set.of(quirk_ids).into_list(), Set.of(model_ids).into_list())
+  for done, quirk_id in quirks {
+    invariant has_gained(old db, db, quirks[..done], models)
 
-    attach(user, edit db, tx, quirk_id, model_ids)
+    attach(user, edit db, tx, quirk_id, models)
   }
 }
 

@@ -2,7 +2,7 @@
 import unicode
 import server/backend { User }
 import ../share/model { ModelId, ModelRef }
-import ../share/quirk { QuirkId, QuirkRef, Setting }
+import ../share/quirk { QuirkId, QuirkRef, Setting, max_settings }
 import ../share/sheet { Demand, Line, Workaround }
 import ./access
 import ./meaning
@@ -87,6 +87,7 @@ export query if_saved(
     }
   }
 
+  if settings.size > max_settings { fail quirks.wrong_setting_count() }
   proposed = Workaround {
     quirk: QuirkRef { id, title: "", is_retired: false },
     settings: settings.map(quirks.trimmed),

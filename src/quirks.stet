@@ -110,10 +110,12 @@ pub fn trimmed(setting: Setting) -> Setting {
   Setting { ..setting, value }
 }
 
+pub fn wrong_setting_count() -> calls.CallError {
+  calls.invalid("Give the workaround from 1 to {max_settings} settings.")
+}
+
 fn check_settings(db: State, id: QuirkId, settings: [Setting], within: Str) {
-  if not (1 <= settings.size <= max_settings) {
-    fail calls.invalid("Give the workaround from 1 to {max_settings} settings.")
-  }
+  if not (1 <= settings.size <= max_settings) { fail wrong_setting_count() }
 
   var keys = Set<Text>(), rows = Set<Int>()
   for i, setting in settings {
