@@ -66,6 +66,12 @@ test "words that only move to the next field are still an edit that says what ch
   ) == ["Platform: removed, was 2019"]
 }
 
+test "a setting that's removed and typed again is an edit that says so" {
+  settings = [Setting { row: 7, name: "buffer", value: "20" }]
+  expect told_of_quirk(QuirkDetails { ..stall.details, settings })
+    == ["edited", "Retyped some settings, with the same values"]
+}
+
 // These two aren't told which fields there are, so they'd notice one that's added and left out.
 test "any edit to a model says something" (was: ModelDetails, now: ModelDetails) {
   expect model_edits(was, now).is_empty() == (was == now)
