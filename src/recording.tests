@@ -82,6 +82,25 @@ test "any edit to a quirk's text says something" (was: QuirkDetails, now: QuirkD
   expect quirk_edits(first, second).is_empty() == (first == second)
 }
 
+test "any edit to a quirk's settings says something" (
+  was: List<(Bool, Bool, Bool)>,
+  now: List<(Bool, Bool, Bool)>,
+) {
+  (first, second) = (with_settings(was), with_settings(now))
+  expect quirk_edits(first, second).is_empty() == (first == second)
+}
+
+// There are only two rows, names and values, so that two workarounds are often nearly the same.
+fn with_settings(choices: [(Bool, Bool, Bool)]) -> QuirkDetails {
+  settings = choices.map(((row, name, value)) => Setting {
+    row: if row { 1 } else { 0 },
+    name: "{name}",
+    value: "{value}",
+  })
+
+  QuirkDetails { ..stall.details, settings }
+}
+
 test "a change that does two things to one row records both" {
   renamed = ModelDetails { ..tv.details, name: "Cube" }
   expect told(db => db.models.put(tv.id, Model { ..tv, details: renamed, is_supported: false }))
