@@ -121,10 +121,17 @@ fn quirk_edits(was: QuirkDetails, now: QuirkDetails) -> List<Text> {
     + difference("Area", was.area.label, now.area.label)
     + difference("Ticket", was.ticket, now.ticket)
   if was.description != now.description { edits.push("Changed the description") }
+  edits + setting_edits(was, now)
+}
+
+fn setting_edits(was: QuirkDetails, now: QuirkDetails) -> List<Text> {
+  if was.settings == now.settings { return [] }
+  var edits = List<Text>()
   for name in Set.of((was.settings + now.settings).map(setting => setting.name)) {
     edits.append(difference(name, value_in(was, name), value_in(now, name)))
   }
 
+  if edits.is_empty() { edits.push("Retyped some settings, with the same values") }
   edits
 }
 
