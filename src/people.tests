@@ -1,4 +1,4 @@
-import test_tabs { open_tab }
+import test_tabs { css, open_tab }
 import server/scenarios { TestClient, anonymous, checkpoint }
 import ./account { mailed_code, signed_in }
 import ./main { play }
@@ -69,5 +69,13 @@ test "an admin can disable another, even the first, but not themselves" with sce
     ann.send(Server.people.set_disabled(id_of(ann, "admin"), true))
     expect first.send(Server.people.list()) fails e and e.kind is :signed_out
     expect ann.send(Server.people.set_disabled(ann_id, true)) fails e and e.kind is :forbidden
+  })
+}
+
+test "a lead can tell that another lead has been disabled" with scenarios, test_tabs {
+  play(() => {
+    ((lee, _), (_, max_id)) = (invited("lee", :lead), invited("max", :lead))
+    signed_in("admin").send(Server.people.set_disabled(max_id, true))
+    expect lee.open_tab("/people").texts(css(".list small")) == ["admin", "lead", "lead, disabled"]
   })
 }
