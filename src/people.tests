@@ -72,10 +72,18 @@ test "an admin can disable another, even the first, but not themselves" with sce
   })
 }
 
-test "a lead can tell that another lead has been disabled" with scenarios, test_tabs {
+test "a lead or an admin can tell who has been disabled, whatever their role"
+    with scenarios, test_tabs {
   play(() => {
-    ((lee, _), (_, max_id)) = (invited("lee", :lead), invited("max", :lead))
-    signed_in("admin").send(Server.people.set_disabled(max_id, true))
-    expect lee.open_tab("/people").texts(css(".list small")) == ["admin", "lead", "lead, disabled"]
+    (viewer_role, role, is_disabled) =
+      (each(Role.lead, Role.admin), each(Role.all), each(false, true))
+    ((viewer, _), (_, id)) = (invited("lee", viewer_role), invited("max", role))
+    if is_disabled {
+      signed_in("admin").send(Server.people.set_disabled(id, true))
+    }
+
+    shown: Text = if is_disabled { "{role.name}, disabled" } else { role.name }
+    expect viewer.open_tab("/people").texts(css(".list small"))
+      == ["admin", viewer_role.name, shown]
   })
 }
