@@ -80,7 +80,10 @@ pub view RestoreButton(comeback: Comeback) {
 
 fn consequences(comeback: Comeback) -> Text {
   caution = "Any that was deleted won't come back, and is named in this model's history."
-  if comeback.retired.is_empty() { return "It has no retired workaround to bring back. {caution}" }
+  if comeback.retired.is_empty() {
+    return "It has no retired workaround to bring back. {caution}"
+  }
+
   labels = comeback.retired.map(quirk => quirk.label()).join("; ")
   "These retired workarounds will come back into use, so check that the player still has them: {labels}. {caution}"
 }
