@@ -44,10 +44,12 @@ The proofs take Stet's store and libraries at their word. They stop at what the 
 | Retiring | It's accepted exactly when a lead asks, no supported model needs any of the quirks, and each is as they saw it. Just those are then retired | What the lead is told |
 | Dropping | It's accepted exactly when a lead asks and each model is as they saw it. Just those are then dropped | What the lead is told |
 | Bringing a quirk back, or deleting one | It's accepted exactly when the quirk is as it was seen, and for deleting, when it's retired and a lead asks. It's then back, or gone | That no other quirk is touched |
-| Supporting a model again, or deleting one | It's only accepted if the model is as the lead saw it. They were shown each workaround that comes back, or each quirk that the model loses | That a fair request is accepted |
-| Editing a model or a quirk | It's only accepted if the form began from what's saved | That a fair edit is accepted, and that the fields other than settings are saved as typed |
+| Supporting a model again, or deleting one | It's only accepted if the model is as the lead saw it. They were shown each workaround that comes back, or each quirk that the model loses | That a fair request is accepted, and that no other model is touched |
+| Editing a model or a quirk | It's only accepted if the form began from what's saved | That a fair edit is accepted, that no other is touched, and that the fields other than settings are saved as typed |
 | Saving a workaround | Its names and values are saved as they were typed, apart from spaces at either end of a value | That a fair one is accepted |
-| Attaching | If it's accepted, each of the quirks is then on each of the models, and no other attachment comes or goes | That a fair request is accepted, and taking a quirk off |
+| Attaching, or adding a quirk | If it's accepted, each of the quirks is then on each of the models, and no other attachment comes or goes | That a fair request is accepted |
+| Taking a quirk off a model | If it's accepted, just that attachment goes | That a fair request is accepted, and one from an old screen isn't |
+| Keeping the attachments | None is lost when something is edited, dropped, retired, brought back or supported again. Deleting a model or a quirk removes only its own | |
 
 **Checked on every change, and tested, but not proved:**
 - A setting has one spelling, and a workaround has 1 to 30 settings and names none twice. The search for another spelling is proved to miss none, but which names count as alike is only tested.

@@ -54,7 +54,7 @@ export mutation add(
 
 // Whether the attachments are those that there were, and each of these quirks on each of the
 // models.
-spec fn has_gained(was: State, now: State, quirk_ids: [QuirkId], model_ids: [ModelId]) -> Bool {
+pub spec fn has_gained(was: State, now: State, quirk_ids: [QuirkId], model_ids: [ModelId]) -> Bool {
   every quirk_id: QuirkId {
     every model_id: ModelId {
       (now.attachments.row((quirk_id, model_id)) is not none)
@@ -77,6 +77,17 @@ pub fn attach(user: User, edit db: State, tx: Tx, quirk_id: QuirkId, model_ids: 
 }
 
 export mutation remove(_: User, edit db: State, seen: Seen<Link>) {
+  // Just that attachment goes.
+  claim if succeeds {
+    every key: (QuirkId, ModelId) {
+      if key == (seen.value.quirk_id, seen.value.model_id) {
+        db.attachments.row(key) is none
+      } else {
+        db.attachments.row(key) == (old db).attachments.row(key)
+      }
+    }
+  }
+
   Link { quirk_id, model_id, .. } = seen.value
   saved = db.attachments.get((quirk_id, model_id)) else return
   seen.check_unchanged(

@@ -2,7 +2,7 @@
 // way round the rule for retiring.
 import calls { Seen }
 import server/backend { Tx, User }
-import ../share/model { ModelRef }
+import ../share/model { ModelId, ModelRef }
 import ../share/quirk { QuirkId, QuirkRef }
 import ./access
 import ./meaning
@@ -24,6 +24,11 @@ export mutation delete_model(user: User, edit db: State, edit tx: Tx, seen: Seen
     }
   }
 
+  // No other model loses a quirk.
+  claim every key: (QuirkId, ModelId) {
+    key.1 == seen.value.model.id or db.attachments.row(key) == (old db).attachments.row(key)
+  }
+
   access.check_lead(tx, "delete a model")
   id = seen.value.model.id
   saved = access.model(db, user, id)
@@ -43,6 +48,11 @@ export mutation delete_quirk(user: User, edit db: State, edit tx: Tx, seen: Seen
       and seen.value.is_retired
       and meaning.is_quirk_as_seen(old db, seen.value))
   claim if succeeds { db.quirks.row(seen.value.id) is none }
+
+  // No other quirk is taken off a model.
+  claim every key: (QuirkId, ModelId) {
+    key.0 == seen.value.id or db.attachments.row(key) == (old db).attachments.row(key)
+  }
 
   access.check_lead(tx, "delete a quirk")
   id = seen.value.id

@@ -33,6 +33,11 @@ pub spec fn needs(db: State, model_id: ModelId, quirk_id: QuirkId) -> Bool {
     and db.models.row(model_id)?.is_supported == true
 }
 
+// Whether no attachment has come or gone. A lost one would let a needed workaround be retired.
+pub spec fn has_same_attachments(was: State, now: State) -> Bool {
+  every key: (QuirkId, ModelId) { now.attachments.row(key) == was.attachments.row(key) }
+}
+
 // Whether the model's quirks disagree about the line's setting, and the line has all their demands.
 pub spec fn is_clash_on(db: State, model_id: ModelId, line: Line) -> Bool {
   line.is_clash() and sheet.disagree(line.demands) and is_whole(db, model_id, line)

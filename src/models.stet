@@ -5,6 +5,7 @@ import server/backend { User }
 import ../share/model { Maker, ModelDetails, ModelId, ModelName, ModelRef }
 import ./access
 import ./clashes
+import ./meaning
 import ./state { Model, State }
 
 pub data ShownModel { reference: ModelRef, details: ModelDetails }
@@ -33,6 +34,8 @@ export query one(user: User, db: State, id: ModelId) -> ShownModel {
 }
 
 export mutation add(_: User, edit db: State, details: ModelDetails) -> ModelId {
+  claim meaning.has_same_attachments(old db, db)
+
   db.last_model_id += 1
   id = ModelId(db.last_model_id)
   if not db.quirk_ids_of(id).is_empty() { panic("a model's id is never used twice") }
@@ -52,6 +55,8 @@ export mutation update(
       and change.over(was.details) returns _
       and db.models.row(id)?.details == result
   }
+
+  claim meaning.has_same_attachments(old db, db)
 
   saved = access.model(db, user, id)
   details = accepted(db, id, change.over(saved.details))

@@ -8,6 +8,7 @@ import ../share/quirk {
 }
 import ./access
 import ./attachments
+import ./meaning
 import ./state { Quirk, State, is_legible }
 
 pub data ShownQuirk { reference: QuirkRef, details: QuirkDetails }
@@ -46,7 +47,7 @@ export mutation add(user: User, edit db: State, edit tx: Tx, new: NewQuirk) -> Q
   claim if succeeds {
     db.quirks.row(result) is some(saved)
       and are_as_typed(saved.details.settings, new.details.settings)
-      and every model_id in new.model_ids { db.attachments.row((result, model_id)) is not none }
+      and attachments.has_gained(old db, db, [result], new.model_ids)
   }
 
   db.last_quirk_id += 1
@@ -69,6 +70,8 @@ export mutation update(
       and are_as_typed(result.settings, typed.settings)
       and db.quirks.row(id)?.details == result
   }
+
+  claim meaning.has_same_attachments(old db, db)
 
   saved = access.quirk_in_use(db, user, id)
   details = accepted(db, id, change.over(saved.details))

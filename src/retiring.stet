@@ -69,6 +69,8 @@ export mutation retire(user: User, edit db: State, edit tx: Tx, seen: Seen<List<
     }
   }
 
+  claim meaning.has_same_attachments(old db, db)
+
   access.check_lead(tx, "retire a workaround")
   current = seen.value.map(shown => access.quirk(db, user, shown.id).reference())
   spec quirks_before = db.quirks
@@ -107,6 +109,7 @@ spec fn is_needed(db: State, id: QuirkId) -> Bool {
 export mutation bring_back(user: User, edit db: State, seen: Seen<QuirkRef>) {
   claim succeeds == meaning.is_quirk_as_seen(old db, seen.value)
   claim if succeeds { db.quirks.row(seen.value.id)?.is_retired == false }
+  claim meaning.has_same_attachments(old db, db)
 
   seen.check_unchanged(access.quirk(db, user, seen.value.id).reference())
   set_retired(edit db, seen.value.id, false)

@@ -23,6 +23,8 @@ export mutation drop(user: User, edit db: State, edit tx: Tx, seen: Seen<List<Mo
     }
   }
 
+  claim meaning.has_same_attachments(old db, db)
+
   access.check_lead(tx, "drop a model")
   current = seen.value.map(shown => access.model(db, user, shown.id).reference())
   seen.check_unchanged(
@@ -48,6 +50,8 @@ export mutation restore(user: User, edit db: State, edit tx: Tx, seen: Seen<Come
         or ((old db).quirks.row(id) is some(was) and seen.value.retired.has(was.reference()))
     }
   }
+
+  claim meaning.has_same_attachments(old db, db)
 
   access.check_lead(tx, "support a model again")
   id = seen.value.model.id
