@@ -6,6 +6,12 @@ The brief is silent on these. Each says what the app does until the owner decide
 1. **May a lead overrule a clash?** Today nobody can. A clash ends only when someone changes a workaround, or takes a quirk off the model. Until then the model's sheet gives that setting no value.
 2. **What if a dropped model is supported again, after its workarounds were retired?** They come back into use with it. The lead is shown which, and has to agree. One that has been deleted can't come back, and only the model's history names it. Instead, deleting a quirk could be refused until its dropped models have been deleted too.
 3. **Who may join?** Only people who are invited, since a team's list of device faults is often confidential.
+4. **May a retired quirk be taken off a dropped model?** Today anyone may, and it then doesn't come back if that model is supported again. Instead, it could have to be brought back first.
+5. **Should `False`, `TRUE`, `1.0` and `0.50` be downloaded as Booleans and numbers?** Today they're strings, with no warning, and a player may take the string `"False"` for true. Instead, each setting could have a type.
+6. **Should a setting be renamed across the whole book?** Today, once two quirks spell it `maxbuffer`, neither can be corrected to `maxBuffer` while the other has it, even if that one is retired. They have to go by way of a third name.
+7. **Do dots in a name mean nesting?** Today they don't, so `abr = false` and `abr.maxHeight = 720` don't clash, and the download's names are flat.
+8. **Should a quirk that's on no model be ready to retire?** Today it is at once, so "Retire all" includes one that a colleague has just described and not yet attached. Instead, it could be listed apart.
+9. **Should there be a limit on what one person can add?** Today there's none, and the history is kept for good. A script can attach every quirk to every model in one call, which holds up other saves for seconds.
 
 ## Rules that always hold
 
@@ -26,7 +32,7 @@ The brief is silent on these. Each says what the app does until the owner decide
 - A model's sheet has every setting that its quirks ask for, apart from retired ones, and nothing else.
 - When two of a model's quirks want different values for a setting, that's a clash, and it's shown with every quirk that asks for the setting.
 - A clash is never settled by what was saved last, or by a majority. The setting has no value, on the screen or in the download.
-- A clash can't hide behind spelling: the book has one spelling for each setting.
+- A clash can't hide behind capitals, `_` or `-`: the book has one spelling for each setting. Any other difference, such as a typo, makes another setting.
 - A workaround has at least one setting, and names none twice.
 
 ### Retiring
@@ -49,7 +55,8 @@ The brief is silent on these. Each says what the app does until the owner decide
 - Values are compared as they're written, apart from spaces at either end. So `30` and `30.0` clash.
 - A value is refused if it has a character that can't be seen, such as a zero-width space, or a tab or a no-break space inside it. One that's already in the book stays until its quirk is edited.
 - While a setting is typed twice, the editor warns of no clash over it, since the workaround can't be saved like that.
-- A quirk that's attached to no model is ready to retire, since no supported model needs it.
-- A retired quirk can't be edited, and keeps its dropped models as a record of what it was for.
+- A retired quirk can't be edited. It keeps its dropped models as a record of what it was for, unless someone takes it off them.
+- Deleting a quirk or a model takes its attachments off, and each of those is in the history.
+- A new quirk that hasn't been saved is kept on the device, with its models.
 - In a downloaded sheet, `true`, `false` and plain numbers have no quotes. Any other value is a string, including `1.10`, `007` and a number of over 15 characters, since a reader of JSON could lose some of their digits.
 - A lead can load a made-up sample, but only into a book with no models and no quirks.

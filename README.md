@@ -60,7 +60,7 @@ The proofs take Stet's store and libraries at their word. They stop at what the 
 
 **Only tested:** accounts, that visitors and people who have left see nothing, and that engineers can't tell anyone's email address.
 
-The tests include races between two people, lost replies and crashes. src/book.tests has three people take made-up steps from screens that go out of date, and compares the server with a plain model of the book after each. test/large_book.py runs the built server on 500 models, 1,000 quirks and 20,000 attachments, where the slowest query took about a tenth of a second. The page hasn't been timed at that size.
+The tests include races between two people, lost replies and crashes. src/book.tests has three people take made-up steps from screens that go out of date, and compares the server with a plain model of the book after each. test/large_book.py runs the built server on 500 models, 1,000 quirks and 20,000 attachments, where the slowest query took about a tenth of a second. Timed by hand in Chromium at that size, each main screen opened in under a second.
 
 ## Finding your way
 - src/ is the server. Start with state.stet, rules.stet and access.stet. meaning.stet defines the words that the claims use. No table is `Private`, since everyone who is signed in may read the whole book.
