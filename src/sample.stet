@@ -20,17 +20,41 @@ export mutation load(user: User, edit db: State, edit tx: Tx) {
   }
 
   var ids = List<ModelId>()
-  for device in Device.all { ids.push(models.add(user, edit db, device.details())) }
+  for device in Device.all {
+    invariant are_newly_numbered(old db, db)
+
+    ids.push(models.add(user, edit db, device.details()))
+  }
+
   for fault in faults() {
     invariant every id: QuirkId { db.quirks.row(id)?.is_retired != true }
+    invariant are_newly_numbered(old db, db)
 
     model_ids = fault.devices.map(device => ids[Int(device)])
     _ = quirks.add(user, edit db, edit tx, NewQuirk { details: fault.details, model_ids })
   }
 
   for device in [Device.vista_2015, Device.dongle] {
+    invariant are_newly_numbered(old db, db)
+
     support.set_supported(edit db, ids[Int(device)], false)
   }
+}
+
+// What the rule about numbers needs to know of the loops above, which begin with no rows.
+spec fn are_newly_numbered(was: State, now: State) -> Bool {
+  now.last_model_id >= was.last_model_id
+    and now.last_quirk_id >= was.last_quirk_id
+    and every id: ModelId {
+      if now.models.row(id) is some(model) {
+        model.id == id and was.last_model_id < Int(id) <= now.last_model_id
+      }
+    }
+    and every id: QuirkId {
+      if now.quirks.row(id) is some(quirk) {
+        quirk.id == id and was.last_quirk_id < Int(id) <= now.last_quirk_id
+      }
+    }
 }
 
 table Device | maker: Maker | model_name: ModelName | kind: Kind   | platform: Platform | year: Year {
