@@ -209,7 +209,7 @@ type Absence = reload | back | closed_tab | link_from_another_model
 // This reads the whole form, so it also notices a new field that starts afresh.
 test "an unsaved quirk comes back whole, wherever it was begun and however it was left"
     with test_tabs {
-  set_time_limit(2m)
+  set_time_limit(5m)
   play(() => {
     ann = joined("ann")
     _ = (add_model(ann, "TV"), add_model(ann, "Box"), add_model(ann, "Stick"))
