@@ -149,6 +149,27 @@ test "either editor points out a value that has something invisible in it" with 
   })
 }
 
+test "a refused value is pointed out at its own row, and at no other" with test_tabs {
+  set_time_limit(2m)
+  play(() => {
+    ann = joined("ann")
+    _ = add_quirk(ann, "Stall", "a=1 b=2 c=true")
+    tab = ann.open_tab(each("/quirks/new", "/quirks/1/edit"))
+    tab.type("Title", "Flicker")
+    (value, reason) = ("false\u{200b}", "a character that can't be seen")
+    for i, row in [("a", "1"), ("b", "2"), ("c", value)] {
+      if tab.count(css(".setting-row")) == i { tab.click("Add a setting") }
+      tab.type("Setting {i + 1}", row.0)
+      tab.type("Value {i + 1}", row.1)
+    }
+
+    tab.click(css("form .primary"))
+    expect tab.texts(css(".setting-row")).map(row => row.contains(reason)) == [false, false, true]
+    expect tab.count(css(".field-error")) == 1 and tab.count(css("[aria-invalid=true]")) == 1
+    expect tab.attribute("Value 3", "aria-invalid") == "true"
+  })
+}
+
 test "the book's settings are suggested, however they're typed" with test_tabs {
   play(() => {
     ann = joined("ann")
