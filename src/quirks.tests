@@ -156,7 +156,11 @@ test "a refused value is pointed out at its own row, and at no other" with test_
     _ = add_quirk(ann, "Stall", "a=1 b=2 c=true")
     tab = ann.open_tab(each("/quirks/new", "/quirks/1/edit"))
     tab.type("Title", "Flicker")
-    (value, reason) = ("false\u{200b}", "a character that can't be seen")
+    (value, reason) = each(
+      ("false\u{200b}", "a character that can't be seen"),
+      ("False", `Write false for a Boolean, or "False" for text.`),
+    )
+
     for i, row in [("a", "1"), ("b", "2"), ("c", value)] {
       if tab.count(css(".setting-row")) == i { tab.click("Add a setting") }
       tab.type("Setting {i + 1}", row.0)
