@@ -35,6 +35,8 @@ const workarounds: List<Text> = [
   "abr=off hdr=on buffer=3",
   "HDR=on",
   "abr=off abr=off",
+  `buffer="1"`,
+  "hdr=on buffer=1.0",
 ]
 
 const most_quirks = 6

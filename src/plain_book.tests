@@ -1,5 +1,6 @@
 // A slow, plain model of the book, for book.tests. It's written from NOTES.md, and shares no code
 // with the server.
+import json
 
 pub type Person = ann | lee | max  // Ann is an engineer, and the others are leads.
 
@@ -88,8 +89,8 @@ fn PlainBook.allows(self, action: Action) -> Bool {
   match action {
     :add_model(name) => @is_free(name, except: 0)
     :edit_model(id, name, _) => @is_free(name, except: id)
-    :add_quirk(workaround, _) => @is_well_named(workaround, except: 0)
-    :edit_quirk(id, workaround) => not @is_retired(id) and @is_well_named(workaround, except: id)
+    :add_quirk(workaround, _) => @can_save(workaround, except: 0)
+    :edit_quirk(id, workaround) => not @is_retired(id) and @can_save(workaround, except: id)
     :attach(quirks, _) => not quirks.any(id => @is_retired(id))
     :retire(quirks) => quirks.all(id => @needing(id).is_empty())
     :delete_model(id) => not @is_supported(id)
@@ -102,6 +103,11 @@ fn PlainBook.is_free(self, name: Str, except: Int) -> Bool {
   @models.all((id, model) => id == except or model.name.lower_ascii() != name.lower_ascii())
 }
 
+fn PlainBook.can_save(self, workaround: Str, except: Int) -> Bool {
+  @is_well_named(workaround, except)
+    and wishes_in(workaround).all((_, value) => fate_of(value) is not :refused)
+}
+
 fn PlainBook.is_well_named(self, workaround: Str, except: Int) -> Bool {
   names = wishes_in(workaround).keys()
   var in_book = List<Text>()
@@ -112,6 +118,32 @@ fn PlainBook.is_well_named(self, workaround: Str, except: Int) -> Bool {
   names.size == workaround.words().list().size and names.all(name => {
     (in_book + names).all(other => other == name or other.lower_ascii() != name.lower_ascii())
   })
+}
+
+// What becomes of a value that's typed: it's refused, or downloaded without quotes, or as a string.
+pub type Fate = refused | bare | string(Text)
+
+pub fn fate_of(value: Str) -> Fate {
+  if value.split('"').list() is ["", inside, ""] {
+    return if inside == "" or looks_typed(inside) { :string(inside) } else { :refused }
+  }
+
+  if not looks_typed(value) { return :string(value) }
+  if value is "true" | "false" { return :bare }
+
+  // A plain number is short, is a number in JSON, and has no zero after its point to lose.
+  is_plain = value.size <= 15
+    and json.parse(value) succeeds
+    and not (value.contains(".") and value.ends_with("0"))
+  if is_plain { :bare } else { :refused }
+}
+
+// Whether it's what NOTES.md calls a lookalike.
+pub fn looks_typed(value: Str) -> Bool {
+  digits = value.bytes.count(byte => byte.is_digit())
+  signs = if value.starts_with("+") or value.starts_with("-") { 1 } else { 0 }
+  value.upper_ascii() is "TRUE" | "FALSE"
+    or (digits > 0 and value.count(".") <= 1 and signs + digits + value.count(".") == value.size)
 }
 
 // ## What's saved

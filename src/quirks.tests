@@ -1,9 +1,14 @@
+import calls { CallError }
+import json
 import test_tabs { BrowserTab, css, role }
 import server/scenarios { TestClient, kill, start, wait }
+import ../share/sheet
+import ../share/sheet_file
 import ./account { joined }
 import ./attachments { pick }
 import ./main { play }
 import ./models { add_model }
+import ./plain_book { fate_of, looks_typed }
 
 with scenarios
 
@@ -101,6 +106,51 @@ test "a quirk is added once, even if it's sent again after the server is killed"
     expect add_quirk(same_call, "Stall", "buffer=1") == QuirkId(1)
     expect add_quirk(ann, "Crash", "buffer=1") == QuirkId(2)
   })
+}
+
+// ## Every short value
+
+// Each way of putting up to four of these pieces together.
+fn short_values() -> List<Text> {
+  pieces: [Str] = [`"`, "0", "1", ".", "-", "+", "e", "true", "False", "9999999999999"]
+  var all = List<Text>(), longest: List<Text> = [""]
+  for _ in 0..4 {
+    longest = longest.flat_map(start => pieces.map(piece => Text("{start}{piece}")))
+    all.extend(longest)
+  }
+
+  all
+}
+
+// Saves a value as either mutation would, and returns it as it's written in the download.
+fn in_download(value: Str) -> Text {
+  typed = QuirkDetails { title: "Odd", settings: [Setting { row: 0, name: "a", value }] }
+  saved = Quirk { id: QuirkId(1), details: accepted(State {}, QuirkId(1), typed) }
+  file = json.parse(sheet_file.to_json("Acme TV", sheet.assemble([saved.workaround()])))
+  file.at("settings").at("a").json().utf8_lossy()
+}
+
+test "no lookalike goes out as a string unless it was in quotes, and no two values go out alike" {
+  var seen = Set<Text>()
+  for value in short_values() {
+    written = in_download(value) catch _ { continue }
+    if written.starts_with(`"`) {
+      text = json.decode<Text>(written)
+      expect not looks_typed(text) or value == "\"{text}\""
+    }
+
+    expect seen.add(written)
+  }
+}
+
+test "each value is refused, or downloaded, as the plain model says" {
+  for value in short_values() {
+    match fate_of(value) {
+      :refused => expect in_download(value) fails CallError(e) and e.field == "settings[0].value"
+      :bare => expect in_download(value) == value
+      :string(text) => expect in_download(value) == json.quote(text)
+    }
+  }
 }
 
 // ## Through the page
