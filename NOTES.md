@@ -7,11 +7,10 @@ The brief is silent on these. Each says what the app does until the owner decide
 2. **What if a dropped model is supported again, after its workarounds were retired?** They come back into use with it. The lead is shown which, and has to agree. One that has been deleted can't come back, and only the model's history names it. Instead, deleting a quirk could be refused until its dropped models have been deleted too.
 3. **Who may join?** Only people who are invited, since a team's list of device faults is often confidential.
 4. **May a retired quirk be taken off a dropped model?** Today anyone may, and it then doesn't come back if that model is supported again. Instead, it could have to be brought back first.
-5. **Should `False`, `TRUE`, `1.0` and `0.50` be downloaded as Booleans and numbers?** Today they're strings, with no warning, and a player may take the string `"False"` for true. Instead, each setting could have a type.
-6. **Should a setting be renamed across the whole book?** Today, once two quirks spell it `maxbuffer`, neither can be corrected to `maxBuffer` while the other has it, even if that one is retired. They have to go by way of a third name.
-7. **Do dots in a name mean nesting?** Today they don't, so `abr = false` and `abr.maxHeight = 720` don't clash, and the download's names are flat.
-8. **Should a quirk that's on no model be ready to retire?** Today it is at once, so "Retire all" includes one that a colleague has just described and not yet attached. Instead, it could be listed apart.
-9. **Should there be a limit on what one person can add?** Today there's none, and the history is kept for good. A script can attach every quirk to every model in one call, which holds up other saves for seconds.
+5. **Should a setting be renamed across the whole book?** Today, once two quirks spell it `maxbuffer`, neither can be corrected to `maxBuffer` while the other has it, even if that one is retired. They have to go by way of a third name.
+6. **Do dots in a name mean nesting?** Today they don't, so `abr = false` and `abr.maxHeight = 720` don't clash, and the download's names are flat.
+7. **Should a quirk that's on no model be ready to retire?** Today it is at once, so "Retire all" includes one that a colleague has just described and not yet attached. Instead, it could be listed apart.
+8. **Should there be a limit on what one person can add?** Today there's none, and the history is kept for good. A script can attach every quirk to every model in one call, which holds up other saves for seconds.
 
 ## Rules that always hold
 
@@ -35,6 +34,11 @@ The brief is silent on these. Each says what the app does until the owner decide
 - A clash can't hide behind capitals, `_` or `-`: the book has one spelling for each setting. Any other difference, such as a typo, makes another setting.
 - A workaround has at least one setting, and names none twice.
 
+### Values
+A *lookalike* is true or false in any capitals, or digits with at most one point and perhaps `+` or `-` in front.
+- No newly saved lookalike is downloaded as a string unless it was typed in quotes.
+- Two newly saved values are downloaded alike only if they're written alike.
+
 ### Retiring
 - No supported model is ever attached to a retired workaround.
 - So a workaround can be retired only when no supported model needs it. That's decided when the lead presses the button, and counts a model that a colleague attached a moment before.
@@ -52,11 +56,14 @@ The brief is silent on these. Each says what the app does until the owner decide
 - A model can't be given another's maker and name, whatever their capitals, their spacing or any invisible characters. Letters of different alphabets that look alike still make different names.
 - A quirk's number, such as Q-7, is never given to another quirk.
 - Setting names that differ only in capitals, `_` or `-` are the same setting, so the second spelling is refused.
-- Values are compared as they're written, apart from spaces at either end. So `30` and `30.0` clash.
+- Values are compared as they're written, apart from spaces at either end. So `30` and `"30"` clash.
 - A value is refused if it has a character that can't be seen, such as a zero-width space, or a tab or a no-break space inside it. One that's already in the book stays until its quirk is edited.
 - While a setting is typed twice, the editor warns of no clash over it, since the workaround can't be saved like that.
 - A retired quirk can't be edited. It keeps its dropped models as a record of what it was for, unless someone takes it off them.
 - Deleting a quirk or a model takes its attachments off, and each of those is in the history.
 - A new quirk that hasn't been saved is kept on the device, with its models.
-- In a downloaded sheet, `true`, `false` and plain numbers have no quotes. Any other value is a string, including `1.10`, `007` and a number of over 15 characters, since a reader of JSON could lose some of their digits.
+- In a downloaded sheet, `true`, `false` and plain numbers have no quotes. A plain number has at most 15 characters, no `+`, digits on both sides of any point, and no zero that adds nothing.
+- Any other lookalike is refused at its field. The message offers its plain form, if it has one, and the value in double quotes.
+- A lookalike in double quotes is text, and is downloaded without the extra quotes. `""` is empty text. The quotes count toward a value's 200 characters.
+- Anything else in one pair of double quotes, with none inside, is refused as needing no quotes. Every other value is text, as typed.
 - A lead can load a made-up sample, but only into a book with no models and no quirks.

@@ -9,6 +9,11 @@ A playback team's reference of device faults and their workarounds. Engineers de
 
 NOTES.md has the rules, who may do what, and the open questions.
 
+## Writing a value
+`true`, `false` and plain numbers such as `-0.5` are downloaded as Booleans and numbers. A value that only looks like one of those, such as `False`, `1.0` or `007`, is refused, since the book can't know which was meant. Write it plainly, or put it in double quotes to make it text, as in `"1.10"`. `""` is empty text, and other text takes no quotes.
+
+That's all that the book recognizes. Every other value is text, exactly as typed and with no warning, so `1e3`, `null` and `'a'` are downloaded as the strings `"1e3"`, `"null"` and `"'a'"`.
+
 ## Starting it
 It's written in Stet. The tests and `stet run --watch` need Node 22.15 or later.
 

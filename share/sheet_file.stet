@@ -2,6 +2,7 @@
 import json
 import ./quirk { quirk_number }
 import ./sheet { Demand, Line }
+import ./value { sent }
 
 // A setting that clashes is left out of "settings", so that no player acts on one side of it.
 pub fn to_json(model_name: Str, lines: [Line]) -> Text {
@@ -33,20 +34,10 @@ fn object(members: [Text]) -> Text { "\{{members.join(",")}}" }
 
 // A player would take the string "false" for true, so Booleans and numbers go without quotes.
 fn typed(value: Str) -> Text {
-  if value is "true" | "false" or is_plain_number(value) { Text(value) } else { json.quote(value) }
-}
-
-// Whether a reader of JSON would keep every digit. It wouldn't for the version 1.10, or for 007.
-fn is_plain_number(value: Str) -> Bool {
-  (whole, fraction) = (value.strip_prefix("-") else value).cut('.')
-  value.size <= 15
-    and is_digits(whole)
-    and (whole == "0" or not whole.starts_with("0"))
-    and (fraction.map(digits => is_digits(digits) and not digits.ends_with("0")) else true)
-}
-
-fn is_digits(text: Str) -> Bool {
-  not text.is_empty() and text.bytes.all(byte => byte.is_digit())
+  match sent(value) {
+    :bare(written) => written
+    :string(text) => json.quote(text)
+  }
 }
 
 test "only Booleans and plain numbers lose their quotes" {

@@ -338,7 +338,7 @@ test "the server does what the plain model does" (seed: Int) {
 test "a long walk has every kind of step accepted, and every decision refused as out of date" {
   set_time_limit(5m)
   play(() => {
-    outcomes = walk(1, 1_000)
+    outcomes = walk(1, 1_500)
     expect Kind.all.filter(kind => not outcomes.has((kind, none))) == []
     expect Kind.all.filter(kind => not outcomes.has((kind, some(:changed))))
       == [:add_model, :add_quirk, :attach]

@@ -42,8 +42,8 @@ test "no screen cuts off what it says, on a laptop or on a phone" with test_tabs
       platform: "p".repeat(40),
     })))
 
-    for value in ["1", "2"] { _ = add_described(admin, longest_quirk(value), on: ids) }
-    _ = add_described(admin, longest_quirk("3"))
+    for value in ["a", "b"] { _ = add_described(admin, longest_quirk(value), on: ids) }
+    _ = add_described(admin, longest_quirk("c"))
     tab = admin.open_tab("/")
     var cut_off = List<Text>()
     for width in [1280, 390] {

@@ -6,6 +6,7 @@ import ../share/model { ModelId }
 import ../share/quirk {
   QuirkDetails, QuirkId, QuirkRef, Setting, SettingValue, Title, max_settings, spelling_key,
 }
+import ../share/value { advice, is_misleading }
 import ./access
 import ./attachments
 import ./meaning
@@ -138,11 +139,17 @@ fn check_settings(db: State, id: QuirkId, settings: [Setting], within: Str) {
       )
     }
 
-    if not is_legible(unicode.trim(setting.value)) {
-      fail calls.invalid(
-        "This has a character that can't be seen, perhaps from pasting. Clear it and type it again.",
-        field: "{within}settings[{i}].value",
-      )
-    }
+    check_value(unicode.trim(setting.value), "{within}settings[{i}].value")
   }
+}
+
+fn check_value(value: Str, field: Str) {
+  if not is_legible(value) {
+    fail calls.invalid(
+      "This has a character that can't be seen, perhaps from pasting. Clear it and type it again.",
+      field: field,
+    )
+  }
+
+  if is_misleading(value) { fail calls.invalid(advice(value), field: field) }
 }

@@ -153,6 +153,15 @@ test "each value is refused, or downloaded, as the plain model says" {
   }
 }
 
+test "whatever a refusal offers can be saved, and means what was typed" {
+  for value in short_values().filter(it => looks_typed(it) and fate_of(it) is :refused) {
+    expect in_download(value) fails CallError(e) and e.message.ends_with(" \"{value}\" for text.")
+    expect in_download("\"{value}\"") == json.quote(value)
+    (plain, _) = (advice(value).strip_prefix("Write ") else continue).cut(' ')
+    expect fate_of(plain) is :bare and plain.to_float() == value.to_float()
+  }
+}
+
 // ## Through the page
 
 test "an engineer describes a quirk, and is shown their mistakes" with test_tabs {

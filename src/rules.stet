@@ -73,6 +73,15 @@ pub State is saved_state.Stored {
 
     tx.guard_rule("all of a value can be seen", are_legible)
 
+    // Nor is this, for the same reason.
+    are_clear = quirks.all_changes(before.quirks, (_, old_quirk, new_quirk) => {
+      now = new_quirk else return true
+      old_quirk?.details == now.details
+        or now.details.settings.all(setting => not is_misleading(setting.value))
+    })
+
+    tx.guard_rule("no misleading value is saved", are_clear)
+
     // A decision sends the revision that was on the screen, so this is what shows that it's old.
     are_revised = models.all_changes(before.models, (_, old_model, new_model) => {
       (was, now) = (old_model else return true, new_model else return true)

@@ -41,7 +41,7 @@ test "a value is kept and compared as it was typed, apart from spaces at its end
     (tv, box) = (add_model(ann, "TV"), add_model(ann, "Box"))
     (typed, saved, other) = each(
       ("On", "On", "on"),
-      ("30.0", "30.0", "30"),
+      (`"30.0"`, `"30.0"`, `"30"`),
       (" Dolby  Vision\u{a0}", "Dolby  Vision", "Dolby Vision"),
     )
 

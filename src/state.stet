@@ -11,6 +11,7 @@ import ../share/event { Event }
 import ../share/model { ModelDetails, ModelId, ModelRef }
 import ../share/quirk { QuirkDetails, QuirkId, QuirkRef, max_settings, spelling_key }
 import ../share/sheet { Workaround }
+import ../share/value { is_misleading }
 import ./recording
 import ./roles { Role }
 

@@ -170,9 +170,20 @@ test "all of a value can be seen" {
   }
 }
 
-test "a quirk that already has an invisible character can still be brought back" {
+test "no misleading value is saved" {
+  for value in ["False", "1.0", `"reload"`] {
+    expect broken_rule(:lead, db => set_value(edit db, stall, value))
+      == "no misleading value is saved"
+  }
+
+  for value in ["false", "2", `"1.0"`, "reload"] {
+    expect broken_rule(:lead, db => set_value(edit db, stall, value)) is none
+  }
+}
+
+test "a quirk that already has an invisible character or a lookalike can still be brought back" {
   var before = sample_state()
-  set_value(edit before, flicker, "false\u{200b}")
+  set_value(edit before, flicker, each("false\u{200b}", "False"))
   var after = copy before, tx = saved_state.fake_tx("ann", Moment.epoch(), Role.lead.rank())
   edit_quirk(edit after, flicker, quirk => {
     quirk.is_retired = false
