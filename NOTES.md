@@ -57,7 +57,7 @@ A *lookalike* is true or false in any capitals, or digits with at most one point
 - A quirk's number, such as Q-7, is never given to another quirk.
 - Setting names that differ only in capitals, `_` or `-` are the same setting, so the second spelling is refused.
 - Values are compared as they're written, apart from spaces at either end. So `30` and `"30"` clash.
-- A value is refused if it has a character that can't be seen, such as a zero-width space, or a tab or a no-break space inside it. One that's already in the book stays until its quirk is edited.
+- A value is refused if it has a character that can't be seen, such as a zero-width space, or a tab or a no-break space inside it.
 - While a setting is typed twice, the editor warns of no clash over it, since the workaround can't be saved like that.
 - A retired quirk can't be edited. It keeps its dropped models as a record of what it was for, unless someone takes it off them.
 - Deleting a quirk or a model takes its attachments off, and each of those is in the history.
@@ -66,4 +66,5 @@ A *lookalike* is true or false in any capitals, or digits with at most one point
 - Any other lookalike is refused at its field. The message offers its plain form, if it has one, and the value in double quotes.
 - A lookalike in double quotes is text, and is downloaded without the extra quotes. `""` is empty text. The quotes count toward a value's 200 characters.
 - Anything else in one pair of double quotes, with none inside, is refused as needing no quotes. Every other value is text, as typed.
+- A value that's already saved and would now be refused is downloaded as text, exactly as typed, and its sheets and its quirk's screen warn of that. Any edit to the quirk has to put it right.
 - A lead can load a made-up sample, but only into a book with no models and no quirks.

@@ -1,17 +1,25 @@
 // What a setting's value means to a player. The book can't know whether 1.10 is a number or a
 // version, so whoever writes such a value has to say.
+import server/account
 
 // How a value is written in a download: as a Boolean or a number, or else as a string.
 pub type Sent = bare(Text) | string(Text)
 
-// A misleading value that's already in the book goes out as a string, exactly as it was typed.
+// A value that can't be saved, but is already in the book goes out as a string, exactly as it was
+// typed.
 pub fn sent(value: Str) -> Sent {
   if is_plain(value) { return :bare(value) }
   if inside_quotes(value) is some(inside) and needs_quotes(inside) { return :string(inside) }
   :string(value)
 }
 
-// Whether a player could get something other than what was meant. Such a value can't be saved.
+pub fn can_be_saved(value: Str) -> Bool { is_legible(value) and not is_misleading(value) }
+
+// Whether all of a value can be seen. If not, a player would get something that the sheet doesn't
+// show.
+pub fn is_legible(value: Str) -> Bool { account.is_visible_name(value) }
+
+// Whether a player could get something other than what was meant.
 pub fn is_misleading(value: Str) -> Bool {
   if inside_quotes(value) is some(inside) { return not needs_quotes(inside) }
   is_lookalike(value) and not is_plain(value)

@@ -6,11 +6,11 @@ import ../share/model { ModelId }
 import ../share/quirk {
   QuirkDetails, QuirkId, QuirkRef, Setting, SettingValue, Title, max_settings, spelling_key,
 }
-import ../share/value { advice, is_misleading }
+import ../share/value { advice, is_legible, is_misleading }
 import ./access
 import ./attachments
 import ./meaning
-import ./state { Quirk, State, is_legible }
+import ./state { Quirk, State }
 
 pub data ShownQuirk { reference: QuirkRef, details: QuirkDetails }
 

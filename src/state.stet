@@ -3,7 +3,6 @@
 part rules
 
 import unicode
-import server/account
 import server/members
 import server/saved_state
 import server/store
@@ -11,7 +10,7 @@ import ../share/event { Event }
 import ../share/model { ModelDetails, ModelId, ModelRef }
 import ../share/quirk { QuirkDetails, QuirkId, QuirkRef, max_settings, spelling_key }
 import ../share/sheet { Workaround }
-import ../share/value { is_misleading }
+import ../share/value { is_legible, is_misleading }
 import ./recording
 import ./roles { Role }
 
@@ -54,10 +53,6 @@ pub fn Quirk.reference(self) -> QuirkRef {
 pub fn Quirk.workaround(self) -> Workaround {
   Workaround { quirk: @reference(), settings: @details.settings }
 }
-
-// Whether all of a value can be seen. If not, a player would get something that the sheet doesn't
-// show.
-pub fn is_legible(value: Str) -> Bool { account.is_visible_name(value) }
 
 pub data QuirkIndexes { setting: store.Index<Text> }
 

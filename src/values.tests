@@ -2,9 +2,11 @@
 import json
 import test_tabs { BrowserTab, css }
 import server/scenarios
+import ../share/model { ModelId }
 import ./account { joined }
+import ./attachments { pick }
 import ./history
-import ./main { play }
+import ./main { play, play_on_old_book }
 import ./models { add_model }
 import ./quirks { add_quirk, set_workaround }
 
@@ -63,5 +65,58 @@ test "a number clashes with the same digits in quotes" with test_tabs {
     expect downloaded(tab, "settings") == `{}`
     expect downloaded(tab, "clashes")
       == `{"buffer":[{"quirk":"Q-1","title":"Stall","value":30},{"quirk":"Q-2","title":"Crash","value":"30"}]}`
+  })
+}
+
+// ## Values that were saved before they'd have been refused
+
+fn warned_of(tab: BrowserTab, address: Str) -> List<Text> {
+  tab.visit(address)
+  tab.texts(css(".alert.warning li"))
+}
+
+test "an old lookalike goes out as it did, with a warning, until an edit puts it right"
+    with test_tabs {
+  set_time_limit(2m)
+  play_on_old_book(() => {
+    tab = joined("ann").open_tab("/")
+    expect warned_of(tab, "/models/1") == ["text.native = False, in Q-1 Late captions"]
+    expect tab.has_text(css(".alert"), "goes out as text, exactly as typed")
+    expect downloaded(tab, "settings") == `{"text.native":"False"}`
+    expect warned_of(tab, "/quirks/1") == ["text.native = False"]
+    expect tab.has_text(css(".alert"), "goes out as text, exactly as typed")
+    pick(tab, "Find models", "Acme Box")
+    tab.click("Attach")
+    expect tab.texts(css(".attached a")) == ["Acme Box", "Acme TV"]
+
+    tab.click("Edit")
+    tab.type("Title", "Slow captions")
+    tab.click("Save")
+    expect tab.has_text(css(".setting-row .field-error"), "Write false for a Boolean")
+    expect tab.attribute("Value 1", "aria-invalid") == "true"
+    tab.type("Value 1", "false")
+    tab.click("Save")
+    expect tab.texts(css("h1")) == ["Slow captions"] and tab.count(css(".alert")) == 0
+    tab.visit("/models/1")
+    expect tab.count(css(".alert")) == 0 and downloaded(tab, "settings") == `{"text.native":false}`
+  })
+}
+
+test "each old value that would now be refused is warned of, even in a clash, and no other is"
+    with test_tabs {
+  play_on_old_book(() => {
+    ann = joined("ann")
+    _ = add_quirk(ann, "Drift", "rate=1", on: [ModelId(2)])
+    tab = ann.open_tab("/")
+    expect warned_of(tab, "/quirks/2") == ["rate = 1.0", `switching = "reload"`]
+    expect warned_of(tab, "/quirks/5") == []
+    expect warned_of(tab, "/models/2").map(line => line.replace("\u{200b}", "")) == [
+      "hdr = false, in Q-4 Flicker",
+      "rate = 1.0, in Q-2 Stall",
+      `switching = "reload", in Q-2 Stall`,
+    ]
+    expect downloaded(tab, "settings")
+      == `{"buffer":20,"hdr":"false` + "\u{200b}" + `","switching":"\"reload\"","version":"1.10"}`
+    expect downloaded(tab, "clashes").contains(`"value":"1.0"`)
   })
 }

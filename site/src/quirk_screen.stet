@@ -2,6 +2,7 @@
 import icons { Icon }
 import ../../share/model { ModelId }
 import ../../share/quirk { QuirkId, quirk_number }
+import ../../share/sheet { Demand }
 import ../../src/account
 import ../../src/attachments { ShownAttachment }
 import ../../src/clashes
@@ -13,6 +14,7 @@ import ./decisions { BringBackButton, DeleteQuirkButton, RetireButton }
 import ./history_list { History }
 import ./layout { Shell }
 import ./parts { AreaBadge, ModelLink, Workaround }
+import ./sheet_view { ValueWarning }
 import ./standing { StandingStatus, standing_of }
 
 view QuirkScreen(id: Int) at "/quirks/{id}" in Shell {
@@ -23,6 +25,11 @@ view QuirkScreen(id: Int) at "/quirks/{id}" in Shell {
   live supported_count = @attached.count(it => it.model.is_supported)
   live quirk_standing = standing_of(@quirk.reference.is_retired, @supported_count)
   live details = @quirk.details
+  live demands = @details.settings.map(it => Demand {
+    quirk: @quirk.reference,
+    setting: it.name,
+    value: it.value,
+  })
 
   <title>"{quirk_number(@quirk.reference.id)} {@details.title}"</title>
   <main class="flow">
@@ -67,6 +74,7 @@ view QuirkScreen(id: Int) at "/quirks/{id}" in Shell {
         }
         <h2>"Workaround"</h2>
         <Workaround settings={@details.settings}/>
+        <ValueWarning demands={@demands} this_quirk={@quirk.reference.id}/>
         if not @found.is_empty() {
           <h2>"Clashes"</h2>
           <ClashCards found={@found} this_quirk={@quirk.reference.id}/>

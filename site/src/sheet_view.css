@@ -13,3 +13,5 @@
 .demands > li > div { display: grid; gap: 0.25rem; justify-items: start }
 .clashing code.value { background: var(--destructive-fill); color: var(--destructive-foreground) }
 .is-clash { font-weight: 600 }
+.doubtful { display: grid; gap: 0.5rem }
+.doubtful > * { margin: 0 }

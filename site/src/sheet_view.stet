@@ -7,6 +7,7 @@ import widgets/tabs
 import ../../share/quirk { QuirkId }
 import ../../share/sheet { Demand, Line }
 import ../../share/sheet_file
+import ../../share/value { can_be_saved }
 import ./parts { QuirkLink }
 
 table Format | label: Str {
@@ -34,6 +35,7 @@ pub view Sheet(model_name: Str, lines: [Line]) {
         "This sheet has {@clash_count.with_noun("clash", "clashes")}. A setting gets no value until its quirks agree, so change a workaround or take a quirk off this model."
       </p>
     }
+    <ValueWarning demands={lines.flat_map(line => copy line.demands)}/>
     <tabs.Tabs
       id="format"
       aria-label="Format"
@@ -105,4 +107,26 @@ pub view Demands(demands: [Demand], this_quirk: QuirkId? = none) {
       </li>
     }
   </ul>
+}
+
+// Points out any values that were saved before they'd have been refused.
+pub view ValueWarning(demands: [Demand], this_quirk: QuirkId? = none) {
+  live doubtful = demands.filter(demand => not can_be_saved(demand.value))
+
+  if not @doubtful.is_empty() {
+    <div class="alert warning doubtful">
+      <p>
+        if @doubtful.size == 1 { "This value" } else { "Each of these values" }
+        " goes out as text, exactly as typed, which a player may misread. It has to be put right when its quirk is next edited."
+      </p>
+      <ul>
+        for i, demand in @doubtful key i {
+          <li>
+            <code>{demand.setting}</code>" = "<code class="value">{demand.value}</code>
+            if this_quirk != demand.quirk.id { ", in " <QuirkLink quirk={demand.quirk}/> }
+          </li>
+        }
+      </ul>
+    </div>
+  }
 }

@@ -1,0 +1,3 @@
+
+3466121314 8381 7 3 7382
+
