@@ -58,7 +58,7 @@ A *lookalike* is true or false in any capitals, or digits with at most one point
 - Setting names that differ only in capitals, `_` or `-` are the same setting, so the second spelling is refused.
 - Values are compared as they're written, apart from spaces at either end. So `30` and `"30"` clash.
 - A value is refused if it has a character that can't be seen, such as a zero-width space, or a tab or a no-break space inside it.
-- While a setting is typed twice, the editor warns of no clash over it, since the workaround can't be saved like that.
+- While a setting is typed twice, or has a value that would be refused, the editor warns of no clash over it, since the workaround can't be saved like that.
 - A retired quirk can't be edited. It keeps its dropped models as a record of what it was for, unless someone takes it off them.
 - Deleting a quirk or a model takes its attachments off, and each of those is in the history.
 - A new quirk that hasn't been saved is kept on the device, with its models.

@@ -122,6 +122,18 @@ test "a setting that's typed twice isn't shown as a clash that can be saved" wit
   })
 }
 
+test "a value that will be refused isn't shown as a clash that can be saved" with test_tabs {
+  play(() => {
+    tab = with_one_clash().open_tab("/quirks/2/edit")
+    tab.type("Value 1", "45.0 ")
+    wait(1s)
+    expect cards(tab).is_empty()
+    tab.type("Value 1", `"45.0" `)
+    wait(1s)
+    expect cards(tab) == [`buffer "45.0" This quirk 45 Q-1 Stall On Acme Box, Acme TV`]
+  })
+}
+
 test "the editor warns of a clash on a dropped model too" with test_tabs {
   play(() => {
     ann = with_one_clash()

@@ -2,9 +2,11 @@
 import calls
 import editing { Draft }
 import icons { Icon }
+import unicode
 import widgets/combobox { Combobox }
 import ../../share/model { ModelId }
 import ../../share/quirk { Area, QuirkDetails, QuirkId, Setting, max_settings, spelling_key }
+import ../../share/value { can_be_saved }
 import ../../src/clashes
 import ../../src/quirks
 import ./clash_cards { ClashCards }
@@ -15,7 +17,10 @@ pub view ClashWarning(id: QuirkId, quirk: Draft<QuirkDetails>, model_ids: List<M
   live typed = quirk.settings.filter_map(setting => setting.value())
 
   // A setting that's named twice can't be saved, and would seem to clash with itself.
-  live settings = @typed.filter(setting => @typed.count(other => other.name == setting.name) == 1)
+  live named_once = @typed.filter(setting => @typed.count(other => other.name == setting.name) == 1)
+
+  // Nor can a value such as 1.0, which may not clash with 1 once it's put right.
+  live settings = @named_once.filter(setting => can_be_saved(unicode.trim(setting.value)))
   live latest = Server.clashes.if_saved(id, @settings, model_ids)
   live found = calls.keep_previous(@latest)
 
