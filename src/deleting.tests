@@ -1,13 +1,15 @@
 import test_tabs { css }
-import server/scenarios { wait }
+import server/scenarios { TestClient, wait }
 import ./account { joined }
 import ./attachments { pick }
+import ./history
 import ./main { play }
 import ./models { add_model, set_year }
 import ./people { invited }
 import ./quirks { add_quirk, set_workaround }
 import ./retiring { is_retired, quirk_now, retire_now }
-import ./support { drop_now, model_now }
+import ./sheets { sheet_text }
+import ./support { comeback_now, drop_now, model_now }
 
 with scenarios
 
@@ -85,6 +87,53 @@ test "a lead deletes a model and a quirk, whose numbers aren't used again" with 
     tab.visit("/quirks/1")
     expect tab.is_visible("Q-1 isn't in the book. It may have been deleted.")
     expect Int(add_quirk(lee, "Next", "a=1")) == 2 and Int(add_model(lee, "Box")) == 3
+  })
+}
+
+// Returns a lead. Q-1 is on the TV and the box, which have been dropped, and it has been retired.
+fn with_retired_quirk() -> TestClient {
+  (lee, _) = invited("lee", :lead)
+  (tv, box) = (add_model(lee, "TV"), add_model(lee, "Box"))
+  stall = add_quirk(lee, "Stall", "buffer=20", on: [tv, box])
+  for id in [tv, box] { drop_now(lee, id) }
+  retire_now(lee, stall)
+  lee
+}
+
+const take_it_off = "Q-1 can't be deleted until it's taken off these models, or they're deleted:"
+
+test "a quirk isn't deleted while a model has it, so the model comes back with it" {
+  play(() => {
+    lee = with_retired_quirk()
+    (tv, box, stall) = (ModelId(1), ModelId(2), QuirkId(1))
+    deleting = Server.deleting.delete_quirk(Seen.of(quirk_now(lee, stall)))
+    entries = lee.send(Server.history.page(:everything, "")).entries
+    expect lee.send(deleting) fails e and e.message == "{take_it_off} Acme Box, Acme TV."
+    expect lee.send(Server.history.page(:everything, "")).entries == entries
+
+    seen = Seen.of(ModelDeletion { model: model_now(lee, box), quirk_ids: [stall] })
+    lee.send(Server.deleting.delete_model(seen))
+    expect lee.send(deleting) fails e and e.message == "{take_it_off} Acme TV."
+    lee.send(Server.support.restore(comeback_now(lee, tv)))
+    expect sheet_text(lee, tv) == "buffer=20"
+  })
+}
+
+test "a lead is told which models have a quirk, and deletes it once it's off them" with test_tabs {
+  play(() => {
+    tab = with_retired_quirk().open_tab("/quirks/1")
+    for (left, next) in [("Acme Box, Acme TV", "Acme Box"), ("Acme TV", "Acme TV")] {
+      tab.click("Delete…")
+      tab.click("Delete for good")
+      expect tab.has_text(css("body"), "{take_it_off} {left}.")
+      tab.click("Take Q-1 off {next}")
+      tab.click("Take it off")
+    }
+
+    tab.click("Delete…")
+    expect not tab.has_text(css("dialog"), "attachments")
+    tab.click("Delete for good")
+    expect tab.is_visible("Nobody has described a quirk yet.")
   })
 }
 
