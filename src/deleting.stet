@@ -46,13 +46,10 @@ export mutation delete_quirk(user: User, edit db: State, edit tx: Tx, seen: Seen
   claim succeeds
     == (meaning.is_lead(old tx)
       and seen.value.is_retired
-      and meaning.is_quirk_as_seen(old db, seen.value))
+      and meaning.is_quirk_as_seen(old db, seen.value)
+      and not meaning.is_attached(old db, seen.value.id))
   claim if succeeds { db.quirks.row(seen.value.id) is none }
-
-  // No other quirk is taken off a model.
-  claim every key: (QuirkId, ModelId) {
-    key.0 == seen.value.id or db.attachments.row(key) == (old db).attachments.row(key)
-  }
+  claim meaning.has_same_attachments(old db, db)
 
   access.check_lead(tx, "delete a quirk")
   id = seen.value.id

@@ -33,6 +33,11 @@ pub spec fn needs(db: State, model_id: ModelId, quirk_id: QuirkId) -> Bool {
     and db.models.row(model_id)?.is_supported == true
 }
 
+// Whether any model has the quirk, even one that has been dropped.
+pub spec fn is_attached(db: State, quirk_id: QuirkId) -> Bool {
+  any model_id: ModelId { db.attachments.row((quirk_id, model_id)) is not none }
+}
+
 // Whether no attachment has come or gone. A lost one would let a needed workaround be retired.
 pub spec fn has_same_attachments(was: State, now: State) -> Bool {
   every key: (QuirkId, ModelId) { now.attachments.row(key) == was.attachments.row(key) }

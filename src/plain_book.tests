@@ -94,7 +94,7 @@ fn PlainBook.allows(self, action: Action) -> Bool {
     :attach(quirks, _) => not quirks.any(id => @is_retired(id))
     :retire(quirks) => quirks.all(id => @needing(id).is_empty())
     :delete_model(id) => not @is_supported(id)
-    :delete_quirk(id) => @is_retired(id)
+    :delete_quirk(id) => @is_retired(id) and not @pairs.any((pair, _) => pair.0 == id)
     :detach(_, _) | :drop(_) | :restore(_) | :bring_back(_) => true
   }
 }
@@ -193,7 +193,6 @@ pub fn PlainBook.apply(edit self, who: Person, action: Action) {
       @note(who, "deleted M-{id}")
     }
     :delete_quirk(id) => {
-      for model in @models.keys() { @apply(who, :detach(id, model)) }
       @quirks.retain((other, _) => other != id)
       @note(who, "deleted Q-{id}")
     }

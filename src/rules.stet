@@ -52,6 +52,14 @@ pub State is saved_state.Stored {
     kept_in_use = tx.keeps_rule("nothing that's in use is deleted", none_in_use_deleted)
     proved require kept_in_use
 
+    // A dropped model may be supported again, and then needs all of its workarounds.
+    none_taken = quirks.all_changes(before.quirks, (id, _, quirk) => {
+      quirk is not none or before.model_ids_of(id).is_empty()
+    })
+
+    kept_on_models = tx.keeps_rule("a quirk isn't deleted while a model has it", none_taken)
+    proved require kept_on_models
+
     retired_left_alone = quirks.all_changes(before.quirks, (_, old_quirk, new_quirk) => {
       (was, now) = (old_quirk else return true, new_quirk else return true)
       not (was.is_retired and now.is_retired) or was.details == now.details

@@ -120,6 +120,15 @@ test "nothing that's in use is deleted" {
   expect broken_rule(:lead, db => db.quirks.remove(stall)) == rule
 }
 
+test "a quirk isn't deleted while a model has it" {
+  rule = "a quirk isn't deleted while a model has it"
+  expect broken_rule(:lead, db => db.quirks.remove(flicker)) == rule
+  expect broken_rule(:lead, db => {
+    db.attachments.remove((flicker, old_box))
+    db.quirks.remove(flicker)
+  }) == rule
+}
+
 test "no supported model is ever attached to a retired workaround" {
   expect broken_rule(:lead, db => attach(edit db, flicker, tv))
     == "a retired quirk isn't edited, or attached to anything"
@@ -266,7 +275,6 @@ test "an attachment has a quirk and a model" {
   expect broken_rule(:lead, db => attach(edit db, stall, ModelId(9))) == rule
   expect broken_rule(:lead, db => attach(edit db, QuirkId(9), tv)) == rule
   expect broken_rule(:lead, db => db.models.remove(old_box)) == rule
-  expect broken_rule(:lead, db => db.quirks.remove(flicker)) == rule
 }
 
 test "a workaround has settings, each named once and one way" {
