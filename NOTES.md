@@ -4,7 +4,7 @@
 The brief is silent on these. Each says what the app does until the owner decides otherwise.
 
 1. **May a lead overrule a clash?** Today nobody can. A clash ends only when someone changes a workaround, or takes a quirk off the model. Until then the model's sheet gives that setting no value.
-2. **What if a dropped model is supported again, after its workarounds were retired?** They come back into use with it. The lead is shown which, and has to agree. One that has been deleted can't come back, and only the model's history names it. Instead, deleting a quirk could be refused until its dropped models have been deleted too.
+2. **What if a dropped model is supported again, after its workarounds were retired?** They come back into use with it. The lead is shown which, and has to agree.
 3. **Who may join?** Only people who are invited, since a team's list of device faults is often confidential.
 4. **May a retired quirk be taken off a dropped model?** Today anyone may, and it then doesn't come back if that model is supported again. Instead, it could have to be brought back first.
 5. **Should a setting be renamed across the whole book?** Today, once two quirks spell it `maxbuffer`, neither can be corrected to `maxBuffer` while the other has it, even if that one is retired. They have to go by way of a third name.
@@ -44,6 +44,7 @@ A *lookalike* is true or false in any capitals, or digits with at most one point
 - So a workaround can be retired only when no supported model needs it. That's decided when the lead presses the button, and counts a model that a colleague attached a moment before.
 - So a retired workaround can't be attached to anything until it's brought back.
 - Deleting is no way round this. Only a dropped model or a retired quirk can be deleted.
+- Deleting a quirk never takes it from a model. It's refused while any model has it, even a dropped one, and the lead is told which do.
 - Trying out which models to drop changes nothing.
 
 ### Working together
@@ -60,7 +61,7 @@ A *lookalike* is true or false in any capitals, or digits with at most one point
 - A value is refused if it has a character that can't be seen, such as a zero-width space, or a tab or a no-break space inside it.
 - While a setting is typed twice, or has a value that would be refused, the editor warns of no clash over it, since the workaround can't be saved like that.
 - A retired quirk can't be edited. It keeps its dropped models as a record of what it was for, unless someone takes it off them.
-- Deleting a quirk or a model takes its attachments off, and each of those is in the history.
+- Deleting a model takes its attachments off, and each of those is in the history.
 - A new quirk that hasn't been saved is kept on the device, with its models.
 - In a downloaded sheet, `true`, `false` and plain numbers have no quotes. A plain number has at most 15 characters, no `+`, digits on both sides of any point, and no zero that adds nothing.
 - Any other lookalike is refused at its field. The message offers its plain form, if it has one, and the value in double quotes.

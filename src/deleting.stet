@@ -3,7 +3,7 @@
 import calls { Seen }
 import server/backend { Tx, User }
 import ../share/model { ModelId, ModelRef }
-import ../share/quirk { QuirkId, QuirkRef }
+import ../share/quirk { QuirkId, QuirkRef, quirk_number }
 import ./access
 import ./meaning
 import ./state { State }
@@ -59,6 +59,12 @@ export mutation delete_quirk(user: User, edit db: State, edit tx: Tx, seen: Seen
   }
 
   seen.check_unchanged(saved.reference())
-  for model_id in db.model_ids_of(id) { db.attachments.remove((id, model_id)) }
+  if not db.model_ids_of(id).is_empty() {
+    names = access.models_with(db, user, id).map(model => model.details.full_name()).join(", ")
+    fail calls.invalid(
+      "{quirk_number(id)} can't be deleted until it's taken off these models, or they're deleted: {names}."
+    )
+  }
+
   db.quirks.remove(id)
 }

@@ -3,7 +3,7 @@ import server/scenarios { TestClient, wait }
 import ./account { joined }
 import ./attachments { pick }
 import ./history
-import ./main { play }
+import ./main { play, play_on_old_book }
 import ./models { add_model, set_year }
 import ./people { invited }
 import ./quirks { add_quirk, set_workaround }
@@ -81,6 +81,8 @@ test "a lead deletes a model and a quirk, whose numbers aren't used again" with 
     expect tab.texts(css(".attached a")) == ["Acme TV (dropped)"]
     expect tab.texts(css(".history p"))[0] == "lee took Q-1 Stall off Acme Box"
     expect tab.texts(css(".history small")) == ["The model was deleted"]
+    tab.click("Take Q-1 off Acme TV")
+    tab.click("Take it off")
     tab.click("Delete…")
     tab.click("Delete for good")
     expect tab.is_visible("Nobody has described a quirk yet.")
@@ -159,16 +161,11 @@ test "a model that's deleted while a quirk is being described can be taken out o
   })
 }
 
-test "a lead who supports a model again can tell that its workaround was deleted" with test_tabs {
-  play(() => {
-    (lee, _) = invited("lee", :lead)
-    tv = add_model(lee, "TV")
-    stall = add_quirk(lee, "Stall", "buffer=20", on: [tv])
-    drop_now(lee, tv)
-    retire_now(lee, stall)
-    lee.send(Server.deleting.delete_quirk(Seen.of(quirk_now(lee, stall))))
-    tab = lee.open_tab("/models/1")
-    expect tab.texts(css(".history p"))[0] == "lee took Q-1 Stall off Acme TV"
+test "a lead who supports a model in an old book can tell that its workaround was deleted"
+    with test_tabs {
+  play_on_old_book(() => {
+    tab = invited("lee", :lead).0.open_tab("/models/3")
+    expect tab.texts(css(".history p"))[0] == "Admin took Q-3 Hiss off Acme Relic"
     expect tab.texts(css(".history small")) == ["The quirk was deleted"]
     tab.click("Support again")
     expect tab.has_text(css("dialog"), "Any that was deleted won't come back")

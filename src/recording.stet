@@ -84,18 +84,14 @@ fn quirk_events(was: Quirk?, now: Quirk?) -> List<Event> {
   events
 }
 
-// An attachment that went with its quirk is still news in its model's history, and the other way
-// round.
+// An attachment that went with its model is still news in its quirk's history.
 fn attachment_event(before: State, after: State, deed: Deed, key: (QuirkId, ModelId)) -> Event {
-  (quirk, model) = (after.quirks.get(key.0), after.models.get(key.1))
-  var details = List<Text>()
-  if quirk is none { details.push("The quirk was deleted") }
-  if model is none { details.push("The model was deleted") }
+  model = after.models.get(key.1)
   Event {
     deed,
-    quirk: (quirk else before.quirks.get(key.0)).map(quirk_mention),
+    quirk: after.quirks.get(key.0).map(quirk_mention),
     model: (model else before.models.get(key.1)).map(model_mention),
-    details,
+    details: if model is none { ["The model was deleted"] } else { [] },
   }
 }
 

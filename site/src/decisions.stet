@@ -79,6 +79,7 @@ pub view RestoreButton(comeback: Comeback) {
 }
 
 fn consequences(comeback: Comeback) -> Text {
+  // An older book may have had a quirk deleted while this model still had it.
   caution = "Any that was deleted won't come back, and is named in this model's history."
   if comeback.retired.is_empty() {
     return "It has no retired workaround to bring back. {caution}"
@@ -95,7 +96,8 @@ pub view DeleteModelButton(deletion: ModelDeletion) {
     class="ghost danger"
     on.click={
       seen = copy @decision.seen
-      if not await confirm_deleting(deletion.model.name) { return }
+      detail = "Its attachments go too, and only the history will mention it."
+      if not await confirm_deleting(deletion.model.name, detail) { return }
       await Server.deleting.delete_model(seen)
       router.replace("/models")
     }
@@ -111,7 +113,8 @@ pub view DeleteQuirkButton(quirk: QuirkRef) {
     class="ghost danger"
     on.click={
       seen = copy @decision.seen
-      if not await confirm_deleting(quirk_number(quirk.id)) { return }
+      detail = "Only the history will mention it."
+      if not await confirm_deleting(quirk_number(quirk.id), detail) { return }
       await Server.deleting.delete_quirk(seen)
       router.replace("/quirks")
     }
@@ -120,11 +123,10 @@ pub view DeleteQuirkButton(quirk: QuirkRef) {
   </button>
 }
 
-fn confirm_deleting(name: Str) -> Bool {
-  detail = "This can't be undone. Its attachments go too, and only the history will mention it."
+fn confirm_deleting(name: Str, detail: Str) -> Bool {
   await dialog.confirm(
     "Delete {name}?",
-    detail: detail,
+    detail: "This can't be undone. {detail}",
     accept: "Delete for good",
     is_destructive: true,
   )
