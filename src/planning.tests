@@ -4,7 +4,7 @@ import server/scenarios { TestClient, becomes_true }
 import ../share/model { ModelId }
 import ../share/quirk { QuirkId }
 import ./account { joined }
-import ./attachments
+import ./attachments { pick }
 import ./main { play }
 import ./models { add_model }
 import ./people { invited }
@@ -78,6 +78,59 @@ test "a lead drops the chosen models, and then retires just what they freed" wit
     tab.click(css("dialog button", text: "Retire"))
     expect figures(tab) == ["0", "0", "1"]
     expect [1, 2, 3, 4].map(id => is_retired(lee, QuirkId(id))) == [false, true, true, true]
+  })
+}
+
+// Returns a lead. Q-1 and Q-2 are only on a dropped model, Q-3 is on none, and the TV is supported.
+fn with_new_quirk() -> TestClient {
+  (lee, _) = invited("lee", :lead)
+  (relic, _) = (add_model(lee, "Relic"), add_model(lee, "TV"))
+  for title in ["Stall", "Crash"] { _ = add_quirk(lee, title, "a=1", on: [relic]) }
+  _ = add_quirk(lee, "Flicker", "b=1")
+  drop_now(lee, relic)
+  lee
+}
+
+test "a quirk that's on no model is listed apart, and Retire all leaves it" with test_tabs {
+  play(() => {
+    lee = with_new_quirk()
+    (address, counts) = each(("/", "1 3 0 2"), ("/retire", "2 0 0"))
+    tab = lee.open_tab(address)
+    expect figures(tab).join(" ") == counts and rows(tab, ".ready") == ["Q-1 Stall", "Q-2 Crash"]
+    expect rows(tab, ".unattached") == ["Q-3 Flicker"]
+    tab.click("Retire all 2")
+    tab.click(css("dialog button", text: "Retire"))
+    expect [1, 2, 3].map(id => is_retired(lee, QuirkId(id))) == [true, true, false]
+
+    anns = joined("ann").open_tab(address)
+    expect rows(anns, ".unattached") == ["Q-3 Flicker"]
+      and anns.count(css(".unattached button")) == 0
+    anns.click("Q-3 Flicker")
+    expect anns.texts(css(".facts .status")) == ["On no model"]
+    pick(anns, "Find models", "Acme TV")
+    anns.click("Attach")
+    expect anns.texts(css(".facts .status")) == ["Needed"]
+  })
+}
+
+test "a lead can retire a quirk that's on no model by itself" with test_tabs {
+  play(() => {
+    lee = with_new_quirk()
+    (address, button) =
+      each(("/", "Retire Q-3"), ("/retire", "Retire Q-3"), ("/quirks/3", "Retire this workaround"))
+
+    tab = lee.open_tab(address)
+    tab.click(button)
+    tab.click(css("dialog button", text: "Retire"))
+    expect [1, 2, 3].map(id => is_retired(lee, QuirkId(id))) == [false, false, true]
+  })
+}
+
+test "a quirk that's on no model is among the workarounds in use" with test_tabs {
+  play(() => {
+    tab = with_new_quirk().open_tab("/")
+    tab.click("Workarounds in use")
+    expect tab.texts(css("tbody .status")) == ["On no model", "Ready to retire", "Ready to retire"]
   })
 }
 
