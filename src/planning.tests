@@ -1,10 +1,12 @@
 // Scenes of the screen where a lead tries out dropping models.
+import calls { Seen }
 import test_tabs { BrowserTab, css, role }
 import server/scenarios { TestClient, becomes_true }
 import ../share/model { ModelId }
 import ../share/quirk { QuirkId }
 import ./account { joined }
 import ./attachments { pick }
+import ./deleting { ModelDeletion }
 import ./main { play }
 import ./models { add_model }
 import ./people { invited }
@@ -131,6 +133,62 @@ test "a quirk that's on no model is among the workarounds in use" with test_tabs
     tab = with_new_quirk().open_tab("/")
     tab.click("Workarounds in use")
     expect tab.texts(css("tbody .status")) == ["On no model", "Ready to retire", "Ready to retire"]
+  })
+}
+
+// What can have happened between a quirk and a model.
+type Past = never_attached | supported | dropped | taken_off | deleted
+
+fn attach_with_past(lee: TestClient, quirk: QuirkId, name: Str, past: Past) {
+  model = add_model(lee, name)
+  if past is not :never_attached { lee.send(Server.attachments.add([quirk], [model])) }
+  if past is :dropped | :deleted { drop_now(lee, model) }
+  if past is :taken_off {
+    link = lee.send(Server.attachments.of_model(model))[0].link
+    lee.send(Server.attachments.remove(Seen.of(link)))
+  }
+
+  if past is :deleted {
+    seen = Seen.of(ModelDeletion { model: model_now(lee, model), quirk_ids: [quirk] })
+    lee.send(Server.deleting.delete_model(seen))
+  }
+}
+
+test "every screen calls a quirk ready only if it has models, and they've all been dropped"
+    with test_tabs {
+  set_time_limit(2m)
+  play(() => {
+    (lee, _) = invited("lee", :lead)
+    var statuses = List<(Int, Text)>()
+    for pasts in Past.all.flat_map(one => Past.all.map(other => [one, other])) {
+      id = add_quirk(lee, "Odd", "a=1")
+      for i, past in pasts { attach_with_past(lee, id, "{Int(id)}-{i}", past) }
+      status = if pasts.has(:supported) {
+        "Needed"
+      } else if pasts.has(:dropped) {
+        "Ready to retire"
+      } else {
+        "On no model"
+      }
+
+      statuses.push((Int(id), status))
+    }
+
+    tab = lee.open_tab("/quirks?sort=id")
+    expect tab.texts(css("tbody .status")) == statuses.map(it => it.1)
+    for (id, status) in statuses {
+      tab.visit("/quirks/{id}")
+      expect tab.texts(css(".facts .status")) == [status]
+    }
+
+    for address in ["/", "/retire"] {
+      tab.visit(address)
+      for (list, status) in [(".ready", "Ready to retire"), (".unattached", "On no model")] {
+        expect rows(tab, list) == statuses.filter(it => it.1 == status).map(it => "Q-{it.0} Odd")
+      }
+
+      expect tab.texts(css("section > header button")) == ["Retire all 7"]
+    }
   })
 }
 
