@@ -9,8 +9,7 @@ The brief is silent on these. Each says what the app does until the owner decide
 4. **May a retired quirk be taken off a dropped model?** Today anyone may, and it then doesn't come back if that model is supported again. Instead, it could have to be brought back first.
 5. **Should a setting be renamed across the whole book?** Today, once two quirks spell it `maxbuffer`, neither can be corrected to `maxBuffer` while the other has it, even if that one is retired. They have to go by way of a third name.
 6. **Do dots in a name mean nesting?** Today they don't, so `abr = false` and `abr.maxHeight = 720` don't clash, and the download's names are flat.
-7. **Should a quirk that's on no model be ready to retire?** Today it is at once, so "Retire all" includes one that a colleague has just described and not yet attached. Instead, it could be listed apart.
-8. **Should there be a limit on what one person can add?** Today there's none, and the history is kept for good. A script can attach every quirk to every model in one call, which holds up other saves for seconds.
+7. **Should there be a limit on what one person can add?** Today there's none, and the history is kept for good. A script can attach every quirk to every model in one call, which holds up other saves for seconds.
 
 ## Rules that always hold
 
@@ -60,6 +59,7 @@ A *lookalike* is true or false in any capitals, or digits with at most one point
 - Values are compared as they're written, apart from spaces at either end. So `30` and `"30"` clash.
 - A value is refused if it has a character that can't be seen, such as a zero-width space, or a tab or a no-break space inside it.
 - While a setting is typed twice, or has a value that would be refused, the editor warns of no clash over it, since the workaround can't be saved like that.
+- A quirk that's in use and on no model at all has the status "On no model". The overview and the planner list these apart, and leave them out of what's ready and out of "Retire all". A lead can still retire one by itself.
 - A retired quirk can't be edited. It keeps its dropped models as a record of what it was for, unless someone takes it off them.
 - Deleting a model takes its attachments off, and each of those is in the history.
 - A new quirk that hasn't been saved is kept on the device, with its models.

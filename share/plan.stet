@@ -2,8 +2,9 @@
 import ./model { ModelId }
 import ./quirk { QuirkRef }
 
-// A workaround that's in use, and the supported models that need it.
-pub data Need { quirk: QuirkRef, model_ids: List<ModelId> }
+// A workaround that's in use, and the supported models that need it. `is_attached` counts dropped
+// models too.
+pub data Need { quirk: QuirkRef, model_ids: List<ModelId>, is_attached: Bool }
 
 // The models that would go on needing the workaround.
 pub fn Need.left_after(self, dropping: [ModelId]) -> List<ModelId> {
@@ -15,13 +16,16 @@ pub fn Need.left_after(self, dropping: [ModelId]) -> List<ModelId> {
 }
 
 pub data Plan {
-  ready: List<Need>,  // No supported model needs these, even now.
+  // These are on no model, perhaps because they've only just been described.
+  unattached: List<Need>,
+  ready: List<Need>,  // Only models that have already been dropped have these.
   freed: List<Need>,  // Only the models that would be dropped need these.
   held: List<Need>,   // Another model needs these. Those with the fewest such models come first.
 }
 
 pub fn Plan.new(needs: [Need], dropping: [ModelId]) -> Plan {
-  claim result.ready == needs.filter(need => need.model_ids.is_empty())
+  claim result.unattached == needs.filter(need => not need.is_attached)
+  claim result.ready == needs.filter(need => need.is_attached and need.model_ids.is_empty())
   claim every need: Need {
     result.freed.has(need)
       == (needs.has(need)
@@ -40,7 +44,8 @@ pub fn Plan.new(needs: [Need], dropping: [ModelId]) -> Plan {
 
   held = needs.filter(need => need.model_ids.any(id => not dropping.has(id)))
   Plan {
-    ready: needs.filter(need => need.model_ids.is_empty()),
+    unattached: needs.filter(need => not need.is_attached),
+    ready: needs.filter(need => need.is_attached and need.model_ids.is_empty()),
     freed: needs.filter(
       need => not need.model_ids.is_empty() and need.model_ids.all(id => dropping.has(id))
     ),

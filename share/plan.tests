@@ -4,10 +4,11 @@ type Small = Int where 1 <= it <= 4
 
 fn ids(numbers: [Int]) -> List<ModelId> { numbers.map(number => ModelId(number)) }
 
-fn need(id: Int, models: [Int]) -> Need {
+fn need(id: Int, models: [Int], is_attached: Bool = true) -> Need {
   Need {
     quirk: QuirkRef { id: QuirkId(id), title: "Odd", is_retired: false },
     model_ids: ids(models),
+    is_attached,
   }
 }
 
@@ -19,6 +20,12 @@ test "a workaround is freed only when all of its models go" {
   expect numbers_of(plan.ready) == [3] and numbers_of(plan.freed) == [2, 5]
   expect numbers_of(plan.held) == [4, 1]
   expect Plan(needs, []).freed.is_empty()
+}
+
+test "a workaround that's on no model is neither ready nor freed" {
+  plan = Plan([need(1, [], is_attached: false), need(2, []), need(3, [1])], ids([1]))
+  expect numbers_of(plan.unattached) == [1] and numbers_of(plan.ready) == [2]
+  expect numbers_of(plan.freed) == [3] and plan.held.is_empty()
 }
 
 test "a model's gain is what choosing it then frees" (

@@ -219,6 +219,7 @@ fn look(member: TestClient, plain: PlainBook) -> Screen {
     expect details.settings == settings_from(plain.quirk(id).workaround)
     expect reference.is_retired == plain.is_retired(id)
     expect listed.supported_count == plain.needing(id).size
+    expect listed.is_attached == plain.is_attached(id)
   }
 
   expect_same_advice(member, plain)
@@ -236,6 +237,7 @@ fn expect_same_advice(member: TestClient, plain: PlainBook) {
     == plain.models.keys().filter(id => plain.is_supported(id))
   expect outlook.needs.map(need => (Int(need.quirk.id), need.model_ids.map(id => Int(id))))
     == plain.quirks.keys().filter(id => not plain.is_retired(id)).map(id => (id, plain.needing(id)))
+  expect outlook.needs.all(need => need.is_attached == plain.is_attached(Int(need.quirk.id)))
 }
 
 // The entries of one change may come in any order.

@@ -18,7 +18,7 @@ fn with_book() -> TestClient {
   (tv, _, relic) = (add_model(lee, "TV"), add_model(lee, "Box"), add_model(lee, "Relic"))
   drop_now(lee, relic)
   _ = add_quirk(lee, "Stall", "a=1", on: [relic, tv])
-  _ = (add_quirk(lee, "Crash", "b=1"), add_quirk(lee, "Flicker", "c=1"))
+  _ = (add_quirk(lee, "Crash", "b=1", on: [relic]), add_quirk(lee, "Flicker", "c=1", on: [relic]))
   for title in ["Hiss", "Blur"] { retire_now(lee, add_quirk(lee, title, "d=1", on: [relic])) }
   lee
 }

@@ -94,7 +94,7 @@ fn PlainBook.allows(self, action: Action) -> Bool {
     :attach(quirks, _) => not quirks.any(id => @is_retired(id))
     :retire(quirks) => quirks.all(id => @needing(id).is_empty())
     :delete_model(id) => not @is_supported(id)
-    :delete_quirk(id) => @is_retired(id) and not @pairs.any((pair, _) => pair.0 == id)
+    :delete_quirk(id) => @is_retired(id) and not @is_attached(id)
     :detach(_, _) | :drop(_) | :restore(_) | :bring_back(_) => true
   }
 }
@@ -228,6 +228,8 @@ pub fn PlainBook.quirks_on(self, model: Int) -> List<Int> {
 fn PlainBook.retired_on(self, model: Int) -> List<(Int, PlainQuirk)> {
   @quirks_on(model).filter(id => @is_retired(id)).map(id => (id, @quirk(id)))
 }
+
+pub fn PlainBook.is_attached(self, quirk: Int) -> Bool { @pairs.any((pair, _) => pair.0 == quirk) }
 
 // The supported models that have the quirk.
 pub fn PlainBook.needing(self, quirk: Int) -> List<Int> {

@@ -107,8 +107,9 @@ test "a quirk that's on no model is listed apart, and Retire all leaves it" with
     anns = joined("ann").open_tab(address)
     expect rows(anns, ".unattached") == ["Q-3 Flicker"]
       and anns.count(css(".unattached button")) == 0
-    anns.click("Q-3 Flicker")
+    anns.click(css(".unattached a"))
     expect anns.texts(css(".facts .status")) == ["On no model"]
+    expect not anns.is_visible("Retire this workaround")
     pick(anns, "Find models", "Acme TV")
     anns.click("Attach")
     expect anns.texts(css(".facts .status")) == ["Needed"]

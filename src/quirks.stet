@@ -18,12 +18,16 @@ fn shown(quirk: Quirk) -> ShownQuirk {
   ShownQuirk { reference: quirk.reference(), details: quirk.details }
 }
 
-pub data ListedQuirk { quirk: ShownQuirk, supported_count: Int }
+pub data ListedQuirk { quirk: ShownQuirk, supported_count: Int, is_attached: Bool }
 
 export query list(user: User, db: State) -> List<ListedQuirk> {
-  access.quirks(db, user).map(quirk => ListedQuirk {
-    quirk: shown(quirk),
-    supported_count: db.model_ids_of(quirk.id).count(id => db.is_supported(id)),
+  access.quirks(db, user).map(quirk => {
+    attached = db.model_ids_of(quirk.id)
+    ListedQuirk {
+      quirk: shown(quirk),
+      supported_count: attached.count(id => db.is_supported(id)),
+      is_attached: not attached.is_empty(),
+    }
   })
 }
 

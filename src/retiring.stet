@@ -40,13 +40,21 @@ export query outlook(user: User, db: State) -> Outlook {
     }
   }
 
+  // And it says whether any model has it at all.
+  claim succeeds
+    and every need in result.needs { need.is_attached == meaning.is_attached(db, need.quirk.id) }
+
   supported = access.models(db, user).filter(model => model.is_supported)
   in_use = access.quirks(db, user).filter(quirk => not quirk.is_retired)
   Outlook {
     supported: supported.map(model => model.reference()),
-    needs: in_use.map(quirk => Need {
-      quirk: quirk.reference(),
-      model_ids: db.model_ids_of(quirk.id).filter(id => db.is_supported(id)),
+    needs: in_use.map(quirk => {
+      attached = db.model_ids_of(quirk.id)
+      Need {
+        quirk: quirk.reference(),
+        model_ids: attached.filter(id => db.is_supported(id)),
+        is_attached: not attached.is_empty(),
+      }
     }),
   }
 }

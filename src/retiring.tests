@@ -154,8 +154,10 @@ test "a lead drops a model, retires its workaround, and brings both back" with t
 test "an engineer isn't offered a lead's buttons, but can bring a workaround back" with test_tabs {
   play(() => {
     (ann, (lee, _)) = (joined("ann"), invited("lee", :lead))
-    (_, stall) = (add_model(ann, "TV"), add_quirk(ann, "Stall", "buffer=20"))
+    tv = add_model(ann, "TV")
+    stall = add_quirk(ann, "Stall", "buffer=20", on: [tv])
     expect not ann.open_tab("/models/1").is_visible("Drop this model")
+    drop_now(lee, tv)
     retire_now(lee, stall)
     tab = ann.open_tab("/quirks/1")
     tab.click("Bring it back")

@@ -8,7 +8,7 @@ import ../../src/sample
 import ./clash_cards { ClashCards, is_on_supported }
 import ./history_list { History }
 import ./layout { Shell }
-import ./planner_screen { Ready }
+import ./planner_screen { Ready, Unattached }
 
 const clashes_shown = 4
 
@@ -18,7 +18,8 @@ view OverviewScreen() at "/" in Shell {
   live outlook = await Server.retiring.outlook()
   live all_clashes = await Server.clashes.list()
   live pressing = @all_clashes.filter(is_on_supported)
-  live ready = Plan(@outlook.needs, []).ready.map(need => need.quirk)
+  live planned = Plan(@outlook.needs, [])
+  live ready = @planned.ready.map(need => need.quirk)
 
   <title>"Overview"</title>
   <main class="flow">
@@ -37,7 +38,11 @@ view OverviewScreen() at "/" in Shell {
           <dd>"{@outlook.supported.size}"</dd>
         </div>
         <div>
-          <dt><a href="/quirks?filter=status:needed,status:unneeded">"Workarounds in use"</a></dt>
+          <dt>
+            <a href="/quirks?filter=status:needed,status:unneeded,status:unattached">
+              "Workarounds in use"
+            </a>
+          </dt>
           <dd>"{@outlook.needs.size}"</dd>
         </div>
         <div>
@@ -57,6 +62,7 @@ view OverviewScreen() at "/" in Shell {
               <a href="/clashes">"See all {@pressing.size} clashes"</a>
             }
           </section>
+          <Unattached needs={@planned.unattached} is_lead={@is_lead}/>
         </div>
         <History heading="Latest changes" topic={:everything}/>
       </div>

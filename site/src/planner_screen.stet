@@ -67,6 +67,7 @@ view PlannerScreen(edit drop: Text = "") at "/retire" in Shell {
           dropping={@dropping}
           on.choose={choose(value)}
         />
+        <Unattached needs={@planned.unattached} is_lead={@is_lead}/>
       </div>
     </div>
   </main>
@@ -149,23 +150,36 @@ pub view Ready(quirks: List<QuirkRef>, is_lead: Bool) {
         </RetireButton>
       }
     </header>
-    <ul class="list" tabindex="-1">
-      for quirk in quirks {
-        <li>
-          <div><QuirkLink quirk={quirk}/></div>
-          if is_lead {
-            <RetireButton
-              quirks={[quirk]}
-              class="small"
-              aria-label="Retire {quirk_number(quirk.id)}"
-            >
-              "Retire…"
-            </RetireButton>
-          }
-        </li>
-      }
-    </ul>
+    <RetirableList quirks={quirks} is_lead={is_lead}/>
   </section>
+}
+
+// These are kept out of "Retire all", since a colleague may be about to attach them.
+pub view Unattached(needs: [Need], is_lead: Bool) {
+  if not needs.is_empty() {
+    <section class="unattached">
+      <h2>"On no model"</h2>
+      <p class="muted">
+        "These may still be waiting to be attached, so they aren't counted as ready."
+      </p>
+      <RetirableList quirks={needs.map(need => need.quirk)} is_lead={is_lead}/>
+    </section>
+  }
+}
+
+view RetirableList(quirks: List<QuirkRef>, is_lead: Bool) {
+  <ul class="list" tabindex="-1">
+    for quirk in quirks {
+      <li>
+        <div><QuirkLink quirk={quirk}/></div>
+        if is_lead {
+          <RetireButton quirks={[quirk]} class="small" aria-label="Retire {quirk_number(quirk.id)}">
+            "Retire…"
+          </RetireButton>
+        }
+      </li>
+    }
+  </ul>
 }
 
 const nearest_count = 5

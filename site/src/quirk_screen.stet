@@ -23,7 +23,8 @@ view QuirkScreen(id: Int) at "/quirks/{id}" in Shell {
   live found = await Server.clashes.of_quirk(QuirkId(id))
   live is_lead = await Server.account.is_lead()
   live supported_count = @attached.count(it => it.model.is_supported)
-  live quirk_standing = standing_of(@quirk.reference.is_retired, @supported_count)
+  live quirk_standing =
+    standing_of(@quirk.reference.is_retired, not @attached.is_empty(), @supported_count)
   live details = @quirk.details
   live demands = @details.settings.map(it => Demand {
     quirk: @quirk.reference,
@@ -50,8 +51,11 @@ view QuirkScreen(id: Int) at "/quirks/{id}" in Shell {
         } else {
           <a class="button" href="/quirks/{id}/edit"><Icon name={icons.pencil}/>"Edit"</a>
         }
-        if @is_lead and @quirk_standing is :unneeded {
-          <RetireButton quirks={[@quirk.reference]} class="primary">
+        if @is_lead and @quirk_standing is :unneeded | :unattached {
+          <RetireButton
+            quirks={[@quirk.reference]}
+            class={if @quirk_standing is :unneeded { "primary" } else { "" }}
+          >
             "Retire this workaround"
           </RetireButton>
         }
@@ -61,6 +65,9 @@ view QuirkScreen(id: Int) at "/quirks/{id}" in Shell {
       :needed => {}
       :unneeded => <p class="alert warning">
         "No supported model needs this workaround, so a lead can retire it."
+      </p>
+      :unattached => <p class="alert">
+        "This workaround is on no sheet until it's attached to a model."
       </p>
       :retired => <p class="alert">
         "This workaround has been retired, and is on no sheet. Bring it back to edit or attach it."

@@ -30,7 +30,7 @@ fn row_for(listed: ListedQuirk) -> Row {
     title: quirk.details.title,
     area: quirk.details.area,
     models: listed.supported_count,
-    status: standing_of(quirk.reference.is_retired, listed.supported_count),
+    status: standing_of(quirk.reference.is_retired, listed.is_attached, listed.supported_count),
     settings: quirk.details.settings.map(setting => setting.name).join(", "),
     text: "{quirk.details.ticket} {quirk.details.description}",
   }

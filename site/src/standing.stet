@@ -3,11 +3,15 @@
 pub table Standing | label: Str        | tone: Literal {
   needed           | "Needed"          | "primary"
   unneeded         | "Ready to retire" | "warning"
+  unattached       | "On no model"     | "muted"
   retired          | "Retired"         | "muted"
 }
 
-pub fn standing_of(is_retired: Bool, supported_count: Int) -> Standing {
-  if is_retired { :retired } else if supported_count > 0 { :needed } else { :unneeded }
+pub table standing_of(is_retired: Bool, is_attached: Bool, supported_count: Int) -> Standing {
+  true | _     | _ => :retired
+  _    | false | _ => :unattached
+  _    | _     | 0 => :unneeded
+  _    | _     | _ => :needed
 }
 
 pub view StandingStatus(standing: Standing) {
