@@ -76,6 +76,7 @@ code.value {
 .setting-row { display: grid; grid-template-columns: 3fr auto 2fr auto; align-items: baseline; gap: 0.5rem }
 .setting-row input { width: 100%; min-width: 0; font-family: var(--font-mono, monospace) }
 .setting-row > button { align-self: start }
+.setting-row .field-error { overflow-wrap: anywhere }
 .sheet td { padding-block: 0.625rem; vertical-align: baseline }
 .sheet tr:has(.is-clash) { --row-background: var(--destructive-soft) }
 

@@ -54,6 +54,17 @@ test "no screen cuts off what it says, on a laptop or on a phone" with test_tabs
           cut_off.push("{address} at {width}")
         }
       }
+
+      // A refusal repeats the value.
+      tab.visit("/quirks/1/edit")
+      tab.type("Value 1", "9".repeat(200))
+      tab.click("Save")
+      if tab.overflows_horizontally(css("html, .field-error"))
+          or tab.count(css(".field-error")) != 1 {
+        cut_off.push("a refused value at {width}")
+      }
+
+      tab.click("Cancel")
     }
 
     expect cut_off == []
