@@ -1,6 +1,7 @@
 // What a setting's value means to a player. The book can't know whether 1.10 is a number or a
 // version, so whoever writes such a value has to say.
 import server/account
+import ./quirk { SettingValue }
 
 // How a value is written in a download: as a Boolean or a number, or else as a string.
 pub type Sent = bare(Text) | string(Text)
@@ -8,9 +9,25 @@ pub type Sent = bare(Text) | string(Text)
 // A value that can't be saved, but is already in the book goes out as a string, exactly as it was
 // typed.
 pub fn sent(value: Str) -> Sent {
+  claim if is_misleading(value) { result == :string(value) }
+
   if is_plain(value) { return :bare(value) }
   if inside_quotes(value) is some(inside) and needs_quotes(inside) { return :string(inside) }
   :string(value)
+}
+
+// The harms to rule out are a lookalike that becomes a string unasked, and two values that clash on
+// a sheet though a player would get the same from both.
+pub proof fn only_quotes_make_a_lookalike_text(value: Str) {
+  claim if not is_misleading(value) and sent(value) is :string(text) and is_lookalike(text) {
+    value == "\"{text}\""
+  }
+}
+
+pub proof fn different_values_are_sent_differently(one: SettingValue, other: SettingValue) {
+  claim if not is_misleading(one) and not is_misleading(other) and sent(one) == sent(other) {
+    one == other
+  }
 }
 
 pub fn can_be_saved(value: Str) -> Bool { is_legible(value) and not is_misleading(value) }

@@ -2,8 +2,9 @@
 // themselves, so that a mistake in how the code finds its rows can't be in the claims too.
 import server/backend { Tx }
 import ../share/model { ModelId, ModelRef }
-import ../share/quirk { QuirkId, QuirkRef }
+import ../share/quirk { QuirkDetails, QuirkId, QuirkRef }
 import ../share/sheet { Demand, Line }
+import ../share/value { is_misleading }
 import ./roles { Role }
 import ./state { State }
 
@@ -76,6 +77,11 @@ pub spec fn is_quirk_as_seen(db: State, seen: QuirkRef) -> Bool {
     and quirk.revision == seen.revision
     and quirk.is_retired == seen.is_retired
     and quirk.details.title == seen.title
+}
+
+// Whether none of the workaround's values could mislead a player.
+pub spec fn is_clear(details: QuirkDetails) -> Bool {
+  every setting in details.settings { not is_misleading(setting.value) }
 }
 
 pub spec fn is_lead(tx: Tx) -> Bool { tx.role >= Role.lead.rank() }

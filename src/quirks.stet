@@ -52,6 +52,7 @@ export mutation add(user: User, edit db: State, edit tx: Tx, new: NewQuirk) -> Q
   claim if succeeds {
     db.quirks.row(result) is some(saved)
       and are_as_typed(saved.details.settings, new.details.settings)
+      and meaning.is_clear(saved.details)
       and attachments.has_gained(old db, db, [result], new.model_ids)
   }
 
@@ -97,6 +98,8 @@ spec fn are_as_typed(saved: [Setting], typed: [Setting]) -> Bool {
 // Returns what was typed without stray spaces, or refuses it. `within` says where the details are
 // in the form's draft, so that a refusal is shown at its field.
 fn accepted(db: State, id: QuirkId, typed: QuirkDetails, within: Str = "") -> QuirkDetails {
+  claim if succeeds { meaning.is_clear(result) }
+
   check_settings(db, id, typed.settings, within)
   QuirkDetails {
     ..typed,
@@ -123,10 +126,16 @@ pub fn wrong_setting_count() -> calls.CallError {
 }
 
 fn check_settings(db: State, id: QuirkId, settings: [Setting], within: Str) {
+  claim if succeeds {
+    every setting in settings { not is_misleading(unicode.trim(setting.value)) }
+  }
+
   if not (1 <= settings.size <= max_settings) { fail wrong_setting_count() }
 
   var keys = Set<Text>(), rows = Set<Int>()
   for i, setting in settings {
+    invariant every done in 0..i { not is_misleading(unicode.trim(settings[done].value)) }
+
     field = "{within}settings[{i}].name"
     if not rows.add(setting.row) {
       fail calls.invalid("Two rows have got mixed up. Reload the page.")

@@ -88,7 +88,8 @@ pub State is saved_state.Stored {
         or now.details.settings.all(setting => not is_misleading(setting.value))
     })
 
-    tx.guard_rule("no misleading value is saved", are_clear)
+    kept_clear = tx.keeps_rule("no misleading value is saved", are_clear)
+    proved require kept_clear
 
     // A decision sends the revision that was on the screen, so this is what shows that it's old.
     are_revised = models.all_changes(before.models, (_, old_model, new_model) => {

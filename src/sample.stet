@@ -4,6 +4,7 @@ import server/backend { Tx, User }
 import ../share/model { Kind, Maker, ModelDetails, ModelId, ModelName, Platform, Year }
 import ../share/quirk { Area, QuirkDetails, QuirkId, Setting }
 import ./access
+import ./meaning
 import ./models
 import ./quirks { NewQuirk }
 import ./state { State }
@@ -28,6 +29,10 @@ export mutation load(user: User, edit db: State, edit tx: Tx) {
 
   for fault in faults() {
     invariant every id: QuirkId { db.quirks.row(id)?.is_retired != true }
+    invariant every id: QuirkId {
+      if db.quirks.row(id) is some(quirk) { meaning.is_clear(quirk.details) }
+    }
+
     invariant are_newly_numbered(old db, db)
 
     model_ids = fault.devices.map(device => ids[Int(device)])
