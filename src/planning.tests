@@ -116,6 +116,21 @@ test "a quirk that's on no model is listed apart, and Retire all leaves it" with
   })
 }
 
+test "Retire all is withdrawn if a colleague takes one of its quirks off its last model"
+    with test_tabs {
+  play(() => {
+    (lee, ann) = (with_new_quirk(), joined("ann"))
+    ann.send(Server.attachments.add([QuirkId(3)], [ModelId(1)]))
+    tab = lee.open_tab("/retire")
+    tab.click("Retire all 3")
+    link = ann.send(Server.attachments.of_quirk(QuirkId(3)))[0].link
+    ann.send(Server.attachments.remove(Seen.of(link)))
+    expect becomes_true(15s, () => tab.count(css("dialog")) == 0)
+    expect tab.is_visible("Retire all 2") and rows(tab, ".unattached") == ["Q-3 Flicker"]
+    expect not [1, 2, 3].any(id => is_retired(lee, QuirkId(id)))
+  })
+}
+
 test "a lead can retire a quirk that's on no model by itself" with test_tabs {
   play(() => {
     lee = with_new_quirk()

@@ -72,6 +72,16 @@ def check(wanted):
     assert len(timed("quirks/list")) == len(timed("retiring/outlook")["needs"]) == QUIRKS
 
 
+def check_long_values():
+    def quirk(value):
+        settings = [{"row": row, "name": f"v{row}", "value": value} for row in range(30)]
+        return {"details": {"title": "Long", "settings": settings}}
+
+    assert refusal("quirks/add", new=quirk("0" * 200)) == 'Write 0 for a number, or "%s" for text.' % ("0" * 200)
+    quirk_id = timed("quirks/add", new=quirk('"' + "9" * 198 + '"'))
+    assert [need["quirk"]["id"] for need in call("retiring/outlook")["needs"] if not need["is_attached"]] == [quirk_id]
+
+
 def check_long_lists():
     """Fills each list that a call takes. Work that outgrew its request would hit the server's time limit."""
     models = call("models/choices")
@@ -87,6 +97,8 @@ def check_long_lists():
     assert len(call("attachments/of_quirk", id=1)) == MODELS
     timed("support/drop", seen=models * 20)
     timed("retiring/retire", seen=[call("quirks/one", id=quirk_id)["reference"]] * 10_000)
+    retired = call("quirks/one", id=quirk_id)["reference"]
+    assert refusal("deleting/delete_quirk", seen=retired).count("Acme TV") == MODELS
 
 
 with tempfile.TemporaryDirectory() as data:
@@ -96,6 +108,7 @@ with tempfile.TemporaryDirectory() as data:
         wait_until_ready()
         call("account/sign_in", email=EMAIL, password=PASSWORD)
         check(fill())
+        check_long_values()
         check_long_lists()
     finally:
         server.terminate()
