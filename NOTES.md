@@ -3,13 +3,8 @@
 ## Open questions
 The brief is silent on these. Each says what the app does until the owner decides otherwise.
 
-1. **May a lead overrule a clash?** Today nobody can. A clash ends only when someone changes a workaround, or takes a quirk off the model. Until then the model's sheet gives that setting no value.
-2. **What if a dropped model is supported again, after its workarounds were retired?** They come back into use with it. The lead is shown which, and has to agree.
-3. **Who may join?** Only people who are invited, since a team's list of device faults is often confidential.
-4. **May a retired quirk be taken off a dropped model?** Today anyone may, and it then doesn't come back if that model is supported again. Instead, it could have to be brought back first.
-5. **Should a setting be renamed across the whole book?** Today, once two quirks spell it `maxbuffer`, neither can be corrected to `maxBuffer` while the other has it, even if that one is retired. They have to go by way of a third name.
-6. **Do dots in a name mean nesting?** Today they don't, so `abr = false` and `abr.maxHeight = 720` don't clash, and the download's names are flat.
-7. **Should there be a limit on what one person can add?** Today there's none, and the history is kept for good. A script can attach every quirk to every model in one call, which holds up other saves for seconds.
+1. **Should `-0` be refused?** Today it's a plain number, and is downloaded as `-0`. It clashes with `0`, though many players read the two alike.
+2. **Should the server refuse to retire a quirk that's on no model along with others?** Today only the page leaves it out of "Retire all". So one that's taken off its last dropped model just as the lead confirms is still retired.
 
 ## Rules that always hold
 
@@ -52,20 +47,31 @@ A *lookalike* is true or false in any capitals, or digits with at most one point
 - Every change to the book is in its history, under the name of whoever made it, and the history is never rewritten.
 
 ## Other rules
+
+### Decided by the owner
+- Nobody overrules a clash. It ends only when someone changes a workaround, or takes a quirk off the model.
+- A model that's supported again brings back its retired workarounds. The lead is shown which, and has to agree.
+- People join by invitation.
+- Anyone may take a retired quirk off a dropped model. It then doesn't come back with that model.
+- A spelling that two quirks share, even if one is retired, is corrected by way of a third name.
+- Dots don't mean nesting. So `abr = false` and `abr.maxHeight = 720` don't clash, and the download's names are flat.
+- There's no limit on what one person adds.
+
+### The rest
 - A new model is supported until a lead drops it.
 - A model can't be given another's maker and name, whatever their capitals, their spacing or any invisible characters. Letters of different alphabets that look alike still make different names.
 - A quirk's number, such as Q-7, is never given to another quirk.
 - Setting names that differ only in capitals, `_` or `-` are the same setting, so the second spelling is refused.
-- Values are compared as they're written, apart from spaces at either end. So `30` and `"30"` clash.
-- A value is refused if it has a character that can't be seen, such as a zero-width space, or a tab or a no-break space inside it.
 - While a setting is typed twice, or has a value that would be refused, the editor warns of no clash over it, since the workaround can't be saved like that.
 - A quirk that's in use and on no model at all has the status "On no model". The overview and the planner list these apart, and leave them out of what's ready and out of "Retire all". A lead can still retire one by itself.
 - A retired quirk can't be edited. It keeps its dropped models as a record of what it was for, unless someone takes it off them.
 - Deleting a model takes its attachments off, and each of those is in the history.
 - A new quirk that hasn't been saved is kept on the device, with its models.
+- Values are compared as they're written, apart from spaces at either end. So `30` and `"30"` clash.
+- A value is refused if it has a character that can't be seen, such as a zero-width space, or a tab or a no-break space inside it.
 - In a downloaded sheet, `true`, `false` and plain numbers have no quotes. A plain number has at most 15 characters, no `+`, digits on both sides of any point, and no zero that adds nothing.
 - Any other lookalike is refused at its field. The message offers its plain form, if it has one, and the value in double quotes.
-- A lookalike in double quotes is text, and is downloaded without the extra quotes. `""` is empty text. The quotes count toward a value's 200 characters.
+- A lookalike in double quotes is text, and is downloaded without the extra quotes. `""` is empty text. That goes for one that's already saved too. The quotes count toward a value's 200 characters.
 - Anything else in one pair of double quotes, with none inside, is refused as needing no quotes. Every other value is text, as typed.
 - A value that's already saved and would now be refused is downloaded as text, exactly as typed, and its sheets and its quirk's screen warn of that. Any edit to the quirk has to put it right.
 - A lead can load a made-up sample, but only into a book with no models and no quirks.

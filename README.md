@@ -26,13 +26,15 @@ Open http://127.0.0.1:8081 and sign in with those. The overview offers a sample 
     stet accept            # records the stored types, after they change
 
 ## What's proved, and what's only tested
-The proofs take Stet's store and libraries at their word. They stop at what the server answers, and at the plan that share/plan.stet makes of it. The rest of the page, and the JSON file, are only tested.
+The proofs take Stet's store and libraries at their word. They stop at what the server answers, at the plan that share/plan.stet makes of it, and at what share/value.stet says to send for a value. The rest of the page, and writing the JSON file, are only tested.
 
 **Proved for every mutation,** including any that's added later, and in any order:
 - No supported model is ever attached to a retired workaround, so a colleague's late attachment counts.
 - While a quirk is retired, it isn't edited or attached to anything.
 - Only a lead drops a model, supports one again, retires a workaround, or deletes a model or a quirk. That each account has the right role is only tested.
 - A supported model or a workaround that's in use is never deleted.
+- A quirk is never deleted while any model has it.
+- A quirk isn't added or edited with a misleading value, such as `False` or `"reload"`. Which values count as those is only tested.
 - Each change to a model or a quirk raises its revision, which is how an old screen is recognized.
 - A model or a quirk keeps its number, and no number is given out twice.
 - The history is only added to, and in the caller's name.
@@ -45,16 +47,17 @@ The proofs take Stet's store and libraries at their word. They stop at what the 
 | The list of clashes, and a quirk's own | Each clash on each model is listed under that model, with every quirk that asks for the setting. Nothing that's listed is false | That a clash is listed just once, and the counts in the tables |
 | The count of clashes | It isn't 0 while a supported model has a clash | The exact number |
 | The editor's warning | If the server answers, it names each other quirk that any of the settings goes against, on each of the models | That it does answer, and warns of nothing else |
-| The planner | It gets every workaround that's in use, each with exactly the supported models that are attached to it. A plan frees one exactly when some model needs it and all such models are chosen | That the page passes on the right models, and the "frees 2" hints |
+| The planner | It gets every workaround that's in use, each with exactly the supported models that are attached to it. A plan frees one exactly when some model needs it and all such models are chosen. It calls one ready exactly when some model has it and no supported one does, and lists apart just those that no model has | That the page passes on the right models, what "Retire all" sends, the statuses, and the "frees 2" hints |
 | Retiring | It's accepted exactly when a lead asks, no supported model needs any of the quirks, and each is as they saw it. Just those are then retired | What the lead is told |
 | Dropping | It's accepted exactly when a lead asks and each model is as they saw it. Just those are then dropped | What the lead is told |
-| Bringing a quirk back, or deleting one | It's accepted exactly when the quirk is as it was seen, and for deleting, when it's retired and a lead asks. It's then back, or gone | That no other quirk is touched |
+| Bringing a quirk back, or deleting one | It's accepted exactly when the quirk is as it was seen, and for deleting, when it's retired, no model has it and a lead asks. It's then back, or gone | That no other quirk is touched, and which models the lead is told of |
 | Supporting a model again, or deleting one | It's only accepted if the model is as the lead saw it. They were shown each workaround that comes back, or each quirk that the model loses | That a fair request is accepted, and that no other model is touched |
 | Editing a model or a quirk | It's only accepted if the form began from what's saved | That a fair edit is accepted, that no other is touched, and that the fields other than settings are saved as typed |
 | Saving a workaround | Its names and values are saved as they were typed, apart from spaces at either end of a value | That a fair one is accepted |
+| Sending a value | Of those that can be saved, a lookalike is sent as a string only if it's in quotes, and no two are sent alike. An old misleading one is sent as a string, exactly as typed | What counts as a lookalike or a plain number, what a refusal offers, and the warning of an old value |
 | Attaching, or adding a quirk | If it's accepted, each of the quirks is then on each of the models, and no other attachment comes or goes | That a fair request is accepted |
 | Taking a quirk off a model | If it's accepted, just that attachment goes | That a fair request is accepted, and one from an old screen isn't |
-| Keeping the attachments | None is lost when something is edited, dropped, retired, brought back or supported again. Deleting a model or a quirk removes only its own | |
+| Keeping the attachments | None is lost when something is edited, dropped, retired, brought back or supported again. Deleting a model removes only its own, and deleting a quirk removes none | |
 
 **Checked on every change, and tested, but not proved:**
 - A setting has one spelling, and a workaround has 1 to 30 settings and names none twice. The search for another spelling is proved to miss none, but which names count as alike is only tested.
@@ -65,11 +68,11 @@ The proofs take Stet's store and libraries at their word. They stop at what the 
 
 **Only tested:** accounts, that visitors and people who have left see nothing, and that engineers can't tell anyone's email address.
 
-The tests include races between two people, lost replies and crashes. src/book.tests has three people take made-up steps from screens that go out of date, and compares the server with a plain model of the book after each. test/large_book.py runs the built server on 500 models, 1,000 quirks and 20,000 attachments, where the slowest query took about a tenth of a second. Timed by hand in Chromium at that size, each main screen opened in under a second.
+The tests include races between two people, lost replies and crashes. src/book.tests has three people take made-up steps from screens that go out of date, and compares the server with a plain model of the book after each. src/quirks.tests takes 11,110 short values from saving to the download, and some scenes start from src/old_book/, which earlier builds saved. test/large_book.py runs the built server on 500 models, 1,000 quirks and 20,000 attachments, where the slowest query took about a tenth of a second. Timed by hand in Chromium at that size, each main screen opened in under a second.
 
 ## Finding your way
 - src/ is the server. Start with state.stet, rules.stet and access.stet. meaning.stet defines the words that the claims use. No table is `Private`, since everyone who is signed in may read the whole book.
-- share/ is what the page uses too, including sheet.stet and plan.stet.
+- share/ is what the page uses too, including sheet.stet, value.stet and plan.stet.
 - site/src/ is the page, which starts in app.stet.
 
 The page uses Stet's data table, code view, dialogs, tabs, toasts, comboboxes and command palette. It leaves out these parts:

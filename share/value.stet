@@ -6,8 +6,7 @@ import ./quirk { SettingValue }
 // How a value is written in a download: as a Boolean or a number, or else as a string.
 pub type Sent = bare(Text) | string(Text)
 
-// A value that can't be saved, but is already in the book goes out as a string, exactly as it was
-// typed.
+// An old value that would now be refused goes out as a string, exactly as it was typed.
 pub fn sent(value: Str) -> Sent {
   claim if is_misleading(value) { result == :string(value) }
 
