@@ -1,10 +1,9 @@
 # Notes
 
 ## Open questions
-The brief is silent on these. Each says what the app does until the owner decides otherwise.
+The brief and the tickets are silent on this. It says what the app does until the owner decides otherwise.
 
-1. **Should `-0` be refused?** Today it's a plain number, and is downloaded as `-0`. It clashes with `0`, though many players read the two alike.
-2. **Should the server refuse to retire a quirk that's on no model along with others?** Today only the page leaves it out of "Retire all". So one that's taken off its last dropped model just as the lead confirms is still retired.
+1. **Should the page also warn of lapses before a quirk is retired or brought back, or a model is supported again?** Today it doesn't, though each can lapse a ruling on a dropped model, or on the one that's coming back. The lapse is in the history and on the sheet.
 
 ## Rules that always hold
 
@@ -17,19 +16,27 @@ The brief is silent on these. Each says what the app does until the owner decide
 | Bring a retired workaround back | | yes | yes | yes |
 | Drop a model, or support it again | | | yes | yes |
 | Retire a workaround | | | yes | yes |
+| Rule on a clash, and replace or withdraw anyone's ruling | | | yes | yes |
 | Delete a dropped model or a retired quirk | | | yes | yes |
 | See email addresses, and invite or disable engineers | | | yes | yes |
 | Give out roles | | | | yes |
 
 ### Sheets and clashes
 - A model's sheet has every setting that its quirks ask for, apart from retired ones, and nothing else.
-- When two of a model's quirks want different values for a setting, that's a clash, and it's shown with every quirk that asks for the setting.
-- A clash is never settled by what was saved last, or by a majority. The setting has no value, on the screen or in the download.
+- When two of a model's quirks want different values for a setting, that's a clash. Ruled or open, it's shown with every quirk that asks for the setting.
+- A clash is never settled by what was saved last, or by a majority. Unless a ruling stands, the setting has no value, on the screen or in the download.
 - A clash can't hide behind capitals, `_` or `-`: the book has one spelling for each setting. Any other difference, such as a typo, makes another setting.
 - A workaround has at least one setting, and names none twice.
 
+### Rulings
+A setting's *demands* on a model are the quirks in use there that ask for it, each with its value.
+- A setting whose quirks disagree has a value only if a lead ruled that value for that model, seeing exactly those demands, and they haven't changed since.
+- So a ruling lapses the moment that its demands change, and at no other time. Undoing the change doesn't revive it.
+- A ruling changes no other setting, no other model's sheet, and nothing about what can be retired.
+- Ruling, replacing and withdrawing are refused, for all of the ticked models, if the demands or the ruling on any differ from what the lead saw. The lead is told which.
+
 ### Values
-A *lookalike* is true or false in any capitals, or digits with at most one point and perhaps `+` or `-` in front.
+A *lookalike* is true or false in any capitals, or digits with at most one point and perhaps `+` or `-` in front. These rules cover a ruling's value too.
 - No newly saved lookalike is downloaded as a string unless it was typed in quotes.
 - Two newly saved values are downloaded alike only if they're written alike.
 
@@ -49,7 +56,14 @@ A *lookalike* is true or false in any capitals, or digits with at most one point
 ## Other rules
 
 ### Decided by the owner
-- Nobody overrules a clash. It ends only when someone changes a workaround, or takes a quirk off the model.
+- A lead may rule on a clash, for any of its models, with one side's value or a compromise, and a reason of up to 500 characters. Any lead may replace the ruling, or withdraw it, which reopens the clash.
+- Ruled clashes are listed apart from open ones. Every count of clashes, and the overview's list, takes only open ones.
+- A download has a ruled setting in `settings` and in `rulings`, with the lead's name, and not in `clashes`. With no standing ruling it has no `rulings`.
+- Until someone rules again, a sheet shows a lapsed ruling whenever its setting clashes, and a lead can start from it.
+- Before a quirk is saved, attached or taken off, the page names the rulings that would lapse, and the person may go ahead. The editor doesn't warn of a clash whose ruling would still stand.
+- A model's history has each ruling, replacement, withdrawal and lapse. A lapse is in the name of whoever caused it.
+- `-0` is a plain number, so it clashes with `0`.
+- A quirk that's taken off its last model just as the lead confirms "Retire all" may be retired, since anyone can bring it back.
 - A model that's supported again brings back its retired workarounds. The lead is shown which, and has to agree.
 - People join by invitation.
 - Anyone may take a retired quirk off a dropped model. It then doesn't come back with that model.
@@ -62,10 +76,13 @@ A *lookalike* is true or false in any capitals, or digits with at most one point
 - A model can't be given another's maker and name, whatever their capitals, their spacing or any invisible characters. Letters of different alphabets that look alike still make different names.
 - A quirk's number, such as Q-7, is never given to another quirk.
 - Setting names that differ only in capitals, `_` or `-` are the same setting, so the second spelling is refused.
-- While a setting is typed twice, or has a value that would be refused, the editor warns of no clash over it, since the workaround can't be saved like that.
+- While a setting is typed twice, or has a value that would be refused, the editor warns of no clash or lapse over it, since the workaround can't be saved like that.
 - A quirk that's in use and on no model at all has the status "On no model". The overview and the planner list these apart, and leave them out of what's ready and out of "Retire all". A lead can still retire one by itself.
 - A retired quirk can't be edited. It keeps its dropped models as a record of what it was for, unless someone takes it off them.
-- Deleting a model takes its attachments off, and each of those is in the history.
+- Deleting a model takes its attachments off, and each of those is in the history. Its rulings go too, with no entries of their own. It's refused if its standing rulings aren't those that the lead saw.
+- A ruling isn't refused because a model or a quirk was renamed meanwhile, or because the demands changed and changed back before it arrived.
+- A lapsed ruling can't be withdrawn. Ruling again takes its place for good, so it doesn't show again if the new one is withdrawn.
+- The page looks for rulings that would lapse when the button is pressed. One that's made after that lapses with no warning.
 - A new quirk that hasn't been saved is kept on the device, with its models.
 - Values are compared as they're written, apart from spaces at either end. So `30` and `"30"` clash.
 - A value is refused if it has a character that can't be seen, such as a zero-width space, or a tab or a no-break space inside it.
