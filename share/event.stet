@@ -13,6 +13,9 @@ pub table Deed | verb: Str {
   restored     | "brought back support for"
   retired      | "retired"
   brought_back | "brought back"
+  ruled        | "ruled on a clash on"
+  replaced     | "replaced a ruling on"
+  withdrew     | "withdrew a ruling on"
 }
 
 // `details` says what an edit changed, as in "buffer: 20 → 30".

@@ -1,16 +1,36 @@
 // Assembles a settings sheet from some quirks' workarounds. Nothing here knows when a quirk was
 // saved, and the claims hold for any order, so no value can win by coming last.
 import ./quirk { QuirkId, QuirkRef, Setting }
+import ./ruling { ShownRuling, Wish }
 
 pub data Workaround { quirk: QuirkRef, settings: List<Setting> }
 
 // One quirk's wish for one setting.
 pub data Demand { quirk: QuirkRef, setting: Text, value: Text }
 
-// `value` is none if the demands clash.
-pub data Line { key setting: Text, value: Text?, demands: List<Demand> }
+pub fn Demand.wish(self) -> Wish { Wish { quirk_id: @quirk.id, value: @value } }
 
-pub fn Line.is_clash(self) -> Bool { @value is none }
+// `value` is none if the demands clash, unless a ruling stands. Only a clash has a `ruling`, which
+// may have lapsed.
+pub data Line {
+  key setting: Text,
+  value: Text?,
+  demands: List<Demand>,
+  ruling: ShownRuling? = none,
+}
+
+pub fn Line.is_clash(self) -> Bool { @is_open() or @ruling is not none }
+
+pub fn Line.is_open(self) -> Bool { @value is none }
+
+// An assembled line, as it is on a model that has this ruling for its setting.
+pub fn Line.under(take self, ruling: ShownRuling?) -> Line {
+  if @is_open() and ruling is some(made) {
+    return Line { ..self, value: if made.stands() { some(made.value) } else { none }, ruling }
+  }
+
+  self
+}
 
 pub fn Line.involves(self, id: QuirkId) -> Bool { @demands.any(demand => demand.quirk.id == id) }
 

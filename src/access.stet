@@ -5,10 +5,12 @@ import extra/text_order
 import server/backend { Tx, User }
 import ../share/model { ModelId }
 import ../share/quirk { QuirkId, quirk_number }
+import ../share/ruling { ShownRuling }
 import ../share/sheet { Demand, Workaround }
+import ./account
 import ./meaning
 import ./roles { Role }
-import ./state { Model, Quirk, State }
+import ./state { Model, Quirk, State, ruling_key }
 
 // `deed` finishes the sentence "Only a lead can …".
 pub fn check_lead(tx: Tx, deed: Str) {
@@ -101,4 +103,16 @@ pub fn quirk_in_use(db: State, user: User, id: QuirkId) -> Quirk {
   }
 
   saved
+}
+
+// The model's ruling for the setting, whether it stands or has lapsed.
+pub fn ruling_on(db: State, _user: User, id: ModelId, setting: Str) -> ShownRuling? {
+  saved = try db.rulings.get(ruling_key(id, setting))
+  ShownRuling {
+    reference: saved.reference(),
+    value: saved.value,
+    reason: saved.reason,
+    author: account.name_of(db, saved.user_id),
+    at: saved.at,
+  }
 }

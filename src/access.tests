@@ -1,8 +1,8 @@
 import calls { Edit, Seen }
 import server/access_test { Customer }
-import server/scenarios { anonymous }
+import server/scenarios { TestClient, anonymous }
 import server/two_worlds
-import ../share/model { ModelDetails }
+import ../share/model { ModelDetails, ModelId }
 import ../share/quirk { QuirkDetails }
 import ./account { joined, signed_in }
 import ./deleting { ModelDeletion }
@@ -10,6 +10,7 @@ import ./main { play }
 import ./models { add_model }
 import ./people { invited }
 import ./quirks { NewQuirk, add_quirk, settings_from }
+import ./rulings { TickedClash, clash_now }
 import ./sample
 import ./support { Comeback, comeback_now, model_now }
 
@@ -27,6 +28,7 @@ test "each route keeps users apart" with scenarios {
     :shared("/_calls/models/*"),
     :shared("/_calls/quirks/*"),
     :shared("/_calls/retiring/*"),
+    :shared("/_calls/rulings/*"),
     :shared("/_calls/sample/*"),
     :shared("/_calls/sheets/*"),
     :shared("/_calls/support/*"),
@@ -47,8 +49,11 @@ test "only leads can tell what a member's email address is" with scenarios {
     )
 
     // The test can't get these calls to work by itself.
-    restoring = Server.support.restore(comeback_now(bo, add_model(bo, "TV")))
+    tv = add_model(bo, "TV")
+    restoring = Server.support.restore(comeback_now(bo, tv))
+    clash = new_clash(bo, tv)
     for outsider in [copy bo, anonymous()] {
+      try_ruling(outsider, clash)
       _ = outsider.post_call(restoring)
       _ = outsider.post_call(Server.sample.load())
     }
@@ -69,8 +74,9 @@ test "neither a visitor nor someone who has left can tell what's in the book" wi
     )
 
     // The test can't get these calls to work by itself.
-    model = model_now(admin, tv)
+    (model, clash) = (model_now(admin, tv), new_clash(admin, tv))
     for outsider in [copy leaver, anonymous()] {
+      try_ruling(outsider, clash)
       _ = outsider.post_call(Server.deleting.delete_model(Seen.of(ModelDeletion {
         model,
         quirk_ids: [],
@@ -82,12 +88,22 @@ test "neither a visitor nor someone who has left can tell what's in the book" wi
   })
 }
 
+fn new_clash(member: TestClient, id: ModelId) -> Seen<TickedClash> {
+  for value in ["on", "off"] { _ = add_quirk(member, "Flicker", "hdr={value}", on: [id]) }
+  clash_now(member, [id], setting: "hdr")
+}
+
+fn try_ruling(outsider: TestClient, clash: Seen<TickedClash>) {
+  _ = outsider.post_call(Server.rulings.rule(clash, "on", "It works"))
+  _ = outsider.post_call(Server.rulings.withdraw(clash))
+}
+
 const only_for_the_team = """
   /_calls/* except /_calls/account/join /_calls/account/sign_in /_calls/reset/* /_calls/sign_out
   """
 
 const only_for_leads = """
-  /_calls/deleting/* /_calls/support/* /_calls/retiring/retire /_calls/sample/load
+  /_calls/deleting/* /_calls/support/* /_calls/retiring/retire /_calls/rulings/* /_calls/sample/load
   """
 
 // List what a lower role may use after `except`, so that a route that's added later is refused too.

@@ -2,7 +2,7 @@
 // themselves, so that a mistake in how the code finds its rows can't be in the claims too.
 import server/backend { Tx }
 import ../share/model { ModelId, ModelRef }
-import ../share/quirk { QuirkDetails, QuirkId, QuirkRef }
+import ../share/quirk { QuirkDetails, QuirkId, QuirkRef, spelling_key }
 import ../share/sheet { Demand, Line }
 import ../share/value { is_misleading }
 import ./roles { Role }
@@ -60,6 +60,12 @@ pub spec fn has_clash(db: State, model_id: ModelId, setting: Text) -> Bool {
         and one.value != other.value
     }
   }
+}
+
+// The value of the model's ruling for the setting, unless there's none or it has lapsed.
+pub spec fn ruled_value(db: State, model_id: ModelId, setting: Text) -> Text? {
+  ruling = try db.rulings.row((model_id, spelling_key(setting)))
+  if ruling.is_lapsed { none } else { ruling.value }
 }
 
 // Whether the model is saved just as a screen showed it. A change raises its revision (rules.stet).

@@ -156,7 +156,7 @@ fn check_settings(db: State, id: QuirkId, settings: [Setting], within: Str) {
   }
 }
 
-fn check_value(value: Str, field: Str) {
+pub fn check_value(value: Str, field: Str) {
   if not is_legible(value) {
     fail calls.invalid(
       "This has a character that can't be seen, perhaps from pasting. Clear it and type it again.",

@@ -4,7 +4,7 @@ import server/saved_state { Tx }
 import ../share/event { Deed, Event, Mention }
 import ../share/model { ModelDetails, ModelId }
 import ../share/quirk { QuirkDetails, QuirkId }
-import ./state { Entry, Model, Quirk, State }
+import ./state { Entry, Model, Quirk, Ruling, State }
 
 pub fn record(before: State, edit after: State, tx: Tx) {
   claim only_adds(old after, after, tx.user_id)
@@ -39,6 +39,12 @@ fn events_between(before: State, after: State) -> List<Event> {
   _ = after.attachments.all_changes(before.attachments, (key, _, now) => {
     deed = if now is none { Deed.detached } else { Deed.attached }
     events.push(attachment_event(before, after, deed, key))
+    true
+  })
+
+  _ = after.rulings.all_changes(before.rulings, (key, was, now) => {
+    // A deleted model's own entry stands for the rulings that went with it.
+    if after.models.get(key.0) is some(model) { events.append(ruling_events(model, was, now)) }
     true
   })
 
@@ -93,6 +99,24 @@ fn attachment_event(before: State, after: State, deed: Deed, key: (QuirkId, Mode
     model: (model else before.models.get(key.1)).map(model_mention),
     details: if model is none { ["The model was deleted"] } else { [] },
   }
+}
+
+fn ruling_events(model: Model, was: Ruling?, now: Ruling?) -> List<Event> {
+  ruling = (now else was) else return []
+  [
+    Event {
+      deed: ruling_deed(was?.is_lapsed, now?.is_lapsed),
+      model: model_mention(model),
+      details: ["{ruling.setting} = {ruling.value}", "Reason: {ruling.reason}"],
+    },
+  ]
+}
+
+// Either is none where there's no ruling.
+table ruling_deed(was_lapsed: Bool?, is_lapsed: Bool?) -> Deed {
+  _           | none => :withdrew
+  some(false) | _    => :replaced
+  _           | _    => :ruled
 }
 
 fn model_mention(model: Model) -> Mention {

@@ -12,6 +12,7 @@ import ./people
 import ./quirks
 import ./reset
 import ./retiring
+import ./rulings
 import ./sample
 import ./sheets
 import ./state { database }
@@ -36,6 +37,7 @@ pub fn add(edit router: backend.Router) {
   quirks.add_routes(edit router)
   reset.add_routes(edit router)
   retiring.add_routes(edit router)
+  rulings.add_routes(edit router)
   sample.add_routes(edit router)
   sheets.add_routes(edit router)
   support.add_routes(edit router)

@@ -15,8 +15,18 @@ pub State is saved_state.Stored {
   // Who may make which changes.
   fn rules(before: State, after: State, edit tx: saved_state.Tx) {
     // A new table won't compile until it's listed here.
-    State { names, models, quirks, attachments, history, last_model_id: _, last_quirk_id: _ } =
-      after
+    State {
+      names,
+      models,
+      quirks,
+      attachments,
+      rulings,
+      history,
+      last_model_id: _,
+      last_quirk_id: _,
+      last_ruling_number: _,
+    } = after
+
     is_lead = tx.role >= Role.lead.rank()
 
     only_own_name = names.all_changes(before.names, (member_id, _, _) => member_id == tx.user_id)
@@ -103,6 +113,23 @@ pub State is saved_state.Stored {
 
     kept_revising = tx.keeps_rule("each change raises a revision", are_revised)
     proved require kept_revising
+
+    none_ruled = rulings.all_changes(before.rulings, (_, _, _) => false)
+    kept_ruling = tx.keeps_rule("only a lead makes or removes a ruling", none_ruled or is_lead)
+    proved require kept_ruling
+
+    // A decision sends the number that was on the screen, so a changed ruling needs a new one.
+    are_new = after.last_ruling_number >= before.last_ruling_number
+      and rulings.all_changes(before.rulings, (_, _, new_ruling) => {
+        now = new_ruling else return true
+        before.last_ruling_number < now.number <= after.last_ruling_number
+          and now.user_id == tx.user_id
+          and can_be_saved(now.value)
+      })
+
+    kept_new =
+      tx.keeps_rule("a ruling has a new number, its maker's name and a clear value", are_new)
+    proved require kept_new
 
     is_only_added_to = history.all_changes(before.history, (_, old_entry, entry) => {
       old_entry is none and entry?.user_id == tx.user_id
@@ -210,13 +237,16 @@ fn is_sound(db: State, quirk_id: QuirkId, model_id: ModelId) -> Bool {
 }
 
 // Whether the history has a new entry about each model and quirk that changed, or that gained or
-// lost an attachment.
+// lost an attachment, or whose rulings changed.
 fn is_all_recorded(before: State, after: State) -> Bool {
   after.models.all_changes(before.models, (id, _, _) => is_model_recorded(before, after, id))
     and after.quirks.all_changes(before.quirks, (id, _, _) => is_quirk_recorded(before, after, id))
     and after.attachments.all_changes(before.attachments, (key, _, _) => {
       (not after.quirks.has(key.0) or is_quirk_recorded(before, after, key.0))
         and (not after.models.has(key.1) or is_model_recorded(before, after, key.1))
+    })
+    and after.rulings.all_changes(before.rulings, (key, _, _) => {
+      not after.models.has(key.0) or is_model_recorded(before, after, key.0)
     })
 }
 

@@ -24,7 +24,7 @@ export query of_model(user: User, db: State, id: ModelId) -> List<Line> {
     }
   }
 
-  // No setting has two lines, and a line lacks a value only if two of its quirks disagree.
+  // No setting has two lines, and a line is a clash exactly when two of its quirks disagree.
   claim if succeeds {
     every i in 0..result.size {
       every j in 0..i { result[i].setting != result[j].setting }
@@ -35,19 +35,27 @@ export query of_model(user: User, db: State, id: ModelId) -> List<Line> {
     every line in result { line.is_clash() == sheet.disagree(line.demands) }
   }
 
-  // The harm to rule out is a value that goes against one of the model's quirks.
+  // A clash has the value of this model's standing ruling for that setting, or else none.
+  claim if succeeds {
+    every line in result {
+      if line.is_clash() { line.value == meaning.ruled_value(db, id, line.setting) }
+    }
+  }
+
+  // The harm to rule out is a value that goes against one of the model's quirks, and wasn't ruled.
   claim if succeeds {
     every line in result {
       every demand: Demand {
         if line.value is some(value)
             and demand.setting == line.setting
             and meaning.asks(db, id, demand) {
-          demand.value == value
+          demand.value == value or meaning.ruled_value(db, id, line.setting) == value
         }
       }
     }
   }
 
   _ = access.model(db, user, id)
-  sheet.assemble(access.workarounds_on(db, user, id))
+  lines = sheet.assemble(access.workarounds_on(db, user, id))
+  lines.map(line => line.under(access.ruling_on(db, user, id, line.setting)))
 }

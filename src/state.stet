@@ -8,9 +8,12 @@ import server/saved_state
 import server/store
 import ../share/event { Event }
 import ../share/model { ModelDetails, ModelId, ModelRef }
-import ../share/quirk { QuirkDetails, QuirkId, QuirkRef, max_settings, spelling_key }
+import ../share/quirk {
+  QuirkDetails, QuirkId, QuirkRef, Setting, SettingValue, max_settings, spelling_key,
+}
+import ../share/ruling { Reason, RulingRef, Wish }
 import ../share/sheet { Workaround }
-import ../share/value { is_legible, is_misleading }
+import ../share/value { can_be_saved, is_legible, is_misleading }
 import ./recording
 import ./roles { Role }
 
@@ -73,6 +76,23 @@ pub AttachmentIndexes is store.Indexes<(QuirkId, ModelId), Attachment> {
   fn add_keys(edit self, key: (QuirkId, ModelId), _attachment: Attachment) { @model.add(key.1) }
 }
 
+// The value that a lead chose for one clash on one model. `wishes` are the demands that they saw.
+pub data Ruling {
+  number: Int,
+  setting: Text,
+  wishes: List<Wish>,
+  value: SettingValue,
+  reason: Reason,
+  user_id: Text,
+  at: Moment,
+  is_lapsed: Bool = false,
+}
+
+pub fn Ruling.reference(self) -> RulingRef { RulingRef { number: @number, is_lapsed: @is_lapsed } }
+
+// This ignores the spelling, so that a lapsed ruling is still found once that has been corrected.
+pub fn ruling_key(id: ModelId, setting: Str) -> (ModelId, Text) { (id, spelling_key(setting)) }
+
 // One line of the history.
 pub data Entry { event: Event, user_id: Text, at: Moment }
 
@@ -93,10 +113,12 @@ pub type State {
   pub quirks: store.Table<QuirkId, Quirk, store.InMemory, QuirkIndexes> = store.Table(),
   pub attachments: store.Table<(QuirkId, ModelId), Attachment, store.InMemory, AttachmentIndexes> =
     store.Table(),
+  pub rulings: store.Table<(ModelId, Text), Ruling> = store.Table(),  // by `ruling_key`
   // numbered from 1
   pub history: store.Table<Int, Entry, store.InMemory, EntryIndexes> = store.Table(),
   pub last_model_id: Int = 0,
   pub last_quirk_id: Int = 0,
+  pub last_ruling_number: Int = 0,
 }
 
 pub State is store.Tables
@@ -138,6 +160,21 @@ pub fn State.quirk_ids_of(self, id: ModelId) -> List<QuirkId> {
   }
 
   @attachments.all_with_key(it => it.model, id).keys().map(key => key.0)
+}
+
+// What the quirk asks of the model, which is nothing unless it's attached and in use.
+pub fn State.settings_on(self, quirk_id: QuirkId, model_id: ModelId) -> List<Setting> {
+  if not @attachments.has((quirk_id, model_id)) { return [] }
+  quirk = @quirks.get(quirk_id) else return []
+  if quirk.is_retired { [] } else { quirk.details.settings }
+}
+
+// A setting's demands on a model, in the order of their quirks.
+pub fn State.wishes_on(self, id: ModelId, setting: Str) -> List<Wish> {
+  @quirk_ids_of(id).flat_map(quirk_id => {
+    asked = @settings_on(quirk_id, id).filter(it => it.name == setting)
+    asked.map(it => Wish { quirk_id, value: it.value })
+  })
 }
 
 // A model other than `except` whose name reads the same as this one's.

@@ -62,7 +62,10 @@ fn edit_quirk(edit db: State, id: QuirkId, change: fn(edit Quirk)) {
 
 // Returns the name of the rule that stops Ann from making this edit, if any does.
 fn broken_rule(role: Role, make_edit: fn(edit State)) -> Text? {
-  before = sample_state()
+  broken_from(sample_state(), role, make_edit)
+}
+
+fn broken_from(before: State, role: Role, make_edit: fn(edit State)) -> Text? {
   var after = copy before, tx = saved_state.fake_tx("ann", Moment.epoch(), role.rank())
   make_edit(edit after)
   saved_state.run_rules(before, after, edit tx)
@@ -293,4 +296,55 @@ test "the history is only added to, in the caller's name" {
   expect broken_rule(:admin, db => db.history.put(2, entry_by("bo"))) == rule
   expect broken_rule(:admin, db => db.history.put(1, entry_by("ann"))) == rule
   expect broken_rule(:admin, db => db.history.remove(1)) == rule
+}
+
+// ## Rulings
+
+const crash = QuirkId(3)
+
+// The TV crashes too, which clashes with its stall, and Bo has ruled on that.
+fn ruled_state() -> State {
+  var sample = sample_state()
+  put_quirk(edit sample, crash, ["maxBuffer"])
+  set_value(edit sample, crash, "2")
+  attach(edit sample, crash, tv)
+  put_ruling(edit sample, ruling => { ruling.user_id = "bo" })
+  sample
+}
+
+// Saves a fair ruling of Ann's for the TV, apart from what `change` does to it.
+fn put_ruling(edit db: State, change: fn(edit Ruling)) {
+  db.last_ruling_number += 1
+  var ruling = Ruling {
+    number: db.last_ruling_number,
+    setting: "maxBuffer",
+    wishes: [Wish { quirk_id: stall, value: "1" }, Wish { quirk_id: crash, value: "2" }],
+    value: "3",
+    reason: "It works",
+    user_id: "ann",
+    at: Moment.epoch(),
+  }
+
+  change(edit ruling)
+  db.rulings.put(ruling_key(tv, "maxBuffer"), ruling)
+}
+
+fn broken_by_ruling(role: Role, change: fn(edit Ruling)) -> Text? {
+  broken_from(ruled_state(), role, db => put_ruling(edit db, change))
+}
+
+test "only a lead makes or removes a ruling" {
+  rule = "only a lead makes or removes a ruling"
+  expect broken_by_ruling(:engineer, _ => {}) == rule
+  expect broken_from(ruled_state(), :engineer, db => db.rulings.remove(ruling_key(tv, "maxBuffer")))
+    == rule
+  expect broken_by_ruling(:lead, _ => {}) is none
+}
+
+test "a ruling has a new number, its maker's name and a clear value" {
+  rule = "a ruling has a new number, its maker's name and a clear value"
+  expect broken_by_ruling(:lead, ruling => { ruling.number = each(1, 3) }) == rule
+  expect broken_by_ruling(:lead, ruling => { ruling.user_id = "bo" }) == rule
+  expect broken_by_ruling(:lead, ruling => { ruling.value = each("3.0", "3\u{200b}") }) == rule
+  expect broken_from(ruled_state(), :lead, db => { db.last_ruling_number -= 1 }) == rule
 }

@@ -1,0 +1,87 @@
+// Ruling on clashes, and withdrawing rulings.
+import calls { Seen }
+import unicode
+import server/backend { Tx, User }
+import ../share/model { ModelId }
+import ../share/quirk { SettingName, SettingValue }
+import ../share/ruling { Reason, RulingRef, Wish }
+import ./access
+import ./meaning
+import ./quirks
+import ./state { Ruling, State, ruling_key }
+
+// `name` is only for a refusal, which has to name the model even if it has been deleted.
+pub data TickedModel { id: ModelId, name: Text, ruling: RulingRef? }
+
+// A clash as the lead saw it, on the models that they're deciding for.
+pub data TickedClash { setting: SettingName, wishes: List<Wish>, models: List<TickedModel> }
+
+// Rules for all of the models or none, in place of any ruling that they have for the setting.
+export mutation rule(
+  _: User,
+  edit db: State,
+  edit tx: Tx,
+  seen: Seen<TickedClash>,
+  value: SettingValue,
+  reason: Reason,
+) {
+  claim meaning.has_same_attachments(old db, db)
+
+  access.check_lead(tx, "rule on a clash")
+  check_as_seen(db, seen)
+  quirks.check_value(unicode.trim(value), "value")
+  db.last_ruling_number += 1
+  ruling = Ruling {
+    number: db.last_ruling_number,
+    setting: seen.value.setting,
+    wishes: seen.value.wishes,
+    value: SettingValue.of(Text(unicode.trim(value)))
+      else fail calls.invalid("Enter a value.", field: "value"),
+    reason: Reason.of(Text(unicode.trim(reason)))
+      else fail calls.invalid("Give a reason.", field: "reason"),
+    user_id: tx.user_id,
+    at: tx.now,
+  }
+
+  for model in seen.value.models { db.rulings.put(ruling_key(model.id, ruling.setting), ruling) }
+}
+
+// Reopens the clash on all of the models or none.
+export mutation withdraw(_: User, edit db: State, edit tx: Tx, seen: Seen<TickedClash>) {
+  claim meaning.has_same_attachments(old db, db)
+
+  access.check_lead(tx, "withdraw a ruling")
+  check_as_seen(db, seen)
+  for model in seen.value.models {
+    if model.ruling?.is_lapsed != false {
+      fail calls.invalid("{model.name} has no ruling to withdraw.")
+    }
+
+    db.rulings.remove(ruling_key(model.id, seen.value.setting))
+  }
+}
+
+fn check_as_seen(db: State, seen: Seen<TickedClash>) {
+  TickedClash { setting, wishes, models } = seen.value
+  if models.is_empty() { fail calls.invalid("Tick at least one model.") }
+  if wishes.all(wish => wish.value == wishes[0].value) {
+    fail calls.invalid("Only a clash can be ruled on.")
+  }
+
+  // Every other save waits for this one, so repeats mustn't multiply its work.
+  if Set.of(models.map(model => model.id)).size < models.size {
+    fail calls.invalid("Tick each model only once.")
+  }
+
+  changed = models.filter(model => has_changed(db, seen.value, model))
+  if changed.is_empty() { return }
+  names = changed.map(model => model.name).join(", ")
+  fail calls.invalid(
+    "The demands or the ruling for {setting} have changed on {names} since you saw them, so nothing was saved. Look again."
+  ).with_code("changed_elsewhere")
+}
+
+fn has_changed(db: State, seen: TickedClash, model: TickedModel) -> Bool {
+  db.wishes_on(model.id, seen.setting) != seen.wishes
+    or db.rulings.get(ruling_key(model.id, seen.setting))?.reference() != model.ruling
+}

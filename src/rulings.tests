@@ -1,0 +1,177 @@
+import tasks
+import server/scenarios { TestClient }
+import ../share/quirk { QuirkId }
+import ../share/sheet { Line }
+import ./account { joined, signed_in }
+import ./history
+import ./main { play }
+import ./models { add_model }
+import ./people { invited }
+import ./quirks { add_quirk, set_workaround }
+import ./sheets { sheet_text }
+import ./support { model_now }
+
+with scenarios
+
+pub const tv = ModelId(1)
+pub const box = ModelId(2)
+pub const stick = ModelId(3)
+pub const crash = QuirkId(1)
+pub const stall = QuirkId(2)
+
+// Crash and Stall clash over the buffer on the TV and the box. Returns an engineer and a lead.
+pub fn with_clash() -> (TestClient, TestClient) {
+  (ann, (lee, _)) = (joined("ann"), invited("lee", :lead))
+  for name in ["TV", "Box", "Stick"] { _ = add_model(ann, name) }
+  _ = add_quirk(ann, "Crash", "buffer=10 retry=3", on: [tv, box])
+  _ = add_quirk(ann, "Stall", "buffer=45", on: [tv, box, stick])
+  (ann, lee)
+}
+
+pub fn line_now(member: TestClient, id: ModelId, setting: Str = "buffer") -> Line {
+  lines = member.send(Server.sheets.of_model(id))
+  lines.first_where(line => line.setting == setting) else panic("it isn't on the sheet")
+}
+
+pub fn clash_now(member: TestClient, ids: [ModelId], setting: Str = "buffer") -> Seen<TickedClash> {
+  Seen.of(TickedClash {
+    setting,
+    wishes: line_now(member, ids[0], setting: setting).demands.map(demand => demand.wish()),
+    models: ids.map(id => TickedModel {
+      id,
+      name: model_now(member, id).name,
+      ruling: line_now(member, id, setting: setting).ruling?.reference,
+    }),
+  })
+}
+
+pub fn rule_now(member: TestClient, ids: [ModelId], value: Str, setting: Str = "buffer") {
+  member.send(
+    Server.rulings.rule(clash_now(member, ids, setting: setting), value, "Soak test passed")
+  )
+}
+
+pub fn withdraw_now(member: TestClient, ids: [ModelId]) {
+  member.send(Server.rulings.withdraw(clash_now(member, ids)))
+}
+
+// The buffer on the TV, the box and the stick, where ? is an open clash.
+pub fn buffers(member: TestClient) -> Text {
+  [tv, box, stick].map(id => line_now(member, id).value else "?").join(" ")
+}
+
+// What the model's history says of rulings, oldest first.
+pub fn ruling_history(member: TestClient, id: ModelId) -> List<Text> {
+  entries = member.send(Server.history.page(:model(id), "")).entries.reversed()
+  entries.filter(it => it.event.deed is :ruled | :replaced | :withdrew).map(it => {
+    "{it.author} {it.event.deed.name} {it.event.details.join(", ")}"
+  })
+}
+
+test "a ruling gives one model a value for one setting, and its line keeps every quirk" {
+  play(() => {
+    (ann, lee) = with_clash()
+    rule_now(lee, [tv], " 20 ")
+    expect sheet_text(ann, tv) == "buffer=20 retry=3" and buffers(ann) == "20 ? 45"
+    line = line_now(ann, tv)
+    expect line.demands.map(demand => demand.value) == ["10", "45"]
+    expect line.ruling?.author == "lee" and line.ruling?.reason == "Soak test passed"
+    rule_now(signed_in("admin"), [box], `"1.10"`)
+    expect buffers(ann) == `20 "1.10" 45`
+  })
+}
+
+test "only a lead rules, on a clash, with a clear value" {
+  play(() => {
+    (ann, lee) = with_clash()
+    newest = Server.history.page(:everything, "")
+    before = ann.send(newest)
+    expect rule_now(ann, [tv], "20") fails e and e.message == "Only a lead can rule on a clash."
+    expect rule_now(lee, [tv], "20.0") fails e
+      and e.message == `Write 20 for a number, or "20.0" for text.`
+    expect rule_now(lee, [tv], "2\u{200b}0") fails e and e.message.contains("can't be seen")
+    no_clash = "Only a clash can be ruled on."
+    expect rule_now(lee, [tv], "20", setting: "retry") fails e and e.message == no_clash
+    expect rule_now(lee, [stick], "20") fails e and e.message == no_clash
+    expect rule_now(lee, [tv, stick], "20") fails e and e.message.contains("on Acme Stick since")
+    expect rule_now(lee, [tv, tv], "20") fails e and e.message == "Tick each model only once."
+    expect withdraw_now(lee, [tv]) fails e and e.message == "Acme TV has no ruling to withdraw."
+    expect ann.send(newest) == before
+
+    lee.send(Server.rulings.rule(clash_now(lee, [tv]), "20", "é".repeat(500)))
+    expect withdraw_now(ann, [tv]) fails e and e.message == "Only a lead can withdraw a ruling."
+    expect buffers(ann) == "20 ? 45"
+  })
+}
+
+test "another lead replaces one model's ruling, and then withdraws it" {
+  play(() => {
+    ((ann, lee), (max, _)) = (with_clash(), invited("max", :lead))
+    at_first = ann.send(Server.sheets.of_model(tv))
+    rule_now(lee, [tv, box], "20")
+    max.send(Server.rulings.rule(clash_now(max, [tv]), "25", "Fewer stalls"))
+    expect buffers(ann) == "25 20 45"
+    withdraw_now(max, [tv])
+    expect buffers(ann) == "? 20 45" and ann.send(Server.sheets.of_model(tv)) == at_first
+    expect ruling_history(ann, tv) == [
+      "lee ruled buffer = 20, Reason: Soak test passed",
+      "max replaced buffer = 25, Reason: Fewer stalls",
+      "max withdrew buffer = 25, Reason: Fewer stalls",
+    ]
+    expect ruling_history(ann, box) == ["lee ruled buffer = 20, Reason: Soak test passed"]
+  })
+}
+
+test "a ruling is refused for every model if the demands on one have changed, and names it" {
+  play(() => {
+    (ann, lee) = with_clash()
+    late = Server.rulings.rule(clash_now(lee, [tv, box]), "20", "Soak test passed")
+    _ = add_quirk(ann, "Stutter", "buffer=45", on: [box])
+    expect lee.send(late) fails e
+      and e.code == "changed_elsewhere"
+      and e.message.contains("on Acme Box since")
+    expect buffers(ann) == "? ? 45"
+  })
+}
+
+test "a ruling isn't refused over an edit that leaves its demands alone" {
+  play(() => {
+    (ann, lee) = with_clash()
+    late = Server.rulings.rule(clash_now(lee, [tv, box]), "20", "Soak test passed")
+    set_workaround(ann, crash, "buffer=10 retry=4")
+    lee.send(late)
+    expect buffers(ann) == "20 20 45"
+  })
+}
+
+test "a ruling that the lead hasn't seen isn't replaced or withdrawn, even if it reads the same" {
+  play(() => {
+    (ann, lee) = with_clash()
+    rule_now(lee, [tv, box], "20")
+    seen = clash_now(lee, [tv, box])
+    withdraw_now(lee, [box])
+    rule_now(lee, [box], "20")
+    expect lee.send(Server.rulings.withdraw(seen)) fails e
+      and e.message.contains("on Acme Box since")
+    expect lee.send(Server.rulings.rule(seen, "30", "Late")) fails e
+      and e.message.contains("on Acme Box since")
+    expect buffers(ann) == "20 20 45"
+  })
+}
+
+test "of two rulings that race, the first stands and the other is refused" {
+  play(() => {
+    ((ann, lee), (max, _)) = (with_clash(), invited("max", :lead))
+    seen = clash_now(ann, [tv])
+    simulate(only: [], () => {
+      replies = tasks.map_index(2, i => if i == 0 {
+        lee.post_call(Server.rulings.rule(seen, "20", "Mine"))
+      } else {
+        max.post_call(Server.rulings.rule(seen, "30", "Mine"))
+      })
+
+      expect replies.count(reply => reply.status() == 200) == 1
+      expect line_now(ann, tv).value == if replies[0].status() == 200 { "20" } else { "30" }
+    })
+  })
+}
