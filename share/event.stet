@@ -16,6 +16,7 @@ pub table Deed | verb: Str {
   ruled        | "ruled on a clash on"
   replaced     | "replaced a ruling on"
   withdrew     | "withdrew a ruling on"
+  lapsed       | "caused a ruling to lapse on"
 }
 
 // `details` says what an edit changed, as in "buffer: 20 → 30".

@@ -7,6 +7,8 @@ pub type Reason = Text
 // As much of a demand as a ruling depends on. That leaves out the quirk's title and revision.
 pub data Wish { quirk_id: QuirkId, value: Text }
 
+pub fn differ(wishes: [Wish]) -> Bool { wishes.any(wish => wish.value != wishes[0].value) }
+
 // Enough of a ruling to tell whether it has changed. Those that were made at once share a number.
 pub data RulingRef { number: Int, is_lapsed: Bool }
 

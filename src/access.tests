@@ -3,7 +3,7 @@ import server/access_test { Customer }
 import server/scenarios { TestClient, anonymous }
 import server/two_worlds
 import ../share/model { ModelDetails, ModelId }
-import ../share/quirk { QuirkDetails }
+import ../share/quirk { QuirkDetails, QuirkId, QuirkRef }
 import ./account { joined, signed_in }
 import ./deleting { ModelDeletion }
 import ./main { play }
@@ -13,6 +13,7 @@ import ./quirks { NewQuirk, add_quirk, settings_from }
 import ./rulings { TickedClash, clash_now }
 import ./sample
 import ./support { Comeback, comeback_now, model_now }
+import ./retiring
 
 // The team shares the book, so this mainly checks that each role is kept to its own routes, and
 // that someone who has left is shut out. It finds each export by itself.
@@ -83,6 +84,9 @@ test "neither a visitor nor someone who has left can tell what's in the book" wi
       })))
 
       _ = outsider.post_call(Server.support.restore(Seen.of(Comeback { model, retired: [] })))
+      _ = outsider.post_call(Server.retiring.retire(Seen.of([
+        QuirkRef { id: QuirkId(1), title: "Stall", is_retired: false },
+      ])))
       _ = outsider.post_call(Server.sample.load())
     }
   })

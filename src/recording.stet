@@ -114,9 +114,10 @@ fn ruling_events(model: Model, was: Ruling?, now: Ruling?) -> List<Event> {
 
 // Either is none where there's no ruling.
 table ruling_deed(was_lapsed: Bool?, is_lapsed: Bool?) -> Deed {
-  _           | none => :withdrew
-  some(false) | _    => :replaced
-  _           | _    => :ruled
+  _           | none       => :withdrew
+  _           | some(true) => :lapsed
+  some(false) | _          => :replaced
+  _           | _          => :ruled
 }
 
 fn model_mention(model: Model) -> Mention {

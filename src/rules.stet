@@ -9,6 +9,7 @@ pub State is saved_state.Stored {
   staff_role = Role.lead.rank()  // The lowest rank for an export that takes `Staff`.
 
   fn add_to_change(before: State, edit after: State, edit tx: saved_state.Tx) {
+    lapsing.lapse(before, edit after)
     recording.record(before, edit after, tx)
   }
 
@@ -114,13 +115,14 @@ pub State is saved_state.Stored {
     kept_revising = tx.keeps_rule("each change raises a revision", are_revised)
     proved require kept_revising
 
-    none_ruled = rulings.all_changes(before.rulings, (_, _, _) => false)
+    none_ruled = rulings.all_changes(before.rulings, (_, was, now) => is_lapse(was, now))
     kept_ruling = tx.keeps_rule("only a lead makes or removes a ruling", none_ruled or is_lead)
     proved require kept_ruling
 
     // A decision sends the number that was on the screen, so a changed ruling needs a new one.
     are_new = after.last_ruling_number >= before.last_ruling_number
-      and rulings.all_changes(before.rulings, (_, _, new_ruling) => {
+      and rulings.all_changes(before.rulings, (_, old_ruling, new_ruling) => {
+        if is_lapse(old_ruling, new_ruling) { return true }
         now = new_ruling else return true
         before.last_ruling_number < now.number <= after.last_ruling_number
           and now.user_id == tx.user_id
@@ -130,6 +132,13 @@ pub State is saved_state.Stored {
     kept_new =
       tx.keeps_rule("a ruling has a new number, its maker's name and a clear value", are_new)
     proved require kept_new
+
+    had_cause = rulings.all_changes(before.rulings, (key, _, new_ruling) => {
+      now = new_ruling else return true
+      not now.is_lapsed or now.wishes != after.wishes_on(key.0, now.setting)
+    })
+
+    tx.guard_rule("a ruling only lapses if its demands have changed", had_cause)
 
     is_only_added_to = history.all_changes(before.history, (_, old_entry, entry) => {
       old_entry is none and entry?.user_id == tx.user_id
@@ -204,6 +213,11 @@ pub State is saved_state.Stored {
       }
     }
 
+    checks.guard_rule(
+      "a ruling only stands on the clash that it was made for",
+      are_rulings_current(before, after),
+    )
+
     proved require if before.is_valid() and checks.have_passed() { after.is_valid() }
 
     checks.guard_rule("an attachment has a quirk and a model", has_no_loose_ends(before, after))
@@ -234,6 +248,30 @@ pub proof fn new_state_is_valid() { claim State {}.is_valid() }
 
 fn is_sound(db: State, quirk_id: QuirkId, model_id: ModelId) -> Bool {
   not (db.is_retired(quirk_id) and db.is_supported(model_id))
+}
+
+// Whether a ruling has lapsed, and is otherwise as it was.
+fn is_lapse(was: Ruling?, now: Ruling?) -> Bool {
+  was is some(ruling) and now == Ruling { ..ruling, is_lapsed: true }
+}
+
+// A ruling and its demands can part in three ways: by a change to it, a quirk or an attachment.
+fn are_rulings_current(before: State, after: State) -> Bool {
+  after.rulings.all_changes(before.rulings, (key, _, new_ruling) => {
+    now = new_ruling else return true
+    now.is_lapsed or (differ(now.wishes) and now.wishes == after.wishes_on(key.0, now.setting))
+  })
+    and after.quirks.all_changes(before.quirks, (id, _, _) => {
+      after.model_ids_of(id).all(model_id => upsets_none(after, id, model_id))
+    })
+    and after.attachments.all_changes(before.attachments, (key, _, _) => {
+      upsets_none(after, key.0, key.1)
+    })
+}
+
+fn upsets_none(db: State, quirk_id: QuirkId, model_id: ModelId) -> Bool {
+  db.rulings_on(model_id)
+    .all(ruling => not ruling.is_upset_by(quirk_id, db.settings_on(quirk_id, model_id)))
 }
 
 // Whether the history has a new entry about each model and quirk that changed, or that gained or

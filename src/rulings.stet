@@ -4,7 +4,7 @@ import unicode
 import server/backend { Tx, User }
 import ../share/model { ModelId }
 import ../share/quirk { SettingName, SettingValue }
-import ../share/ruling { Reason, RulingRef, Wish }
+import ../share/ruling { Reason, RulingRef, Wish, differ }
 import ./access
 import ./meaning
 import ./quirks
@@ -64,9 +64,7 @@ export mutation withdraw(_: User, edit db: State, edit tx: Tx, seen: Seen<Ticked
 fn check_as_seen(db: State, seen: Seen<TickedClash>) {
   TickedClash { setting, wishes, models } = seen.value
   if models.is_empty() { fail calls.invalid("Tick at least one model.") }
-  if wishes.all(wish => wish.value == wishes[0].value) {
-    fail calls.invalid("Only a clash can be ruled on.")
-  }
+  if not differ(wishes) { fail calls.invalid("Only a clash can be ruled on.") }
 
   // Every other save waits for this one, so repeats mustn't multiply its work.
   if Set.of(models.map(model => model.id)).size < models.size {

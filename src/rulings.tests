@@ -63,7 +63,7 @@ pub fn buffers(member: TestClient) -> Text {
 // What the model's history says of rulings, oldest first.
 pub fn ruling_history(member: TestClient, id: ModelId) -> List<Text> {
   entries = member.send(Server.history.page(:model(id), "")).entries.reversed()
-  entries.filter(it => it.event.deed is :ruled | :replaced | :withdrew).map(it => {
+  entries.filter(it => it.event.deed is :ruled | :replaced | :withdrew | :lapsed).map(it => {
     "{it.author} {it.event.deed.name} {it.event.details.join(", ")}"
   })
 }

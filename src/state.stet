@@ -11,9 +11,10 @@ import ../share/model { ModelDetails, ModelId, ModelRef }
 import ../share/quirk {
   QuirkDetails, QuirkId, QuirkRef, Setting, SettingValue, max_settings, spelling_key,
 }
-import ../share/ruling { Reason, RulingRef, Wish }
+import ../share/ruling { Reason, RulingRef, Wish, differ }
 import ../share/sheet { Workaround }
 import ../share/value { can_be_saved, is_legible, is_misleading }
+import ./lapsing
 import ./recording
 import ./roles { Role }
 
@@ -89,6 +90,16 @@ pub data Ruling {
 }
 
 pub fn Ruling.reference(self) -> RulingRef { RulingRef { number: @number, is_lapsed: @is_lapsed } }
+
+// Whether the ruling stands, and would lapse if the quirk asked just these settings of its model.
+pub fn Ruling.is_upset_by(self, quirk_id: QuirkId, settings: [Setting]) -> Bool {
+  seen = @wishes.filter(wish => wish.quirk_id == quirk_id)
+  not @is_lapsed and seen != wishes_in(quirk_id, settings, @setting)
+}
+
+fn wishes_in(quirk_id: QuirkId, settings: [Setting], name: Str) -> List<Wish> {
+  settings.filter(it => it.name == name).map(it => Wish { quirk_id, value: it.value })
+}
 
 // This ignores the spelling, so that a lapsed ruling is still found once that has been corrected.
 pub fn ruling_key(id: ModelId, setting: Str) -> (ModelId, Text) { (id, spelling_key(setting)) }
@@ -171,11 +182,11 @@ pub fn State.settings_on(self, quirk_id: QuirkId, model_id: ModelId) -> List<Set
 
 // A setting's demands on a model, in the order of their quirks.
 pub fn State.wishes_on(self, id: ModelId, setting: Str) -> List<Wish> {
-  @quirk_ids_of(id).flat_map(quirk_id => {
-    asked = @settings_on(quirk_id, id).filter(it => it.name == setting)
-    asked.map(it => Wish { quirk_id, value: it.value })
-  })
+  @quirk_ids_of(id).flat_map(quirk_id => wishes_in(quirk_id, @settings_on(quirk_id, id), setting))
 }
+
+// This includes those that have lapsed.
+pub fn State.rulings_on(self, id: ModelId) -> List<Ruling> { @rulings.all().under(id).values() }
 
 // A model other than `except` whose name reads the same as this one's.
 pub fn State.namesake(self, details: ModelDetails, except: ModelId) -> Model? {

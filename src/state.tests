@@ -348,3 +348,43 @@ test "a ruling has a new number, its maker's name and a clear value" {
   expect broken_by_ruling(:lead, ruling => { ruling.value = each("3.0", "3\u{200b}") }) == rule
   expect broken_from(ruled_state(), :lead, db => { db.last_ruling_number -= 1 }) == rule
 }
+
+fn set_lapsed(edit db: State, is_lapsed: Bool) {
+  expect db.rulings.update(ruling_key(tv, "maxBuffer"), ruling => { ruling.is_lapsed = is_lapsed })
+}
+
+test "a ruling only lapses if its demands have changed" {
+  expect broken_from(ruled_state(), :lead, db => set_lapsed(edit db, true))
+    == "a ruling only lapses if its demands have changed"
+  expect broken_from(ruled_state(), :engineer, db => set_value(edit db, crash, "4")) is none
+}
+
+test "a lapsed ruling isn't revived" {
+  var before = ruled_state()
+  put_ruling(edit before, ruling => { ruling.is_lapsed = true })
+  expect broken_from(before, :lead, db => set_lapsed(edit db, false))
+    == "a ruling has a new number, its maker's name and a clear value"
+}
+
+test "a ruling only stands on the clash that it was made for" {
+  rule = "a ruling only stands on the clash that it was made for"
+  expect broken_by_ruling(:lead, ruling => { ruling.wishes[1].value = "4" }) == rule
+  expect broken_by_ruling(:lead, ruling => { ruling.wishes[1].quirk_id = flicker }) == rule
+  expect broken_from(ruled_state(), :lead, db => {
+    set_value(edit db, crash, "1")
+    put_ruling(edit db, ruling => { ruling.wishes[1].value = "1" })
+  }) == rule
+}
+
+// These stand for a change that lapsing.stet has missed.
+test "a ruling that should have lapsed is noticed" {
+  before = ruled_state()
+  var after = copy before
+  if each(true, false) {
+    set_value(edit after, crash, "4")
+  } else {
+    after.attachments.remove((crash, tv))
+  }
+
+  expect not are_rulings_current(before, after)
+}
