@@ -23,6 +23,11 @@ pub fn Line.is_clash(self) -> Bool { @is_open() or @ruling is not none }
 
 pub fn Line.is_open(self) -> Bool { @value is none }
 
+pub fn Line.standing_ruling(self) -> ShownRuling? {
+  ruling = try @ruling
+  if ruling.stands() { ruling } else { none }
+}
+
 // An assembled line, as it is on a model that has this ruling for its setting.
 pub fn Line.under(take self, ruling: ShownRuling?) -> Line {
   if @is_open() and ruling is some(made) {

@@ -8,8 +8,8 @@ import ./access
 import ./meaning
 import ./state { State }
 
-// A model, and the quirks whose attachments would go with it.
-pub data ModelDeletion { model: ModelRef, quirk_ids: List<QuirkId> }
+// A model, and the attachments and standing rulings that would go with it, each in order.
+pub data ModelDeletion { model: ModelRef, quirk_ids: List<QuirkId>, ruling_numbers: List<Int> = [] }
 
 export mutation delete_model(user: User, edit db: State, edit tx: Tx, seen: Seen<ModelDeletion>) {
   claim if succeeds {
@@ -37,8 +37,11 @@ export mutation delete_model(user: User, edit db: State, edit tx: Tx, seen: Seen
   }
 
   quirk_ids = db.quirk_ids_of(id)
-  seen.check_unchanged(ModelDeletion { model: saved.reference(), quirk_ids })
+  standing = db.rulings_on(id).filter(ruling => not ruling.is_lapsed)
+  ruling_numbers = standing.map(ruling => ruling.number).sorted()
+  seen.check_unchanged(ModelDeletion { model: saved.reference(), quirk_ids, ruling_numbers })
   for quirk_id in quirk_ids { db.attachments.remove((quirk_id, id)) }
+  for key in db.rulings.all().under(id).keys() { db.rulings.remove(key) }
   db.models.remove(id)
 }
 

@@ -222,6 +222,15 @@ pub State is saved_state.Stored {
 
     checks.guard_rule("an attachment has a quirk and a model", has_no_loose_ends(before, after))
 
+    have_models = after.rulings.all_changes(before.rulings, (key, _, ruling) => {
+      ruling is none or after.models.has(key.0)
+    })
+      and after.models.all_changes(before.models, (id, _, model) => {
+        model is not none or after.rulings.count_under(id) == 0
+      })
+
+    checks.guard_rule("a ruling has a model", have_models)
+
     are_well_named = after.quirks.all_changes(before.quirks, (_, _, changed) => {
       has_good_settings(after, changed else return true)
     })

@@ -1,15 +1,17 @@
 import tasks
+import test_tabs
 import server/scenarios { TestClient }
 import ../share/quirk { QuirkId }
 import ../share/sheet { Line }
 import ./account { joined, signed_in }
+import ./deleting { ModelDeletion }
 import ./history
 import ./main { play }
 import ./models { add_model }
 import ./people { invited }
 import ./quirks { add_quirk, set_workaround }
 import ./sheets { sheet_text }
-import ./support { model_now }
+import ./support { drop_now, model_now }
 
 with scenarios
 
@@ -173,5 +175,23 @@ test "of two rulings that race, the first stands and the other is refused" {
       expect replies.count(reply => reply.status() == 200) == 1
       expect line_now(ann, tv).value == if replies[0].status() == 200 { "20" } else { "30" }
     })
+  })
+}
+
+test "a model is deleted with its rulings, but not by a lead who hasn't seen them" with test_tabs {
+  play(() => {
+    (ann, lee) = with_clash()
+    drop_now(lee, box)
+    unruled = Seen.of(ModelDeletion { model: model_now(lee, box), quirk_ids: [crash, stall] })
+    rule_now(lee, [tv, box], "20")
+    expect lee.send(Server.deleting.delete_model(unruled)) fails e and e.code == "changed_elsewhere"
+
+    withdrawing = Server.rulings.withdraw(clash_now(lee, [tv, box]))
+    tab = lee.open_tab("/models/2")
+    tab.click("Delete…")
+    tab.click("Delete for good")
+    expect tab.address() == "/models" and ruling_history(ann, box).size == 1
+    expect lee.send(withdrawing) fails e and e.message.contains("on Acme Box since")
+    expect line_now(ann, tv).value == "20"
   })
 }

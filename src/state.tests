@@ -388,3 +388,12 @@ test "a ruling that should have lapsed is noticed" {
 
   expect not are_rulings_current(before, after)
 }
+
+test "a ruling has a model" {
+  var before = ruled_state()
+  put_model(edit before, tv, is_supported: false)
+  expect broken_from(before, :lead, db => {
+    for id in [stall, crash] { db.attachments.remove((id, tv)) }
+    db.models.remove(tv)
+  }) == "a ruling has a model"
+}

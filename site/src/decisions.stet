@@ -96,7 +96,7 @@ pub view DeleteModelButton(deletion: ModelDeletion) {
     class="ghost danger"
     on.click={
       seen = copy @decision.seen
-      detail = "Its attachments go too, and only the history will mention it."
+      detail = "Its attachments and rulings go too, and only the history will mention it."
       if not await confirm_deleting(deletion.model.name, detail) { return }
       await Server.deleting.delete_model(seen)
       router.replace("/models")

@@ -2,6 +2,7 @@
 import icons { Icon }
 import ../../share/model { ModelId, ModelRef }
 import ../../share/quirk { QuirkId, QuirkRef }
+import ../../share/sheet { Line }
 import ../../src/account
 import ../../src/attachments { ShownAttachment }
 import ../../src/deleting { ModelDeletion }
@@ -37,7 +38,7 @@ view ModelScreen(id: Int) at "/models/{id}" in Shell {
       <div class="row">
         <button on.click={@is_editing = true}><Icon name={icons.pencil}/>"Edit"</button>
         if @is_lead {
-          <LeadButtons model={@model.reference} quirks={@attached.map(it => it.quirk)}/>
+          <LeadButtons model={@model.reference} quirks={@attached.map(it => it.quirk)} lines={@lines}/>
         }
       </div>
     </header>
@@ -52,7 +53,9 @@ view ModelScreen(id: Int) at "/models/{id}" in Shell {
   </main>
 }
 
-view LeadButtons(model: ModelRef, quirks: List<QuirkRef>) {
+view LeadButtons(model: ModelRef, quirks: List<QuirkRef>, lines: [Line]) {
+  live ruling_numbers = lines.filter_map(line => line.standing_ruling()?.reference.number).sorted()
+
   if model.is_supported {
     <DropButton models={[model]}>"Drop this model"</DropButton>
   } else {
@@ -60,7 +63,7 @@ view LeadButtons(model: ModelRef, quirks: List<QuirkRef>) {
       comeback={Comeback { model, retired: quirks.filter(quirk => quirk.is_retired) }}
     />
     <DeleteModelButton
-      deletion={ModelDeletion { model, quirk_ids: quirks.map(quirk => quirk.id) }}
+      deletion={ModelDeletion { model, quirk_ids: quirks.map(quirk => quirk.id), ruling_numbers: @ruling_numbers }}
     />
   }
 }
