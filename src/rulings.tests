@@ -1,8 +1,10 @@
+import json
 import tasks
 import test_tabs
 import server/scenarios { TestClient }
 import ../share/quirk { QuirkId }
 import ../share/sheet { Line }
+import ../share/sheet_file
 import ./account { joined, signed_in }
 import ./deleting { ModelDeletion }
 import ./history
@@ -193,5 +195,50 @@ test "a model is deleted with its rulings, but not by a lead who hasn't seen the
     expect tab.address() == "/models" and ruling_history(ann, box).size == 1
     expect lee.send(withdrawing) fails e and e.message.contains("on Acme Box since")
     expect line_now(ann, tv).value == "20"
+  })
+}
+
+// ## Downloads
+
+fn file_of(member: TestClient, id: ModelId) -> Text {
+  sheet_file.to_json(model_now(member, id).name, member.send(Server.sheets.of_model(id)))
+}
+
+const ruled_file = `{"model": "Acme TV", "settings": {"buffer": 20, "retry": 3}, "clashes": {},`
+  + `"rulings": {"buffer": {"value": 20, "reason": "Soak test passed", "by": "lee",`
+  + `"demands": [{"quirk": "Q-1", "title": "Crash", "value": 10},`
+  + `{"quirk": "Q-2", "title": "Stall", "value": 45}]}}}`
+
+const open_file = `{"model": "Acme TV", "settings": {"retry": 3}, "clashes": {"buffer": [`
+  + `{"quirk": "Q-1", "title": "Crash", "value": 10},`
+  + `{"quirk": "Q-2", "title": "Stall", "value": 45}]}}`
+
+test "a ruling is in its own model's download, and no other" with test_tabs {
+  play(() => {
+    (ann, lee) = with_clash()
+    others = [box, stick].map(id => file_of(ann, id))
+    rule_now(lee, [tv], "20")
+    tab = ann.open_tab("/models/1")
+    tab.click("Download")
+    expect tab.downloads()[0].text() == json.pretty(ruled_file)
+    expect [box, stick].map(id => file_of(ann, id)) == others
+
+    rule_now(lee, [box], `"1.10"`)
+    file = json.parse(file_of(ann, box))
+    expect file.at("settings").at("buffer").text() == "1.10"
+    expect file.at("rulings").at("buffer").at("value").text() == "1.10"
+  })
+}
+
+test "a download has no trace of a ruling that was withdrawn or has lapsed" {
+  play(() => {
+    (ann, lee) = with_clash()
+    expect file_of(ann, tv) == json.pretty(open_file)
+    rule_now(lee, [tv], "20")
+    withdraw_now(lee, [tv])
+    expect file_of(ann, tv) == json.pretty(open_file)
+    rule_now(lee, [tv], "20")
+    for workaround in ["buffer=40", "buffer=45"] { set_workaround(ann, stall, workaround) }
+    expect file_of(ann, tv) == json.pretty(open_file)
   })
 }
