@@ -3,11 +3,12 @@
 import calls { CallError, Edit, Seen }
 import random { Rng }
 import server/scenarios { TestClient, kill, start, wait }
+import ../share/clash { Clash }
 import ../share/model { ModelDetails, ModelId, Year }
 import ../share/quirk { QuirkDetails, QuirkId, QuirkRef }
 import ../share/sheet { Line }
 import ./attachments { ShownAttachment }
-import ./clashes { Clash }
+import ./clashes
 import ./deleting { ModelDeletion }
 import ./history { ShownEntry }
 import ./main { play }

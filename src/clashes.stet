@@ -1,18 +1,17 @@
 // The clashes on all of the models' sheets.
 import unicode
 import server/backend { User }
+import ../share/clash { Clash }
 import ../share/model { ModelId, ModelRef }
 import ../share/quirk { QuirkId, QuirkRef, Setting, max_settings }
+import ../share/ruling { ShownRuling }
 import ../share/sheet { Demand, Line, Workaround }
 import ./access
 import ./meaning
 import ./quirks
 import ./state { Model, State }
 
-// One disagreement, and each model whose sheet has it.
-pub data Clash { line: Line, models: List<ModelRef> }
-
-// This includes the clashes on dropped models.
+// This includes ruled clashes, and those on dropped models.
 export query list(user: User, db: State) -> List<Clash> {
   claim succeeds and every id: ModelId {
     if db.models.row(id) is some(model) { has_all_on(db, model.reference(), result) }
@@ -24,18 +23,21 @@ export query list(user: User, db: State) -> List<Clash> {
 }
 
 export query count_on_supported(user: User, db: State) -> Int {
-  // The count is only tested, apart from this: it isn't 0 while a supported model has a clash.
+  // The count is only tested, apart from this: it isn't 0 while a supported model has an open
+  // clash.
   claim succeeds and every id: ModelId {
     every setting: Text {
       if db.models.row(id) is some(model)
           and model.is_supported
-          and meaning.has_clash(db, model.id, setting) {
+          and meaning.has_clash(db, model.id, setting)
+          and meaning.ruled_value(db, model.id, setting) is none {
         result > 0
       }
     }
   }
 
-  on_models(db, user, access.models(db, user).filter(model => model.is_supported)).size
+  supported = access.models(db, user).filter(model => model.is_supported)
+  on_models(db, user, supported).count(clash => clash.is_pressing())
 }
 
 export query of_quirk(user: User, db: State, id: QuirkId) -> List<Clash> {
@@ -168,11 +170,15 @@ spec fn has_all_on(db: State, model: ModelRef, clashes: [Clash]) -> Bool {
   }
 }
 
-// Whether each is a clash on all of its models, with every quirk that asks for its setting there.
+// Whether each is a clash on all of its models, with every quirk that asks for its setting there,
+// and is called ruled on just those where a ruling stands.
 spec fn are_real(db: State, clashes: [Clash]) -> Bool {
   every clash in clashes {
-    not clash.models.is_empty()
-      and every model in clash.models { meaning.is_clash_on(db, model.id, clash.line) }
+    not clash.models.is_empty() and every model in clash.models {
+      meaning.is_clash_on(db, model.id, clash.line)
+        and clash.is_ruled_on(model.id)
+          == (meaning.ruled_value(db, model.id, clash.line.setting) is not none)
+    }
   }
 }
 
@@ -201,10 +207,27 @@ fn on_models(db: State, user: User, models: [Model]) -> List<Clash> {
     found.add(model.reference(), on_model(db, user, model.id))
   }
 
-  found.clashes()
+  found.clashes().map(clash => with_rulings(db, user, clash))
 }
 
-pub fn on_model(db: State, user: User, id: ModelId) -> List<Line> {
+fn with_rulings(db: State, user: User, clash: Clash) -> Clash {
+  var rulings = Map<ModelId, ShownRuling>()
+  for model in clash.models {
+    if access.ruling_on(db, user, model.id, clash.line.setting) is some(ruling) {
+      rulings[model.id] = ruling
+    }
+  }
+
+  Clash { ..clash, rulings }
+}
+
+pub fn count_open_on(db: State, user: User, id: ModelId) -> Int {
+  on_model(db, user, id)
+    .count(line => access.ruling_on(db, user, id, line.setting)?.stands() != true)
+}
+
+// The model's clashes, as though nobody had ruled.
+fn on_model(db: State, user: User, id: ModelId) -> List<Line> {
   claim every line in result { meaning.is_clash_on(db, id, line) }
   claim every setting: Text {
     if meaning.has_clash(db, id, setting) {

@@ -4,7 +4,8 @@ import ./account { joined, signed_in }
 import ./attachments { pick }
 import ./main { play }
 import ./models { add_model }
-import ./quirks { add_quirk }
+import ./quirks { add_quirk, set_workaround }
+import ./rulings { rule_now, with_clash }
 import ./support { drop_now }
 
 with scenarios
@@ -194,5 +195,68 @@ test "the overview shows the first few clashes, and links to them all" with test
     expect cards(tab).size == 4
     tab.click("See all 5 clashes")
     expect cards(tab).size == 5
+  })
+}
+
+// ## Ruled clashes
+
+const sides = "buffer 10 Q-1 Crash 45 Q-2 Stall"
+
+pub fn open_cards(tab: BrowserTab) -> List<Text> { tab.texts(css(".clash:not(.ruled)")) }
+
+// Leaves out when each ruling was made.
+pub fn ruled_cards(tab: BrowserTab) -> List<Text> {
+  var texts = tab.texts(css(".clash.ruled"))
+  for when in tab.texts(css(".ruled time")) {
+    texts = texts.map(text => text.replace(", {when}", ""))
+  }
+
+  texts
+}
+
+// The overview's count and its cards, the menu's count, and the counts in the table of models.
+fn counts(tab: BrowserTab) -> (Text, Int, List<Text>, List<Text>) {
+  tab.visit("/")
+  tab.reload()
+  (count, listed) = (copy tab.texts(css(".stats dd"))[2], cards(tab).size)
+  tab.visit("/models")
+  (count, listed, tab.texts(css("nav .badge")), tab.texts(css("tbody .badge")))
+}
+
+test "a ruled clash is listed apart, with each model's value, and isn't counted" with test_tabs {
+  set_time_limit(2m)
+  play(() => {
+    (ann, lee) = with_clash()
+    rule_now(lee, [rulings.tv], "20")
+    tab = ann.open_tab("/clashes")
+    on_tv = "20 Ruled Soak test passed By lee On Acme TV"
+    expect open_cards(tab) == ["{sides} On Acme Box"] and ruled_cards(tab) == ["{sides} {on_tv}"]
+    tab.visit("/quirks/2")
+    expect open_cards(tab) == ["buffer 10 Q-1 Crash 45 This quirk On Acme Box"]
+    expect ruled_cards(tab) == ["buffer 10 Q-1 Crash 45 This quirk {on_tv}"]
+    expect counts(tab) == ("1", 1, ["1"], ["1"])
+
+    rule_now(lee, [rulings.box], `"1.10"`)
+    expect counts(tab) == ("0", 0, [], [])
+    tab.visit("/clashes")
+    expect ruled_cards(tab)
+      == ["{sides} \"1.10\" Ruled Soak test passed By lee On Acme Box {on_tv}"]
+    expect open_cards(tab) == []
+      and tab.is_visible("Every clash on a supported model has been ruled on.")
+  })
+}
+
+test "a clash isn't counted while it's open only on a dropped model, or twice once a ruling lapses"
+    with test_tabs {
+  set_time_limit(2m)
+  play(() => {
+    (ann, lee) = with_clash()
+    rule_now(lee, [rulings.tv], "20")
+    drop_now(lee, rulings.box)
+    tab = ann.open_tab("/clashes")
+    expect tab.texts(css("h2")) == ["Open only on dropped models", "Ruled clashes"]
+    expect counts(tab) == ("0", 0, [], ["1"])
+    set_workaround(ann, rulings.stall, "buffer=40")
+    expect counts(tab) == ("1", 1, ["1"], ["1", "1"])
   })
 }

@@ -14,14 +14,14 @@ fn shown(model: Model) -> ShownModel {
   ShownModel { reference: model.reference(), details: model.details }
 }
 
-// `quirk_count` leaves out those that are retired.
+// `quirk_count` leaves out those that are retired, and `clash_count` those that are ruled.
 pub data ListedModel { model: ShownModel, quirk_count: Int, clash_count: Int }
 
 export query list(user: User, db: State) -> List<ListedModel> {
   access.models(db, user).map(model => ListedModel {
     model: shown(model),
     quirk_count: db.quirk_ids_of(model.id).count(id => not db.is_retired(id)),
-    clash_count: clashes.on_model(db, user, model.id).size,
+    clash_count: clashes.count_open_on(db, user, model.id),
   })
 }
 

@@ -1,11 +1,12 @@
 import json
 import test_tabs { css }
-import server/scenarios { TestClient, becomes_true }
+import server/scenarios { TestClient, becomes_true, wait }
 import ../share/quirk { QuirkDetails, Setting }
 import ./account { joined }
 import ./main { play }
 import ./models { add_model }
 import ./quirks { add_described, add_quirk, set_workaround }
+import ./rulings { rule_now, with_clash }
 
 with scenarios
 
@@ -95,5 +96,31 @@ test "a long sheet shows every line" with test_tabs {
     }
 
     expect ann.open_tab("/models/1").count(css(".sheet .demands")) == 120
+  })
+}
+
+test "a sheet shows a ruling with every quirk, and then shows that it has lapsed" with test_tabs {
+  play(() => {
+    (ann, lee) = with_clash()
+    rule_now(lee, [rulings.tv], "20")
+    wait(5m + 1s)
+    tab = ann.open_tab("/models/1")
+    expect tab.texts(css(".sheet tbody td")) == [
+      "buffer",
+      "20 Ruled Soak test passed By lee, 5 minutes ago 10 Q-1 Crash 45 Q-2 Stall",
+      "retry",
+      "3 Q-1 Crash",
+    ]
+    expect tab.count(css(".alert")) == 0
+
+    set_workaround(ann, rulings.stall, "buffer=40")
+    tab.reload()
+    expect tab.texts(css(".sheet tbody td"))[..2] == [
+      "buffer Clash",
+      "10 Q-1 Crash 40 Q-2 Stall 20 Lapsed Soak test passed By lee, 5 minutes ago",
+    ]
+    expect tab.has_text(css(".alert"), "This sheet has 1 clash.")
+    expect tab.texts(css(".history p"))[..2]
+      == ["ann caused a ruling to lapse on Acme TV", "lee ruled on a clash on Acme TV"]
   })
 }

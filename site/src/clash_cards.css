@@ -25,3 +25,6 @@ footer {
   color: var(--muted-foreground);
   font-size: 0.8125rem;
 }
+
+.ruled h3 :global(svg) { color: var(--primary-text) }
+.ruled footer { margin-block-start: 0 }

@@ -38,7 +38,11 @@ view ModelScreen(id: Int) at "/models/{id}" in Shell {
       <div class="row">
         <button on.click={@is_editing = true}><Icon name={icons.pencil}/>"Edit"</button>
         if @is_lead {
-          <LeadButtons model={@model.reference} quirks={@attached.map(it => it.quirk)} lines={@lines}/>
+          <LeadButtons
+            model={@model.reference}
+            quirks={@attached.map(it => it.quirk)}
+            lines={@lines}
+          />
         }
       </div>
     </header>
@@ -63,7 +67,11 @@ view LeadButtons(model: ModelRef, quirks: List<QuirkRef>, lines: [Line]) {
       comeback={Comeback { model, retired: quirks.filter(quirk => quirk.is_retired) }}
     />
     <DeleteModelButton
-      deletion={ModelDeletion { model, quirk_ids: quirks.map(quirk => quirk.id), ruling_numbers: @ruling_numbers }}
+      deletion={ModelDeletion {
+        model,
+        quirk_ids: quirks.map(quirk => quirk.id),
+        ruling_numbers: @ruling_numbers,
+      }}
     />
   }
 }

@@ -5,7 +5,7 @@ import ../../src/account
 import ../../src/clashes
 import ../../src/retiring
 import ../../src/sample
-import ./clash_cards { ClashCards, is_on_supported }
+import ./clash_cards { ClashCards, all_clear }
 import ./history_list { History }
 import ./layout { Shell }
 import ./planner_screen { Ready, Unattached }
@@ -17,7 +17,7 @@ view OverviewScreen() at "/" in Shell {
   live is_lead = await Server.account.is_lead()
   live outlook = await Server.retiring.outlook()
   live all_clashes = await Server.clashes.list()
-  live pressing = @all_clashes.filter(is_on_supported)
+  live pressing = @all_clashes.filter(clash => clash.is_pressing())
   live planned = Plan(@outlook.needs, [])
   live ready = @planned.ready.map(need => need.quirk)
 
@@ -56,7 +56,7 @@ view OverviewScreen() at "/" in Shell {
           if not @ready.is_empty() { <Ready quirks={@ready} is_lead={@is_lead}/> }
           <section class="stack to-sort-out">
             <h2>"Clashes to sort out"</h2>
-            if @pressing.is_empty() { <p class="muted">"No supported model has a clash."</p> }
+            if @pressing.is_empty() { <p class="muted">{all_clear(@all_clashes)}</p> }
             <ClashCards found={@pressing[..min(clashes_shown, @pressing.size)]}/>
             if @pressing.size > clashes_shown {
               <a href="/clashes">"See all {@pressing.size} clashes"</a>

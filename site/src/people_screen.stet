@@ -13,7 +13,7 @@ view PeopleScreen() at "/people" in Shell {
     <hgroup>
       <h1>"People"</h1>
       <p>
-        "Engineers write the book. Leads also drop models and retire workarounds. Admins also give out roles."
+        "Engineers write the book. Leads also rule on clashes, drop models and retire workarounds. Admins also give out roles."
       </p>
     </hgroup>
     <ul class="list">

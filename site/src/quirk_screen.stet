@@ -9,7 +9,7 @@ import ../../src/clashes
 import ../../src/models
 import ../../src/quirks { ShownQuirk }
 import ./attaching { AttachForm, AttachmentRow, model_option }
-import ./clash_cards { ClashCards }
+import ./clash_cards { ClashCards, RuledCards, is_open, is_ruled }
 import ./decisions { BringBackButton, DeleteQuirkButton, RetireButton }
 import ./history_list { History }
 import ./layout { Shell }
@@ -82,9 +82,13 @@ view QuirkScreen(id: Int) at "/quirks/{id}" in Shell {
         <h2>"Workaround"</h2>
         <Workaround settings={@details.settings}/>
         <ValueWarning demands={@demands} this_quirk={@quirk.reference.id}/>
-        if not @found.is_empty() {
+        if @found.any(is_open) {
           <h2>"Clashes"</h2>
-          <ClashCards found={@found} this_quirk={@quirk.reference.id}/>
+          <ClashCards found={@found.filter(is_open)} this_quirk={@quirk.reference.id}/>
+        }
+        if @found.any(is_ruled) {
+          <h2>"Ruled clashes"</h2>
+          <RuledCards found={@found.filter(is_ruled)} this_quirk={@quirk.reference.id}/>
         }
       </section>
       <AffectedModels quirk={@quirk} attached={@attached}/>

@@ -15,3 +15,11 @@
 .is-clash { font-weight: 600 }
 .doubtful { display: grid; gap: 0.5rem }
 .doubtful > * { margin: 0 }
+
+.ruling { display: grid; gap: 0.25rem; margin-block-end: 0.625rem; color: var(--foreground); overflow-wrap: anywhere }
+.ruling > * { margin: 0 }
+.ruling small { color: var(--muted-foreground) }
+.demands + .ruling { margin-block: 0.75rem 0 }
+
+/* Neither of these reaches a player. */
+.overruled code.value, .lapsed code.value { background: var(--muted); color: var(--muted-foreground) }

@@ -3,8 +3,10 @@ import fields
 import icons { Icon }
 import extra/code_view
 import extra/data_table { column }
+import widgets/relative_time { RelativeTime }
 import widgets/tabs
 import ../../share/quirk { QuirkId }
+import ../../share/ruling { ShownRuling }
 import ../../share/sheet { Demand, Line }
 import ../../share/sheet_file
 import ../../share/value { can_be_saved }
@@ -17,7 +19,7 @@ table Format | label: Str {
 
 pub view Sheet(model_name: Str, lines: [Line]) {
   var format = Format.rows
-  live clash_count = lines.count(line => line.is_clash())
+  live clash_count = lines.count(line => line.is_open())
   live file = sheet_file.to_json(model_name, lines)
 
   <section class="wide">
@@ -32,7 +34,7 @@ pub view Sheet(model_name: Str, lines: [Line]) {
     </header>
     if @clash_count > 0 {
       <p class="alert danger">
-        "This sheet has {@clash_count.with_noun("clash", "clashes")}. A setting gets no value until its quirks agree, so change a workaround or take a quirk off this model."
+        "This sheet has {@clash_count.with_noun("clash", "clashes")}. A setting gets no value until someone changes a workaround or takes a quirk off this model, or a lead rules on it."
       </p>
     }
     <ValueWarning demands={lines.flat_map(line => copy line.demands)}/>
@@ -58,9 +60,10 @@ data Row { setting: Text, position: Int }
 
 Row is fields.Fields
 
-// The clashes come first, and there are no pages or filters that could hide one.
+// Open clashes come first and then ruled ones, and there are no pages or filters that could hide
+// one.
 view SheetTable(lines: [Line]) {
-  live ordered = lines.sorted_by(line => not line.is_clash())
+  live ordered = lines.sorted_by(line => (not line.is_open(), not line.is_clash()))
   live rows = List.filled_by(@ordered.size, i => Row { setting: @ordered[i].setting, position: i })
   live columns = [
     column("setting", "Setting", sortable: false, cell_class: "wrap"),
@@ -79,19 +82,34 @@ view SheetTable(lines: [Line]) {
       line = @ordered.get(row.position) else return
       if field == "setting" {
         <code>{line.setting}</code>
-        if line.is_clash() { " " <span class="badge danger is-clash">"Clash"</span> }
+        if line.is_open() { " " <span class="badge danger is-clash">"Clash"</span> }
       } else {
-        <Demands demands={line.demands}/>
+        if line.standing_ruling() is some(ruling) { <RulingNote ruling={ruling}/> }
+        <Demands demands={line.demands} is_ruled={line.standing_ruling() is not none}/>
+        if line.is_open() and line.ruling is some(lapsed) { <RulingNote ruling={lapsed}/> }
       }
     }
   </data_table.Table>
 }
 
+pub view RulingNote(ruling: ShownRuling) {
+  <div class="ruling" class.lapsed={not ruling.stands()}>
+    <p>
+      <code class="value">{ruling.value}</code>" "
+      <span class="badge" class.primary={ruling.stands()}>
+        if ruling.stands() { "Ruled" } else { "Lapsed" }
+      </span>
+    </p>
+    <p class="prose">{ruling.reason}</p>
+    <small>"By {ruling.author}, " <RelativeTime at={ruling.at} is_past={true}/></small>
+  </div>
+}
+
 // Each value that's asked for, beside the quirks that ask for it.
-pub view Demands(demands: [Demand], this_quirk: QuirkId? = none) {
+pub view Demands(demands: [Demand], this_quirk: QuirkId? = none, is_ruled: Bool = false) {
   live values = Set.of(demands.map(demand => demand.value)).into_list()
 
-  <ul class="demands" class.clashing={@values.size > 1}>
+  <ul class="demands" class.clashing={@values.size > 1} class.overruled={is_ruled}>
     for wanted in @values {
       <li>
         <span><code class="value">{wanted}</code></span>
