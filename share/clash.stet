@@ -6,6 +6,8 @@ import ./sheet { Line }
 // `line` is what each model's sheet would have if nobody had ruled. `rulings` includes lapsed ones.
 pub data Clash { line: Line, models: List<ModelRef>, rulings: Map<ModelId, ShownRuling> = Map() }
 
+pub fn Clash.has_model(self, id: ModelId) -> Bool { @models.any(model => model.id == id) }
+
 pub fn Clash.is_ruled_on(self, id: ModelId) -> Bool { @rulings.get(id)?.stands() == true }
 
 pub fn Clash.open_models(self) -> List<ModelRef> {

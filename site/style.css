@@ -78,6 +78,7 @@ code.value {
 .setting-row > button { align-self: start }
 .setting-row .field-error { overflow-wrap: anywhere }
 .sheet td { padding-block: 0.625rem; vertical-align: baseline }
+.sheet .ruling-buttons { margin-block-start: 0.625rem }
 .sheet tr:has(.is-clash) { --row-background: var(--destructive-soft) }
 
 @media (width >= 40rem) {

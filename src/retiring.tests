@@ -215,6 +215,6 @@ test "the tables and the clashes count only what's supported and in use" with te
     tab.visit("/clashes")
     expect tab.is_visible("No supported model has a clash.")
     expect tab.texts(css("section .clash"))
-      == ["buffer 45 Q-1 Stall 10 Q-2 Crash On Acme Box (dropped)"]
+      == ["buffer 45 Q-1 Stall 10 Q-2 Crash On Acme Box (dropped) Rule…"]
   })
 }

@@ -5,6 +5,7 @@ import ../../share/model { ModelRef }
 import ../../share/quirk { QuirkId }
 import ../../share/ruling { ShownRuling }
 import ./parts { ModelLinks }
+import ./ruling_form { Intent, RulingButtons }
 import ./sheet_view { Demands, RulingNote }
 
 pub fn is_open(clash: Clash) -> Bool { not clash.open_models().is_empty() }
@@ -20,20 +21,33 @@ pub fn all_clear(all: [Clash]) -> Text {
 }
 
 // Shows where each clash is open. `this_quirk` is the one that the screen is about, if any.
-pub view ClashCards(found: [Clash], this_quirk: QuirkId? = none) {
+pub view ClashCards(
+  found: [Clash],
+  this_quirk: QuirkId? = none,
+  may_rule: Bool = false,
+  on.open: Intent,
+) {
   <div class="clashes">
     for i, clash in found key i {
       <article class="clash">
         <h3><Icon name={icons.zap}/><code>{clash.line.setting}</code></h3>
         <Demands demands={clash.line.demands} this_quirk={this_quirk}/>
         <footer>"On " <ModelLinks models={clash.open_models()}/></footer>
+        if may_rule {
+          <RulingButtons clash={clash} is_ruled={false} on.open={on.open(value)}/>
+        }
       </article>
     }
   </div>
 }
 
 // Shows where each clash is ruled.
-pub view RuledCards(found: [Clash], this_quirk: QuirkId? = none) {
+pub view RuledCards(
+  found: [Clash],
+  this_quirk: QuirkId? = none,
+  may_rule: Bool = false,
+  on.open: Intent,
+) {
   <div class="clashes">
     for i, clash in found key i {
       <article class="clash ruled">
@@ -44,6 +58,9 @@ pub view RuledCards(found: [Clash], this_quirk: QuirkId? = none) {
             <RulingNote ruling={ruling}/>
             "On " <ModelLinks models={models}/>
           </footer>
+        }
+        if may_rule {
+          <RulingButtons clash={clash} is_ruled={true} on.open={on.open(value)}/>
         }
       </article>
     }

@@ -47,7 +47,7 @@ view ModelScreen(id: Int) at "/models/{id}" in Shell {
       </div>
     </header>
     <div class="columns">
-      <Sheet model_name={@model.details.full_name()} lines={@lines}/>
+      <Sheet model={@model.reference} lines={@lines} may_rule={@is_lead}/>
       <ModelQuirks id={@model.reference.id} attached={@attached}/>
     </div>
     <History heading="History" topic={:model(ModelId(id))}/>

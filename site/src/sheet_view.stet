@@ -5,29 +5,33 @@ import extra/code_view
 import extra/data_table { column }
 import widgets/relative_time { RelativeTime }
 import widgets/tabs
+import ../../share/clash { Clash }
+import ../../share/model { ModelRef }
 import ../../share/quirk { QuirkId }
 import ../../share/ruling { ShownRuling }
 import ../../share/sheet { Demand, Line }
 import ../../share/sheet_file
 import ../../share/value { can_be_saved }
 import ./parts { QuirkLink }
+import ./ruling_form { Intent, RulingButtons, RulingDialog }
 
 table Format | label: Str {
   rows       | "Table"
   file       | "JSON"
 }
 
-pub view Sheet(model_name: Str, lines: [Line]) {
+pub view Sheet(model: ModelRef, lines: [Line], may_rule: Bool) {
+  var intent: Intent? = none
   var format = Format.rows
   live clash_count = lines.count(line => line.is_open())
-  live file = sheet_file.to_json(model_name, lines)
+  live file = sheet_file.to_json(model.name, lines)
 
   <section class="wide">
     <header>
       <h2>"Settings sheet"</h2>
       <button
         class="small"
-        on.click={Files.download(Files.from_bytes("{model_name}.json", "application/json", @file))}
+        on.click={Files.download(Files.from_bytes("{model.name}.json", "application/json", @file))}
       >
         <Icon name={icons.download}/>"Download"
       </button>
@@ -49,11 +53,29 @@ pub view Sheet(model_name: Str, lines: [Line]) {
     </tabs.Tabs>
     <tabs.Panel id="format">
       match @format {
-        :rows => <SheetTable lines={lines}/>
+        :rows => <SheetTable
+          model={model}
+          lines={lines}
+          may_rule={may_rule}
+          on.open={@intent = value}
+        />
         :file => <code_view.Code text={@file} language="json" line_numbers={false} wrap={true}/>
       }
     </tabs.Panel>
+    if @intent is some(opened) {
+      <RulingDialog
+        intent={opened}
+        current={lines.filter(line => line.is_clash()).map(line => clash_on(model, line))}
+        on.close={@intent = none}
+      />
+    }
   </section>
+}
+
+fn clash_on(model: ModelRef, line: Line) -> Clash {
+  var clash = Clash { line: Line { ..line, value: none, ruling: none }, models: [model] }
+  if line.ruling is some(ruling) { clash.rulings[model.id] = ruling }
+  clash
 }
 
 data Row { setting: Text, position: Int }
@@ -62,7 +84,7 @@ Row is fields.Fields
 
 // Open clashes come first and then ruled ones, and there are no pages or filters that could hide
 // one.
-view SheetTable(lines: [Line]) {
+view SheetTable(model: ModelRef, lines: [Line], may_rule: Bool, on.open: Intent) {
   live ordered = lines.sorted_by(line => (not line.is_open(), not line.is_clash()))
   live rows = List.filled_by(@ordered.size, i => Row { setting: @ordered[i].setting, position: i })
   live columns = [
@@ -87,6 +109,13 @@ view SheetTable(lines: [Line]) {
         if line.standing_ruling() is some(ruling) { <RulingNote ruling={ruling}/> }
         <Demands demands={line.demands} is_ruled={line.standing_ruling() is not none}/>
         if line.is_open() and line.ruling is some(lapsed) { <RulingNote ruling={lapsed}/> }
+        if may_rule and line.is_clash() {
+          <RulingButtons
+            clash={clash_on(model, line)}
+            is_ruled={not line.is_open()}
+            on.open={on.open(value)}
+          />
+        }
       }
     }
   </data_table.Table>
