@@ -26,6 +26,7 @@ test "each route keeps users apart" with scenarios {
     :shared("/_calls/clashes/*"),
     :shared("/_calls/deleting/*"),
     :shared("/_calls/history/*"),
+    :shared("/_calls/lapsing/*"),
     :shared("/_calls/models/*"),
     :shared("/_calls/quirks/*"),
     :shared("/_calls/retiring/*"),

@@ -9,7 +9,7 @@ import ../share/sheet { Demand, Line, Workaround }
 import ./access
 import ./meaning
 import ./quirks
-import ./state { Model, State }
+import ./state { Model, State, ruling_key }
 
 // This includes ruled clashes, and those on dropped models.
 export query list(user: User, db: State) -> List<Clash> {
@@ -61,8 +61,8 @@ export query of_quirk(user: User, db: State, id: QuirkId) -> List<Clash> {
   on_models(db, user, access.models_with(db, user, id)).filter(clash => clash.line.involves(id))
 }
 
-// The clashes that a quirk would be in, if it had these settings on these models. `id` needn't be
-// in the book yet.
+// The open clashes that a quirk would be in, if it had these settings on these models. `id` needn't
+// be in the book yet.
 export query if_saved(
   user: User,
   db: State,
@@ -70,7 +70,8 @@ export query if_saved(
   settings: List<Setting>,
   model_ids: List<ModelId>,
 ) -> List<Clash> {
-  // Any setting that goes against another quirk on any of the models is warned of, with that quirk.
+  // Any setting that goes against another quirk on any of the models is warned of, with that quirk,
+  // unless a ruling would still stand.
   claim if succeeds {
     every model_id: ModelId {
       every demand: Demand {
@@ -79,7 +80,15 @@ export query if_saved(
             and meaning.asks(db, model.id, demand)
             and demand.quirk.id != id
             and any setting in settings {
-              setting.name == demand.setting and unicode.trim(setting.value) != demand.value
+              setting.name == demand.setting
+                and unicode.trim(setting.value) != demand.value
+                and not meaning.was_ruled_on(
+                  db,
+                  model.id,
+                  setting.name,
+                  id,
+                  unicode.trim(setting.value),
+                )
             } {
           any clash in result {
             clash.line.demands.has(demand) and clash.models.has(model.reference())
@@ -128,7 +137,8 @@ fn with_proposal(db: State, user: User, models: [Model], proposed: Workaround) -
   found.clashes()
 }
 
-// The clashes that the workaround would be in on this model, in place of its quirk's saved one.
+// The open clashes that the workaround would be in on this model, in place of its quirk's saved
+// one.
 fn proposed_on(db: State, user: User, id: ModelId, proposed: Workaround) -> List<Line> {
   claim every demand: Demand {
     if is_opposed(db, id, demand, proposed) {
@@ -148,16 +158,28 @@ fn proposed_on(db: State, user: User, id: ModelId, proposed: Workaround) -> List
       )
   }
 
-  clashes_among(all).filter(line => line.involves(proposed.quirk.id))
+  clashes_among(all).filter(
+    line => line.involves(proposed.quirk.id) and not stays_ruled(db, id, line.setting, proposed)
+  )
 }
 
-// Whether another of the model's quirks makes this demand, and the workaround goes against it.
+fn stays_ruled(db: State, id: ModelId, setting: Str, proposed: Workaround) -> Bool {
+  db.rulings.get(ruling_key(id, setting)) is some(ruling)
+    and ruling.setting == setting
+    and not ruling.is_lapsed
+    and not ruling.is_upset_by(proposed.quirk.id, proposed.settings)
+}
+
+// Whether another of the model's quirks makes this demand, and the workaround goes against it
+// with a value that no standing ruling took into account.
 spec fn is_opposed(db: State, id: ModelId, demand: Demand, proposed: Workaround) -> Bool {
   meaning.asks(db, id, demand)
     and demand.quirk.id != proposed.quirk.id
     and not proposed.quirk.is_retired
     and any setting in proposed.settings {
-      setting.name == demand.setting and setting.value != demand.value
+      setting.name == demand.setting
+        and setting.value != demand.value
+        and not meaning.was_ruled_on(db, id, setting.name, proposed.quirk.id, setting.value)
     }
 }
 

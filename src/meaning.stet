@@ -68,6 +68,19 @@ pub spec fn ruled_value(db: State, model_id: ModelId, setting: Text) -> Text? {
   if ruling.is_lapsed { none } else { ruling.value }
 }
 
+// Whether the model has a standing ruling for the setting, which was made seeing this demand.
+pub spec fn was_ruled_on(
+  db: State,
+  model_id: ModelId,
+  setting: Str,
+  quirk_id: QuirkId,
+  value: Str,
+) -> Bool {
+  db.rulings.row((model_id, spelling_key(setting))) is some(ruling)
+    and not ruling.is_lapsed
+    and any wish in ruling.wishes { wish.quirk_id == quirk_id and wish.value == value }
+}
+
 // Whether the model is saved just as a screen showed it. A change raises its revision (rules.stet).
 pub spec fn is_model_as_seen(db: State, seen: ModelRef) -> Bool {
   db.models.row(seen.id) is some(model)

@@ -7,6 +7,7 @@ import ./attachments
 import ./clashes
 import ./deleting
 import ./history
+import ./lapsing
 import ./models
 import ./people
 import ./quirks
@@ -32,6 +33,7 @@ pub fn add(edit router: backend.Router) {
   clashes.add_routes(edit router)
   deleting.add_routes(edit router)
   history.add_routes(edit router)
+  lapsing.add_routes(edit router)
   models.add_routes(edit router)
   people.add_routes(edit router)
   quirks.add_routes(edit router)

@@ -5,9 +5,11 @@ import text_search
 import widgets/combobox { MultiSelect, Option }
 import widgets/dialog
 import widgets/relative_time { RelativeTime }
-import ../../share/model { ModelRef }
-import ../../share/quirk { QuirkRef, quirk_number }
+import ../../share/model { ModelId, ModelRef }
+import ../../share/quirk { QuirkId, QuirkRef, quirk_number }
 import ../../src/attachments { ShownAttachment }
+import ../../src/lapsing
+import ./lapse_warnings { accepts_lapses, lapse_warning }
 
 pub fn model_option(model: ModelRef) -> Option {
   label: Text = if model.is_supported { model.name } else { "{model.name} (dropped)" }
@@ -37,13 +39,26 @@ pub view Picker(label: Str, options: [Option], chosen: [Option], on.change: List
   />
 }
 
-pub view AttachForm(label: Str, options: [Option], on.attach: List<Int>) {
+// What a screen is about, which is attached to each of the options that are chosen.
+pub type Subject = quirk(QuirkId) | model(ModelId)
+
+fn Subject.with_chosen(self, chosen: [Option]) -> (List<QuirkId>, List<ModelId>) {
+  match self {
+    :quirk(id) => ([id], ids_in(chosen).map(it => ModelId(it)))
+    :model(id) => (ids_in(chosen).map(it => QuirkId(it)), [id])
+  }
+}
+
+pub view AttachForm(label: Str, options: [Option], subject: Subject) {
   var chosen: List<Option> = []
 
   <form
     class="attach"
     on.submit={
-      await on.attach(ids_in(@chosen))
+      (quirk_ids, model_ids) = subject.with_chosen(@chosen)
+      lapses = await Server.lapsing.if_attached(quirk_ids, model_ids)
+      if not await accepts_lapses("Attach", lapses) { return }
+      await Server.attachments.add(quirk_ids, model_ids)
       @chosen = []
     }
   >
@@ -69,11 +84,10 @@ pub view AttachmentRow(attachment: ShownAttachment, children: view()) {
       class="ghost icon"
       aria-label="Take {@wording}"
       on.click={
-        if await dialog.confirm(
-          "Take {@wording}?",
-          detail: "The model will no longer get this workaround.",
-          accept: "Take it off",
-        ) {
+        lapses = await Server.lapsing.if_asking(attachment.quirk.id, [], [attachment.model.id])
+        var detail = "The model will no longer get this workaround."
+        if not lapses.is_empty() { detail.add(" {lapse_warning(lapses)}") }
+        if await dialog.confirm("Take {@wording}?", detail: detail, accept: "Take it off") {
           await Server.attachments.remove(@decision.seen)
         }
       }

@@ -85,11 +85,7 @@ view ModelQuirks(id: ModelId, attached: [ShownAttachment]) {
       <h2>"Quirks"</h2>
       <a href="/quirks/new?model={Int(id)}">"Describe a new one"</a>
     </header>
-    <AttachForm
-      label="Find quirks"
-      options={@others.map(quirk_option)}
-      on.attach={await Server.attachments.add(value.map(it => QuirkId(it)), [id])}
-    />
+    <AttachForm label="Find quirks" options={@others.map(quirk_option)} subject={:model(id)}/>
     if attached.is_empty() { <p class="muted">"It has no known quirks."</p> }
     <ul class="list attached" tabindex="-1">
       for attachment in attached key attachment.quirk.id {

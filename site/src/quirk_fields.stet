@@ -8,20 +8,60 @@ import ../../share/model { ModelId }
 import ../../share/quirk { Area, QuirkDetails, QuirkId, Setting, max_settings, spelling_key }
 import ../../share/value { can_be_saved }
 import ../../src/clashes
+import ../../src/lapsing { Lapse }
 import ../../src/quirks
 import ./clash_cards { ClashCards }
+import ./lapse_warnings { accepts_lapses, lapse_warning }
 import ./layout { Field }
+
+// The typed settings that could be saved as they are.
+pub fn savable_settings(quirk: Draft<QuirkDetails>) -> List<Setting> {
+  typed = quirk.settings.filter_map(setting => setting.value())
+
+  // A setting that's named twice can't be saved, and would seem to clash with itself.
+  named_once = typed.filter(setting => typed.count(other => other.name == setting.name) == 1)
+
+  // Nor can a value such as 1.0, which may not clash with 1 once it's put right.
+  named_once.filter(setting => can_be_saved(unicode.trim(setting.value)))
+}
+
+// `latest` is for the savable settings, so it takes any other for one that has been removed.
+pub view LapseWarning(quirk: Draft<QuirkDetails>, latest: List<Lapse>?) {
+  live found = calls.keep_previous(latest)
+  live savable = savable_settings(quirk)
+  live unfinished = quirk.settings
+    .map(setting => Text(setting.name.text()))
+    .filter(name => not @savable.any(it => it.name == name))
+  live lapses = (@found.value else [])
+    .map(lapse => Lapse {
+      ..lapse,
+      settings: lapse.settings.filter(name => not @unfinished.has(name)),
+    })
+    .filter(lapse => not lapse.settings.is_empty())
+
+  if not @lapses.is_empty() {
+    <p class="alert warning lapses" role="status">{lapse_warning(@lapses)}</p>
+  }
+}
+
+// Asks about any lapses unless they're those that the editor is showing, since a quick save can
+// overtake its warning.
+pub fn may_save(
+  id: QuirkId,
+  quirk: Draft<QuirkDetails>,
+  model_ids: List<ModelId>,
+  shown: List<Lapse>?,
+) -> Bool {
+  settings = savable_settings(quirk)
+  will_be_refused = settings.size < quirk.settings.size
+  if will_be_refused or model_ids.is_empty() { return true }
+  lapses = await Server.lapsing.if_asking(id, settings, model_ids)
+  shown == lapses or await accepts_lapses("Save", lapses)
+}
 
 // A clash doesn't stop the save, since both quirks may be real.
 pub view ClashWarning(id: QuirkId, quirk: Draft<QuirkDetails>, model_ids: List<ModelId>) {
-  live typed = quirk.settings.filter_map(setting => setting.value())
-
-  // A setting that's named twice can't be saved, and would seem to clash with itself.
-  live named_once = @typed.filter(setting => @typed.count(other => other.name == setting.name) == 1)
-
-  // Nor can a value such as 1.0, which may not clash with 1 once it's put right.
-  live settings = @named_once.filter(setting => can_be_saved(unicode.trim(setting.value)))
-  live latest = Server.clashes.if_saved(id, @settings, model_ids)
+  live latest = Server.clashes.if_saved(id, savable_settings(quirk), model_ids)
   live found = calls.keep_previous(@latest)
 
   if @found.value is some(expected) and not expected.is_empty() {

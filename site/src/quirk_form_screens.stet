@@ -6,12 +6,13 @@ import widgets/combobox { Option }
 import ../../share/model { ModelId, ModelRef }
 import ../../share/quirk { QuirkId, quirk_number }
 import ../../src/attachments
+import ../../src/lapsing
 import ../../src/models
 import ../../src/quirks { NewQuirk }
 import ./attaching { Picker, ids_in, model_option }
 import ./layout { Shell }
 import ./parts { quirk_path }
-import ./quirk_fields { ClashWarning, QuirkFields }
+import ./quirk_fields { ClashWarning, LapseWarning, QuirkFields, may_save, savable_settings }
 
 // Quirks are numbered from 1, so this stands for the one that's being described.
 const unsaved_id = QuirkId(0)
@@ -25,6 +26,7 @@ view NewQuirkScreen(model: Int? = none) at "/quirks/new" in Shell {
   })
 
   live model_ids = @draft.model_ids.value() else []
+  live lapses = Server.lapsing.if_asking(unsaved_id, savable_settings(@draft.details), @model_ids)
 
   <title>"New quirk"</title>
   <main class="flow narrow">
@@ -33,6 +35,7 @@ view NewQuirkScreen(model: Int? = none) at "/quirks/new" in Shell {
       edits={edit @draft}
       key={0}
       on.submit={
+        if not await may_save(unsaved_id, @draft.details, @model_ids, @lapses) { return }
         id = await Server.quirks.add(form)
         router.push(quirk_path(id))
       }
@@ -47,6 +50,7 @@ view NewQuirkScreen(model: Int? = none) at "/quirks/new" in Shell {
           on.change={@draft.model_ids.set(ids_in(value).map(id => ModelId(id)))}
         />
       </fieldset>
+      <LapseWarning quirk={@draft.details} latest={@lapses}/>
       <ClashWarning id={unsaved_id} quirk={@draft.details} model_ids={@model_ids}/>
       <drafts.Autosave name="new quirk"/>
       <footer>
@@ -76,6 +80,8 @@ view EditQuirkScreen(id: Int) at "/quirks/{id}/edit" in Shell {
   live attached = await Server.attachments.of_quirk(QuirkId(id))
   live quirk_id = QuirkId(id)
   var draft = Draft.of(@quirk.details)
+  live model_ids = @attached.map(it => it.model.id)
+  live lapses = Server.lapsing.if_asking(@quirk_id, savable_settings(@draft), @model_ids)
 
   <title>"Edit {quirk_number(@quirk_id)}"</title>
   <main class="flow narrow">
@@ -84,12 +90,14 @@ view EditQuirkScreen(id: Int) at "/quirks/{id}/edit" in Shell {
       edits={edit @draft}
       key={id}
       on.submit={
+        if not await may_save(@quirk_id, @draft, @model_ids, @lapses) { return }
         await Server.quirks.update(@quirk_id, form)
         router.push(quirk_path(@quirk_id))
       }
     >
       <QuirkFields quirk={edit @draft}/>
-      <ClashWarning id={@quirk_id} quirk={@draft} model_ids={@attached.map(it => it.model.id)}/>
+      <LapseWarning quirk={@draft} latest={@lapses}/>
+      <ClashWarning id={@quirk_id} quirk={@draft} model_ids={@model_ids}/>
       <drafts.Autosave name="quirk"/>
       <footer>
         <button

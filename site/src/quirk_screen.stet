@@ -1,6 +1,5 @@
 // One quirk, with its workaround.
 import icons { Icon }
-import ../../share/model { ModelId }
 import ../../share/quirk { QuirkId, quirk_number }
 import ../../share/sheet { Demand }
 import ../../src/account
@@ -107,7 +106,7 @@ view AffectedModels(quirk: ShownQuirk, attached: [ShownAttachment]) {
       <AttachForm
         label="Find models"
         options={@others.map(model_option)}
-        on.attach={await Server.attachments.add([quirk.reference.id], value.map(id => ModelId(id)))}
+        subject={:quirk(quirk.reference.id)}
       />
     }
     if attached.is_empty() { <p class="muted">"It isn't attached to any model."</p> }
