@@ -5,18 +5,20 @@ import random { Rng }
 import server/scenarios { TestClient, kill, start, wait }
 import ../share/clash { Clash }
 import ../share/model { ModelDetails, ModelId, Year }
-import ../share/quirk { QuirkDetails, QuirkId, QuirkRef }
+import ../share/quirk { QuirkDetails, QuirkId, QuirkRef, Setting }
 import ../share/sheet { Line }
 import ./attachments { ShownAttachment }
 import ./clashes
 import ./deleting { ModelDeletion }
 import ./history { ShownEntry }
+import ./lapsing { Lapse }
 import ./main { play }
 import ./models { ShownModel, add_model }
 import ./people { invited }
 import ./plain_book { Action, Person, PlainBook, PlainLine, Refusal }
 import ./quirks { ShownQuirk, add_quirk, settings_from }
 import ./retiring { is_retired, retire_now }
+import ./rulings { TickedClash, TickedModel }
 import ./sheets
 import ./support { Comeback, comeback_now, drop_now }
 
@@ -40,6 +42,8 @@ const workarounds: List<Text> = [
   "hdr=on buffer=1.0",
 ]
 
+const ruled_values: List<Text> = ["1", "5", "on", `"1"`, "1.0"]
+
 const most_quirks = 6
 
 type Kind =
@@ -55,6 +59,8 @@ type Kind =
   | bring_back
   | delete_model
   | delete_quirk
+  | rule
+  | withdraw
 
 // Returns none if the screen has nothing to do that to.
 fn made_up(edit rng: Rng, kind: Kind, seen: PlainBook) -> Action? {
@@ -85,7 +91,24 @@ fn made_up(edit rng: Rng, kind: Kind, seen: PlainBook) -> Action? {
     :bring_back => :bring_back(try retired)
     :delete_model => :delete_model(try dropped)
     :delete_quirk => :delete_quirk(try retired)
+    :rule => {
+      (ticked, setting) = try pick_clash(edit rng, seen, only_ruled: false)
+      :rule(ticked, setting, try rng.choice(ruled_values))
+    }
+    :withdraw => {
+      (ticked, setting) = try pick_clash(edit rng, seen, only_ruled: true)
+      :withdraw(ticked, setting)
+    }
   }
+}
+
+// One or two of a clash's models, and its setting.
+fn pick_clash(edit rng: Rng, seen: PlainBook, only_ruled: Bool = false) -> (List<Int>, Text)? {
+  var clashes = seen.clashes()
+  clashes.retain((line, ids) => not only_ruled or ids.any(id => seen.is_ruled(id, line.setting)))
+  (ids, setting) =
+    try pick(edit rng, clashes.map((line, on) => (on.into_list(), copy line.setting)))
+  (Set.of(one_or_two(edit rng, ids)).into_list(), setting)
 }
 
 // This favors the first, so that people often work on the same thing.
@@ -106,6 +129,7 @@ data Screen {
   models: List<ShownModel> = [],
   quirks: List<ShownQuirk> = [],
   attached: List<ShownAttachment> = [],
+  sheets: Map<Int, List<Line>> = Map(),
 }
 
 fn Screen.model(self, id: Int) -> ShownModel {
@@ -118,6 +142,24 @@ fn Screen.quirk(self, id: Int) -> ShownQuirk {
 
 fn Screen.quirks_on(self, id: Int) -> List<QuirkRef> {
   @attached.filter(it => Int(it.model.id) == id).map(it => it.quirk)
+}
+
+fn Screen.sheet(self, id: Int) -> List<Line> { @sheets.get(id) else panic("it isn't shown") }
+
+fn Screen.line(self, id: Int, setting: Str) -> Line {
+  @sheet(id).first_where(line => line.setting == setting) else panic("it isn't shown")
+}
+
+fn Screen.clash(self, ids: [Int], setting: Str) -> Seen<TickedClash> {
+  Seen.of(TickedClash {
+    setting,
+    wishes: @line(ids[0], setting).demands.map(demand => demand.wish()),
+    models: ids.map(id => TickedModel {
+      id: ModelId(id),
+      name: @model(id).reference.name,
+      ruling: @line(id, setting).ruling?.reference,
+    }),
+  })
 }
 
 fn send(member: TestClient, screen: Screen, action: Action) {
@@ -155,9 +197,15 @@ fn send(member: TestClient, screen: Screen, action: Action) {
     :delete_model(id) => member.send(Server.deleting.delete_model(Seen.of(ModelDeletion {
       model: screen.model(id).reference,
       quirk_ids: screen.quirks_on(id).map(quirk => quirk.id),
+      ruling_numbers: screen.sheet(id)
+        .filter_map(line => line.standing_ruling()?.reference.number)
+        .sorted(),
     })))
     :delete_quirk(id) =>
       member.send(Server.deleting.delete_quirk(Seen.of(screen.quirk(id).reference)))
+    :rule(ids, setting, value) =>
+      member.send(Server.rulings.rule(screen.clash(ids, setting), value, "It works"))
+    :withdraw(ids, setting) => member.send(Server.rulings.withdraw(screen.clash(ids, setting)))
   }
 }
 
@@ -177,7 +225,8 @@ fn pair_of(shown: ShownAttachment) -> (Int, Int) { (Int(shown.quirk.id), Int(sho
 
 fn plain_line(line: Line) -> PlainLine {
   demands = line.demands.map(demand => (Int(demand.quirk.id), copy demand.value))
-  PlainLine { setting: line.setting, value: line.value, demands }
+  ruling = line.ruling.map(it => (copy it.value, copy it.author, it.reference.is_lapsed))
+  PlainLine { setting: line.setting, value: line.value, demands, ruling }
 }
 
 fn plain_clashes(listed: [Clash]) -> Map<PlainLine, Set<Int>> {
@@ -200,7 +249,7 @@ fn look(member: TestClient, plain: PlainBook) -> Screen {
   expect models.map(it => Int(it.model.reference.id)).sorted() == plain.models.keys()
   expect quirks.map(it => Int(it.quirk.reference.id)) == plain.quirks.keys()
 
-  var attached = List<ShownAttachment>()
+  var attached = List<ShownAttachment>(), sheets = Map<Int, List<Line>>()
   for listed in models {
     ShownModel { reference, details } = listed.model
     id = Int(reference.id)
@@ -209,7 +258,9 @@ fn look(member: TestClient, plain: PlainBook) -> Screen {
     expect reference.is_supported == plain.is_supported(id)
     expect listed.quirk_count == plain.quirks_on(id).count(quirk => not plain.is_retired(quirk))
     expect listed.clash_count == plain.sheet(id).count(line => line.value is none)
-    expect member.send(Server.sheets.of_model(reference.id)).map(plain_line) == plain.sheet(id)
+    lines = member.send(Server.sheets.of_model(reference.id))
+    expect lines.map(plain_line) == plain.sheet(id)
+    sheets[id] = lines
     attached.append(member.send(Server.attachments.of_model(reference.id)))
   }
 
@@ -224,14 +275,32 @@ fn look(member: TestClient, plain: PlainBook) -> Screen {
   }
 
   expect_same_advice(member, plain)
-  Screen { plain, models: models.map(it => it.model), quirks: quirks.map(it => it.quirk), attached }
+  Screen {
+    plain,
+    models: models.map(it => it.model),
+    quirks: quirks.map(it => it.quirk),
+    attached,
+    sheets,
+  }
 }
 
 fn expect_same_advice(member: TestClient, plain: PlainBook) {
   clashes = plain.clashes()
-  expect plain_clashes(member.send(Server.clashes.list())) == clashes
-  expect member.send(Server.clashes.count_on_supported())
-    == clashes.count((_, models) => models.any(id => plain.is_supported(id)))
+  listed = member.send(Server.clashes.list())
+  expect plain_clashes(listed) == clashes
+  for clash in listed {
+    for model in clash.models {
+      expect clash.rulings.get(model.id)?.value
+        == plain.ruling(Int(model.id), clash.line.setting)?.value
+      expect clash.is_ruled_on(model.id) == plain.is_ruled(Int(model.id), clash.line.setting)
+    }
+  }
+
+  expect member.send(Server.clashes.count_on_supported()) == clashes.count(
+    (line, models) => models.any(
+      id => plain.is_supported(id) and not plain.is_ruled(id, line.setting)
+    )
+  )
 
   outlook = member.send(Server.retiring.outlook())
   expect outlook.supported.map(it => Int(it.id)).sorted()
@@ -248,7 +317,7 @@ fn expect_same_history(member: TestClient, plain: PlainBook, since: Int) {
     == plain.history[since..].sorted()
 }
 
-// A quirk's screen has just its own clashes, and its editor would have warned of the same ones.
+// A quirk's screen has just its own clashes, and its editor would have warned of the open ones.
 fn expect_same_clashes_of(member: TestClient, plain: PlainBook, id: Int, warned: [Clash]) {
   var own = plain.clashes()
   own.retain((line, _) => line.demands.any(demand => demand.0 == id))
@@ -260,11 +329,18 @@ fn expect_same_clashes_of(member: TestClient, plain: PlainBook, id: Int, warned:
     line: Line { ..clash.line, demands: clash.line.demands.sorted_by(it => Int(it.quirk.id)) },
   })
 
-  expect plain_clashes(in_order) == own
+  var open = Map<PlainLine, Set<Int>>()
+  for line, models in own {
+    for model in models {
+      if not plain.is_ruled(model, line.setting) { open.get_or_insert(line, Set()).add(model) }
+    }
+  }
+
+  expect plain_clashes(in_order) == open
 }
 
-// What the editor shows while this is being typed, with the number that the quirk will have.
-fn warning_for(member: TestClient, plain: PlainBook, action: Action) -> (Int, List<Clash>)? {
+// What the editor holds while this is being typed, with the number that the quirk will have.
+fn typed_for(plain: PlainBook, action: Action) -> (QuirkId, List<Setting>, List<ModelId>)? {
   (id, workaround, models) = match action {
     :add_quirk(workaround, models) => (plain.quirks_added + 1, workaround, copy models)
     :edit_quirk(id, workaround) =>
@@ -272,8 +348,31 @@ fn warning_for(member: TestClient, plain: PlainBook, action: Action) -> (Int, Li
     else => return none
   }
 
-  model_ids = models.map(model => ModelId(model))
-  (id, member.send(Server.clashes.if_saved(QuirkId(id), settings_from(workaround), model_ids)))
+  (QuirkId(id), settings_from(workaround), models.map(model => ModelId(model)))
+}
+
+fn warning_for(member: TestClient, plain: PlainBook, action: Action) -> (Int, List<Clash>)? {
+  (id, settings, model_ids) = try typed_for(plain, action)
+  (Int(id), member.send(Server.clashes.if_saved(id, settings, model_ids)))
+}
+
+// Returns none if the page doesn't warn of lapses before such an action.
+fn lapses_for(member: TestClient, plain: PlainBook, action: Action) -> List<Lapse>? {
+  match action {
+    :attach(quirks, models) => member.send(
+      Server.lapsing.if_attached(quirks.map(id => QuirkId(id)), models.map(id => ModelId(id)))
+    )
+    :detach(quirk, model) =>
+      member.send(Server.lapsing.if_asking(QuirkId(quirk), [], [ModelId(model)]))
+    else => {
+      (id, settings, model_ids) = try typed_for(plain, action)
+      member.send(Server.lapsing.if_asking(id, settings, model_ids))
+    }
+  }
+}
+
+fn places_in(lapses: [Lapse]) -> List<(Int, Text)> {
+  lapses.flat_map(lapse => lapse.settings.map(name => (Int(lapse.model.id), copy name))).sorted()
 }
 
 // ## The walk
@@ -291,6 +390,7 @@ fn Team.take_step(edit self, who: Person, action: Action) -> Refusal? {
   var plain = copy @latest.plain
   (reasons, since) = (plain.refusals(who, screen.plain, action), plain.history.size)
   warning = warning_for(member, plain, action)
+  lapses = if reasons.is_empty() { lapses_for(member, plain, action) } else { none }
   var refused: Refusal? = none
   _ = send(member, screen, action) catch error { refused = refusal_in(error) }
   if refused is some(reason) {
@@ -298,6 +398,7 @@ fn Team.take_step(edit self, who: Person, action: Action) -> Refusal? {
   } else {
     expect reasons == []
     plain.apply(who, action)
+    if lapses is some(named) { expect places_in(named) == plain.lapsed_since(@latest.plain) }
     if warning is some((id, warned)) { expect_same_clashes_of(member, plain, id, warned) }
   }
 
@@ -314,12 +415,12 @@ table chance_of_looking(who: Person) -> F64 {
 }
 
 // Returns each kind of step that was taken, with each way that it ended.
-fn walk(seed: Int, length: Int) -> Set<(Kind, Refusal?)> {
+fn walk(seed: Int, length: Int, kinds: [Kind]) -> Set<(Kind, Refusal?)> {
   var rng = random.new(seed), team = Team(), outcomes = Set<(Kind, Refusal?)>()
   for _ in 0..length {
     who = rng.choice(Person.all) else panic("there are three")
     if rng.chance(chance_of_looking(who)) { team.screens[Int(who)] = team.latest }
-    kind = rng.choice(Kind.all) else panic("there are twelve")
+    kind = rng.choice(kinds) else panic("there are some")
     action = made_up(edit rng, kind, team.screens[Int(who)].plain) else continue
     outcomes.add((kind, team.take_step(who, action)))
     wait(1s)
@@ -334,14 +435,24 @@ fn walk(seed: Int, length: Int) -> Set<(Kind, Refusal?)> {
 
 test "the server does what the plain model does" (seed: Int) {
   set_time_limit(5m)
-  play(() => { _ = walk(seed, 100) })
+  play(() => { _ = walk(seed, 100, Kind.all) })
+}
+
+// With every kind of step as likely, few clashes last long enough to be ruled on.
+const busy_kinds: List<Kind> = [
+  :add_quirk, :edit_quirk, :attach, :attach, :rule, :rule, :rule, :rule, :withdraw,
+]
+
+test "the server does what the plain model does, among many rulings" (seed: Int) {
+  set_time_limit(5m)
+  play(() => { _ = walk(seed, 150, busy_kinds + Kind.all) })
 }
 
 // A walk in which everything was refused, or no screen was ever out of date, would show little.
 test "a long walk has every kind of step accepted, and every decision refused as out of date" {
   set_time_limit(5m)
   play(() => {
-    outcomes = walk(1, 1_500)
+    outcomes = walk(1, 1_500, Kind.all)
     expect Kind.all.filter(kind => not outcomes.has((kind, none))) == []
     expect Kind.all.filter(kind => not outcomes.has((kind, some(:changed))))
       == [:add_model, :add_quirk, :attach]

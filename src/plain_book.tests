@@ -10,6 +10,9 @@ pub data PlainModel { name: Text, year: Int? = none, is_supported: Bool = true, 
 // `workaround` is written as in "buffer=20 hdr=off".
 pub data PlainQuirk { workaround: Text, is_retired: Bool = false, changes: Int = 0 }
 
+// `made` is its place in the history, to tell it from a later one with the same value.
+pub data PlainRuling { value: Text, by: Person, made: Int, is_lapsed: Bool = false }
+
 // Each Int is the number of a quirk or a model, and the quirks come first.
 pub type Action =
   | add_model(Text)
@@ -24,6 +27,8 @@ pub type Action =
   | bring_back(Int)
   | delete_model(Int)
   | delete_quirk(Int)
+  | rule(List<Int>, setting: Text, value: Text)
+  | withdraw(List<Int>, Text)
 
 pub type Refusal = not_a_lead | gone | changed | not_allowed
 
@@ -32,6 +37,7 @@ pub data PlainBook {
   quirks: Map<Int, PlainQuirk> = Map(),
   // Each has its place in the history, to tell it from a later.
   pairs: Map<(Int, Int), Int> = Map(),
+  rulings: Map<(Int, Text), PlainRuling> = Map(),  // by model and setting
   models_added: Int = 0,
   quirks_added: Int = 0,
   history: List<Text> = [],
@@ -44,7 +50,13 @@ pub fn PlainBook.refusals(self, who: Person, seen: PlainBook, action: Action) ->
   (quirks, models) = named_by(action)
   var reasons = List<Refusal>()
   if who is :ann
-      and action is :drop(_) | :restore(_) | :retire(_) | :delete_model(_) | :delete_quirk(_) {
+      and action is :drop(_)
+        | :restore(_)
+        | :retire(_)
+        | :delete_model(_)
+        | :delete_quirk(_)
+        | :rule(_, _, _)
+        | :withdraw(_, _) {
     reasons.push(:not_a_lead)
   }
 
@@ -63,7 +75,8 @@ fn named_by(action: Action) -> (List<Int>, List<Int>) {
     :add_model(_) | :detach(_, _) => ([], [])
     :edit_model(id, _, _) | :restore(id) | :delete_model(id) => ([], [id])
     :edit_quirk(id, _) | :bring_back(id) | :delete_quirk(id) => ([id], [])
-    :add_quirk(_, models) | :drop(models) => ([], models)
+    :add_quirk(_, models) | :drop(models) | :rule(models, _, _) | :withdraw(models, _) =>
+      ([], models)
     :attach(quirks, models) => (quirks, models)
     :retire(quirks) => (quirks, [])
   }
@@ -80,7 +93,12 @@ fn PlainBook.has_changed(self, seen: PlainBook, action: Action) -> Bool {
     :detach(quirk, model) =>
       @pairs.has((quirk, model)) and @pairs.get((quirk, model)) != seen.pairs.get((quirk, model))
     :restore(id) => differs or @retired_on(id) != seen.retired_on(id)
-    :delete_model(id) => differs or @quirks_on(id) != seen.quirks_on(id)
+    :delete_model(id) =>
+      differs or @quirks_on(id) != seen.quirks_on(id) or @standing_on(id) != seen.standing_on(id)
+    :rule(_, setting, _) | :withdraw(_, setting) => models.any(id => {
+      @demands(id, setting) != seen.demands(id, setting)
+        or @ruling(id, setting) != seen.ruling(id, setting)
+    })
     :drop(_) | :retire(_) | :bring_back(_) | :delete_quirk(_) => differs
   }
 }
@@ -95,6 +113,9 @@ fn PlainBook.allows(self, action: Action) -> Bool {
     :retire(quirks) => quirks.all(id => @needing(id).is_empty())
     :delete_model(id) => not @is_supported(id)
     :delete_quirk(id) => @is_retired(id) and not @is_attached(id)
+    :rule(models, setting, value) =>
+      fate_of(value) is not :refused and models.all(id => disagree(@demands(id, setting)))
+    :withdraw(models, setting) => models.all(id => @is_ruled(id, setting))
     :detach(_, _) | :drop(_) | :restore(_) | :bring_back(_) => true
   }
 }
@@ -149,6 +170,29 @@ pub fn looks_typed(value: Str) -> Bool {
 // ## What's saved
 
 pub fn PlainBook.apply(edit self, who: Person, action: Action) {
+  was = copy self
+  @carry_out(who, action)
+  for (model, setting) in @lapsed_since(was) {
+    if edit @rulings.get((model, setting.lower_ascii())) is some(ruling) { ruling.is_lapsed = true }
+    @note(who, "lapsed M-{model}")
+  }
+}
+
+// The models and settings that had a standing ruling, and now have other demands.
+pub fn PlainBook.lapsed_since(self, was: PlainBook) -> List<(Int, Text)> {
+  var found = List<(Int, Text)>()
+  for model in @models.keys() {
+    for line in was.sheet(model) {
+      if line.ruling?.2 == false and @demands(model, line.setting) != line.demands {
+        found.push((model, line.setting))
+      }
+    }
+  }
+
+  found
+}
+
+fn PlainBook.carry_out(edit self, who: Person, action: Action) {
   match action {
     :add_model(name) => {
       @models_added += 1
@@ -161,7 +205,7 @@ pub fn PlainBook.apply(edit self, who: Person, action: Action) {
       @quirks_added += 1
       @quirks[@quirks_added] = PlainQuirk { workaround }
       @note(who, "added Q-{@quirks_added}")
-      @apply(who, :attach([@quirks_added], models))
+      @carry_out(who, :attach([@quirks_added], models))
     }
     :edit_quirk(id, workaround) =>
       @put_quirk(who, "edited", id, PlainQuirk { ..@quirk(id), workaround })
@@ -180,7 +224,7 @@ pub fn PlainBook.apply(edit self, who: Person, action: Action) {
     }
     :restore(id) => {
       @put_model(who, "restored", id, PlainModel { ..@model(id), is_supported: true })
-      for quirk in @quirks_on(id) { @apply(who, :bring_back(quirk)) }
+      for quirk in @quirks_on(id) { @carry_out(who, :bring_back(quirk)) }
     }
     :retire(quirks) => for id in quirks {
       @put_quirk(who, "retired", id, PlainQuirk { ..@quirk(id), is_retired: true })
@@ -188,13 +232,23 @@ pub fn PlainBook.apply(edit self, who: Person, action: Action) {
     :bring_back(id) =>
       @put_quirk(who, "brought_back", id, PlainQuirk { ..@quirk(id), is_retired: false })
     :delete_model(id) => {
-      for quirk in @quirks.keys() { @apply(who, :detach(quirk, id)) }
+      for quirk in @quirks.keys() { @carry_out(who, :detach(quirk, id)) }
       @models.retain((other, _) => other != id)
+      @rulings.retain((place, _) => place.0 != id)
       @note(who, "deleted M-{id}")
     }
     :delete_quirk(id) => {
       @quirks.retain((other, _) => other != id)
       @note(who, "deleted Q-{id}")
+    }
+    :rule(models, setting, value) => for id in models {
+      deed = if @is_ruled(id, setting) { "replaced" } else { "ruled" }
+      @rulings[(id, setting.lower_ascii())] = PlainRuling { value, by: who, made: @history.size }
+      @note(who, "{deed} M-{id}")
+    }
+    :withdraw(models, setting) => for id in models {
+      _ = @rulings.swap_remove((id, setting.lower_ascii()))
+      @note(who, "withdrew M-{id}")
     }
   }
 }
@@ -240,8 +294,32 @@ fn wishes_in(workaround: Str) -> Map<Text, Text> {
   Map.of(workaround.words().list(), word => (Text(word.cut('=').0), Text(word.cut('=').1 else "")))
 }
 
-// `value` is none for a clash, and `demands` has each quirk that asks, with its value.
-pub data PlainLine { setting: Text, value: Text?, demands: List<(Int, Text)> }
+pub fn PlainBook.ruling(self, model: Int, setting: Str) -> PlainRuling? {
+  @rulings.get((model, setting.lower_ascii()))
+}
+
+fn PlainBook.standing_on(self, model: Int) -> List<PlainRuling> {
+  @sheet(model).filter_map(line => @ruling(model, line.setting)).filter(it => not it.is_lapsed)
+}
+
+pub fn PlainBook.is_ruled(self, model: Int, setting: Str) -> Bool {
+  @ruling(model, setting)?.is_lapsed == false
+}
+
+fn PlainBook.demands(self, model: Int, setting: Str) -> List<(Int, Text)> {
+  @sheet(model).first_where(line => line.setting == setting)?.demands else []
+}
+
+fn disagree(demands: [(Int, Text)]) -> Bool { Set.of(demands.map(demand => demand.1)).size > 1 }
+
+// `value` is none for an open clash, and `demands` has each quirk that asks, with its value.
+// `ruling` has its value, who made it, and whether it has lapsed.
+pub data PlainLine {
+  setting: Text,
+  value: Text?,
+  demands: List<(Int, Text)>,
+  ruling: (Text, Text, Bool)? = none,
+}
 
 pub fn PlainBook.sheet(self, model: Int) -> List<PlainLine> {
   var wanted = Map<Text, List<(Int, Text)>>()
@@ -253,19 +331,26 @@ pub fn PlainBook.sheet(self, model: Int) -> List<PlainLine> {
   }
 
   lines = wanted.map((setting, demands) => {
-    values = Set.of(demands.map(demand => demand.1)).into_list()
-    PlainLine { setting, value: if values is [only] { some(only) } else { none }, demands }
+    if not disagree(demands) { return PlainLine { setting, value: demands[0].1, demands } }
+    ruling = @ruling(model, setting) else return PlainLine { setting, value: none, demands }
+    PlainLine {
+      setting,
+      value: if ruling.is_lapsed { none } else { some(ruling.value) },
+      demands,
+      ruling: (ruling.value, Text(ruling.by.name), ruling.is_lapsed),
+    }
   })
 
   lines.sorted_by(line => line.setting[..])
 }
 
-// Each clash, and the models that have it.
+// Each clash, ruled or open, and the models that have it.
 pub fn PlainBook.clashes(self) -> Map<PlainLine, Set<Int>> {
   var found = Map<PlainLine, Set<Int>>()
   for model in @models.keys() {
     for line in @sheet(model) {
-      if line.value is none { found.get_or_insert(line, Set()).add(model) }
+      if not disagree(line.demands) { continue }
+      found.get_or_insert(PlainLine { ..line, value: none, ruling: none }, Set()).add(model)
     }
   }
 
