@@ -82,6 +82,43 @@ def check_long_values():
     assert [need["quirk"]["id"] for need in call("retiring/outlook")["needs"] if not need["is_attached"]] == [quirk_id]
 
 
+def check_rulings():
+    """Rules 30 settings on every model, at the greatest length, and lapses most of them with one edit."""
+    model_ids, open_count = [model["id"] for model in call("models/choices")], call("clashes/count_on_supported")
+
+    def details(letter):
+        settings = [{"row": row, "name": f"r{row:079}", "value": letter * 200} for row in range(30)]
+        return {"title": "Everywhere", "settings": settings}
+
+    def ticked(clash):
+        rulings = {int(key): ruling["reference"] for key, ruling in dict(clash["rulings"]).items()}
+        return {
+            "setting": clash["line"]["setting"],
+            "wishes": [{"quirk_id": it["quirk"]["id"], "value": it["value"]} for it in clash["line"]["demands"]],
+            "models": [{"id": it["id"], "name": it["name"], "ruling": rulings.get(it["id"])} for it in clash["models"]],
+        }
+
+    first, _ = [call("quirks/add", new={"details": details(letter), "model_ids": model_ids}) for letter in "ab"]
+    for n, clash in enumerate(call("clashes/of_quirk", id=first)):
+        (call if n else timed)("rulings/rule", seen=ticked(clash), value="v" * 200, reason="é" * 500)
+    assert timed("clashes/count_on_supported") == open_count
+    assert sum("ruling" in line for line in timed("sheets/of_model", id=1)) == 30
+    ruled = [clash for clash in timed("clashes/list") if clash["rulings"]]
+    assert [len(clash["rulings"]) for clash in ruled] == [MODELS] * 30
+    timed("models/list")
+    timed("rulings/withdraw", seen=ticked(ruled[0]))
+    assert refusal("rulings/withdraw", seen=ticked(ruled[0])).count("Acme TV") == MODELS
+
+    assert len(timed("clashes/if_saved", id=first, settings=details("a")["settings"], model_ids=model_ids)) == 1
+    assert timed("lapsing/if_attached", quirk_ids=list(range(1, QUIRKS + 1)) * 20, model_ids=model_ids * 50) == []
+    timed("attachments/add", quirk_ids=list(range(2, 12)), model_ids=model_ids)
+    open_count = call("clashes/count_on_supported")
+    lapses = timed("lapsing/if_asking", id=first, settings=details("c")["settings"], model_ids=model_ids * 50)
+    assert [len(lapse["settings"]) for lapse in lapses] == [29] * MODELS
+    timed("quirks/update", id=first, change={"was": details("a"), "now": details("c")})
+    assert call("clashes/count_on_supported") == open_count + 29
+
+
 def check_long_lists():
     """Fills each list that a call takes. Work that outgrew its request would hit the server's time limit."""
     models = call("models/choices")
@@ -109,6 +146,7 @@ with tempfile.TemporaryDirectory() as data:
         call("account/sign_in", email=EMAIL, password=PASSWORD)
         check(fill())
         check_long_values()
+        check_rulings()
         check_long_lists()
     finally:
         server.terminate()
