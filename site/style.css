@@ -34,6 +34,7 @@
 h1 { overflow-wrap: anywhere }
 main section { border-block-start: 1px solid var(--border) }
 .alert { max-width: none }
+.lapses, dialog p { overflow-wrap: anywhere }
 .facts { display: flex; flex-wrap: wrap; align-items: center; gap: 0.25rem 0.875rem; overflow-wrap: anywhere }
 .list small { white-space: normal; overflow-wrap: anywhere }
 .field-pair { display: grid; grid-template-columns: repeat(auto-fit, minmax(11rem, 1fr)); gap: 1rem }

@@ -8,6 +8,7 @@ import ./main { play }
 import ./models
 import ./people
 import ./quirks { add_described }
+import ./rulings { clash_now }
 
 with scenarios
 
@@ -44,6 +45,13 @@ test "no screen cuts off what it says, on a laptop or on a phone" with test_tabs
 
     for value in ["a", "b"] { _ = add_described(admin, longest_quirk(value), on: ids) }
     _ = add_described(admin, longest_quirk("c"))
+    admin.send(
+      Server.rulings.rule(
+        clash_now(admin, ids[..4], setting: "s".repeat(80)),
+        "v".repeat(200),
+        "r".repeat(500),
+      )
+    )
     tab = admin.open_tab("/")
     var cut_off = List<Text>()
     for width in [1280, 390] {
@@ -62,6 +70,18 @@ test "no screen cuts off what it says, on a laptop or on a phone" with test_tabs
       if tab.overflows_horizontally(css("html, .field-error"))
           or tab.count(css(".field-error")) != 1 {
         cut_off.push("a refused value at {width}")
+      }
+
+      tab.type("Value 1", "9")
+      if tab.overflows_horizontally(css("html, .lapses")) or tab.count(css(".lapses")) != 1 {
+        cut_off.push("a warning of lapses at {width}")
+      }
+
+      tab.click("Cancel")
+      tab.visit("/clashes")
+      tab.click("Rule on {"s".repeat(80)}")
+      if tab.overflows_horizontally(css("html, dialog, dialog :is(h2, p, li, label)")) {
+        cut_off.push("the ruling dialog at {width}")
       }
 
       tab.click("Cancel")

@@ -6,6 +6,7 @@ import ./clashes { open_cards, ruled_cards }
 import ./main { play, play_on_old_book }
 import ./people { invited }
 import ./quirks { add_quirk, set_workaround }
+import ./retiring { retire_now }
 import ./rulings { box, buffers, line_now, rule_now, ruling_history, stall, tv, with_clash }
 import ./support { drop_now }
 
@@ -164,5 +165,32 @@ test "an old book has no rulings, and a clash with an old lookalike can be ruled
     tab.type("Value", `"1.0"`)
     tab.click("Save the ruling")
     expect line_now(admin, box, setting: "rate").value == `"1.0"`
+  })
+}
+
+test "rulings outlast dropping their models, until one is deleted or a quirk is retired"
+    with test_tabs {
+  play(() => {
+    (_, lee) = with_clash()
+    rule_now(lee, [tv, box], "10")
+    drop_now(lee, rulings.stick)
+    tab = lee.open_tab("/quirks/2")
+    expect tab.is_visible("Needed") and not tab.is_visible("Retire this workaround")
+    for id in [tv, box] { drop_now(lee, id) }
+    tab.visit("/clashes")
+    expect tab.texts(css(".ruled footer a")) == ["Acme Box (dropped)", "Acme TV (dropped)"]
+    tab.visit("/models/2")
+    tab.click("Delete…")
+    tab.click("Delete for good")
+    tab.visit("/clashes")
+    expect tab.texts(css(".ruled footer a")) == ["Acme TV (dropped)"]
+
+    retire_now(lee, stall)
+    tab.visit("/models/1")
+    expect tab.count(css(".ruling")) == 0
+    tab.click("Support again")
+    tab.click("Support it")
+    expect tab.texts(css(".ruling p")) == ["10 Lapsed", "Soak test passed"]
+    expect line_now(lee, tv).is_open()
   })
 }
