@@ -164,6 +164,12 @@ fn proposed_on(db: State, user: User, id: ModelId, proposed: Workaround) -> List
 }
 
 fn stays_ruled(db: State, id: ModelId, setting: Str, proposed: Workaround) -> Bool {
+  claim every asked in proposed.settings {
+    if result and asked.name == setting {
+      meaning.was_ruled_on(db, id, setting, proposed.quirk.id, asked.value)
+    }
+  }
+
   db.rulings.get(ruling_key(id, setting)) is some(ruling)
     and ruling.setting == setting
     and not ruling.is_lapsed
@@ -196,11 +202,9 @@ spec fn has_all_on(db: State, model: ModelRef, clashes: [Clash]) -> Bool {
 // and is called ruled on just those where a ruling stands.
 spec fn are_real(db: State, clashes: [Clash]) -> Bool {
   every clash in clashes {
-    not clash.models.is_empty() and every model in clash.models {
-      meaning.is_clash_on(db, model.id, clash.line)
-        and clash.is_ruled_on(model.id)
-          == (meaning.ruled_value(db, model.id, clash.line.setting) is not none)
-    }
+    not clash.models.is_empty()
+      and says_where_ruled(db, clash)
+      and every model in clash.models { meaning.is_clash_on(db, model.id, clash.line) }
   }
 }
 
@@ -229,18 +233,54 @@ fn on_models(db: State, user: User, models: [Model]) -> List<Clash> {
     found.add(model.reference(), on_model(db, user, model.id))
   }
 
-  found.clashes().map(clash => with_rulings(db, user, clash))
+  with_rulings(db, user, found.clashes())
 }
 
-fn with_rulings(db: State, user: User, clash: Clash) -> Clash {
+fn with_rulings(db: State, user: User, clashes: [Clash]) -> List<Clash> {
+  claim result.size == clashes.size
+    and every i in 0..clashes.size { is_filled_in(db, clashes[i], result[i]) }
+
+  var filled = List<Clash>()
+  for done, clash in clashes {
+    invariant filled.size == done and every i in 0..done { is_filled_in(db, clashes[i], filled[i]) }
+
+    filled.push(Clash { ..clash, rulings: rulings_for(db, user, clash) })
+  }
+
+  filled
+}
+
+spec fn is_filled_in(db: State, bare: Clash, clash: Clash) -> Bool {
+  identical(clash.line, bare.line)
+    and identical(clash.models, bare.models)
+    and says_where_ruled(db, clash)
+}
+
+// Whether the clash is called ruled on just those of its models where a ruling stands.
+spec fn says_where_ruled(db: State, clash: Clash) -> Bool {
+  every model in clash.models {
+    clash.is_ruled_on(model.id)
+      == (meaning.ruled_value(db, model.id, clash.line.setting) is not none)
+  }
+}
+
+fn rulings_for(db: State, user: User, clash: Clash) -> Map<ModelId, ShownRuling> {
+  claim says_where_ruled(db, Clash { ..clash, rulings: result })
+
   var rulings = Map<ModelId, ShownRuling>()
-  for model in clash.models {
+  for done, model in clash.models {
+    invariant every id: ModelId {
+      (rulings.get(id)?.stands() == true)
+        == (meaning.ruled_value(db, id, clash.line.setting) is not none
+          and any i in 0..done { clash.models[i].id == id })
+    }
+
     if access.ruling_on(db, user, model.id, clash.line.setting) is some(ruling) {
       rulings[model.id] = ruling
     }
   }
 
-  Clash { ..clash, rulings }
+  rulings
 }
 
 pub fn count_open_on(db: State, user: User, id: ModelId) -> Int {

@@ -29,6 +29,20 @@ export mutation delete_model(user: User, edit db: State, edit tx: Tx, seen: Seen
     key.1 == seen.value.model.id or db.attachments.row(key) == (old db).attachments.row(key)
   }
 
+  // Its rulings go, and no other model's do. The lead was shown each one that stood.
+  claim if succeeds {
+    every key: (ModelId, Text) {
+      if key.0 == seen.value.model.id {
+        db.rulings.row(key) is none
+          and if (old db).rulings.row(key) is some(was) {
+            was.is_lapsed or seen.value.ruling_numbers.has(was.number)
+          }
+      } else {
+        db.rulings.row(key) == (old db).rulings.row(key)
+      }
+    }
+  }
+
   access.check_lead(tx, "delete a model")
   id = seen.value.model.id
   saved = access.model(db, user, id)
@@ -41,7 +55,7 @@ export mutation delete_model(user: User, edit db: State, edit tx: Tx, seen: Seen
   ruling_numbers = standing.map(ruling => ruling.number).sorted()
   seen.check_unchanged(ModelDeletion { model: saved.reference(), quirk_ids, ruling_numbers })
   for quirk_id in quirk_ids { db.attachments.remove((quirk_id, id)) }
-  for key in db.rulings.all().under(id).keys() { db.rulings.remove(key) }
+  _ = db.rulings.remove_range(:under(id))
   db.models.remove(id)
 }
 

@@ -4,33 +4,38 @@ import server/backend { User }
 import ../share/model { ModelId, ModelRef }
 import ../share/quirk { QuirkId, Setting, max_settings }
 import ./access
+import ./changes
+import ./meaning
 import ./quirks
 import ./state { Ruling, State }
 
 pub fn lapse(before: State, edit after: State) {
-  for (quirk_id, model_id) in touched_between(before, after) {
+  claim only_lapses(old after, after)
+
+  for (quirk_id, model_id) in changes.touched_pairs(before, after) {
+    invariant only_lapses(old after, after)
+
     lapse_on(edit after, quirk_id, model_id)
   }
 }
 
-// Each quirk that may now ask something else of a model, with that model.
-fn touched_between(before: State, after: State) -> List<(QuirkId, ModelId)> {
-  var touched = List<(QuirkId, ModelId)>()
-  _ = after.quirks.all_changes(before.quirks, (id, _, _) => {
-    touched.append(after.model_ids_of(id).map(model_id => (id, model_id)))
-    true
-  })
-
-  _ = after.attachments.all_changes(before.attachments, (key, _, _) => {
-    touched.push(key)
-    true
-  })
-
-  touched
+// Whether each ruling is as it was, unless it has lapsed and was made for other demands.
+spec fn only_lapses(was: State, now: State) -> Bool {
+  now.rulings.has_same_origin(was.rulings) and every key: (ModelId, Text) {
+    identical(now.rulings.row(key), was.rulings.row(key))
+      or (was.rulings.row(key) is some(ruling)
+        and now.rulings.row(key) == Ruling { ..ruling, is_lapsed: true }
+        and not meaning.are_demands(was, key.0, ruling.setting, ruling.wishes))
+  }
 }
 
 fn lapse_on(edit db: State, quirk_id: QuirkId, model_id: ModelId) {
-  for (key, ruling) in db.rulings.all().under(model_id).to_list() {
+  claim only_lapses(old db, db)
+
+  for key in db.rulings.keys_in(:under(model_id)) {
+    invariant only_lapses(old db, db)
+
+    ruling = db.rulings.get(key) else continue
     if ruling.is_upset_by(quirk_id, db.settings_on(quirk_id, model_id)) {
       db.rulings.put(key, Ruling { ..ruling, is_lapsed: true })
     }

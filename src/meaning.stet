@@ -2,7 +2,8 @@
 // themselves, so that a mistake in how the code finds its rows can't be in the claims too.
 import server/backend { Tx }
 import ../share/model { ModelId, ModelRef }
-import ../share/quirk { QuirkDetails, QuirkId, QuirkRef, spelling_key }
+import ../share/quirk { QuirkDetails, QuirkId, QuirkRef, Setting, spelling_key }
+import ../share/ruling { Wish }
 import ../share/sheet { Demand, Line }
 import ../share/value { is_misleading }
 import ./roles { Role }
@@ -60,6 +61,23 @@ pub spec fn has_clash(db: State, model_id: ModelId, setting: Text) -> Bool {
         and one.value != other.value
     }
   }
+}
+
+// Whether these are just the quirks in use on the model that ask for the setting, with their
+// values.
+pub spec fn are_demands(db: State, model_id: ModelId, setting: Str, wishes: [Wish]) -> Bool {
+  every wish: Wish { wishes.has(wish) == is_demand(db, model_id, setting, wish) }
+}
+
+pub spec fn is_demand(db: State, model_id: ModelId, setting: Str, wish: Wish) -> Bool {
+  db.attachments.row((wish.quirk_id, model_id)) is not none
+    and db.quirks.row(wish.quirk_id) is some(quirk)
+    and not quirk.is_retired
+    and has_setting(quirk.details.settings, setting, wish.value)
+}
+
+pub spec fn has_setting(settings: [Setting], name: Str, value: Str) -> Bool {
+  any setting in settings { setting.name == name and setting.value == value }
 }
 
 // The value of the model's ruling for the setting, unless there's none or it has lapsed.

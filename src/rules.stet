@@ -213,14 +213,12 @@ pub State is saved_state.Stored {
       }
     }
 
-    checks.guard_rule(
-      "a ruling only stands on the clash that it was made for",
-      are_rulings_current(before, after),
-    )
-
     proved require if before.is_valid() and checks.have_passed() { after.is_valid() }
 
     checks.guard_rule("an attachment has a quirk and a model", has_no_loose_ends(before, after))
+
+    are_current = are_rulings_current(before, after)
+    checks.guard_rule("a ruling only stands on the clash that it was made for", are_current)
 
     have_models = after.rulings.all_changes(before.rulings, (key, _, ruling) => {
       ruling is none or after.models.has(key.0)
@@ -264,23 +262,67 @@ fn is_lapse(was: Ruling?, now: Ruling?) -> Bool {
   was is some(ruling) and now == Ruling { ..ruling, is_lapsed: true }
 }
 
+// Whether each standing ruling was made for the demands that there are now.
+spec fn State.has_current_rulings(self) -> Bool {
+  every key: (ModelId, Text) {
+    if @rulings.row(key) is some(ruling) and not ruling.is_lapsed {
+      meaning.are_demands(self, key.0, ruling.setting, ruling.wishes)
+    }
+  }
+}
+
 // A ruling and its demands can part in three ways: by a change to it, a quirk or an attachment.
 fn are_rulings_current(before: State, after: State) -> Bool {
-  after.rulings.all_changes(before.rulings, (key, _, new_ruling) => {
-    now = new_ruling else return true
-    now.is_lapsed or (differ(now.wishes) and now.wishes == after.wishes_on(key.0, now.setting))
-  })
-    and after.quirks.all_changes(before.quirks, (id, _, _) => {
-      after.model_ids_of(id).all(model_id => upsets_none(after, id, model_id))
-    })
-    and after.attachments.all_changes(before.attachments, (key, _, _) => {
-      upsets_none(after, key.0, key.1)
-    })
+  claim if result and changes.is_one_change(before, after) and before.has_current_rulings() {
+    after.has_current_rulings()
+  }
+
+  for key in changes.changed_keys(before.rulings, after.rulings) {
+    if after.rulings.get(key) is some(ruling)
+        and not ruling.is_lapsed
+        and not is_for_clash(after, key, ruling) {
+      return false
+    }
+  }
+
+  for (quirk_id, model_id) in changes.touched_pairs(before, after) {
+    if not upsets_none(after, quirk_id, model_id) { return false }
+  }
+
+  true
+}
+
+fn is_for_clash(db: State, key: (ModelId, Text), ruling: Ruling) -> Bool {
+  claim if result {
+    meaning.are_demands(db, key.0, ruling.setting, ruling.wishes)
+  }
+
+  key == ruling_key(key.0, ruling.setting)
+    and differ(ruling.wishes)
+    and ruling.wishes == db.wishes_on(key.0, ruling.setting)
+}
+
+// Whether each of the model's standing rulings has just what the quirk asks of its setting.
+spec fn fits_rulings(db: State, quirk_id: QuirkId, model_id: ModelId) -> Bool {
+  every key: (ModelId, Text) {
+    every wish: Wish {
+      if key.0 == model_id
+          and wish.quirk_id == quirk_id
+          and db.rulings.row(key) is some(ruling)
+          and not ruling.is_lapsed {
+        ruling.wishes.has(wish) == meaning.is_demand(db, model_id, ruling.setting, wish)
+      }
+    }
+  }
 }
 
 fn upsets_none(db: State, quirk_id: QuirkId, model_id: ModelId) -> Bool {
-  db.rulings_on(model_id)
-    .all(ruling => not ruling.is_upset_by(quirk_id, db.settings_on(quirk_id, model_id)))
+  claim if result { fits_rulings(db, quirk_id, model_id) }
+
+  rulings = db.rulings_on(model_id)
+  if rulings.is_empty() { return true }
+  settings = db.settings_on(quirk_id, model_id)
+  rulings.all(ruling => not ruling.is_upset_by(quirk_id, settings))
 }
 
 // Whether the history has a new entry about each model and quirk that changed, or that gained or

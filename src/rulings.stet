@@ -3,7 +3,7 @@ import calls { Seen }
 import unicode
 import server/backend { Tx, User }
 import ../share/model { ModelId }
-import ../share/quirk { SettingName, SettingValue }
+import ../share/quirk { QuirkId, SettingName, SettingValue, spelling_key }
 import ../share/ruling { Reason, RulingRef, Wish, differ }
 import ./access
 import ./meaning
@@ -25,7 +25,19 @@ export mutation rule(
   value: SettingValue,
   reason: Reason,
 ) {
-  claim meaning.has_same_attachments(old db, db)
+  claim if succeeds { meaning.is_lead(old tx) and is_as_seen(old db, seen.value) }
+  claim if succeeds {
+    every model in seen.value.models {
+      db.rulings.row((model.id, spelling_key(seen.value.setting))) is some(saved)
+        and not saved.is_lapsed
+        and saved.setting == seen.value.setting
+        and saved.wishes == seen.value.wishes
+        and saved.value == unicode.trim(value)
+        and saved.reason == unicode.trim(reason)
+    }
+  }
+
+  claim leaves_the_rest(old db, db, seen.value)
 
   access.check_lead(tx, "rule on a clash")
   check_as_seen(db, seen)
@@ -48,7 +60,14 @@ export mutation rule(
 
 // Reopens the clash on all of the models or none.
 export mutation withdraw(_: User, edit db: State, edit tx: Tx, seen: Seen<TickedClash>) {
-  claim meaning.has_same_attachments(old db, db)
+  claim if succeeds { meaning.is_lead(old tx) and is_as_seen(old db, seen.value) }
+  claim if succeeds {
+    every model in seen.value.models {
+      db.rulings.row((model.id, spelling_key(seen.value.setting))) is none
+    }
+  }
+
+  claim leaves_the_rest(old db, db, seen.value)
 
   access.check_lead(tx, "withdraw a ruling")
   check_as_seen(db, seen)
@@ -61,7 +80,33 @@ export mutation withdraw(_: User, edit db: State, edit tx: Tx, seen: Seen<Ticked
   }
 }
 
+// Whether it's a clash, and each of the models has just the demands and the ruling that were seen.
+spec fn is_as_seen(db: State, seen: TickedClash) -> Bool {
+  any one in seen.wishes {
+    any other in seen.wishes { one.value != other.value }
+  }
+    and every model in seen.models {
+      meaning.are_demands(db, model.id, seen.setting, seen.wishes)
+        and db.rulings.row((model.id, spelling_key(seen.setting)))?.number == model.ruling?.number
+        and db.rulings.row((model.id, spelling_key(seen.setting)))?.is_lapsed
+          == model.ruling?.is_lapsed
+    }
+}
+
+// The harm to rule out is a change to another setting, another model or what can be retired.
+spec fn leaves_the_rest(was: State, now: State, seen: TickedClash) -> Bool {
+  meaning.has_same_attachments(was, now)
+    and every id: QuirkId { now.quirks.row(id) == was.quirks.row(id) }
+    and every id: ModelId { now.models.row(id) == was.models.row(id) }
+    and every key: (ModelId, Text) {
+      now.rulings.row(key) == was.rulings.row(key)
+        or (key.1 == spelling_key(seen.setting) and any model in seen.models { model.id == key.0 })
+    }
+}
+
 fn check_as_seen(db: State, seen: Seen<TickedClash>) {
+  claim if succeeds { is_as_seen(db, seen.value) }
+
   TickedClash { setting, wishes, models } = seen.value
   if models.is_empty() { fail calls.invalid("Tick at least one model.") }
   if not differ(wishes) { fail calls.invalid("Only a clash can be ruled on.") }

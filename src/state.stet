@@ -14,7 +14,9 @@ import ../share/quirk {
 import ../share/ruling { Reason, RulingRef, Wish, differ }
 import ../share/sheet { Workaround }
 import ../share/value { can_be_saved, is_legible, is_misleading }
+import ./changes
 import ./lapsing
+import ./meaning
 import ./recording
 import ./roles { Role }
 
@@ -93,12 +95,19 @@ pub fn Ruling.reference(self) -> RulingRef { RulingRef { number: @number, is_lap
 
 // Whether the ruling stands, and would lapse if the quirk asked just these settings of its model.
 pub fn Ruling.is_upset_by(self, quirk_id: QuirkId, settings: [Setting]) -> Bool {
-  seen = @wishes.filter(wish => wish.quirk_id == quirk_id)
-  not @is_lapsed and seen != wishes_in(quirk_id, settings, @setting)
-}
+  claim result
+    == (not @is_lapsed and any wish: Wish {
+      wish.quirk_id == quirk_id
+        and @wishes.has(wish) != meaning.has_setting(settings, @setting, wish.value)
+    })
 
-fn wishes_in(quirk_id: QuirkId, settings: [Setting], name: Str) -> List<Wish> {
-  settings.filter(it => it.name == name).map(it => Wish { quirk_id, value: it.value })
+  is_one_lost = @wishes.any(
+    wish => wish.quirk_id == quirk_id
+      and not settings.any(it => it.name == @setting and it.value == wish.value)
+  )
+  is_one_new =
+    settings.any(it => it.name == @setting and not @wishes.has(Wish { quirk_id, value: it.value }))
+  not @is_lapsed and (is_one_lost or is_one_new)
 }
 
 // This ignores the spelling, so that a lapsed ruling is still found once that has been corrected.
@@ -182,11 +191,39 @@ pub fn State.settings_on(self, quirk_id: QuirkId, model_id: ModelId) -> List<Set
 
 // A setting's demands on a model, in the order of their quirks.
 pub fn State.wishes_on(self, id: ModelId, setting: Str) -> List<Wish> {
-  @quirk_ids_of(id).flat_map(quirk_id => wishes_in(quirk_id, @settings_on(quirk_id, id), setting))
+  claim meaning.are_demands(self, id, setting, result)
+
+  var wishes = List<Wish>()
+  quirk_ids = @quirk_ids_of(id)
+  for done, quirk_id in quirk_ids {
+    invariant every wish: Wish {
+      wishes.has(wish)
+        == (quirk_ids[..done].has(wish.quirk_id) and meaning.is_demand(self, id, setting, wish))
+    }
+
+    wishes.append(wishes_in(quirk_id, @settings_on(quirk_id, id), setting))
+  }
+
+  wishes
+}
+
+fn wishes_in(quirk_id: QuirkId, settings: [Setting], name: Str) -> List<Wish> {
+  claim every wish: Wish {
+    result.has(wish)
+      == (wish.quirk_id == quirk_id and meaning.has_setting(settings, name, wish.value))
+  }
+
+  settings.filter(it => it.name == name).map(it => Wish { quirk_id, value: it.value })
 }
 
 // This includes those that have lapsed.
-pub fn State.rulings_on(self, id: ModelId) -> List<Ruling> { @rulings.all().under(id).values() }
+pub fn State.rulings_on(self, id: ModelId) -> List<Ruling> {
+  claim every key: (ModelId, Text) {
+    if key.0 == id and @rulings.row(key) is some(ruling) { result.has(ruling) }
+  }
+
+  @rulings.all().under(id).values()
+}
 
 // A model other than `except` whose name reads the same as this one's.
 pub fn State.namesake(self, details: ModelDetails, except: ModelId) -> Model? {

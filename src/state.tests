@@ -374,6 +374,11 @@ test "a ruling only stands on the clash that it was made for" {
     set_value(edit db, crash, "1")
     put_ruling(edit db, ruling => { ruling.wishes[1].value = "1" })
   }) == rule
+
+  expect broken_from(ruled_state(), :lead, db => {
+    put_ruling(edit db, _ => {})
+    db.rulings.put(ruling_key(tv, "hdr"), db.rulings_on(tv)[0])
+  }) == rule
 }
 
 // These stand for a change that lapsing.stet has missed.

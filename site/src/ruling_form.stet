@@ -115,6 +115,7 @@ view RuleForm(clash: Clash, intent: Intent, on.close) {
     skip if running
 
     ticked = clash.models.filter(model => verdict.model_ids.has(model.id))
+
     // allow(unchecked-edit): `clash` is the dialog's own copy, which no refresh changes.
     await Server.rulings.rule(Seen.of(ticked_in(clash, ticked)), verdict.value, verdict.reason)
     await on.close()
