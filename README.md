@@ -4,6 +4,7 @@ A playback team's reference of device faults and their workarounds. Engineers de
 
 - assembles a settings sheet for each model, to read or to download as JSON;
 - shows every clash with all of its quirks, and warns of a new one while it's being typed;
+- lets a lead rule on a clash, which gives a model a value until what its quirks ask of that setting changes;
 - shows which workarounds would be freed by dropping any models, so that a lead can retire them;
 - records who changed what.
 
@@ -35,6 +36,8 @@ The proofs take Stet's store and libraries at their word. They stop at what the 
 - A supported model or a workaround that's in use is never deleted.
 - A quirk is never deleted while any model has it.
 - A quirk isn't added or edited with a misleading value, such as `False` or `"reload"`. Which values count as those is only tested.
+- Only a lead makes, replaces or removes a ruling. It's saved in their name, with a value that isn't misleading.
+- Otherwise a ruling can only lapse, and a lapsed one is never revived.
 - Each change to a model or a quirk raises its revision, which is how an old screen is recognized.
 - A model or a quirk keeps its number, and no number is given out twice.
 - The history is only added to, and in the caller's name.
@@ -43,15 +46,17 @@ The proofs take Stet's store and libraries at their word. They stop at what the 
 
 | What | Proved | Only tested |
 |-|-|-|
-| A model's sheet | It has one line for each setting that the model's quirks ask for, with every quirk that asks, and nothing from a retired or unattached one. A line has a value only if they all agree on it, and is a clash only if they don't | The order of the lines |
-| The list of clashes, and a quirk's own | Each clash on each model is listed under that model, with every quirk that asks for the setting. Nothing that's listed is false | That a clash is listed just once, and the counts in the tables |
-| The count of clashes | It isn't 0 while a supported model has a clash | The exact number |
-| The editor's warning | If the server answers, it names each other quirk that any of the settings goes against, on each of the models | That it does answer, and warns of nothing else |
+| A model's sheet | It has one line for each setting that the model's quirks ask for, with every quirk that asks, and nothing from a retired or unattached one. A line is a clash exactly when they disagree. A clash has the value of that model's standing ruling for the setting, or else none, and any other line has the value that they agree on | The order of the lines, a ruling's reason, author and time, and showing a lapsed one |
+| The list of clashes, and a quirk's own | Each clash on each model is listed under that model, with every quirk that asks for the setting. Nothing is listed that isn't a clash, and each is called ruled on just the models where a ruling stands | That a clash is listed just once, its rulings' details, and the counts in the tables |
+| The count of clashes | It isn't 0 while a supported model has an open clash | The exact number |
+| The editor's warning | If the server answers, it names each other quirk that any of the settings goes against, on each of the models, unless a standing ruling there took that value into account | That it does answer, and warns of nothing else |
+| Ruling, replacing or withdrawing | It's only accepted from a lead, for a clash, and if each model has just the demands and the ruling that they saw. Each then has the new value and reason, or no ruling. No other ruling changes, and no quirk, model or attachment | That a fair request is accepted, which models the lead is told of, and that the page sends what it showed |
+| Lapsing | The step that lapses rulings only touches those that were made for other demands than there are now | The warnings of what would lapse |
 | The planner | It gets every workaround that's in use, each with exactly the supported models that are attached to it. A plan frees one exactly when some model needs it and all such models are chosen. It calls one ready exactly when some model has it and no supported one does, and lists apart just those that no model has | That the page passes on the right models, what "Retire all" sends, the statuses, and the "frees 2" hints |
 | Retiring | It's accepted exactly when a lead asks, no supported model needs any of the quirks, and each is as they saw it. Just those are then retired | What the lead is told |
 | Dropping | It's accepted exactly when a lead asks and each model is as they saw it. Just those are then dropped | What the lead is told |
 | Bringing a quirk back, or deleting one | It's accepted exactly when the quirk is as it was seen, and for deleting, when it's retired, no model has it and a lead asks. It's then back, or gone | That no other quirk is touched, and which models the lead is told of |
-| Supporting a model again, or deleting one | It's only accepted if the model is as the lead saw it. They were shown each workaround that comes back, or each quirk that the model loses | That a fair request is accepted, and that no other model is touched |
+| Supporting a model again, or deleting one | It's only accepted if the model is as the lead saw it. They were shown each workaround that comes back, or each quirk and standing ruling that the model loses. Deleting removes its rulings and no others | That a fair request is accepted, and that no other model is touched |
 | Editing a model or a quirk | It's only accepted if the form began from what's saved | That a fair edit is accepted, that no other is touched, and that the fields other than settings are saved as typed |
 | Saving a workaround | Its names and values are saved as they were typed, apart from spaces at either end of a value | That a fair one is accepted |
 | Sending a value | Of those that can be saved, a lookalike is sent as a string only if it's in quotes, and no two are sent alike. An old misleading one is sent as a string, exactly as typed | What counts as a lookalike or a plain number, what a refusal offers, and the warning of an old value |
@@ -60,19 +65,20 @@ The proofs take Stet's store and libraries at their word. They stop at what the 
 | Keeping the attachments | None is lost when something is edited, dropped, retired, brought back or supported again. Deleting a model removes only its own, and deleting a quirk removes none | |
 
 **Checked on every change, and tested, but not proved:**
+- A standing ruling was made for exactly the demands that there are now. It's proved that this check lets through no change that would break that. That rulings lapse in time, so that the check never has to stop a save, is only tested.
 - A setting has one spelling, and a workaround has 1 to 30 settings and names none twice. The search for another spelling is proved to miss none, but which names count as alike is only tested.
 - A value has no character that can't be seen.
-- An attachment has its quirk and its model.
-- The history has a new entry about each model and quirk that changed, or that gained or lost an attachment. What the entry says is only tested.
+- An attachment has its quirk and its model, and a ruling has its model.
+- The history has a new entry about each model and quirk that changed, or that gained or lost an attachment, or whose rulings changed. What the entry says is only tested.
 - A model isn't given another's name, and only a lead sets someone else's name.
 
 **Only tested:** accounts, that visitors and people who have left see nothing, and that engineers can't tell anyone's email address.
 
-The tests include races between two people, lost replies and crashes. src/book.tests has three people take made-up steps from screens that go out of date, and compares the server with a plain model of the book after each. src/quirks.tests takes 11,110 short values from saving to the download, and some scenes start from src/old_book/, which earlier builds saved. test/large_book.py runs the built server on 500 models, 1,000 quirks and 20,000 attachments, where the slowest query took about a tenth of a second. Timed by hand in Chromium at that size, each main screen opened in under a second.
+The tests include races between two people, lost replies and crashes. src/book.tests has three people take made-up steps from screens that go out of date, and compares the server with a plain model of the book after each. src/quirks.tests takes 11,110 short values from saving to the download, and some scenes start from src/old_book/, which earlier builds saved. test/large_book.py runs the built server on 500 models, 1,000 quirks and 20,000 attachments, where the slowest query took about a tenth of a second. It then adds 15,000 rulings of the greatest length, where the slowest query took a fifth of a second, and an edit that lapsed nearly all of them took under a second. Timed by hand in Chromium with no rulings, each main screen opened in under a second.
 
 ## Finding your way
 - src/ is the server. Start with state.stet, rules.stet and access.stet. meaning.stet defines the words that the claims use. No table is `Private`, since everyone who is signed in may read the whole book.
-- share/ is what the page uses too, including sheet.stet, value.stet and plan.stet.
+- share/ is what the page uses too, including sheet.stet, clash.stet, value.stet and plan.stet.
 - site/src/ is the page, which starts in app.stet.
 
 The page uses Stet's data table, code view, dialogs, tabs, toasts, comboboxes and command palette. It leaves out these parts:
@@ -80,7 +86,7 @@ The page uses Stet's data table, code view, dialogs, tabs, toasts, comboboxes an
 - extra/diff_view, since an edit is a few values, which read better as "20 → 30".
 - extra/panes and tree_view, since nothing is nested or needs resizing.
 - Menus and tooltips, since the few buttons on each screen all fit in view.
-- MultiSelect on the Retire screen, where a list of boxes can show what each model would free.
+- MultiSelect on the Retire screen and in the ruling dialog, where a list of boxes can show what each model would free, or the ruling that it has.
 
 ## Putting it online
 Stet's pages are experimental, and `stet doc KNOWN.pages` lists their known bugs.
