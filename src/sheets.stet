@@ -49,7 +49,8 @@ export query of_model(user: User, db: State, id: ModelId) -> List<Line> {
         if line.value is some(value)
             and demand.setting == line.setting
             and meaning.asks(db, id, demand) {
-          demand.value == value or meaning.ruled_value(db, id, line.setting) == value
+          demand.value == value
+            or (line.is_clash() and meaning.ruled_value(db, id, line.setting) == value)
         }
       }
     }
