@@ -1,9 +1,11 @@
 # Notes
 
 ## Open questions
-The brief and the tickets are silent on this. It says what the app does until the owner decides otherwise.
+The brief and the tickets are silent on these. Each says what the app does until the owner decides otherwise.
 
-1. **Should the page also warn of lapses before a quirk is retired or brought back, or a model is supported again?** Today it doesn't, though each can lapse a ruling on a dropped model, or on the one that's coming back. The lapse is in the history and on the sheet.
+1. **What should a rename do to a quirk that has both names?** Today the whole rename is refused, even if the two values agree, and the lead is told which quirks to edit first. A workaround names no setting twice, and the book doesn't choose between values.
+2. **When a rename joins two settings, and a model has a ruling for each, which does its sheet keep?** It has room for one. Today it keeps one that stood over one that had lapsed, and otherwise that of the renamed setting. The model's history names the other.
+3. **Should the page name the rulings that joining two settings would lapse?** Today it says that the two will be one setting, and that rulings lapse on models that have both, but doesn't list them.
 
 ## Rules that always hold
 
@@ -17,6 +19,7 @@ The brief and the tickets are silent on this. It says what the app does until th
 | Drop a model, or support it again | | | yes | yes |
 | Retire a workaround | | | yes | yes |
 | Rule on a clash, and replace or withdraw anyone's ruling | | | yes | yes |
+| Rename a setting across the book | | | yes | yes |
 | Delete a dropped model or a retired quirk | | | yes | yes |
 | See email addresses, and invite or disable engineers | | | yes | yes |
 | Give out roles | | | | yes |
@@ -34,6 +37,12 @@ A setting's *demands* on a model are the quirks in use there that ask for it, ea
 - So a ruling lapses the moment that its demands change, and at no other time. Undoing the change doesn't revive it.
 - A ruling changes no other setting, no other model's sheet, and nothing about what can be retired.
 - Ruling, replacing and withdrawing are refused, for all of the ticked models, if the demands or the ruling on any differ from what the lead saw. The lead is told which.
+
+### Renaming a setting
+- A rename happens in every quirk that has the setting, retired or not, or in none.
+- It changes no value, and nothing about which models have a quirk, or what is or can be retired.
+- It's refused if the quirks that have the setting aren't those that the lead saw.
+- A name isn't a change of demands, so a ruling stands through a rename. Joining two settings does change them on a model whose quirks ask for both, so a ruling on either lapses there, in the name of whoever renamed it.
 
 ### Values
 A *lookalike* is true or false in any capitals, or digits with at most one point and perhaps `+` or `-` in front. These rules cover a ruling's value too.
@@ -67,7 +76,10 @@ A *lookalike* is true or false in any capitals, or digits with at most one point
 - A model that's supported again brings back its retired workarounds. The lead is shown which, and has to agree.
 - People join by invitation.
 - Anyone may take a retired quirk off a dropped model. It then doesn't come back with that model.
-- A spelling that two quirks share, even if one is retired, is corrected by way of a third name.
+- There's no warning of lapses before a quirk is retired or brought back, or a model is supported again.
+- A lead renames a setting from the screen of any quirk that has it. The new name is any valid one but exactly the old one, and may differ only in capitals, `_` or `-`. If the book already has it, it has to be spelled the book's way, and the two are then one setting.
+- A renamed setting's rulings, standing or lapsed, go with it, and keep their value, reason, author and time.
+- A rename adds an entry with both names to the history of each of its quirks, and of each model that had a ruling for the setting.
 - Dots don't mean nesting. So `abr = false` and `abr.maxHeight = 720` don't clash, and the download's names are flat.
 - There's no limit on what one person adds.
 
@@ -78,9 +90,11 @@ A *lookalike* is true or false in any capitals, or digits with at most one point
 - Setting names that differ only in capitals, `_` or `-` are the same setting, so the second spelling is refused.
 - While a setting is typed twice, or has a value that would be refused, the editor warns of no clash or lapse over it, since the workaround can't be saved like that.
 - A quirk that's in use and on no model at all has the status "On no model". The overview and the planner list these apart, and leave them out of what's ready and out of "Retire all". A lead can still retire one by itself.
-- A retired quirk can't be edited. It keeps its dropped models as a record of what it was for, unless someone takes it off them.
+- A retired quirk can't be edited, apart from having a setting renamed across the book. It keeps its dropped models as a record of what it was for, unless someone takes it off them.
 - Deleting a model takes its attachments off, and each of those is in the history. Its rulings go too, with no entries of their own. It's refused if its standing rulings aren't those that the lead saw.
 - A ruling isn't refused because a model or a quirk was renamed meanwhile, or because the demands changed and changed back before it arrived.
+- A rename isn't refused because one of its quirks was edited, retired or brought back meanwhile, if the same quirks still have the setting.
+- A rename is a change to each of its quirks, so someone who is retiring, editing or ruling from an older screen has to look again.
 - A lapsed ruling can't be withdrawn. Ruling again takes its place for good, so it doesn't show again if the new one is withdrawn.
 - The page looks for rulings that would lapse when the button is pressed. One that's made after that lapses with no warning.
 - A new quirk that hasn't been saved is kept on the device, with its models.
@@ -90,5 +104,5 @@ A *lookalike* is true or false in any capitals, or digits with at most one point
 - Any other lookalike is refused at its field. The message offers its plain form, if it has one, and the value in double quotes.
 - A lookalike in double quotes is text, and is downloaded without the extra quotes. `""` is empty text. That goes for one that's already saved too. The quotes count toward a value's 200 characters.
 - Anything else in one pair of double quotes, with none inside, is refused as needing no quotes. Every other value is text, as typed.
-- A value that's already saved and would now be refused is downloaded as text, exactly as typed, and its sheets and its quirk's screen warn of that. Any edit to the quirk has to put it right.
+- A value that's already saved and would now be refused is downloaded as text, exactly as typed, and its sheets and its quirk's screen warn of that. Any edit to the quirk has to put it right, but a rename across the book leaves it as it is, with its warning.
 - A lead can load a made-up sample, but only into a book with no models and no quirks.
