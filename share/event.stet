@@ -17,6 +17,7 @@ pub table Deed | verb: Str {
   replaced     | "replaced a ruling on"
   withdrew     | "withdrew a ruling on"
   lapsed       | "caused a ruling to lapse on"
+  renamed      | "renamed a setting of"
 }
 
 // `details` says what an edit changed, as in "buffer: 20 → 30".

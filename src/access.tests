@@ -10,6 +10,7 @@ import ./main { play }
 import ./models { add_model }
 import ./people { invited }
 import ./quirks { NewQuirk, add_quirk, settings_from }
+import ./renaming { setting_now }
 import ./rulings { TickedClash, clash_now }
 import ./sample
 import ./support { Comeback, comeback_now, model_now }
@@ -29,6 +30,7 @@ test "each route keeps users apart" with scenarios {
     :shared("/_calls/lapsing/*"),
     :shared("/_calls/models/*"),
     :shared("/_calls/quirks/*"),
+    :shared("/_calls/renaming/*"),
     :shared("/_calls/retiring/*"),
     :shared("/_calls/rulings/*"),
     :shared("/_calls/sample/*"),
@@ -54,9 +56,11 @@ test "only leads can tell what a member's email address is" with scenarios {
     tv = add_model(bo, "TV")
     restoring = Server.support.restore(comeback_now(bo, tv))
     clash = new_clash(bo, tv)
+    renaming = Server.renaming.rename(setting_now(bo, "hdr"), "HDR")
     for outsider in [copy bo, anonymous()] {
       try_ruling(outsider, clash)
       _ = outsider.post_call(restoring)
+      _ = outsider.post_call(renaming)
       _ = outsider.post_call(Server.sample.load())
     }
   })
@@ -109,6 +113,7 @@ const only_for_the_team = """
 
 const only_for_leads = """
   /_calls/deleting/* /_calls/support/* /_calls/retiring/retire /_calls/rulings/* /_calls/sample/load
+  /_calls/renaming/rename
   """
 
 // List what a lower role may use after `except`, so that a route that's added later is refused too.

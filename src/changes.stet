@@ -2,7 +2,12 @@
 import server/store
 import ../share/model { ModelId }
 import ../share/quirk { QuirkId }
-import ./state { State }
+import ./state { Rename, State }
+
+// Returns none unless the change is the renaming of a setting.
+pub fn rename_between(before: State, after: State) -> Rename? {
+  if after.last_rename == before.last_rename { none } else { after.last_rename }
+}
 
 // Each quirk that may now ask something else of a model, with that model.
 pub fn touched_pairs(before: State, after: State) -> List<(QuirkId, ModelId)> {

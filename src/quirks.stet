@@ -145,15 +145,17 @@ fn check_settings(db: State, id: QuirkId, settings: [Setting], within: Str) {
       fail calls.invalid("This workaround already has that setting.", field: field)
     }
 
-    if db.other_spelling(setting.name, id) is some(spelling) {
-      fail calls.invalid(
-        "The book spells this {spelling}. Use that, so that clashes are found.",
-        field: field,
-      )
-    }
-
+    check_spelling(db, setting.name, id, field)
     check_value(unicode.trim(setting.value), "{within}settings[{i}].value")
   }
+}
+
+pub fn check_spelling(db: State, name: Str, except: QuirkId, field: Str) {
+  spelling = db.other_spelling(name, except) else return
+  fail calls.invalid(
+    "The book spells this {spelling}. Use that, so that clashes are found.",
+    field: field,
+  )
 }
 
 pub fn check_value(value: Str, field: Str) {

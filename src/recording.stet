@@ -4,7 +4,8 @@ import server/saved_state { Tx }
 import ../share/event { Deed, Event, Mention }
 import ../share/model { ModelDetails, ModelId }
 import ../share/quirk { QuirkDetails, QuirkId }
-import ./state { Entry, Model, Quirk, Ruling, State }
+import ./changes
+import ./state { Entry, Model, Quirk, Rename, Ruling, State }
 
 pub fn record(before: State, edit after: State, tx: Tx) {
   claim only_adds(old after, after, tx.user_id)
@@ -25,6 +26,7 @@ spec fn only_adds(was: State, now: State, user_id: Text) -> Bool {
 
 // `all_changes` is how a table lists its changed rows, and true has it go on to the next.
 fn events_between(before: State, after: State) -> List<Event> {
+  renaming = changes.rename_between(before, after)
   var events = List<Event>()
   _ = after.models.all_changes(before.models, (_, was, now) => {
     events.append(model_events(was, now))
@@ -32,7 +34,16 @@ fn events_between(before: State, after: State) -> List<Event> {
   })
 
   _ = after.quirks.all_changes(before.quirks, (_, was, now) => {
-    events.append(quirk_events(was, now))
+    if renaming is some(rename) {
+      events.push(Event {
+        deed: :renamed,
+        quirk: now.map(quirk_mention),
+        details: [both_names(rename)],
+      })
+    } else {
+      events.append(quirk_events(was, now))
+    }
+
     true
   })
 
@@ -119,6 +130,8 @@ table ruling_deed(was_lapsed: Bool?, is_lapsed: Bool?) -> Deed {
   some(false) | _          => :replaced
   _           | _          => :ruled
 }
+
+fn both_names(rename: Rename) -> Text { "{rename.old_name} → {rename.new_name}" }
 
 fn model_mention(model: Model) -> Mention {
   Mention { id: Int(model.id), name: model.details.full_name() }

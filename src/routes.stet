@@ -11,6 +11,7 @@ import ./lapsing
 import ./models
 import ./people
 import ./quirks
+import ./renaming
 import ./reset
 import ./retiring
 import ./rulings
@@ -37,6 +38,7 @@ pub fn add(edit router: backend.Router) {
   models.add_routes(edit router)
   people.add_routes(edit router)
   quirks.add_routes(edit router)
+  renaming.add_routes(edit router)
   reset.add_routes(edit router)
   retiring.add_routes(edit router)
   rulings.add_routes(edit router)

@@ -26,6 +26,7 @@ pub State is saved_state.Stored {
       last_model_id: _,
       last_quirk_id: _,
       last_ruling_number: _,
+      last_rename: _,
     } = after
 
     is_lead = tx.role >= Role.lead.rank()
@@ -71,9 +72,17 @@ pub State is saved_state.Stored {
     kept_on_models = tx.keeps_rule("a quirk isn't deleted while a model has it", none_taken)
     proved require kept_on_models
 
+    // The rules below let a rename do what an edit can't, so these say what a rename is.
+    renaming = changes.rename_between(before, after)
+    kept_renaming = tx.keeps_rule("only a lead renames a setting", renaming is none or is_lead)
+    proved require kept_renaming
+
+    is_whole = renaming.map(rename => is_whole_rename(before, after, rename)) else true
+    tx.guard_rule("a rename reaches every quirk, and changes only the name", is_whole)
+
     retired_left_alone = quirks.all_changes(before.quirks, (_, old_quirk, new_quirk) => {
       (was, now) = (old_quirk else return true, new_quirk else return true)
-      not (was.is_retired and now.is_retired) or was.details == now.details
+      not (was.is_retired and now.is_retired) or was.details == now.details or renaming is not none
     })
       and attachments.all_changes(before.attachments, (key, _, attachment) => {
         attachment is none or not (before.is_retired(key.0) and after.is_retired(key.0))
@@ -87,6 +96,7 @@ pub State is saved_state.Stored {
     are_legible = quirks.all_changes(before.quirks, (_, old_quirk, new_quirk) => {
       now = new_quirk else return true
       old_quirk?.details == now.details
+        or renaming is not none
         or now.details.settings.all(setting => is_legible(setting.value))
     })
 
@@ -96,6 +106,7 @@ pub State is saved_state.Stored {
     are_clear = quirks.all_changes(before.quirks, (_, old_quirk, new_quirk) => {
       now = new_quirk else return true
       old_quirk?.details == now.details
+        or renaming is not none
         or now.details.settings.all(setting => not is_misleading(setting.value))
     })
 
@@ -255,6 +266,15 @@ pub proof fn new_state_is_valid() { claim State {}.is_valid() }
 
 fn is_sound(db: State, quirk_id: QuirkId, model_id: ModelId) -> Bool {
   not (db.is_retired(quirk_id) and db.is_supported(model_id))
+}
+
+fn is_whole_rename(before: State, after: State, rename: Rename) -> Bool {
+  after.quirk_ids_with(rename.old_name).is_empty()
+    and after.quirks.all_changes(before.quirks, (_, was, now) => {
+      was is some(quirk) and now == quirk.renamed(rename)
+    })
+    and after.models.all_changes(before.models, (_, _, _) => false)
+    and after.attachments.all_changes(before.attachments, (_, _, _) => false)
 }
 
 // Whether a ruling has lapsed, and is otherwise as it was.

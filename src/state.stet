@@ -9,7 +9,7 @@ import server/store
 import ../share/event { Event }
 import ../share/model { ModelDetails, ModelId, ModelRef }
 import ../share/quirk {
-  QuirkDetails, QuirkId, QuirkRef, Setting, SettingValue, max_settings, spelling_key,
+  QuirkDetails, QuirkId, QuirkRef, Setting, SettingName, SettingValue, max_settings, spelling_key,
 }
 import ../share/ruling { Reason, RulingRef, Wish, differ }
 import ../share/sheet { Workaround }
@@ -58,6 +58,18 @@ pub fn Quirk.reference(self) -> QuirkRef {
 
 pub fn Quirk.workaround(self) -> Workaround {
   Workaround { quirk: @reference(), settings: @details.settings }
+}
+
+// A lead's renaming of a setting across the book. `number` tells it from an earlier one like it.
+pub data Rename { number: Int, old_name: SettingName, new_name: SettingName }
+
+pub fn Quirk.renamed(self, rename: Rename) -> Quirk {
+  settings = @details.settings.map(setting => Setting {
+    ..setting,
+    name: if setting.name == rename.old_name { rename.new_name } else { setting.name },
+  })
+
+  Quirk { ..self, details: QuirkDetails { ..@details, settings }, revision: @revision + 1 }
 }
 
 pub data QuirkIndexes { setting: store.Index<Text> }
@@ -139,6 +151,8 @@ pub type State {
   pub last_model_id: Int = 0,
   pub last_quirk_id: Int = 0,
   pub last_ruling_number: Int = 0,
+  // A change that sets this is a rename, which is how the rules and the history tell it from edits.
+  pub last_rename: Rename? = none,
 }
 
 pub State is store.Tables
@@ -180,6 +194,14 @@ pub fn State.quirk_ids_of(self, id: ModelId) -> List<QuirkId> {
   }
 
   @attachments.all_with_key(it => it.model, id).keys().map(key => key.0)
+}
+
+// The quirks that have the setting, spelled just so, whether they're retired or not.
+pub fn State.quirk_ids_with(self, name: Str) -> List<QuirkId> {
+  ids = @quirks.all_with_key(it => it.setting, spelling_key(name)).keys()
+  ids.filter(
+    id => @quirks.get(id) is some(quirk) and quirk.details.settings.any(it => it.name == name)
+  )
 }
 
 // What the quirk asks of the model, which is nothing unless it's attached and in use.

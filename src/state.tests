@@ -402,3 +402,45 @@ test "a ruling has a model" {
     db.models.remove(tv)
   }) == "a ruling has a model"
 }
+
+// ## Renames
+
+// Renames the setting in just these quirks.
+fn rename_in(edit db: State, ids: [QuirkId], old_name: Str, new_name: Str) {
+  made = Rename { number: 1, old_name, new_name }
+  for id in ids {
+    db.quirks.put(id, (db.quirks.get(id) else panic("it's there")).renamed(made))
+  }
+
+  db.last_rename = made
+}
+
+test "only a lead renames a setting" {
+  expect broken_rule(:engineer, db => rename_in(edit db, [stall], "maxBuffer", "goal"))
+    == "only a lead renames a setting"
+  expect broken_rule(:lead, db => rename_in(edit db, [flicker], "hdr", "HDR")) is none
+}
+
+test "a rename reaches every quirk, and changes only the name" {
+  rule = "a rename reaches every quirk, and changes only the name"
+  expect broken_from(ruled_state(), :lead, db => rename_in(edit db, [stall], "maxBuffer", "goal"))
+    == rule
+  extra = each(0..5)
+  expect broken_rule(:lead, db => {
+    rename_in(edit db, [flicker], "hdr", "HDR")
+    match extra {
+      0 => edit_quirk(edit db, flicker, quirk => { quirk.details.settings[0].value = "False" })
+      1 => edit_quirk(edit db, flicker, quirk => { quirk.is_retired = false })
+      2 => put_quirk(edit db, crash, ["a"])
+      3 => put_model(edit db, tv, is_supported: false)
+      else => db.attachments.remove((stall, tv))
+    }
+  }) == rule
+}
+
+test "an earlier rename doesn't excuse a later edit" {
+  var before = sample_state()
+  rename_in(edit before, [flicker], "hdr", "HDR")
+  expect broken_from(before, :lead, db => put_quirk(edit db, flicker, ["a"], is_retired: true))
+    == "a retired quirk isn't edited, or attached to anything"
+}

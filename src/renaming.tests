@@ -1,0 +1,172 @@
+import calls { Edit }
+import tasks
+import server/scenarios { TestClient }
+import ../share/model { ModelId }
+import ../share/quirk { QuirkDetails }
+import ./account { joined, signed_in }
+import ./history { Topic }
+import ./main { play, play_on_old_book }
+import ./models { add_model }
+import ./people { invited }
+import ./quirks { NewQuirk, add_quirk, set_workaround, settings_from }
+import ./retiring { is_retired, retire_now }
+import ./rulings { box, crash, rule_now, stall, stick, tv }
+import ./sheets { sheet_text }
+import ./support { drop_now }
+import ./attachments
+
+with scenarios
+
+const relic = ModelId(4)
+pub const hiss = QuirkId(3)
+pub const dropout = QuirkId(4)
+
+// The ticket's book. Returns an engineer, and the lead who has ruled 20 for the TV's maxbuffer.
+pub fn with_misspellings() -> (TestClient, TestClient) {
+  (ann, (lee, _)) = (joined("ann"), invited("lee", :lead))
+  for name in ["TV", "Box", "Stick", "Relic"] { _ = add_model(ann, name) }
+  _ = add_quirk(ann, "Crash", "maxbuffer=10 retry=3", on: [tv, box])
+  _ = add_quirk(ann, "Stall", "maxbuffer=45", on: [tv, box])
+  _ = add_quirk(ann, "Hiss", "maxbuffer=5", on: [relic])
+  _ = add_quirk(ann, "Dropout", "retyr=5", on: [stick])
+  drop_now(lee, relic)
+  retire_now(lee, hiss)
+  rule_now(lee, [tv], "20", setting: "maxbuffer")
+  (ann, lee)
+}
+
+pub fn setting_now(member: TestClient, name: Str) -> Seen<SharedSetting> {
+  shown = member.send(Server.renaming.quirks_with(name))
+  Seen.of(SharedSetting { name, quirk_ids: shown.map(quirk => quirk.id) })
+}
+
+pub fn rename_now(member: TestClient, old_name: Str, new_name: Str) {
+  member.send(Server.renaming.rename(setting_now(member, old_name), new_name))
+}
+
+// Every quirk's workaround, oldest first.
+pub fn workarounds(member: TestClient) -> List<Text> {
+  member.send(Server.quirks.list()).map(listed => {
+    listed.quirk.details.settings.map(it => Text("{it.name}={it.value}")).join(" ")
+  })
+}
+
+// The latest page of a history, oldest first.
+fn told(member: TestClient, topic: Topic) -> List<Text> {
+  entries = member.send(Server.history.page(topic, "")).entries.reversed()
+  entries.map(it => "{it.author} {it.event.deed.name} {it.event.details.join(", ")}")
+}
+
+test "a rename reaches every quirk, even a retired one, and leaves what can be retired alone" {
+  play(() => {
+    (ann, lee) = with_misspellings()
+    needs = ann.send(Server.retiring.outlook()).needs.map(it => (it.quirk.id, it.model_ids))
+    name = each("maxBuffer", "max_buffer", "buffer.goal", "x".repeat(80))
+    rename_now(signed_in("admin"), "maxbuffer", name)
+    expect workarounds(ann) == ["{name}=10 retry=3", "{name}=45", "{name}=5", "retyr=5"]
+    expect ann.send(Server.retiring.outlook()).needs.map(it => (it.quirk.id, it.model_ids)) == needs
+    expect is_retired(ann, hiss) and ann.send(Server.attachments.of_model(relic)).size == 1
+    expect set_workaround(lee, hiss, "{name}=6") fails e and e.message.contains("has been retired")
+  })
+}
+
+test "a misspelled setting joins the one that was meant, as often as it comes back" {
+  play(() => {
+    (ann, lee) = with_misspellings()
+    others = [tv, box].map(id => ann.send(Server.sheets.of_model(id)))
+    expect setting_now(lee, "retyr").value.quirk_ids == [dropout]
+    for _ in 0..2 {
+      set_workaround(ann, dropout, "retyr=5")
+      rename_now(lee, "retyr", "retry")
+      expect sheet_text(ann, stick) == "retry=5"
+      expect told(ann, :quirk(dropout)).last() == "lee renamed retyr → retry"
+    }
+
+    expect [tv, box].map(id => ann.send(Server.sheets.of_model(id))) == others
+  })
+}
+
+test "a refused rename changes nothing" {
+  play(() => {
+    (ann, lee) = with_misspellings()
+    before = (workarounds(ann), ann.send(Server.history.page(:everything, "")))
+    expect rename_now(ann, "maxbuffer", "goal") fails e
+      and e.message == "Only a lead can rename a setting."
+    expect rename_now(lee, "maxbuffer", "maxbuffer") fails e
+      and e.message == "That's its name already."
+    expect rename_now(lee, "retyr", "Retry") fails e
+      and e.message.starts_with("The book spells this retry.")
+    expect rename_now(lee, "maxBuffer", "goal") fails e and e.message == "No quirk has maxBuffer."
+    expect (workarounds(ann), ann.send(Server.history.page(:everything, ""))) == before
+  })
+}
+
+test "two settings aren't joined while a quirk has both, even a retired one, or with one value" {
+  play(() => {
+    (ann, lee) = with_misspellings()
+    _ = add_quirk(ann, "Same", "retry=1 retyr=1")
+    retire_now(lee, add_quirk(ann, "Different", "retyr=1 retry=2"))
+    before = workarounds(ann)
+    expect rename_now(lee, "retyr", "retry") fails e
+      and e.message.ends_with("take retyr or retry out of Q-5, Q-6.")
+    expect workarounds(ann) == before
+  })
+}
+
+test "a rename is refused if a quirk has gained or lost the setting, but not over another edit" {
+  play(() => {
+    (ann, lee) = with_misspellings()
+    late = Server.renaming.rename(setting_now(lee, "maxbuffer"), "goal")
+    set_workaround(ann, dropout, "maxbuffer=1")
+    expect lee.send(late) fails e and e.code == "changed_elsewhere"
+    set_workaround(ann, stall, "other=1")
+    expect lee.send(late) fails e and e.code == "changed_elsewhere"
+    set_workaround(ann, dropout, "retyr=5")
+    expect lee.send(late) fails e and e.code == "changed_elsewhere"
+    set_workaround(ann, stall, "maxbuffer=40")
+    lee.send(late)
+    expect workarounds(ann) == ["goal=10 retry=3", "goal=40", "goal=5", "retyr=5"]
+  })
+}
+
+test "an edit from before a rename doesn't bring the old name back" {
+  play(() => {
+    (ann, lee) = with_misspellings()
+    was = ann.send(Server.quirks.one(stall)).details
+    rename_now(lee, "maxbuffer", "goal")
+    late = Server.quirks.update(stall, Edit.of(was, QuirkDetails { ..was, title: "Hang" }))
+    expect ann.send(late) fails e and e.code == "changed_elsewhere"
+  })
+}
+
+test "if a rename races with a new quirk, just one is saved, and the book has one spelling" {
+  play(() => {
+    (ann, lee) = with_misspellings()
+    renaming = Server.renaming.rename(setting_now(lee, "maxbuffer"), "maxBuffer")
+    details = QuirkDetails { title: "Late", settings: settings_from("maxbuffer=30") }
+    adding = Server.quirks.add(NewQuirk { details })
+    simulate(only: [], () => {
+      replies = tasks.map_index(2, i => if i == 0 {
+        lee.post_call(renaming)
+      } else {
+        ann.post_call(adding)
+      })
+
+      expect replies.count(reply => reply.status() == 200) == 1
+      name = if replies[0].status() == 200 { "maxBuffer" } else { "maxbuffer" }
+      expect ann.send(Server.quirks.setting_names()) == [name, "retry", "retyr"]
+    })
+  })
+}
+
+test "an old value that would now be refused doesn't stop a rename, and stays as it was" {
+  play_on_old_book(() => {
+    (lee, _) = invited("lee", :lead)
+    for name in ["text.native", "buffer", "hdr"] { rename_now(lee, name, "{name}2") }
+    expect workarounds(lee)[..3] == [
+      "text.native2=False",
+      `rate=1.0 switching="reload" version="1.10" buffer2=20`,
+      "hdr2=false\u{200b}",
+    ]
+  })
+}
