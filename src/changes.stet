@@ -16,7 +16,13 @@ pub fn touched_pairs(before: State, after: State) -> List<(QuirkId, ModelId)> {
   }
 
   var pairs = changed_keys(before.attachments, after.attachments)
-  quirk_ids = changed_keys(before.quirks, after.quirks)
+  var quirk_ids = changed_keys(before.quirks, after.quirks)
+
+  // A ruling that's moved to another name meets the quirks that had that name already.
+  if rename_between(before, after) is some(rename) {
+    quirk_ids = Set.of(quirk_ids + after.quirk_ids_with(rename.new_name)).into_list()
+  }
+
   spec relinked = pairs
   for done, id in quirk_ids {
     invariant every pair: (QuirkId, ModelId) {

@@ -5,7 +5,7 @@ import ../share/event { Deed, Event, Mention }
 import ../share/model { ModelDetails, ModelId }
 import ../share/quirk { QuirkDetails, QuirkId }
 import ./changes
-import ./state { Entry, Model, Quirk, Rename, Ruling, State }
+import ./state { Entry, Model, Quirk, Rename, Ruling, State, ruling_key }
 
 pub fn record(before: State, edit after: State, tx: Tx) {
   claim only_adds(old after, after, tx.user_id)
@@ -26,7 +26,10 @@ spec fn only_adds(was: State, now: State, user_id: Text) -> Bool {
 
 // `all_changes` is how a table lists its changed rows, and true has it go on to the next.
 fn events_between(before: State, after: State) -> List<Event> {
-  renaming = changes.rename_between(before, after)
+  if changes.rename_between(before, after) is some(rename) {
+    return rename_events(before, after, rename)
+  }
+
   var events = List<Event>()
   _ = after.models.all_changes(before.models, (_, was, now) => {
     events.append(model_events(was, now))
@@ -34,16 +37,7 @@ fn events_between(before: State, after: State) -> List<Event> {
   })
 
   _ = after.quirks.all_changes(before.quirks, (_, was, now) => {
-    if renaming is some(rename) {
-      events.push(Event {
-        deed: :renamed,
-        quirk: now.map(quirk_mention),
-        details: [both_names(rename)],
-      })
-    } else {
-      events.append(quirk_events(was, now))
-    }
-
+    events.append(quirk_events(was, now))
     true
   })
 
@@ -114,13 +108,15 @@ fn attachment_event(before: State, after: State, deed: Deed, key: (QuirkId, Mode
 
 fn ruling_events(model: Model, was: Ruling?, now: Ruling?) -> List<Event> {
   ruling = (now else was) else return []
-  [
-    Event {
-      deed: ruling_deed(was?.is_lapsed, now?.is_lapsed),
-      model: model_mention(model),
-      details: ["{ruling.setting} = {ruling.value}", "Reason: {ruling.reason}"],
-    },
-  ]
+  [ruling_event(model, ruling_deed(was?.is_lapsed, now?.is_lapsed), ruling)]
+}
+
+fn ruling_event(model: Model, deed: Deed, ruling: Ruling) -> Event {
+  Event {
+    deed,
+    model: model_mention(model),
+    details: ["{ruling.setting} = {ruling.value}", "Reason: {ruling.reason}"],
+  }
 }
 
 // Either is none where there's no ruling.
@@ -129,6 +125,50 @@ table ruling_deed(was_lapsed: Bool?, is_lapsed: Bool?) -> Deed {
   _           | some(true) => :lapsed
   some(false) | _          => :replaced
   _           | _          => :ruled
+}
+
+// A rule keeps a rename from changing anything but its quirks and the rulings.
+fn rename_events(before: State, after: State, rename: Rename) -> List<Event> {
+  var events = before.quirk_ids_with(rename.old_name).map(id => Event {
+    deed: :renamed,
+    quirk: after.quirks.get(id).map(quirk_mention),
+    details: [both_names(rename)],
+  })
+
+  for model in after.models.all().values() {
+    events.append(rename_events_on(before, after, rename, model))
+  }
+
+  events
+}
+
+fn rename_events_on(before: State, after: State, rename: Rename, model: Model) -> List<Event> {
+  (old_key, new_key) =
+    (ruling_key(model.id, rename.old_name), ruling_key(model.id, rename.new_name))
+  kept = after.rulings.get(new_key) else return []
+
+  // There are two if settings were joined, and the model had a ruling for each.
+  earlier = Set.of([old_key, new_key]).into_list().filter_map(key => before.rulings.get(key))
+  var events = List<Event>()
+  if before.rulings.has(old_key) {
+    ousted = earlier.filter(ruling => ruling.number != kept.number).map(ruling => {
+      Text("No longer shown: the ruling of {ruling.value} for {ruling.setting}")
+    })
+
+    events.push(Event {
+      deed: :renamed,
+      model: model_mention(model),
+      details: [both_names(rename)] + ousted,
+    })
+  }
+
+  for ruling in earlier {
+    if kept.is_lapsed and not ruling.is_lapsed {
+      events.push(ruling_event(model, :lapsed, Ruling { ..ruling, setting: rename.new_name }))
+    }
+  }
+
+  events
 }
 
 fn both_names(rename: Rename) -> Text { "{rename.old_name} → {rename.new_name}" }

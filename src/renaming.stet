@@ -1,10 +1,10 @@
-// Renaming a setting in every quirk that has it.
+// Renaming a setting in every quirk that has it, and in its rulings.
 import calls { Seen }
 import server/backend { Tx, User }
 import ../share/quirk { QuirkId, QuirkRef, SettingName, quirk_number, spelling_key }
 import ./access
 import ./quirks
-import ./state { Quirk, Rename, State }
+import ./state { Rename, Ruling, State, ruling_key }
 
 // This includes retired ones.
 export query quirks_with(user: User, db: State, setting: SettingName) -> List<QuirkRef> {
@@ -33,7 +33,22 @@ export mutation rename(
 
   made = Rename { number: (db.last_rename?.number else 0) + 1, old_name, new_name }
   for id in quirk_ids { db.quirks.put(id, access.quirk(db, user, id).renamed(made)) }
+  move_rulings(edit db, made)
   db.last_rename = made
+}
+
+// Any whose demands have changed, because two settings were joined, is left for lapsing.stet.
+fn move_rulings(edit db: State, made: Rename) {
+  old_key = spelling_key(made.old_name)
+  for key in db.rulings.all().keys().filter(key => key.1 == old_key) {
+    moving = db.rulings.get(key) else panic("it was just listed")
+    db.rulings.remove(key)
+
+    // A model has room for one ruling on a setting, and a lapsed one mustn't oust one that stands.
+    new_key = ruling_key(key.0, made.new_name)
+    if moving.is_lapsed and db.rulings.get(new_key)?.is_lapsed == false { continue }
+    db.rulings.put(new_key, Ruling { ..moving, setting: made.new_name })
+  }
 }
 
 fn check_name(db: State, old_name: Str, new_name: Str) {

@@ -1,16 +1,20 @@
 import calls { Edit }
+import json
 import tasks
-import server/scenarios { TestClient }
+import server/scenarios { TestClient, kill, start, wait }
 import ../share/model { ModelId }
 import ../share/quirk { QuirkDetails }
 import ./account { joined, signed_in }
+import ./clashes
 import ./history { Topic }
 import ./main { play, play_on_old_book }
 import ./models { add_model }
 import ./people { invited }
 import ./quirks { NewQuirk, add_quirk, set_workaround, settings_from }
 import ./retiring { is_retired, retire_now }
-import ./rulings { box, crash, rule_now, stall, stick, tv }
+import ./rulings {
+  box, clash_now, crash, file_of, line_now, rule_now, ruled_file, stall, stick, tv,
+}
 import ./sheets { sheet_text }
 import ./support { drop_now }
 import ./attachments
@@ -168,5 +172,140 @@ test "an old value that would now be refused doesn't stop a rename, and stays as
       `rate=1.0 switching="reload" version="1.10" buffer2=20`,
       "hdr2=false\u{200b}",
     ]
+  })
+}
+
+// ## Rulings
+
+test "a ruling stands under the new spelling, in the name of the lead who made it" {
+  play(() => {
+    ((ann, _), (max, _)) = (with_misspellings(), invited("max", :lead))
+    expect setting_now(max, "maxbuffer").value.quirk_ids == [crash, stall, hiss]
+    rename_now(max, "maxbuffer", "maxBuffer")
+    expect file_of(ann, tv) == json.pretty(ruled_file.replace(`"buffer"`, `"maxBuffer"`))
+    expect line_now(ann, box, setting: "maxBuffer").is_open()
+    expect ann.send(Server.clashes.count_on_supported()) == 1
+    expect told(ann, :model(tv)).last() == "max renamed maxbuffer → maxBuffer"
+    expect add_quirk(ann, "Odd", "maxbuffer=1") fails e
+      and e.message.starts_with("The book spells this maxBuffer.")
+  })
+}
+
+test "a ruling keeps its time, and each history gains one entry, even after a restart" {
+  play(() => {
+    (ann, lee) = with_misspellings()
+    touched: List<Topic> = [:quirk(crash), :quirk(stall), :quirk(hiss), :model(tv)]
+    untouched: List<Topic> = [:quirk(dropout), :model(box), :model(relic)]
+    histories = (touched.map(it => told(ann, it)), untouched.map(it => told(ann, it)))
+    ruling = line_now(ann, tv, setting: "maxbuffer").ruling
+    wait(24h)
+    rename_now(lee, "maxbuffer", "buffer.goal")
+    for _ in 0..2 {
+      line = line_now(ann, tv, setting: "buffer.goal")
+      expect line.value == "20" and line.ruling == ruling
+      expect touched.map(it => told(ann, it))
+        == histories.0.map(older => older + ["lee renamed maxbuffer → buffer.goal"])
+      expect untouched.map(it => told(ann, it)) == histories.1
+      expect ann.send(Server.quirks.setting_names()) == ["buffer.goal", "retry", "retyr"]
+      kill()
+      start([])
+    }
+  })
+}
+
+test "a lapsed ruling goes with its setting, and stays lapsed even if its demands are back" {
+  play(() => {
+    (ann, lee) = with_misspellings()
+    value = each("40", "45")
+    for typed in ["40", value] { set_workaround(ann, stall, "maxbuffer={typed}") }
+    (ruling, older) = (line_now(ann, tv, setting: "maxbuffer").ruling, told(ann, :model(tv)))
+    name = each("buffer.goal", "maxBuffer")
+    rename_now(lee, "maxbuffer", name)
+    line = line_now(ann, tv, setting: name)
+    expect line.is_open() and line.demands.map(it => it.value) == ["10", value]
+    expect line.ruling == ruling and ruling?.value == "20" and ruling?.stands() == false
+    expect told(ann, :model(tv)) == older + ["lee renamed maxbuffer → {name}"]
+  })
+}
+
+test "a moved ruling still lapses, and leaves nothing under the old name" {
+  play(() => {
+    (ann, lee) = with_misspellings()
+    late = Server.rulings.rule(clash_now(lee, [tv], setting: "maxbuffer"), "30", "Late")
+    rename_now(lee, "maxbuffer", "goal")
+    expect lee.send(late) fails e and e.code == "changed_elsewhere"
+    set_workaround(ann, stall, "goal=40")
+    expect line_now(ann, tv, setting: "goal").ruling?.stands() == false
+    for value in 1..=2 { _ = add_quirk(ann, "Odd", "maxbuffer={value}", on: [tv]) }
+    expect line_now(ann, tv, setting: "maxbuffer").ruling is none
+  })
+}
+
+test "joining two settings lapses a ruling on either, but only on a model that has both" {
+  play(() => {
+    (ann, lee) = with_misspellings()
+    rule_now(lee, [box], "30", setting: "maxbuffer")
+    _ = add_quirk(ann, "Stutter", "goal=20", on: [tv])
+    (old_name, new_name) = each(("maxbuffer", "goal"), ("goal", "maxbuffer"))
+    since = told(ann, :model(tv)).size
+    rename_now(lee, old_name, new_name)
+    line = line_now(ann, tv, setting: new_name)
+    expect line.is_open() and line.demands.size == 3 and line.ruling?.value == "20"
+    expect line_now(ann, box, setting: new_name).value == "30"
+    moved: List<Text> = if new_name == "goal" { ["lee renamed maxbuffer → goal"] } else { [] }
+    expect told(ann, :model(tv))[since..]
+      == moved + ["lee lapsed {new_name} = 20, Reason: Soak test passed"]
+  })
+}
+
+// Gives the stick a ruling for the setting, which is lapsed by taking the setting away again.
+fn rule_on_stick(lee: TestClient, setting: Str, value: Str, stands: Bool) {
+  ids = ["1", "2"].map(asked => add_quirk(lee, "Odd", "{setting}={asked}", on: [stick]))
+  rule_now(lee, [stick], value, setting: setting)
+  if not stands {
+    for id in ids { set_workaround(lee, id, "other=1") }
+  }
+}
+
+test "of a model's two rulings, one that stood is kept, and otherwise the renamed setting's" {
+  play(() => {
+    (ann, lee) = with_misspellings()
+    (does_old_stand, does_new_stand, kept, ousted, lapses) = each(
+      (true, true, "7", "8 for b", 2),
+      (true, false, "7", "8 for b", 0),
+      (false, true, "8", "7 for a", 0),
+      (false, false, "7", "8 for b", 0),
+    )
+
+    rule_on_stick(lee, "a", "7", does_old_stand)
+    rule_on_stick(lee, "b", "8", does_new_stand)
+    _ = add_quirk(ann, "Elsewhere", "a=1")
+    rename_now(lee, "a", "b")
+    entries: List<Text> = [
+      "lee renamed a → b, No longer shown: the ruling of {ousted}",
+      "lee lapsed b = 7, Reason: Soak test passed",
+      "lee lapsed b = 8, Reason: Soak test passed",
+    ]
+
+    expect told(ann, :model(stick)).reversed()[..=lapses].reversed() == entries[..=lapses]
+    if not (does_old_stand or does_new_stand) {
+      for value in 1..=2 { _ = add_quirk(ann, "Odd", "b={value}", on: [stick]) }
+    }
+
+    ruling = line_now(ann, stick, setting: "b").ruling
+    expect ruling?.value == kept and ruling?.stands() == (does_old_stand != does_new_stand)
+  })
+}
+
+test "a rename is saved in every quirk and ruling or in none, even in a crash" {
+  set_time_limit(5m)
+  play(() => {
+    (ann, lee) = with_misspellings()
+    renaming = Server.renaming.rename(setting_now(lee, "maxbuffer"), "goal")
+    was_confirmed = simulate(() => not (lee.send(renaming) fails _))
+    name = ann.send(Server.quirks.one(hiss)).details.settings[0].name
+    expect workarounds(ann) == ["{name}=10 retry=3", "{name}=45", "{name}=5", "retyr=5"]
+    expect line_now(ann, tv, setting: name).value == "20"
+    expect name == "goal" or not was_confirmed
   })
 }

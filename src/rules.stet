@@ -131,10 +131,13 @@ pub State is saved_state.Stored {
     proved require kept_ruling
 
     // A decision sends the number that was on the screen, so a changed ruling needs a new one.
+    // One that goes with its renamed setting is still the same ruling.
     are_new = after.last_ruling_number >= before.last_ruling_number
-      and rulings.all_changes(before.rulings, (_, old_ruling, new_ruling) => {
+      and rulings.all_changes(before.rulings, (key, old_ruling, new_ruling) => {
         if is_lapse(old_ruling, new_ruling) { return true }
         now = new_ruling else return true
+        moved = moved_to(before, renaming, key)
+        if moved == now or is_lapse(moved, now) { return true }
         before.last_ruling_number < now.number <= after.last_ruling_number
           and now.user_id == tx.user_id
           and can_be_saved(now.value)
@@ -146,7 +149,9 @@ pub State is saved_state.Stored {
 
     had_cause = rulings.all_changes(before.rulings, (key, _, new_ruling) => {
       now = new_ruling else return true
-      not now.is_lapsed or now.wishes != after.wishes_on(key.0, now.setting)
+      not now.is_lapsed
+        or moved_to(before, renaming, key) == now
+        or now.wishes != after.wishes_on(key.0, now.setting)
     })
 
     tx.guard_rule("a ruling only lapses if its demands have changed", had_cause)
@@ -275,6 +280,14 @@ fn is_whole_rename(before: State, after: State, rename: Rename) -> Bool {
     })
     and after.models.all_changes(before.models, (_, _, _) => false)
     and after.attachments.all_changes(before.attachments, (_, _, _) => false)
+}
+
+// The ruling that a rename would bring to this key, as it was but for its setting's name.
+fn moved_to(before: State, renaming: Rename?, key: (ModelId, Text)) -> Ruling? {
+  rename = try renaming
+  if key != ruling_key(key.0, rename.new_name) { return none }
+  ruling = try before.rulings.get(ruling_key(key.0, rename.old_name))
+  Ruling { ..ruling, setting: rename.new_name }
 }
 
 // Whether a ruling has lapsed, and is otherwise as it was.

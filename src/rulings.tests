@@ -200,11 +200,11 @@ test "a model is deleted with its rulings, but not by a lead who hasn't seen the
 
 // ## Downloads
 
-fn file_of(member: TestClient, id: ModelId) -> Text {
+pub fn file_of(member: TestClient, id: ModelId) -> Text {
   sheet_file.to_json(model_now(member, id).name, member.send(Server.sheets.of_model(id)))
 }
 
-const ruled_file = `{"model": "Acme TV", "settings": {"buffer": 20, "retry": 3}, "clashes": {},`
+pub const ruled_file = `{"model": "Acme TV", "settings": {"buffer": 20, "retry": 3}, "clashes": {},`
   + `"rulings": {"buffer": {"value": 20, "reason": "Soak test passed", "by": "lee",`
   + `"demands": [{"quirk": "Q-1", "title": "Crash", "value": 10},`
   + `{"quirk": "Q-2", "title": "Stall", "value": 45}]}}}`

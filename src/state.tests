@@ -444,3 +444,27 @@ test "an earlier rename doesn't excuse a later edit" {
   expect broken_from(before, :lead, db => put_quirk(edit db, flicker, ["a"], is_retired: true))
     == "a retired quirk isn't edited, or attached to anything"
 }
+
+// Renames maxBuffer, and moves its ruling unchanged, apart from what `change` does to it.
+fn broken_by_moving(before: State, change: fn(edit Ruling)) -> Text? {
+  broken_from(before, :lead, db => {
+    rename_in(edit db, [stall, crash], "maxBuffer", "goal")
+    var ruling = Ruling { ..db.rulings_on(tv)[0], setting: "goal" }
+    change(edit ruling)
+    db.rulings.remove(ruling_key(tv, "maxBuffer"))
+    db.rulings.put(ruling_key(tv, "goal"), ruling)
+  })
+}
+
+test "a ruling that goes with its setting isn't changed, lapsed or revived on the way" {
+  rule = "a ruling has a new number, its maker's name and a clear value"
+  var before = ruled_state()
+  expect broken_by_moving(before, _ => {}) is none
+  expect broken_by_moving(before, ruling => { ruling.value = "4" }) == rule
+  expect broken_by_moving(before, ruling => { ruling.user_id = "ann" }) == rule
+  expect broken_by_moving(before, ruling => { ruling.is_lapsed = true })
+    == "a ruling only lapses if its demands have changed"
+  set_lapsed(edit before, true)
+  expect broken_by_moving(before, _ => {}) is none
+  expect broken_by_moving(before, ruling => { ruling.is_lapsed = false }) == rule
+}
