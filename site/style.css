@@ -72,7 +72,8 @@ code.value {
   list-style: none;
 }
 
-.workaround li { margin: 0 }
+.workaround li { display: flex; align-items: baseline; justify-content: space-between; gap: 0.75rem; margin: 0 }
+.workaround button { flex: none }
 .setting-names { display: block; color: var(--muted-foreground) }
 .setting-row { display: grid; grid-template-columns: 3fr auto 2fr auto; align-items: baseline; gap: 0.5rem }
 .setting-row input { width: 100%; min-width: 0; font-family: var(--font-mono, monospace) }

@@ -44,7 +44,9 @@ test "no screen cuts off what it says, on a laptop or on a phone" with test_tabs
     })))
 
     for value in ["a", "b"] { _ = add_described(admin, longest_quirk(value), on: ids) }
-    _ = add_described(admin, longest_quirk("c"))
+    var with_two = longest_quirk("c")
+    with_two.settings.push(Setting { row: 1, name: "t".repeat(80), value: "1" })
+    _ = add_described(admin, with_two)
     admin.send(
       Server.rulings.rule(
         clash_now(admin, ids[..4], setting: "s".repeat(80)),
@@ -82,6 +84,16 @@ test "no screen cuts off what it says, on a laptop or on a phone" with test_tabs
       tab.click("Rule on {"s".repeat(80)}")
       if tab.overflows_horizontally(css("html, dialog, dialog :is(h2, p, li, label)")) {
         cut_off.push("the ruling dialog at {width}")
+      }
+
+      tab.click("Cancel")
+      tab.visit("/quirks/1")
+      tab.click("Rename {"s".repeat(80)}")
+      tab.type("New name", "t".repeat(80))
+      tab.click("Rename")
+      if tab.overflows_horizontally(css("html, dialog, dialog :is(h2, p, li, small)"))
+          or tab.count(css("dialog :is(.alert, .field-error)")) != 2 {
+        cut_off.push("the renaming dialog at {width}")
       }
 
       tab.click("Cancel")

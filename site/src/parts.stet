@@ -1,6 +1,6 @@
 // Small pieces that several screens draw.
 import ../../share/model { ModelId, ModelRef }
-import ../../share/quirk { Area, QuirkId, QuirkRef, Setting, quirk_number }
+import ../../share/quirk { Area, QuirkId, QuirkRef, Setting, SettingName, quirk_number }
 
 pub fn quirk_path(id: QuirkId) -> Href { "/quirks/{Int(id)}" }
 pub fn model_path(id: ModelId) -> Href { "/models/{Int(id)}" }
@@ -54,10 +54,21 @@ table area_hue(area: Area) -> Literal {
   :ads or :other => ""
 }
 
-pub view Workaround(settings: [Setting]) {
+pub view Workaround(settings: [Setting], may_rename: Bool, on.rename: SettingName) {
   <ul class="workaround">
     for setting in settings {
-      <li><code>{setting.name}</code>" = "<code class="value">{setting.value}</code></li>
+      <li>
+        <span><code>{setting.name}</code>" = "<code class="value">{setting.value}</code></span>
+        if may_rename {
+          <button
+            class="small"
+            aria-label="Rename {setting.name}"
+            on.click={on.rename(setting.name)}
+          >
+            "Rename…"
+          </button>
+        }
+      </li>
     }
   </ul>
 }

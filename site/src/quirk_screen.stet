@@ -1,6 +1,6 @@
 // One quirk, with its workaround.
 import icons { Icon }
-import ../../share/quirk { QuirkId, quirk_number }
+import ../../share/quirk { QuirkId, SettingName, quirk_number }
 import ../../share/sheet { Demand }
 import ../../src/account
 import ../../src/attachments { ShownAttachment }
@@ -13,10 +13,12 @@ import ./decisions { BringBackButton, DeleteQuirkButton, RetireButton }
 import ./history_list { History }
 import ./layout { Shell }
 import ./parts { AreaBadge, ModelLink, Workaround }
+import ./rename_form { RenameDialog }
 import ./sheet_view { ValueWarning }
 import ./standing { StandingStatus, standing_of }
 
 view QuirkScreen(id: Int) at "/quirks/{id}" in Shell {
+  var renaming: SettingName? = none
   live quirk = await Server.quirks.one(QuirkId(id))
   live attached = await Server.attachments.of_quirk(QuirkId(id))
   live found = await Server.clashes.of_quirk(QuirkId(id))
@@ -79,7 +81,14 @@ view QuirkScreen(id: Int) at "/quirks/{id}" in Shell {
           <p class="prose">{@details.description}</p>
         }
         <h2>"Workaround"</h2>
-        <Workaround settings={@details.settings}/>
+        <Workaround
+          settings={@details.settings}
+          may_rename={@is_lead}
+          on.rename={@renaming = value}
+        />
+        if @renaming is some(setting) {
+          <RenameDialog setting={setting} on.close={@renaming = none}/>
+        }
         <ValueWarning demands={@demands} this_quirk={@quirk.reference.id}/>
         if @found.any(is_open) {
           <h2>"Clashes"</h2>

@@ -1,0 +1,134 @@
+// Scenes of a lead renaming a setting, from a quirk's screen.
+import test_tabs { BrowserTab, css }
+import server/scenarios { wait }
+import ./account { signed_in }
+import ./history
+import ./main { play }
+import ./quirks { add_quirk }
+import ./renaming { rename_now, with_misspellings, workarounds }
+import ./rulings { stick }
+import ./values { downloaded }
+
+with scenarios
+
+const with_maxbuffer: List<Text> = ["Q-1 Crash", "Q-2 Stall", "Q-3 Hiss (retired)"]
+
+fn rename_to(tab: BrowserTab, name: Str) {
+  tab.type("New name", name)
+  tab.click("Rename")
+}
+
+test "a lead sees a setting's quirks and renames it once, even from a retired one" with test_tabs {
+  play(() => {
+    (ann, lee) = with_misspellings()
+    tab = lee.open_tab(each("/quirks/1", "/quirks/3"))
+    tab.click("Rename maxbuffer")
+    expect tab.texts(css("dialog li")) == with_maxbuffer and tab.is_focused("New name")
+    tab.set_network(each(:ok, :lost_reply(1)))
+    rename_to(tab, "buffer.goal")
+    wait(20s)
+    expect tab.count(css("dialog")) == 0 and tab.texts(css(".workaround code"))[0] == "buffer.goal"
+    expect workarounds(ann)[..3] == ["buffer.goal=10 retry=3", "buffer.goal=45", "buffer.goal=5"]
+
+    for (path, subject) in [("/quirks/2", "Q-2 Stall"), ("/models/1", "Acme TV")] {
+      tab.visit(path)
+      expect tab.texts(css(".history p"))[0] == "lee renamed a setting of {subject}"
+      expect tab.texts(css(".history small")).count(it => it == "maxbuffer → buffer.goal") == 1
+    }
+
+    expect tab.texts(css(".ruling p")) == ["20 Ruled", "Soak test passed"]
+  })
+}
+
+test "only a lead or an admin is offered renaming" with test_tabs {
+  play(() => {
+    (ann, _) = with_misspellings()
+    expect not ann.open_tab("/quirks/1").screen().contains("Rename")
+    expect signed_in("admin").open_tab("/quirks/1").count(css(".workaround button")) == 2
+  })
+}
+
+test "a bad name is refused at its field, and the lead is told of a name that's in use"
+    with test_tabs {
+  play(() => {
+    (ann, lee) = with_misspellings()
+    before = ann.send(Server.history.page(:everything, ""))
+    tab = lee.open_tab("/quirks/4")
+    tab.click("Rename retyr")
+    expect tab.texts(css("dialog li")) == ["Q-4 Dropout"]
+    for (name, message) in [
+      ("retyr", "That's its name already."),
+      ("2x", "Begin with a letter"),
+      ("x".repeat(81)[..], "use up to 80 letters"),
+      ("Retry", "The book spells this retry."),
+    ] {
+      rename_to(tab, name)
+      expect tab.has_text(css(".field-error"), message) and tab.count(css("dialog .alert")) == 0
+      expect tab.attribute("New name", "aria-invalid") == "true"
+    }
+
+    expect ann.send(Server.history.page(:everything, "")) == before
+    tab.type("New name", "retry")
+    expect tab.has_text(css("dialog .alert"), "the two will be one setting")
+    tab.click("Rename")
+    tab.visit("/models/3")
+    expect downloaded(tab, "settings") == `{"retry":5}`
+  })
+}
+
+test "a rename is refused over a colleague's new quirk, until the lead looks again" with test_tabs {
+  play(() => {
+    (ann, lee) = with_misspellings()
+    tab = lee.open_tab("/quirks/1")
+    tab.click("Rename maxbuffer")
+    tab.type("New name", "buffer.goal")
+    _ = add_quirk(ann, "Late", "maxbuffer=30", on: [stick])
+    wait(each(0s, 10s))
+    expect tab.texts(css("dialog li")) == with_maxbuffer
+    tab.click("Rename")
+    expect tab.has_text(css("dialog"), "so nothing was renamed. Look again.")
+    expect workarounds(ann).count(it => it.starts_with("maxbuffer=")) == 4
+
+    tab.click("Look again")
+    expect tab.texts(css("dialog li")) == with_maxbuffer + ["Q-5 Late"]
+    tab.click("Rename")
+    tab.visit("/models/3")
+    expect downloaded(tab, "settings") == `{"buffer.goal":30,"retyr":5}`
+  })
+}
+
+test "looking again closes the dialog if someone else has renamed the setting" with test_tabs {
+  play(() => {
+    (ann, lee) = with_misspellings()
+    tab = lee.open_tab("/quirks/1")
+    tab.click("Rename maxbuffer")
+    rename_now(signed_in("admin"), "maxbuffer", "maxBuffer")
+    rename_to(tab, "buffer.goal")
+    tab.click("Look again")
+    expect tab.count(css("dialog")) == 0 and workarounds(ann)[1] == "maxBuffer=45"
+  })
+}
+
+test "a name that was typed for one setting isn't offered for another" with test_tabs {
+  play(() => {
+    (_, lee) = with_misspellings()
+    tab = lee.open_tab("/quirks/1")
+    tab.click("Rename maxbuffer")
+    tab.type("New name", "buffer.goal")
+    tab.click("Cancel")
+    tab.click("Rename retry")
+    expect tab.value("New name") == "" and tab.texts(css("dialog li")) == ["Q-1 Crash"]
+  })
+}
+
+test "an edit that's open during a rename is saved with the new name" with test_tabs {
+  play(() => {
+    (ann, lee) = with_misspellings()
+    tab = ann.open_tab("/quirks/2/edit")
+    tab.type("Title", "Hang")
+    rename_now(lee, "maxbuffer", "buffer.goal")
+    wait(10s)
+    for _ in 0..2 { tab.click("Save") }
+    expect tab.texts(css("h1")) == ["Hang"] and workarounds(ann)[1] == "buffer.goal=45"
+  })
+}
