@@ -17,6 +17,7 @@ import ./models { ShownModel, add_model }
 import ./people { invited }
 import ./plain_book { Action, Person, PlainBook, PlainLine, Refusal }
 import ./quirks { ShownQuirk, add_quirk, settings_from }
+import ./renaming { SharedSetting }
 import ./retiring { is_retired, retire_now }
 import ./rulings { TickedClash, TickedModel }
 import ./sheets
@@ -44,6 +45,8 @@ const workarounds: List<Text> = [
 
 const ruled_values: List<Text> = ["1", "5", "on", `"1"`, "1.0"]
 
+const new_names: List<Text> = ["buffer", "Buffer", "hdr", "HDR", "abr"]
+
 const most_quirks = 6
 
 type Kind =
@@ -61,6 +64,7 @@ type Kind =
   | delete_quirk
   | rule
   | withdraw
+  | rename
 
 // Returns none if the screen has nothing to do that to.
 fn made_up(edit rng: Rng, kind: Kind, seen: PlainBook) -> Action? {
@@ -99,6 +103,7 @@ fn made_up(edit rng: Rng, kind: Kind, seen: PlainBook) -> Action? {
       (ticked, setting) = try pick_clash(edit rng, seen, only_ruled: true)
       :withdraw(ticked, setting)
     }
+    :rename => :rename(try rng.choice(seen.settings()), try rng.choice(new_names))
   }
 }
 
@@ -206,6 +211,11 @@ fn send(member: TestClient, screen: Screen, action: Action) {
     :rule(ids, setting, value) =>
       member.send(Server.rulings.rule(screen.clash(ids, setting), value, "It works"))
     :withdraw(ids, setting) => member.send(Server.rulings.withdraw(screen.clash(ids, setting)))
+    :rename(name, new_name) => {
+      shown = screen.quirks.filter(quirk => quirk.details.settings.any(it => it.name == name))
+      seen = Seen.of(SharedSetting { name, quirk_ids: shown.map(quirk => quirk.reference.id) })
+      member.send(Server.renaming.rename(seen, new_name))
+    }
   }
 }
 
@@ -312,7 +322,13 @@ fn expect_same_advice(member: TestClient, plain: PlainBook) {
 
 // The entries of one change may come in any order.
 fn expect_same_history(member: TestClient, plain: PlainBook, since: Int) {
-  newest = member.send(Server.history.page(:everything, "")).entries
+  var page = member.send(Server.history.page(:everything, ""))
+  var newest = copy page.entries
+  while newest.all(entry => entry.number > since) {
+    page = member.send(Server.history.page(:everything, page.next else break))
+    newest.extend(page.entries)
+  }
+
   expect newest.filter(entry => entry.number > since).map(plain_entry).sorted()
     == plain.history[since..].sorted()
 }
@@ -448,11 +464,18 @@ test "the server does what the plain model does, among many rulings" (seed: Int)
   play(() => { _ = walk(seed, 150, busy_kinds + Kind.all) })
 }
 
+test "the server does what the plain model does, among many rulings and renames" (seed: Int) {
+  set_time_limit(5m)
+  play(() => {
+    _ = walk(seed, 150, busy_kinds + [:add_model, :rename, :rename, :rename, :detach])
+  })
+}
+
 // A walk in which everything was refused, or no screen was ever out of date, would show little.
 test "a long walk has every kind of step accepted, and every decision refused as out of date" {
   set_time_limit(5m)
   play(() => {
-    outcomes = walk(1, 1_500, Kind.all)
+    outcomes = walk(1, 2_000, Kind.all)
     expect Kind.all.filter(kind => not outcomes.has((kind, none))) == []
     expect Kind.all.filter(kind => not outcomes.has((kind, some(:changed))))
       == [:add_model, :add_quirk, :attach]

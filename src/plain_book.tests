@@ -29,6 +29,7 @@ pub type Action =
   | delete_quirk(Int)
   | rule(List<Int>, setting: Text, value: Text)
   | withdraw(List<Int>, Text)
+  | rename(old_name: Text, new_name: Text)
 
 pub type Refusal = not_a_lead | gone | changed | not_allowed
 
@@ -56,7 +57,8 @@ pub fn PlainBook.refusals(self, who: Person, seen: PlainBook, action: Action) ->
         | :delete_model(_)
         | :delete_quirk(_)
         | :rule(_, _, _)
-        | :withdraw(_, _) {
+        | :withdraw(_, _)
+        | :rename(_, _) {
     reasons.push(:not_a_lead)
   }
 
@@ -72,7 +74,7 @@ pub fn PlainBook.refusals(self, who: Person, seen: PlainBook, action: Action) ->
 // The quirks and the models that have to be in the book.
 fn named_by(action: Action) -> (List<Int>, List<Int>) {
   match action {
-    :add_model(_) | :detach(_, _) => ([], [])
+    :add_model(_) | :detach(_, _) | :rename(_, _) => ([], [])
     :edit_model(id, _, _) | :restore(id) | :delete_model(id) => ([], [id])
     :edit_quirk(id, _) | :bring_back(id) | :delete_quirk(id) => ([id], [])
     :add_quirk(_, models) | :drop(models) | :rule(models, _, _) | :withdraw(models, _) =>
@@ -99,6 +101,7 @@ fn PlainBook.has_changed(self, seen: PlainBook, action: Action) -> Bool {
       @demands(id, setting) != seen.demands(id, setting)
         or @ruling(id, setting) != seen.ruling(id, setting)
     })
+    :rename(name, _) => @quirks_with(name) != seen.quirks_with(name)
     :drop(_) | :retire(_) | :bring_back(_) | :delete_quirk(_) => differs
   }
 }
@@ -116,6 +119,11 @@ fn PlainBook.allows(self, action: Action) -> Bool {
     :rule(models, setting, value) =>
       fate_of(value) is not :refused and models.all(id => disagree(@demands(id, setting)))
     :withdraw(models, setting) => models.all(id => @is_ruled(id, setting))
+    :rename(old_name, new_name) => new_name != old_name
+      and @settings().all(
+        name => name == old_name or name == new_name or name.lower_ascii() != new_name.lower_ascii()
+      )
+      and not @quirks_with(old_name).any(id => @quirks_with(new_name).has(id))
     :detach(_, _) | :drop(_) | :restore(_) | :bring_back(_) => true
   }
 }
@@ -172,6 +180,9 @@ pub fn looks_typed(value: Str) -> Bool {
 pub fn PlainBook.apply(edit self, who: Person, action: Action) {
   was = copy self
   @carry_out(who, action)
+
+  // This has seen to its own lapses, since a new name doesn't change the demands.
+  if action is :rename(_, _) { return }
   for (model, setting) in @lapsed_since(was) {
     if edit @rulings.get((model, setting.lower_ascii())) is some(ruling) { ruling.is_lapsed = true }
     @note(who, "lapsed M-{model}")
@@ -250,6 +261,25 @@ fn PlainBook.carry_out(edit self, who: Person, action: Action) {
       _ = @rulings.swap_remove((id, setting.lower_ascii()))
       @note(who, "withdrew M-{id}")
     }
+    :rename(old_name, new_name) => {
+      for id in @models.keys() { @rename_rulings(who, id, old_name, new_name) }
+      for id in @quirks_with(old_name) {
+        workaround = " {@quirk(id).workaround}".replace(" {old_name}=", " {new_name}=")
+        @put_quirk(who, "renamed", id, PlainQuirk { ..@quirk(id), workaround: workaround.trim() })
+      }
+    }
+  }
+}
+
+// The quirks still have the old name.
+fn PlainBook.rename_rulings(edit self, who: Person, model: Int, old_name: Str, new_name: Str) {
+  if @ruling(model, old_name) is not none { @note(who, "renamed M-{model}") }
+  has_both = [old_name, new_name].all(name => not @demands(model, name).is_empty())
+  found = [old_name, new_name].filter_map(name => @rulings.swap_remove((model, name.lower_ascii())))
+  kept = (found.first_where(it => not it.is_lapsed) else found.first()) else return
+  @rulings[(model, new_name.lower_ascii())] = PlainRuling { ..kept, is_lapsed: kept.is_lapsed or has_both }
+  for ruling in found {
+    if has_both and not ruling.is_lapsed { @note(who, "lapsed M-{model}") }
   }
 }
 
@@ -294,12 +324,21 @@ fn wishes_in(workaround: Str) -> Map<Text, Text> {
   Map.of(workaround.words().list(), word => (Text(word.cut('=').0), Text(word.cut('=').1 else "")))
 }
 
+pub fn PlainBook.settings(self) -> List<Text> {
+  @quirks.values().flat_map(quirk => wishes_in(quirk.workaround).keys())
+}
+
+fn PlainBook.quirks_with(self, setting: Str) -> List<Int> {
+  @quirks.keys().filter(id => wishes_in(@quirk(id).workaround).has(setting))
+}
+
 pub fn PlainBook.ruling(self, model: Int, setting: Str) -> PlainRuling? {
   @rulings.get((model, setting.lower_ascii()))
 }
 
 fn PlainBook.standing_on(self, model: Int) -> List<PlainRuling> {
-  @sheet(model).filter_map(line => @ruling(model, line.setting)).filter(it => not it.is_lapsed)
+  rulings = @sheet(model).filter_map(line => @ruling(model, line.setting))
+  rulings.filter(it => not it.is_lapsed).sorted_by(it => it.made)
 }
 
 pub fn PlainBook.is_ruled(self, model: Int, setting: Str) -> Bool {
