@@ -53,6 +53,7 @@ def fill():
     ids = [call("models/add", details={"maker": "Acme", "name": f"TV {n}"}) for n in range(MODELS)]
     for n in range(QUIRKS):
         values = {f"player.s{k}": "off" if draw.random() < 0.02 else "on" for k in draw.sample(range(SETTINGS), 3)}
+        values["common"] = "on"
         settings = [{"row": row, "name": name, "value": value} for row, (name, value) in enumerate(values.items())]
         model_ids = draw.sample(ids, MODELS_PER_QUIRK)
         call("quirks/add", new={"details": {"title": f"Quirk {n}", "settings": settings}, "model_ids": model_ids})
@@ -82,6 +83,19 @@ def check_long_values():
     assert [need["quirk"]["id"] for need in call("retiring/outlook")["needs"] if not need["is_attached"]] == [quirk_id]
 
 
+def rename(name, new_name):
+    quirk_ids = [quirk["id"] for quirk in timed("renaming/quirks_with", setting=name)]
+    timed("renaming/rename", seen={"name": name, "quirk_ids": quirk_ids}, new_name=new_name)
+    assert call("renaming/quirks_with", setting=name) == []
+
+
+def check_renames(open_count):
+    """Renames a setting that's ruled on every model, and then one that every quirk has."""
+    for name, new_name in [(f"r{0:079}", "n" * 80), ("n" * 80, f"r{0:079}"), ("common", "shared")]:
+        rename(name, new_name)
+        assert call("clashes/count_on_supported") == open_count
+
+
 def check_rulings():
     """Rules 30 settings on every model, at the greatest length, and lapses most of them with one edit."""
     model_ids, open_count = [model["id"] for model in call("models/choices")], call("clashes/count_on_supported")
@@ -106,6 +120,7 @@ def check_rulings():
     ruled = [clash for clash in timed("clashes/list") if clash["rulings"]]
     assert [len(clash["rulings"]) for clash in ruled] == [MODELS] * 30
     timed("models/list")
+    check_renames(open_count)
     timed("rulings/withdraw", seen=ticked(ruled[0]))
     assert refusal("rulings/withdraw", seen=ticked(ruled[0])).count("Acme TV") == MODELS
 
@@ -117,6 +132,14 @@ def check_rulings():
     assert [len(lapse["settings"]) for lapse in lapses] == [29] * MODELS
     timed("quirks/update", id=first, change={"was": details("a"), "now": details("c")})
     assert call("clashes/count_on_supported") == open_count + 29
+
+    # Joining another setting to a ruled one lapses its ruling on every model.
+    clash = call("clashes/of_quirk", id=first)[0]
+    call("rulings/rule", seen=ticked(clash), value="v" * 200, reason="é" * 500)
+    assert call("clashes/count_on_supported") == open_count + 28
+    rename(clash["line"]["setting"], "shared")
+    joined = [clash for clash in timed("clashes/of_quirk", id=first) if clash["line"]["setting"] == "shared"]
+    assert [it["reference"]["is_lapsed"] for clash in joined for it in dict(clash["rulings"]).values()] == [True] * MODELS
 
 
 def check_long_lists():
