@@ -80,6 +80,12 @@ pub spec fn has_setting(settings: [Setting], name: Str, value: Str) -> Bool {
   any setting in settings { setting.name == name and setting.value == value }
 }
 
+// Whether the quirk has the setting, even if it's retired.
+pub spec fn has_name(db: State, id: QuirkId, name: Str) -> Bool {
+  db.quirks.row(id) is some(quirk)
+    and any setting in quirk.details.settings { setting.name == name }
+}
+
 // The value of the model's ruling for the setting, unless there's none or it has lapsed.
 pub spec fn ruled_value(db: State, model_id: ModelId, setting: Text) -> Text? {
   ruling = try db.rulings.row((model_id, spelling_key(setting)))

@@ -277,7 +277,11 @@ fn PlainBook.rename_rulings(edit self, who: Person, model: Int, old_name: Str, n
   has_both = [old_name, new_name].all(name => not @demands(model, name).is_empty())
   found = [old_name, new_name].filter_map(name => @rulings.swap_remove((model, name.lower_ascii())))
   kept = (found.first_where(it => not it.is_lapsed) else found.first()) else return
-  @rulings[(model, new_name.lower_ascii())] = PlainRuling { ..kept, is_lapsed: kept.is_lapsed or has_both }
+  @rulings[(model, new_name.lower_ascii())] = PlainRuling {
+    ..kept,
+    is_lapsed: kept.is_lapsed or has_both,
+  }
+
   for ruling in found {
     if has_both and not ruling.is_lapsed { @note(who, "lapsed M-{model}") }
   }

@@ -1,10 +1,12 @@
 // Renaming a setting in every quirk that has it, and in its rulings.
 import calls { Seen }
 import server/backend { Tx, User }
-import ../share/quirk { QuirkId, QuirkRef, SettingName, quirk_number, spelling_key }
+import ../share/model { ModelId }
+import ../share/quirk { QuirkDetails, QuirkId, QuirkRef, SettingName, quirk_number, spelling_key }
 import ./access
+import ./meaning
 import ./quirks
-import ./state { Rename, Ruling, State, ruling_key }
+import ./state { Quirk, Rename, Ruling, State, ruling_key }
 
 // This includes retired ones.
 export query quirks_with(user: User, db: State, setting: SettingName) -> List<QuirkRef> {
@@ -15,12 +17,40 @@ export query quirks_with(user: User, db: State, setting: SettingName) -> List<Qu
 pub data SharedSetting { name: SettingName, quirk_ids: List<QuirkId> }
 
 export mutation rename(
-  user: User,
+  _: User,
   edit db: State,
   edit tx: Tx,
   seen: Seen<SharedSetting>,
   new_name: SettingName,
 ) {
+  claim if succeeds {
+    meaning.is_lead(old tx) and new_name != seen.value.name and every id: QuirkId {
+      seen.value.quirk_ids.has(id) == meaning.has_name(old db, id, seen.value.name)
+    }
+  }
+
+  claim if succeeds {
+    every id: QuirkId {
+      if meaning.has_name(old db, id, seen.value.name) {
+        (old db).quirks.row(id) is some(was)
+          and db.quirks.row(id) is some(now)
+          and is_renamed(was, now, seen.value.name, new_name)
+      } else {
+        db.quirks.row(id) == (old db).quirks.row(id)
+      }
+    }
+  }
+
+  claim if succeeds { have_moved(old db, db, seen.value.name, new_name) }
+
+  // The harms to rule out are a quirk that's left behind, and a change to what can be retired.
+  claim if succeeds {
+    every id: QuirkId { not meaning.has_name(db, id, seen.value.name) }
+  }
+
+  claim meaning.has_same_attachments(old db, db)
+  claim every id: ModelId { db.models.row(id) == (old db).models.row(id) }
+
   access.check_lead(tx, "rename a setting")
   old_name = seen.value.name
   quirk_ids = db.quirk_ids_with(old_name)
@@ -32,15 +62,84 @@ export mutation rename(
   check_name(db, old_name, new_name)
 
   made = Rename { number: (db.last_rename?.number else 0) + 1, old_name, new_name }
-  for id in quirk_ids { db.quirks.put(id, access.quirk(db, user, id).renamed(made)) }
+  rename_quirks(edit db, made)
   move_rulings(edit db, made)
   db.last_rename = made
 }
 
+// Whether the quirk is as it was, apart from that one name and its revision.
+spec fn is_renamed(was: Quirk, now: Quirk, old_name: Str, new_name: Str) -> Bool {
+  (before, after) = (was.details.settings, now.details.settings)
+  now.id == was.id
+    and now.revision > was.revision
+    and now.is_retired == was.is_retired
+    and now.details == QuirkDetails { ..was.details, settings: after }
+    and after.size == before.size
+    and every i in 0..before.size {
+      after[i].row == before[i].row
+        and after[i].value == before[i].value
+        and after[i].name == if before[i].name == old_name { new_name } else { before[i].name }
+    }
+}
+
+// Whether each of the old name's rulings is now the new name's, unless it had lapsed and would oust
+// one that stands, and every other ruling is as it was.
+spec fn have_moved(was: State, now: State, old_name: Str, new_name: Str) -> Bool {
+  every key: (ModelId, Text) {
+    now.rulings.row(key) == ruling_after(was, key, old_name, new_name)
+  }
+}
+
+spec fn ruling_after(was: State, key: (ModelId, Text), old_name: Str, new_name: Str) -> Ruling? {
+  if key.1 != spelling_key(new_name) {
+    return if key.1 == spelling_key(old_name) { none } else { was.rulings.row(key) }
+  }
+
+  moving = was.rulings.row((key.0, spelling_key(old_name))) else return was.rulings.row(key)
+  if moving.is_lapsed and was.rulings.row(key)?.is_lapsed == false { return was.rulings.row(key) }
+  Ruling { ..moving, setting: new_name }
+}
+
+fn rename_quirks(edit db: State, made: Rename) {
+  claim db.quirks.has_same_origin((old db).quirks) and every id: QuirkId {
+    is_done(old db, db, made, id, meaning.has_name(old db, id, made.old_name))
+  }
+
+  ids = db.quirk_ids_with(made.old_name)
+  renamed = ids.map(id => (db.quirks.get(id) else panic("it was just listed")).renamed(made))
+  for done, id in ids {
+    invariant db.quirks.has_same_origin((old db).quirks)
+      and every other: QuirkId { is_done(old db, db, made, other, ids[..done].has(other)) }
+
+    db.quirks.put(id, renamed[done])
+  }
+}
+
+// Whether the quirk has been renamed if it's chosen, and is untouched if not.
+spec fn is_done(was: State, now: State, made: Rename, id: QuirkId, is_chosen: Bool) -> Bool {
+  if is_chosen {
+    was.quirks.row(id) is some(quirk) and now.quirks.row(id) == quirk.renamed(made)
+  } else {
+    identical(now.quirks.row(id), was.quirks.row(id))
+  }
+}
+
 // Any whose demands have changed, because two settings were joined, is left for lapsing.stet.
 fn move_rulings(edit db: State, made: Rename) {
+  claim have_moved(old db, db, made.old_name, made.new_name)
+
   old_key = spelling_key(made.old_name)
-  for key in db.rulings.all().keys().filter(key => key.1 == old_key) {
+  keys = db.rulings.all().keys().filter(key => key.1 == old_key)
+  for done, key in keys {
+    invariant every other: (ModelId, Text) {
+      db.rulings.row(other)
+        == if keys[..done].has((other.0, old_key)) {
+          ruling_after(old db, other, made.old_name, made.new_name)
+        } else {
+          (old db).rulings.row(other)
+        }
+    }
+
     moving = db.rulings.get(key) else panic("it was just listed")
     db.rulings.remove(key)
 

@@ -78,7 +78,8 @@ pub State is saved_state.Stored {
     proved require kept_renaming
 
     is_whole = renaming.map(rename => is_whole_rename(before, after, rename)) else true
-    tx.guard_rule("a rename reaches every quirk, and changes only the name", is_whole)
+    kept_whole = tx.keeps_rule("a rename reaches every quirk, and changes only the name", is_whole)
+    proved require kept_whole
 
     retired_left_alone = quirks.all_changes(before.quirks, (_, old_quirk, new_quirk) => {
       (was, now) = (old_quirk else return true, new_quirk else return true)
@@ -194,8 +195,9 @@ pub State is saved_state.Stored {
     kept_attaching = checks.keeps_rule("a retired workaround isn't attached", attached_soundly)
     proved require kept_attaching
 
-    retired_soundly = after.quirks.all_changes(before.quirks, (id, _, quirk) => {
+    retired_soundly = after.quirks.all_changes(before.quirks, (id, old_quirk, quirk) => {
       quirk?.is_retired != true
+        or old_quirk?.is_retired == true
         or after.model_ids_of(id).all(model => not after.is_supported(model))
     })
 

@@ -198,6 +198,8 @@ pub fn State.quirk_ids_of(self, id: ModelId) -> List<QuirkId> {
 
 // The quirks that have the setting, spelled just so, whether they're retired or not.
 pub fn State.quirk_ids_with(self, name: Str) -> List<QuirkId> {
+  claim every id: QuirkId { result.has(id) == meaning.has_name(self, id, name) }
+
   ids = @quirks.all_with_key(it => it.setting, spelling_key(name)).keys()
   ids.filter(
     id => @quirks.get(id) is some(quirk) and quirk.details.settings.any(it => it.name == name)

@@ -30,6 +30,7 @@ view RenameForm(setting: SettingName, current: List<QuirkRef>, on.close) {
   action send(new_name: SettingName) {
     skip if running
 
+    // allow(unchecked-edit): `shown` is the form's own copy, which no refresh changes.
     await Server.renaming.rename(
       Seen.of(SharedSetting { name: setting, quirk_ids: @quirk_ids }),
       new_name,
