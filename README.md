@@ -5,6 +5,7 @@ A playback team's reference of device faults and their workarounds. Engineers de
 - assembles a settings sheet for each model, to read or to download as JSON;
 - shows every clash with all of its quirks, and warns of a new one while it's being typed;
 - lets a lead rule on a clash, which gives a model a value until what its quirks ask of that setting changes;
+- lets a lead rename a setting in every quirk at once, and takes its rulings along;
 - shows which workarounds would be freed by dropping any models, so that a lead can retire them;
 - records who changed what.
 
@@ -31,13 +32,14 @@ The proofs take Stet's store and libraries at their word. They stop at what the 
 
 **Proved for every mutation,** including any that's added later, and in any order:
 - No supported model is ever attached to a retired workaround, so a colleague's late attachment counts.
-- While a quirk is retired, it isn't edited or attached to anything.
+- While a quirk is retired, it isn't attached to anything, or edited except by a rename.
+- Only a lead renames a setting. No quirk is then left with the old name, and no model or attachment changes. Nor does anything else in a quirk, such as a value or whether it's retired.
 - Only a lead drops a model, supports one again, retires a workaround, or deletes a model or a quirk. That each account has the right role is only tested.
 - A supported model or a workaround that's in use is never deleted.
 - A quirk is never deleted while any model has it.
-- A quirk isn't added or edited with a misleading value, such as `False` or `"reload"`. Which values count as those is only tested.
+- A quirk isn't added or edited with a misleading value, such as `False` or `"reload"`. A rename keeps an old one. Which values count as those is only tested.
 - Only a lead makes, replaces or removes a ruling. It's saved in their name, with a value that isn't misleading.
-- Otherwise a ruling can only lapse, and a lapsed one is never revived.
+- Otherwise a ruling can only lapse, or go with its renamed setting, and a lapsed one is never revived.
 - Each change to a model or a quirk raises its revision, which is how an old screen is recognized.
 - A model or a quirk keeps its number, and no number is given out twice.
 - The history is only added to, and in the caller's name.
@@ -51,6 +53,7 @@ The proofs take Stet's store and libraries at their word. They stop at what the 
 | The count of clashes | It isn't 0 while a supported model has an open clash | The exact number |
 | The editor's warning | If the server answers, it names each other quirk that any of the settings goes against, on each of the models, unless a standing ruling there took that value into account | That it does answer, and warns of nothing else |
 | Ruling, replacing or withdrawing | It's only accepted from a lead, for a clash, and if each model has just the demands and the ruling that they saw. Each then has the new value and reason, or no ruling. No other ruling changes, and no quirk, model or attachment | That a fair request is accepted, which models the lead is told of, and that the page sends what it showed |
+| Renaming a setting | It's only accepted from a lead, for another name, and if just the quirks that they saw have the setting. Each of those then has the new name in its place, and no other quirk changes. Each of its rulings moves to the new name with its value, reason, author and time, unless it had lapsed and one stands there. It takes the place of any other that's there, and no ruling on a third setting changes | That a fair request is accepted, that the page sends the list that it showed, which rulings lapse when two settings are joined, and the history's entries |
 | Lapsing | The step that lapses rulings only touches those that were made for other demands than there are now | The warnings of what would lapse |
 | The planner | It gets every workaround that's in use, each with exactly the supported models that are attached to it. A plan frees one exactly when some model needs it and all such models are chosen. It calls one ready exactly when some model has it and no supported one does, and lists apart just those that no model has | That the page passes on the right models, what "Retire all" sends, the statuses, and the "frees 2" hints |
 | Retiring | It's accepted exactly when a lead asks, no supported model needs any of the quirks, and each is as they saw it. Just those are then retired | What the lead is told |
@@ -74,7 +77,7 @@ The proofs take Stet's store and libraries at their word. They stop at what the 
 
 **Only tested:** accounts, that visitors and people who have left see nothing, and that engineers can't tell anyone's email address.
 
-The tests include races between two people, lost replies and crashes. src/book.tests has three people take made-up steps from screens that go out of date, and compares the server with a plain model of the book after each. src/quirks.tests takes 11,110 short values from saving to the download, and some scenes start from src/old_book/, which earlier builds saved. test/large_book.py runs the built server on 500 models, 1,000 quirks and 20,000 attachments, where the slowest query took about a tenth of a second. It then adds 15,000 rulings of the greatest length, where the slowest query took a fifth of a second, and an edit that lapsed nearly all of them took under a second. Timed by hand in Chromium with no rulings, each main screen opened in under a second.
+The tests include races between two people, lost replies and crashes. src/book.tests has three people take made-up steps from screens that go out of date, and compares the server with a plain model of the book after each. src/quirks.tests takes 11,110 short values from saving to the download, and some scenes start from src/old_book/, which earlier builds saved. test/large_book.py runs the built server on 500 models, 1,000 quirks and 20,000 attachments, where the slowest query took about a tenth of a second. It then adds 15,000 rulings of the greatest length, where the slowest query took a fifth of a second, and an edit that lapsed nearly all of them took under a second. Renaming a setting that all 1,000 quirks have took 1.3 seconds there, and one that's ruled on every model took a tenth of a second. Timed by hand in Chromium with no rulings, each main screen opened in under a second.
 
 ## Finding your way
 - src/ is the server. Start with state.stet, rules.stet and access.stet. meaning.stet defines the words that the claims use. No table is `Private`, since everyone who is signed in may read the whole book.
