@@ -5,6 +5,7 @@ import server/backend { Tx, User }
 import ../share/model { ModelId }
 import ../share/quirk { QuirkId, SettingName, SettingValue, spelling_key }
 import ../share/ruling { Reason, RulingRef, Wish, differ }
+import ../share/value { can_be_saved }
 import ./access
 import ./meaning
 import ./quirks
@@ -34,6 +35,17 @@ export mutation rule(
         and saved.wishes == seen.value.wishes
         and saved.value == unicode.trim(value)
         and saved.reason == unicode.trim(reason)
+    }
+  }
+
+  // Whatever it saves has a new number, the lead's name and a clear value, as rules.stet asks.
+  claim if succeeds {
+    db.last_ruling_number > (old db).last_ruling_number and every key: (ModelId, Text) {
+      identical(db.rulings.row(key), (old db).rulings.row(key))
+        or (db.rulings.row(key) is some(saved)
+          and saved.number == db.last_ruling_number
+          and saved.user_id == (old tx).user_id
+          and can_be_saved(saved.value))
     }
   }
 
