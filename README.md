@@ -28,12 +28,14 @@ Open http://127.0.0.1:8081 and sign in with those. The overview offers a sample 
     stet accept            # records the stored types, after they change
 
 ## What's proved, and what's only tested
-The proofs take Stet's store and libraries at their word. They stop at what the server answers, at the plan that share/plan.stet makes of it, and at what share/value.stet says to send for a value. The rest of the page, and writing the JSON file, are only tested.
+The proofs stop at what the server answers and saves, the planner's lists, and whether a value is downloaded as text. They take Stet's store and libraries at their word. The rest of the page, and writing the JSON file, are only tested.
 
-**Proved for every mutation,** including any that's added later, and in any order:
+So where a rule below speaks of what someone *saw*, it's proved of what their page sent. That the page sends what it showed them is only tested.
+
+**Proved for every change to the book,** including any kind that's added later, and in any order:
 - No supported model is ever attached to a retired workaround, so a colleague's late attachment counts.
-- While a quirk is retired, it isn't attached to anything, or edited except by a rename.
-- Only a lead renames a setting. No quirk is then left with the old name, and no model or attachment changes. Nor does anything else in a quirk, such as a value or whether it's retired.
+- A retired quirk gains no model, and isn't edited except by a rename. It may keep dropped models that it already had.
+- Only a lead renames a setting across the book, and no quirk is then left with the old name. A rename changes no value, model or attachment, and doesn't retire a quirk or bring one back.
 - Only a lead drops a model, supports one again, retires a workaround, or deletes a model or a quirk. That each account has the right role is only tested.
 - A supported model or a workaround that's in use is never deleted.
 - A quirk is never deleted while any model has it.
@@ -44,40 +46,42 @@ The proofs take Stet's store and libraries at their word. They stop at what the 
 - A model or a quirk keeps its number, and no number is given out twice.
 - The history is only added to, and in the caller's name.
 
-**Proved of today's queries and mutations,** for any saved rows. A new one needs claims of its own.
+**Proved of today's features,** whatever is in the book. A new feature needs proofs of its own. A request that's called *accepted* here still has to pass the checks that follow the table, and it's only tested that a fair one does.
 
 | What | Proved | Only tested |
 |-|-|-|
 | A model's sheet | It has one line for each setting that the model's quirks ask for, with every quirk that asks, and nothing from a retired or unattached one. A line is a clash exactly when they disagree. A clash has the value of that model's standing ruling for the setting, or else none, and any other line has the value that they agree on | The order of the lines, a ruling's reason, author and time, and showing a lapsed one |
-| The list of clashes, and a quirk's own | Each clash on each model is listed under that model, with every quirk that asks for the setting. Nothing is listed that isn't a clash, and each is called ruled on just the models where a ruling stands | That a clash is listed just once, its rulings' details, and the counts in the tables |
+| The list of clashes, and a quirk's own | Each clash on each model is listed under that model, with every quirk that asks for the setting. Nothing else is listed. A clash is marked as ruled only on the models where a ruling stands, and on all of those | That a clash is listed just once, its rulings' details, and the counts in the tables |
 | The count of clashes | It isn't 0 while a supported model has an open clash | The exact number |
 | The editor's warning | If the server answers, it names each other quirk that any of the settings goes against, on each of the models, unless a standing ruling there took that value into account | That it does answer, and warns of nothing else |
-| Ruling, replacing or withdrawing | It's only accepted from a lead, for a clash, and if each model has just the demands and the ruling that they saw. Each then has the new value and reason, or no ruling. No other ruling changes, and no quirk, model or attachment | That a fair request is accepted, which models the lead is told of, and that the page sends what it showed |
-| Renaming a setting | It's only accepted from a lead, for another name, and if just the quirks that they saw have the setting. Each of those then has the new name in its place, and no other quirk changes. Each of its rulings moves to the new name with its value, reason, author and time, unless it had lapsed and one stands there. It takes the place of any other that's there, and no ruling on a third setting changes | That a fair request is accepted, that the page sends the list that it showed, which rulings lapse when two settings are joined, and the history's entries |
-| Lapsing | The step that lapses rulings only touches those that were made for other demands than there are now | The warnings of what would lapse |
+| Ruling, replacing or withdrawing | It's only accepted from a lead, for a clash, and if each model has just the demands and the ruling that they saw. Each then has the new value and reason, or no ruling. No other ruling changes, and no quirk, model or attachment | That a fair request is accepted, and which models the lead is told of |
+| Renaming a setting | It's only accepted from a lead, for a different name, and if the quirks that have the setting are those that they saw. Each of those gets the new name, and no other quirk changes | That a fair request is accepted, and the history's entries |
+| A renamed setting's rulings | They move to the new name with their value, reason, author and time. If a model has a ruling under each name, one is lost: it keeps a standing one over a lapsed one, and otherwise the renamed setting's. No other setting's ruling moves or is lost | Which rulings lapse when two settings are joined |
+| Lapsing | After each save, a step lapses rulings. It only lapses one if what the model's quirks ask of its setting has changed | That it does lapse then, and the warnings of what would lapse |
 | The planner | It gets every workaround that's in use, each with exactly the supported models that are attached to it. A plan frees one exactly when some model needs it and all such models are chosen. It calls one ready exactly when some model has it and no supported one does, and lists apart just those that no model has | That the page passes on the right models, what "Retire all" sends, the statuses, and the "frees 2" hints |
 | Retiring | It's accepted exactly when a lead asks, no supported model needs any of the quirks, and each is as they saw it. Just those are then retired | What the lead is told |
 | Dropping | It's accepted exactly when a lead asks and each model is as they saw it. Just those are then dropped | What the lead is told |
 | Bringing a quirk back, or deleting one | It's accepted exactly when the quirk is as it was seen, and for deleting, when it's retired, no model has it and a lead asks. It's then back, or gone | That no other quirk is touched, and which models the lead is told of |
-| Supporting a model again, or deleting one | It's only accepted if the model is as the lead saw it. They were shown each workaround that comes back, or each quirk and standing ruling that the model loses. Deleting removes its rulings and no others | That a fair request is accepted, and that no other model is touched |
+| Supporting a model again, or deleting one | It's only accepted if the model is as the lead saw it. No workaround comes back that they didn't see, and a deleted model loses no quirk or standing ruling that they didn't see. Deleting removes its rulings and no others | That a fair request is accepted, and that no other model is touched |
 | Editing a model or a quirk | It's only accepted if the form began from what's saved | That a fair edit is accepted, that no other is touched, and that the fields other than settings are saved as typed |
 | Saving a workaround | Its names and values are saved as they were typed, apart from spaces at either end of a value | That a fair one is accepted |
-| Sending a value | Of those that can be saved, a lookalike is sent as a string only if it's in quotes, and no two are sent alike. An old misleading one is sent as a string, exactly as typed | What counts as a lookalike or a plain number, what a refusal offers, and the warning of an old value |
+| Downloading a value | A newly saved value that looks like a number or a Boolean is downloaded as text only if it was typed in quotes. Two different newly saved values are never downloaded alike. An old misleading one is downloaded as text, exactly as typed | That a newly saved value is downloaded as the very number or text that was typed, what counts as looking like a number or a Boolean, what a refusal offers, and the warning of an old value |
 | Attaching, or adding a quirk | If it's accepted, each of the quirks is then on each of the models, and no other attachment comes or goes | That a fair request is accepted |
 | Taking a quirk off a model | If it's accepted, just that attachment goes | That a fair request is accepted, and one from an old screen isn't |
 | Keeping the attachments | None is lost when something is edited, dropped, retired, brought back or supported again. Deleting a model removes only its own, and deleting a quirk removes none | |
 
-**Checked on every change, and tested, but not proved:**
-- A standing ruling was made for exactly the demands that there are now. It's proved that this check lets through no change that would break that. That rulings lapse in time, so that the check never has to stop a save, is only tested.
+**Checked on every change, and tested, but not proved.** A change that breaks one of these isn't saved.
+- A ruling only stands while the model's quirks ask just what they did when it was made. A save that would leave an outdated ruling standing is stopped, and this check is proved to miss none.
+- No ruling lapses for any other reason.
 - A setting has one spelling, and a workaround has 1 to 30 settings and names none twice. The search for another spelling is proved to miss none, but which names count as alike is only tested.
-- A value has no character that can't be seen.
+- A newly saved value has no character that can't be seen.
 - An attachment has its quirk and its model, and a ruling has its model.
 - The history has a new entry about each model and quirk that changed, or that gained or lost an attachment, or whose rulings changed. What the entry says is only tested.
 - A model isn't given another's name, and only a lead sets someone else's name.
 
 **Only tested:** accounts, that visitors and people who have left see nothing, and that engineers can't tell anyone's email address.
 
-The tests include races between two people, lost replies and crashes. src/book.tests has three people take made-up steps from screens that go out of date, and compares the server with a plain model of the book after each. src/quirks.tests takes 11,110 short values from saving to the download, and some scenes start from src/old_book/, which earlier builds saved. test/large_book.py runs the built server on 500 models, 1,000 quirks and 20,000 attachments, where the slowest query took about a tenth of a second. It then adds 15,000 rulings of the greatest length, where the slowest query took a fifth of a second, and an edit that lapsed nearly all of them took under a second. Renaming a setting that all 1,000 quirks have took 1.3 seconds there, and one that's ruled on every model took a tenth of a second. Timed by hand in Chromium with no rulings, each main screen opened in under a second.
+The tests include races between two people, lost replies and crashes. src/book.tests has three people take made-up steps from screens that go out of date, and compares the server with a plain model of the book after each. src/quirks.tests takes 11,110 short values from saving to the download, and some scenes start from src/old_book/, which earlier builds saved. test/large_book.py runs the built server on 500 models, 1,000 quirks and 20,000 attachments, where the slowest query took about a tenth of a second. It then adds 15,000 rulings of the greatest length, where the slowest query took a fifth of a second, and an edit that lapsed nearly all of them took under a second. Renaming a setting that all 1,000 quirks have took 1.3 seconds there, and one that's ruled on every model took a tenth of a second. Timed by hand in Chromium with no rulings, each main screen opened in under a second. The Clashes screen slows with the number of clashes, though, and took 27 seconds with about 12,000.
 
 ## Finding your way
 - src/ is the server. Start with state.stet, rules.stet and access.stet. meaning.stet defines the words that the claims use. No table is `Private`, since everyone who is signed in may read the whole book.
