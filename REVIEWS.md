@@ -24,3 +24,27 @@ I saw each of these, and the rules allow them. The ones that could hurt most com
 5. **Should a join hide the lapsed ruling that a sheet is showing?** A model's `retry` clash shows a lapsed ruling of 8. The model also has an older lapsed ruling of 7 for `retyr`, which none of its quirks asks for any more. After `retyr` is renamed to `retry`, the clash shows the 7, and the 8 is only in the history. This is open question 2 in NOTES.md.
 6. **Should more values be refused as lookalikes?** `“1.10”` in curly quotes, as pasted from a document, is downloaded as text with those quotes in it. `−5` with a typographic minus, `1e3` and `null` are downloaded as strings. None gets a warning, as README.md says.
 7. **Does the Clashes screen need pages?** It draws every clash at once. With 150 models, 300 quirks and 1,660 clashes it opened in 3 seconds. With 500 models, 1,000 quirks and 11,881 clashes it took 27 seconds, and a keystroke in its ruling dialog took nearly 3. The other screens that I timed took at most 1.2 seconds.
+
+## 2027-01-09, a second look, where the first didn't (f43e50f)
+I found one bug, by which a ruling lapses before its warning has been in view. I found no wrong sheet or download, no lost save, and no way to retire a workaround that's needed.
+
+### What I tried
+- **Accounts:** a lead inviting or deleting people above them, an address that's taken or malformed, old links, 100 races of two admins demoting each other, restarts with other admin settings, a disabled person's open tab, and a session that ends during a ruling.
+- **The data folder:** a file cut short, emptied, missing or with one bit changed, the folder replaced while in use or reached through a link, and a second server on it. Each time, it kept every quirk or refused with an error. I couldn't try backups, since this copy of Stet lacks what `stet deploy docker` needs.
+- **The page:** the keyboard, searches, markup in a title, drafts across models and accounts, Back after saving, leaving during a slow save, two people editing one model, a clash that splits during a ruling, downloading offline, and 2,400 random steps by two people.
+- **Size:** dropping 101 models and retiring 367 quirks at once, and 20 open tabs on a book with 100,000 attachments, where a save reached those that I watched within 2.3 seconds. With 100 quirks of 30 settings on each of 500 models, the slowest query took 2.9 seconds.
+
+### Bugs
+1. **Pressing Enter in the editor lapses a ruling unasked, when the warning is below the bottom of the window.**
+   - Input: Acme TV has Q-1 with `buffer = 10`, Q-2 with `buffer = 45` and seven more settings after it, and a ruling of 20. In a window of 1366 × 768, edit Q-2, change 45 to `46`, wait a second or two, and press Enter. At 1366 × 650 it happens with six settings in all, and at a phone's 390 × 700 with two.
+   - Right answer: the person is told that the ruling would lapse, and can stop. NOTES.md says that before a quirk is saved, "the page names the rulings that would lapse, and the person may go ahead". A lapse can't be undone.
+   - What it did, in Chromium: the warning was drawn out of sight, and no question was asked. The quirk was saved, the ruling lapsed, and the TV's `buffer` lost its value. The quirk's screen, which came next, didn't mention the lapse.
+
+### For the owner to decide
+I saw each of these, and the rules allow them. The ones that could hurt most come first.
+
+1. **Should disabling someone end the invitations that they sent?** An admin invites a second address of their own as an admin, and is then disabled. The link still works, and gives them an admin's account. The People screen lists the invitation, but not who sent it.
+2. **Should the history keep a description's old text?** Anyone can clear or overwrite "What happens", which may be the only record of how to reproduce a fault. The history says just "Changed the description", and the page has no way to get it back.
+3. **Should people's names be unique, and open to correction?** Someone can be invited under a colleague's name, and the history then can't tell them apart. No name can be changed once its invitation is accepted, and the first admin is always "Admin".
+4. **Should a lead be able to enable an engineer whom an admin disabled?** Today they can. NOTES.md only says who may disable one.
+5. **Should a new quirk be stopped while a model's name is typed but not picked?** Type `Acme Box` in "Find models", and click "Add to the book". The quirk is saved on no model, which its screen does then say.
