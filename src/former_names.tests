@@ -1,0 +1,64 @@
+// A name that was renamed away stays out of the book, so that it can't hide a clash.
+import test_tabs { css }
+import server/scenarios { kill, start, wait }
+import ./main { play }
+import ./quirks { add_quirk, set_workaround }
+import ./renaming { dropout, rename_now, with_misspellings, workarounds }
+import ./rulings { box, line_now, tv }
+import ./values { downloaded }
+
+with scenarios
+
+fn renamed(name: Str, today: Str) -> Text {
+  "{name} has been renamed to {today}. Use that, so that clashes are found."
+}
+
+test "a name that's renamed while a quirk is being typed is refused at its field" with test_tabs {
+  play(() => {
+    (ann, lee) = with_misspellings()
+    tab = ann.open_tab("/quirks/new?model=2")
+    for (field, text) in [("Title", "Late"), ("Setting 1", "retry"), ("Value 1", "9")] {
+      tab.type(field, text)
+    }
+
+    rename_now(lee, "retry", "net.retries")
+    for name in ["retry", "Re_try"] {
+      tab.type("Setting 1", name)
+      tab.click("Add to the book")
+      expect tab.texts(css(".setting-row .field-error")) == [renamed(name, "net.retries")]
+      expect tab.attribute("Setting 1", "aria-invalid") == "true"
+      expect ["Title", "Setting 1", "Value 1"].map(it => tab.value(it)) == ["Late", name, "9"]
+    }
+
+    tab.type("Setting 1", "net.retries")
+    tab.click("Add to the book")
+    line = line_now(ann, box, setting: "net.retries")
+    expect line.is_open() and line.demands.map(it => it.value) == ["3", "9"]
+  })
+}
+
+test "a refusal gives the name after later renames, and renaming back frees a name" with test_tabs {
+  play(() => {
+    (ann, lee) = with_misspellings()
+    rename_now(lee, "maxbuffer", "goal")
+    rename_now(lee, "goal", "buffer.goal")
+    kill()
+    start([])
+    for name in ["maxbuffer", "goal"] {
+      expect set_workaround(ann, dropout, "retyr=5 {name}=50") fails e
+        and e.message == renamed(name, "buffer.goal")
+        and e.field == "settings[1].name"
+    }
+
+    expect line_now(ann, tv, setting: "buffer.goal").value == "20"
+    rename_now(lee, "buffer.goal", "maxbuffer")
+    for name in ["goal", "buffer.goal"] {
+      expect set_workaround(ann, dropout, "retyr=5 {name}=50") fails e
+        and e.message == renamed(name, "maxbuffer")
+    }
+
+    set_workaround(ann, dropout, "retyr=5 maxbuffer=50")
+    expect downloaded(ann.open_tab("/models/3"), "settings") == `{"maxbuffer":50,"retyr":5}`
+    expect line_now(ann, tv, setting: "maxbuffer").value == "20"
+  })
+}
