@@ -68,7 +68,14 @@ type Kind =
 
 // Returns none if the screen has nothing to do that to.
 fn made_up(edit rng: Rng, kind: Kind, seen: PlainBook) -> Action? {
-  (name, workaround) = (try rng.choice(model_names), try rng.choice(workarounds))
+  name = try rng.choice(model_names)
+  words = (try rng.choice(workarounds)).words().list()
+  workaround = words
+    .map(word => {
+      (setting, value) = word.cut('=')
+      Text("{mostly_free(edit rng, seen, setting)}={value else ""}")
+    })
+    .join(" ")
   (quirks, models) =
     (one_or_two(edit rng, seen.quirks.keys()), one_or_two(edit rng, seen.models.keys()))
 
@@ -103,8 +110,18 @@ fn made_up(edit rng: Rng, kind: Kind, seen: PlainBook) -> Action? {
       (ticked, setting) = try pick_clash(edit rng, seen, only_ruled: true)
       :withdraw(ticked, setting)
     }
-    :rename => :rename(try rng.choice(seen.settings()), try rng.choice(new_names))
+    :rename => {
+      new_name = try rng.choice(new_names)
+      :rename(try rng.choice(seen.settings()), mostly_free(edit rng, seen, new_name))
+    }
   }
+}
+
+// This usually lengthens a name that was renamed away, or a walk would soon have none left to use.
+fn mostly_free(edit rng: Rng, seen: PlainBook, name: Str) -> Text {
+  var free = Text(name)
+  while seen.renamed_to(free) is not none and rng.chance(0.8) { free.add("x") }
+  free
 }
 
 // One or two of a clash's models, and its setting.
@@ -355,6 +372,16 @@ fn expect_same_clashes_of(member: TestClient, plain: PlainBook, id: Int, warned:
   expect plain_clashes(in_order) == open
 }
 
+// Each name that was renamed away is refused, with the name that the book has for it today.
+fn expect_same_former_names(member: TestClient, plain: PlainBook) {
+  for name in Set.of(plain.renames.map(rename => rename.0.upper_ascii())) {
+    last = plain.renamed_to(name) else continue
+    today = plain.settings().first_where(it => it.lower_ascii() == last.lower_ascii()) else last
+    expect add_quirk(member, "Odd", "{name}=1") fails e
+      and e.message.starts_with("{name} has been renamed to {today}.")
+  }
+}
+
 // What the editor holds while this is being typed, with the number that the quirk will have.
 fn typed_for(plain: PlainBook, action: Action) -> (QuirkId, List<Setting>, List<ModelId>)? {
   (id, workaround, models) = match action {
@@ -416,6 +443,7 @@ fn Team.take_step(edit self, who: Person, action: Action) -> Refusal? {
     plain.apply(who, action)
     if lapses is some(named) { expect places_in(named) == plain.lapsed_since(@latest.plain) }
     if warning is some((id, warned)) { expect_same_clashes_of(member, plain, id, warned) }
+    if action is :rename(_, _) { expect_same_former_names(member, plain) }
   }
 
   expect_same_history(member, plain, since)

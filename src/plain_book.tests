@@ -39,6 +39,7 @@ pub data PlainBook {
   // Each has its place in the history, to tell it from a later.
   pairs: Map<(Int, Int), Int> = Map(),
   rulings: Map<(Int, Text), PlainRuling> = Map(),  // by model and setting
+  renames: List<(Text, Text)> = [],                // each old name and new name, oldest first
   models_added: Int = 0,
   quirks_added: Int = 0,
   history: List<Text> = [],
@@ -134,7 +135,22 @@ fn PlainBook.is_free(self, name: Str, except: Int) -> Bool {
 
 fn PlainBook.can_save(self, workaround: Str, except: Int) -> Bool {
   @is_well_named(workaround, except)
+    and wishes_in(workaround).all((name, _) => @renamed_to(name) is none)
     and wishes_in(workaround).all((_, value) => fate_of(value) is not :refused)
+}
+
+// What the setting was last renamed to, if this name was renamed away and hasn't been freed.
+pub fn PlainBook.renamed_to(self, name: Str) -> Text? {
+  var today: Text? = none
+  for (old_name, new_name) in @renames {
+    if new_name.lower_ascii() == name.lower_ascii() {
+      today = none
+    } else if [name.lower_ascii(), (today else "").lower_ascii()].has(old_name.lower_ascii()) {
+      today = new_name
+    }
+  }
+
+  today
 }
 
 fn PlainBook.is_well_named(self, workaround: Str, except: Int) -> Bool {
@@ -262,6 +278,7 @@ fn PlainBook.carry_out(edit self, who: Person, action: Action) {
       @note(who, "withdrew M-{id}")
     }
     :rename(old_name, new_name) => {
+      @renames.push((old_name, new_name))
       for id in @models.keys() { @rename_rulings(who, id, old_name, new_name) }
       for id in @quirks_with(old_name) {
         workaround = " {@quirk(id).workaround}".replace(" {old_name}=", " {new_name}=")

@@ -22,6 +22,7 @@ pub State is saved_state.Stored {
       quirks,
       attachments,
       rulings,
+      former_names,
       history,
       last_model_id: _,
       last_quirk_id: _,
@@ -80,6 +81,26 @@ pub State is saved_state.Stored {
     is_whole = renaming.map(rename => is_whole_rename(before, after, rename)) else true
     kept_whole = tx.keeps_rule("a rename reaches every quirk, and changes only the name", is_whole)
     proved require kept_whole
+
+    // An old name would hide a clash with the new one. These two rules keep it out of the book.
+    are_remembered = (renaming.map(rename => is_remembered(after, rename)) else true)
+      and former_names.all_changes(before.former_names, (key, _, today) => {
+        renaming is some(rename) and (today is not none or key == spelling_key(rename.new_name))
+      })
+
+    kept_former =
+      tx.keeps_rule("an old name is remembered until a setting is renamed to it", are_remembered)
+    proved require kept_former
+
+    none_back = quirks.all_changes(before.quirks, (_, old_quirk, new_quirk) => {
+      now = new_quirk else return true
+      old_quirk?.details == now.details
+        or renaming is not none
+        or now.details.settings.all(setting => not former_names.has(spelling_key(setting.name)))
+    })
+
+    kept_away = tx.keeps_rule("only a rename brings back a name that was renamed away", none_back)
+    proved require kept_away
 
     retired_left_alone = quirks.all_changes(before.quirks, (_, old_quirk, new_quirk) => {
       (was, now) = (old_quirk else return true, new_quirk else return true)
@@ -282,6 +303,13 @@ fn is_whole_rename(before: State, after: State, rename: Rename) -> Bool {
     })
     and after.models.all_changes(before.models, (_, _, _) => false)
     and after.attachments.all_changes(before.attachments, (_, _, _) => false)
+}
+
+// Whether the new name is free, and the old one isn't, unless it has only been respelled.
+fn is_remembered(after: State, rename: Rename) -> Bool {
+  (old_key, new_key) = (spelling_key(rename.old_name), spelling_key(rename.new_name))
+  not after.former_names.has(new_key)
+    and (old_key == new_key or after.former_names.get(old_key) == rename.new_name)
 }
 
 // The ruling that a rename would bring to this key, as it was but for its setting's name.

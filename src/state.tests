@@ -412,6 +412,8 @@ fn rename_in(edit db: State, ids: [QuirkId], old_name: Str, new_name: Str) {
     db.quirks.put(id, (db.quirks.get(id) else panic("it's there")).renamed(made))
   }
 
+  db.former_names.put(spelling_key(old_name), new_name)
+  db.former_names.remove(spelling_key(new_name))
   db.last_rename = made
 }
 
@@ -443,6 +445,34 @@ test "an earlier rename doesn't excuse a later edit" {
   rename_in(edit before, [flicker], "hdr", "HDR")
   expect broken_from(before, :lead, db => put_quirk(edit db, flicker, ["a"], is_retired: true))
     == "a retired quirk isn't edited, or attached to anything"
+}
+
+test "an old name is remembered until a setting is renamed to it" {
+  rule = "an old name is remembered until a setting is renamed to it"
+  var before = sample_state()
+  for name in ["goal", "other"] { before.former_names.put(name, "hdr") }
+  expect broken_from(before, :lead, db => db.former_names.remove("goal")) == rule
+  expect broken_from(before, :lead, db => db.former_names.put("maxbuffer", "hdr")) == rule
+  slip = each(0..5)
+  expect broken_from(before, :lead, db => {
+    rename_in(edit db, [stall], "maxBuffer", "Goal")
+    match slip {
+      0 => {}
+      1 => db.former_names.remove("maxbuffer")
+      2 => db.former_names.put("maxbuffer", "hdr")
+      3 => db.former_names.put("goal", "hdr")
+      else => db.former_names.remove("other")
+    }
+  }) == if slip == 0 { none } else { some(rule) }
+}
+
+test "only a rename brings back a name that was renamed away" {
+  var before = sample_state()
+  rename_in(edit before, [flicker], "hdr", "color")
+  (id, name) = (each(stall, crash), each("hdr", "H_D-R"))
+  expect broken_from(before, :lead, db => put_quirk(edit db, id, ["a", name]))
+    == "only a rename brings back a name that was renamed away"
+  expect broken_from(before, :lead, db => put_quirk(edit db, id, ["a", "color"])) is none
 }
 
 // Renames maxBuffer, and moves its ruling unchanged, apart from what `change` does to it.
