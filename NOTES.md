@@ -42,6 +42,7 @@ A setting's *demands* on a model are the quirks in use there that ask for it, ea
 - A rename happens in every quirk that has the setting, retired or not, or in none.
 - It changes no value, and nothing about which models have a quirk, or what is or can be retired.
 - It's refused if the quirks that have the setting aren't those that the lead saw.
+- A name that was renamed away comes back into the book only by a lead's rename.
 - A name isn't a change of demands, so a ruling stands through a rename. Joining two settings does change them on a model whose quirks ask for both, so a ruling on either lapses there, in the name of whoever renamed it.
 
 ### Values
@@ -78,6 +79,7 @@ A *lookalike* is true or false in any capitals, or digits with at most one point
 - Anyone may take a retired quirk off a dropped model. It then doesn't come back with that model.
 - There's no warning of lapses before a quirk is retired or brought back, or a model is supported again.
 - A lead renames a setting from the screen of any quirk that has it. The new name is any valid one but exactly the old one, and may differ only in capitals, `_` or `-`. If the book already has it, it has to be spelled the book's way, and the two are then one setting.
+- A name that was renamed away is refused at its field, whatever its capitals, `_` or `-`, when a quirk is added or edited. The message gives that setting's name today. A lead can still rename any setting to the old name, which frees it.
 - A renamed setting's rulings, standing or lapsed, go with it, and keep their value, reason, author and time.
 - A rename adds an entry with both names to the history of each of its quirks, and of each model that had a ruling for the setting.
 - Dots don't mean nesting. So `abr = false` and `abr.maxHeight = 720` don't clash, and the download's names are flat.
@@ -95,6 +97,8 @@ A *lookalike* is true or false in any capitals, or digits with at most one point
 - A ruling isn't refused because a model or a quirk was renamed meanwhile, or because the demands changed and changed back before it arrived.
 - A rename isn't refused because one of its quirks was edited, retired or brought back meanwhile, if the same quirks still have the setting.
 - A rename is a change to each of its quirks, so someone who is retiring, editing or ruling from an older screen has to look again.
+- A rename that changes only capitals, `_` or `-` renames nothing away, so a setting's only quirk can still respell it.
+- A name stays renamed away even when no quirk has its setting any more. The sample is refused if it has such a name.
 - A lapsed ruling can't be withdrawn. Ruling again takes its place for good, so it doesn't show again if the new one is withdrawn.
 - The page looks for rulings that would lapse when the button is pressed. One that's made after that lapses with no warning.
 - A new quirk that hasn't been saved is kept on the device, with its models.

@@ -16,6 +16,9 @@ NOTES.md has the rules, who may do what, and the open questions.
 
 That's all that the book recognizes. Every other value is text, exactly as typed and with no warning, so `1e3`, `null` and `'a'` are downloaded as the strings `"1e3"`, `"null"` and `"'a'"`.
 
+## What an older book doesn't know
+A name that was renamed away is refused in a quirk, so that it can't hide a clash. Renames that were made before the book remembered old names don't count, so those names can still be typed.
+
 ## Starting it
 It's written in Stet. The tests and `stet run --watch` need Node 22.15 or later.
 

@@ -503,7 +503,7 @@ test "the server does what the plain model does, among many rulings and renames"
 test "a long walk has every kind of step accepted, and every decision refused as out of date" {
   set_time_limit(5m)
   play(() => {
-    outcomes = walk(1, 2_000, Kind.all)
+    outcomes = walk(1, 2_000, Kind.all + [:attach, :attach, :detach, :rule, :rule, :withdraw])
     expect Kind.all.filter(kind => not outcomes.has((kind, none))) == []
     expect Kind.all.filter(kind => not outcomes.has((kind, some(:changed))))
       == [:add_model, :add_quirk, :attach]

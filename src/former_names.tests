@@ -1,9 +1,13 @@
 // A name that was renamed away stays out of the book, so that it can't hide a clash.
+import calls { Seen }
 import test_tabs { css }
-import server/scenarios { kill, start, wait }
+import server/scenarios { kill, start }
+import ./deleting
 import ./main { play }
+import ./people { invited }
 import ./quirks { add_quirk, set_workaround }
-import ./renaming { dropout, rename_now, with_misspellings, workarounds }
+import ./renaming { dropout, rename_now, with_misspellings }
+import ./retiring { quirk_now, retire_now }
 import ./rulings { box, line_now, tv }
 import ./values { downloaded }
 
@@ -60,5 +64,44 @@ test "a refusal gives the name after later renames, and renaming back frees a na
     set_workaround(ann, dropout, "retyr=5 maxbuffer=50")
     expect downloaded(ann.open_tab("/models/3"), "settings") == `{"maxbuffer":50,"retyr":5}`
     expect line_now(ann, tv, setting: "maxbuffer").value == "20"
+  })
+}
+
+test "a name that another setting takes is freed, and older names still lead to their own" {
+  play(() => {
+    (ann, lee) = with_misspellings()
+    for (old_name, new_name) in [("maxbuffer", "goal"), ("goal", "target"), ("retyr", "Goal")] {
+      rename_now(lee, old_name, new_name)
+    }
+
+    _ = add_quirk(ann, "Late", "Goal=1")
+    for (name, today) in [("maxbuffer", "target"), ("retyr", "Goal")] {
+      expect add_quirk(ann, "Late", "{name}=1") fails e and e.message == renamed(name, today)
+    }
+  })
+}
+
+test "a refusal follows a setting that its only quirk has respelled" {
+  play(() => {
+    (ann, lee) = with_misspellings()
+    rename_now(lee, "retyr", "tries")
+    set_workaround(ann, dropout, "Tries=5")
+    expect add_quirk(ann, "Late", "retyr=1") fails e and e.message == renamed("retyr", "Tries")
+    rename_now(lee, "Tries", "goes")
+    expect add_quirk(ann, "Late", "retyr=1") fails e and e.message == renamed("retyr", "goes")
+  })
+}
+
+test "an old name outlasts its quirks, and the sample doesn't bring it back" with test_tabs {
+  play(() => {
+    (lee, _) = invited("lee", :lead)
+    id = add_quirk(lee, "Stall", "streaming.bufferingGoal=1")
+    rename_now(lee, "streaming.bufferingGoal", "goal")
+    retire_now(lee, id)
+    lee.send(Server.deleting.delete_quirk(Seen.of(quirk_now(lee, id))))
+    tab = lee.open_tab("/")
+    tab.click("Load a sample book")
+    expect tab.screen().contains(renamed("streaming.bufferingGoal", "goal"))
+    expect lee.send(Server.quirks.list()) == []
   })
 }

@@ -127,4 +127,9 @@ pub spec fn is_clear(details: QuirkDetails) -> Bool {
   every setting in details.settings { not is_misleading(setting.value) }
 }
 
+// Whether none of the names was renamed away, in any spelling.
+pub spec fn has_no_former_name(db: State, settings: [Setting]) -> Bool {
+  every setting in settings { db.former_names.row(spelling_key(setting.name)) is none }
+}
+
 pub spec fn is_lead(tx: Tx) -> Bool { tx.role >= Role.lead.rank() }

@@ -53,6 +53,7 @@ export mutation add(user: User, edit db: State, edit tx: Tx, new: NewQuirk) -> Q
     db.quirks.row(result) is some(saved)
       and are_as_typed(saved.details.settings, new.details.settings)
       and meaning.is_clear(saved.details)
+      and meaning.has_no_former_name(db, saved.details.settings)
       and attachments.has_gained(old db, db, [result], new.model_ids)
   }
 
@@ -98,7 +99,9 @@ spec fn are_as_typed(saved: [Setting], typed: [Setting]) -> Bool {
 // Returns what was typed without stray spaces, or refuses it. `within` says where the details are
 // in the form's draft, so that a refusal is shown at its field.
 fn accepted(db: State, id: QuirkId, typed: QuirkDetails, within: Str = "") -> QuirkDetails {
-  claim if succeeds { meaning.is_clear(result) }
+  claim if succeeds {
+    meaning.is_clear(result) and meaning.has_no_former_name(db, result.settings)
+  }
 
   check_settings(db, id, typed.settings, within)
   QuirkDetails {
@@ -130,11 +133,14 @@ fn check_settings(db: State, id: QuirkId, settings: [Setting], within: Str) {
     every setting in settings { not is_misleading(unicode.trim(setting.value)) }
   }
 
+  claim if succeeds { meaning.has_no_former_name(db, settings) }
+
   if not (1 <= settings.size <= max_settings) { fail wrong_setting_count() }
 
   var keys = Set<Text>(), rows = Set<Int>()
   for i, setting in settings {
     invariant every done in 0..i { not is_misleading(unicode.trim(settings[done].value)) }
+    invariant meaning.has_no_former_name(db, settings[..i])
 
     field = "{within}settings[{i}].name"
     if not rows.add(setting.row) {
@@ -145,9 +151,21 @@ fn check_settings(db: State, id: QuirkId, settings: [Setting], within: Str) {
       fail calls.invalid("This workaround already has that setting.", field: field)
     }
 
+    check_not_renamed(db, setting.name, field)
     check_spelling(db, setting.name, id, field)
     check_value(unicode.trim(setting.value), "{within}settings[{i}].value")
   }
+}
+
+fn check_not_renamed(db: State, name: Str, field: Str) {
+  renamed = db.former_names.get(spelling_key(name)) else return
+
+  // An edit to its only quirk may have respelled it since. No quirk has the number 0.
+  today = db.other_spelling(renamed, QuirkId(0)) else renamed
+  fail calls.invalid(
+    "{name} has been renamed to {today}. Use that, so that clashes are found.",
+    field: field,
+  )
 }
 
 pub fn check_spelling(db: State, name: Str, except: QuirkId, field: Str) {

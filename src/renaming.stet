@@ -42,6 +42,7 @@ export mutation rename(
   }
 
   claim if succeeds { have_moved(old db, db, seen.value.name, new_name) }
+  claim if succeeds { are_redirected(old db, db, seen.value.name, new_name) }
 
   // The harms to rule out are a quirk that's left behind, and a change to what can be retired.
   claim if succeeds {
@@ -64,6 +65,7 @@ export mutation rename(
   made = Rename { number: (db.last_rename?.number else 0) + 1, old_name, new_name }
   rename_quirks(edit db, made)
   move_rulings(edit db, made)
+  remember_name(edit db, made)
   db.last_rename = made
 }
 
@@ -148,6 +150,47 @@ fn move_rulings(edit db: State, made: Rename) {
     if moving.is_lapsed and db.rulings.get(new_key)?.is_lapsed == false { continue }
     db.rulings.put(new_key, Ruling { ..moving, setting: made.new_name })
   }
+}
+
+// Whether the new name is free, and the old one and all that led to it now lead to the new one.
+spec fn are_redirected(was: State, now: State, old_name: Str, new_name: SettingName) -> Bool {
+  every key: Text {
+    now.former_names.row(key) == name_after(was, key, old_name, new_name)
+  }
+}
+
+spec fn name_after(was: State, key: Text, old_name: Str, new_name: SettingName) -> SettingName? {
+  if key == spelling_key(new_name) { return none }
+  if key == spelling_key(old_name) { return new_name }
+  today = try was.former_names.row(key)
+  if spelling_key(today) == spelling_key(old_name) { new_name } else { today }
+}
+
+fn remember_name(edit db: State, made: Rename) {
+  claim db.former_names.has_same_origin((old db).former_names)
+    and are_redirected(old db, db, made.old_name, made.new_name)
+
+  old_key = spelling_key(made.old_name)
+  keys = db.former_names.all()
+    .keys()
+    .filter(key => db.former_names.get(key) is some(today) and spelling_key(today) == old_key)
+  for done, key in keys {
+    invariant db.former_names.has_same_origin((old db).former_names) and every other: Text {
+      db.former_names.row(other)
+        == if keys[..done].has(other) {
+          some(made.new_name)
+        } else {
+          (old db).former_names.row(other)
+        }
+    }
+
+    db.former_names.put(key, made.new_name)
+  }
+
+  db.former_names.put(old_key, made.new_name)
+
+  // This comes last, since a name that's only respelled has the same key, and stays in the book.
+  db.former_names.remove(spelling_key(made.new_name))
 }
 
 fn check_name(db: State, old_name: Str, new_name: Str) {

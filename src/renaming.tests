@@ -74,19 +74,28 @@ test "a rename reaches every quirk, even a retired one, and leaves what can be r
   })
 }
 
-test "a misspelled setting joins the one that was meant, as often as it comes back" {
+test "a misspelled setting joins the one that was meant, and doesn't come back" {
   play(() => {
     (ann, lee) = with_misspellings()
     others = [tv, box].map(id => ann.send(Server.sheets.of_model(id)))
     expect setting_now(lee, "retyr").value.quirk_ids == [dropout]
+    rename_now(lee, "retyr", "retry")
+    expect sheet_text(ann, stick) == "retry=5"
+    expect told(ann, :quirk(dropout)).last() == "lee renamed retyr → retry"
+    expect [tv, box].map(id => ann.send(Server.sheets.of_model(id))) == others
+    expect set_workaround(ann, dropout, "retyr=5") fails e and e.message.contains("to retry.")
+  })
+}
+
+test "a setting is respelled as often as its only quirk changes it back" {
+  play(() => {
+    (ann, lee) = with_misspellings()
     for _ in 0..2 {
       set_workaround(ann, dropout, "retyr=5")
-      rename_now(lee, "retyr", "retry")
-      expect sheet_text(ann, stick) == "retry=5"
-      expect told(ann, :quirk(dropout)).last() == "lee renamed retyr → retry"
+      rename_now(lee, "retyr", "Retyr")
+      expect sheet_text(ann, stick) == "Retyr=5"
+      expect told(ann, :quirk(dropout)).last() == "lee renamed retyr → Retyr"
     }
-
-    expect [tv, box].map(id => ann.send(Server.sheets.of_model(id))) == others
   })
 }
 
@@ -143,10 +152,11 @@ test "an edit from before a rename doesn't bring the old name back" {
   })
 }
 
-test "if a rename races with a new quirk, just one is saved, and the book has one spelling" {
+test "if a rename races with a new quirk, just one is saved, and the book has one name" {
   play(() => {
     (ann, lee) = with_misspellings()
-    renaming = Server.renaming.rename(setting_now(lee, "maxbuffer"), "maxBuffer")
+    new_name = each("maxBuffer", "goal")
+    renaming = Server.renaming.rename(setting_now(lee, "maxbuffer"), new_name)
     details = QuirkDetails { title: "Late", settings: settings_from("maxbuffer=30") }
     adding = Server.quirks.add(NewQuirk { details })
     simulate(only: [], () => {
@@ -157,7 +167,7 @@ test "if a rename races with a new quirk, just one is saved, and the book has on
       })
 
       expect replies.count(reply => reply.status() == 200) == 1
-      name = if replies[0].status() == 200 { "maxBuffer" } else { "maxbuffer" }
+      name = if replies[0].status() == 200 { new_name } else { "maxbuffer" }
       expect ann.send(Server.quirks.setting_names()) == [name, "retry", "retyr"]
     })
   })
@@ -236,6 +246,7 @@ test "a moved ruling still lapses, and leaves nothing under the old name" {
     expect lee.send(late) fails e and e.code == "changed_elsewhere"
     set_workaround(ann, stall, "goal=40")
     expect line_now(ann, tv, setting: "goal").ruling?.stands() == false
+    rename_now(lee, "retyr", "maxbuffer")  // This frees the old name.
     for value in 1..=2 { _ = add_quirk(ann, "Odd", "maxbuffer={value}", on: [tv]) }
     expect line_now(ann, tv, setting: "maxbuffer").ruling is none
   })
@@ -307,5 +318,6 @@ test "a rename is saved in every quirk and ruling or in none, even in a crash" {
     expect workarounds(ann) == ["{name}=10 retry=3", "{name}=45", "{name}=5", "retyr=5"]
     expect line_now(ann, tv, setting: name).value == "20"
     expect name == "goal" or not was_confirmed
+    expect (add_quirk(ann, "Late", "maxbuffer=1") fails _) == (name == "goal")
   })
 }

@@ -30,7 +30,9 @@ export mutation load(user: User, edit db: State, edit tx: Tx) {
   for fault in faults() {
     invariant every id: QuirkId { db.quirks.row(id)?.is_retired != true }
     invariant every id: QuirkId {
-      if db.quirks.row(id) is some(quirk) { meaning.is_clear(quirk.details) }
+      if db.quirks.row(id) is some(quirk) {
+        meaning.is_clear(quirk.details) and meaning.has_no_former_name(db, quirk.details.settings)
+      }
     }
 
     invariant are_newly_numbered(old db, db)
