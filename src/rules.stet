@@ -18,6 +18,7 @@ pub State is saved_state.Stored {
     // A new table won't compile until it's listed here.
     State {
       names,
+      senders: _,
       models,
       quirks,
       attachments,
@@ -34,6 +35,13 @@ pub State is saved_state.Stored {
 
     only_own_name = names.all_changes(before.names, (member_id, _, _) => member_id == tx.user_id)
     tx.guard_rule("only a lead can set someone else's name", only_own_name or is_lead)
+
+    // Accepting an invitation is a change by whoever was invited.
+    is_welcome = before.senders.get(tx.user_id).map(sender => {
+      tx.members.get(sender.id) is some(now) and not now.disabled and now.role >= sender.rank
+    }) else true
+
+    tx.guard_rule("nobody joins by the invitation of someone disabled or demoted", is_welcome)
 
     same_support = models.all_changes(before.models, (_, old_model, new_model) => {
       new_model?.is_supported == (old_model?.is_supported else true)

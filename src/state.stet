@@ -23,6 +23,9 @@ import ./roles { Role }
 pub type UserName = Text
   where not it.is_blank() and it.char_count() <= 100, "Enter a name of up to 100 characters."
 
+// Who sent an invitation last, and the rank that they had then.
+pub data Sender { id: Text, rank: Int }
+
 // `revision` goes up with each change, so that a decision from an old screen can be refused.
 pub data Model { id: ModelId, details: ModelDetails, is_supported: Bool = true, revision: Int = 1 }
 
@@ -141,6 +144,8 @@ pub EntryIndexes is store.Indexes<Int, Entry> {
 pub type State {
   // By user id. Show these to others, and not email addresses.
   pub names: store.Table<Text, UserName> = store.Table(),
+  // By the id of someone who is invited, until they accept.
+  pub senders: store.Table<Text, Sender> = store.Table(),
   pub models: store.Table<ModelId, Model, store.InMemory, ModelIndexes> = store.Table(),
   pub quirks: store.Table<QuirkId, Quirk, store.InMemory, QuirkIndexes> = store.Table(),
   pub attachments: store.Table<(QuirkId, ModelId), Attachment, store.InMemory, AttachmentIndexes> =

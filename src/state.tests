@@ -79,6 +79,27 @@ test "only a lead can set someone else's name" {
   expect broken_rule(:lead, db => db.names.put("bo", "Bo")) is none
 }
 
+test "nobody joins by the invitation of someone disabled or demoted" {
+  (role, is_disabled) = (each(Role.all), each(false, true))
+  var before = sample_state(), tx = saved_state.fake_tx("ann", Moment.epoch())
+  bea = members.add_account(edit tx, "bea@example.com", members.no_password(), database)
+  members.set_role(edit tx, bea.id, role.rank(), members.allowed_by_app(), database)
+  if is_disabled {
+    members.disable(edit tx, bea.id, members.allowed_by_app(), database)
+  }
+
+  before.senders.put("ann", Sender { id: bea.id, rank: Role.lead.rank() })
+  var after = copy before
+  after.senders.remove("ann")
+  saved_state.run_rules(before, after, edit tx)
+  expect tx.broken_rule.map(error => "{error.text()}")
+    == if is_disabled or role is :engineer {
+      some("nobody joins by the invitation of someone disabled or demoted")
+    } else {
+      none
+    }
+}
+
 test "only a lead says which models are supported" {
   rule = "only a lead says which models are supported"
   expect broken_rule(:engineer, db => put_model(edit db, ModelId(3))) is none
