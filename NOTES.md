@@ -24,6 +24,8 @@ The brief and the tickets are silent on these. Each says what the app does until
 | See email addresses, and invite or disable engineers | | | yes | yes |
 | Give out roles | | | | yes |
 
+Nobody joins by an invitation whose sender has since been disabled or demoted.
+
 ### Sheets and clashes
 - A model's sheet has every setting that its quirks ask for, apart from retired ones, and nothing else.
 - When two of a model's quirks want different values for a setting, that's a clash. Ruled or open, it's shown with every quirk that asks for the setting.
@@ -75,7 +77,7 @@ A *lookalike* is true or false in any capitals, or digits with at most one point
 - `-0` is a plain number, so it clashes with `0`.
 - A quirk that's taken off its last model just as the lead confirms "Retire all" may be retired, since anyone can bring it back.
 - A model that's supported again brings back its retired workarounds. The lead is shown which, and has to agree.
-- People join by invitation.
+- People join by invitation. Disabling or demoting someone ends, for good, each invitation that they sent and that hasn't been accepted, as deleting it does. The sender is whoever invited that address last.
 - Anyone may take a retired quirk off a dropped model. It then doesn't come back with that model.
 - There's no warning of lapses before a quirk is retired or brought back, or a model is supported again.
 - A lead renames a setting from the screen of any quirk that has it. The new name is any valid one but exactly the old one, and may differ only in capitals, `_` or `-`. If the book already has it, it has to be spelled the book's way, and the two are then one setting.

@@ -19,6 +19,8 @@ That's all that the book recognizes. Every other value is text, exactly as typed
 ## What an older book doesn't know
 A name that was renamed away is refused in a quirk, so that it can't hide a clash. Renames that were made before the book remembered old names don't count, so those names can still be typed.
 
+Disabling or demoting someone ends the invitations that they sent. Those that were sent before the book recorded senders don't count, so delete them on the People screen, or send them again.
+
 ## Starting it
 It's written in Stet. The tests and `stet run --watch` need Node 22.15 or later.
 

@@ -1,7 +1,8 @@
 // An invitation ends when its sender is disabled or demoted.
 import random
+import tasks
 import test_tabs
-import server/scenarios { TestClient, anonymous, checkpoint, kill, start }
+import server/scenarios { TestClient, anonymous, checkpoint, kill, start, wait }
 import ./account { mailed_code, signed_in }
 import ./main { play }
 import ./people { id_of, invited }
@@ -48,6 +49,44 @@ test "disabling or demoting an admin ends their invitations for good, and no oth
     expect signed_in("di").send(Server.account.my_name()) == "di" and link_works(eds_link)
     new_link = send_link(signed_in("bea"), "cy", :admin)
     expect not link_works(cys_link) and link_works(new_link)
+  })
+}
+
+test "an invitation ends even if it has expired or been disabled, and can't be mailed again" {
+  play(() => {
+    (bea, bea_id) = invited("bea", :admin)
+    _ = send_link(bea, "cy", :admin)
+    match each(0..3) {
+      0 => wait(1h)
+      1 => wait(200h)
+      else => bea.send(Server.people.set_disabled(id_of(bea, "cy"), true))
+    }
+
+    (admin, since) = (signed_in("admin"), checkpoint())
+    admin.send(Server.people.set_disabled(bea_id, true))
+    anonymous().send(Server.reset.send_link("cy@example.com"))
+    wait(1m)
+    expect since.outgoing_calls("MAIL cy@example.com").is_empty()
+    expect not admin.send(Server.people.list()).any(person => person.is_invited)
+  })
+}
+
+test "if disabling someone races with their inviting, or a guest's accepting, no link is left" {
+  set_time_limit(5m)
+  play(() => {
+    (admin, (bea, bea_id)) = (signed_in("admin"), invited("bea", :admin))
+    accepting = Server.reset.set_password(send_link(bea, "cy", :admin), "a-password")
+    simulate(only: [], () => {
+      replies = tasks.map_index(3, i => match i {
+        0 => anonymous().post_call(accepting)
+        1 => bea.post_call(Server.people.invite("di", "di@example.com", :admin))
+        else => admin.post_call(Server.people.set_disabled(bea_id, true))
+      })
+
+      everyone = admin.send(Server.people.list())
+      expect replies[2].status() == 200 and not everyone.any(person => person.is_invited)
+      expect everyone.any(person => person.name == "cy") == (replies[0].status() == 200)
+    })
   })
 }
 
