@@ -1,11 +1,14 @@
 // What the editor warns of, and what it asks, before a quirk is saved.
 import test_tabs { BrowserTab, css }
 import server/scenarios { TestClient, wait }
+import ./attachments
 import ./main { play }
-import ./quirks { set_workaround }
+import ./quirks { add_quirk, set_workaround }
 import ./renaming { with_misspellings, workarounds }
-import ./rulings { line_now, stall, tv }
+import ./rulings { line_now, rule_now, stall, stick, tv }
 import ./values { downloaded }
+import ./models
+import ./sheets
 
 with scenarios
 
@@ -40,5 +43,60 @@ test "Enter asks before it lapses a ruling, when the warning is below the window
     expect tab.has_text(css("dialog"), tv_lapses)
     answer(tab, "Save anyway")
     expect ruled_value(ann) is none and workarounds(ann)[1].starts_with("maxbuffer=46 ")
+  })
+}
+
+// Each standing ruling, as a warning would name it.
+fn standing(member: TestClient) -> List<Text> {
+  member.send(Server.models.choices()).flat_map(model => {
+    lines = member.send(Server.sheets.of_model(model.id))
+    ruled = lines.filter(line => line.standing_ruling() is not none)
+    ruled.map(line => Text("{line.setting} on {model.name}"))
+  })
+}
+
+type Showing = its_warning | nothing_yet | an_older_book
+
+test "a save asks about just the rulings that it lapses, whatever the editor is showing"
+    with test_tabs {
+  set_time_limit(5m)
+  play(() => {
+    (ann, lee) = with_misspellings()
+    (path, name, value) = each(
+      ("/quirks/2/edit", "maxbuffer", "45"),
+      ("/quirks/2/edit", "maxbuffer", "46"),
+      ("/quirks/2/edit", "other", "45"),
+      ("/quirks/new?model=1", "maxbuffer", "20"),
+      ("/quirks/new?model=1", "other", "20"),
+    )
+
+    (tab, showing) = (ann.open_tab(path), each(Showing.all))
+
+    // The page hears of the new quirk, and this delays its news of what follows.
+    if showing is :an_older_book { tab.set_network(:late_reply(25s), only: "/_calls/live") }
+    _ = add_quirk(lee, "Stutter", "maxbuffer=1", on: [stick])
+    wait(3s)
+    for (field, text) in [("Title", "Hang"), ("Setting 1", name), ("Value 1", value)] {
+      if showing is :nothing_yet {
+        tab.set_network(:late_reply(5s), only: "if_asking", optional: true)
+      }
+
+      tab.type(field, text)
+    }
+
+    lee.send(Server.attachments.add([stall], [stick]))
+    rule_now(lee, [stick], "30", setting: "maxbuffer")
+    before = standing(lee)
+    wait(3s)
+    tab.press_in("Value 1", "enter")
+    wait(10s)
+    expect standing(lee) == before
+
+    question = tab.texts(css("dialog")).join("")
+    if not question.is_empty() { answer(tab, "Save anyway") }
+    expect tab.texts(css("h1")) == ["Hang"]
+    lapsed = before.filter(ruling => not standing(lee).has(ruling))
+    expect before.filter(ruling => question.contains(ruling)) == lapsed
+    expect question.is_empty() == lapsed.is_empty()
   })
 }
