@@ -72,7 +72,7 @@ A *lookalike* is true or false in any capitals, or digits with at most one point
 - Ruled clashes are listed apart from open ones. Every count of clashes, and the overview's list, takes only open ones.
 - A download has a ruled setting in `settings` and in `rulings`, with the lead's name, and not in `clashes`. With no standing ruling it has no `rulings`.
 - Until someone rules again, a sheet shows a lapsed ruling whenever its setting clashes, and a lead can start from it.
-- Before a quirk is saved, attached or taken off, the page names the rulings that would lapse, and the person may go ahead. The editor doesn't warn of a clash whose ruling would still stand.
+- Before a quirk is saved, attached or taken off, the page names the rulings that would lapse, and asks whether to go ahead. It asks whatever the editor is showing, and cancelling saves nothing and keeps what was typed. The editor doesn't warn of a clash whose ruling would still stand.
 - A model's history has each ruling, replacement, withdrawal and lapse. A lapse is in the name of whoever caused it.
 - `-0` is a plain number, so it clashes with `0`.
 - A quirk that's taken off its last model just as the lead confirms "Retire all" may be retired, since anyone can bring it back.

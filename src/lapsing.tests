@@ -178,6 +178,8 @@ test "the editor warns of just the edits that lapse a ruling, and they can be sa
     retype(tab, "Value 1", "40")
     expect tab.has_text(css(".lapses"), both_lapse) and tab.count(css(".clash")) == 1
     tab.click("Save")
+    expect tab.has_text(css("dialog"), both_lapse)
+    tab.click("Save anyway")
     expect buffers(ann) == "? ? 40"
   })
 }
@@ -219,6 +221,8 @@ test "a new quirk is warned of the rulings that it would lapse" with test_tabs {
 
     expect tab.has_text(css(".lapses"), tv_lapses)
     tab.click("Add to the book")
+    expect tab.has_text(css("dialog"), tv_lapses)
+    tab.click("Save anyway")
     expect buffers(ann) == "? 20 45"
   })
 }

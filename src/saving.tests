@@ -46,6 +46,21 @@ test "Enter asks before it lapses a ruling, when the warning is below the window
   })
 }
 
+test "pressing Enter again doesn't go ahead, and the typing outlasts a reload" with test_tabs {
+  play(() => {
+    (ann, _) = with_misspellings()
+    tab = ann.open_tab("/quirks/2/edit")
+    tab.type("Value 1", "46")
+    tab.press("enter")
+    wait(1s)
+    expect tab.has_text(css("dialog"), tv_lapses)
+    tab.press(each("enter", "escape"))
+    expect tab.count(css("dialog")) == 0 and ruled_value(ann) == "20"
+    tab.reload()
+    expect tab.value("Value 1") == "46"
+  })
+}
+
 // Each standing ruling, as a warning would name it.
 fn standing(member: TestClient) -> List<Text> {
   member.send(Server.models.choices()).flat_map(model => {
@@ -71,31 +86,33 @@ test "a save asks about just the rulings that it lapses, whatever the editor is 
     )
 
     (tab, showing) = (ann.open_tab(path), each(Showing.all))
-
-    // The page hears of the new quirk, and this delays its news of what follows.
-    if showing is :an_older_book { tab.set_network(:late_reply(25s), only: "/_calls/live") }
-    _ = add_quirk(lee, "Stutter", "maxbuffer=1", on: [stick])
-    wait(3s)
     for (field, text) in [("Title", "Hang"), ("Setting 1", name), ("Value 1", value)] {
       if showing is :nothing_yet {
         tab.set_network(:late_reply(5s), only: "if_asking", optional: true)
       }
 
-      tab.type(field, text)
+      if tab.value(field) != text { tab.type(field, text) }
     }
 
+    // The page hears of the new quirk, and this delays its news of what follows.
+    wait(1s)
+    if showing is :an_older_book { tab.set_network(:late_reply(20s), only: "/_calls/live") }
+    _ = add_quirk(lee, "Stutter", "maxbuffer=1 stutter=off", on: [stick])
+    wait(1s)
     lee.send(Server.attachments.add([stall], [stick]))
     rule_now(lee, [stick], "30", setting: "maxbuffer")
     before = standing(lee)
-    wait(3s)
+    wait(1s)
+    if showing is :an_older_book { expect not tab.screen().contains("Acme Stick") }
     tab.press_in("Value 1", "enter")
-    wait(10s)
+    wait(6s)
     expect standing(lee) == before
 
     question = tab.texts(css("dialog")).join("")
     if not question.is_empty() { answer(tab, "Save anyway") }
     expect tab.texts(css("h1")) == ["Hang"]
-    lapsed = before.filter(ruling => not standing(lee).has(ruling))
+    after = standing(lee)
+    lapsed = before.filter(ruling => not after.has(ruling))
     expect before.filter(ruling => question.contains(ruling)) == lapsed
     expect question.is_empty() == lapsed.is_empty()
   })

@@ -15,7 +15,7 @@ import ./lapse_warnings { accepts_lapses, lapse_warning }
 import ./layout { Field }
 
 // The typed settings that could be saved as they are.
-pub fn savable_settings(quirk: Draft<QuirkDetails>) -> List<Setting> {
+fn savable_settings(quirk: Draft<QuirkDetails>) -> List<Setting> {
   typed = quirk.settings.filter_map(setting => setting.value())
 
   // A setting that's named twice can't be saved, and would seem to clash with itself.
@@ -25,10 +25,12 @@ pub fn savable_settings(quirk: Draft<QuirkDetails>) -> List<Setting> {
   named_once.filter(setting => can_be_saved(unicode.trim(setting.value)))
 }
 
-// `latest` is for the savable settings, so it takes any other for one that has been removed.
-pub view LapseWarning(quirk: Draft<QuirkDetails>, latest: List<Lapse>?) {
-  live found = calls.keep_previous(latest)
+pub view LapseWarning(id: QuirkId, quirk: Draft<QuirkDetails>, model_ids: List<ModelId>) {
   live savable = savable_settings(quirk)
+  live latest = Server.lapsing.if_asking(id, @savable, model_ids)
+  live found = calls.keep_previous(@latest)
+
+  // The server only has the savable settings, so it takes any other for one that has been removed.
   live unfinished = quirk.settings
     .map(setting => Text(setting.name.text()))
     .filter(name => not @savable.any(it => it.name == name))
@@ -44,19 +46,13 @@ pub view LapseWarning(quirk: Draft<QuirkDetails>, latest: List<Lapse>?) {
   }
 }
 
-// Asks about any lapses unless they're those that the editor is showing, since a quick save can
-// overtake its warning.
-pub fn may_save(
-  id: QuirkId,
-  quirk: Draft<QuirkDetails>,
-  model_ids: List<ModelId>,
-  shown: List<Lapse>?,
-) -> Bool {
+// Asks about any lapses, even if the editor has a warning of them, which may be out of view.
+pub fn may_save(id: QuirkId, quirk: Draft<QuirkDetails>, model_ids: List<ModelId>) -> Bool {
   settings = savable_settings(quirk)
   will_be_refused = settings.size < quirk.settings.size
   if will_be_refused or model_ids.is_empty() { return true }
   lapses = await Server.lapsing.if_asking(id, settings, model_ids)
-  shown == lapses or await accepts_lapses("Save", lapses)
+  await accepts_lapses("Save", lapses)
 }
 
 // A clash doesn't stop the save, since both quirks may be real.

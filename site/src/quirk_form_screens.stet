@@ -6,13 +6,12 @@ import widgets/combobox { Option }
 import ../../share/model { ModelId, ModelRef }
 import ../../share/quirk { QuirkId, quirk_number }
 import ../../src/attachments
-import ../../src/lapsing
 import ../../src/models
 import ../../src/quirks { NewQuirk }
 import ./attaching { Picker, ids_in, model_option }
 import ./layout { Shell }
 import ./parts { quirk_path }
-import ./quirk_fields { ClashWarning, LapseWarning, QuirkFields, may_save, savable_settings }
+import ./quirk_fields { ClashWarning, LapseWarning, QuirkFields, may_save }
 
 // Quirks are numbered from 1, so this stands for the one that's being described.
 const unsaved_id = QuirkId(0)
@@ -26,7 +25,6 @@ view NewQuirkScreen(model: Int? = none) at "/quirks/new" in Shell {
   })
 
   live model_ids = @draft.model_ids.value() else []
-  live lapses = Server.lapsing.if_asking(unsaved_id, savable_settings(@draft.details), @model_ids)
 
   <title>"New quirk"</title>
   <main class="flow narrow">
@@ -35,7 +33,7 @@ view NewQuirkScreen(model: Int? = none) at "/quirks/new" in Shell {
       edits={edit @draft}
       key={0}
       on.submit={
-        if not await may_save(unsaved_id, @draft.details, @model_ids, @lapses) { return }
+        if not await may_save(unsaved_id, @draft.details, @model_ids) { return }
         id = await Server.quirks.add(form)
         router.push(quirk_path(id))
       }
@@ -50,7 +48,7 @@ view NewQuirkScreen(model: Int? = none) at "/quirks/new" in Shell {
           on.change={@draft.model_ids.set(ids_in(value).map(id => ModelId(id)))}
         />
       </fieldset>
-      <LapseWarning quirk={@draft.details} latest={@lapses}/>
+      <LapseWarning id={unsaved_id} quirk={@draft.details} model_ids={@model_ids}/>
       <ClashWarning id={unsaved_id} quirk={@draft.details} model_ids={@model_ids}/>
       <drafts.Autosave name="new quirk"/>
       <footer>
@@ -81,7 +79,6 @@ view EditQuirkScreen(id: Int) at "/quirks/{id}/edit" in Shell {
   live quirk_id = QuirkId(id)
   var draft = Draft.of(@quirk.details)
   live model_ids = @attached.map(it => it.model.id)
-  live lapses = Server.lapsing.if_asking(@quirk_id, savable_settings(@draft), @model_ids)
 
   <title>"Edit {quirk_number(@quirk_id)}"</title>
   <main class="flow narrow">
@@ -90,13 +87,15 @@ view EditQuirkScreen(id: Int) at "/quirks/{id}/edit" in Shell {
       edits={edit @draft}
       key={id}
       on.submit={
-        if not await may_save(@quirk_id, @draft, @model_ids, @lapses) { return }
+        // The screen may not have heard yet of a model that a colleague has attached.
+        latest = await Server.attachments.of_quirk(@quirk_id)
+        if not await may_save(@quirk_id, @draft, latest.map(it => it.model.id)) { return }
         await Server.quirks.update(@quirk_id, form)
         router.push(quirk_path(@quirk_id))
       }
     >
       <QuirkFields quirk={edit @draft}/>
-      <LapseWarning quirk={@draft} latest={@lapses}/>
+      <LapseWarning id={@quirk_id} quirk={@draft} model_ids={@model_ids}/>
       <ClashWarning id={@quirk_id} quirk={@draft} model_ids={@model_ids}/>
       <drafts.Autosave name="quirk"/>
       <footer>
