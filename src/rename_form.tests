@@ -6,7 +6,7 @@ import ./history
 import ./main { play }
 import ./quirks { add_quirk }
 import ./renaming { rename_now, with_misspellings, workarounds }
-import ./rulings { stick }
+import ./rulings { box, line_now, rule_now, stick, tv }
 import ./values { downloaded }
 
 with scenarios
@@ -130,5 +130,70 @@ test "an edit that's open during a rename is saved with the new name" with test_
     wait(10s)
     for _ in 0..2 { tab.click("Save") }
     expect tab.texts(css("h1")) == ["Hang"] and workarounds(ann)[1] == "buffer.goal=45"
+  })
+}
+
+// ## Joining two settings
+
+// The rulings that the dialog says would lapse, and the models that it says would disagree.
+fn at_stake(tab: BrowserTab) -> (List<Text>, List<Text>) {
+  (tab.texts(css(".join .lapsing li")), tab.texts(css(".join .disagreeing li")))
+}
+
+const on_the_tv: (List<Text>, List<Text>) = (["maxbuffer on Acme TV, ruled 20"], ["Acme TV"])
+
+test "a join that the lead wasn't shown is refused, until they look again" with test_tabs {
+  play(() => {
+    (ann, lee) = with_misspellings()
+    tab = lee.open_tab("/quirks/1")
+    tab.click("Rename maxbuffer")
+    tab.type("New name", "goal")
+    expect tab.count(css("dialog .alert")) == 0
+    _ = add_quirk(ann, "Late", "goal=1", on: [tv])
+    before = ann.send(Server.history.page(:everything, ""))
+    wait(each(0s, 10s))
+    tab.click("Rename")
+    expect ann.send(Server.history.page(:everything, "")) == before
+    expect tab.has_text(css("dialog"), "so nothing was renamed. Look again.")
+    expect downloaded(ann.open_tab("/models/1"), "settings")
+      == `{"goal":1,"maxbuffer":20,"retry":3}`
+
+    tab.click("Look again")
+    expect at_stake(tab) == on_the_tv
+    tab.click("Rename")
+    expect tab.count(css("dialog")) == 0 and workarounds(ann)[1] == "goal=45"
+  })
+}
+
+test "before a join, a lead is shown what would lapse and what would disagree" with test_tabs {
+  play(() => {
+    (ann, lee) = with_misspellings()
+    _ = add_quirk(ann, "Late", "goal=1", on: [tv, stick])
+    tab = lee.open_tab("/quirks/1")
+    tab.click("Rename maxbuffer")
+    tab.type("New name", "goal")
+    expect at_stake(tab) == on_the_tv
+    expect not ["Acme Box", "Acme Stick"].any(name => tab.has_text(css("dialog"), name))
+    tab.click("Rename")
+    line = line_now(ann, tv, setting: "goal")
+    expect line.is_open() and line.demands.map(it => it.value) == ["10", "45", "1"]
+    expect line.ruling?.value == "20" and line.ruling?.stands() == false
+  })
+}
+
+test "a join names only models that would disagree, and other rulings don't stop it"
+    with test_tabs {
+  play(() => {
+    (ann, lee) = with_misspellings()
+    value = each("3", "5")
+    _ = add_quirk(ann, "Late", "retry={value}", on: [stick])
+    tab = lee.open_tab("/quirks/4")
+    tab.click("Rename retyr")
+    tab.type("New name", "retry")
+    disagreeing: List<Text> = if value == "3" { ["Acme Stick"] } else { [] }
+    expect at_stake(tab) == ([], disagreeing)
+    rule_now(signed_in("admin"), [box], "20", setting: "maxbuffer")
+    tab.click("Rename")
+    expect workarounds(ann)[3] == "retry=5"
   })
 }
