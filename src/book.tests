@@ -17,7 +17,7 @@ import ./models { ShownModel, add_model }
 import ./people { invited }
 import ./plain_book { Action, Person, PlainBook, PlainLine, Refusal }
 import ./quirks { ShownQuirk, add_quirk, settings_from }
-import ./renaming { SharedSetting }
+import ./renaming { SeenJoin, SharedSetting }
 import ./retiring { is_retired, retire_now }
 import ./rulings { TickedClash, TickedModel }
 import ./sheets
@@ -184,6 +184,15 @@ fn Screen.clash(self, ids: [Int], setting: Str) -> Seen<TickedClash> {
   })
 }
 
+fn Screen.join(self, old_name: Str, new_name: Text) -> SeenJoin? {
+  if not @plain.has_setting(new_name) { return none }
+  rulings = @plain.lapsed_by_renaming(old_name, new_name).map(((id, setting, _)) => {
+    (ModelId(id), @line(id, setting).ruling?.reference.number else panic("it isn't shown"))
+  })
+
+  SeenJoin { name: new_name, rulings }
+}
+
 fn send(member: TestClient, screen: Screen, action: Action) {
   match action {
     :add_model(name) => _ = add_model(member, name)
@@ -230,7 +239,12 @@ fn send(member: TestClient, screen: Screen, action: Action) {
     :withdraw(ids, setting) => member.send(Server.rulings.withdraw(screen.clash(ids, setting)))
     :rename(name, new_name) => {
       shown = screen.quirks.filter(quirk => quirk.details.settings.any(it => it.name == name))
-      seen = Seen.of(SharedSetting { name, quirk_ids: shown.map(quirk => quirk.reference.id) })
+      seen = Seen.of(SharedSetting {
+        name,
+        quirk_ids: shown.map(quirk => quirk.reference.id),
+        join: screen.join(name, new_name),
+      })
+
       member.send(Server.renaming.rename(seen, new_name))
     }
   }

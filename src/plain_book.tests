@@ -102,7 +102,10 @@ fn PlainBook.has_changed(self, seen: PlainBook, action: Action) -> Bool {
       @demands(id, setting) != seen.demands(id, setting)
         or @ruling(id, setting) != seen.ruling(id, setting)
     })
-    :rename(name, _) => @quirks_with(name) != seen.quirks_with(name)
+    :rename(name, new_name) => @quirks_with(name) != seen.quirks_with(name)
+      or (@has_setting(new_name) and not seen.has_setting(new_name))
+      or not @lapsed_by_renaming(name, new_name)
+        .all(it => seen.lapsed_by_renaming(name, new_name).has(it))
     :drop(_) | :retire(_) | :bring_back(_) | :delete_quirk(_) => differs
   }
 }
@@ -212,6 +215,27 @@ pub fn PlainBook.lapsed_since(self, was: PlainBook) -> List<(Int, Text)> {
     for line in was.sheet(model) {
       if line.ruling?.2 == false and @demands(model, line.setting) != line.demands {
         found.push((model, line.setting))
+      }
+    }
+  }
+
+  found
+}
+
+// Each ruling that stands, and wouldn't after the rename, with its model and its setting.
+pub fn PlainBook.lapsed_by_renaming(
+  self,
+  old_name: Str,
+  new_name: Str,
+) -> List<(Int, Text, PlainRuling)> {
+  var after = copy self, found = List<(Int, Text, PlainRuling)>()
+  after.carry_out(:lee, :rename(old_name, new_name))
+  for model in @models.keys() {
+    for line in @sheet(model) {
+      ruling = @ruling(model, line.setting) else continue
+      if not ruling.is_lapsed
+          and not after.rulings.any((place, it) => place.0 == model and it == ruling) {
+        found.push((model, line.setting, ruling))
       }
     }
   }
@@ -348,6 +372,8 @@ fn wishes_in(workaround: Str) -> Map<Text, Text> {
 pub fn PlainBook.settings(self) -> List<Text> {
   @quirks.values().flat_map(quirk => wishes_in(quirk.workaround).keys())
 }
+
+pub fn PlainBook.has_setting(self, name: Text) -> Bool { @settings().has(name) }
 
 fn PlainBook.quirks_with(self, setting: Str) -> List<Int> {
   @quirks.keys().filter(id => wishes_in(@quirk(id).workaround).has(setting))

@@ -3,6 +3,7 @@ import calls { Seen }
 import server/backend { Tx, User }
 import ../share/model { ModelId }
 import ../share/quirk { QuirkDetails, QuirkId, QuirkRef, SettingName, quirk_number, spelling_key }
+import ../share/ruling { Wish }
 import ./access
 import ./meaning
 import ./quirks
@@ -13,8 +14,12 @@ export query quirks_with(user: User, db: State, setting: SettingName) -> List<Qu
   db.quirk_ids_with(setting).map(id => access.quirk(db, user, id).reference())
 }
 
-// A setting, and the quirks that the lead was shown as having it, in order.
-pub data SharedSetting { name: SettingName, quirk_ids: List<QuirkId> }
+// A setting, the quirks that the lead was shown as having it, in order, and any join they were
+// shown.
+pub data SharedSetting { name: SettingName, quirk_ids: List<QuirkId>, join: SeenJoin? = none }
+
+// The other setting, and the model and the number of each ruling that would lapse.
+pub data SeenJoin { name: Text, rulings: List<(ModelId, Int)> }
 
 export mutation rename(
   _: User,
@@ -49,6 +54,15 @@ export mutation rename(
     every id: QuirkId { not meaning.has_name(db, id, seen.value.name) }
   }
 
+  // Nor is there a join that the lead wasn't shown, or a lapse.
+  claim if succeeds {
+    every id: QuirkId {
+      if meaning.has_name(old db, id, new_name) { seen.value.join?.name == new_name }
+    }
+  }
+
+  claim if succeeds { spares_unseen_rulings(old db, db, seen.value, new_name) }
+
   claim meaning.has_same_attachments(old db, db)
   claim every id: ModelId { db.models.row(id) == (old db).models.row(id) }
 
@@ -56,7 +70,7 @@ export mutation rename(
   old_name = seen.value.name
   quirk_ids = db.quirk_ids_with(old_name)
   seen.check_unchanged(
-    SharedSetting { name: old_name, quirk_ids },
+    SharedSetting { ..seen.value, quirk_ids },
     message: "The quirks that have {old_name} have changed since you saw them, so nothing was renamed. Look again.",
   )
   if quirk_ids.is_empty() { fail calls.invalid("No quirk has {old_name}.") }
@@ -82,6 +96,25 @@ spec fn is_renamed(was: Quirk, now: Quirk, old_name: Str, new_name: Str) -> Bool
         and after[i].value == before[i].value
         and after[i].name == if before[i].name == old_name { new_name } else { before[i].name }
     }
+}
+
+// Whether each ruling that stood on a model's demands has the same ones under its setting's name
+// now, unless the lead was shown it. Only a change of demands lapses one (lapsing.stet).
+spec fn spares_unseen_rulings(was: State, now: State, seen: SharedSetting, new_name: Text) -> Bool {
+  every id: ModelId {
+    every name: Text {
+      if was.models.row(id) is not none
+          and was.rulings.row((id, spelling_key(name))) is some(ruling)
+          and not ruling.is_lapsed
+          and any wish: Wish { meaning.is_demand(was, id, name, wish) }
+          and not (seen.join is some(join) and join.rulings.has((id, ruling.number))) {
+        every wish: Wish {
+          meaning.is_demand(now, id, if name == seen.name { new_name } else { name }, wish)
+            == meaning.is_demand(was, id, name, wish)
+        }
+      }
+    }
+  }
 }
 
 // Whether each of the old name's rulings is now the new name's, unless it had lapsed and would oust
