@@ -3,9 +3,8 @@
 ## Open questions
 The brief and the tickets are silent on these. Each says what the app does until the owner decides otherwise.
 
-1. **What should a rename do to a quirk that has both names?** Today the whole rename is refused, even if the two values agree, and the lead is told which quirks to edit first. A workaround names no setting twice, and the book doesn't choose between values.
-2. **When a rename joins two settings, and a model has a ruling for each, which does its sheet keep?** It has room for one. Today it keeps one that stood over one that had lapsed, and otherwise that of the renamed setting. The model's history names the other.
-3. **Should the page name the rulings that joining two settings would lapse?** Today it says that the two will be one setting, and that rulings lapse on models that have both, but doesn't list them.
+1. **Should a join be refused if a model would disagree that the lead wasn't shown?** Today it's accepted, so long as they were shown the join itself and each ruling that lapses. The dialog says that things have changed, and offers another look.
+2. **Should the sample load under today's names?** Today it's refused if one of its names was renamed away, even though the book is empty.
 
 ## Rules that always hold
 
@@ -45,6 +44,7 @@ A setting's *demands* on a model are the quirks in use there that ask for it, ea
 - It changes no value, and nothing about which models have a quirk, or what is or can be retired.
 - It's refused if the quirks that have the setting aren't those that the lead saw.
 - A name that was renamed away comes back into the book only by a lead's rename.
+- A rename never makes a join, or lapses a ruling, that the lead wasn't shown.
 - A name isn't a change of demands, so a ruling stands through a rename. Joining two settings does change them on a model whose quirks ask for both, so a ruling on either lapses there, in the name of whoever renamed it.
 
 ### Values
@@ -81,6 +81,9 @@ A *lookalike* is true or false in any capitals, or digits with at most one point
 - Anyone may take a retired quirk off a dropped model. It then doesn't come back with that model.
 - There's no warning of lapses before a quirk is retired or brought back, or a model is supported again.
 - A lead renames a setting from the screen of any quirk that has it. The new name is any valid one but exactly the old one, and may differ only in capitals, `_` or `-`. If the book already has it, it has to be spelled the book's way, and the two are then one setting.
+- Before a join, the lead is shown each ruling that would lapse, and each model whose quirks ask for both names and would then disagree. If on arrival it would make a join or lapse a ruling that they weren't shown, it's refused, and they're told to look again.
+- A quirk that has both names stops a join, even if its two values agree. The lead is told which quirks to edit first.
+- If a model has a ruling for each of two joined settings, it keeps one that stood over one that had lapsed, and otherwise the renamed setting's. Its history names the other.
 - A name that was renamed away is refused at its field, whatever its capitals, `_` or `-`, when a quirk is added or edited. The message gives that setting's name today. A lead can still rename any setting to the old name, which frees it.
 - A renamed setting's rulings, standing or lapsed, go with it, and keep their value, reason, author and time.
 - A rename adds an entry with both names to the history of each of its quirks, and of each model that had a ruling for the setting.
@@ -97,12 +100,12 @@ A *lookalike* is true or false in any capitals, or digits with at most one point
 - A retired quirk can't be edited, apart from having a setting renamed across the book. It keeps its dropped models as a record of what it was for, unless someone takes it off them.
 - Deleting a model takes its attachments off, and each of those is in the history. Its rulings go too, with no entries of their own. It's refused if its standing rulings aren't those that the lead saw.
 - A ruling isn't refused because a model or a quirk was renamed meanwhile, or because the demands changed and changed back before it arrived.
-- A rename isn't refused because one of its quirks was edited, retired or brought back meanwhile, if the same quirks still have the setting.
+- A rename isn't refused because one of its quirks was edited, retired or brought back meanwhile, if the same quirks still have the setting and it does nothing unseen. Nor is a join that has come to lapse fewer rulings. A ruling that was replaced meanwhile counts as unseen.
 - A rename is a change to each of its quirks, so someone who is retiring, editing or ruling from an older screen has to look again.
 - A rename that changes only capitals, `_` or `-` renames nothing away, so a setting's only quirk can still respell it.
-- A name stays renamed away even when no quirk has its setting any more. The sample is refused if it has such a name.
+- A name stays renamed away even when no quirk has its setting any more.
 - A lapsed ruling can't be withdrawn. Ruling again takes its place for good, so it doesn't show again if the new one is withdrawn.
-- The page looks for rulings that would lapse when the button is pressed. One that's made after that lapses with no warning.
+- When a quirk is saved, attached or taken off, the page looks for rulings that would lapse as the button is pressed. One that's made after that lapses with no warning.
 - A new quirk that hasn't been saved is kept on the device, with its models.
 - Values are compared as they're written, apart from spaces at either end. So `30` and `"30"` clash.
 - A value is refused if it has a character that can't be seen, such as a zero-width space, or a tab or a no-break space inside it.

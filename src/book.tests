@@ -396,6 +396,17 @@ fn expect_same_former_names(member: TestClient, plain: PlainBook) {
   }
 }
 
+fn expect_same_preview(member: TestClient, plain: PlainBook, old_name: Str, new_name: Text) {
+  shown = member.send(Server.renaming.preview(old_name, new_name))
+  expect shown.is_join == plain.has_setting(new_name)
+  expect shown.lapsing.map(it => (Int(it.model.id), copy it.setting, copy it.value)).sorted()
+    == plain.lapsed_by_renaming(old_name, new_name)
+      .map(((id, name, it)) => (id, copy name, copy it.value))
+      .sorted()
+  expect shown.disagreeing.map(it => Int(it.id)).sorted()
+    == plain.torn_by_joining(old_name, new_name)
+}
+
 // What the editor holds while this is being typed, with the number that the quirk will have.
 fn typed_for(plain: PlainBook, action: Action) -> (QuirkId, List<Setting>, List<ModelId>)? {
   (id, workaround, models) = match action {
@@ -448,6 +459,10 @@ fn Team.take_step(edit self, who: Person, action: Action) -> Refusal? {
   (reasons, since) = (plain.refusals(who, screen.plain, action), plain.history.size)
   warning = warning_for(member, plain, action)
   lapses = if reasons.is_empty() { lapses_for(member, plain, action) } else { none }
+  if reasons.is_empty() and action is :rename(old_name, new_name) {
+    expect_same_preview(member, plain, old_name, new_name)
+  }
+
   var refused: Refusal? = none
   _ = send(member, screen, action) catch error { refused = refusal_in(error) }
   if refused is some(reason) {

@@ -7,7 +7,7 @@ import ./account { signed_in }
 import ./main { play }
 import ./models
 import ./people
-import ./quirks { add_described }
+import ./quirks { add_described, add_quirk }
 import ./rulings { clash_now }
 
 with scenarios
@@ -47,6 +47,7 @@ test "no screen cuts off what it says, on a laptop or on a phone" with test_tabs
     var with_two = longest_quirk("c")
     with_two.settings.push(Setting { row: 1, name: "t".repeat(80), value: "1" })
     _ = add_described(admin, with_two)
+    _ = add_quirk(admin, "Other", "{"u".repeat(80)}=1", on: ids)
     admin.send(
       Server.rulings.rule(
         clash_now(admin, ids[..4], setting: "s".repeat(80)),
@@ -94,6 +95,12 @@ test "no screen cuts off what it says, on a laptop or on a phone" with test_tabs
       if tab.overflows_horizontally(css("html, dialog, dialog :is(h2, p, li, small)"))
           or tab.count(css("dialog :is(.alert, .field-error)")) != 2 {
         cut_off.push("the renaming dialog at {width}")
+      }
+
+      tab.type("New name", "u".repeat(80))
+      if tab.overflows_horizontally(css("html, dialog, .join, .join :is(p, ul, li)"))
+          or tab.count(css(".join li")) != 4 + 8 {
+        cut_off.push("a warning of a join at {width}")
       }
 
       tab.click("Cancel")

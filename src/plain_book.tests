@@ -430,6 +430,14 @@ pub fn PlainBook.sheet(self, model: Int) -> List<PlainLine> {
   lines.sorted_by(line => line.setting[..])
 }
 
+// The models whose quirks ask for both settings, and not all with one value.
+pub fn PlainBook.torn_by_joining(self, one: Str, other: Str) -> List<Int> {
+  @models.keys().filter(model => {
+    lines = @sheet(model).filter(line => line.setting == one or line.setting == other)
+    lines.size == 2 and disagree(lines[0].demands + lines[1].demands)
+  })
+}
+
 // Each clash, ruled or open, and the models that have it.
 pub fn PlainBook.clashes(self) -> Map<PlainLine, Set<Int>> {
   var found = Map<PlainLine, Set<Int>>()

@@ -197,3 +197,37 @@ test "a join names only models that would disagree, and other rulings don't stop
     expect workarounds(ann)[3] == "retry=5"
   })
 }
+
+test "a ruling that's made after a join was shown stops it, until the lead looks again"
+    with test_tabs {
+  play(() => {
+    (ann, lee) = with_misspellings()
+    _ = add_quirk(ann, "Late", "goal=1", on: [tv, box])
+    tab = lee.open_tab("/quirks/1")
+    tab.click("Rename maxbuffer")
+    tab.type("New name", "goal")
+    rule_now(signed_in("admin"), [box], "30", setting: "maxbuffer")
+    wait(10s)
+    tab.click("Rename")
+    expect tab.has_text(css("dialog"), "This would lapse a ruling, which you weren't shown")
+    tab.click("Look again")
+    expect at_stake(tab).0 == ["maxbuffer on Acme Box, ruled 30", "maxbuffer on Acme TV, ruled 20"]
+    tab.click("Rename")
+    expect workarounds(ann)[1] == "goal=45"
+  })
+}
+
+test "a join that overtakes its warning is refused, and then shown" with test_tabs {
+  play(() => {
+    (ann, lee) = with_misspellings()
+    _ = add_quirk(ann, "Late", "goal=1", on: [tv])
+    tab = lee.open_tab("/quirks/1")
+    tab.click("Rename maxbuffer")
+    tab.set_network(:late_reply(3s), only: `"goal"`)
+    rename_to(tab, "goal")
+    wait(10s)
+    expect workarounds(ann)[1] == "maxbuffer=45" and at_stake(tab) == on_the_tv
+    tab.click("Rename")
+    expect workarounds(ann)[1] == "goal=45"
+  })
+}

@@ -44,8 +44,18 @@ pub fn setting_now(member: TestClient, name: Str) -> Seen<SharedSetting> {
   Seen.of(SharedSetting { name, quirk_ids: shown.map(quirk => quirk.id) })
 }
 
+// What the dialog would send, once the new name has been typed.
+fn previewed_now(member: TestClient, old_name: Str, new_name: Str) -> Seen<SharedSetting> {
+  shown = member.send(Server.renaming.preview(old_name, new_name))
+  join = SeenJoin { name: new_name, rulings: shown.lapsing.map(it => (it.model.id, it.number)) }
+  Seen.of(SharedSetting {
+    ..setting_now(member, old_name).value,
+    join: if shown.is_join { some(join) } else { none },
+  })
+}
+
 pub fn rename_now(member: TestClient, old_name: Str, new_name: Str) {
-  member.send(Server.renaming.rename(setting_now(member, old_name), new_name))
+  member.send(Server.renaming.rename(previewed_now(member, old_name, new_name), new_name))
 }
 
 // Every quirk's workaround, oldest first.
@@ -266,6 +276,56 @@ test "joining two settings lapses a ruling on either, but only on a model that h
     moved: List<Text> = if new_name == "goal" { ["lee renamed maxbuffer → goal"] } else { [] }
     expect told(ann, :model(tv))[since..]
       == moved + ["lee lapsed {new_name} = 20, Reason: Soak test passed"]
+  })
+}
+
+test "a join is refused over a ruling that the lead wasn't shown, but not over one fewer" {
+  play(() => {
+    (ann, lee) = with_misspellings()
+    late = add_quirk(ann, "Late", "goal=1", on: [tv, box])
+    joining = Server.renaming.rename(previewed_now(lee, "maxbuffer", "goal"), "goal")
+    meanwhile = each(0..4)
+    match meanwhile {
+      0 => rule_now(lee, [box], "20", setting: "maxbuffer")
+      1 => rule_now(lee, [tv], "20", setting: "maxbuffer")
+      2 => lee.send(Server.rulings.withdraw(clash_now(lee, [tv], setting: "maxbuffer")))
+      else => set_workaround(ann, late, "other=1")
+    }
+
+    if meanwhile < 2 {
+      expect lee.send(joining) fails e and e.message.starts_with("This would lapse a ruling,")
+    } else {
+      lee.send(joining)
+    }
+  })
+}
+
+test "seeing one join doesn't allow another, even with a retired quirk's setting" {
+  play(() => {
+    (ann, lee) = with_misspellings()
+    retire_now(lee, add_quirk(ann, "Gone", "tries=1"))
+    expect lee.send(Server.renaming.rename(previewed_now(lee, "retyr", "retry"), "tries")) fails e
+      and e.message.starts_with("This would join retyr with tries,")
+  })
+}
+
+test "if a rename races with a quirk that has the new name, it makes no join" {
+  play(() => {
+    (ann, lee) = with_misspellings()
+    renaming = Server.renaming.rename(previewed_now(lee, "maxbuffer", "goal"), "goal")
+    details = QuirkDetails { title: "Late", settings: settings_from("goal=1") }
+    adding = Server.quirks.add(NewQuirk { details, model_ids: [tv] })
+    simulate(only: [], () => {
+      replies = tasks.map_index(2, i => if i == 0 {
+        lee.post_call(renaming)
+      } else {
+        ann.post_call(adding)
+      })
+
+      lapses = told(ann, :model(tv)).filter(entry => entry.contains("lapsed"))
+      expect replies[1].status() == 200 and lapses.all(entry => entry.starts_with("ann "))
+      expect lapses.is_empty() == (replies[0].status() != 200)
+    })
   })
 }
 

@@ -85,8 +85,15 @@ def check_long_values():
 
 def rename(name, new_name):
     quirk_ids = [quirk["id"] for quirk in timed("renaming/quirks_with", setting=name)]
-    timed("renaming/rename", seen={"name": name, "quirk_ids": quirk_ids}, new_name=new_name)
+    seen, shown = {"name": name, "quirk_ids": quirk_ids}, timed("renaming/preview", setting=name, new_name=new_name)
+    if shown["is_join"]:
+        assert "weren't shown" in refusal("renaming/rename", seen=seen, new_name=new_name)
+        seen["join"] = {"name": new_name, "rulings": [[it["model"]["id"], it["number"]] for it in shown["lapsing"]]}
+    timed("renaming/rename", seen=seen, new_name=new_name)
     assert call("renaming/quirks_with", setting=name) == []
+    late = {"details": {"title": "Late", "settings": [{"row": 0, "name": name, "value": "1"}]}}
+    assert f"renamed to {new_name}." in refusal("quirks/add", new=late)
+    return shown
 
 
 def check_renames(open_count):
@@ -137,7 +144,8 @@ def check_rulings():
     clash = call("clashes/of_quirk", id=first)[0]
     call("rulings/rule", seen=ticked(clash), value="v" * 200, reason="é" * 500)
     assert call("clashes/count_on_supported") == open_count + 28
-    rename(clash["line"]["setting"], "shared")
+    shown = rename(clash["line"]["setting"], "shared")
+    assert len(shown["lapsing"]) == len(shown["disagreeing"]) == MODELS
     joined = [clash for clash in timed("clashes/of_quirk", id=first) if clash["line"]["setting"] == "shared"]
     assert [it["reference"]["is_lapsed"] for clash in joined for it in dict(clash["rulings"]).values()] == [True] * MODELS
 
