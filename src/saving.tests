@@ -117,3 +117,30 @@ test "a save asks about just the rulings that it lapses, whatever the editor is 
     expect question.is_empty() == lapsed.is_empty()
   })
 }
+
+// ## A setting that's typed twice
+
+fn add_row(tab: BrowserTab, name: Str, value: Str) {
+  tab.click("Add a setting")
+  number = tab.count(css(".setting-row"))
+  tab.type("Setting {number}", name)
+  tab.type("Value {number}", value)
+}
+
+test "a setting that's typed in two spellings isn't said to lapse or clash" with test_tabs {
+  play(() => {
+    (ann, _) = with_misspellings()
+    tab = ann.open_tab("/quirks/2/edit")
+    tab.type("Value 1", "50")
+    add_row(tab, "MaxBuffer", "1")
+    wait(1s)
+    expect tab.texts(css(".alert, .clash")) == []
+    tab.click("Save")
+    expect tab.count(css("dialog")) == 0
+      and tab.is_visible("This workaround already has that setting.")
+
+    tab.click("Remove setting 2")
+    wait(1s)
+    expect tab.has_text(css(".lapses"), tv_lapses) and tab.screen().contains("would be in 1 clash.")
+  })
+}
