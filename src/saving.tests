@@ -144,3 +144,29 @@ test "a setting that's typed in two spellings isn't said to lapse or clash" with
     expect tab.has_text(css(".lapses"), tv_lapses) and tab.screen().contains("would be in 1 clash.")
   })
 }
+
+test "however a setting is typed twice, the editor warns of just the other settings"
+    with test_tabs {
+  set_time_limit(5m)
+  play(() => {
+    (ann, _) = with_misspellings()
+    set_workaround(ann, stall, "maxbuffer=45 retry=9 other=1")
+    tab = ann.open_tab("/quirks/2/edit")
+    tab.type("Value 1", "50")
+    expect tab.texts(css(".clash h3")) == ["maxbuffer", "retry"] and tab.count(css(".lapses")) == 1
+
+    // Offline, the editor only has the server's answers from before.
+    tab.set_network(each(:ok, :offline))
+    spellings = ["maxbuffer", "MaxBuffer", "max_buffer", "MAX-BUFFER"]
+    for first in spellings {
+      tab.type("Setting 1", first)
+      for second in spellings {
+        tab.type("Setting 3", second)
+        for value in ["1", "", "1.0"] {
+          tab.type("Value 3", value)
+          expect tab.texts(css(".clash h3, .lapses")) == ["retry"]
+        }
+      }
+    }
+  })
+}
