@@ -95,7 +95,7 @@ A *lookalike* is true or false in any capitals, or digits with at most one point
 - A model can't be given another's maker and name, whatever their capitals, their spacing or any invisible characters. Letters of different alphabets that look alike still make different names.
 - A quirk's number, such as Q-7, is never given to another quirk.
 - Setting names that differ only in capitals, `_` or `-` are the same setting, so the second spelling is refused.
-- While a setting is typed twice, or has a value that would be refused, the editor warns of no clash or lapse over it, since the workaround can't be saved like that.
+- While a setting is typed twice, in any spellings, or has a value that would be refused, the editor warns of no clash or lapse over it, since the workaround can't be saved like that.
 - A quirk that's in use and on no model at all has the status "On no model". The overview and the planner list these apart, and leave them out of what's ready and out of "Retire all". A lead can still retire one by itself.
 - A retired quirk can't be edited, apart from having a setting renamed across the book. It keeps its dropped models as a record of what it was for, unless someone takes it off them.
 - Deleting a model takes its attachments off, and each of those is in the history. Its rulings go too, with no entries of their own. It's refused if its standing rulings aren't those that the lead saw.

@@ -14,30 +14,37 @@ import ./clash_cards { ClashCards }
 import ./lapse_warnings { accepts_lapses, lapse_warning }
 import ./layout { Field }
 
+// The spelling key of each row's name, even if the row isn't filled in yet.
+fn typed_keys(quirk: Draft<QuirkDetails>) -> List<Text> {
+  quirk.settings.map(setting => spelling_key(setting.name.text()))
+}
+
 // The typed settings that could be saved as they are.
 fn savable_settings(quirk: Draft<QuirkDetails>) -> List<Setting> {
-  typed = quirk.settings.filter_map(setting => setting.value())
+  (typed, keys) = (quirk.settings.filter_map(setting => setting.value()), typed_keys(quirk))
 
   // A setting that's named twice can't be saved, and would seem to clash with itself.
-  named_once = typed.filter(setting => typed.count(other => other.name == setting.name) == 1)
+  named_once = typed.filter(setting => keys.count(key => key == spelling_key(setting.name)) == 1)
 
   // Nor can a value such as 1.0, which may not clash with 1 once it's put right.
   named_once.filter(setting => can_be_saved(unicode.trim(setting.value)))
 }
 
-pub view LapseWarning(id: QuirkId, quirk: Draft<QuirkDetails>, model_ids: List<ModelId>) {
-  live savable = savable_settings(quirk)
-  live latest = Server.lapsing.if_asking(id, @savable, model_ids)
-  live found = calls.keep_previous(@latest)
+// The keys of the other settings, which the warnings leave out. The server takes these for ones
+// that have been removed, and its last answer may be from before they were typed.
+fn unsavable_keys(quirk: Draft<QuirkDetails>) -> List<Text> {
+  savable = savable_settings(quirk).map(setting => spelling_key(setting.name))
+  typed_keys(quirk).filter(key => not savable.has(key))
+}
 
-  // The server only has the savable settings, so it takes any other for one that has been removed.
-  live unfinished = quirk.settings
-    .map(setting => Text(setting.name.text()))
-    .filter(name => not @savable.any(it => it.name == name))
+pub view LapseWarning(id: QuirkId, quirk: Draft<QuirkDetails>, model_ids: List<ModelId>) {
+  live latest = Server.lapsing.if_asking(id, savable_settings(quirk), model_ids)
+  live found = calls.keep_previous(@latest)
+  live unsavable = unsavable_keys(quirk)
   live lapses = (@found.value else [])
     .map(lapse => Lapse {
       ..lapse,
-      settings: lapse.settings.filter(name => not @unfinished.has(name)),
+      settings: lapse.settings.filter(name => not @unsavable.has(spelling_key(name))),
     })
     .filter(lapse => not lapse.settings.is_empty())
 
@@ -59,12 +66,14 @@ pub fn may_save(id: QuirkId, quirk: Draft<QuirkDetails>, model_ids: List<ModelId
 pub view ClashWarning(id: QuirkId, quirk: Draft<QuirkDetails>, model_ids: List<ModelId>) {
   live latest = Server.clashes.if_saved(id, savable_settings(quirk), model_ids)
   live found = calls.keep_previous(@latest)
+  live unsavable = unsavable_keys(quirk)
+  live expected = (@found.value else []).filter(clash => not @unsavable.has(spelling_key(clash.line.setting)))
 
-  if @found.value is some(expected) and not expected.is_empty() {
+  if not @expected.is_empty() {
     <p class="alert warning" role="status">
-      "This workaround would be in {expected.size.with_noun("clash", "clashes")}. You can still save it, and the sheets will show both sides."
+      "This workaround would be in {@expected.size.with_noun("clash", "clashes")}. You can still save it, and the sheets will show both sides."
     </p>
-    <ClashCards found={expected} this_quirk={id}/>
+    <ClashCards found={@expected} this_quirk={id}/>
   }
 }
 
