@@ -5,7 +5,7 @@ A playback team's reference of device faults and their workarounds. Engineers de
 - assembles a settings sheet for each model, to read or to download as JSON;
 - shows every clash with all of its quirks, and warns of a new one while it's being typed;
 - lets a lead rule on a clash, which gives a model a value until what its quirks ask of that setting changes;
-- lets a lead rename a setting in every quirk at once, and takes its rulings along;
+- lets a lead rename a setting in every quirk at once, takes its rulings along, and first shows what joining two settings would do;
 - shows which workarounds would be freed by dropping any models, so that a lead can retire them;
 - records who changed what.
 
@@ -26,7 +26,7 @@ It's written in Stet. The tests and `stet run --watch` need Node 22.15 or later.
 
     ADMIN_EMAIL=you@example.com ADMIN_PASSWORD=a-long-password stet run --watch
 
-Open http://127.0.0.1:8081 and sign in with those. The overview offers a sample book. People join only by invitation, from the People screen, and `stet run` prints the mail. The server also starts with no settings, but nobody can sign in until there's an admin. Any admin can demote or disable another.
+Open http://127.0.0.1:8081 and sign in with those. The overview offers a sample book. People join only by invitation, from the People screen, and `stet run` prints the mail. The server also starts with no settings, but nobody can sign in until there's an admin. Any admin can demote or disable another, which ends the invitations that they sent.
 
     stet prove             # proves the claims
     stet test --scripts    # runs the tests, and then the built server
@@ -41,6 +41,7 @@ So where a rule below speaks of what someone *saw*, it's proved of what their pa
 - No supported model is ever attached to a retired workaround, so a colleague's late attachment counts.
 - A retired quirk gains no model, and isn't edited except by a rename. It may keep dropped models that it already had.
 - Only a lead renames a setting across the book, and no quirk is then left with the old name. A rename changes no value, model or attachment, and doesn't retire a quirk or bring one back.
+- A name that was renamed away is remembered until a lead renames a setting to it, and meanwhile no quirk is added or edited to have it. Which spellings count as that name is only tested.
 - Only a lead drops a model, supports one again, retires a workaround, or deletes a model or a quirk. That each account has the right role is only tested.
 - A supported model or a workaround that's in use is never deleted.
 - A quirk is never deleted while any model has it.
@@ -61,8 +62,10 @@ So where a rule below speaks of what someone *saw*, it's proved of what their pa
 | The editor's warning | If the server answers, it names each other quirk that any of the settings goes against, on each of the models, unless a standing ruling there took that value into account | That it does answer, and warns of nothing else |
 | Ruling, replacing or withdrawing | It's only accepted from a lead, for a clash, and if each model has just the demands and the ruling that they saw. Each then has the new value and reason, or no ruling. No other ruling changes, and no quirk, model or attachment | That a fair request is accepted, and which models the lead is told of |
 | Renaming a setting | It's only accepted from a lead, for a different name, and if the quirks that have the setting are those that they saw. Each of those gets the new name, and no other quirk changes | That a fair request is accepted, and the history's entries |
-| A renamed setting's rulings | They move to the new name with their value, reason, author and time. If a model has a ruling under each name, one is lost: it keeps a standing one over a lapsed one, and otherwise the renamed setting's. No other setting's ruling moves or is lost | Which rulings lapse when two settings are joined |
-| Lapsing | After each save, a step lapses rulings. It only lapses one if what the model's quirks ask of its setting has changed | That it does lapse then, and the warnings of what would lapse |
+| A renamed setting's old name | It leads to the new name, as do the names that led to it, and the new name is free. No other old name changes | What a refusal says, and at which field |
+| Joining two settings | It's only accepted if the lead saw that it's a join with that setting. After any rename, the quirks ask just what they did of each standing ruling's setting, unless the lead saw that ruling as one that would lapse | That a fair request is accepted, and the dialog's lists of rulings and of models that would disagree |
+| A renamed setting's rulings | They move to the new name with their value, reason, author and time. If a model has a ruling under each name, one is lost: it keeps a standing one over a lapsed one, and otherwise the renamed setting's. No other setting's ruling moves or is lost | That a join does lapse the rulings that were shown |
+| Lapsing | After each save, a step lapses rulings. It only lapses one if what the model's quirks ask of its setting has changed | That it does lapse then, and the warnings and questions about what would lapse |
 | The planner | It gets every workaround that's in use, each with exactly the supported models that are attached to it. A plan frees one exactly when some model needs it and all such models are chosen. It calls one ready exactly when some model has it and no supported one does, and lists apart just those that no model has | That the page passes on the right models, what "Retire all" sends, the statuses, and the "frees 2" hints |
 | Retiring | It's accepted exactly when a lead asks, no supported model needs any of the quirks, and each is as they saw it. Just those are then retired | What the lead is told |
 | Dropping | It's accepted exactly when a lead asks and each model is as they saw it. Just those are then dropped | What the lead is told |
@@ -83,10 +86,11 @@ So where a rule below speaks of what someone *saw*, it's proved of what their pa
 - An attachment has its quirk and its model, and a ruling has its model.
 - The history has a new entry about each model and quirk that changed, or that gained or lost an attachment, or whose rulings changed. What the entry says is only tested.
 - A model isn't given another's name, and only a lead sets someone else's name.
+- Nobody joins by an invitation whose sender is disabled, or has a lower role than when they sent it.
 
-**Only tested:** accounts, that visitors and people who have left see nothing, and that engineers can't tell anyone's email address.
+**Only tested:** accounts, that an invitation ends for good when its sender is disabled or demoted, that visitors and people who have left see nothing, and that engineers can't tell anyone's email address.
 
-The tests include races between two people, lost replies and crashes. src/book.tests has three people take made-up steps from screens that go out of date, and compares the server with a plain model of the book after each. src/quirks.tests takes 11,110 short values from saving to the download, and some scenes start from src/old_book/, which earlier builds saved. test/large_book.py runs the built server on 500 models, 1,000 quirks and 20,000 attachments, where the slowest query took about a tenth of a second. It then adds 15,000 rulings of the greatest length, where the slowest query took a fifth of a second, and an edit that lapsed nearly all of them took under a second. Renaming a setting that all 1,000 quirks have took 1.3 seconds there, and one that's ruled on every model took a tenth of a second. Timed by hand in Chromium with no rulings, each main screen opened in under a second. The Clashes screen slows with the number of clashes, though, and took 27 seconds with about 12,000.
+The tests include races between two people, lost replies and crashes. src/book.tests has three people take made-up steps from screens that go out of date, and compares the server with a plain model of the book after each. src/invitations.tests does the like for invitations. src/quirks.tests takes 11,110 short values from saving to the download, and some scenes start from src/old_book/, which earlier builds saved. test/large_book.py runs the built server on 500 models, 1,000 quirks and 20,000 attachments, where the slowest query took about a tenth of a second. It then adds 15,000 rulings of the greatest length, where the slowest query took a fifth of a second, and an edit that lapsed nearly all of them took under a second. Renaming a setting that all 1,000 quirks have took 2 seconds there, and one that's ruled on every model took a tenth of a second. A join that lapsed 500 rulings took just over a second, and showing it first took a twentieth. Timed by hand in Chromium with no rulings, each main screen opened in under a second. The Clashes screen slows with the number of clashes, though, and took 27 seconds with about 12,000.
 
 ## Finding your way
 - src/ is the server. Start with state.stet, rules.stet and access.stet. meaning.stet defines the words that the claims use. No table is `Private`, since everyone who is signed in may read the whole book.

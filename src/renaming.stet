@@ -61,8 +61,7 @@ fn lapsed_by_joining(db: State, id: ModelId, one: Str, other: Str) -> List<Rulin
   if standing.is_empty() or joined_wishes(db, id, one, other).is_empty() { [] } else { standing }
 }
 
-// A setting, the quirks that the lead was shown as having it, in order, and any join they were
-// shown.
+// A setting as the lead was shown it: the quirks that have it, in order, and any join.
 pub data SharedSetting { name: SettingName, quirk_ids: List<QuirkId>, join: SeenJoin? = none }
 
 // The other setting, and the model and the number of each ruling that would lapse.
@@ -128,6 +127,7 @@ export mutation rename(
   proof demands_follow(old db, db, old_name, new_name)
 }
 
+// Whether just the quirks that had the old name have changed, and only by being renamed.
 spec fn are_renamed(was: State, now: State, old_name: Str, new_name: Str) -> Bool {
   every id: QuirkId {
     if meaning.has_name(was, id, old_name) {

@@ -151,8 +151,7 @@ pub type State {
   pub attachments: store.Table<(QuirkId, ModelId), Attachment, store.InMemory, AttachmentIndexes> =
     store.Table(),
   pub rulings: store.Table<(ModelId, Text), Ruling> = store.Table(),  // by `ruling_key`
-  // The names that were renamed away, by `spelling_key`. Each has the name that its setting has
-  // now.
+  // By the `spelling_key` of a name that was renamed away: what its setting was last renamed to.
   pub former_names: store.Table<Text, SettingName> = store.Table(),
   // numbered from 1
   pub history: store.Table<Int, Entry, store.InMemory, EntryIndexes> = store.Table(),
