@@ -67,7 +67,8 @@ pub view ClashWarning(id: QuirkId, quirk: Draft<QuirkDetails>, model_ids: List<M
   live latest = Server.clashes.if_saved(id, savable_settings(quirk), model_ids)
   live found = calls.keep_previous(@latest)
   live unsavable = unsavable_keys(quirk)
-  live expected = (@found.value else []).filter(clash => not @unsavable.has(spelling_key(clash.line.setting)))
+  live expected =
+    (@found.value else []).filter(clash => not @unsavable.has(spelling_key(clash.line.setting)))
 
   if not @expected.is_empty() {
     <p class="alert warning" role="status">
