@@ -4,16 +4,19 @@ import server/scenarios { TestClient, anonymous }
 import server/two_worlds
 import ../share/model { ModelDetails, ModelId }
 import ../share/quirk { QuirkDetails, QuirkId, QuirkRef }
-import ./account { joined, signed_in }
 import ./deleting { ModelDeletion }
+import ./helpers {
+  add_model, add_quirk, clash_now, comeback_now, invited, joined, model_now, setting_now,
+  settings_from, signed_in,
+}
 import ./main { play }
-import ./models { add_model }
-import ./people { invited }
-import ./quirks { NewQuirk, add_quirk, settings_from }
-import ./renaming { setting_now }
-import ./rulings { TickedClash, clash_now }
+import ./models
+import ./people
+import ./quirks { NewQuirk }
+import ./renaming
+import ./rulings { TickedClash }
 import ./sample
-import ./support { Comeback, comeback_now, model_now }
+import ./support { Comeback }
 import ./retiring
 
 // The team shares the book, so this mainly checks that each role is kept to its own routes, and

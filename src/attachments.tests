@@ -1,21 +1,9 @@
 import test_tabs { BrowserTab, css, role }
 import server/scenarios { TestClient, becomes_true, wait }
-import ./account { joined }
+import ./helpers { add_model, add_quirk, joined, link_between, pick }
 import ./main { play }
-import ./models { add_model }
-import ./quirks { add_quirk }
 
 with scenarios
-
-pub fn link_between(member: TestClient, quirk_id: QuirkId, model_id: ModelId) -> Link {
-  attached = member.send(Server.attachments.of_quirk(quirk_id))
-  attached.first_where(it => it.model.id == model_id)?.link else panic("it isn't attached")
-}
-
-pub fn pick(tab: BrowserTab, field: Str, option: Str) {
-  tab.type(field, option)
-  tab.click(role(:option, name: option))
-}
 
 test "attaching twice keeps the first, and a model that isn't there attaches nothing" {
   play(() => {

@@ -10,18 +10,20 @@ import ../share/sheet { Line }
 import ./attachments { ShownAttachment }
 import ./clashes
 import ./deleting { ModelDeletion }
+import ./helpers {
+  add_model, add_quirk, comeback_now, drop_now, invited, is_retired, retire_now, settings_from,
+}
 import ./history { ShownEntry }
 import ./lapsing { Lapse }
 import ./main { play }
-import ./models { ShownModel, add_model }
-import ./people { invited }
+import ./models { ShownModel }
 import ./plain_book { Action, Person, PlainBook, PlainLine, Refusal }
-import ./quirks { ShownQuirk, add_quirk, settings_from }
+import ./quirks { ShownQuirk }
 import ./renaming { SeenJoin, SharedSetting }
-import ./retiring { is_retired, retire_now }
+import ./retiring
 import ./rulings { TickedClash, TickedModel }
 import ./sheets
-import ./support { Comeback, comeback_now, drop_now }
+import ./support { Comeback }
 
 with scenarios
 

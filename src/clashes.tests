@@ -1,12 +1,12 @@
 import test_tabs { BrowserTab, css }
 import server/scenarios { TestClient, becomes_true, wait }
-import ./account { joined, signed_in }
-import ./attachments { pick }
+import ./attachments
+import ./helpers {
+  add_model, add_quirk, cards, drop_now, joined, open_cards, pick, rule_now, ruled_cards,
+  set_workaround, signed_in,
+}
 import ./main { play }
-import ./models { add_model }
-import ./quirks { add_quirk, set_workaround }
-import ./rulings { rule_now, with_clash }
-import ./support { drop_now }
+import ./rulings { with_clash }
 
 with scenarios
 
@@ -20,8 +20,6 @@ fn with_one_clash() -> TestClient {
   _ = add_quirk(ann, "Flicker", "buffer=5 hdr=on", on: [stick])
   ann
 }
-
-fn cards(tab: BrowserTab) -> List<Text> { tab.texts(css(".clash")) }
 
 test "a clash is listed once with both quirks and all of its models" with test_tabs {
   play(() => {
@@ -201,18 +199,6 @@ test "the overview shows the first few clashes, and links to them all" with test
 // ## Ruled clashes
 
 const sides = "buffer 10 Q-1 Crash 45 Q-2 Stall"
-
-pub fn open_cards(tab: BrowserTab) -> List<Text> { tab.texts(css(".clash:not(.ruled)")) }
-
-// Leaves out when each ruling was made.
-pub fn ruled_cards(tab: BrowserTab) -> List<Text> {
-  var texts = tab.texts(css(".clash.ruled"))
-  for when in tab.texts(css(".ruled time")) {
-    texts = texts.map(text => text.replace(", {when}", ""))
-  }
-
-  texts
-}
 
 // The overview's count and its cards, the menu's count, and the counts in the table of models.
 fn counts(tab: BrowserTab) -> (Text, Int, List<Text>, List<Text>) {

@@ -1,13 +1,9 @@
 // Scenes of the questions that are asked before something is dropped, retired or deleted.
 import test_tabs { css }
 import server/scenarios { TestClient, wait }
+import ./helpers { add_model, add_quirk, drop_now, invited, retire_now }
 import ./history
 import ./main { play }
-import ./models { add_model }
-import ./people { invited }
-import ./quirks { add_quirk }
-import ./retiring { retire_now }
-import ./support { drop_now }
 
 with scenarios
 

@@ -1,15 +1,15 @@
 import test_tabs { css }
 import server/scenarios { TestClient, wait }
-import ./account { joined }
-import ./attachments { pick }
+import ./attachments
+import ./helpers {
+  add_model, add_quirk, comeback_now, drop_now, invited, is_retired, joined, model_now, pick,
+  quirk_now, retire_now, set_workaround, set_year, sheet_text,
+}
 import ./history
 import ./main { play, play_on_old_book }
-import ./models { add_model, set_year }
-import ./people { invited }
-import ./quirks { add_quirk, set_workaround }
-import ./retiring { is_retired, quirk_now, retire_now }
-import ./sheets { sheet_text }
-import ./support { comeback_now, drop_now, model_now }
+import ./models
+import ./retiring
+import ./support
 
 with scenarios
 

@@ -3,13 +3,13 @@ import calls { Seen }
 import test_tabs { css }
 import server/scenarios { kill, start }
 import ./deleting
+import ./helpers {
+  add_quirk, downloaded, invited, line_now, quirk_now, rename_now, retire_now, set_workaround,
+}
 import ./main { play }
-import ./people { invited }
-import ./quirks { add_quirk, set_workaround }
-import ./renaming { dropout, rename_now, with_misspellings }
-import ./retiring { quirk_now, retire_now }
-import ./rulings { box, line_now, tv }
-import ./values { downloaded }
+import ./quirks
+import ./renaming { dropout, with_misspellings }
+import ./rulings { box, tv }
 
 with scenarios
 

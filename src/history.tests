@@ -1,15 +1,14 @@
 import calls { Seen }
 import test_tabs { css }
 import server/scenarios { wait }
+import ./helpers {
+  add_model, add_quirk, comeback_now, drop_now, invited, joined, link_between, retire_now,
+  set_workaround,
+}
 import ./history
-import ./account { joined }
-import ./attachments { link_between }
+import ./attachments
 import ./main { play }
-import ./models { add_model }
-import ./people { invited }
-import ./quirks { add_quirk, set_workaround }
-import ./retiring { retire_now }
-import ./support { comeback_now, drop_now }
+import ./support
 
 with scenarios
 

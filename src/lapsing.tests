@@ -4,16 +4,17 @@ import test_tabs { BrowserTab, css }
 import server/scenarios { TestClient, kill, start, wait }
 import ../share/model { ModelDetails }
 import ../share/quirk { QuirkDetails }
-import ./attachments { link_between, pick }
+import ./attachments
+import ./helpers {
+  add_quirk, clash_now, comeback_now, drop_now, line_now, link_between, pick, quirk_now, retire_now,
+  rule_now, ruling_history, set_workaround, withdraw_now,
+}
 import ./main { play }
 import ./models
-import ./quirks { add_quirk, set_workaround }
-import ./retiring { quirk_now, retire_now }
-import ./rulings {
-  box, buffers, clash_now, crash, line_now, rule_now, ruling_history, stall, stick, tv, with_clash,
-  withdraw_now,
-}
-import ./support { comeback_now, drop_now }
+import ./quirks
+import ./retiring
+import ./rulings { box, buffers, crash, stall, stick, tv, with_clash }
+import ./support
 
 with scenarios
 

@@ -3,12 +3,11 @@ import test_tabs { css }
 import server/scenarios
 import ../share/model { ModelDetails }
 import ../share/quirk { QuirkDetails, Setting }
-import ./account { signed_in }
+import ./helpers { add_described, add_quirk, clash_now, signed_in }
 import ./main { play }
 import ./models
 import ./people
-import ./quirks { add_described, add_quirk }
-import ./rulings { clash_now }
+import ./rulings
 
 with scenarios
 

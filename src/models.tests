@@ -2,20 +2,10 @@ import random { Rng }
 import test_tabs { css }
 import server/scenarios { TestClient, anonymous }
 import ../share/model { Year }
-import ./account { joined }
+import ./helpers { add_model, joined }
 import ./main { play }
 
 with scenarios
-
-pub fn add_model(member: TestClient, name: Str) -> ModelId {
-  member.send(Server.models.add(ModelDetails { maker: "Acme", name }))
-}
-
-// Edits something that a ModelRef doesn't show, so only its revision tells that it has changed.
-pub fn set_year(member: TestClient, id: ModelId, year: Year) {
-  was = member.send(Server.models.one(id)).details
-  _ = member.send(Server.models.update(id, Edit.of(was, ModelDetails { ..was, year })))
-}
 
 test "a new book has no models, and a visitor can't even learn that" {
   play(() => {

@@ -4,15 +4,12 @@ import test_tabs { BrowserTab, css, role }
 import server/scenarios { TestClient, becomes_true }
 import ../share/model { ModelId }
 import ../share/quirk { QuirkId }
-import ./account { joined }
-import ./attachments { pick }
+import ./attachments
 import ./deleting { ModelDeletion }
+import ./helpers {
+  add_model, add_quirk, drop_now, invited, is_retired, joined, model_now, pick, retire_now,
+}
 import ./main { play }
-import ./models { add_model }
-import ./people { invited }
-import ./quirks { add_quirk }
-import ./retiring { is_retired, retire_now }
-import ./support { drop_now, model_now }
 
 with scenarios
 

@@ -4,38 +4,13 @@ import test_tabs { BrowserTab, css, role }
 import server/scenarios { TestClient, kill, start, wait }
 import ../share/sheet
 import ../share/sheet_file
-import ./account { joined }
-import ./attachments { pick }
+import ./helpers {
+  add_described, add_model, add_quirk, joined, pick, set_workaround, settings_from,
+}
 import ./main { play }
-import ./models { add_model }
 import ./plain_book { fate_of, looks_typed }
 
 with scenarios
-
-// Reads settings such as "buffer=20 hdr=off".
-pub fn settings_from(text: Str) -> List<Setting> {
-  var settings = List<Setting>()
-  for word in text.words() {
-    (name, value) = word.cut('=')
-    settings.push(Setting { row: settings.size, name, value: value else panic("no value") })
-  }
-
-  settings
-}
-
-pub fn add_quirk(member: TestClient, title: Str, settings: Str, on: List<ModelId> = []) -> QuirkId {
-  add_described(member, QuirkDetails { title, settings: settings_from(settings) }, on: on)
-}
-
-pub fn add_described(member: TestClient, details: QuirkDetails, on: List<ModelId> = []) -> QuirkId {
-  member.send(Server.quirks.add(NewQuirk { details, model_ids: on }))
-}
-
-pub fn set_workaround(member: TestClient, id: QuirkId, settings: Str) {
-  was = member.send(Server.quirks.one(id)).details
-  now = QuirkDetails { ..was, settings: settings_from(settings) }
-  _ = member.send(Server.quirks.update(id, Edit.of(was, now)))
-}
 
 test "a workaround needs a setting, and can't have one twice or too many" {
   play(() => {

@@ -1,13 +1,11 @@
 // Scenes of a lead renaming a setting, from a quirk's screen.
 import test_tabs { BrowserTab, css }
 import server/scenarios { wait }
-import ./account { signed_in }
+import ./helpers { add_quirk, downloaded, line_now, rename_now, rule_now, signed_in, workarounds }
 import ./history
 import ./main { play }
-import ./quirks { add_quirk }
-import ./renaming { rename_now, with_misspellings, workarounds }
-import ./rulings { box, line_now, rule_now, stick, tv }
-import ./values { downloaded }
+import ./renaming { with_misspellings }
+import ./rulings { box, stick, tv }
 
 with scenarios
 

@@ -4,19 +4,18 @@ import tasks
 import server/scenarios { TestClient, kill, start, wait }
 import ../share/model { ModelId }
 import ../share/quirk { QuirkDetails }
-import ./account { joined, signed_in }
 import ./clashes
+import ./helpers {
+  add_model, add_quirk, clash_now, drop_now, file_of, history_of, invited, is_retired, joined,
+  line_now, previewed_now, rename_now, retire_now, rule_now, set_workaround, setting_now,
+  settings_from, sheet_text, signed_in, workarounds,
+}
 import ./history { Topic }
 import ./main { play, play_on_old_book }
-import ./models { add_model }
-import ./people { invited }
-import ./quirks { NewQuirk, add_quirk, set_workaround, settings_from }
-import ./retiring { is_retired, retire_now }
-import ./rulings {
-  box, clash_now, crash, file_of, line_now, rule_now, ruled_file, stall, stick, tv,
-}
-import ./sheets { sheet_text }
-import ./support { drop_now }
+import ./quirks { NewQuirk }
+import ./retiring
+import ./rulings { box, crash, ruled_file, stall, stick, tv }
+import ./sheets
 import ./attachments
 
 with scenarios
@@ -39,38 +38,6 @@ pub fn with_misspellings() -> (TestClient, TestClient) {
   (ann, lee)
 }
 
-pub fn setting_now(member: TestClient, name: Str) -> Seen<SharedSetting> {
-  shown = member.send(Server.renaming.quirks_with(name))
-  Seen.of(SharedSetting { name, quirk_ids: shown.map(quirk => quirk.id) })
-}
-
-// What the dialog would send, once the new name has been typed.
-fn previewed_now(member: TestClient, old_name: Str, new_name: Str) -> Seen<SharedSetting> {
-  shown = member.send(Server.renaming.preview(old_name, new_name))
-  join = SeenJoin { name: new_name, rulings: shown.lapsing.map(it => (it.model.id, it.number)) }
-  Seen.of(SharedSetting {
-    ..setting_now(member, old_name).value,
-    join: if shown.is_join { some(join) } else { none },
-  })
-}
-
-pub fn rename_now(member: TestClient, old_name: Str, new_name: Str) {
-  member.send(Server.renaming.rename(previewed_now(member, old_name, new_name), new_name))
-}
-
-// Every quirk's workaround, oldest first.
-pub fn workarounds(member: TestClient) -> List<Text> {
-  member.send(Server.quirks.list()).map(listed => {
-    listed.quirk.details.settings.map(it => Text("{it.name}={it.value}")).join(" ")
-  })
-}
-
-// The latest page of a history, oldest first.
-fn told(member: TestClient, topic: Topic) -> List<Text> {
-  entries = member.send(Server.history.page(topic, "")).entries.reversed()
-  entries.map(it => "{it.author} {it.event.deed.name} {it.event.details.join(", ")}")
-}
-
 test "a rename reaches every quirk, even a retired one, and leaves what can be retired alone" {
   play(() => {
     (ann, lee) = with_misspellings()
@@ -91,7 +58,7 @@ test "a misspelled setting joins the one that was meant, and doesn't come back" 
     expect setting_now(lee, "retyr").value.quirk_ids == [dropout]
     rename_now(lee, "retyr", "retry")
     expect sheet_text(ann, stick) == "retry=5"
-    expect told(ann, :quirk(dropout)).last() == "lee renamed retyr → retry"
+    expect history_of(ann, :quirk(dropout)).last() == "lee renamed retyr → retry"
     expect [tv, box].map(id => ann.send(Server.sheets.of_model(id))) == others
     expect set_workaround(ann, dropout, "retyr=5") fails e and e.message.contains("to retry.")
   })
@@ -104,7 +71,7 @@ test "a setting is respelled as often as its only quirk changes it back" {
       set_workaround(ann, dropout, "retyr=5")
       rename_now(lee, "retyr", "Retyr")
       expect sheet_text(ann, stick) == "Retyr=5"
-      expect told(ann, :quirk(dropout)).last() == "lee renamed retyr → Retyr"
+      expect history_of(ann, :quirk(dropout)).last() == "lee renamed retyr → Retyr"
     }
   })
 }
@@ -205,7 +172,7 @@ test "a ruling stands under the new spelling, in the name of the lead who made i
     expect file_of(ann, tv) == json.pretty(ruled_file.replace(`"buffer"`, `"maxBuffer"`))
     expect line_now(ann, box, setting: "maxBuffer").is_open()
     expect ann.send(Server.clashes.count_on_supported()) == 1
-    expect told(ann, :model(tv)).last() == "max renamed maxbuffer → maxBuffer"
+    expect history_of(ann, :model(tv)).last() == "max renamed maxbuffer → maxBuffer"
     expect add_quirk(ann, "Odd", "maxbuffer=1") fails e
       and e.message.starts_with("The book spells this maxBuffer.")
   })
@@ -216,16 +183,16 @@ test "a ruling keeps its time, and each history gains one entry, even after a re
     (ann, lee) = with_misspellings()
     touched: List<Topic> = [:quirk(crash), :quirk(stall), :quirk(hiss), :model(tv)]
     untouched: List<Topic> = [:quirk(dropout), :model(box), :model(relic)]
-    histories = (touched.map(it => told(ann, it)), untouched.map(it => told(ann, it)))
+    histories = (touched.map(it => history_of(ann, it)), untouched.map(it => history_of(ann, it)))
     ruling = line_now(ann, tv, setting: "maxbuffer").ruling
     wait(24h)
     rename_now(lee, "maxbuffer", "buffer.goal")
     for _ in 0..2 {
       line = line_now(ann, tv, setting: "buffer.goal")
       expect line.value == "20" and line.ruling == ruling
-      expect touched.map(it => told(ann, it))
+      expect touched.map(it => history_of(ann, it))
         == histories.0.map(older => older + ["lee renamed maxbuffer → buffer.goal"])
-      expect untouched.map(it => told(ann, it)) == histories.1
+      expect untouched.map(it => history_of(ann, it)) == histories.1
       expect ann.send(Server.quirks.setting_names()) == ["buffer.goal", "retry", "retyr"]
       kill()
       start([])
@@ -238,13 +205,13 @@ test "a lapsed ruling goes with its setting, and stays lapsed even if its demand
     (ann, lee) = with_misspellings()
     value = each("40", "45")
     for typed in ["40", value] { set_workaround(ann, stall, "maxbuffer={typed}") }
-    (ruling, older) = (line_now(ann, tv, setting: "maxbuffer").ruling, told(ann, :model(tv)))
+    (ruling, older) = (line_now(ann, tv, setting: "maxbuffer").ruling, history_of(ann, :model(tv)))
     name = each("buffer.goal", "maxBuffer")
     rename_now(lee, "maxbuffer", name)
     line = line_now(ann, tv, setting: name)
     expect line.is_open() and line.demands.map(it => it.value) == ["10", value]
     expect line.ruling == ruling and ruling?.value == "20" and ruling?.stands() == false
-    expect told(ann, :model(tv)) == older + ["lee renamed maxbuffer → {name}"]
+    expect history_of(ann, :model(tv)) == older + ["lee renamed maxbuffer → {name}"]
   })
 }
 
@@ -268,13 +235,13 @@ test "joining two settings lapses a ruling on either, but only on a model that h
     rule_now(lee, [box], "30", setting: "maxbuffer")
     _ = add_quirk(ann, "Stutter", "goal=20", on: [tv])
     (old_name, new_name) = each(("maxbuffer", "goal"), ("goal", "maxbuffer"))
-    since = told(ann, :model(tv)).size
+    since = history_of(ann, :model(tv)).size
     rename_now(lee, old_name, new_name)
     line = line_now(ann, tv, setting: new_name)
     expect line.is_open() and line.demands.size == 3 and line.ruling?.value == "20"
     expect line_now(ann, box, setting: new_name).value == "30"
     moved: List<Text> = if new_name == "goal" { ["lee renamed maxbuffer → goal"] } else { [] }
-    expect told(ann, :model(tv))[since..]
+    expect history_of(ann, :model(tv))[since..]
       == moved + ["lee lapsed {new_name} = 20, Reason: Soak test passed"]
   })
 }
@@ -322,7 +289,7 @@ test "if a rename races with a quirk that has the new name, it makes no join" {
         ann.post_call(adding)
       })
 
-      lapses = told(ann, :model(tv)).filter(entry => entry.contains("lapsed"))
+      lapses = history_of(ann, :model(tv)).filter(entry => entry.contains("lapsed"))
       expect replies[1].status() == 200 and lapses.all(entry => entry.starts_with("ann "))
       expect lapses.is_empty() == (replies[0].status() != 200)
     })
@@ -358,7 +325,7 @@ test "of a model's two rulings, one that stood is kept, and otherwise the rename
       "lee lapsed b = 8, Reason: Soak test passed",
     ]
 
-    expect told(ann, :model(stick)).reversed()[..=lapses].reversed() == entries[..=lapses]
+    expect history_of(ann, :model(stick)).reversed()[..=lapses].reversed() == entries[..=lapses]
     if not (does_old_stand or does_new_stand) {
       for value in 1..=2 { _ = add_quirk(ann, "Odd", "b={value}", on: [stick]) }
     }

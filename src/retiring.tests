@@ -1,25 +1,16 @@
 import tasks
 import test_tabs { css }
 import server/scenarios { TestClient, becomes_true, kill, start, wait }
-import ./account { joined }
+import ./helpers {
+  add_model, add_quirk, comeback_now, drop_now, invited, is_retired, joined, model_now, quirk_now,
+  retire_now, set_workaround,
+}
 import ./main { play }
-import ./models { add_model }
-import ./people { invited }
-import ./quirks { add_quirk, set_workaround }
-import ./support { comeback_now, drop_now, model_now }
+import ./quirks
+import ./support
 import ./attachments
 
 with scenarios
-
-pub fn quirk_now(member: TestClient, id: QuirkId) -> QuirkRef {
-  member.send(Server.quirks.one(id)).reference
-}
-
-pub fn is_retired(member: TestClient, id: QuirkId) -> Bool { quirk_now(member, id).is_retired }
-
-pub fn retire_now(member: TestClient, id: QuirkId) {
-  member.send(Server.retiring.retire(Seen.of([quirk_now(member, id)])))
-}
 
 test "only a lead retires a workaround, and only once its last model is dropped" {
   play(() => {

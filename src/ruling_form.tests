@@ -1,14 +1,12 @@
 // Scenes of a lead ruling, from a sheet and from the Clashes screen.
 import test_tabs { BrowserTab, css, role }
 import server/scenarios { becomes_true, wait }
-import ./account { signed_in }
-import ./clashes { open_cards, ruled_cards }
+import ./helpers {
+  add_quirk, drop_now, invited, line_now, open_cards, retire_now, rule_now, ruled_cards,
+  ruling_history, set_workaround, signed_in,
+}
 import ./main { play, play_on_old_book }
-import ./people { invited }
-import ./quirks { add_quirk, set_workaround }
-import ./retiring { retire_now }
-import ./rulings { box, buffers, line_now, rule_now, ruling_history, stall, tv, with_clash }
-import ./support { drop_now }
+import ./rulings { box, buffers, stall, tv, with_clash }
 
 with scenarios
 

@@ -3,17 +3,14 @@ import tasks
 import test_tabs
 import server/scenarios { TestClient }
 import ../share/quirk { QuirkId }
-import ../share/sheet { Line }
-import ../share/sheet_file
-import ./account { joined, signed_in }
 import ./deleting { ModelDeletion }
+import ./helpers {
+  add_model, add_quirk, clash_now, drop_now, file_of, invited, joined, line_now, model_now,
+  rule_now, ruling_history, set_workaround, sheet_text, signed_in, withdraw_now,
+}
 import ./history
 import ./main { play }
-import ./models { add_model }
-import ./people { invited }
-import ./quirks { add_quirk, set_workaround }
-import ./sheets { sheet_text }
-import ./support { drop_now, model_now }
+import ./sheets
 
 with scenarios
 
@@ -32,44 +29,9 @@ pub fn with_clash() -> (TestClient, TestClient) {
   (ann, lee)
 }
 
-pub fn line_now(member: TestClient, id: ModelId, setting: Str = "buffer") -> Line {
-  lines = member.send(Server.sheets.of_model(id))
-  lines.first_where(line => line.setting == setting) else panic("it isn't on the sheet")
-}
-
-pub fn clash_now(member: TestClient, ids: [ModelId], setting: Str = "buffer") -> Seen<TickedClash> {
-  Seen.of(TickedClash {
-    setting,
-    wishes: line_now(member, ids[0], setting: setting).demands.map(demand => demand.wish()),
-    models: ids.map(id => TickedModel {
-      id,
-      name: model_now(member, id).name,
-      ruling: line_now(member, id, setting: setting).ruling?.reference,
-    }),
-  })
-}
-
-pub fn rule_now(member: TestClient, ids: [ModelId], value: Str, setting: Str = "buffer") {
-  member.send(
-    Server.rulings.rule(clash_now(member, ids, setting: setting), value, "Soak test passed")
-  )
-}
-
-pub fn withdraw_now(member: TestClient, ids: [ModelId]) {
-  member.send(Server.rulings.withdraw(clash_now(member, ids)))
-}
-
 // The buffer on the TV, the box and the stick, where ? is an open clash.
 pub fn buffers(member: TestClient) -> Text {
   [tv, box, stick].map(id => line_now(member, id).value else "?").join(" ")
-}
-
-// What the model's history says of rulings, oldest first.
-pub fn ruling_history(member: TestClient, id: ModelId) -> List<Text> {
-  entries = member.send(Server.history.page(:model(id), "")).entries.reversed()
-  entries.filter(it => it.event.deed is :ruled | :replaced | :withdrew | :lapsed).map(it => {
-    "{it.author} {it.event.deed.name} {it.event.details.join(", ")}"
-  })
 }
 
 test "a ruling gives one model a value for one setting, and its line keeps every quirk" {
@@ -199,10 +161,6 @@ test "a model is deleted with its rulings, but not by a lead who hasn't seen the
 }
 
 // ## Downloads
-
-pub fn file_of(member: TestClient, id: ModelId) -> Text {
-  sheet_file.to_json(model_now(member, id).name, member.send(Server.sheets.of_model(id)))
-}
 
 pub const ruled_file = `{"model": "Acme TV", "settings": {"buffer": 20, "retry": 3}, "clashes": {},`
   + `"rulings": {"buffer": {"value": 20, "reason": "Soak test passed", "by": "lee",`

@@ -1,10 +1,7 @@
 import test_tabs { css }
 import server/scenarios
-import ./account { joined }
+import ./helpers { add_model, add_quirk, invited, joined }
 import ./main { play }
-import ./models { add_model }
-import ./people { invited }
-import ./quirks { add_quirk }
 
 with scenarios
 

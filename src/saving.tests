@@ -2,11 +2,10 @@
 import test_tabs { BrowserTab, css }
 import server/scenarios { TestClient, wait }
 import ./attachments
+import ./helpers { add_quirk, downloaded, line_now, rule_now, set_workaround, workarounds }
 import ./main { play }
-import ./quirks { add_quirk, set_workaround }
-import ./renaming { with_misspellings, workarounds }
-import ./rulings { line_now, rule_now, stall, stick, tv }
-import ./values { downloaded }
+import ./renaming { with_misspellings }
+import ./rulings { stall, stick, tv }
 import ./models
 import ./sheets
 

@@ -2,19 +2,13 @@ import json
 import test_tabs { css }
 import server/scenarios { TestClient, becomes_true, wait }
 import ../share/quirk { QuirkDetails, Setting }
-import ./account { joined }
+import ./helpers {
+  add_described, add_model, add_quirk, joined, rule_now, set_workaround, sheet_text,
+}
 import ./main { play }
-import ./models { add_model }
-import ./quirks { add_described, add_quirk, set_workaround }
-import ./rulings { rule_now, with_clash }
+import ./rulings { with_clash }
 
 with scenarios
-
-// A model's sheet, as in "buffer=? hdr=off", where ? is a clash.
-pub fn sheet_text(member: TestClient, id: ModelId) -> Text {
-  lines = member.send(Server.sheets.of_model(id))
-  lines.map(line => "{line.setting}={line.value else "?"}").join(" ")
-}
 
 test "saving either quirk again doesn't settle a clash, but agreeing does" {
   play(() => {

@@ -1,27 +1,11 @@
 import server/scenarios { TestClient }
-import ./account { joined }
+import ./helpers {
+  add_model, add_quirk, comeback_now, drop_now, invited, is_retired, joined, model_now, retire_now,
+  set_year, sheet_text,
+}
 import ./main { play }
-import ./models { add_model, set_year }
-import ./people { invited }
-import ./quirks { add_quirk }
-import ./retiring { retire_now, is_retired }
-import ./sheets { sheet_text }
-import ./attachments
 
 with scenarios
-
-pub fn model_now(member: TestClient, id: ModelId) -> ModelRef {
-  member.send(Server.models.one(id)).reference
-}
-
-pub fn drop_now(member: TestClient, id: ModelId) {
-  member.send(Server.support.drop(Seen.of([model_now(member, id)])))
-}
-
-pub fn comeback_now(member: TestClient, id: ModelId) -> Seen<Comeback> {
-  attached = member.send(Server.attachments.of_model(id)).map(it => it.quirk)
-  Seen.of(Comeback { model: model_now(member, id), retired: attached.filter(it => it.is_retired) })
-}
 
 test "only a lead drops a model or supports it again" {
   play(() => {

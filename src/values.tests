@@ -1,23 +1,13 @@
 // What becomes of a value between the editor and the download.
-import json
 import test_tabs { BrowserTab, css }
 import server/scenarios
 import ../share/model { ModelId }
-import ./account { joined }
-import ./attachments { pick }
+import ./helpers { add_model, add_quirk, downloaded, joined, pick, set_workaround }
 import ./history
 import ./main { play, play_on_old_book }
-import ./models { add_model }
-import ./quirks { add_quirk, set_workaround }
+import ./quirks
 
 with scenarios
-
-// Downloads the sheet that's on the screen, and returns one part of the file without its spaces.
-pub fn downloaded(tab: BrowserTab, part: Str) -> Text {
-  tab.click("Download")
-  file = json.parse((tab.downloads().last() else panic("nothing came")).text())
-  file.at(part).json().utf8_lossy().words().list().join("")
-}
 
 const refusals: List<(Text, Text)> = [
   ("False", `Write false for a Boolean, or "False" for text.`),
