@@ -1,39 +1,28 @@
 import test_tabs { BrowserTab, css }
 import server/scenarios { TestClient, becomes_true, wait }
 import ./attachments
+import ./fixtures { sides, with_flicker_apart, with_open_clash }
 import ./helpers {
   add_model, add_quirk, cards, drop_now, joined, open_cards, pick, rule_now, ruled_cards,
   set_workaround, signed_in,
 }
 import ./main { play }
-import ./rulings { with_clash }
 
 with scenarios
 
-// Stall and Crash clash on the TV and the box. Flicker wants another buffer too, but is alone on
-// the stick.
-fn with_one_clash() -> TestClient {
-  ann = joined("ann")
-  (tv, box, stick) = (add_model(ann, "TV"), add_model(ann, "Box"), add_model(ann, "Stick"))
-  _ = add_quirk(ann, "Stall", "buffer=45", on: [tv, box])
-  _ = add_quirk(ann, "Crash", "buffer=10 hdr=off", on: [tv, box])
-  _ = add_quirk(ann, "Flicker", "buffer=5 hdr=on", on: [stick])
-  ann
-}
-
 test "a clash is listed once with both quirks and all of its models" with test_tabs {
   play(() => {
-    ann = with_one_clash()
+    ann = with_flicker_apart()
     tab = ann.open_tab("/clashes")
-    expect cards(tab) == ["buffer 45 Q-1 Stall 10 Q-2 Crash On Acme Box, Acme TV"]
+    expect cards(tab) == ["buffer 45 Q-1 Lag 10 Q-2 Freeze On Acme Box, Acme TV"]
     expect tab.texts(css("nav .badge")) == ["1"]
 
     ann.send(Server.attachments.add([QuirkId(3)], [ModelId(1)]))
     expect becomes_true(15s, () => tab.texts(css("nav .badge")) == ["3"])
     expect cards(tab) == [
-      "buffer 45 Q-1 Stall 10 Q-2 Crash On Acme Box",
-      "buffer 45 Q-1 Stall 10 Q-2 Crash 5 Q-3 Flicker On Acme TV",
-      "hdr off Q-2 Crash on Q-3 Flicker On Acme TV",
+      "buffer 45 Q-1 Lag 10 Q-2 Freeze On Acme Box",
+      "buffer 45 Q-1 Lag 10 Q-2 Freeze 5 Q-3 Flicker On Acme TV",
+      "hdr off Q-2 Freeze on Q-3 Flicker On Acme TV",
     ]
   })
 }
@@ -57,19 +46,19 @@ test "two pairs of quirks that clash over one setting are both listed" with test
 
 test "a quirk's screen shows only the clashes that it's in" with test_tabs {
   play(() => {
-    ann = with_one_clash()
+    ann = with_flicker_apart()
     _ = add_quirk(ann, "Bystander", "captions=on", on: [ModelId(1)])
     expect cards(ann.open_tab("/quirks/2"))
-      == ["buffer 45 Q-1 Stall 10 This quirk On Acme Box, Acme TV"]
+      == ["buffer 45 Q-1 Lag 10 This quirk On Acme Box, Acme TV"]
     expect cards(ann.open_tab("/quirks/4")).is_empty()
   })
 }
 
 test "the editor shows a clash going away as the value is typed" with test_tabs {
   play(() => {
-    ann = with_one_clash()
+    ann = with_flicker_apart()
     tab = ann.open_tab("/quirks/2/edit")
-    expect cards(tab) == ["buffer 10 This quirk 45 Q-1 Stall On Acme Box, Acme TV"]
+    expect cards(tab) == ["buffer 10 This quirk 45 Q-1 Lag On Acme Box, Acme TV"]
     tab.type("Value 1", "45 ")
     wait(1s)
     expect cards(tab).is_empty()
@@ -81,7 +70,7 @@ test "the editor shows a clash going away as the value is typed" with test_tabs 
 
 test "a new quirk is warned of a clash, and can still be saved" with test_tabs {
   play(() => {
-    tab = with_one_clash().open_tab("/quirks/new")
+    tab = with_flicker_apart().open_tab("/quirks/new")
     tab.type("Title", "Dim")
     tab.type("Setting 1", "hdr")
     tab.type("Value 1", "off")
@@ -96,7 +85,7 @@ test "a new quirk is warned of a clash, and can still be saved" with test_tabs {
 
 test "the editor warns of a clash in any of a workaround's settings" with test_tabs {
   play(() => {
-    ann = with_one_clash()
+    ann = with_flicker_apart()
     _ = add_quirk(ann, "Dim", "captions=on buffer=5 hdr=on", on: [ModelId(3)])
     tab = ann.open_tab("/quirks/4/edit")
     expect cards(tab).is_empty()
@@ -112,7 +101,7 @@ test "the editor warns of a clash in any of a workaround's settings" with test_t
 
 test "a setting that's typed twice isn't shown as a clash that can be saved" with test_tabs {
   play(() => {
-    tab = with_one_clash().open_tab("/quirks/3/edit")
+    tab = with_flicker_apart().open_tab("/quirks/3/edit")
     tab.type("Setting 2", "buffer")
     wait(1s)
     expect cards(tab).is_empty()
@@ -123,22 +112,22 @@ test "a setting that's typed twice isn't shown as a clash that can be saved" wit
 
 test "a value that will be refused isn't shown as a clash that can be saved" with test_tabs {
   play(() => {
-    tab = with_one_clash().open_tab("/quirks/2/edit")
+    tab = with_flicker_apart().open_tab("/quirks/2/edit")
     tab.type("Value 1", "45.0 ")
     wait(1s)
     expect cards(tab).is_empty()
     tab.type("Value 1", `"45.0" `)
     wait(1s)
-    expect cards(tab) == [`buffer "45.0" This quirk 45 Q-1 Stall On Acme Box, Acme TV`]
+    expect cards(tab) == [`buffer "45.0" This quirk 45 Q-1 Lag On Acme Box, Acme TV`]
   })
 }
 
 test "the editor warns of a clash on a dropped model too" with test_tabs {
   play(() => {
-    ann = with_one_clash()
+    ann = with_flicker_apart()
     drop_now(signed_in("admin"), ModelId(1))
     expect cards(ann.open_tab("/quirks/2/edit"))
-      == ["buffer 10 This quirk 45 Q-1 Stall On Acme Box, Acme TV (dropped)"]
+      == ["buffer 10 This quirk 45 Q-1 Lag On Acme Box, Acme TV (dropped)"]
   })
 }
 
@@ -171,10 +160,10 @@ test "a long list of models is folded, and opens in full" with test_tabs {
 
 test "a clash is counted until the last of its models is dropped" with test_tabs {
   play(() => {
-    (tab, lead) = (with_one_clash().open_tab("/"), signed_in("admin"))
+    (tab, lead) = (with_flicker_apart().open_tab("/"), signed_in("admin"))
     drop_now(lead, ModelId(1))
     tab.reload()
-    expect cards(tab) == ["buffer 45 Q-1 Stall 10 Q-2 Crash On Acme Box, Acme TV (dropped)"]
+    expect cards(tab) == ["buffer 45 Q-1 Lag 10 Q-2 Freeze On Acme Box, Acme TV (dropped)"]
     expect tab.texts(css(".stats dd"))[2] == "1" and tab.texts(css("nav .badge")) == ["1"]
     drop_now(lead, ModelId(2))
     tab.reload()
@@ -198,8 +187,6 @@ test "the overview shows the first few clashes, and links to them all" with test
 
 // ## Ruled clashes
 
-const sides = "buffer 10 Q-1 Crash 45 Q-2 Stall"
-
 // The overview's count and its cards, the menu's count, and the counts in the table of models.
 fn counts(tab: BrowserTab) -> (Text, Int, List<Text>, List<Text>) {
   tab.visit("/")
@@ -212,8 +199,8 @@ fn counts(tab: BrowserTab) -> (Text, Int, List<Text>, List<Text>) {
 test "a ruled clash is listed apart, with each model's value, and isn't counted" with test_tabs {
   set_time_limit(2m)
   play(() => {
-    (ann, lee) = with_clash()
-    rule_now(lee, [rulings.tv], "20")
+    (ann, lee) = with_open_clash()
+    rule_now(lee, [fixtures.tv], "20")
     tab = ann.open_tab("/clashes")
     on_tv = "20 Ruled Soak test passed By lee On Acme TV"
     expect open_cards(tab) == ["{sides} On Acme Box"] and ruled_cards(tab) == ["{sides} {on_tv}"]
@@ -222,7 +209,7 @@ test "a ruled clash is listed apart, with each model's value, and isn't counted"
     expect ruled_cards(tab) == ["buffer 10 Q-1 Crash 45 This quirk {on_tv}"]
     expect counts(tab) == ("1", 1, ["1"], ["1"])
 
-    rule_now(lee, [rulings.box], `"1.10"`)
+    rule_now(lee, [fixtures.box], `"1.10"`)
     expect counts(tab) == ("0", 0, [], [])
     tab.visit("/clashes")
     expect ruled_cards(tab)
@@ -236,13 +223,13 @@ test "a clash isn't counted while it's open only on a dropped model, or twice on
     with test_tabs {
   set_time_limit(2m)
   play(() => {
-    (ann, lee) = with_clash()
-    rule_now(lee, [rulings.tv], "20")
-    drop_now(lee, rulings.box)
+    (ann, lee) = with_open_clash()
+    rule_now(lee, [fixtures.tv], "20")
+    drop_now(lee, fixtures.box)
     tab = ann.open_tab("/clashes")
     expect tab.texts(css("h2")) == ["Open only on dropped models", "Ruled clashes"]
     expect counts(tab) == ("0", 0, [], ["1"])
-    set_workaround(ann, rulings.stall, "buffer=40")
+    set_workaround(ann, fixtures.stall, "buffer=40")
     expect counts(tab) == ("1", 1, ["1"], ["1", "1"])
   })
 }

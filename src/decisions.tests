@@ -9,7 +9,7 @@ with scenarios
 
 // Returns a lead. The TV and the box are supported, and the relic has been dropped. Q-1 is needed,
 // Q-2 and Q-3 are ready to retire, and Q-4 and Q-5 have been retired.
-fn with_book() -> TestClient {
+fn with_things_to_decide() -> TestClient {
   (lee, _) = invited("lee", :lead)
   (tv, _, relic) = (add_model(lee, "TV"), add_model(lee, "Box"), add_model(lee, "Relic"))
   drop_now(lee, relic)
@@ -35,7 +35,7 @@ table Question | path: Str          | button: Str            | wording: Str {
 test "each question names all that it's about, and Cancel changes nothing" with test_tabs {
   set_time_limit(2m)
   play(() => {
-    lee = with_book()
+    lee = with_things_to_decide()
     (tab, changes) = (lee.open_tab("/"), count_changes(lee))
     for question in Question.all {
       tab.visit(question.path)
@@ -50,7 +50,7 @@ test "each question names all that it's about, and Cancel changes nothing" with 
 
 test "a quirk isn't offered for retiring while any of its models is supported" with test_tabs {
   play(() => {
-    tab = with_book().open_tab("/quirks/1")
+    tab = with_things_to_decide().open_tab("/quirks/1")
     expect tab.texts(css(".attached a")) == ["Acme Relic (dropped)", "Acme TV"]
     expect tab.is_visible("Needed") and not tab.is_visible("Retire this workaround")
   })

@@ -1,12 +1,13 @@
 import test_tabs { css }
 import server/scenarios { TestClient, wait }
 import ./attachments
+import ./fixtures { play_on_old_book }
 import ./helpers {
   add_model, add_quirk, comeback_now, drop_now, invited, is_retired, joined, model_now, pick,
   quirk_now, retire_now, set_workaround, set_year, sheet_text,
 }
 import ./history
-import ./main { play, play_on_old_book }
+import ./main { play }
 import ./models
 import ./retiring
 import ./support

@@ -3,13 +3,12 @@ import calls { Seen }
 import test_tabs { css }
 import server/scenarios { kill, start }
 import ./deleting
+import ./fixtures { box, dropout, tv, with_ruled_maxbuffer }
 import ./helpers {
   add_quirk, downloaded, invited, line_now, quirk_now, rename_now, retire_now, set_workaround,
 }
 import ./main { play }
 import ./quirks
-import ./renaming { dropout, with_misspellings }
-import ./rulings { box, tv }
 
 with scenarios
 
@@ -19,7 +18,7 @@ fn renamed(name: Str, today: Str) -> Text {
 
 test "a name that's renamed while a quirk is being typed is refused at its field" with test_tabs {
   play(() => {
-    (ann, lee) = with_misspellings()
+    (ann, lee) = with_ruled_maxbuffer()
     tab = ann.open_tab("/quirks/new?model=2")
     for (field, text) in [("Title", "Late"), ("Setting 1", "retry"), ("Value 1", "9")] {
       tab.type(field, text)
@@ -43,7 +42,7 @@ test "a name that's renamed while a quirk is being typed is refused at its field
 
 test "a refusal gives the name after later renames, and renaming back frees a name" with test_tabs {
   play(() => {
-    (ann, lee) = with_misspellings()
+    (ann, lee) = with_ruled_maxbuffer()
     rename_now(lee, "maxbuffer", "goal")
     rename_now(lee, "goal", "buffer.goal")
     kill()
@@ -69,7 +68,7 @@ test "a refusal gives the name after later renames, and renaming back frees a na
 
 test "a name that another setting takes is freed, and older names still lead to their own" {
   play(() => {
-    (ann, lee) = with_misspellings()
+    (ann, lee) = with_ruled_maxbuffer()
     for (old_name, new_name) in [("maxbuffer", "goal"), ("goal", "target"), ("retyr", "Goal")] {
       rename_now(lee, old_name, new_name)
     }
@@ -83,7 +82,7 @@ test "a name that another setting takes is freed, and older names still lead to 
 
 test "a refusal follows a setting that its only quirk has respelled" {
   play(() => {
-    (ann, lee) = with_misspellings()
+    (ann, lee) = with_ruled_maxbuffer()
     rename_now(lee, "retyr", "tries")
     set_workaround(ann, dropout, "Tries=5")
     expect add_quirk(ann, "Late", "retyr=1") fails e and e.message == renamed("retyr", "Tries")

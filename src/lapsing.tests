@@ -5,6 +5,7 @@ import server/scenarios { TestClient, kill, start, wait }
 import ../share/model { ModelDetails }
 import ../share/quirk { QuirkDetails }
 import ./attachments
+import ./fixtures { box, buffers, crash, stall, stick, tv, with_open_clash }
 import ./helpers {
   add_quirk, clash_now, comeback_now, drop_now, line_now, link_between, pick, quirk_now, retire_now,
   rule_now, ruling_history, set_workaround, withdraw_now,
@@ -13,7 +14,7 @@ import ./main { play }
 import ./models
 import ./quirks
 import ./retiring
-import ./rulings { box, buffers, crash, stall, stick, tv, with_clash }
+import ./rulings
 import ./support
 
 with scenarios
@@ -29,7 +30,7 @@ fn take_off(member: TestClient, quirk_id: QuirkId, model_id: ModelId) {
 
 test "an edited value lapses a ruling once, in the editor's name, and undoing it doesn't help" {
   play(() => {
-    (ann, lee) = with_clash()
+    (ann, lee) = with_open_clash()
     rule_now(lee, [tv, box], "20")
     for workaround in ["buffer=40", "buffer=45"] {
       set_workaround(ann, stall, workaround)
@@ -54,7 +55,7 @@ test "an edited value lapses a ruling once, in the editor's name, and undoing it
 
 test "a ruling stands through every other change, until a quirk joins, even one that agrees" {
   play(() => {
-    (ann, lee) = with_clash()
+    (ann, lee) = with_open_clash()
     rule_now(lee, [tv, box], "20")
     quirk = ann.send(Server.quirks.one(crash)).details
     _ = ann.send(Server.quirks.update(crash, Edit.of(quirk, QuirkDetails {
@@ -84,7 +85,7 @@ test "a ruling stands through every other change, until a quirk joins, even one 
 
 test "a quirk that's taken off and attached again leaves the clash open" {
   play(() => {
-    (ann, lee) = with_clash()
+    (ann, lee) = with_open_clash()
     rule_now(lee, [tv, box], "20")
     withdrawing = Server.rulings.withdraw(clash_now(lee, [tv]))
     take_off(ann, stall, tv)
@@ -97,7 +98,7 @@ test "a quirk that's taken off and attached again leaves the clash open" {
 
 test "an overruled quirk is still needed, and retiring it or bringing it back lapses a ruling" {
   play(() => {
-    (ann, lee) = with_clash()
+    (ann, lee) = with_open_clash()
     _ = add_quirk(ann, "Stutter", "buffer=5", on: [box])
     for id in [tv, box] { rule_now(lee, [id], "10") }
     drop_now(lee, stick)
@@ -115,7 +116,7 @@ test "an overruled quirk is still needed, and retiring it or bringing it back la
 
 test "a lapsed ruling is still shown once its setting is spelled another way" {
   play(() => {
-    (ann, lee) = with_clash()
+    (ann, lee) = with_open_clash()
     rule_now(lee, [tv], "20")
     set_workaround(ann, stall, "other=45")
     set_workaround(ann, crash, "Buffer=10")
@@ -126,7 +127,7 @@ test "a lapsed ruling is still shown once its setting is spelled another way" {
 
 test "if a ruling races with an edit, it's refused or it lapses" {
   play(() => {
-    (ann, lee) = with_clash()
+    (ann, lee) = with_open_clash()
     ruling = Server.rulings.rule(clash_now(lee, [tv]), "20", "Mine")
     attaching = Server.attachments.add([add_quirk(ann, "Stutter", "buffer=20")], [tv])
     simulate(only: [], () => {
@@ -155,7 +156,7 @@ fn retype(tab: BrowserTab, field: Str, text: Str) {
 test "the editor warns of just the edits that lapse a ruling, and they can be saved"
     with test_tabs {
   play(() => {
-    (ann, lee) = with_clash()
+    (ann, lee) = with_open_clash()
     rule_now(lee, [tv, box], "20")
     tab = ann.open_tab("/quirks/1/edit")
     for (field, text) in [
@@ -187,7 +188,7 @@ test "the editor warns of just the edits that lapse a ruling, and they can be sa
 
 test "the editor warns of a clash only on the models where it would be open" with test_tabs {
   play(() => {
-    (ann, lee) = with_clash()
+    (ann, lee) = with_open_clash()
     rule_now(lee, [tv], "20")
     expect ann.open_tab("/quirks/2/edit").texts(css(".clash footer")) == ["On Acme Box"]
   })
@@ -195,7 +196,7 @@ test "the editor warns of a clash only on the models where it would be open" wit
 
 test "a save that overtakes the editor's warning asks first" with test_tabs {
   play(() => {
-    (ann, lee) = with_clash()
+    (ann, lee) = with_open_clash()
     rule_now(lee, [tv], "20")
     tab = ann.open_tab("/quirks/2/edit")
     tab.set_network(:offline)
@@ -213,7 +214,7 @@ test "a save that overtakes the editor's warning asks first" with test_tabs {
 
 test "a new quirk is warned of the rulings that it would lapse" with test_tabs {
   play(() => {
-    (ann, lee) = with_clash()
+    (ann, lee) = with_open_clash()
     rule_now(lee, [tv, box], "20")
     tab = ann.open_tab("/quirks/new?model=1")
     for (field, text) in [("Title", "Stutter"), ("Setting 1", "buffer"), ("Value 1", "20")] {
@@ -232,7 +233,7 @@ test "attaching a quirk from either end asks first, but only if a ruling would l
     with test_tabs {
   set_time_limit(2m)
   play(() => {
-    (ann, lee) = with_clash()
+    (ann, lee) = with_open_clash()
     rule_now(lee, [tv, box], "20")
     _ = (add_quirk(ann, "Flicker", "hdr=false"), add_quirk(ann, "Stutter", "buffer=20"))
     tab = ann.open_tab("/models/1")
@@ -257,7 +258,7 @@ test "attaching a quirk from either end asks first, but only if a ruling would l
 test "taking a quirk off names each standing ruling that it's in, on that model alone"
     with test_tabs {
   play(() => {
-    (ann, lee) = with_clash()
+    (ann, lee) = with_open_clash()
     _ = add_quirk(ann, "Stutter", "retry=5", on: [tv])
     rule_now(lee, [tv, box], "20")
     rule_now(lee, [tv], "4", setting: "retry")

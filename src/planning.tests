@@ -14,7 +14,7 @@ import ./main { play }
 with scenarios
 
 // Returns a lead. The TV, the box and the stick are supported, and the relic has been dropped.
-fn with_book() -> TestClient {
+fn with_models_to_drop() -> TestClient {
   (lee, _) = invited("lee", :lead)
   (tv, box, stick) = (add_model(lee, "TV"), add_model(lee, "Box"), add_model(lee, "Stick"))
   relic = add_model(lee, "Relic")
@@ -32,7 +32,7 @@ fn rows(tab: BrowserTab, list: Str) -> List<Text> { tab.texts(css("{list} li > d
 
 test "ticking models shows what they'd free, and changes nothing" with test_tabs {
   play(() => {
-    lee = with_book()
+    lee = with_models_to_drop()
     tab = lee.open_tab("/retire")
     expect figures(tab) == ["1", "0", "3"] and rows(tab, ".ready") == ["Q-4 Hiss"]
     expect tab.texts(css(".chooser li")) == ["Acme Box", "Acme Stick", "Acme TV frees 1"]
@@ -56,7 +56,7 @@ test "ticking models shows what they'd free, and changes nothing" with test_tabs
 
 test "a model stays chosen while a search hides it" with test_tabs {
   play(() => {
-    tab = with_book().open_tab("/retire?drop=1")
+    tab = with_models_to_drop().open_tab("/retire?drop=1")
     tab.type("Search models", "box")
     tab.click(role(:checkbox, "Acme Box"))
     expect figures(tab) == ["1", "2", "1"] and tab.is_visible("Drop 2 models")
@@ -65,7 +65,7 @@ test "a model stays chosen while a search hides it" with test_tabs {
 
 test "a lead drops the chosen models, and then retires just what they freed" with test_tabs {
   play(() => {
-    lee = with_book()
+    lee = with_models_to_drop()
     tab = lee.open_tab("/retire?drop=1")
     tab.click(role(:checkbox, "Acme Box"))
     tab.click("Drop 2 models")
@@ -208,7 +208,7 @@ test "every screen calls a quirk ready only if it has models, and they've all be
 test "an engineer can read a shared plan, which follows the book, but can't act on it"
     with test_tabs {
   play(() => {
-    lee = with_book()
+    lee = with_models_to_drop()
     tab = joined("ann").open_tab("/retire?drop=1-4-99-x")
     expect figures(tab) == ["1", "1", "2"] and tab.is_visible("Clear 1")
     expect not tab.is_visible("Drop 1 model") and tab.count(css(".ready button")) == 0

@@ -1,11 +1,10 @@
 // Scenes of a lead renaming a setting, from a quirk's screen.
 import test_tabs { BrowserTab, css }
 import server/scenarios { wait }
+import ./fixtures { box, stick, tv, with_ruled_maxbuffer }
 import ./helpers { add_quirk, downloaded, line_now, rename_now, rule_now, signed_in, workarounds }
 import ./history
 import ./main { play }
-import ./renaming { with_misspellings }
-import ./rulings { box, stick, tv }
 
 with scenarios
 
@@ -18,7 +17,7 @@ fn rename_to(tab: BrowserTab, name: Str) {
 
 test "a lead sees a setting's quirks and renames it once, even from a retired one" with test_tabs {
   play(() => {
-    (ann, lee) = with_misspellings()
+    (ann, lee) = with_ruled_maxbuffer()
     tab = lee.open_tab(each("/quirks/1", "/quirks/3"))
     tab.click("Rename maxbuffer")
     expect tab.texts(css("dialog li")) == with_maxbuffer and tab.is_focused("New name")
@@ -40,7 +39,7 @@ test "a lead sees a setting's quirks and renames it once, even from a retired on
 
 test "only a lead or an admin is offered renaming" with test_tabs {
   play(() => {
-    (ann, _) = with_misspellings()
+    (ann, _) = with_ruled_maxbuffer()
     expect not ann.open_tab("/quirks/1").screen().contains("Rename")
     expect signed_in("admin").open_tab("/quirks/1").count(css(".workaround button")) == 2
   })
@@ -49,7 +48,7 @@ test "only a lead or an admin is offered renaming" with test_tabs {
 test "a bad name is refused at its field, and the lead is told of a name that's in use"
     with test_tabs {
   play(() => {
-    (ann, lee) = with_misspellings()
+    (ann, lee) = with_ruled_maxbuffer()
     before = ann.send(Server.history.page(:everything, ""))
     tab = lee.open_tab("/quirks/4")
     tab.click("Rename retyr")
@@ -76,7 +75,7 @@ test "a bad name is refused at its field, and the lead is told of a name that's 
 
 test "a rename is refused over a colleague's new quirk, until the lead looks again" with test_tabs {
   play(() => {
-    (ann, lee) = with_misspellings()
+    (ann, lee) = with_ruled_maxbuffer()
     tab = lee.open_tab("/quirks/1")
     tab.click("Rename maxbuffer")
     tab.type("New name", "buffer.goal")
@@ -97,7 +96,7 @@ test "a rename is refused over a colleague's new quirk, until the lead looks aga
 
 test "looking again closes the dialog if someone else has renamed the setting" with test_tabs {
   play(() => {
-    (ann, lee) = with_misspellings()
+    (ann, lee) = with_ruled_maxbuffer()
     tab = lee.open_tab("/quirks/1")
     tab.click("Rename maxbuffer")
     rename_now(signed_in("admin"), "maxbuffer", "maxBuffer")
@@ -109,7 +108,7 @@ test "looking again closes the dialog if someone else has renamed the setting" w
 
 test "a name that was typed for one setting isn't offered for another" with test_tabs {
   play(() => {
-    (_, lee) = with_misspellings()
+    (_, lee) = with_ruled_maxbuffer()
     tab = lee.open_tab("/quirks/1")
     tab.click("Rename maxbuffer")
     tab.type("New name", "buffer.goal")
@@ -121,7 +120,7 @@ test "a name that was typed for one setting isn't offered for another" with test
 
 test "an edit that's open during a rename is saved with the new name" with test_tabs {
   play(() => {
-    (ann, lee) = with_misspellings()
+    (ann, lee) = with_ruled_maxbuffer()
     tab = ann.open_tab("/quirks/2/edit")
     tab.type("Title", "Hang")
     rename_now(lee, "maxbuffer", "buffer.goal")
@@ -142,7 +141,7 @@ const on_the_tv: (List<Text>, List<Text>) = (["maxbuffer on Acme TV, ruled 20"],
 
 test "a join that the lead wasn't shown is refused, until they look again" with test_tabs {
   play(() => {
-    (ann, lee) = with_misspellings()
+    (ann, lee) = with_ruled_maxbuffer()
     tab = lee.open_tab("/quirks/1")
     tab.click("Rename maxbuffer")
     tab.type("New name", "goal")
@@ -165,7 +164,7 @@ test "a join that the lead wasn't shown is refused, until they look again" with 
 
 test "before a join, a lead is shown what would lapse and what would disagree" with test_tabs {
   play(() => {
-    (ann, lee) = with_misspellings()
+    (ann, lee) = with_ruled_maxbuffer()
     _ = add_quirk(ann, "Late", "goal=1", on: [tv, stick])
     tab = lee.open_tab("/quirks/1")
     tab.click("Rename maxbuffer")
@@ -182,7 +181,7 @@ test "before a join, a lead is shown what would lapse and what would disagree" w
 test "a join names only models that would disagree, and other rulings don't stop it"
     with test_tabs {
   play(() => {
-    (ann, lee) = with_misspellings()
+    (ann, lee) = with_ruled_maxbuffer()
     value = each("3", "5")
     _ = add_quirk(ann, "Late", "retry={value}", on: [stick])
     tab = lee.open_tab("/quirks/4")
@@ -199,7 +198,7 @@ test "a join names only models that would disagree, and other rulings don't stop
 test "a ruling that's made after a join was shown stops it, until the lead looks again"
     with test_tabs {
   play(() => {
-    (ann, lee) = with_misspellings()
+    (ann, lee) = with_ruled_maxbuffer()
     _ = add_quirk(ann, "Late", "goal=1", on: [tv, box])
     tab = lee.open_tab("/quirks/1")
     tab.click("Rename maxbuffer")
@@ -217,7 +216,7 @@ test "a ruling that's made after a join was shown stops it, until the lead looks
 
 test "a join that overtakes its warning is refused, and then shown" with test_tabs {
   play(() => {
-    (ann, lee) = with_misspellings()
+    (ann, lee) = with_ruled_maxbuffer()
     _ = add_quirk(ann, "Late", "goal=1", on: [tv])
     tab = lee.open_tab("/quirks/1")
     tab.click("Rename maxbuffer")

@@ -2,45 +2,30 @@ import calls { Edit }
 import json
 import tasks
 import server/scenarios { TestClient, kill, start, wait }
-import ../share/model { ModelId }
 import ../share/quirk { QuirkDetails }
 import ./clashes
+import ./fixtures {
+  box, crash, dropout, hiss, play_on_old_book, relic, ruled_file, stall, stick, tv,
+  with_ruled_maxbuffer,
+}
 import ./helpers {
   add_model, add_quirk, clash_now, drop_now, file_of, history_of, invited, is_retired, joined,
   line_now, previewed_now, rename_now, retire_now, rule_now, set_workaround, setting_now,
   settings_from, sheet_text, signed_in, workarounds,
 }
 import ./history { Topic }
-import ./main { play, play_on_old_book }
+import ./main { play }
 import ./quirks { NewQuirk }
 import ./retiring
-import ./rulings { box, crash, ruled_file, stall, stick, tv }
+import ./rulings
 import ./sheets
 import ./attachments
 
 with scenarios
 
-const relic = ModelId(4)
-pub const hiss = QuirkId(3)
-pub const dropout = QuirkId(4)
-
-// The ticket's book. Returns an engineer, and the lead who has ruled 20 for the TV's maxbuffer.
-pub fn with_misspellings() -> (TestClient, TestClient) {
-  (ann, (lee, _)) = (joined("ann"), invited("lee", :lead))
-  for name in ["TV", "Box", "Stick", "Relic"] { _ = add_model(ann, name) }
-  _ = add_quirk(ann, "Crash", "maxbuffer=10 retry=3", on: [tv, box])
-  _ = add_quirk(ann, "Stall", "maxbuffer=45", on: [tv, box])
-  _ = add_quirk(ann, "Hiss", "maxbuffer=5", on: [relic])
-  _ = add_quirk(ann, "Dropout", "retyr=5", on: [stick])
-  drop_now(lee, relic)
-  retire_now(lee, hiss)
-  rule_now(lee, [tv], "20", setting: "maxbuffer")
-  (ann, lee)
-}
-
 test "a rename reaches every quirk, even a retired one, and leaves what can be retired alone" {
   play(() => {
-    (ann, lee) = with_misspellings()
+    (ann, lee) = with_ruled_maxbuffer()
     needs = ann.send(Server.retiring.outlook()).needs.map(it => (it.quirk.id, it.model_ids))
     name = each("maxBuffer", "max_buffer", "buffer.goal", "x".repeat(80))
     rename_now(signed_in("admin"), "maxbuffer", name)
@@ -53,7 +38,7 @@ test "a rename reaches every quirk, even a retired one, and leaves what can be r
 
 test "a misspelled setting joins the one that was meant, and doesn't come back" {
   play(() => {
-    (ann, lee) = with_misspellings()
+    (ann, lee) = with_ruled_maxbuffer()
     others = [tv, box].map(id => ann.send(Server.sheets.of_model(id)))
     expect setting_now(lee, "retyr").value.quirk_ids == [dropout]
     rename_now(lee, "retyr", "retry")
@@ -66,7 +51,7 @@ test "a misspelled setting joins the one that was meant, and doesn't come back" 
 
 test "a setting is respelled as often as its only quirk changes it back" {
   play(() => {
-    (ann, lee) = with_misspellings()
+    (ann, lee) = with_ruled_maxbuffer()
     for _ in 0..2 {
       set_workaround(ann, dropout, "retyr=5")
       rename_now(lee, "retyr", "Retyr")
@@ -78,7 +63,7 @@ test "a setting is respelled as often as its only quirk changes it back" {
 
 test "a refused rename changes nothing" {
   play(() => {
-    (ann, lee) = with_misspellings()
+    (ann, lee) = with_ruled_maxbuffer()
     before = (workarounds(ann), ann.send(Server.history.page(:everything, "")))
     expect rename_now(ann, "maxbuffer", "goal") fails e
       and e.message == "Only a lead can rename a setting."
@@ -93,7 +78,7 @@ test "a refused rename changes nothing" {
 
 test "two settings aren't joined while a quirk has both, even a retired one, or with one value" {
   play(() => {
-    (ann, lee) = with_misspellings()
+    (ann, lee) = with_ruled_maxbuffer()
     _ = add_quirk(ann, "Same", "retry=1 retyr=1")
     retire_now(lee, add_quirk(ann, "Different", "retyr=1 retry=2"))
     before = workarounds(ann)
@@ -105,7 +90,7 @@ test "two settings aren't joined while a quirk has both, even a retired one, or 
 
 test "a rename is refused if a quirk has gained or lost the setting, but not over another edit" {
   play(() => {
-    (ann, lee) = with_misspellings()
+    (ann, lee) = with_ruled_maxbuffer()
     late = Server.renaming.rename(setting_now(lee, "maxbuffer"), "goal")
     set_workaround(ann, dropout, "maxbuffer=1")
     expect lee.send(late) fails e and e.code == "changed_elsewhere"
@@ -121,7 +106,7 @@ test "a rename is refused if a quirk has gained or lost the setting, but not ove
 
 test "an edit from before a rename doesn't bring the old name back" {
   play(() => {
-    (ann, lee) = with_misspellings()
+    (ann, lee) = with_ruled_maxbuffer()
     was = ann.send(Server.quirks.one(stall)).details
     rename_now(lee, "maxbuffer", "goal")
     late = Server.quirks.update(stall, Edit.of(was, QuirkDetails { ..was, title: "Hang" }))
@@ -131,7 +116,7 @@ test "an edit from before a rename doesn't bring the old name back" {
 
 test "if a rename races with a new quirk, just one is saved, and the book has one name" {
   play(() => {
-    (ann, lee) = with_misspellings()
+    (ann, lee) = with_ruled_maxbuffer()
     new_name = each("maxBuffer", "goal")
     renaming = Server.renaming.rename(setting_now(lee, "maxbuffer"), new_name)
     details = QuirkDetails { title: "Late", settings: settings_from("maxbuffer=30") }
@@ -166,7 +151,7 @@ test "an old value that would now be refused doesn't stop a rename, and stays as
 
 test "a ruling stands under the new spelling, in the name of the lead who made it" {
   play(() => {
-    ((ann, _), (max, _)) = (with_misspellings(), invited("max", :lead))
+    ((ann, _), (max, _)) = (with_ruled_maxbuffer(), invited("max", :lead))
     expect setting_now(max, "maxbuffer").value.quirk_ids == [crash, stall, hiss]
     rename_now(max, "maxbuffer", "maxBuffer")
     expect file_of(ann, tv) == json.pretty(ruled_file.replace(`"buffer"`, `"maxBuffer"`))
@@ -180,7 +165,7 @@ test "a ruling stands under the new spelling, in the name of the lead who made i
 
 test "a ruling keeps its time, and each history gains one entry, even after a restart" {
   play(() => {
-    (ann, lee) = with_misspellings()
+    (ann, lee) = with_ruled_maxbuffer()
     touched: List<Topic> = [:quirk(crash), :quirk(stall), :quirk(hiss), :model(tv)]
     untouched: List<Topic> = [:quirk(dropout), :model(box), :model(relic)]
     histories = (touched.map(it => history_of(ann, it)), untouched.map(it => history_of(ann, it)))
@@ -202,7 +187,7 @@ test "a ruling keeps its time, and each history gains one entry, even after a re
 
 test "a lapsed ruling goes with its setting, and stays lapsed even if its demands are back" {
   play(() => {
-    (ann, lee) = with_misspellings()
+    (ann, lee) = with_ruled_maxbuffer()
     value = each("40", "45")
     for typed in ["40", value] { set_workaround(ann, stall, "maxbuffer={typed}") }
     (ruling, older) = (line_now(ann, tv, setting: "maxbuffer").ruling, history_of(ann, :model(tv)))
@@ -217,7 +202,7 @@ test "a lapsed ruling goes with its setting, and stays lapsed even if its demand
 
 test "a moved ruling still lapses, and leaves nothing under the old name" {
   play(() => {
-    (ann, lee) = with_misspellings()
+    (ann, lee) = with_ruled_maxbuffer()
     late = Server.rulings.rule(clash_now(lee, [tv], setting: "maxbuffer"), "30", "Late")
     rename_now(lee, "maxbuffer", "goal")
     expect lee.send(late) fails e and e.code == "changed_elsewhere"
@@ -231,7 +216,7 @@ test "a moved ruling still lapses, and leaves nothing under the old name" {
 
 test "joining two settings lapses a ruling on either, but only on a model that has both" {
   play(() => {
-    (ann, lee) = with_misspellings()
+    (ann, lee) = with_ruled_maxbuffer()
     rule_now(lee, [box], "30", setting: "maxbuffer")
     _ = add_quirk(ann, "Stutter", "goal=20", on: [tv])
     (old_name, new_name) = each(("maxbuffer", "goal"), ("goal", "maxbuffer"))
@@ -248,7 +233,7 @@ test "joining two settings lapses a ruling on either, but only on a model that h
 
 test "a join is refused over a ruling that the lead wasn't shown, but not over one fewer" {
   play(() => {
-    (ann, lee) = with_misspellings()
+    (ann, lee) = with_ruled_maxbuffer()
     late = add_quirk(ann, "Late", "goal=1", on: [tv, box])
     joining = Server.renaming.rename(previewed_now(lee, "maxbuffer", "goal"), "goal")
     meanwhile = each(0..4)
@@ -269,7 +254,7 @@ test "a join is refused over a ruling that the lead wasn't shown, but not over o
 
 test "seeing one join doesn't allow another, even with a retired quirk's setting" {
   play(() => {
-    (ann, lee) = with_misspellings()
+    (ann, lee) = with_ruled_maxbuffer()
     retire_now(lee, add_quirk(ann, "Gone", "tries=1"))
     expect lee.send(Server.renaming.rename(previewed_now(lee, "retyr", "retry"), "tries")) fails e
       and e.message.starts_with("This would join retyr with tries,")
@@ -278,7 +263,7 @@ test "seeing one join doesn't allow another, even with a retired quirk's setting
 
 test "if a rename races with a quirk that has the new name, it makes no join" {
   play(() => {
-    (ann, lee) = with_misspellings()
+    (ann, lee) = with_ruled_maxbuffer()
     renaming = Server.renaming.rename(previewed_now(lee, "maxbuffer", "goal"), "goal")
     details = QuirkDetails { title: "Late", settings: settings_from("goal=1") }
     adding = Server.quirks.add(NewQuirk { details, model_ids: [tv] })
@@ -307,7 +292,7 @@ fn rule_on_stick(lee: TestClient, setting: Str, value: Str, stands: Bool) {
 
 test "of a model's two rulings, one that stood is kept, and otherwise the renamed setting's" {
   play(() => {
-    (ann, lee) = with_misspellings()
+    (ann, lee) = with_ruled_maxbuffer()
     (does_old_stand, does_new_stand, kept, ousted, lapses) = each(
       (true, true, "7", "8 for b", 2),
       (true, false, "7", "8 for b", 0),
@@ -338,7 +323,7 @@ test "of a model's two rulings, one that stood is kept, and otherwise the rename
 test "a rename is saved in every quirk and ruling or in none, even in a crash" {
   set_time_limit(5m)
   play(() => {
-    (ann, lee) = with_misspellings()
+    (ann, lee) = with_ruled_maxbuffer()
     renaming = Server.renaming.rename(setting_now(lee, "maxbuffer"), "goal")
     was_confirmed = simulate(() => not (lee.send(renaming) fails _))
     name = ann.send(Server.quirks.one(hiss)).details.settings[0].name

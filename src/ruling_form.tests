@@ -1,16 +1,14 @@
 // Scenes of a lead ruling, from a sheet and from the Clashes screen.
 import test_tabs { BrowserTab, css, role }
 import server/scenarios { becomes_true, wait }
+import ./fixtures { box, buffers, play_on_old_book, sides, stall, stick, tv, with_open_clash }
 import ./helpers {
   add_quirk, drop_now, invited, line_now, open_cards, retire_now, rule_now, ruled_cards,
   ruling_history, set_workaround, signed_in,
 }
-import ./main { play, play_on_old_book }
-import ./rulings { box, buffers, stall, tv, with_clash }
+import ./main { play }
 
 with scenarios
-
-const sides = "buffer 10 Q-1 Crash 45 Q-2 Stall"
 
 fn fill_in(tab: BrowserTab, value: Str, reason: Str) {
   tab.type("Value", value)
@@ -21,7 +19,7 @@ fn tick(tab: BrowserTab, name: Str) { tab.click(role(:checkbox, name: name)) }
 
 test "a lead rules from a sheet, replaces the ruling, and withdraws it" with test_tabs {
   play(() => {
-    (ann, lee) = with_clash()
+    (ann, lee) = with_open_clash()
     tab = lee.open_tab("/models/1")
     expect tab.texts(css(".ruling-buttons button")) == ["Rule…"]
     tab.click("Rule on buffer")
@@ -51,7 +49,7 @@ test "a lead rules from a sheet, replaces the ruling, and withdraws it" with tes
 
 test "a misleading value, and a blank or long reason, are refused at their fields" with test_tabs {
   play(() => {
-    (ann, lee) = with_clash()
+    (ann, lee) = with_open_clash()
     tab = lee.open_tab("/models/1")
     tab.click("Rule on buffer")
     fill_in(tab, "20.0", "Soak test passed")
@@ -74,7 +72,7 @@ test "a misleading value, and a blank or long reason, are refused at their field
 test "on the Clashes screen, a lead decides for just the ticked models, even a dropped one"
     with test_tabs {
   play(() => {
-    (ann, lee) = with_clash()
+    (ann, lee) = with_open_clash()
     drop_now(lee, box)
     tab = lee.open_tab("/clashes")
     tab.click("Rule on buffer")
@@ -102,7 +100,7 @@ test "on the Clashes screen, a lead decides for just the ticked models, even a d
 test "a ruling is refused if a ticked model changes, even once the page has heard of it"
     with test_tabs {
   play(() => {
-    (ann, lee) = with_clash()
+    (ann, lee) = with_open_clash()
     tab = lee.open_tab("/clashes")
     tab.click("Rule on buffer")
     fill_in(tab, "20", "Soak test passed")
@@ -125,7 +123,7 @@ test "a ruling is refused if a ticked model changes, even once the page has hear
 
 test "of two leads who see an open clash, the second is refused" with test_tabs {
   play(() => {
-    ((ann, lee), (max, _)) = (with_clash(), invited("max", :lead))
+    ((ann, lee), (max, _)) = (with_open_clash(), invited("max", :lead))
     tab = max.open_tab("/models/1")
     tab.click("Rule on buffer")
     fill_in(tab, "30", "Mine")
@@ -138,7 +136,7 @@ test "of two leads who see an open clash, the second is refused" with test_tabs 
 
 test "a lead starts from a lapsed ruling" with test_tabs {
   play(() => {
-    (ann, lee) = with_clash()
+    (ann, lee) = with_open_clash()
     rule_now(lee, [tv], "20")
     set_workaround(ann, stall, "buffer=40")
     tab = lee.open_tab("/models/1")
@@ -169,9 +167,9 @@ test "an old book has no rulings, and a clash with an old lookalike can be ruled
 test "rulings outlast dropping their models, until one is deleted or a quirk is retired"
     with test_tabs {
   play(() => {
-    (_, lee) = with_clash()
+    (_, lee) = with_open_clash()
     rule_now(lee, [tv, box], "10")
-    drop_now(lee, rulings.stick)
+    drop_now(lee, stick)
     tab = lee.open_tab("/quirks/2")
     expect tab.is_visible("Needed") and not tab.is_visible("Retire this workaround")
     for id in [tv, box] { drop_now(lee, id) }

@@ -2,8 +2,8 @@ import json
 import tasks
 import test_tabs
 import server/scenarios { TestClient }
-import ../share/quirk { QuirkId }
 import ./deleting { ModelDeletion }
+import ./fixtures { box, buffers, crash, ruled_file, stall, stick, tv, with_open_clash }
 import ./helpers {
   add_model, add_quirk, clash_now, drop_now, file_of, invited, joined, line_now, model_now,
   rule_now, ruling_history, set_workaround, sheet_text, signed_in, withdraw_now,
@@ -14,29 +14,9 @@ import ./sheets
 
 with scenarios
 
-pub const tv = ModelId(1)
-pub const box = ModelId(2)
-pub const stick = ModelId(3)
-pub const crash = QuirkId(1)
-pub const stall = QuirkId(2)
-
-// Crash and Stall clash over the buffer on the TV and the box. Returns an engineer and a lead.
-pub fn with_clash() -> (TestClient, TestClient) {
-  (ann, (lee, _)) = (joined("ann"), invited("lee", :lead))
-  for name in ["TV", "Box", "Stick"] { _ = add_model(ann, name) }
-  _ = add_quirk(ann, "Crash", "buffer=10 retry=3", on: [tv, box])
-  _ = add_quirk(ann, "Stall", "buffer=45", on: [tv, box, stick])
-  (ann, lee)
-}
-
-// The buffer on the TV, the box and the stick, where ? is an open clash.
-pub fn buffers(member: TestClient) -> Text {
-  [tv, box, stick].map(id => line_now(member, id).value else "?").join(" ")
-}
-
 test "a ruling gives one model a value for one setting, and its line keeps every quirk" {
   play(() => {
-    (ann, lee) = with_clash()
+    (ann, lee) = with_open_clash()
     rule_now(lee, [tv], " 20 ")
     expect sheet_text(ann, tv) == "buffer=20 retry=3" and buffers(ann) == "20 ? 45"
     line = line_now(ann, tv)
@@ -49,7 +29,7 @@ test "a ruling gives one model a value for one setting, and its line keeps every
 
 test "only a lead rules, on a clash, with a clear value" {
   play(() => {
-    (ann, lee) = with_clash()
+    (ann, lee) = with_open_clash()
     newest = Server.history.page(:everything, "")
     before = ann.send(newest)
     expect rule_now(ann, [tv], "20") fails e and e.message == "Only a lead can rule on a clash."
@@ -72,7 +52,7 @@ test "only a lead rules, on a clash, with a clear value" {
 
 test "another lead replaces one model's ruling, and then withdraws it" {
   play(() => {
-    ((ann, lee), (max, _)) = (with_clash(), invited("max", :lead))
+    ((ann, lee), (max, _)) = (with_open_clash(), invited("max", :lead))
     at_first = ann.send(Server.sheets.of_model(tv))
     rule_now(lee, [tv, box], "20")
     max.send(Server.rulings.rule(clash_now(max, [tv]), "25", "Fewer stalls"))
@@ -90,7 +70,7 @@ test "another lead replaces one model's ruling, and then withdraws it" {
 
 test "a ruling is refused for every model if the demands on one have changed, and names it" {
   play(() => {
-    (ann, lee) = with_clash()
+    (ann, lee) = with_open_clash()
     late = Server.rulings.rule(clash_now(lee, [tv, box]), "20", "Soak test passed")
     _ = add_quirk(ann, "Stutter", "buffer=45", on: [box])
     expect lee.send(late) fails e
@@ -102,7 +82,7 @@ test "a ruling is refused for every model if the demands on one have changed, an
 
 test "a ruling isn't refused over an edit that leaves its demands alone" {
   play(() => {
-    (ann, lee) = with_clash()
+    (ann, lee) = with_open_clash()
     late = Server.rulings.rule(clash_now(lee, [tv, box]), "20", "Soak test passed")
     set_workaround(ann, crash, "buffer=10 retry=4")
     lee.send(late)
@@ -112,7 +92,7 @@ test "a ruling isn't refused over an edit that leaves its demands alone" {
 
 test "a ruling that the lead hasn't seen isn't replaced or withdrawn, even if it reads the same" {
   play(() => {
-    (ann, lee) = with_clash()
+    (ann, lee) = with_open_clash()
     rule_now(lee, [tv, box], "20")
     seen = clash_now(lee, [tv, box])
     withdraw_now(lee, [box])
@@ -127,7 +107,7 @@ test "a ruling that the lead hasn't seen isn't replaced or withdrawn, even if it
 
 test "of two rulings that race, the first stands and the other is refused" {
   play(() => {
-    ((ann, lee), (max, _)) = (with_clash(), invited("max", :lead))
+    ((ann, lee), (max, _)) = (with_open_clash(), invited("max", :lead))
     seen = clash_now(ann, [tv])
     simulate(only: [], () => {
       replies = tasks.map_index(2, i => if i == 0 {
@@ -144,7 +124,7 @@ test "of two rulings that race, the first stands and the other is refused" {
 
 test "a model is deleted with its rulings, but not by a lead who hasn't seen them" with test_tabs {
   play(() => {
-    (ann, lee) = with_clash()
+    (ann, lee) = with_open_clash()
     drop_now(lee, box)
     unruled = Seen.of(ModelDeletion { model: model_now(lee, box), quirk_ids: [crash, stall] })
     rule_now(lee, [tv, box], "20")
@@ -162,18 +142,13 @@ test "a model is deleted with its rulings, but not by a lead who hasn't seen the
 
 // ## Downloads
 
-pub const ruled_file = `{"model": "Acme TV", "settings": {"buffer": 20, "retry": 3}, "clashes": {},`
-  + `"rulings": {"buffer": {"value": 20, "reason": "Soak test passed", "by": "lee",`
-  + `"demands": [{"quirk": "Q-1", "title": "Crash", "value": 10},`
-  + `{"quirk": "Q-2", "title": "Stall", "value": 45}]}}}`
-
 const open_file = `{"model": "Acme TV", "settings": {"retry": 3}, "clashes": {"buffer": [`
   + `{"quirk": "Q-1", "title": "Crash", "value": 10},`
   + `{"quirk": "Q-2", "title": "Stall", "value": 45}]}}`
 
 test "a ruling is in its own model's download, and no other" with test_tabs {
   play(() => {
-    (ann, lee) = with_clash()
+    (ann, lee) = with_open_clash()
     others = [box, stick].map(id => file_of(ann, id))
     rule_now(lee, [tv], "20")
     tab = ann.open_tab("/models/1")
@@ -190,7 +165,7 @@ test "a ruling is in its own model's download, and no other" with test_tabs {
 
 test "a download has no trace of a ruling that was withdrawn or has lapsed" {
   play(() => {
-    (ann, lee) = with_clash()
+    (ann, lee) = with_open_clash()
     expect file_of(ann, tv) == json.pretty(open_file)
     rule_now(lee, [tv], "20")
     withdraw_now(lee, [tv])

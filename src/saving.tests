@@ -2,10 +2,9 @@
 import test_tabs { BrowserTab, css }
 import server/scenarios { TestClient, wait }
 import ./attachments
+import ./fixtures { stall, stick, tv, with_ruled_maxbuffer }
 import ./helpers { add_quirk, downloaded, line_now, rule_now, set_workaround, workarounds }
 import ./main { play }
-import ./renaming { with_misspellings }
-import ./rulings { stall, stick, tv }
 import ./models
 import ./sheets
 
@@ -20,7 +19,7 @@ fn answer(tab: BrowserTab, button: Str) { tab.click(css("dialog button", text: b
 test "Enter asks before it lapses a ruling, when the warning is below the window" with test_tabs {
   set_time_limit(2m)
   play(() => {
-    (ann, lee) = with_misspellings()
+    (ann, lee) = with_ruled_maxbuffer()
     set_workaround(ann, stall, "maxbuffer=45 a=1 b=1 c=1 d=1 e=1 f=1 g=1")
     tab = ann.open_tab("/quirks/2/edit")
     tab.resize(1366, 768)
@@ -47,7 +46,7 @@ test "Enter asks before it lapses a ruling, when the warning is below the window
 
 test "pressing Enter again doesn't go ahead, and the typing outlasts a reload" with test_tabs {
   play(() => {
-    (ann, _) = with_misspellings()
+    (ann, _) = with_ruled_maxbuffer()
     tab = ann.open_tab("/quirks/2/edit")
     tab.type("Value 1", "46")
     tab.press("enter")
@@ -75,7 +74,7 @@ test "a save asks about just the rulings that it lapses, whatever the editor is 
     with test_tabs {
   set_time_limit(5m)
   play(() => {
-    (ann, lee) = with_misspellings()
+    (ann, lee) = with_ruled_maxbuffer()
     (path, name, value) = each(
       ("/quirks/2/edit", "maxbuffer", "45"),
       ("/quirks/2/edit", "maxbuffer", "46"),
@@ -128,7 +127,7 @@ fn add_row(tab: BrowserTab, name: Str, value: Str) {
 
 test "a setting that's typed in two spellings isn't said to lapse or clash" with test_tabs {
   play(() => {
-    (ann, _) = with_misspellings()
+    (ann, _) = with_ruled_maxbuffer()
     tab = ann.open_tab("/quirks/2/edit")
     tab.type("Value 1", "50")
     add_row(tab, "MaxBuffer", "1")
@@ -148,7 +147,7 @@ test "however a setting is typed twice, the editor warns of just the other setti
     with test_tabs {
   set_time_limit(5m)
   play(() => {
-    (ann, _) = with_misspellings()
+    (ann, _) = with_ruled_maxbuffer()
     set_workaround(ann, stall, "maxbuffer=45 retry=9 other=1")
     tab = ann.open_tab("/quirks/2/edit")
     tab.type("Value 1", "50")

@@ -2,11 +2,11 @@ import json
 import test_tabs { css }
 import server/scenarios { TestClient, becomes_true, wait }
 import ../share/quirk { QuirkDetails, Setting }
+import ./fixtures { with_open_clash }
 import ./helpers {
   add_described, add_model, add_quirk, joined, rule_now, set_workaround, sheet_text,
 }
 import ./main { play }
-import ./rulings { with_clash }
 
 with scenarios
 
@@ -95,8 +95,8 @@ test "a long sheet shows every line" with test_tabs {
 
 test "a sheet shows a ruling with every quirk, and then shows that it has lapsed" with test_tabs {
   play(() => {
-    (ann, lee) = with_clash()
-    rule_now(lee, [rulings.tv], "20")
+    (ann, lee) = with_open_clash()
+    rule_now(lee, [fixtures.tv], "20")
     wait(5m + 1s)
     tab = ann.open_tab("/models/1")
     expect tab.texts(css(".sheet tbody td")) == [
@@ -107,7 +107,7 @@ test "a sheet shows a ruling with every quirk, and then shows that it has lapsed
     ]
     expect tab.count(css(".alert")) == 0
 
-    set_workaround(ann, rulings.stall, "buffer=40")
+    set_workaround(ann, fixtures.stall, "buffer=40")
     tab.reload()
     expect tab.texts(css(".sheet tbody td"))[..2] == [
       "buffer Clash",

@@ -2,9 +2,10 @@
 import test_tabs { BrowserTab, css }
 import server/scenarios
 import ../share/model { ModelId }
+import ./fixtures { play_on_old_book }
 import ./helpers { add_model, add_quirk, downloaded, joined, pick, set_workaround }
 import ./history
-import ./main { play, play_on_old_book }
+import ./main { play }
 import ./quirks
 
 with scenarios
