@@ -1,5 +1,5 @@
-import test_tabs { BrowserTab, css, role }
-import server/scenarios { TestClient, becomes_true, wait }
+import test_tabs { css }
+import server/scenarios { becomes_true, wait }
 import ./helpers { add_model, add_quirk, joined, link_between, pick }
 import ./main { play }
 

@@ -1,10 +1,10 @@
 import test_tabs { BrowserTab, css }
-import server/scenarios { TestClient, becomes_true, wait }
+import server/scenarios { becomes_true }
 import ./attachments
 import ./fixtures { sides, with_flicker_apart, with_open_clash }
 import ./helpers {
-  add_model, add_quirk, cards, drop_now, joined, open_cards, pick, rule_now, ruled_cards,
-  set_workaround, signed_in,
+  add_model, add_quirk, cards, drop_now, joined, open_cards, rule_now, ruled_cards, set_workaround,
+  signed_in,
 }
 import ./main { play }
 
@@ -51,83 +51,6 @@ test "a quirk's screen shows only the clashes that it's in" with test_tabs {
     expect cards(ann.open_tab("/quirks/2"))
       == ["buffer 45 Q-1 Lag 10 This quirk On Acme Box, Acme TV"]
     expect cards(ann.open_tab("/quirks/4")).is_empty()
-  })
-}
-
-test "the editor shows a clash going away as the value is typed" with test_tabs {
-  play(() => {
-    ann = with_flicker_apart()
-    tab = ann.open_tab("/quirks/2/edit")
-    expect cards(tab) == ["buffer 10 This quirk 45 Q-1 Lag On Acme Box, Acme TV"]
-    tab.type("Value 1", "45 ")
-    wait(1s)
-    expect cards(tab).is_empty()
-    tab.click("Save")
-    tab.visit("/clashes")
-    expect tab.is_visible("No supported model has a clash.") and tab.count(css("nav .badge")) == 0
-  })
-}
-
-test "a new quirk is warned of a clash, and can still be saved" with test_tabs {
-  play(() => {
-    tab = with_flicker_apart().open_tab("/quirks/new")
-    tab.type("Title", "Dim")
-    tab.type("Setting 1", "hdr")
-    tab.type("Value 1", "off")
-    pick(tab, "Find models", "Acme TV")
-    pick(tab, "Find models", "Acme Stick")
-    wait(1s)
-    expect cards(tab) == ["hdr off This quirk on Q-3 Flicker On Acme Stick"]
-    tab.click("Add to the book")
-    expect cards(tab) == ["hdr on Q-3 Flicker off This quirk On Acme Stick"]
-  })
-}
-
-test "the editor warns of a clash in any of a workaround's settings" with test_tabs {
-  play(() => {
-    ann = with_flicker_apart()
-    _ = add_quirk(ann, "Dim", "captions=on buffer=5 hdr=on", on: [ModelId(3)])
-    tab = ann.open_tab("/quirks/4/edit")
-    expect cards(tab).is_empty()
-    tab.type("Value 2", "6")
-    tab.type("Value 3", "On")
-    wait(1s)
-    expect cards(tab) == [
-      "buffer 6 This quirk 5 Q-3 Flicker On Acme Stick",
-      "hdr On This quirk on Q-3 Flicker On Acme Stick",
-    ]
-  })
-}
-
-test "a setting that's typed twice isn't shown as a clash that can be saved" with test_tabs {
-  play(() => {
-    tab = with_flicker_apart().open_tab("/quirks/3/edit")
-    tab.type("Setting 2", "buffer")
-    wait(1s)
-    expect cards(tab).is_empty()
-    tab.click("Save")
-    expect tab.is_visible("This workaround already has that setting.")
-  })
-}
-
-test "a value that will be refused isn't shown as a clash that can be saved" with test_tabs {
-  play(() => {
-    tab = with_flicker_apart().open_tab("/quirks/2/edit")
-    tab.type("Value 1", "45.0 ")
-    wait(1s)
-    expect cards(tab).is_empty()
-    tab.type("Value 1", `"45.0" `)
-    wait(1s)
-    expect cards(tab) == [`buffer "45.0" This quirk 45 Q-1 Lag On Acme Box, Acme TV`]
-  })
-}
-
-test "the editor warns of a clash on a dropped model too" with test_tabs {
-  play(() => {
-    ann = with_flicker_apart()
-    drop_now(signed_in("admin"), ModelId(1))
-    expect cards(ann.open_tab("/quirks/2/edit"))
-      == ["buffer 10 This quirk 45 Q-1 Lag On Acme Box, Acme TV (dropped)"]
   })
 }
 

@@ -1,6 +1,6 @@
 import random { Rng }
 import test_tabs { css }
-import server/scenarios { TestClient, anonymous }
+import server/scenarios { anonymous }
 import ../share/model { Year }
 import ./helpers { add_model, joined }
 import ./main { play }

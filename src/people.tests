@@ -1,5 +1,5 @@
-import test_tabs { css, open_tab }
-import server/scenarios { TestClient, anonymous, checkpoint }
+import test_tabs { css }
+import server/scenarios { anonymous, checkpoint }
 import ./account
 import ./helpers { id_of, invited, mailed_code, signed_in }
 import ./main { play }

@@ -1,7 +1,7 @@
 import calls { CallError }
 import json
 import test_tabs { BrowserTab, css, role }
-import server/scenarios { TestClient, kill, start, wait }
+import server/scenarios { kill, start, wait }
 import ../share/sheet
 import ../share/sheet_file
 import ./helpers {

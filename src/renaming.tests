@@ -9,9 +9,9 @@ import ./fixtures {
   with_ruled_maxbuffer,
 }
 import ./helpers {
-  add_model, add_quirk, clash_now, drop_now, file_of, history_of, invited, is_retired, joined,
-  line_now, previewed_now, rename_now, retire_now, rule_now, set_workaround, setting_now,
-  settings_from, sheet_text, signed_in, workarounds,
+  add_quirk, clash_now, file_of, history_of, invited, is_retired, joined, line_now, previewed_now,
+  rename_now, retire_now, rule_now, set_workaround, setting_now, settings_from, sheet_text,
+  signed_in, workarounds,
 }
 import ./history { Topic }
 import ./main { play }

@@ -1,6 +1,6 @@
 import tasks
 import test_tabs { css }
-import server/scenarios { TestClient, becomes_true, kill, start, wait }
+import server/scenarios { becomes_true, kill, start, wait }
 import ./helpers {
   add_model, add_quirk, comeback_now, drop_now, invited, is_retired, joined, model_now, quirk_now,
   retire_now, set_workaround,

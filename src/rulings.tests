@@ -1,12 +1,12 @@
 import json
 import tasks
 import test_tabs
-import server/scenarios { TestClient }
+import server/scenarios
 import ./deleting { ModelDeletion }
 import ./fixtures { box, buffers, crash, ruled_file, stall, stick, tv, with_open_clash }
 import ./helpers {
-  add_model, add_quirk, clash_now, drop_now, file_of, invited, joined, line_now, model_now,
-  rule_now, ruling_history, set_workaround, sheet_text, signed_in, withdraw_now,
+  add_quirk, clash_now, drop_now, file_of, invited, line_now, model_now, rule_now, ruling_history,
+  set_workaround, sheet_text, signed_in, withdraw_now,
 }
 import ./history
 import ./main { play }

@@ -1,6 +1,6 @@
 import json
 import test_tabs { css }
-import server/scenarios { TestClient, becomes_true, wait }
+import server/scenarios { becomes_true, wait }
 import ../share/quirk { QuirkDetails, Setting }
 import ./fixtures { with_open_clash }
 import ./helpers {

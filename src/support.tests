@@ -1,4 +1,4 @@
-import server/scenarios { TestClient }
+import server/scenarios
 import ./helpers {
   add_model, add_quirk, comeback_now, drop_now, invited, is_retired, joined, model_now, retire_now,
   set_year, sheet_text,
