@@ -1,5 +1,5 @@
-import test_tabs { BrowserTab, open_tab }
-import server/scenarios { Reply, anonymous, checkpoint }
+import test_tabs { BrowserTab, css, open_tab }
+import server/scenarios { Reply, anonymous, checkpoint, wait }
 import ./helpers { invited, joined, mailed_code, sign_in_by_form }
 import ./main { play }
 
@@ -45,5 +45,25 @@ test "nobody joins without the code that was mailed to their address" with scena
     refusal = if anyone_may_join { "That code is wrong" } else { "You need an invitation" }
     expect post_join("bo", code).contains(refusal)
     expect anonymous().send(Server.account.sign_in("bo@example.com", "a-password")) fails _
+  })
+}
+
+test "a visitor is told to ask for an invitation, and a request to join is refused with no mail"
+    with scenarios, test_tabs {
+  play(() => {
+    (tab, since) = (open_tab("/"), checkpoint())
+    expect tab.is_visible("New to the team? Ask a lead to invite you.")
+    expect tab.texts(css("button, a"))
+      == ["The Device Quirk Book", "Sign in", "Forgot your password?"]
+    for code in [none, some(""), some("k7qm-2x9d-ht4b")] {
+      joining = Server.account.join("ann", "ann@example.com", "a-password", code)
+      expect anonymous().send(joining) fails e
+        and e.kind is :forbidden
+        and e.message == "You need an invitation to join."
+    }
+
+    wait(1m)
+    expect since.outgoing_calls("MAIL ann@example.com").is_empty()
+    expect anonymous().send(Server.account.sign_in("ann@example.com", "a-password")) fails _
   })
 }

@@ -1,10 +1,10 @@
 import test_tabs { BrowserTab, css }
 import server/scenarios { becomes_true }
 import ./attachments
-import ./fixtures { sides, with_flicker_apart, with_open_clash }
+import ./fixtures { sides, with_flicker_apart, with_open_clash, with_ruled_maxbuffer }
 import ./helpers {
-  add_model, add_quirk, cards, drop_now, joined, open_cards, rule_now, ruled_cards, set_workaround,
-  signed_in,
+  add_model, add_quirk, cards, downloaded, drop_now, joined, open_cards, rule_now, ruled_cards,
+  set_workaround, signed_in,
 }
 import ./main { play }
 
@@ -154,5 +154,31 @@ test "a clash isn't counted while it's open only on a dropped model, or twice on
     expect counts(tab) == ("0", 0, [], ["1"])
     set_workaround(ann, fixtures.stall, "buffer=40")
     expect counts(tab) == ("1", 1, ["1"], ["1", "1"])
+  })
+}
+
+test "a setting that's ruled over different demands is shown and downloaded with each model's own"
+    with test_tabs {
+  play(() => {
+    (ann, lee) = with_ruled_maxbuffer()
+    _ = add_quirk(ann, "Stutter", "maxbuffer=45", on: [fixtures.box])
+    rule_now(lee, [fixtures.box], "30", setting: "maxbuffer")
+    tab = ann.open_tab("/")
+    for (path, first) in [("/clashes", "Q-1 Crash"), ("/quirks/1", "This quirk")] {
+      tab.visit(path)
+      expect open_cards(tab) == []
+        and ruled_cards(tab) == [
+          "maxbuffer 10 {first} 45 Q-2 Stall Q-5 Stutter 30 Ruled Soak test passed By lee On Acme Box",
+          "maxbuffer 10 {first} 45 Q-2 Stall 20 Ruled Soak test passed By lee On Acme TV",
+        ]
+    }
+
+    tab.visit("/models/2")
+    expect downloaded(tab, "settings") == `{"maxbuffer":30,"retry":3}`
+    expect downloaded(tab, "clashes") == `{}`
+    expect downloaded(tab, "rulings").ends_with(
+      `"demands":[{"quirk":"Q-1","title":"Crash","value":10},`
+        + `{"quirk":"Q-2","title":"Stall","value":45},{"quirk":"Q-5","title":"Stutter","value":45}]}}`
+    )
   })
 }

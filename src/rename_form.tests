@@ -1,8 +1,11 @@
 // Scenes of a lead renaming a setting, from a quirk's screen.
 import test_tabs { BrowserTab, css }
 import server/scenarios { wait }
-import ./fixtures { box, stick, tv, with_ruled_maxbuffer }
-import ./helpers { add_quirk, downloaded, line_now, rename_now, rule_now, signed_in, workarounds }
+import ./attachments
+import ./fixtures { box, crash, dropout, stick, tv, with_ruled_maxbuffer }
+import ./helpers {
+  add_quirk, downloaded, drop_now, line_now, rename_now, rule_now, signed_in, workarounds,
+}
 import ./history
 import ./main { play }
 
@@ -175,6 +178,44 @@ test "before a join, a lead is shown what would lapse and what would disagree" w
     line = line_now(ann, tv, setting: "goal")
     expect line.is_open() and line.demands.map(it => it.value) == ["10", "45", "1"]
     expect line.ruling?.value == "20" and line.ruling?.stands() == false
+  })
+}
+
+test "a join's warning marks a dropped model, whose ruling lapses too" with test_tabs {
+  play(() => {
+    (ann, lee) = with_ruled_maxbuffer()
+    _ = add_quirk(ann, "Late", "goal=1", on: [tv, box])
+    rule_now(lee, [box], "30", setting: "maxbuffer")
+    drop_now(lee, box)
+    tab = lee.open_tab("/quirks/1")
+    tab.click("Rename maxbuffer")
+    tab.type("New name", "goal")
+    expect at_stake(tab)
+      == (
+        ["maxbuffer on Acme Box (dropped), ruled 30", "maxbuffer on Acme TV, ruled 20"],
+        ["Acme Box (dropped)", "Acme TV"],
+      )
+
+    tab.click("Rename")
+    for id in [tv, box] { expect line_now(ann, id, setting: "goal").value is none }
+  })
+}
+
+test "a join that was shown is accepted, though one more model would now disagree" with test_tabs {
+  play(() => {
+    (ann, lee) = with_ruled_maxbuffer()
+    _ = add_quirk(ann, "Late", "retry=3", on: [stick])
+    tab = lee.open_tab("/quirks/4")
+    tab.click("Rename retyr")
+    tab.type("New name", "retry")
+    expect at_stake(tab) == ([], ["Acme Stick"])
+    ann.send(Server.attachments.add([dropout], [box]))
+    wait(10s)
+    expect tab.has_text(css("dialog"), "What this rename would do has changed.")
+    tab.click("Rename")
+    line = line_now(ann, box, setting: "retry")
+    expect tab.count(css("dialog")) == 0 and line.is_open()
+    expect line.demands.map(it => (it.quirk.id, it.value)) == [(crash, "3"), (dropout, "5")]
   })
 }
 

@@ -267,6 +267,19 @@ test "pressing Enter again doesn't go ahead, and the typing outlasts a reload" w
   })
 }
 
+test "a save asks before it lapses a dropped model's ruling too" with test_tabs {
+  play(() => {
+    (ann, lee) = with_ruled_maxbuffer()
+    drop_now(lee, tv)
+    tab = ann.open_tab("/quirks/2/edit")
+    tab.type("Value 1", "46")
+    tab.click("Save")
+    expect tab.has_text(css("dialog"), tv_lapses("maxbuffer"))
+    answer(tab, "Cancel")
+    expect ruled_value(ann) == "20"
+  })
+}
+
 test "a save that overtakes the editor's warning asks first" with test_tabs {
   play(() => {
     (ann, lee) = with_open_clash()
