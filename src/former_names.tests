@@ -1,4 +1,3 @@
-// A name that was renamed away stays out of the book, so that it can't hide a clash.
 import calls { Seen }
 import test_tabs { css }
 import server/scenarios { kill, start }

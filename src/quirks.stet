@@ -9,6 +9,7 @@ import ../share/quirk {
 import ../share/value { advice, is_legible, is_misleading }
 import ./access
 import ./attachments
+import ./former_names
 import ./meaning
 import ./state { Quirk, State }
 
@@ -151,25 +152,14 @@ fn check_settings(db: State, id: QuirkId, settings: [Setting], within: Str) {
       fail calls.invalid("This workaround already has that setting.", field: field)
     }
 
-    check_not_renamed(db, setting.name, field)
-    check_spelling(db, setting.name, id, field)
+    former_names.check_not_renamed(db, setting.name, field)
+    check_spelling(db, setting.name, field, except: id)
     check_value(unicode.trim(setting.value), "{within}settings[{i}].value")
   }
 }
 
-fn check_not_renamed(db: State, name: Str, field: Str) {
-  renamed = db.former_names.get(spelling_key(name)) else return
-
-  // An edit to its only quirk may have respelled it since. No quirk has the number 0.
-  today = db.other_spelling(renamed, QuirkId(0)) else renamed
-  fail calls.invalid(
-    "{name} has been renamed to {today}. Use that, so that clashes are found.",
-    field: field,
-  )
-}
-
-pub fn check_spelling(db: State, name: Str, except: QuirkId, field: Str) {
-  spelling = db.other_spelling(name, except) else return
+pub fn check_spelling(db: State, name: Str, field: Str, except: QuirkId? = none) {
+  spelling = db.other_spelling(name, except: except) else return
   fail calls.invalid(
     "The book spells this {spelling}. Use that, so that clashes are found.",
     field: field,

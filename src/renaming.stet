@@ -5,6 +5,7 @@ import ../share/model { ModelId, ModelRef }
 import ../share/quirk { QuirkDetails, QuirkId, QuirkRef, SettingName, quirk_number, spelling_key }
 import ../share/ruling { Wish, differ }
 import ./access
+import ./former_names
 import ./meaning
 import ./quirks
 import ./state { Quirk, Rename, Ruling, State, ruling_key }
@@ -82,7 +83,9 @@ export mutation rename(
 
   claim if succeeds { are_renamed(old db, db, seen.value.name, new_name) }
   claim if succeeds { have_moved(old db, db, seen.value.name, new_name) }
-  claim if succeeds { are_redirected(old db, db, seen.value.name, new_name) }
+  claim if succeeds {
+    former_names.are_redirected(old db, db, seen.value.name, new_name)
+  }
 
   // It's a whole rename, as rules.stet asks.
   claim if succeeds {
@@ -122,7 +125,7 @@ export mutation rename(
   made = Rename { number: (db.last_rename?.number else 0) + 1, old_name, new_name }
   rename_quirks(edit db, made)
   move_rulings(edit db, made)
-  remember_name(edit db, made)
+  former_names.remember(edit db, made)
   db.last_rename = made
   proof demands_follow(old db, db, old_name, new_name)
 }
@@ -265,47 +268,6 @@ fn move_rulings(edit db: State, made: Rename) {
   }
 }
 
-// Whether the new name is free, and the old one and all that led to it now lead to the new one.
-spec fn are_redirected(was: State, now: State, old_name: Str, new_name: SettingName) -> Bool {
-  every key: Text {
-    now.former_names.row(key) == name_after(was, key, old_name, new_name)
-  }
-}
-
-spec fn name_after(was: State, key: Text, old_name: Str, new_name: SettingName) -> SettingName? {
-  if key == spelling_key(new_name) { return none }
-  if key == spelling_key(old_name) { return new_name }
-  today = try was.former_names.row(key)
-  if spelling_key(today) == spelling_key(old_name) { new_name } else { today }
-}
-
-fn remember_name(edit db: State, made: Rename) {
-  claim db.former_names.has_same_origin((old db).former_names)
-    and are_redirected(old db, db, made.old_name, made.new_name)
-
-  old_key = spelling_key(made.old_name)
-  keys = db.former_names.all()
-    .keys()
-    .filter(key => db.former_names.get(key) is some(today) and spelling_key(today) == old_key)
-  for done, key in keys {
-    invariant db.former_names.has_same_origin((old db).former_names) and every other: Text {
-      db.former_names.row(other)
-        == if keys[..done].has(other) {
-          some(made.new_name)
-        } else {
-          (old db).former_names.row(other)
-        }
-    }
-
-    db.former_names.put(key, made.new_name)
-  }
-
-  db.former_names.put(old_key, made.new_name)
-
-  // This comes last, since a name that's only respelled has the same key, and stays in the book.
-  db.former_names.remove(spelling_key(made.new_name))
-}
-
 // A join that has come to do less than the lead was shown is still accepted.
 fn check_join(db: State, seen: SharedSetting, new_name: Str) {
   claim if succeeds {
@@ -351,9 +313,7 @@ fn check_name(db: State, old_name: Str, new_name: Str) {
 
   // The only spelling that the book has for this is the one that's being replaced.
   if spelling_key(new_name) == spelling_key(old_name) { return }
-
-  // Quirks are numbered from 1, so this leaves none out.
-  quirks.check_spelling(db, new_name, QuirkId(0), "new_name")
+  quirks.check_spelling(db, new_name, "new_name")
   joined = Set.of(db.quirk_ids_with(new_name))
   with_both = db.quirk_ids_with(old_name).filter(id => joined.has(id))
   if with_both.is_empty() { return }

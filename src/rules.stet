@@ -435,5 +435,5 @@ fn has_good_settings(db: State, quirk: Quirk) -> Bool {
   settings = quirk.details.settings
   1 <= settings.size <= max_settings
     and Set.of(settings.map(setting => spelling_key(setting.name))).size == settings.size
-    and settings.all(setting => db.other_spelling(setting.name, quirk.id) is none)
+    and settings.all(setting => db.other_spelling(setting.name, except: quirk.id) is none)
 }

@@ -263,7 +263,7 @@ pub fn State.namesake(self, details: ModelDetails, except: ModelId) -> Model? {
 }
 
 // How a quirk other than `except` spells this setting, if any spells it differently.
-pub fn State.other_spelling(self, name: Str, except: QuirkId) -> Text? {
+pub fn State.other_spelling(self, name: Str, except: QuirkId? = none) -> Text? {
   // The mutations and the rule both call this, so only this claim would notice a mistake in it.
   claim (result is none) == every id: QuirkId {
     if @quirks.row(id) is some(quirk) { quirk.id == except or quirk.agrees_with_spelling(name) }
