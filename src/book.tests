@@ -14,12 +14,13 @@ import ./helpers {
   add_model, add_quirk, comeback_now, drop_now, invited, is_retired, retire_now, settings_from,
 }
 import ./history { ShownEntry }
+import ./joins { SeenJoin }
 import ./lapsing { Lapse }
 import ./main { play }
 import ./models { ShownModel }
 import ./plain_book { Action, Person, PlainBook, PlainLine, Refusal }
 import ./quirks { ShownQuirk }
-import ./renaming { SeenJoin, SharedSetting }
+import ./renaming { SharedSetting }
 import ./retiring
 import ./rulings { TickedClash, TickedModel }
 import ./sheets

@@ -16,10 +16,11 @@ import ../share/sheet_file
 import ./account
 import ./attachments { Link }
 import ./history { ShownEntry, Topic }
+import ./joins { SeenJoin }
 import ./models
 import ./people
 import ./quirks { NewQuirk }
-import ./renaming { SeenJoin, SharedSetting }
+import ./renaming { SharedSetting }
 import ./reset
 import ./retiring
 import ./roles { Role }

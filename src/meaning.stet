@@ -76,6 +76,11 @@ pub spec fn is_demand(db: State, model_id: ModelId, setting: Str, wish: Wish) ->
     and has_setting(quirk.details.settings, setting, wish.value)
 }
 
+// Whether any quirk in use on the model asks for the setting.
+pub spec fn asks_for(db: State, model_id: ModelId, setting: Str) -> Bool {
+  any wish: Wish { is_demand(db, model_id, setting, wish) }
+}
+
 pub spec fn has_setting(settings: [Setting], name: Str, value: Str) -> Bool {
   any setting in settings { setting.name == name and setting.value == value }
 }

@@ -1,11 +1,12 @@
 // Renaming a setting in every quirk that has it, and in its rulings.
 import calls { Seen }
 import server/backend { Tx, User }
-import ../share/model { ModelId, ModelRef }
+import ../share/model { ModelId }
 import ../share/quirk { QuirkDetails, QuirkId, QuirkRef, SettingName, quirk_number, spelling_key }
-import ../share/ruling { Wish, differ }
+import ../share/ruling { Wish }
 import ./access
 import ./former_names
+import ./joins { Preview, SeenJoin }
 import ./meaning
 import ./quirks
 import ./state { Quirk, Rename, Ruling, State, ruling_key }
@@ -15,58 +16,13 @@ export query quirks_with(user: User, db: State, setting: SettingName) -> List<Qu
   db.quirk_ids_with(setting).map(id => access.quirk(db, user, id).reference())
 }
 
-// What a rename would do. Only a join lapses rulings, or makes a model's quirks disagree.
-pub data Preview {
-  new_name: Text,
-  is_join: Bool = false,
-  lapsing: List<LapsingRuling> = [],
-  disagreeing: List<ModelRef> = [],
-}
-
-pub data LapsingRuling { model: ModelRef, setting: Text, value: Text, number: Int }
-
 // `new_name` is whatever has been typed so far.
 export query preview(user: User, db: State, setting: SettingName, new_name: Text) -> Preview {
-  if new_name == setting or db.quirk_ids_with(new_name).is_empty() { return Preview { new_name } }
-  models = access.models(db, user).map(model => model.reference())
-  lapsing = models.flat_map(model => {
-    lapsed_by_joining(db, model.id, setting, new_name).map(ruling => LapsingRuling {
-      model,
-      setting: ruling.setting,
-      value: ruling.value,
-      number: ruling.number,
-    })
-  })
-
-  disagreeing = models.filter(model => differ(joined_wishes(db, model.id, setting, new_name)))
-  Preview { new_name, is_join: true, lapsing, disagreeing }
-}
-
-// The demands that a join would bring together on the model, which are none unless it has both.
-fn joined_wishes(db: State, id: ModelId, one: Str, other: Str) -> List<Wish> {
-  (ones, others) = (db.wishes_on(id, one), db.wishes_on(id, other))
-  if ones.is_empty() or others.is_empty() { [] } else { ones + others }
-}
-
-fn lapsed_by_joining(db: State, id: ModelId, one: Str, other: Str) -> List<Ruling> {
-  claim every name in [one, other] {
-    if asks_for(db, id, one)
-        and asks_for(db, id, other)
-        and db.rulings.row((id, spelling_key(name))) is some(ruling) {
-      ruling.is_lapsed or result.has(ruling)
-    }
-  }
-
-  rulings = [one, other].filter_map(name => db.rulings.get(ruling_key(id, name)))
-  standing = rulings.filter(ruling => not ruling.is_lapsed)
-  if standing.is_empty() or joined_wishes(db, id, one, other).is_empty() { [] } else { standing }
+  joins.preview(db, user, setting, new_name)
 }
 
 // A setting as the lead was shown it: the quirks that have it, in order, and any join.
 pub data SharedSetting { name: SettingName, quirk_ids: List<QuirkId>, join: SeenJoin? = none }
-
-// The other setting, and the model and the number of each ruling that would lapse.
-pub data SeenJoin { name: Text, rulings: List<(ModelId, Int)> }
 
 export mutation rename(
   _: User,
@@ -120,7 +76,7 @@ export mutation rename(
   )
   if quirk_ids.is_empty() { fail calls.invalid("No quirk has {old_name}.") }
   check_name(db, old_name, new_name)
-  check_join(db, seen.value, new_name)
+  joins.check_shown(db, seen.value.join, old_name, new_name)
 
   made = Rename { number: (db.last_rename?.number else 0) + 1, old_name, new_name }
   rename_quirks(edit db, made)
@@ -178,8 +134,8 @@ spec fn spares_unseen_rulings(was: State, now: State, seen: SharedSetting, new_n
   every id: ModelId {
     every name: Text {
       if was.models.row(id) is not none
-          and asks_for(was, id, name)
-          and is_unseen(was, seen, id, name) {
+          and meaning.asks_for(was, id, name)
+          and joins.has_unseen_ruling(was, seen.join, id, name) {
         every wish: Wish {
           meaning.is_demand(now, id, if name == seen.name { new_name } else { name }, wish)
             == meaning.is_demand(was, id, name, wish)
@@ -187,17 +143,6 @@ spec fn spares_unseen_rulings(was: State, now: State, seen: SharedSetting, new_n
       }
     }
   }
-}
-
-spec fn asks_for(db: State, id: ModelId, name: Str) -> Bool {
-  any wish: Wish { meaning.is_demand(db, id, name, wish) }
-}
-
-// Whether the model has a standing ruling for the setting, which the lead wasn't shown.
-spec fn is_unseen(db: State, seen: SharedSetting, id: ModelId, name: Str) -> Bool {
-  db.rulings.row((id, spelling_key(name))) is some(ruling)
-    and not ruling.is_lapsed
-    and not (seen.join is some(join) and join.rulings.has((id, ruling.number)))
 }
 
 // Whether each of the old name's rulings is now the new name's, unless it had lapsed and would oust
@@ -266,44 +211,6 @@ fn move_rulings(edit db: State, made: Rename) {
     if moving.is_lapsed and db.rulings.get(new_key)?.is_lapsed == false { continue }
     db.rulings.put(new_key, Ruling { ..moving, setting: made.new_name })
   }
-}
-
-// A join that has come to do less than the lead was shown is still accepted.
-fn check_join(db: State, seen: SharedSetting, new_name: Str) {
-  claim if succeeds {
-    every id: QuirkId {
-      if meaning.has_name(db, id, new_name) { seen.join?.name == new_name }
-    }
-  }
-
-  claim if succeeds {
-    every id: ModelId {
-      db.models.row(id) is none or was_warned(db, seen, id, new_name)
-    }
-  }
-
-  if db.quirk_ids_with(new_name).is_empty() { return }
-  if seen.join?.name != new_name { fail unseen("join {seen.name} with {new_name}") }
-  shown = Set.of(seen.join?.rulings else [])
-  ids = db.models.all().keys()
-  for done, id in ids {
-    invariant every i in 0..done { was_warned(db, seen, ids[i], new_name) }
-
-    rulings = lapsed_by_joining(db, id, seen.name, new_name)
-    if not rulings.all(ruling => shown.has((id, ruling.number))) { fail unseen("lapse a ruling") }
-  }
-}
-
-// Whether the lead was shown the model's rulings for the two settings, if it has both.
-spec fn was_warned(db: State, seen: SharedSetting, id: ModelId, new_name: Str) -> Bool {
-  if asks_for(db, id, seen.name) and asks_for(db, id, new_name) {
-    not is_unseen(db, seen, id, seen.name) and not is_unseen(db, seen, id, new_name)
-  }
-}
-
-fn unseen(deed: Str) -> calls.CallError {
-  calls.invalid("This would {deed}, which you weren't shown, so nothing was renamed. Look again.")
-    .with_code("changed_elsewhere")
 }
 
 fn check_name(db: State, old_name: Str, new_name: Str) {

@@ -3,7 +3,8 @@ import calls { Seen }
 import widgets/dialog
 import widgets/toasts
 import ../../share/quirk { QuirkRef, SettingName }
-import ../../src/renaming { Preview, SeenJoin, SharedSetting }
+import ../../src/joins { Preview, SeenJoin }
+import ../../src/renaming { SharedSetting }
 import ./attaching { model_option }
 import ./layout { Field }
 import ./parts { QuirkLink }
