@@ -1,4 +1,5 @@
-// Renaming a setting in every quirk that has it, and in its rulings.
+// Renaming a setting in every quirk that has it. joins.stet previews and checks a join,
+// rulings.stet moves the setting's rulings, and former_names.stet remembers its old name.
 import calls { Seen }
 import server/backend { Tx, User }
 import ../share/model { ModelId }
@@ -9,7 +10,8 @@ import ./former_names
 import ./joins { Preview, SeenJoin }
 import ./meaning
 import ./quirks
-import ./state { Quirk, Rename, Ruling, State, ruling_key }
+import ./rulings
+import ./state { Quirk, Rename, State }
 
 // This includes retired ones.
 export query quirks_with(user: User, db: State, setting: SettingName) -> List<QuirkRef> {
@@ -38,16 +40,16 @@ export mutation rename(
   }
 
   claim if succeeds { are_renamed(old db, db, seen.value.name, new_name) }
-  claim if succeeds { have_moved(old db, db, seen.value.name, new_name) }
+  claim if succeeds { rulings.have_moved(old db, db, seen.value.name, new_name) }
   claim if succeeds {
     former_names.are_redirected(old db, db, seen.value.name, new_name)
   }
 
   // It's a whole rename, as rules.stet asks.
   claim if succeeds {
-    db.last_rename is some(made) and made.old_name == seen.value.name and every id: QuirkId {
-      is_done(old db, db, made, id, meaning.has_name(old db, id, made.old_name))
-    }
+    db.last_rename is some(rename)
+      and rename.old_name == seen.value.name
+      and is_applied(old db, db, rename)
   }
 
   // The harms to rule out are a quirk that's left behind, and a change to what can be retired.
@@ -78,13 +80,46 @@ export mutation rename(
   check_name(db, old_name, new_name)
   joins.check_shown(db, seen.value.join, old_name, new_name)
 
-  made = Rename { number: (db.last_rename?.number else 0) + 1, old_name, new_name }
-  rename_quirks(edit db, made)
-  move_rulings(edit db, made)
-  former_names.remember(edit db, made)
-  db.last_rename = made
+  rename = Rename { number: (db.last_rename?.number else 0) + 1, old_name, new_name }
+  rename_quirks(edit db, rename)
+  rulings.follow_rename(edit db, rename)
+  former_names.remember(edit db, rename)
+  db.last_rename = rename
   proof demands_follow(old db, db, old_name, new_name)
 }
+
+fn check_name(db: State, old_name: Str, new_name: Str) {
+  if new_name == old_name {
+    fail calls.invalid("That's its name already.", field: "new_name")
+  }
+
+  // The only spelling that the book has for this is the one that's being replaced.
+  if spelling_key(new_name) == spelling_key(old_name) { return }
+  quirks.check_spelling(db, new_name, "new_name")
+  joined = Set.of(db.quirk_ids_with(new_name))
+  with_both = db.quirk_ids_with(old_name).filter(id => joined.has(id))
+  if with_both.is_empty() { return }
+  fail calls.invalid(
+    "A workaround can't name a setting twice, so first take {old_name} or {new_name} out of {with_both.map(quirk_number).join(", ")}.",
+    field: "new_name",
+  )
+}
+
+fn rename_quirks(edit db: State, rename: Rename) {
+  claim db.quirks.has_same_origin((old db).quirks) and is_applied(old db, db, rename)
+
+  ids = db.quirk_ids_with(rename.old_name)
+  renamed = ids.map(id => (db.quirks.get(id) else panic("it was just listed")).renamed(rename))
+  for done, id in ids {
+    invariant db.quirks.has_same_origin((old db).quirks) and every other: QuirkId {
+      is_applied_if(old db, db, rename, other, ids[..done].has(other))
+    }
+
+    db.quirks.put(id, renamed[done])
+  }
+}
+
+// ## For the claims
 
 // Whether just the quirks that had the old name have changed, and only by being renamed.
 spec fn are_renamed(was: State, now: State, old_name: Str, new_name: Str) -> Bool {
@@ -114,17 +149,25 @@ spec fn is_renamed(was: Quirk, now: Quirk, old_name: Str, new_name: Str) -> Bool
     }
 }
 
-// Each demand is still made, under the name that its setting has now, and there are no others.
-proof fn demands_follow(was: State, now: State, old_name: Text, new_name: Text) {
-  require are_renamed(was, now, old_name, new_name) and meaning.has_same_attachments(was, now)
-  claim every id: ModelId {
-    every name: Text {
-      every wish: Wish {
-        meaning.is_demand(now, id, name, wish)
-          == ((name != old_name and meaning.is_demand(was, id, name, wish))
-            or (name == new_name and meaning.is_demand(was, id, old_name, wish)))
-      }
-    }
+// Whether the rename has been applied to each quirk that had the old name, and to no other.
+spec fn is_applied(was: State, now: State, rename: Rename) -> Bool {
+  every id: QuirkId {
+    is_applied_if(was, now, rename, id, meaning.has_name(was, id, rename.old_name))
+  }
+}
+
+// Whether the quirk has been renamed if it's chosen, and is untouched if not.
+spec fn is_applied_if(
+  was: State,
+  now: State,
+  rename: Rename,
+  id: QuirkId,
+  is_chosen: Bool,
+) -> Bool {
+  if is_chosen {
+    was.quirks.row(id) is some(quirk) and now.quirks.row(id) == quirk.renamed(rename)
+  } else {
+    identical(now.quirks.row(id), was.quirks.row(id))
   }
 }
 
@@ -145,87 +188,16 @@ spec fn spares_unseen_rulings(was: State, now: State, seen: SharedSetting, new_n
   }
 }
 
-// Whether each of the old name's rulings is now the new name's, unless it had lapsed and would oust
-// one that stands, and every other ruling is as it was.
-spec fn have_moved(was: State, now: State, old_name: Str, new_name: Str) -> Bool {
-  every key: (ModelId, Text) {
-    now.rulings.row(key) == ruling_after(was, key, old_name, new_name)
-  }
-}
-
-spec fn ruling_after(was: State, key: (ModelId, Text), old_name: Str, new_name: Str) -> Ruling? {
-  if key.1 != spelling_key(new_name) {
-    return if key.1 == spelling_key(old_name) { none } else { was.rulings.row(key) }
-  }
-
-  moving = was.rulings.row((key.0, spelling_key(old_name))) else return was.rulings.row(key)
-  if moving.is_lapsed and was.rulings.row(key)?.is_lapsed == false { return was.rulings.row(key) }
-  Ruling { ..moving, setting: new_name }
-}
-
-fn rename_quirks(edit db: State, made: Rename) {
-  claim db.quirks.has_same_origin((old db).quirks) and every id: QuirkId {
-    is_done(old db, db, made, id, meaning.has_name(old db, id, made.old_name))
-  }
-
-  ids = db.quirk_ids_with(made.old_name)
-  renamed = ids.map(id => (db.quirks.get(id) else panic("it was just listed")).renamed(made))
-  for done, id in ids {
-    invariant db.quirks.has_same_origin((old db).quirks)
-      and every other: QuirkId { is_done(old db, db, made, other, ids[..done].has(other)) }
-
-    db.quirks.put(id, renamed[done])
-  }
-}
-
-// Whether the quirk has been renamed if it's chosen, and is untouched if not.
-spec fn is_done(was: State, now: State, made: Rename, id: QuirkId, is_chosen: Bool) -> Bool {
-  if is_chosen {
-    was.quirks.row(id) is some(quirk) and now.quirks.row(id) == quirk.renamed(made)
-  } else {
-    identical(now.quirks.row(id), was.quirks.row(id))
-  }
-}
-
-// Any whose demands have changed, because two settings were joined, is left for lapsing.stet.
-fn move_rulings(edit db: State, made: Rename) {
-  claim have_moved(old db, db, made.old_name, made.new_name)
-
-  old_key = spelling_key(made.old_name)
-  keys = db.rulings.all().keys().filter(key => key.1 == old_key)
-  for done, key in keys {
-    invariant every other: (ModelId, Text) {
-      db.rulings.row(other)
-        == if keys[..done].has((other.0, old_key)) {
-          ruling_after(old db, other, made.old_name, made.new_name)
-        } else {
-          (old db).rulings.row(other)
-        }
+// Each demand is still made, under the name that its setting has now, and there are no others.
+proof fn demands_follow(was: State, now: State, old_name: Text, new_name: Text) {
+  require are_renamed(was, now, old_name, new_name) and meaning.has_same_attachments(was, now)
+  claim every id: ModelId {
+    every name: Text {
+      every wish: Wish {
+        meaning.is_demand(now, id, name, wish)
+          == ((name != old_name and meaning.is_demand(was, id, name, wish))
+            or (name == new_name and meaning.is_demand(was, id, old_name, wish)))
+      }
     }
-
-    moving = db.rulings.get(key) else panic("it was just listed")
-    db.rulings.remove(key)
-
-    // A model has room for one ruling on a setting, and a lapsed one mustn't oust one that stands.
-    new_key = ruling_key(key.0, made.new_name)
-    if moving.is_lapsed and db.rulings.get(new_key)?.is_lapsed == false { continue }
-    db.rulings.put(new_key, Ruling { ..moving, setting: made.new_name })
   }
-}
-
-fn check_name(db: State, old_name: Str, new_name: Str) {
-  if new_name == old_name {
-    fail calls.invalid("That's its name already.", field: "new_name")
-  }
-
-  // The only spelling that the book has for this is the one that's being replaced.
-  if spelling_key(new_name) == spelling_key(old_name) { return }
-  quirks.check_spelling(db, new_name, "new_name")
-  joined = Set.of(db.quirk_ids_with(new_name))
-  with_both = db.quirk_ids_with(old_name).filter(id => joined.has(id))
-  if with_both.is_empty() { return }
-  fail calls.invalid(
-    "A workaround can't name a setting twice, so first take {old_name} or {new_name} out of {with_both.map(quirk_number).join(", ")}.",
-    field: "new_name",
-  )
 }

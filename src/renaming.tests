@@ -17,7 +17,6 @@ import ./main { play }
 import ./quirks { NewQuirk }
 import ./retiring
 import ./rulings
-import ./sheets
 import ./attachments
 
 with scenarios

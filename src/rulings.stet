@@ -1,4 +1,4 @@
-// Ruling on clashes, and withdrawing rulings.
+// Ruling on clashes, withdrawing rulings, and taking them along when their setting is renamed.
 import calls { Seen }
 import unicode
 import server/backend { Tx, User }
@@ -9,7 +9,7 @@ import ../share/value { can_be_saved }
 import ./access
 import ./meaning
 import ./quirks
-import ./state { Ruling, State, ruling_key }
+import ./state { Rename, Ruling, State, ruling_key }
 
 // `name` is only for a refusal, which has to name the model even if it has been deleted.
 pub data TickedModel { id: ModelId, name: Text, ruling: RulingRef? }
@@ -139,4 +139,51 @@ fn check_as_seen(db: State, seen: Seen<TickedClash>) {
 fn has_changed(db: State, seen: TickedClash, model: TickedModel) -> Bool {
   db.wishes_on(model.id, seen.setting) != seen.wishes
     or db.rulings.get(ruling_key(model.id, seen.setting))?.reference() != model.ruling
+}
+
+// ## Renames
+
+// Moves the setting's rulings to its new name. Any whose demands have changed, because two settings
+// were joined, is left for lapsing.stet.
+pub fn follow_rename(edit db: State, rename: Rename) {
+  claim have_moved(old db, db, rename.old_name, rename.new_name)
+
+  old_key = spelling_key(rename.old_name)
+  keys = db.rulings.all().keys().filter(key => key.1 == old_key)
+  for done, key in keys {
+    invariant every other: (ModelId, Text) {
+      db.rulings.row(other)
+        == if keys[..done].has((other.0, old_key)) {
+          ruling_after(old db, other, rename.old_name, rename.new_name)
+        } else {
+          (old db).rulings.row(other)
+        }
+    }
+
+    moving = db.rulings.get(key) else panic("it was just listed")
+    db.rulings.remove(key)
+
+    // A model has room for one ruling on a setting, and a lapsed one mustn't oust one that stands.
+    new_key = ruling_key(key.0, rename.new_name)
+    if moving.is_lapsed and db.rulings.get(new_key)?.is_lapsed == false { continue }
+    db.rulings.put(new_key, Ruling { ..moving, setting: rename.new_name })
+  }
+}
+
+// Whether each of the old name's rulings is now the new name's, unless it had lapsed and would oust
+// one that stands, and every other ruling is as it was.
+pub spec fn have_moved(was: State, now: State, old_name: Str, new_name: Str) -> Bool {
+  every key: (ModelId, Text) {
+    now.rulings.row(key) == ruling_after(was, key, old_name, new_name)
+  }
+}
+
+spec fn ruling_after(was: State, key: (ModelId, Text), old_name: Str, new_name: Str) -> Ruling? {
+  if key.1 != spelling_key(new_name) {
+    return if key.1 == spelling_key(old_name) { none } else { was.rulings.row(key) }
+  }
+
+  moving = was.rulings.row((key.0, spelling_key(old_name))) else return was.rulings.row(key)
+  if moving.is_lapsed and was.rulings.row(key)?.is_lapsed == false { return was.rulings.row(key) }
+  Ruling { ..moving, setting: new_name }
 }
