@@ -13,180 +13,35 @@ pub State is saved_state.Stored {
     recording.record(before, edit after, tx)
   }
 
-  // Who may make which changes.
+  // Who may make which changes. Each subject has its section below.
   fn rules(before: State, after: State, edit tx: saved_state.Tx) {
     // A new table won't compile until it's listed here.
     State {
-      names,
+      names: _,
       senders: _,
-      models,
-      quirks,
-      attachments,
-      rulings,
-      former_names,
-      history,
+      models: _,
+      quirks: _,
+      attachments: _,
+      rulings: _,
+      former_names: _,
+      history: _,
       last_model_id: _,
       last_quirk_id: _,
       last_ruling_number: _,
       last_rename: _,
     } = after
 
-    is_lead = tx.role >= Role.lead.rank()
+    account_rules(before, after, edit tx)
+    model_rules(before, after, edit tx)
+    quirk_rules(before, after, edit tx)
+    deletion_rules(before, after, edit tx)
+    rename_rules(before, after, edit tx)
+    ruling_rules(before, after, edit tx)
+    revision_rules(before, after, edit tx)
 
-    only_own_name = names.all_changes(before.names, (member_id, _, _) => member_id == tx.user_id)
-    tx.guard_rule("only a lead can set someone else's name", only_own_name or is_lead)
-
-    // Accepting an invitation is a change by whoever was invited.
-    is_welcome = before.senders.get(tx.user_id).map(sender => {
-      tx.members.get(sender.id) is some(now) and not now.disabled and now.role >= sender.rank
-    }) else true
-
-    tx.guard_rule("nobody joins by the invitation of someone disabled or demoted", is_welcome)
-
-    same_support = models.all_changes(before.models, (_, old_model, new_model) => {
-      new_model?.is_supported == (old_model?.is_supported else true)
-    })
-
-    kept_support =
-      tx.keeps_rule("only a lead says which models are supported", same_support or is_lead)
-    proved require kept_support
-
-    are_distinct = models.all_changes(before.models, (id, old_model, new_model) => {
-      now = new_model else return true
-      old_model?.details.full_name() == now.details.full_name()
-        or after.namesake(now.details, id) is none
-    })
-
-    tx.guard_rule("a model isn't given another's name", are_distinct)
-
-    none_retired = quirks.all_changes(before.quirks, (_, _, quirk) => quirk?.is_retired == false)
-    kept_retiring = tx.keeps_rule("only a lead retires or deletes a quirk", none_retired or is_lead)
-    proved require kept_retiring
-
-    none_in_use_deleted = models.all_changes(before.models, (_, old_model, new_model) => {
-      new_model is not none or old_model?.is_supported != true
-    })
-      and quirks.all_changes(before.quirks, (_, old_quirk, new_quirk) => {
-        new_quirk is not none or old_quirk?.is_retired != false
-      })
-
-    kept_in_use = tx.keeps_rule("nothing that's in use is deleted", none_in_use_deleted)
-    proved require kept_in_use
-
-    // A dropped model may be supported again, and then needs all of its workarounds.
-    none_taken = quirks.all_changes(before.quirks, (id, _, quirk) => {
-      quirk is not none or before.model_ids_of(id).is_empty()
-    })
-
-    kept_on_models = tx.keeps_rule("a quirk isn't deleted while a model has it", none_taken)
-    proved require kept_on_models
-
-    // The rules below let a rename do what an edit can't, so these say what a rename is.
-    renaming = changes.rename_between(before, after)
-    kept_renaming = tx.keeps_rule("only a lead renames a setting", renaming is none or is_lead)
-    proved require kept_renaming
-
-    is_whole = renaming.map(rename => is_whole_rename(before, after, rename)) else true
-    kept_whole = tx.keeps_rule("a rename reaches every quirk, and changes only the name", is_whole)
-    proved require kept_whole
-
-    // An old name would hide a clash with the new one. These two rules keep it out of the book.
-    are_remembered = (renaming.map(rename => is_remembered(after, rename)) else true)
-      and former_names.all_changes(before.former_names, (key, _, today) => {
-        renaming is some(rename) and (today is not none or key == spelling_key(rename.new_name))
-      })
-
-    kept_former =
-      tx.keeps_rule("an old name is remembered until a setting is renamed to it", are_remembered)
-    proved require kept_former
-
-    none_back = quirks.all_changes(before.quirks, (_, old_quirk, new_quirk) => {
-      now = new_quirk else return true
-      old_quirk?.details == now.details
-        or renaming is not none
-        or now.details.settings.all(setting => not former_names.has(spelling_key(setting.name)))
-    })
-
-    kept_away = tx.keeps_rule("only a rename brings back a name that was renamed away", none_back)
-    proved require kept_away
-
-    retired_left_alone = quirks.all_changes(before.quirks, (_, old_quirk, new_quirk) => {
-      (was, now) = (old_quirk else return true, new_quirk else return true)
-      not (was.is_retired and now.is_retired) or was.details == now.details or renaming is not none
-    })
-      and attachments.all_changes(before.attachments, (key, _, attachment) => {
-        attachment is none or not (before.is_retired(key.0) and after.is_retired(key.0))
-      })
-
-    kept_left_alone =
-      tx.keeps_rule("a retired quirk isn't edited, or attached to anything", retired_left_alone)
-    proved require kept_left_alone
-
-    // This isn't an invariant, so that a quirk that was saved before it can still be retired.
-    are_legible = quirks.all_changes(before.quirks, (_, old_quirk, new_quirk) => {
-      now = new_quirk else return true
-      old_quirk?.details == now.details
-        or renaming is not none
-        or now.details.settings.all(setting => is_legible(setting.value))
-    })
-
-    tx.guard_rule("all of a value can be seen", are_legible)
-
-    // Nor is this, for the same reason.
-    are_clear = quirks.all_changes(before.quirks, (_, old_quirk, new_quirk) => {
-      now = new_quirk else return true
-      old_quirk?.details == now.details
-        or renaming is not none
-        or now.details.settings.all(setting => not is_misleading(setting.value))
-    })
-
-    kept_clear = tx.keeps_rule("no misleading value is saved", are_clear)
-    proved require kept_clear
-
-    // A decision sends the revision that was on the screen, so this is what shows that it's old.
-    are_revised = models.all_changes(before.models, (_, old_model, new_model) => {
-      (was, now) = (old_model else return true, new_model else return true)
-      now.revision > was.revision
-    })
-      and quirks.all_changes(before.quirks, (_, old_quirk, new_quirk) => {
-        (was, now) = (old_quirk else return true, new_quirk else return true)
-        now.revision > was.revision
-      })
-
-    kept_revising = tx.keeps_rule("each change raises a revision", are_revised)
-    proved require kept_revising
-
-    none_ruled = rulings.all_changes(before.rulings, (_, was, now) => is_lapse(was, now))
-    kept_ruling = tx.keeps_rule("only a lead makes or removes a ruling", none_ruled or is_lead)
-    proved require kept_ruling
-
-    // A decision sends the number that was on the screen, so a changed ruling needs a new one.
-    // One that goes with its renamed setting is still the same ruling.
-    are_new = after.last_ruling_number >= before.last_ruling_number
-      and rulings.all_changes(before.rulings, (key, old_ruling, new_ruling) => {
-        if is_lapse(old_ruling, new_ruling) { return true }
-        now = new_ruling else return true
-        moved = moved_to(before, renaming, key)
-        if moved == now or is_lapse(moved, now) { return true }
-        before.last_ruling_number < now.number <= after.last_ruling_number
-          and now.user_id == tx.user_id
-          and can_be_saved(now.value)
-      })
-
-    kept_new =
-      tx.keeps_rule("a ruling has a new number, its maker's name and a clear value", are_new)
-    proved require kept_new
-
-    had_cause = rulings.all_changes(before.rulings, (key, _, new_ruling) => {
-      now = new_ruling else return true
-      not now.is_lapsed
-        or moved_to(before, renaming, key) == now
-        or now.wishes != after.wishes_on(key.0, now.setting)
-    })
-
-    tx.guard_rule("a ruling only lapses if its demands have changed", had_cause)
-
-    is_only_added_to = history.all_changes(before.history, (_, old_entry, entry) => {
+    // The history's rules stay here, since the sections' `proved require` lines are only passed on
+    // to the mutations by a function that has one of its own.
+    is_only_added_to = after.history.all_changes(before.history, (_, old_entry, entry) => {
       old_entry is none and entry?.user_id == tx.user_id
     })
 
@@ -284,24 +139,133 @@ pub State is saved_state.Stored {
   }
 }
 
-// No supported model is attached to a retired workaround. This reads the rows itself, so that it
-// can't share a mistake with the helpers that the mutations use.
-spec fn State.is_valid(self) -> Bool {
-  every quirk_id: QuirkId {
-    every model_id: ModelId { @is_valid_at(quirk_id, model_id) }
-  }
+// ## Accounts
+
+fn account_rules(before: State, after: State, edit tx: saved_state.Tx) {
+  only_own_name = after.names.all_changes(before.names, (id, _, _) => id == tx.user_id)
+  tx.guard_rule("only a lead can set someone else's name", only_own_name or is_lead(tx))
+
+  // Accepting an invitation is a change by whoever was invited.
+  is_welcome = before.senders.get(tx.user_id).map(sender => {
+    tx.members.get(sender.id) is some(now) and not now.disabled and now.role >= sender.rank
+  }) else true
+
+  tx.guard_rule("nobody joins by the invitation of someone disabled or demoted", is_welcome)
 }
 
-spec fn State.is_valid_at(self, quirk_id: QuirkId, model_id: ModelId) -> Bool {
-  @attachments.row((quirk_id, model_id)) is none
-    or @quirks.row(quirk_id)?.is_retired != true
-    or @models.row(model_id)?.is_supported != true
+fn is_lead(tx: saved_state.Tx) -> Bool { tx.role >= Role.lead.rank() }
+
+// ## Models
+
+fn model_rules(before: State, after: State, edit tx: saved_state.Tx) {
+  same_support = after.models.all_changes(before.models, (_, old_model, new_model) => {
+    new_model?.is_supported == (old_model?.is_supported else true)
+  })
+
+  kept_support =
+    tx.keeps_rule("only a lead says which models are supported", same_support or is_lead(tx))
+  proved require kept_support
+
+  are_distinct = after.models.all_changes(before.models, (id, old_model, new_model) => {
+    now = new_model else return true
+    old_model?.details.full_name() == now.details.full_name()
+      or after.namesake(now.details, id) is none
+  })
+
+  tx.guard_rule("a model isn't given another's name", are_distinct)
 }
 
-pub proof fn new_state_is_valid() { claim State {}.is_valid() }
+// ## Quirks
 
-fn is_sound(db: State, quirk_id: QuirkId, model_id: ModelId) -> Bool {
-  not (db.is_retired(quirk_id) and db.is_supported(model_id))
+fn quirk_rules(before: State, after: State, edit tx: saved_state.Tx) {
+  none_retired =
+    after.quirks.all_changes(before.quirks, (_, _, quirk) => quirk?.is_retired == false)
+  kept_retiring =
+    tx.keeps_rule("only a lead retires or deletes a quirk", none_retired or is_lead(tx))
+  proved require kept_retiring
+
+  is_rename = changes.rename_between(before, after) is not none
+  retired_left_alone = after.quirks.all_changes(before.quirks, (_, old_quirk, new_quirk) => {
+    (was, now) = (old_quirk else return true, new_quirk else return true)
+    not (was.is_retired and now.is_retired) or was.details == now.details or is_rename
+  })
+    and after.attachments.all_changes(before.attachments, (key, _, attachment) => {
+      attachment is none or not (before.is_retired(key.0) and after.is_retired(key.0))
+    })
+
+  kept_left_alone =
+    tx.keeps_rule("a retired quirk isn't edited, or attached to anything", retired_left_alone)
+  proved require kept_left_alone
+
+  are_legible = all_typed_settings(before, after, setting => is_legible(setting.value))
+  tx.guard_rule("all of a value can be seen", are_legible)
+
+  are_clear = all_typed_settings(before, after, setting => not is_misleading(setting.value))
+  kept_clear = tx.keeps_rule("no misleading value is saved", are_clear)
+  proved require kept_clear
+}
+
+// Whether each setting is allowed, in every quirk that this change adds or edits. A quirk that was
+// saved before a rule came in may break it, and can still be retired, brought back or reached by
+// a rename. That's also why a rule that uses this isn't an invariant.
+fn all_typed_settings(before: State, after: State, is_allowed: fn(Setting) -> Bool) -> Bool {
+  changes.rename_between(before, after) is not none
+    or after.quirks.all_changes(before.quirks, (_, old_quirk, new_quirk) => {
+      now = new_quirk else return true
+      old_quirk?.details == now.details or now.details.settings.all(is_allowed)
+    })
+}
+
+// ## Deleting
+
+fn deletion_rules(before: State, after: State, edit tx: saved_state.Tx) {
+  none_in_use_deleted = after.models.all_changes(before.models, (_, old_model, new_model) => {
+    new_model is not none or old_model?.is_supported != true
+  })
+    and after.quirks.all_changes(before.quirks, (_, old_quirk, new_quirk) => {
+      new_quirk is not none or old_quirk?.is_retired != false
+    })
+
+  kept_in_use = tx.keeps_rule("nothing that's in use is deleted", none_in_use_deleted)
+  proved require kept_in_use
+
+  // A dropped model may be supported again, and then needs all of its workarounds.
+  none_taken = after.quirks.all_changes(before.quirks, (id, _, quirk) => {
+    quirk is not none or before.model_ids_of(id).is_empty()
+  })
+
+  kept_on_models = tx.keeps_rule("a quirk isn't deleted while a model has it", none_taken)
+  proved require kept_on_models
+}
+
+// ## Renames
+
+fn rename_rules(before: State, after: State, edit tx: saved_state.Tx) {
+  // The rules for quirks and rulings let a rename do what an edit can't, so these say what it is.
+  renaming = changes.rename_between(before, after)
+  kept_renaming = tx.keeps_rule("only a lead renames a setting", renaming is none or is_lead(tx))
+  proved require kept_renaming
+
+  is_whole = renaming.map(rename => is_whole_rename(before, after, rename)) else true
+  kept_whole = tx.keeps_rule("a rename reaches every quirk, and changes only the name", is_whole)
+  proved require kept_whole
+
+  // An old name would hide a clash with the new one. These two rules keep it out of the book.
+  are_remembered = (renaming.map(rename => is_remembered(after, rename)) else true)
+    and after.former_names.all_changes(before.former_names, (key, _, today) => {
+      renaming is some(rename) and (today is not none or key == spelling_key(rename.new_name))
+    })
+
+  kept_former =
+    tx.keeps_rule("an old name is remembered until a setting is renamed to it", are_remembered)
+  proved require kept_former
+
+  none_back = all_typed_settings(before, after, setting => {
+    not after.former_names.has(spelling_key(setting.name))
+  })
+
+  kept_away = tx.keeps_rule("only a rename brings back a name that was renamed away", none_back)
+  proved require kept_away
 }
 
 fn is_whole_rename(before: State, after: State, rename: Rename) -> Bool {
@@ -320,6 +284,40 @@ fn is_remembered(after: State, rename: Rename) -> Bool {
     and (old_key == new_key or after.former_names.get(old_key) == rename.new_name)
 }
 
+// ## Rulings
+
+fn ruling_rules(before: State, after: State, edit tx: saved_state.Tx) {
+  none_ruled = after.rulings.all_changes(before.rulings, (_, was, now) => is_lapse(was, now))
+  kept_ruling = tx.keeps_rule("only a lead makes or removes a ruling", none_ruled or is_lead(tx))
+  proved require kept_ruling
+
+  // A decision sends the number that was on the screen, so a changed ruling needs a new one.
+  // One that goes with its renamed setting is still the same ruling.
+  renaming = changes.rename_between(before, after)
+  are_new = after.last_ruling_number >= before.last_ruling_number
+    and after.rulings.all_changes(before.rulings, (key, old_ruling, new_ruling) => {
+      if is_lapse(old_ruling, new_ruling) { return true }
+      now = new_ruling else return true
+      moved = moved_to(before, renaming, key)
+      if moved == now or is_lapse(moved, now) { return true }
+      before.last_ruling_number < now.number <= after.last_ruling_number
+        and now.user_id == tx.user_id
+        and can_be_saved(now.value)
+    })
+
+  kept_new = tx.keeps_rule("a ruling has a new number, its maker's name and a clear value", are_new)
+  proved require kept_new
+
+  had_cause = after.rulings.all_changes(before.rulings, (key, _, new_ruling) => {
+    now = new_ruling else return true
+    not now.is_lapsed
+      or moved_to(before, renaming, key) == now
+      or now.wishes != after.wishes_on(key.0, now.setting)
+  })
+
+  tx.guard_rule("a ruling only lapses if its demands have changed", had_cause)
+}
+
 // The ruling that a rename would bring to this key, as it was but for its setting's name.
 fn moved_to(before: State, renaming: Rename?, key: (ModelId, Text)) -> Ruling? {
   rename = try renaming
@@ -331,6 +329,69 @@ fn moved_to(before: State, renaming: Rename?, key: (ModelId, Text)) -> Ruling? {
 // Whether a ruling has lapsed, and is otherwise as it was.
 fn is_lapse(was: Ruling?, now: Ruling?) -> Bool {
   was is some(ruling) and now == Ruling { ..ruling, is_lapsed: true }
+}
+
+// ## Revisions
+
+fn revision_rules(before: State, after: State, edit tx: saved_state.Tx) {
+  // A decision sends the revision that was on the screen, so this is what shows that it's old.
+  are_revised = after.models.all_changes(before.models, (_, old_model, new_model) => {
+    (was, now) = (old_model else return true, new_model else return true)
+    now.revision > was.revision
+  })
+    and after.quirks.all_changes(before.quirks, (_, old_quirk, new_quirk) => {
+      (was, now) = (old_quirk else return true, new_quirk else return true)
+      now.revision > was.revision
+    })
+
+  kept_revising = tx.keeps_rule("each change raises a revision", are_revised)
+  proved require kept_revising
+}
+
+// ## The history
+
+// Whether the history has a new entry about each model and quirk that changed, or that gained or
+// lost an attachment, or whose rulings changed.
+fn is_all_recorded(before: State, after: State) -> Bool {
+  after.models.all_changes(before.models, (id, _, _) => is_model_recorded(before, after, id))
+    and after.quirks.all_changes(before.quirks, (id, _, _) => is_quirk_recorded(before, after, id))
+    and after.attachments.all_changes(before.attachments, (key, _, _) => {
+      (not after.quirks.has(key.0) or is_quirk_recorded(before, after, key.0))
+        and (not after.models.has(key.1) or is_model_recorded(before, after, key.1))
+    })
+    and after.rulings.all_changes(before.rulings, (key, _, _) => {
+      not after.models.has(key.0) or is_model_recorded(before, after, key.0)
+    })
+}
+
+fn is_model_recorded(before: State, after: State, id: ModelId) -> Bool {
+  after.history.count_by(it => it.model, Int(id)) > before.history.count_by(it => it.model, Int(id))
+}
+
+fn is_quirk_recorded(before: State, after: State, id: QuirkId) -> Bool {
+  after.history.count_by(it => it.quirk, Int(id)) > before.history.count_by(it => it.quirk, Int(id))
+}
+
+// ## What the invariants use
+
+// No supported model is attached to a retired workaround. This reads the rows itself, so that it
+// can't share a mistake with the helpers that the mutations use.
+spec fn State.is_valid(self) -> Bool {
+  every quirk_id: QuirkId {
+    every model_id: ModelId { @is_valid_at(quirk_id, model_id) }
+  }
+}
+
+spec fn State.is_valid_at(self, quirk_id: QuirkId, model_id: ModelId) -> Bool {
+  @attachments.row((quirk_id, model_id)) is none
+    or @quirks.row(quirk_id)?.is_retired != true
+    or @models.row(model_id)?.is_supported != true
+}
+
+pub proof fn new_state_is_valid() { claim State {}.is_valid() }
+
+fn is_sound(db: State, quirk_id: QuirkId, model_id: ModelId) -> Bool {
+  not (db.is_retired(quirk_id) and db.is_supported(model_id))
 }
 
 // Whether each standing ruling was made for the demands that there are now.
@@ -394,28 +455,6 @@ fn upsets_none(db: State, quirk_id: QuirkId, model_id: ModelId) -> Bool {
   if rulings.is_empty() { return true }
   settings = db.settings_on(quirk_id, model_id)
   rulings.all(ruling => not ruling.is_upset_by(quirk_id, settings))
-}
-
-// Whether the history has a new entry about each model and quirk that changed, or that gained or
-// lost an attachment, or whose rulings changed.
-fn is_all_recorded(before: State, after: State) -> Bool {
-  after.models.all_changes(before.models, (id, _, _) => is_model_recorded(before, after, id))
-    and after.quirks.all_changes(before.quirks, (id, _, _) => is_quirk_recorded(before, after, id))
-    and after.attachments.all_changes(before.attachments, (key, _, _) => {
-      (not after.quirks.has(key.0) or is_quirk_recorded(before, after, key.0))
-        and (not after.models.has(key.1) or is_model_recorded(before, after, key.1))
-    })
-    and after.rulings.all_changes(before.rulings, (key, _, _) => {
-      not after.models.has(key.0) or is_model_recorded(before, after, key.0)
-    })
-}
-
-fn is_model_recorded(before: State, after: State, id: ModelId) -> Bool {
-  after.history.count_by(it => it.model, Int(id)) > before.history.count_by(it => it.model, Int(id))
-}
-
-fn is_quirk_recorded(before: State, after: State, id: QuirkId) -> Bool {
-  after.history.count_by(it => it.quirk, Int(id)) > before.history.count_by(it => it.quirk, Int(id))
 }
 
 fn has_no_loose_ends(before: State, after: State) -> Bool {
