@@ -9,7 +9,7 @@ import ../../share/model { ModelId, ModelRef }
 import ../../share/quirk { QuirkId, QuirkRef, quirk_number }
 import ../../src/attachments { ShownAttachment }
 import ../../src/lapsing
-import ./lapse_warnings { accepts_lapses, lapse_warning }
+import ./warnings { accepts_lapses, lapse_warning }
 
 pub fn model_option(model: ModelRef) -> Option {
   label: Text = if model.is_supported { model.name } else { "{model.name} (dropped)" }

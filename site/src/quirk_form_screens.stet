@@ -11,7 +11,8 @@ import ../../src/quirks { NewQuirk }
 import ./attaching { Picker, ids_in, model_option }
 import ./layout { Shell }
 import ./parts { quirk_path }
-import ./quirk_fields { ClashWarning, LapseWarning, QuirkFields, may_save }
+import ./quirk_fields { QuirkFields }
+import ./warnings { EditorWarnings, declines_lapses }
 
 // Quirks are numbered from 1, so this stands for the one that's being described.
 const unsaved_id = QuirkId(0)
@@ -33,7 +34,7 @@ view NewQuirkScreen(model: Int? = none) at "/quirks/new" in Shell {
       edits={edit @draft}
       key={0}
       on.submit={
-        if not await may_save(unsaved_id, @draft.details, @model_ids) { return }
+        if await declines_lapses(unsaved_id, @draft.details, @model_ids) { return }
         id = await Server.quirks.add(form)
         router.push(quirk_path(id))
       }
@@ -48,8 +49,7 @@ view NewQuirkScreen(model: Int? = none) at "/quirks/new" in Shell {
           on.change={@draft.model_ids.set(ids_in(value).map(id => ModelId(id)))}
         />
       </fieldset>
-      <LapseWarning id={unsaved_id} quirk={@draft.details} model_ids={@model_ids}/>
-      <ClashWarning id={unsaved_id} quirk={@draft.details} model_ids={@model_ids}/>
+      <EditorWarnings id={unsaved_id} quirk={@draft.details} model_ids={@model_ids}/>
       <drafts.Autosave name="new quirk"/>
       <footer>
         <button
@@ -89,14 +89,13 @@ view EditQuirkScreen(id: Int) at "/quirks/{id}/edit" in Shell {
       on.submit={
         // The screen may not have heard yet of a model that a colleague has attached.
         latest = await Server.attachments.of_quirk(@quirk_id)
-        if not await may_save(@quirk_id, @draft, latest.map(it => it.model.id)) { return }
+        if await declines_lapses(@quirk_id, @draft, latest.map(it => it.model.id)) { return }
         await Server.quirks.update(@quirk_id, form)
         router.push(quirk_path(@quirk_id))
       }
     >
       <QuirkFields quirk={edit @draft}/>
-      <LapseWarning id={@quirk_id} quirk={@draft} model_ids={@model_ids}/>
-      <ClashWarning id={@quirk_id} quirk={@draft} model_ids={@model_ids}/>
+      <EditorWarnings id={@quirk_id} quirk={@draft} model_ids={@model_ids}/>
       <drafts.Autosave name="quirk"/>
       <footer>
         <button
