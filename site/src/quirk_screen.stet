@@ -13,9 +13,9 @@ import ./decisions { BringBackButton, DeleteQuirkButton, RetireButton }
 import ./history_list { History }
 import ./layout { Shell }
 import ./parts { AreaBadge, ModelLink, Workaround }
+import ./quirk_status { StatusLabel, status_of }
 import ./rename_form { RenameDialog }
 import ./sheet_view { ValueWarning }
-import ./standing { StandingStatus, standing_of }
 
 view QuirkScreen(id: Int) at "/quirks/{id}" in Shell {
   var renaming: SettingName? = none
@@ -24,8 +24,7 @@ view QuirkScreen(id: Int) at "/quirks/{id}" in Shell {
   live found = await Server.clashes.of_quirk(QuirkId(id))
   live is_lead = await Server.account.is_lead()
   live supported_count = @attached.count(it => it.model.is_supported)
-  live quirk_standing =
-    standing_of(@quirk.reference.is_retired, not @attached.is_empty(), @supported_count)
+  live status = status_of(@quirk.reference.is_retired, not @attached.is_empty(), @supported_count)
   live details = @quirk.details
   live demands = @details.settings.map(it => Demand {
     quirk: @quirk.reference,
@@ -40,7 +39,7 @@ view QuirkScreen(id: Int) at "/quirks/{id}" in Shell {
         <h1>{@details.title}</h1>
         <p class="facts">
           <span class="quirk-number">{quirk_number(@quirk.reference.id)}</span>
-          <StandingStatus standing={@quirk_standing}/>
+          <StatusLabel status={@status}/>
           <AreaBadge area={@details.area}/>
           if not @details.ticket.is_empty() { <span>{@details.ticket}</span> }
         </p>
@@ -52,17 +51,17 @@ view QuirkScreen(id: Int) at "/quirks/{id}" in Shell {
         } else {
           <a class="button" href="/quirks/{id}/edit"><Icon name={icons.pencil}/>"Edit"</a>
         }
-        if @is_lead and @quirk_standing is :unneeded | :unattached {
+        if @is_lead and @status is :unneeded | :unattached {
           <RetireButton
             quirks={[@quirk.reference]}
-            class={if @quirk_standing is :unneeded { "primary" } else { "" }}
+            class={if @status is :unneeded { "primary" } else { "" }}
           >
             "Retire this workaround"
           </RetireButton>
         }
       </div>
     </header>
-    match @quirk_standing {
+    match @status {
       :needed => {}
       :unneeded => <p class="alert warning">
         "No supported model needs this workaround, so a lead can retire it."

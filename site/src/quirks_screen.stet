@@ -6,7 +6,7 @@ import ../../share/quirk { Area, QuirkId, quirk_number }
 import ../../src/quirks { ListedQuirk }
 import ./layout { Shell }
 import ./parts { AreaBadge, quirk_path }
-import ./standing { Standing, StandingStatus, standing_of }
+import ./quirk_status { QuirkStatus, StatusLabel, status_of }
 
 // The search also reads `number` and `text`, which have no column.
 data Row {
@@ -15,7 +15,7 @@ data Row {
   title: Text,
   area: Area,
   models: Int,
-  status: Standing,
+  status: QuirkStatus,
   settings: Text,
   text: Text,
 }
@@ -30,7 +30,7 @@ fn row_for(listed: ListedQuirk) -> Row {
     title: quirk.details.title,
     area: quirk.details.area,
     models: listed.supported_count,
-    status: standing_of(quirk.reference.is_retired, listed.is_attached, listed.supported_count),
+    status: status_of(quirk.reference.is_retired, listed.is_attached, listed.supported_count),
     settings: quirk.details.settings.map(setting => setting.name).join(", "),
     text: "{quirk.details.ticket} {quirk.details.description}",
   }
@@ -47,7 +47,7 @@ view QuirksScreen(
   live all = await Server.quirks.list()
   live areas = Area.all.map(area => FilterOption { value: area.name, label: area.label })
   live statuses =
-    Standing.all.map(status => FilterOption { value: status.name, label: status.label })
+    QuirkStatus.all.map(status => FilterOption { value: status.name, label: status.label })
   live columns = [
     column("id", "No.", also_shows: ["number"]),
     column("title", "Quirk", cell_class: "wrap", also_shows: ["settings", "text"]),
@@ -87,7 +87,7 @@ view QuirksScreen(
             <small class="setting-names"><code>{row.settings}</code></small>
           }
           "area" => <AreaBadge area={row.area}/>
-          "status" => <StandingStatus standing={row.status}/>
+          "status" => <StatusLabel status={row.status}/>
           else => "{@table.cell_text(row, field)}"
         }
       }
