@@ -4,10 +4,11 @@ import ./quirk { QuirkId }
 pub type Reason = Text
   where not it.is_blank() and it.char_count() <= 500, "Give a reason of up to 500 characters."
 
-// As much of a demand as a ruling depends on. That leaves out the quirk's title and revision.
-pub data Wish { quirk_id: QuirkId, value: Text }
+// The value that one quirk asks for a setting. That's all that a ruling depends on, so this leaves
+// out the quirk's title and revision, which sheet.stet's `ShownDemand` has.
+pub data Demand { quirk_id: QuirkId, value: Text }
 
-pub fn differ(wishes: [Wish]) -> Bool { wishes.any(wish => wish.value != wishes[0].value) }
+pub fn differ(demands: [Demand]) -> Bool { demands.any(demand => demand.value != demands[0].value) }
 
 // Enough of a ruling to tell whether it has changed. Those that were made at once share a number.
 pub data RulingRef { number: Int, is_lapsed: Bool }

@@ -1,21 +1,21 @@
 // Assembles a settings sheet from some quirks' workarounds. Nothing here knows when a quirk was
 // saved, and the claims hold for any order, so no value can win by coming last.
 import ./quirk { QuirkId, QuirkRef, Setting }
-import ./ruling { ShownRuling, Wish }
+import ./ruling { Demand, ShownRuling }
 
 pub data Workaround { quirk: QuirkRef, settings: List<Setting> }
 
-// One quirk's wish for one setting.
-pub data Demand { quirk: QuirkRef, setting: Text, value: Text }
+// A demand as a sheet or a clash shows it, which also names its quirk and its setting.
+pub data ShownDemand { quirk: QuirkRef, setting: Text, value: Text }
 
-pub fn Demand.wish(self) -> Wish { Wish { quirk_id: @quirk.id, value: @value } }
+pub fn ShownDemand.bare(self) -> Demand { Demand { quirk_id: @quirk.id, value: @value } }
 
 // `value` is none if the demands clash, unless a ruling stands. Only a clash has a `ruling`, which
 // may have lapsed.
 pub data Line {
   key setting: Text,
   value: Text?,
-  demands: List<Demand>,
+  demands: List<ShownDemand>,
   ruling: ShownRuling? = none,
 }
 
@@ -45,7 +45,7 @@ pub fn assemble(workarounds: [Workaround]) -> List<Line> {
   claim every asker in workarounds {
     every setting in asker.settings {
       asker.quirk.is_retired or any line in result {
-        line.setting == setting.name and line.demands.has(Demand {
+        line.setting == setting.name and line.demands.has(ShownDemand {
           quirk: asker.quirk,
           setting: setting.name,
           value: setting.value,
@@ -85,13 +85,13 @@ pub fn assemble(workarounds: [Workaround]) -> List<Line> {
   settings_in(demands).map(setting => line_for(setting, demands))
 }
 
-pub spec fn disagree(demands: [Demand]) -> Bool {
+pub spec fn disagree(demands: [ShownDemand]) -> Bool {
   any one in demands {
     any other in demands { one.value != other.value }
   }
 }
 
-pub spec fn is_asked(demand: Demand, workarounds: [Workaround]) -> Bool {
+pub spec fn is_asked(demand: ShownDemand, workarounds: [Workaround]) -> Bool {
   any asker in workarounds {
     asker.quirk == demand.quirk and not asker.quirk.is_retired and any setting in asker.settings {
       setting.name == demand.setting and setting.value == demand.value
@@ -99,17 +99,20 @@ pub spec fn is_asked(demand: Demand, workarounds: [Workaround]) -> Bool {
   }
 }
 
-fn demands_in(workarounds: [Workaround]) -> List<Demand> {
+fn demands_in(workarounds: [Workaround]) -> List<ShownDemand> {
   claim every demand in result { is_asked(demand, workarounds) }
   claim every asker in workarounds {
     every setting in asker.settings {
-      asker.quirk.is_retired
-        or result.has(Demand { quirk: asker.quirk, setting: setting.name, value: setting.value })
+      asker.quirk.is_retired or result.has(ShownDemand {
+        quirk: asker.quirk,
+        setting: setting.name,
+        value: setting.value,
+      })
     }
   }
 
   workarounds.filter(asker => not asker.quirk.is_retired).flat_map(asker => {
-    asker.settings.map(setting => Demand {
+    asker.settings.map(setting => ShownDemand {
       quirk: asker.quirk,
       setting: setting.name,
       value: setting.value,
@@ -117,7 +120,7 @@ fn demands_in(workarounds: [Workaround]) -> List<Demand> {
   })
 }
 
-fn settings_in(demands: [Demand]) -> List<Text> {
+fn settings_in(demands: [ShownDemand]) -> List<Text> {
   claim every demand in demands { result.has(demand.setting) }
   claim every name in result {
     any demand in demands { demand.setting == name }
@@ -132,12 +135,12 @@ fn settings_in(demands: [Demand]) -> List<Text> {
   names
 }
 
-fn line_for(setting: Str, all: [Demand]) -> Line {
+fn line_for(setting: Str, all: [ShownDemand]) -> Line {
   demands = all.filter(demand => demand.setting == setting)
   Line { setting, value: agreed_value(demands), demands }
 }
 
-fn agreed_value(demands: [Demand]) -> Text? {
+fn agreed_value(demands: [ShownDemand]) -> Text? {
   first = try demands.first()
   if demands.all(demand => demand.value == first.value) { first.value } else { none }
 }

@@ -2,7 +2,7 @@
 import json
 import ./quirk { quirk_number }
 import ./ruling { RulingRef, ShownRuling }
-import ./sheet { Demand, Line }
+import ./sheet { Line, ShownDemand }
 import ./value { sent }
 
 // An open clash is left out of "settings", so that no player acts on one side of it.
@@ -40,7 +40,7 @@ fn ruled(line: Line, ruling: ShownRuling) -> Text {
 
 fn sides(line: Line) -> Text { "[{line.demands.map(side).join(",")}]" }
 
-fn side(demand: Demand) -> Text {
+fn side(demand: ShownDemand) -> Text {
   object([
     member("quirk", json.quote(quirk_number(demand.quirk.id))),
     member("title", json.quote(demand.quirk.title)),

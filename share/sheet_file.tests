@@ -30,10 +30,10 @@ fn side_of(number: Int, value: Value) -> json.RawJson {
   )
 }
 
-fn file_for(wishes: [Map<Name, Value>]) -> Text {
-  workarounds = List.filled_by(wishes.size, i => Workaround {
+fn file_for(asked: [Map<Name, Value>]) -> Text {
+  workarounds = List.filled_by(asked.size, i => Workaround {
     quirk: QuirkRef { id: QuirkId(i + 1), title: "Odd {i + 1}", is_retired: false },
-    settings: wishes[i].map((name, value) => Setting {
+    settings: asked[i].map((name, value) => Setting {
       row: Int(name),
       name: name.name,
       value: value.as_typed,
@@ -44,8 +44,8 @@ fn file_for(wishes: [Map<Name, Value>]) -> Text {
 }
 
 test "a clash is written with every quirk, even if the odd one comes last" {
-  wishes = [Value.many, :many, :few].map(value => Map.of([Name.buffer], name => (name, value)))
-  file = json.parse(file_for(wishes))
+  asked = [Value.many, :many, :few].map(value => Map.of([Name.buffer], name => (name, value)))
+  file = json.parse(file_for(asked))
   expect json.equals(
     file.at("clashes").at("buffer").json(),
     concat([
@@ -57,13 +57,13 @@ test "a clash is written with every quirk, even if the odd one comes last" {
 }
 
 test "the file has each agreed value, each side of each clash, and nothing else" (
-  wishes: List<Map<Name, Value>>,
+  asked: List<Map<Name, Value>>,
 ) {
   var agreed = Map<Text, json.RawJson>(), clashing = Map<Text, List<json.RawJson>>()
   for name in Name.all {
     var values = Set<Value>(), sides = List<json.RawJson>()
-    for i, wish in wishes {
-      value = wish.get(name) else continue
+    for i, workaround in asked {
+      value = workaround.get(name) else continue
       values.add(value)
       sides.push(side_of(i + 1, value))
     }
@@ -76,5 +76,5 @@ test "the file has each agreed value, each side of each clash, and nothing else"
   }
 
   expected = json.fill(`{"model": "Acme TV", "settings": ?, "clashes": ?}`, agreed, clashing)
-  expect json.equals(file_for(wishes), expected)
+  expect json.equals(file_for(asked), expected)
 }

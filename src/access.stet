@@ -6,7 +6,7 @@ import server/backend { Tx, User }
 import ../share/model { ModelId }
 import ../share/quirk { QuirkId, quirk_number }
 import ../share/ruling { ShownRuling }
-import ../share/sheet { Demand, Workaround }
+import ../share/sheet { ShownDemand, Workaround }
 import ./account
 import ./meaning
 import ./roles { Role }
@@ -81,7 +81,7 @@ pub fn quirks_on(db: State, _user: User, id: ModelId) -> List<Quirk> {
 }
 
 pub fn workarounds_on(db: State, user: User, id: ModelId) -> List<Workaround> {
-  claim every demand: Demand {
+  claim every demand: ShownDemand {
     sheet.is_asked(demand, result) == meaning.asks(db, id, demand)
   }
 

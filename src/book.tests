@@ -178,7 +178,7 @@ fn Screen.line(self, id: Int, setting: Str) -> Line {
 fn Screen.clash(self, ids: [Int], setting: Str) -> Seen<TickedClash> {
   Seen.of(TickedClash {
     setting,
-    wishes: @line(ids[0], setting).demands.map(demand => demand.wish()),
+    demands: @line(ids[0], setting).demands.map(shown => shown.bare()),
     models: ids.map(id => TickedModel {
       id: ModelId(id),
       name: @model(id).reference.name,

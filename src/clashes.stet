@@ -5,7 +5,7 @@ import ../share/clash { Clash }
 import ../share/model { ModelId, ModelRef }
 import ../share/quirk { QuirkId, QuirkRef, Setting, max_settings }
 import ../share/ruling { ShownRuling }
-import ../share/sheet { Demand, Line, Workaround }
+import ../share/sheet { Line, ShownDemand, Workaround }
 import ./access
 import ./meaning
 import ./quirks
@@ -45,7 +45,7 @@ export query of_quirk(user: User, db: State, id: QuirkId) -> List<Clash> {
 
   // It has each clash that this quirk is in, on each model that it's attached to.
   claim succeeds and every model_id: ModelId {
-    every demand: Demand {
+    every demand: ShownDemand {
       if db.attachments.row((id, model_id)) is not none
           and db.models.row(model_id) is some(model)
           and demand.quirk.id == id
@@ -74,7 +74,7 @@ export query if_saved(
   // unless a ruling would still stand.
   claim if succeeds {
     every model_id: ModelId {
-      every demand: Demand {
+      every demand: ShownDemand {
         if db.models.row(model_id) is some(model)
             and model_ids.has(model.id)
             and meaning.asks(db, model.id, demand)
@@ -110,7 +110,7 @@ export query if_saved(
 
 fn with_proposal(db: State, user: User, models: [Model], proposed: Workaround) -> List<Clash> {
   claim every model in models {
-    every demand: Demand {
+    every demand: ShownDemand {
       if is_opposed(db, model.id, demand, proposed) {
         any clash in result {
           clash.line.demands.has(demand) and clash.models.has(model.reference())
@@ -122,7 +122,7 @@ fn with_proposal(db: State, user: User, models: [Model], proposed: Workaround) -
   var found = Gathered {}
   for done, model in models {
     invariant every i in 0..done {
-      every demand: Demand {
+      every demand: ShownDemand {
         if is_opposed(db, models[i].id, demand, proposed) {
           any line: Line {
             line.demands.has(demand) and found.has(line, models[i].reference())
@@ -140,7 +140,7 @@ fn with_proposal(db: State, user: User, models: [Model], proposed: Workaround) -
 // The open clashes that the workaround would be in on this model, in place of its quirk's saved
 // one.
 fn proposed_on(db: State, user: User, id: ModelId, proposed: Workaround) -> List<Line> {
-  claim every demand: Demand {
+  claim every demand: ShownDemand {
     if is_opposed(db, id, demand, proposed) {
       any line in result { line.demands.has(demand) }
     }
@@ -153,7 +153,7 @@ fn proposed_on(db: State, user: User, id: ModelId, proposed: Workaround) -> List
   prove every setting in proposed.settings {
     proposed.quirk.is_retired
       or sheet.is_asked(
-        Demand { quirk: proposed.quirk, setting: setting.name, value: setting.value },
+        ShownDemand { quirk: proposed.quirk, setting: setting.name, value: setting.value },
         all,
       )
   }
@@ -178,7 +178,7 @@ fn stays_ruled(db: State, id: ModelId, setting: Str, proposed: Workaround) -> Bo
 
 // Whether another of the model's quirks makes this demand, and the workaround goes against it
 // with a value that no standing ruling took into account.
-spec fn is_opposed(db: State, id: ModelId, demand: Demand, proposed: Workaround) -> Bool {
+spec fn is_opposed(db: State, id: ModelId, demand: ShownDemand, proposed: Workaround) -> Bool {
   meaning.asks(db, id, demand)
     and demand.quirk.id != proposed.quirk.id
     and not proposed.quirk.is_retired
@@ -302,14 +302,14 @@ fn on_model(db: State, user: User, id: ModelId) -> List<Line> {
 
 fn clashes_among(workarounds: [Workaround]) -> List<Line> {
   claim every line in result {
-    line.is_clash() and sheet.disagree(line.demands) and every demand: Demand {
+    line.is_clash() and sheet.disagree(line.demands) and every demand: ShownDemand {
       line.demands.has(demand)
         == (demand.setting == line.setting and sheet.is_asked(demand, workarounds))
     }
   }
 
-  claim every one: Demand {
-    every other: Demand {
+  claim every one: ShownDemand {
+    every other: ShownDemand {
       if sheet.is_asked(one, workarounds)
           and sheet.is_asked(other, workarounds)
           and one.setting == other.setting

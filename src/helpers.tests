@@ -155,7 +155,7 @@ pub fn line_now(member: TestClient, id: ModelId, setting: Str = "buffer") -> Lin
 pub fn clash_now(member: TestClient, ids: [ModelId], setting: Str = "buffer") -> Seen<TickedClash> {
   Seen.of(TickedClash {
     setting,
-    wishes: line_now(member, ids[0], setting: setting).demands.map(demand => demand.wish()),
+    demands: line_now(member, ids[0], setting: setting).demands.map(shown => shown.bare()),
     models: ids.map(id => TickedModel {
       id,
       name: model_now(member, id).name,

@@ -4,7 +4,7 @@ import calls
 import server/backend { User }
 import ../share/model { ModelId, ModelRef }
 import ../share/quirk { QuirkId, spelling_key }
-import ../share/ruling { Wish, differ }
+import ../share/ruling { Demand, differ }
 import ./access
 import ./meaning
 import ./state { Ruling, State, ruling_key }
@@ -35,7 +35,7 @@ pub fn preview(db: State, user: User, old_name: Str, new_name: Text) -> Preview 
     })
   })
 
-  disagreeing = models.filter(model => differ(joined_wishes(db, model.id, old_name, new_name)))
+  disagreeing = models.filter(model => differ(joined_demands(db, model.id, old_name, new_name)))
   Preview { new_name, is_join: true, lapsing, disagreeing }
 }
 
@@ -88,12 +88,12 @@ fn lapsed_by_joining(db: State, id: ModelId, one: Str, other: Str) -> List<Rulin
 
   rulings = [one, other].filter_map(name => db.rulings.get(ruling_key(id, name)))
   standing = rulings.filter(ruling => not ruling.is_lapsed)
-  if standing.is_empty() or joined_wishes(db, id, one, other).is_empty() { [] } else { standing }
+  if standing.is_empty() or joined_demands(db, id, one, other).is_empty() { [] } else { standing }
 }
 
 // The demands that a join would bring together on the model, which are none unless it has both.
-fn joined_wishes(db: State, id: ModelId, one: Str, other: Str) -> List<Wish> {
-  (ones, others) = (db.wishes_on(id, one), db.wishes_on(id, other))
+fn joined_demands(db: State, id: ModelId, one: Str, other: Str) -> List<Demand> {
+  (ones, others) = (db.demands_on(id, one), db.demands_on(id, other))
   if ones.is_empty() or others.is_empty() { [] } else { ones + others }
 }
 

@@ -25,7 +25,7 @@ spec fn only_lapses(was: State, now: State) -> Bool {
     identical(now.rulings.row(key), was.rulings.row(key))
       or (was.rulings.row(key) is some(ruling)
         and now.rulings.row(key) == Ruling { ..ruling, is_lapsed: true }
-        and not meaning.are_demands(was, key.0, ruling.setting, ruling.wishes))
+        and not meaning.are_demands(was, key.0, ruling.setting, ruling.demands))
   }
 }
 

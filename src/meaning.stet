@@ -3,14 +3,14 @@
 import server/backend { Tx }
 import ../share/model { ModelId, ModelRef }
 import ../share/quirk { QuirkDetails, QuirkId, QuirkRef, Setting, spelling_key }
-import ../share/ruling { Wish }
-import ../share/sheet { Demand, Line }
+import ../share/ruling { Demand }
+import ../share/sheet { Line, ShownDemand }
 import ../share/value { is_misleading }
 import ./roles { Role }
 import ./state { State }
 
 // Whether a quirk that's in use, and attached to the model, makes this demand.
-pub spec fn asks(db: State, model_id: ModelId, demand: Demand) -> Bool {
+pub spec fn asks(db: State, model_id: ModelId, demand: ShownDemand) -> Bool {
   any quirk_id: QuirkId {
     db.attachments.row((quirk_id, model_id)) is not none
       and db.quirks.row(quirk_id) is some(quirk)
@@ -24,7 +24,7 @@ pub spec fn asks(db: State, model_id: ModelId, demand: Demand) -> Bool {
 
 // Whether the line has just the demands that the model's quirks make of its setting.
 pub spec fn is_whole(db: State, model_id: ModelId, line: Line) -> Bool {
-  every demand: Demand {
+  every demand: ShownDemand {
     line.demands.has(demand) == (demand.setting == line.setting and asks(db, model_id, demand))
   }
 }
@@ -52,8 +52,8 @@ pub spec fn is_clash_on(db: State, model_id: ModelId, line: Line) -> Bool {
 
 // Whether two of the model's quirks want different values for the setting.
 pub spec fn has_clash(db: State, model_id: ModelId, setting: Text) -> Bool {
-  any one: Demand {
-    any other: Demand {
+  any one: ShownDemand {
+    any other: ShownDemand {
       asks(db, model_id, one)
         and asks(db, model_id, other)
         and one.setting == setting
@@ -65,20 +65,22 @@ pub spec fn has_clash(db: State, model_id: ModelId, setting: Text) -> Bool {
 
 // Whether these are just the quirks in use on the model that ask for the setting, with their
 // values.
-pub spec fn are_demands(db: State, model_id: ModelId, setting: Str, wishes: [Wish]) -> Bool {
-  every wish: Wish { wishes.has(wish) == is_demand(db, model_id, setting, wish) }
+pub spec fn are_demands(db: State, model_id: ModelId, setting: Str, demands: [Demand]) -> Bool {
+  every demand: Demand {
+    demands.has(demand) == is_demand(db, model_id, setting, demand)
+  }
 }
 
-pub spec fn is_demand(db: State, model_id: ModelId, setting: Str, wish: Wish) -> Bool {
-  db.attachments.row((wish.quirk_id, model_id)) is not none
-    and db.quirks.row(wish.quirk_id) is some(quirk)
+pub spec fn is_demand(db: State, model_id: ModelId, setting: Str, demand: Demand) -> Bool {
+  db.attachments.row((demand.quirk_id, model_id)) is not none
+    and db.quirks.row(demand.quirk_id) is some(quirk)
     and not quirk.is_retired
-    and has_setting(quirk.details.settings, setting, wish.value)
+    and has_setting(quirk.details.settings, setting, demand.value)
 }
 
 // Whether any quirk in use on the model asks for the setting.
 pub spec fn asks_for(db: State, model_id: ModelId, setting: Str) -> Bool {
-  any wish: Wish { is_demand(db, model_id, setting, wish) }
+  any demand: Demand { is_demand(db, model_id, setting, demand) }
 }
 
 pub spec fn has_setting(settings: [Setting], name: Str, value: Str) -> Bool {
@@ -107,7 +109,7 @@ pub spec fn was_ruled_on(
 ) -> Bool {
   db.rulings.row((model_id, spelling_key(setting))) is some(ruling)
     and not ruling.is_lapsed
-    and any wish in ruling.wishes { wish.quirk_id == quirk_id and wish.value == value }
+    and any demand in ruling.demands { demand.quirk_id == quirk_id and demand.value == value }
 }
 
 // Whether the model is saved just as a screen showed it. A change raises its revision (rules.stet).

@@ -138,8 +138,8 @@ fn PlainBook.is_free(self, name: Str, except: Int) -> Bool {
 
 fn PlainBook.can_save(self, workaround: Str, except: Int) -> Bool {
   @is_well_named(workaround, except)
-    and wishes_in(workaround).all((name, _) => @renamed_to(name) is none)
-    and wishes_in(workaround).all((_, value) => fate_of(value) is not :refused)
+    and values_in(workaround).all((name, _) => @renamed_to(name) is none)
+    and values_in(workaround).all((_, value) => fate_of(value) is not :refused)
 }
 
 // What the setting was last renamed to, if this name was renamed away and hasn't been freed.
@@ -157,10 +157,10 @@ pub fn PlainBook.renamed_to(self, name: Str) -> Text? {
 }
 
 fn PlainBook.is_well_named(self, workaround: Str, except: Int) -> Bool {
-  names = wishes_in(workaround).keys()
+  names = values_in(workaround).keys()
   var in_book = List<Text>()
   for id, quirk in @quirks {
-    if id != except { in_book.append(wishes_in(quirk.workaround).keys()) }
+    if id != except { in_book.append(values_in(quirk.workaround).keys()) }
   }
 
   names.size == workaround.words().list().size and names.all(name => {
@@ -365,18 +365,18 @@ pub fn PlainBook.needing(self, quirk: Int) -> List<Int> {
   @models.keys().filter(model => @is_supported(model) and @pairs.has((quirk, model)))
 }
 
-fn wishes_in(workaround: Str) -> Map<Text, Text> {
+fn values_in(workaround: Str) -> Map<Text, Text> {
   Map.of(workaround.words().list(), word => (Text(word.cut('=').0), Text(word.cut('=').1 else "")))
 }
 
 pub fn PlainBook.settings(self) -> List<Text> {
-  @quirks.values().flat_map(quirk => wishes_in(quirk.workaround).keys())
+  @quirks.values().flat_map(quirk => values_in(quirk.workaround).keys())
 }
 
 pub fn PlainBook.has_setting(self, name: Text) -> Bool { @settings().has(name) }
 
 fn PlainBook.quirks_with(self, setting: Str) -> List<Int> {
-  @quirks.keys().filter(id => wishes_in(@quirk(id).workaround).has(setting))
+  @quirks.keys().filter(id => values_in(@quirk(id).workaround).has(setting))
 }
 
 pub fn PlainBook.ruling(self, model: Int, setting: Str) -> PlainRuling? {
@@ -411,7 +411,7 @@ pub fn PlainBook.sheet(self, model: Int) -> List<PlainLine> {
   var wanted = Map<Text, List<(Int, Text)>>()
   for id in @quirks_on(model) {
     if @is_retired(id) { continue }
-    for name, value in wishes_in(@quirk(id).workaround) {
+    for name, value in values_in(@quirk(id).workaround) {
       wanted.get_or_insert(name, []).push((id, value))
     }
   }

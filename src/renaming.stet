@@ -4,7 +4,7 @@ import calls { Seen }
 import server/backend { Tx, User }
 import ../share/model { ModelId }
 import ../share/quirk { QuirkDetails, QuirkId, QuirkRef, SettingName, quirk_number, spelling_key }
-import ../share/ruling { Wish }
+import ../share/ruling { Demand }
 import ./access
 import ./former_names
 import ./joins { Preview, SeenJoin }
@@ -179,9 +179,9 @@ spec fn spares_unseen_rulings(was: State, now: State, seen: SharedSetting, new_n
       if was.models.row(id) is not none
           and meaning.asks_for(was, id, name)
           and joins.has_unseen_ruling(was, seen.join, id, name) {
-        every wish: Wish {
-          meaning.is_demand(now, id, if name == seen.name { new_name } else { name }, wish)
-            == meaning.is_demand(was, id, name, wish)
+        every demand: Demand {
+          meaning.is_demand(now, id, if name == seen.name { new_name } else { name }, demand)
+            == meaning.is_demand(was, id, name, demand)
         }
       }
     }
@@ -193,10 +193,10 @@ proof fn demands_follow(was: State, now: State, old_name: Text, new_name: Text) 
   require are_renamed(was, now, old_name, new_name) and meaning.has_same_attachments(was, now)
   claim every id: ModelId {
     every name: Text {
-      every wish: Wish {
-        meaning.is_demand(now, id, name, wish)
-          == ((name != old_name and meaning.is_demand(was, id, name, wish))
-            or (name == new_name and meaning.is_demand(was, id, old_name, wish)))
+      every demand: Demand {
+        meaning.is_demand(now, id, name, demand)
+          == ((name != old_name and meaning.is_demand(was, id, name, demand))
+            or (name == new_name and meaning.is_demand(was, id, old_name, demand)))
       }
     }
   }

@@ -312,7 +312,7 @@ fn ruling_rules(before: State, after: State, edit tx: saved_state.Tx) {
     now = new_ruling else return true
     not now.is_lapsed
       or moved_to(before, renaming, key) == now
-      or now.wishes != after.wishes_on(key.0, now.setting)
+      or now.demands != after.demands_on(key.0, now.setting)
   })
 
   tx.guard_rule("a ruling only lapses if its demands have changed", had_cause)
@@ -398,7 +398,7 @@ fn is_sound(db: State, quirk_id: QuirkId, model_id: ModelId) -> Bool {
 spec fn State.has_current_rulings(self) -> Bool {
   every key: (ModelId, Text) {
     if @rulings.row(key) is some(ruling) and not ruling.is_lapsed {
-      meaning.are_demands(self, key.0, ruling.setting, ruling.wishes)
+      meaning.are_demands(self, key.0, ruling.setting, ruling.demands)
     }
   }
 }
@@ -426,23 +426,23 @@ fn are_rulings_current(before: State, after: State) -> Bool {
 
 fn is_for_clash(db: State, key: (ModelId, Text), ruling: Ruling) -> Bool {
   claim if result {
-    meaning.are_demands(db, key.0, ruling.setting, ruling.wishes)
+    meaning.are_demands(db, key.0, ruling.setting, ruling.demands)
   }
 
   key == ruling_key(key.0, ruling.setting)
-    and differ(ruling.wishes)
-    and ruling.wishes == db.wishes_on(key.0, ruling.setting)
+    and differ(ruling.demands)
+    and ruling.demands == db.demands_on(key.0, ruling.setting)
 }
 
 // Whether each of the model's standing rulings has just what the quirk asks of its setting.
 spec fn fits_rulings(db: State, quirk_id: QuirkId, model_id: ModelId) -> Bool {
   every key: (ModelId, Text) {
-    every wish: Wish {
+    every demand: Demand {
       if key.0 == model_id
-          and wish.quirk_id == quirk_id
+          and demand.quirk_id == quirk_id
           and db.rulings.row(key) is some(ruling)
           and not ruling.is_lapsed {
-        ruling.wishes.has(wish) == meaning.is_demand(db, model_id, ruling.setting, wish)
+        ruling.demands.has(demand) == meaning.is_demand(db, model_id, ruling.setting, demand)
       }
     }
   }

@@ -1,10 +1,11 @@
 // Ruling on clashes, withdrawing rulings, and taking them along when their setting is renamed.
 import calls { Seen }
+import json { Json }
 import unicode
 import server/backend { Tx, User }
 import ../share/model { ModelId }
 import ../share/quirk { QuirkId, SettingName, SettingValue, spelling_key }
-import ../share/ruling { Reason, RulingRef, Wish, differ }
+import ../share/ruling { Demand, Reason, RulingRef, differ }
 import ../share/value { can_be_saved }
 import ./access
 import ./meaning
@@ -15,7 +16,10 @@ import ./state { Rename, Ruling, State, ruling_key }
 pub data TickedModel { id: ModelId, name: Text, ruling: RulingRef? }
 
 // A clash as the lead saw it, on the models that they're deciding for.
-pub data TickedClash { setting: SettingName, wishes: List<Wish>, models: List<TickedModel> }
+pub data TickedClash { setting: SettingName, demands: List<Demand>, models: List<TickedModel> }
+
+// A page that's already open sends the field under its first name.
+pub TickedClash is Json { demands as "wishes" }
 
 // Rules for all of the models or none, in place of any ruling that they have for the setting.
 export mutation rule(
@@ -32,7 +36,7 @@ export mutation rule(
       db.rulings.row((model.id, spelling_key(seen.value.setting))) is some(saved)
         and not saved.is_lapsed
         and saved.setting == seen.value.setting
-        and saved.wishes == seen.value.wishes
+        and saved.demands == seen.value.demands
         and saved.value == unicode.trim(value)
         and saved.reason == unicode.trim(reason)
     }
@@ -58,7 +62,7 @@ export mutation rule(
   ruling = Ruling {
     number: db.last_ruling_number,
     setting: seen.value.setting,
-    wishes: seen.value.wishes,
+    demands: seen.value.demands,
     value: SettingValue.of(Text(unicode.trim(value)))
       else fail calls.invalid("Enter a value.", field: "value"),
     reason: Reason.of(Text(unicode.trim(reason)))
@@ -94,11 +98,11 @@ export mutation withdraw(_: User, edit db: State, edit tx: Tx, seen: Seen<Ticked
 
 // Whether it's a clash, and each of the models has just the demands and the ruling that were seen.
 spec fn is_as_seen(db: State, seen: TickedClash) -> Bool {
-  any one in seen.wishes {
-    any other in seen.wishes { one.value != other.value }
+  any one in seen.demands {
+    any other in seen.demands { one.value != other.value }
   }
     and every model in seen.models {
-      meaning.are_demands(db, model.id, seen.setting, seen.wishes)
+      meaning.are_demands(db, model.id, seen.setting, seen.demands)
         and db.rulings.row((model.id, spelling_key(seen.setting)))?.number == model.ruling?.number
         and db.rulings.row((model.id, spelling_key(seen.setting)))?.is_lapsed
           == model.ruling?.is_lapsed
@@ -119,9 +123,9 @@ spec fn leaves_the_rest(was: State, now: State, seen: TickedClash) -> Bool {
 fn check_as_seen(db: State, seen: Seen<TickedClash>) {
   claim if succeeds { is_as_seen(db, seen.value) }
 
-  TickedClash { setting, wishes, models } = seen.value
+  TickedClash { setting, demands, models } = seen.value
   if models.is_empty() { fail calls.invalid("Tick at least one model.") }
-  if not differ(wishes) { fail calls.invalid("Only a clash can be ruled on.") }
+  if not differ(demands) { fail calls.invalid("Only a clash can be ruled on.") }
 
   // Every other save waits for this one, so repeats mustn't multiply its work.
   if Set.of(models.map(model => model.id)).size < models.size {
@@ -137,7 +141,7 @@ fn check_as_seen(db: State, seen: Seen<TickedClash>) {
 }
 
 fn has_changed(db: State, seen: TickedClash, model: TickedModel) -> Bool {
-  db.wishes_on(model.id, seen.setting) != seen.wishes
+  db.demands_on(model.id, seen.setting) != seen.demands
     or db.rulings.get(ruling_key(model.id, seen.setting))?.reference() != model.ruling
 }
 

@@ -1,7 +1,7 @@
 // Each model's settings sheet. It's worked out whenever it's asked for, so it's never out of date.
 import server/backend { User }
 import ../share/model { ModelId }
-import ../share/sheet { Demand, Line }
+import ../share/sheet { Line, ShownDemand }
 import ./access
 import ./meaning
 import ./state { State }
@@ -11,7 +11,7 @@ export query of_model(user: User, db: State, id: ModelId) -> List<Line> {
 
   // Each thing that one of the model's quirks asks for is on the sheet, and nothing else is.
   claim if succeeds {
-    every demand: Demand {
+    every demand: ShownDemand {
       if meaning.asks(db, id, demand) {
         any line in result { line.setting == demand.setting }
       }
@@ -45,7 +45,7 @@ export query of_model(user: User, db: State, id: ModelId) -> List<Line> {
   // The harm to rule out is a value that goes against one of the model's quirks, and wasn't ruled.
   claim if succeeds {
     every line in result {
-      every demand: Demand {
+      every demand: ShownDemand {
         if line.value is some(value)
             and demand.setting == line.setting
             and meaning.asks(db, id, demand) {

@@ -11,7 +11,7 @@ import ../share/model { ModelDetails, ModelId, ModelRef }
 import ../share/quirk {
   QuirkDetails, QuirkId, QuirkRef, Setting, SettingName, SettingValue, max_settings, spelling_key,
 }
-import ../share/ruling { Reason, RulingRef, Wish, differ }
+import ../share/ruling { Demand, Reason, RulingRef, differ }
 import ../share/sheet { Workaround }
 import ../share/value { can_be_saved, is_legible, is_misleading }
 import ./changes
@@ -94,11 +94,11 @@ pub AttachmentIndexes is store.Indexes<(QuirkId, ModelId), Attachment> {
   fn add_keys(edit self, key: (QuirkId, ModelId), _attachment: Attachment) { @model.add(key.1) }
 }
 
-// The value that a lead chose for one clash on one model. `wishes` are the demands that they saw.
+// The value that a lead chose for one clash on one model. `demands` are those that they saw.
 pub data Ruling {
   number: Int,
   setting: Text,
-  wishes: List<Wish>,
+  demands: List<Demand>,
   value: SettingValue,
   reason: Reason,
   user_id: Text,
@@ -106,22 +106,26 @@ pub data Ruling {
   is_lapsed: Bool = false,
 }
 
+// Saved books have the field under its first name.
+pub Ruling is store.Row { demands as "wishes" }
+
 pub fn Ruling.reference(self) -> RulingRef { RulingRef { number: @number, is_lapsed: @is_lapsed } }
 
 // Whether the ruling stands, and would lapse if the quirk asked just these settings of its model.
 pub fn Ruling.is_upset_by(self, quirk_id: QuirkId, settings: [Setting]) -> Bool {
   claim result
-    == (not @is_lapsed and any wish: Wish {
-      wish.quirk_id == quirk_id
-        and @wishes.has(wish) != meaning.has_setting(settings, @setting, wish.value)
+    == (not @is_lapsed and any demand: Demand {
+      demand.quirk_id == quirk_id
+        and @demands.has(demand) != meaning.has_setting(settings, @setting, demand.value)
     })
 
-  is_one_lost = @wishes.any(
-    wish => wish.quirk_id == quirk_id
-      and not settings.any(it => it.name == @setting and it.value == wish.value)
+  is_one_lost = @demands.any(
+    demand => demand.quirk_id == quirk_id
+      and not settings.any(it => it.name == @setting and it.value == demand.value)
   )
-  is_one_new =
-    settings.any(it => it.name == @setting and not @wishes.has(Wish { quirk_id, value: it.value }))
+  is_one_new = settings.any(
+    it => it.name == @setting and not @demands.has(Demand { quirk_id, value: it.value })
+  )
   not @is_lapsed and (is_one_lost or is_one_new)
 }
 
@@ -221,30 +225,30 @@ pub fn State.settings_on(self, quirk_id: QuirkId, model_id: ModelId) -> List<Set
 }
 
 // A setting's demands on a model, in the order of their quirks.
-pub fn State.wishes_on(self, id: ModelId, setting: Str) -> List<Wish> {
+pub fn State.demands_on(self, id: ModelId, setting: Str) -> List<Demand> {
   claim meaning.are_demands(self, id, setting, result)
 
-  var wishes = List<Wish>()
+  var demands = List<Demand>()
   quirk_ids = @quirk_ids_of(id)
   for done, quirk_id in quirk_ids {
-    invariant every wish: Wish {
-      wishes.has(wish)
-        == (quirk_ids[..done].has(wish.quirk_id) and meaning.is_demand(self, id, setting, wish))
+    invariant every demand: Demand {
+      demands.has(demand)
+        == (quirk_ids[..done].has(demand.quirk_id) and meaning.is_demand(self, id, setting, demand))
     }
 
-    wishes.append(wishes_in(quirk_id, @settings_on(quirk_id, id), setting))
+    demands.append(demands_in(quirk_id, @settings_on(quirk_id, id), setting))
   }
 
-  wishes
+  demands
 }
 
-fn wishes_in(quirk_id: QuirkId, settings: [Setting], name: Str) -> List<Wish> {
-  claim every wish: Wish {
-    result.has(wish)
-      == (wish.quirk_id == quirk_id and meaning.has_setting(settings, name, wish.value))
+fn demands_in(quirk_id: QuirkId, settings: [Setting], name: Str) -> List<Demand> {
+  claim every demand: Demand {
+    result.has(demand)
+      == (demand.quirk_id == quirk_id and meaning.has_setting(settings, name, demand.value))
   }
 
-  settings.filter(it => it.name == name).map(it => Wish { quirk_id, value: it.value })
+  settings.filter(it => it.name == name).map(it => Demand { quirk_id, value: it.value })
 }
 
 // This includes those that have lapsed.

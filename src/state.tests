@@ -339,7 +339,7 @@ fn put_ruling(edit db: State, change: fn(edit Ruling)) {
   var ruling = Ruling {
     number: db.last_ruling_number,
     setting: "maxBuffer",
-    wishes: [Wish { quirk_id: stall, value: "1" }, Wish { quirk_id: crash, value: "2" }],
+    demands: [Demand { quirk_id: stall, value: "1" }, Demand { quirk_id: crash, value: "2" }],
     value: "3",
     reason: "It works",
     user_id: "ann",
@@ -389,11 +389,11 @@ test "a lapsed ruling isn't revived" {
 
 test "a ruling only stands on the clash that it was made for" {
   rule = "a ruling only stands on the clash that it was made for"
-  expect broken_by_ruling(:lead, ruling => { ruling.wishes[1].value = "4" }) == rule
-  expect broken_by_ruling(:lead, ruling => { ruling.wishes[1].quirk_id = flicker }) == rule
+  expect broken_by_ruling(:lead, ruling => { ruling.demands[1].value = "4" }) == rule
+  expect broken_by_ruling(:lead, ruling => { ruling.demands[1].quirk_id = flicker }) == rule
   expect broken_from(ruled_state(), :lead, db => {
     set_value(edit db, crash, "1")
-    put_ruling(edit db, ruling => { ruling.wishes[1].value = "1" })
+    put_ruling(edit db, ruling => { ruling.demands[1].value = "1" })
   }) == rule
 
   expect broken_from(ruled_state(), :lead, db => {

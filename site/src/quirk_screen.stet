@@ -1,7 +1,7 @@
 // One quirk, with its workaround.
 import icons { Icon }
 import ../../share/quirk { QuirkId, SettingName, quirk_number }
-import ../../share/sheet { Demand }
+import ../../share/sheet { ShownDemand }
 import ../../src/account
 import ../../src/attachments { ShownAttachment }
 import ../../src/clashes
@@ -26,7 +26,7 @@ view QuirkScreen(id: Int) at "/quirks/{id}" in Shell {
   live supported_count = @attached.count(it => it.model.is_supported)
   live status = status_of(@quirk.reference.is_retired, not @attached.is_empty(), @supported_count)
   live details = @quirk.details
-  live demands = @details.settings.map(it => Demand {
+  live demands = @details.settings.map(it => ShownDemand {
     quirk: @quirk.reference,
     setting: it.name,
     value: it.value,

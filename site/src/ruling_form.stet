@@ -91,7 +91,7 @@ pub view RulingDialog(intent: Intent, current: [Clash], on.close) {
 fn ticked_in(clash: Clash, models: [ModelRef]) -> TickedClash {
   TickedClash {
     setting: clash.line.setting,
-    wishes: clash.line.demands.map(demand => demand.wish()),
+    demands: clash.line.demands.map(shown => shown.bare()),
     models: models.map(model => TickedModel {
       id: model.id,
       name: model.name,

@@ -9,7 +9,7 @@ import ../../share/clash { Clash }
 import ../../share/model { ModelRef }
 import ../../share/quirk { QuirkId }
 import ../../share/ruling { ShownRuling }
-import ../../share/sheet { Demand, Line }
+import ../../share/sheet { Line, ShownDemand }
 import ../../share/sheet_file
 import ../../share/value { can_be_saved }
 import ./parts { QuirkLink }
@@ -135,7 +135,7 @@ pub view RulingNote(ruling: ShownRuling) {
 }
 
 // Each value that's asked for, beside the quirks that ask for it.
-pub view Demands(demands: [Demand], this_quirk: QuirkId? = none, is_ruled: Bool = false) {
+pub view Demands(demands: [ShownDemand], this_quirk: QuirkId? = none, is_ruled: Bool = false) {
   live values = Set.of(demands.map(demand => demand.value)).into_list()
 
   <ul class="demands" class.clashing={@values.size > 1} class.overruled={is_ruled}>
@@ -157,7 +157,7 @@ pub view Demands(demands: [Demand], this_quirk: QuirkId? = none, is_ruled: Bool 
 }
 
 // Points out any values that were saved before they'd have been refused.
-pub view ValueWarning(demands: [Demand], this_quirk: QuirkId? = none) {
+pub view ValueWarning(demands: [ShownDemand], this_quirk: QuirkId? = none) {
   live doubtful = demands.filter(demand => not can_be_saved(demand.value))
 
   if not @doubtful.is_empty() {
