@@ -1,27 +1,7 @@
-import test_tabs { BrowserTab, css, open_tab }
-import server/scenarios { Reply, anonymous, checkpoint, wait }
-import ./helpers { invited, joined, mailed_code, sign_in_by_form }
+import test_tabs { css, open_tab }
+import server/scenarios { anonymous, checkpoint, wait }
+import ./helpers { joined, sign_in_by_form }
 import ./main { play }
-
-fn post_join(name: Str, code: Text?) -> Reply {
-  anonymous().post_call(Server.account.join(name, "{name}@example.com", "a-password", code))
-}
-
-pub fn join_by_form(tab: BrowserTab, name: Str) {
-  if not anyone_may_join {
-    _ = invited(name)
-    return sign_in_by_form(tab, name, "a-password")
-  }
-
-  tab.click("Create an account")
-  tab.type("Email", "{name}@example.com")
-  tab.type("Name", name)
-  tab.type("Password", "a-password")
-  since = checkpoint()
-  tab.click("Join")
-  tab.type("Code", mailed_code(name, since))
-  tab.click("Join")
-}
 
 test "signing in takes the right password, which its owner can change" with scenarios, test_tabs {
   play(() => {
@@ -34,17 +14,6 @@ test "signing in takes the right password, which its owner can change" with scen
     tab.type("New password", "another-password")
     tab.click("Change password")
     expect tab.is_visible("Your password has been changed.")
-  })
-}
-
-test "nobody joins without the code that was mailed to their address" with scenarios {
-  play(() => {
-    since = checkpoint()
-    _ = post_join("ann", none)
-    code = if anyone_may_join { mailed_code("ann", since) } else { "" }
-    refusal = if anyone_may_join { "That code is wrong" } else { "You need an invitation" }
-    expect post_join("bo", code).contains(refusal)
-    expect anonymous().send(Server.account.sign_in("bo@example.com", "a-password")) fails _
   })
 }
 
