@@ -1,43 +1,71 @@
 # The Device Quirk Book
 
-A playback team's reference of device faults and their workarounds. Engineers describe quirks, give each a workaround as settings and values, and attach them to device models. The book then:
+This is a web app in which a playback team keeps track of device faults and their workarounds. A *quirk* is odd behavior on particular televisions and players, and its *workaround* is a few settings with their values. Engineers describe quirks and attach them to device models, and a lead marks which models are still supported.
 
-- assembles a settings sheet for each model, to read or to download as JSON;
-- shows every clash with all of its quirks, and warns of a new one while it's being typed;
-- lets a lead rule on a clash, which gives a model a value until what its quirks ask of that setting changes;
-- lets a lead rename a setting in every quirk at once, takes its rulings along, and first shows what joining two settings would do;
-- shows which workarounds would be freed by dropping any models, so that a lead can retire them;
-- records who changed what.
+- The book assembles a settings sheet for each model, which you can read or download as JSON.
+- When a model's quirks want different values for one setting, the book shows that *clash* with all of its quirks. It warns of a new one while it's being typed.
+- A lead can *rule* on a clash, which gives the model a value until what its quirks ask of that setting changes.
+- A lead can rename a setting in every quirk at once.
+- The book shows which workarounds would be freed by dropping any models, so that a lead can retire them.
+- It records who changed what.
 
-NOTES.md has the rules, who may do what, and the open questions.
+NOTES.md has the rules, and says who may do what.
+
+## Trying it
+The app is written in Stet. The tests and `stet run --watch` need Node 22.15 or later.
+
+1. **Start the server** from this folder. It saves the book in data/, and this example needs that book to be empty.
+
+       ADMIN_EMAIL=you@example.com ADMIN_PASSWORD=a-long-password stet run --watch
+
+2. **Sign in** at http://127.0.0.1:8081 with that address and password, and click "Load a sample book".
+3. **Find a clash.** Click "Clashes" in the menu, which lists two. On the Kestrel 43K100, Q-1 wants `streaming.bufferingGoal` to be 10, and Q-2 wants it to be 45.
+4. **Download a sheet.** Click "Kestrel 43K100", and then "Download". You get the file `Kestrel 43K100.json`, shown here on fewer lines. The clashing setting has no value until someone changes a quirk or a lead rules on it.
+
+   ```json
+   {
+     "model": "Kestrel 43K100",
+     "settings": {
+       "live.catchUpRate": 1,
+       "live.targetLatency": 18,
+       "streaming.bufferBehind": 5,
+       "streaming.rebufferingGoal": 8,
+       "text.useNativeRenderer": false
+     },
+     "clashes": {
+       "streaming.bufferingGoal": [
+         {"quirk": "Q-1", "title": "App is killed when the buffer grows", "value": 10},
+         {"quirk": "Q-2", "title": "Wi-Fi sleeps between segments", "value": 45}
+       ]
+     }
+   }
+   ```
+
+5. **See what could go.** Click "Retire" in the menu, and tick "Halcyon Vista M7". The page shows that Q-7, "License renewal freezes the picture", would become unnecessary. Nothing has changed yet.
+6. **Retire a workaround.** Click "Drop 1 model", and confirm. Q-7 is now ready to retire, so click "Retire…" beside it, and confirm. It's then on no sheet.
+
+Everyone else joins by invitation, from the People screen. `stet run` prints the mail in place of sending it. Any admin can demote or disable another. The server also starts with no settings, but nobody can sign in until there's an admin.
 
 ## Writing a value
-`true`, `false` and plain numbers such as `-0.5` are downloaded as Booleans and numbers. A value that only looks like one of those, such as `False`, `1.0` or `007`, is refused, since the book can't know which was meant. Write it plainly, or put it in double quotes to make it text, as in `"1.10"`. `""` is empty text, and other text takes no quotes.
+`true`, `false` and plain numbers such as `-0.5` are downloaded as Booleans and numbers. A value that only looks like one of those, such as `False`, `1.0` or `007`, is refused, since the book can't know which was meant. Write it plainly, or put it in double quotes, as in `"1.10"`, and what's inside them is downloaded as text. `""` is empty text, and other text takes no quotes.
 
 That's all that the book recognizes. Every other value is text, exactly as typed and with no warning, so `1e3`, `null` and `'a'` are downloaded as the strings `"1e3"`, `"null"` and `"'a'"`.
 
-## What an older book doesn't know
-A name that was renamed away is refused in a quirk, so that it can't hide a clash. Renames that were made before the book remembered old names don't count, so those names can still be typed.
-
-Disabling or demoting someone ends the invitations that they sent. Those that were sent before the book recorded senders don't count, so delete them on the People screen, or send them again.
-
-## Starting it
-It's written in Stet. The tests and `stet run --watch` need Node 22.15 or later.
-
-    ADMIN_EMAIL=you@example.com ADMIN_PASSWORD=a-long-password stet run --watch
-
-Open http://127.0.0.1:8081 and sign in with those. The overview offers a sample book. People join only by invitation, from the People screen, and `stet run` prints the mail. The server also starts with no settings, but nobody can sign in until there's an admin. Any admin can demote or disable another, which ends the invitations that they sent.
-
-    stet prove             # proves the claims
-    stet test --scripts    # runs the tests, and then the built server
-    stet accept            # records the stored types, after they change
-
 ## What's proved, and what's only tested
-The proofs stop at what the server answers and saves, the planner's lists, and whether a value is downloaded as text. They take Stet's store and libraries at their word. The rest of the page, and writing the JSON file, are only tested.
+In short, these things are proved of the server:
+- A model's sheet has just what its quirks ask for. A clash has every quirk that's in it, and has no value unless a lead's ruling stands.
+- No supported model is ever attached to a retired workaround, even if a colleague attaches it at the last moment.
+- Only a lead drops a model, retires a workaround, rules on a clash, renames a setting or deletes a model or a quirk.
+- An edit to a model or a quirk is only accepted if it began from what's saved, and the history is never rewritten.
 
-So where a rule below speaks of what someone *saw*, it's proved of what their page sent. That the page sends what it showed them is only tested.
+Some other rules are checked on every change, such as that a setting has one spelling and that a ruling lapses when it should.
 
-**Proved for every change to the book,** including any kind that's added later, and in any order:
+Accounts are only tested. That includes that each has the right role, that an invitation ends for good when its sender is disabled or demoted, that visitors and people who have left see nothing, and that engineers can't tell anyone's email address. The page is only tested too, and so is writing the JSON file.
+
+The rest of this section gives the detail. The proofs stop at what the server answers and saves, the planner's lists, and whether a value is downloaded as text. They take Stet's store and libraries at their word. So where a rule speaks of what someone *saw*, it's proved of what their page sent. That the page sends what it showed them is only tested.
+
+### Proved of every change
+These hold for changes in any order, including any kind that's added later.
 - No supported model is ever attached to a retired workaround, so a colleague's late attachment counts.
 - A retired quirk gains no model, and isn't edited except by a rename. It may keep dropped models that it already had.
 - Only a lead renames a setting across the book, and no quirk is then left with the old name. A rename changes no value, model or attachment, and doesn't retire a quirk or bring one back.
@@ -52,7 +80,8 @@ So where a rule below speaks of what someone *saw*, it's proved of what their pa
 - A model or a quirk keeps its number, and no number is given out twice.
 - The history is only added to, and in the caller's name.
 
-**Proved of today's features,** whatever is in the book. A new feature needs proofs of its own. A request that's called *accepted* here still has to pass the checks that follow the table, and it's only tested that a fair one does.
+### Proved of today's features
+These hold whatever is in the book, but a new feature needs proofs of its own. A request that's called *accepted* here still has to pass the checks that follow the table, and it's only tested that a fair one does.
 
 | What | Proved | Only tested |
 |-|-|-|
@@ -78,7 +107,8 @@ So where a rule below speaks of what someone *saw*, it's proved of what their pa
 | Taking a quirk off a model | If it's accepted, just that attachment goes | That a fair request is accepted, and one from an old screen isn't |
 | Keeping the attachments | None is lost when something is edited, dropped, retired, brought back or supported again. Deleting a model removes only its own, and deleting a quirk removes none | |
 
-**Checked on every change, and tested, but not proved.** A change that breaks one of these isn't saved.
+### Checked on every change
+These are tested, but not proved. A change that breaks one isn't saved.
 - A ruling only stands while the model's quirks ask just what they did when it was made. A save that would leave an outdated ruling standing is stopped, and this check is proved to miss none.
 - No ruling lapses for any other reason.
 - A setting has one spelling, and a workaround has 1 to 30 settings and names none twice. The search for another spelling is proved to miss none, but which names count as alike is only tested.
@@ -88,14 +118,39 @@ So where a rule below speaks of what someone *saw*, it's proved of what their pa
 - A model isn't given another's name, and only a lead sets someone else's name.
 - Nobody joins by an invitation whose sender is disabled, or has a lower role than when they sent it.
 
-**Only tested:** accounts, that an invitation ends for good when its sender is disabled or demoted, that visitors and people who have left see nothing, and that engineers can't tell anyone's email address.
+### The tests
+Most tests are scenes, which run the real page against the real server. They include races between two people, lost replies and crashes.
+- src/book.tests has three people take made-up steps from screens that go out of date, and compares the server with a plain model of the book after each. src/invitations.tests does the like for invitations.
+- src/quirks.tests takes 11,110 short values from saving to the download.
+- Some scenes start from src/old_book/, which earlier builds saved.
+- src/sample.tests follows the example above.
+- test/large_book.py checks the built server's answers on a large book.
 
-The tests include races between two people, lost replies and crashes. src/book.tests has three people take made-up steps from screens that go out of date, and compares the server with a plain model of the book after each. src/invitations.tests does the like for invitations. src/quirks.tests takes 11,110 short values from saving to the download, and some scenes start from src/old_book/, which earlier builds saved. test/large_book.py runs the built server on 500 models, 1,000 quirks and 20,000 attachments, where the slowest query took about a tenth of a second. It then adds 15,000 rulings of the greatest length, where the slowest query took a fifth of a second, and an edit that lapsed nearly all of them took under a second. Renaming a setting that all 1,000 quirks have took 2 seconds there, and one that's ruled on every model took a tenth of a second. A join that lapsed 500 rulings took just over a second, and showing it first took a twentieth. Timed by hand in Chromium with no rulings, each main screen opened in under a second. The Clashes screen slows with the number of clashes, though, and took 27 seconds with about 12,000.
+## How fast it is
+test/large_book.py fills a book with 500 models, 1,000 quirks and 20,000 attachments, and then adds 15,000 rulings of the greatest length. These are its times on a machine with 8 cores.
 
-## Finding your way
+| What | Seconds |
+|-|-|
+| The slowest query, before there are rulings | 0.04 |
+| The slowest query, with the rulings | 0.2 |
+| An edit that lapses nearly all of them | 0.7 |
+| Renaming a setting that's ruled on every model | 0.1 |
+| Renaming a setting that all 1,000 quirks have | 1.2 |
+| Showing a join that would lapse 500 rulings | 0.05 |
+| Making that join | 0.9 |
+
+Timed by hand in Chromium with no rulings, each main screen opened in under a second. The Clashes screen slows with the number of clashes, though, and took 27 seconds with about 12,000.
+
+## Working on it
+    stet prove             # proves the claims
+    stet test --scripts    # runs the tests, and then the built server
+    stet accept            # records the stored types, after they change
+
+AGENTS.md lists what a change has to take care of.
 - src/ is the server. Start with state.stet, rules.stet and access.stet. meaning.stet defines the words that the claims use. No table is `Private`, since everyone who is signed in may read the whole book.
 - share/ is what the page uses too, including sheet.stet, clash.stet, value.stet and plan.stet.
 - site/src/ is the page, which starts in app.stet.
+- The scenes are in src/, filed by subject. helpers.tests has the steps that they share, and fixtures.tests has the books that they start from.
 
 The page uses Stet's data table, code view, dialogs, tabs, toasts, comboboxes and command palette. It leaves out these parts:
 - extra/sortable, since putting quirks in order would suggest that one of them wins a clash.
@@ -113,3 +168,8 @@ For a hosting service, run `stet release --verify --target x86_64-linux-gnu` and
 - DATA is the folder that it saves in, which has to be on a disk that lasts. After the first start, set DATA_THERE=1, so that it won't start empty if that disk is missing. Back it up with `out/backup --from FOLDER --to NEW_FOLDER`, and never with cp.
 - ADMIN_EMAIL and ADMIN_PASSWORD add an admin. Use an address that's yours, since its mail can reset the password. If no admin can sign in, a new address adds another.
 - SMTP is the mail relay's HOST:PORT, and SMTP_LOGIN is user:password@HOST if it needs a login. MAIL_FROM is the sender's address, and SITE_URL is where a mail's links lead.
+
+### What an older book doesn't know
+Renames that were made before the book remembered old names don't count, so those names can still be typed.
+
+An invitation that was sent before the book recorded senders doesn't end when its sender is disabled or demoted. Delete any such invitations on the People screen, or send them again.

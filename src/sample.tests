@@ -1,6 +1,7 @@
-import test_tabs { css }
+import json
+import test_tabs { css, open_tab, role }
 import server/scenarios
-import ./helpers { add_model, add_quirk, invited, joined }
+import ./helpers { add_model, add_quirk, cards, invited, joined, sign_in_by_form }
 import ./main { play }
 
 with scenarios
@@ -48,6 +49,42 @@ test "the overview counts the sample's models, workarounds and clashes" with tes
 
     tab.click(each("Supported models", "Workarounds in use"))
     expect tab.count(css("tbody tr")) == if tab.title() == "Models" { 8 } else { 10 }
+  })
+}
+
+const kestrel_file = `{"model": "Kestrel 43K100", "settings": {"live.catchUpRate": 1,`
+  + `"live.targetLatency": 18, "streaming.bufferBehind": 5, "streaming.rebufferingGoal": 8,`
+  + `"text.useNativeRenderer": false}, "clashes": {"streaming.bufferingGoal": [`
+  + `{"quirk": "Q-1", "title": "App is killed when the buffer grows", "value": 10},`
+  + `{"quirk": "Q-2", "title": "Wi-Fi sleeps between segments", "value": 45}]}}`
+
+test "README.md's example finds a clash, downloads a sheet and retires a workaround"
+    with test_tabs {
+  play(() => {
+    tab = open_tab("/")
+    sign_in_by_form(tab, "admin", "a-password")
+    tab.click("Load a sample book")
+    tab.click(css("nav a[href='/clashes']"))
+    expect cards(tab).size == 2
+    expect cards(tab)[1].starts_with(
+      "streaming.bufferingGoal 10 Q-1 App is killed when the buffer grows 45 Q-2 Wi-Fi sleeps"
+    )
+
+    tab.click("Kestrel 43K100")
+    tab.click("Download")
+    expect tab.downloads()[0].name == "Kestrel 43K100.json"
+    expect tab.downloads()[0].text() == json.pretty(kestrel_file)
+
+    tab.click("Retire")
+    tab.click(role(:checkbox, "Halcyon Vista M7"))
+    expect tab.texts(css(".freed li > div"))
+      == ["Q-7 License renewal freezes the picture Needed only by Halcyon Vista M7"]
+    tab.click("Drop 1 model")
+    tab.click("Drop")
+    tab.click("Retire Q-7")
+    tab.click(css("dialog button", text: "Retire"))
+    tab.visit("/quirks/7")
+    expect tab.texts(css(".facts .status")) == ["Retired"]
   })
 }
 
